@@ -1,0 +1,40 @@
+// The sky, the far ranges, and the haze where the plain meets them.
+import shading { Rgb, Vec2, noise, smoothstep, srgb, vec2 }
+import ./brush { coverage }
+import ./light { Light }
+import ./picture { horizon }
+
+const far_rock = srgb(0x8a78a8)
+const near_rock = srgb(0xa5503f)
+const mulga = srgb(0x4c4a3c)
+
+pub fn color_at(point: Vec2, light: Light) -> Rgb {
+  height = horizon - point.y
+  far = 0.6 + noise(vec2(point.x * 0.05, 4)) * 3.4 + noise(vec2(point.x * 0.3, 9)) * 0.6
+  near = smoothstep(0.52, 0.68, noise(vec2(point.x * 0.062, 21.3))) * 2.7
+    + noise(vec2(point.x * 0.7, 2)) * 0.4
+  gullies = noise(vec2(point.x * 1.3 + height * 0.5, height * 0.35))
+  scrub = noise(vec2(point.x * 1.9, 7)) * noise(vec2(point.x * 0.17, 3)) * 1.1
+  air(point, light)
+    .mix(
+      (far_rock * light.sun).mix(light.haze, 0.5 - height * 0.07),
+      coverage(height - far, light.pixel),
+    )
+    .mix(
+      (near_rock * light.sun * (0.75 + gullies * 0.45)).mix(light.haze, 0.17),
+      coverage(height - near, light.pixel),
+    )
+    .mix((mulga * light.sun).mix(light.haze, 0.14), coverage(height - scrub, light.pixel))
+}
+
+fn air(point: Vec2, light: Light) -> Rgb {
+  height = horizon - point.y
+  drift = vec2(point.x * 0.06 - light.time * 0.012, height * 0.55)
+  cloud = smoothstep(0.58, 0.85, noise(drift) * 0.7 + noise(drift * vec2(3.7, 2.3)) * 0.3)
+  light.haze.mix(light.zenith, smoothstep(-2, 10, height)).mix(light.haze * 1.05, cloud * 0.55)
+}
+
+// The ground pales toward the horizon.
+pub fn hazed(ground: Rgb, point: Vec2, light: Light) -> Rgb {
+  ground.mix(light.haze, smoothstep(horizon + 12, horizon - 3, point.y).powi(2) * 0.25)
+}
