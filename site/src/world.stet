@@ -1,6 +1,8 @@
 // The whole world, moved on in short steps. It knows nothing of the page or of the GPU.
 import ./life/dice { Dice }
+import ./life/grove { Grove }
 import ./life/land
+import ./life/scrub { Scrub }
 import ./rules/ledger { Ledger }
 
 pub const step_seconds: F32 = 1.0 / 60.0
@@ -8,7 +10,13 @@ pub const step_seconds: F32 = 1.0 / 60.0
 // This many patches, chosen at random, get a chance to ripen a seed in each step.
 const ripening_patches = 4
 
-pub type World { pub readonly ledger: Ledger, pub readonly time: F64 = 0.0, dice: Dice }
+pub type World {
+  pub readonly ledger: Ledger,
+  pub readonly scrub: Scrub = Scrub(),
+  pub readonly grove: Grove = Grove(),
+  pub readonly time: F64 = 0.0,
+  dice: Dice,
+}
 
 pub fn World.new() -> World {
   World { ledger: Ledger.new(List.filled_by(land.patch_count, land.fertility)), dice: Dice(1) }
@@ -17,6 +25,7 @@ pub fn World.new() -> World {
 pub fn World.step(edit self) {
   @time += step_seconds
   @ripen_seeds()
+  @grove.step(step_seconds)
 }
 
 fn World.ripen_seeds(edit self) {

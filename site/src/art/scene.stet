@@ -1,26 +1,41 @@
 // Draws one frame of the world.
 import browser
 import gpu
-import graphics { Frame, Grid }
-import shading { Camera2d, black }
+import graphics { Frame, Grid, RenderPass }
+import shading { Camera2d, black, rgb, rgba, transparent, white }
 import ../life/land
 import ../world { World }
+import ./figure { Figure, figures_of }
 import ./ground
 import ./light { Light }
 import ./picture
+import ./shadow { Shadow }
 import ./sky
 
+const shade = rgb(0.42, 0.38, 0.55)
+
 pub fn draw(world: World, view: Camera2d, canvas: HTMLCanvasElement) {
-  frame = Frame.new(canvas)
+  var frame = Frame.new(canvas)
   light = Light.new(F32(world.time), view.size.y / F32(frame.height))
   seeds = seed_grid(world)
+  figures = figures_of(world)
+
+  // What falls on the ground is gathered first, so that shadows which overlap are no darker.
+  marks = frame.render_to_texture(frame.width, frame.height, transparent, (edit pass) => {
+    pass.camera = view
+    draw_shadows(edit pass, figures, light)
+  })
+
   frame.render_to_screen(black, (edit pass) => {
     pass.camera = view
     pass.fill(pixel => {
-      point = pixel.position_2d()
+      (point, mark) = (pixel.position_2d(), marks.load(pixel.column(), pixel.row()))
       if point.y < picture.horizon { return sky.color_at(point, light) }
-      sky.hazed(ground.color_at(point, seeds, light) * light.sun, point, light)
+      lit = ground.color_at(point, seeds, light) * light.sun
+      sky.hazed(lit * white.mix(shade, mark.b), point, light)
     })
+
+    draw_figures(edit pass, figures, light)
   })
 }
 
@@ -28,4 +43,22 @@ fn seed_grid(world: World) -> Grid<F32> {
   var grid = Grid.filled(land.columns, land.rows, F32(0))
   grid.cells = gpu.Buffer.of(world.ledger.patches.map(seeds => F32(seeds)))
   grid
+}
+
+fn draw_shadows(edit pass: RenderPass, figures: [Figure], light: Light) {
+  pass.draw_quads(
+    gpu.Buffer.of(figures.map(figure => Shadow.of(figure, light))),
+    :max,
+    shadow => shadow.quad(),
+    (pixel, shadow) => rgba(0, 0, shadow.darkness_at(pixel.position_2d()), 0),
+  )
+}
+
+fn draw_figures(edit pass: RenderPass, figures: [Figure], light: Light) {
+  pass.draw_quads(
+    gpu.Buffer.of(figures),
+    :premultiplied,
+    figure => figure.quad(light),
+    (pixel, figure) => figure.color_at(pixel.position_2d(), light),
+  )
 }

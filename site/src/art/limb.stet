@@ -1,0 +1,93 @@
+// A dead tree is drawn as a few dozen tapering limbs.
+import shading { Quad, Rgba, Vec2, direction, mix, noise, saturate, smoothstep, srgb, vec2 }
+import ../life/dice { Dice }
+import ../life/grove { Tree }
+import ./brush { Brush, stroke }
+import ./light { Light }
+import ./picture
+
+const charred = srgb(0x2a1c1e)
+const weathered = srgb(0xa79a94)
+
+const trunk_joints = 6
+
+// The ends are measured from the foot of the tree, with y running down.
+pub data Limb { foot: Vec2, from: Vec2, to: Vec2, from_radius: F32, to_radius: F32 }
+
+// The trunk zigzags up to the perch, and throws out a bough at each bend.
+pub fn limbs_of(tree: Tree) -> List<Limb> {
+  var dice = Dice(u32.wrap(tree.id + 40)), limbs = List<Limb>()
+  top = vec2(tree.under_perch().x - tree.at.x, -tree.height())
+  var below = Limb {
+    foot: tree.at,
+    from: vec2(0, 0),
+    to: vec2(0, 0),
+    from_radius: 0,
+    to_radius: 0.6,
+  }
+
+  for joint in 1..=trunk_joints {
+    rise = F32(joint) / trunk_joints
+    side: F32 = if (joint + tree.id) % 2 == 0 { 1 } else { -1 }
+    bend = if joint == trunk_joints { 0 } else { side * dice.between(0.05, 0.45) }
+    below = below.continued_to(top * rise + vec2(bend, 0), mix(0.46, 0.1, rise))
+    limbs.push(below)
+    if 1 < joint < trunk_joints {
+      heading = vec2(side * dice.between(0.7, 1.1), -0.55).normalize_or_zero()
+      stub = Limb { ..below, to_radius: below.to_radius * 0.8 }
+      add_bough(edit limbs, edit dice, stub, heading * mix(2.3, 0.5, rise), 3)
+    }
+  }
+
+  limbs.map(limb => limb.scaled(tree.growth()))
+}
+
+fn add_bough(edit limbs: List<Limb>, edit dice: Dice, parent: Limb, span: Vec2, forks: Int) {
+  limb = parent.continued_to(parent.to + span, max(parent.to_radius * 0.62, 0.035))
+  limbs.push(limb)
+  if forks == 0 { return }
+
+  // Dead gums reach upward at their ends.
+  onward = span.mix(vec2(0, -span.length()), 0.22) * 0.8
+  turn = dice.between(-0.55, 0.55)
+  add_bough(edit limbs, edit dice, limb, onward.rotate(direction(turn)), forks - 1)
+  if dice.chance(0.65) {
+    aside = onward.rotate(direction(turn - shading.sign(turn) * 0.95)) * 0.8
+    add_bough(edit limbs, edit dice, limb, aside, forks / 2)
+  }
+}
+
+fn Limb.continued_to(self, to: Vec2, to_radius: F32) -> Limb {
+  Limb { foot: @foot, from: @to, to, from_radius: @to_radius, to_radius }
+}
+
+fn Limb.scaled(self, scale: F32) -> Limb {
+  Limb {
+    foot: @foot,
+    from: @from * scale,
+    to: @to * scale,
+    from_radius: @from_radius * scale,
+    to_radius: @to_radius * scale,
+  }
+}
+
+pub fn Limb.quad(self, light: Light) -> Quad {
+  foot = picture.place(@foot)
+  Quad.stroke(foot + @from, foot + @to, @from_radius + light.pixel)
+}
+
+pub fn Limb.color_at(self, point: Vec2, light: Light) -> Rgba {
+  at = point - picture.place(@foot)
+  shape = stroke(at, @from, @to, @from_radius, @to_radius)
+
+  // If a small step toward the sun leads out of the wood, this side is lit.
+  step = vec2(-shading.sign(light.slant.x), -0.4) * (@from_radius * 0.3)
+  facing = (stroke(at + step, @from, @to, @from_radius, @to_radius) - shape) / step.length()
+  grain = noise(vec2(at.x * 9 + at.y, at.y * 1.1))
+  var brush = Brush { pixel: light.pixel }
+  brush.fill(
+    shape,
+    charred.mix(weathered, saturate(smoothstep(-0.2, 1.4, facing) * (0.3 + grain) + grain * 0.06)),
+  )
+  brush.lit_by(light.sun)
+}

@@ -1,0 +1,37 @@
+// The dead trees. Each has one perch, at its very top.
+import shading { Vec2, random, smoothstep, vec2 }
+
+const seconds_to_rise: F32 = 0.7
+
+// The id is also the perch's number in the ledger, and decides the tree's shape. `age` is in
+// seconds.
+pub data Tree { id: Int, at: Vec2, age: F32 = 0 }
+
+pub fn Tree.height(self) -> F32 { 8 + random(@id) * 2.2 }
+
+// The spot on the ground that's under the perch, since a tree leans a little.
+pub fn Tree.under_perch(self) -> Vec2 { @at + vec2(random(@id + 500) * 2.4 - 1.2, 0) }
+
+// How much of its full size a tree has reached, from 0 to 1.
+pub fn Tree.growth(self) -> F32 { smoothstep(-0.1, seconds_to_rise, @age) }
+
+pub type Grove { pub readonly trees: List<Tree> = [], next_id: Int = 0 }
+
+pub fn Grove.new() -> Grove {
+  var grove = Grove {}
+  for at in [vec2(20, 25), vec2(46, 44), vec2(66, 23), vec2(84, 50), vec2(105, 29), vec2(27, 71)] {
+    grove.add(at)
+  }
+
+  grove.step(seconds_to_rise)
+  grove
+}
+
+fn Grove.add(edit self, at: Vec2) {
+  @trees.push(Tree { id: @next_id, at })
+  @next_id += 1
+}
+
+pub fn Grove.step(edit self, seconds: F32) {
+  for edit tree in @trees { tree.age += seconds }
+}
