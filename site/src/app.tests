@@ -1,5 +1,6 @@
 import shading { Vec2, vec2 }
 import test_tabs { BrowserTab, TestColor, css, open_blank_tab, open_tab, wait }
+import ./life/bird { Bird }
 
 with test_tabs
 
@@ -9,7 +10,7 @@ fn open_with_gpu() -> BrowserTab {
   tab.add_gpu()
   tab.resize(1024, 624)
   tab.visit("/")
-  wait(50ms)
+  wait(34ms)
   tab
 }
 
@@ -27,16 +28,34 @@ fn is_earth(color: TestColor) -> Bool { color.r > 110 and color.r > color.g * 2 
 
 fn is_leaf(color: TestColor) -> Bool { color.g > color.r }
 
+fn is_plumage(color: TestColor) -> Bool { color.r > 215 and color.g > 200 and color.b > 190 }
+
 fn is_wood(color: TestColor) -> Bool { color.r < 175 and (color.r - color.b).abs() < 30 }
 
-test "the first screen has a red field under a blue sky, with bushes and dead trees" {
+// A bird may be standing in front of part of it.
+fn shows_trunk(tab: BrowserTab, foot: Vec2) -> Bool {
+  [0.3, 0.8, 1.3].any(height => is_wood(color_of(tab, foot, F32(height))))
+}
+
+// The feeders that nothing is standing in front of.
+fn birds_in_the_open(world: World) -> List<Bird> {
+  world.flock.birds.filter(bird => {
+    bird.activity == :feeding
+      and world.flock.birds.count(other => (other.at - bird.at).length() < 2) == 1
+      and not world.scrub.is_near(bird.at, 3)
+      and world.grove.trees.all(tree => (tree.at.x - bird.at.x).abs() > 5)
+  })
+}
+
+test "the first screen has a red field under a blue sky, with bushes, dead trees and birds" {
   set_time_limit(120s)
   tab = open_with_gpu()
   world = World()
   sky = tab.color_at(css("canvas"), 400, 4)
   expect sky.b > sky.r + 40 and is_earth(color_of(tab, vec2(10, 83)))
   for bush in world.scrub.bushes { expect is_leaf(color_of(tab, bush.at, 0.5)) }
-  for tree in world.grove.trees { expect is_wood(color_of(tab, tree.at, 0.3)) }
+  for tree in world.grove.trees { expect shows_trunk(tab, tree.at) }
+  for bird in birds_in_the_open(world)[..12] { expect is_plumage(color_of(tab, bird.at, 0.55)) }
 }
 
 test "a browser with no GPU is told so" {

@@ -1,5 +1,6 @@
 // The whole world, moved on in short steps. It knows nothing of the page or of the GPU.
 import ./life/dice { Dice }
+import ./life/flock { Flock }
 import ./life/grove { Grove }
 import ./life/land
 import ./life/scrub { Scrub }
@@ -12,20 +13,25 @@ const ripening_patches = 4
 
 pub type World {
   pub readonly ledger: Ledger,
-  pub readonly scrub: Scrub = Scrub(),
+  pub readonly flock: Flock,
+  pub readonly scrub: Scrub,
   pub readonly grove: Grove = Grove(),
   pub readonly time: F64 = 0.0,
   dice: Dice,
 }
 
-pub fn World.new() -> World {
-  World { ledger: Ledger.new(List.filled_by(land.patch_count, land.fertility)), dice: Dice(1) }
+pub fn World.new(seed: u32 = 1, flock_size: Size = 640) -> World {
+  var ledger = Ledger.new(List.filled_by(land.patch_count, land.fertility))
+  scrub = Scrub()
+  flock = Flock.new(flock_size, edit ledger, scrub, seed)
+  World { ledger, flock, scrub, dice: Dice(seed +% 1) }
 }
 
 pub fn World.step(edit self) {
   @time += step_seconds
   @ripen_seeds()
   @grove.step(step_seconds)
+  @flock.step(step_seconds, edit @ledger, @scrub)
 }
 
 fn World.ripen_seeds(edit self) {

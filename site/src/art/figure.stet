@@ -4,10 +4,11 @@ import shading { Quad, Rgba, Vec2 }
 import ../life/scrub { Bush }
 import ../world { World }
 import ./bush as bush_art
+import ./cockatoo { Cockatoo }
 import ./light { Light }
 import ./limb { Limb, limbs_of }
 
-pub type Figure = bush(Bush) | limb(Limb)
+pub type Figure = bird(Cockatoo) | bush(Bush) | limb(Limb)
 
 pub fn figures_of(world: World) -> List<Figure> {
   var figures = List<Figure>()
@@ -16,12 +17,14 @@ pub fn figures_of(world: World) -> List<Figure> {
     for limb in limbs_of(tree) { figures.push(:limb(limb)) }
   }
 
+  for id, bird in world.flock.birds { figures.push(:bird(Cockatoo.of(bird, id))) }
   figures.sort_by(figure => figure.nearness())
   figures
 }
 
 fn Figure.nearness(self) -> F32 {
   match self {
+    :bird(bird) => bird.at.y + bird.height * 0.01
     :bush(bush) => bush.at.y
     :limb(limb) => limb.foot.y
   }
@@ -29,6 +32,7 @@ fn Figure.nearness(self) -> F32 {
 
 pub fn Figure.quad(self, light: Light) -> Quad {
   match self {
+    :bird(bird) => bird.quad()
     :bush(bush) => bush_art.quad(bush)
     :limb(limb) => limb.quad(light)
   }
@@ -36,6 +40,7 @@ pub fn Figure.quad(self, light: Light) -> Quad {
 
 pub fn Figure.color_at(self, point: Vec2, light: Light) -> Rgba {
   match self {
+    :bird(bird) => bird.color_at(point, light)
     :bush(bush) => bush_art.color_at(bush, point, light)
     :limb(limb) => limb.color_at(point, light)
   }

@@ -11,6 +11,16 @@ pub data Shadow { from: Vec2, to: Vec2, radius: F32, darkness: F32 = 1 }
 
 pub fn Shadow.of(figure: Figure, light: Light) -> Shadow {
   match figure {
+    :bird(bird) => {
+      under = cast(bird.at, vec2(0, -bird.height - 0.3), light)
+      half = vec2(0.3 + bird.pose.spread * 0.2, 0)
+      Shadow {
+        from: under - half,
+        to: under + half,
+        radius: 0.36,
+        darkness: 0.9 / (1 + bird.height * 0.12),
+      }
+    }
     :bush(bush) => Shadow {
       from: bush.at + vec2(0, 0.15),
       to: bush.at + light.slant * bush.radius * 0.6,
