@@ -1,9 +1,10 @@
 // The whole world, moved on in short steps. It knows nothing of the page or of the GPU.
 import ./life/dice { Dice }
-import ./life/flock { Flock }
+import ./life/flock { Flock, Surroundings }
 import ./life/grove { Grove }
 import ./life/land
 import ./life/scrub { Scrub }
+import ./life/watch { Watch }
 import ./rules/ledger { Ledger }
 
 pub const step_seconds: F32 = 1.0 / 60.0
@@ -16,6 +17,7 @@ pub type World {
   pub readonly flock: Flock,
   pub readonly scrub: Scrub,
   pub readonly grove: Grove = Grove(),
+  pub readonly watch: Watch = Watch(),
   pub readonly time: F64 = 0.0,
   dice: Dice,
 }
@@ -31,7 +33,13 @@ pub fn World.step(edit self) {
   @time += step_seconds
   @ripen_seeds()
   @grove.step(step_seconds)
-  @flock.step(step_seconds, edit @ledger, @scrub)
+  @flock.step(step_seconds, edit @ledger, Surroundings {
+    scrub: @scrub,
+    grove: @grove,
+    watch: @watch,
+  })
+
+  @watch.step(step_seconds, @flock.perched(@ledger, @grove))
 }
 
 fn World.ripen_seeds(edit self) {

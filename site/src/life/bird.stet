@@ -2,18 +2,19 @@
 // flock.
 import math { tau }
 import shading { Vec2, mix, saturate, sign }
+import ./grove { Tree }
 
 const walking_speed: F32 = 1.1
 const flying_speed: F32 = 13
 
-pub type Activity = feeding | flying
+pub type Activity = feeding | flying | volunteering | watching
 
 // How a bird holds itself. `facing` runs from -1 (left) to 1 (right). `beat` is the angle that its
 // wings or legs have reached in their cycle. The rest run from 0 to 1.
 pub data Pose { facing: F32 = 1, bow: F32 = 1, crest: F32 = 0, spread: F32 = 0, beat: F32 = 0 }
 
 // `wait` is the seconds until its next decision, and `hunger` is how much of its next seed it has
-// digested.
+// digested. It's relaxed if it could see a sentry when it last looked.
 pub data Bird {
   at: Vec2,
   height: F32 = 0,
@@ -24,25 +25,29 @@ pub data Bird {
   wait: F32 = 0,
   hunger: F32 = 0,
   is_looking_up: Bool = false,
+  is_relaxed: Bool = false,
   pose: Pose = Pose {},
 }
 
-pub fn Bird.fly_to(edit self, goal: Vec2, height: F32 = 0) {
-  (@activity, @goal, @goal_height) = (:flying, goal, height)
+pub fn Bird.fly_to(edit self, goal: Vec2) { (@activity, @goal, @goal_height) = (:flying, goal, 0) }
+
+pub fn Bird.fly_to_top_of(edit self, tree: Tree) {
+  (@activity, @goal, @goal_height) = (:volunteering, tree.under_perch(), tree.height())
 }
 
 pub fn Bird.has_arrived(self) -> Bool {
-  (@goal - @at).length_squared() < 0.06 and (@goal_height - @height).abs() < 0.25
+  (@goal - @at).length_squared() < 0.01 and (@goal_height - @height).abs() < 0.25
 }
 
 pub fn Bird.land(edit self, activity: Activity) {
-  (@activity, @height, @velocity) = (activity, @goal_height, Vec2.zero())
+  (@activity, @at, @height, @velocity) = (activity, @goal, @goal_height, Vec2.zero())
 }
 
 pub fn Bird.move(edit self, seconds: F32) {
   match @activity {
     :feeding => @walk()
-    :flying => @fly(seconds)
+    :flying | :volunteering => @fly(seconds)
+    :watching => {}
   }
 
   @at += @velocity * seconds
@@ -61,11 +66,12 @@ fn Bird.fly(edit self, seconds: F32) {
   distance = way.length()
   wanted = way * (min(flying_speed, distance * 2 + 0.6) / max(distance, 0.01))
   @velocity = @velocity.mix(wanted, seconds * 5)
-  @height = mix(@height, @goal_height + min(distance * 0.4, 4.5), seconds * 3.5)
+  @height =
+    mix(@height, @goal_height + min(distance * 0.4, 4.5 - @goal_height * 0.3), seconds * 3.5)
 }
 
 fn Bird.hold_pose(edit self, seconds: F32) {
-  is_flying = @activity == :flying
+  is_flying = @activity is :flying | :volunteering
   is_bowed = @activity == :feeding and not @is_looking_up
   edit pose = @pose
   if @velocity.x.abs() > 0.3 { pose.facing = sign(@velocity.x) }

@@ -1,15 +1,21 @@
 // The flock, and what each bird decides to do. A bird has the same number here as in the ledger,
-// which has the last word on whether it may eat.
+// which has the last word on whether it may eat or volunteer.
 import shading { Vec2, vec2 }
 import ../rules/ledger { Ledger }
 import ./bird { Bird }
 import ./dice { Dice }
+import ./grove { Grove, Tree }
 import ./land
 import ./pasture { Pasture }
 import ./scrub { Scrub }
+import ./watch { Watch }
 
-const seconds_per_seed: F32 = 8
-const chance_of_a_seed: F32 = 0.3
+const seconds_per_seed: F32 = 7
+const seconds_per_seed_on_watch: F32 = 2.7
+const chance_of_a_seed: F32 = 0.245
+const farthest_perch: F32 = 30
+
+pub data Surroundings { scrub: read Scrub, grove: read Grove, watch: read Watch }
 
 // `crowding` counts the birds that are in each patch, or are heading for it.
 pub type Flock {
@@ -32,60 +38,98 @@ pub fn Flock.new(size: Size, edit ledger: Ledger, scrub: Scrub, seed: u32) -> Fl
   flock
 }
 
-pub fn Flock.step(edit self, seconds: F32, edit ledger: Ledger, scrub: Scrub) {
+pub fn Flock.step(edit self, seconds: F32, edit ledger: Ledger, around: Surroundings) {
   @pasture.step(seconds, ledger.patches)
   @crowding.fill(0)
   for bird in @birds { @crowding[land.patch_at(bird.goal)] += 1 }
   for id in 0..@birds.size {
     @digest(id, seconds, edit ledger)
     @birds[id].wait -= seconds
-    @decide(id, edit ledger, scrub)
+    @decide(id, edit ledger, around)
     @birds[id].move(seconds)
   }
 }
 
+// The birds that are on watch, each with its tree.
+pub fn Flock.perched(self, ledger: Ledger, grove: Grove) -> List<(Size, Tree)> {
+  var perched = List<(Size, Tree)>()
+  for id, bird in @birds {
+    if bird.activity == :watching
+        and ledger.birds[id].perch() is some(perch)
+        and grove.find(perch) is some(tree) {
+      perched.push((id, tree))
+    }
+  }
+
+  perched
+}
+
 fn Flock.digest(edit self, id: Size, seconds: F32, edit ledger: Ledger) {
   edit bird = @birds[id]
-  bird.hunger += seconds / seconds_per_seed
+  bird.hunger += seconds
+    / (if bird.activity == :watching { seconds_per_seed_on_watch } else { seconds_per_seed })
   if bird.hunger < 1 { return }
   bird.hunger -= 1
   ledger.digest(id)
 }
 
-fn Flock.decide(edit self, id: Size, edit ledger: Ledger, scrub: Scrub) {
+fn Flock.decide(edit self, id: Size, edit ledger: Ledger, around: Surroundings) {
+  is_on_duty = ledger.birds[id].turn is not none
   match @birds[id].activity {
-    :feeding => if @birds[id].wait <= 0 { @feed(id, edit ledger, scrub) }
+    :feeding => if @birds[id].wait <= 0 { @feed(id, edit ledger, around) }
     :flying => if @birds[id].has_arrived() { @birds[id].land(:feeding) }
+    :volunteering | :watching if not is_on_duty => @rejoin(id, ledger, around)
+    :volunteering => if @birds[id].has_arrived() { @birds[id].land(:watching) }
+    :watching => if @birds[id].wait <= 0 { @look_the_other_way(id) }
   }
 }
 
-// A feeder has just finished a peck or a look around, and chooses its next.
-fn Flock.feed(edit self, id: Size, edit ledger: Ledger, scrub: Scrub) {
+// A feeder has just finished a peck or a look around, and chooses its next. One that can't see a
+// sentry keeps looking up, and so it fills its crop more slowly.
+fn Flock.feed(edit self, id: Size, edit ledger: Ledger, around: Surroundings) {
   edit bird = @birds[id]
   was_pecking = not bird.is_looking_up
   if was_pecking and @dice.chance(chance_of_a_seed) { _ = ledger.eat(id, land.patch_at(bird.at)) }
-  bird.is_looking_up = was_pecking and @dice.chance(0.1)
+  bird.is_relaxed = around.watch.covers(bird.at, around.scrub)
+  bird.is_looking_up = was_pecking and @dice.chance(if bird.is_relaxed { 0.02 } else { 0.6 })
   bird.wait = @dice.between(0.7, 1.5)
-  if not bird.is_looking_up { @move_on(id, ledger, scrub) }
+  if not bird.is_looking_up { @move_on(id, ledger, around) }
+  if ledger.birds[id].is_full() { @consider_volunteering(id, edit ledger, around.grove) }
+}
+
+// Nobody keeps a roster. A full bird may take the nearest free tree, and is far likelier to if it
+// can see nobody on duty.
+fn Flock.consider_volunteering(edit self, id: Size, edit ledger: Ledger, grove: Grove) {
+  edit bird = @birds[id]
+  if not @dice.chance(if bird.is_relaxed { 0.0003 } else { 0.008 }) { return }
+  free = grove.trees.filter(tree => tree.growth() == 1 and not ledger.is_taken(tree.id))
+  tree = free.min_by(tree => (tree.at - bird.at).length()) else return
+  if (tree.at - bird.at).length() < farthest_perch and ledger.volunteer(id, tree.id) {
+    bird.fly_to_top_of(tree)
+  }
+}
+
+fn Flock.look_the_other_way(edit self, id: Size) {
+  edit bird = @birds[id]
+  bird.pose.facing = -bird.pose.facing
+  bird.wait = @dice.between(1.2, 3)
 }
 
 // It shuffles toward more seeds, or flies to the front of the flock if there are none in reach.
-fn Flock.move_on(edit self, id: Size, ledger: Ledger, scrub: Scrub) {
+fn Flock.move_on(edit self, id: Size, ledger: Ledger, around: Surroundings) {
   at = @birds[id].at
-  nearby = [at, @dice.near(at, 2), @dice.near(at, 2)]
-  spot = @best_spot(nearby, ledger, scrub) else at
-  is_bare = ledger.patches[land.patch_at(spot)] == 0 or scrub.is_near(spot, 0)
-  if not (is_bare or @pasture.has_left_behind(at)) or @dice.chance(0.8) {
+  spot = @best_spot([at, @dice.near(at, 2), @dice.near(at, 2)], ledger, around.scrub) else at
+  is_poor = ledger.patches[land.patch_at(spot)] == 0 or @pasture.has_left_behind(at)
+  if around.scrub.is_near(spot, 0) or (is_poor and @dice.chance(0.2)) {
+    @rejoin(id, ledger, around)
+  } else {
     @birds[id].goal = spot
-    return
   }
-
-  @rejoin(id, ledger, scrub)
 }
 
-fn Flock.rejoin(edit self, id: Size, ledger: Ledger, scrub: Scrub) {
+fn Flock.rejoin(edit self, id: Size, ledger: Ledger, around: Surroundings) {
   spots = List.filled_by(7, _ => @pasture.any_spot(edit @dice))
-  @birds[id].fly_to(@best_spot(spots, ledger, scrub) else @pasture.center)
+  @birds[id].fly_to(@best_spot(spots, ledger, around.scrub) else @pasture.center)
 }
 
 fn Flock.best_spot(self, spots: [Vec2], ledger: Ledger, scrub: Scrub) -> Vec2? {

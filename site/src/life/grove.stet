@@ -35,3 +35,5 @@ fn Grove.add(edit self, at: Vec2) {
 pub fn Grove.step(edit self, seconds: F32) {
   for edit tree in @trees { tree.age += seconds }
 }
+
+pub fn Grove.find(self, id: Int) -> Tree? { @trees.first_where(tree => tree.id == id) }
