@@ -1,5 +1,6 @@
 import shading { Vec2, vec2 }
 import test_tabs { BrowserTab, TestColor, css, open_blank_tab, open_tab, wait }
+import ./art/picture
 import ./life/bird { Bird }
 
 with test_tabs
@@ -26,6 +27,10 @@ fn color_of(tab: BrowserTab, at: Vec2, height: F32 = 0) -> TestColor {
 
 fn is_earth(color: TestColor) -> Bool { color.r > 110 and color.r > color.g * 2 }
 
+fn is_gold(color: TestColor) -> Bool {
+  color.r > 160 and color.g > 90 and color.b < color.g * 3 / 4
+}
+
 fn is_leaf(color: TestColor) -> Bool { color.g > color.r }
 
 fn is_plumage(color: TestColor) -> Bool { color.r > 215 and color.g > 200 and color.b > 190 }
@@ -50,12 +55,57 @@ fn birds_in_the_open(world: World) -> List<Bird> {
 test "the first screen has a red field under a blue sky, with bushes, dead trees and birds" {
   set_time_limit(120s)
   tab = open_with_gpu()
-  world = World()
+  world = World.opening()
   sky = tab.color_at(css("canvas"), 400, 4)
   expect sky.b > sky.r + 40 and is_earth(color_of(tab, vec2(10, 83)))
   for bush in world.scrub.bushes { expect is_leaf(color_of(tab, bush.at, 0.5)) }
   for tree in world.grove.trees { expect shows_trunk(tab, tree.at) }
   for bird in birds_in_the_open(world)[..12] { expect is_plumage(color_of(tab, bird.at, 0.55)) }
+}
+
+// Whether nothing stands on this spot or in front of it, and no shadow's edge is near.
+fn is_plain_ground(world: World, at: Vec2) -> Bool {
+  is_watched = world.watch.covers(at, world.scrub)
+  around = [vec2(1, 0), vec2(-1, 0), vec2(0, 1), vec2(0, -1)]
+  around.all(step => world.watch.covers(at + step * 0.6, world.scrub) == is_watched)
+    and not world.scrub.is_near(at, 2.5)
+    and world.flock.birds.all(
+      bird => (picture.place(bird.at, bird.height) - picture.place(at)).length() > 2
+    )
+    and world.grove.trees.all(
+      tree => (tree.at.x - at.x).abs() > 9 or not (-5 < tree.at.y - at.y < 19)
+    )
+}
+
+// Patches' corners never have a seed on them.
+test "the ground is gold just where a sentry can see it" {
+  set_time_limit(120s)
+  tab = open_with_gpu()
+  world = World.opening()
+  spots = List
+    .filled_by(21 * 11, k => vec2(F32(4 + k % 21 * 6), F32(12 + k / 21 * 6)))
+    .filter(at => is_plain_ground(world, at))
+  for at in spots {
+    expect is_gold(color_of(tab, at)) == world.watch.covers(at, world.scrub)
+  }
+
+  in_reach =
+    spots.filter(at => world.watch.sentries.any(sentry => (sentry.tree.at - at).length() < 26))
+  expect in_reach.count(at => world.watch.covers(at, world.scrub)) >= 10
+  expect in_reach.count(at => not world.watch.covers(at, world.scrub)) >= 3
+}
+
+test "each sentry is at the top of its tree, against a dark badge with a bead" {
+  set_time_limit(120s)
+  tab = open_with_gpu()
+  sentries = World.opening().watch.sentries
+  expect sentries.size >= 2
+  for sentry in sentries {
+    (perch, height) = (sentry.tree.under_perch(), sentry.tree.height())
+    expect is_plumage(color_of(tab, perch, height + 0.95))
+    expect color_of(tab, perch + vec2(1.3, 0), height + 0.95).r < 90
+    expect is_gold(color_of(tab, perch + vec2(-1.05, 0), height - 0.49))
+  }
 }
 
 test "a browser with no GPU is told so" {

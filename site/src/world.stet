@@ -9,6 +9,8 @@ import ./rules/ledger { Ledger }
 
 pub const step_seconds: F32 = 1.0 / 60.0
 
+const opening_steps = 14 * 60
+
 // This many patches, chosen at random, get a chance to ripen a seed in each step.
 const ripening_patches = 4
 
@@ -27,6 +29,13 @@ pub fn World.new(seed: u32 = 1, flock_size: Size = 640) -> World {
   scrub = Scrub()
   flock = Flock.new(flock_size, edit ledger, scrub, seed)
   World { ledger, flock, scrub, dice: Dice(seed +% 1) }
+}
+
+// The world as the viewer first finds it, with a guard already posted.
+pub fn World.opening() -> World {
+  var world = World()
+  for _ in 0..opening_steps { world.step() }
+  world
 }
 
 pub fn World.step(edit self) {

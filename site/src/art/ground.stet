@@ -6,8 +6,8 @@ import ./brush { coverage, scatter }
 import ./light { Light }
 import ./picture
 
-const oxide = srgb(0x86261a)
-const ochre = srgb(0xb8452a)
+const oxide = srgb(0x741c16)
+const ochre = srgb(0xad3a22)
 const stubble = srgb(0xb9683f)
 const stone = srgb(0x5e2019)
 const straw = srgb(0xf0cf9a)

@@ -6,6 +6,7 @@ import shading { Camera2d, black, rgb, rgba, transparent, white }
 import ../life/land
 import ../world { World }
 import ./figure { Figure, figures_of }
+import ./gold
 import ./ground
 import ./light { Light }
 import ./picture
@@ -23,6 +24,7 @@ pub fn draw(world: World, view: Camera2d, canvas: HTMLCanvasElement) {
   // What falls on the ground is gathered first, so that shadows which overlap are no darker.
   marks = frame.render_to_texture(frame.width, frame.height, transparent, (edit pass) => {
     pass.camera = view
+    gold.mark(edit pass, world, light)
     draw_shadows(edit pass, figures, light)
   })
 
@@ -31,7 +33,7 @@ pub fn draw(world: World, view: Camera2d, canvas: HTMLCanvasElement) {
     pass.fill(pixel => {
       (point, mark) = (pixel.position_2d(), marks.load(pixel.column(), pixel.row()))
       if point.y < picture.horizon { return sky.color_at(point, light) }
-      lit = ground.color_at(point, seeds, light) * light.sun
+      lit = gold.wash(ground.color_at(point, seeds, light) * light.sun, mark)
       sky.hazed(lit * white.mix(shade, mark.b), point, light)
     })
 
@@ -47,7 +49,7 @@ fn seed_grid(world: World) -> Grid<F32> {
 
 fn draw_shadows(edit pass: RenderPass, figures: [Figure], light: Light) {
   pass.draw_quads(
-    gpu.Buffer.of(figures.map(figure => Shadow.of(figure, light))),
+    gpu.Buffer.of(figures.filter_map(figure => Shadow.of(figure, light))),
     :max,
     shadow => shadow.quad(),
     (pixel, shadow) => rgba(0, 0, shadow.darkness_at(pixel.position_2d()), 0),

@@ -9,8 +9,9 @@ import ./picture
 // A shadow is a soft stroke on the ground.
 pub data Shadow { from: Vec2, to: Vec2, radius: F32, darkness: F32 = 1 }
 
-pub fn Shadow.of(figure: Figure, light: Light) -> Shadow {
+pub fn Shadow.of(figure: Figure, light: Light) -> Shadow? {
   match figure {
+    :badge(_) => none
     :bird(bird) => {
       under = cast(bird.at, vec2(0, -bird.height - 0.3), light)
       half = vec2(0.3 + bird.pose.spread * 0.2, 0)

@@ -13,7 +13,7 @@ import ./watch { Watch }
 const seconds_per_seed: F32 = 7
 const seconds_per_seed_on_watch: F32 = 2.7
 const chance_of_a_seed: F32 = 0.245
-const farthest_perch: F32 = 30
+const farthest_perch: F32 = 17
 
 pub data Surroundings { scrub: read Scrub, grove: read Grove, watch: read Watch }
 

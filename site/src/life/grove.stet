@@ -19,7 +19,7 @@ pub type Grove { pub readonly trees: List<Tree> = [], next_id: Int = 0 }
 
 pub fn Grove.new() -> Grove {
   var grove = Grove {}
-  for at in [vec2(20, 25), vec2(46, 44), vec2(66, 23), vec2(84, 50), vec2(105, 29), vec2(27, 71)] {
+  for at in [vec2(19, 26), vec2(43, 46), vec2(64, 20), vec2(85, 51), vec2(108, 27), vec2(22, 73)] {
     grove.add(at)
   }
 

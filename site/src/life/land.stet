@@ -48,3 +48,5 @@ pub fn to_point(at: Vec2) -> Point {
 pub fn from_point(point: Point) -> Vec2 { vec2(F32(point.x), F32(point.y)) / sight_units }
 
 pub fn to_distance(paces: F32) -> Distance { (paces * sight_units).round().to_int_clamped(0, 4000) }
+
+pub fn from_distance(distance: Distance) -> F32 { F32(distance) / sight_units }

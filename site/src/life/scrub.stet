@@ -16,11 +16,12 @@ pub type Scrub { pub readonly bushes: List<Bush> = [], pub readonly cover: List<
 
 // Each is an x, a y and a radius. They're laid out to leave lanes of shadow from the edges inward.
 const first_bushes: [(F32, F32, F32); _] = [
-  (9, 12, 2.6), (13, 15, 1.6), (30, 7, 2), (47, 15, 2.4), (51, 12, 1.4), (70, 6, 1.8),
-  (83, 19, 2.7), (87, 22, 1.5), (108, 8, 2.2), (121, 22, 2.5), (6, 40, 2), (28, 33, 2.8),
-  (32, 36, 1.5), (57, 34, 1.7), (71, 41, 2.3), (97, 39, 1.9), (116, 47, 2.9), (112, 50, 1.5),
-  (15, 63, 3), (20, 66, 1.7), (37, 54, 1.9), (53, 60, 2.6), (57, 62, 1.4), (84, 60, 1.8),
-  (39, 75, 2.3), (72, 74, 2.1), (97, 72, 2.8), (102, 74, 1.6), (122, 69, 1.9),
+  (9, 12, 2.6), (13, 15, 1.6), (30, 7, 2), (47, 15, 2.4), (51, 12, 1.4), (70, 7, 1.8),
+  (76, 19, 2.7), (80, 22, 1.5), (102, 12, 2.2), (120, 22, 2.5), (9, 37, 2), (29, 32, 2.8),
+  (33, 35, 1.5), (60, 30, 1.9), (72, 44, 2.3), (99, 38, 2.1), (116, 45, 2.9), (112, 48, 1.5),
+  (12, 62, 3), (17, 64, 1.7), (35, 53, 1.9), (50, 56, 2.6), (54, 58, 1.4), (83, 61, 1.7),
+  (37, 75, 2.3), (68, 73, 2.1), (99, 71, 2.8), (104, 73, 1.6), (122, 67, 1.9), (51, 42, 1.3),
+  (94, 54, 1.5), (79, 36, 1.2), (49, 31, 1.2),
 ]
 
 pub fn Scrub.new() -> Scrub {

@@ -5,7 +5,7 @@ import ./grove { Tree }
 import ./land
 import ./scrub { Scrub }
 
-const farthest_sight: F32 = 29
+const farthest_sight: F32 = 28
 const seconds_to_settle: F32 = 1.6
 const seconds_to_fade: F32 = 0.7
 
