@@ -1,7 +1,9 @@
 // The whole world, moved on in short steps. It knows nothing of the page or of the GPU.
+import shading { Vec2, vec2 }
 import ./life/dice { Dice }
 import ./life/flock { Flock, Surroundings }
 import ./life/grove { Grove }
+import ./life/hunt { Hunt, Outcry }
 import ./life/land
 import ./life/scrub { Scrub }
 import ./life/watch { Watch }
@@ -14,12 +16,17 @@ const opening_steps = 14 * 60
 // This many patches, chosen at random, get a chance to ripen a seed in each step.
 const ripening_patches = 4
 
+// The latest outcry, and how many seconds ago it was.
+pub data Echo { outcry: Outcry, age: F32 = 0 }
+
 pub type World {
   pub readonly ledger: Ledger,
   pub readonly flock: Flock,
   pub readonly scrub: Scrub,
   pub readonly grove: Grove = Grove(),
   pub readonly watch: Watch = Watch(),
+  pub readonly hunt: Hunt = Hunt(vec2(27, 63)),
+  pub readonly echo: Echo? = none,
   pub readonly time: F64 = 0.0,
   dice: Dice,
 }
@@ -38,7 +45,8 @@ pub fn World.opening() -> World {
   world
 }
 
-pub fn World.step(edit self) {
+// `lead` is where the viewer is leading the fox.
+pub fn World.step(edit self, lead: Vec2? = none) {
   @time += step_seconds
   @ripen_seeds()
   @grove.step(step_seconds)
@@ -49,6 +57,14 @@ pub fn World.step(edit self) {
   })
 
   @watch.step(step_seconds, @flock.perched(@ledger, @grove))
+  @play_hunt(lead)
+}
+
+fn World.play_hunt(edit self, lead: Vec2?) {
+  if edit @echo is some(echo) { echo.age += step_seconds }
+  outcry = @hunt.step(step_seconds, lead, edit @flock, @watch, @scrub) else return
+  @flock.take_fright(outcry.alarm, @ledger)
+  @echo = Echo { outcry }
 }
 
 fn World.ripen_seeds(edit self) {

@@ -86,3 +86,60 @@ test "most volunteers are birds that could see nobody on duty, though most birds
 
   expect unguarded > guarded * 2 and guarded > 0
 }
+
+// ## The fox
+
+// A small flock, just after a sentry has settled on the tree at (43, 46).
+fn guarded_world() -> World {
+  var world = World(flock_size: 60)
+  while not world.watch.sentries.any(sentry => sentry.tree.id == 1 and sentry.openness == 1) {
+    world.step()
+  }
+
+  world
+}
+
+fn put_fox(edit world: World, at: Vec2) { world.hunt = Hunt(at) }
+
+test "a fox that lingers in the gold is spotted, and the flock goes up and lands away from it" {
+  var world = guarded_world()
+  lair = vec2(22, 46)
+  expect world.watch.covers(lair, world.scrub)
+  put_fox(edit world, lair)
+  run_for(edit world, 4)
+  expect world.hunt.times_foiled == 1 and world.hunt.feathers == 0
+  expect world.echo?.outcry.alarm.fox == land.to_point(lair)
+  expect world.flock.birds.all(bird => bird.activity == :wheeling or is_aloft_on_duty(bird))
+
+  run_for(edit world, 14)
+  expect world.flock.birds.all(bird => bird.activity != :wheeling)
+  expect (world.flock.pasture.center - lair).length() > 40
+  expect world.hunt.fox.gait == :prowling and world.scrub.is_near(world.hunt.fox.at, 0)
+}
+
+test "a fox that's just as near, but behind a bush, is never spotted" {
+  var world = guarded_world()
+  put_fox(edit world, vec2(27, 60))
+  run_for(edit world, 6)
+  expect world.watch.sentries.any(sentry => sentry.tree.id == 1)
+  expect world.echo is none and world.hunt.suspicion == 0
+}
+
+test "a glimpse of the fox is soon forgotten" {
+  var world = guarded_world()
+  put_fox(edit world, vec2(27, 53))
+  for _ in 0..10 { world.step(vec2(27, 60)) }
+  expect world.hunt.suspicion > 0
+  for _ in 0..120 { world.step(vec2(27, 60)) }
+  expect world.echo is none and world.hunt.suspicion == 0
+}
+
+test "with nobody on watch, the fox gets a tail feather, and the bird lives" {
+  var world = World(flock_size: 1)
+  put_fox(edit world, world.flock.birds[0].at - vec2(6, 0))
+  for _ in 0..90 { world.step(world.flock.birds[0].at) }
+  expect world.hunt.feathers == 1 and world.hunt.times_foiled == 0
+  expect world.echo?.outcry.lost_feather == true and world.flock.birds[0].pose.tail < 0.1
+  run_for(edit world, 100)
+  expect world.flock.birds[0].pose.tail == 1
+}

@@ -6,12 +6,22 @@ import ./grove { Tree }
 
 const walking_speed: F32 = 1.1
 const flying_speed: F32 = 13
+const wheeling_speed: F32 = 20
+const seconds_to_regrow_tail: F32 = 90
 
-pub type Activity = feeding | flying | volunteering | watching
+// A startled bird has an alarm on its way to it, and then wheels overhead with the rest.
+pub type Activity = feeding | flying | volunteering | watching | startled | wheeling
 
 // How a bird holds itself. `facing` runs from -1 (left) to 1 (right). `beat` is the angle that its
 // wings or legs have reached in their cycle. The rest run from 0 to 1.
-pub data Pose { facing: F32 = 1, bow: F32 = 1, crest: F32 = 0, spread: F32 = 0, beat: F32 = 0 }
+pub data Pose {
+  facing: F32 = 1,
+  bow: F32 = 1,
+  crest: F32 = 0,
+  spread: F32 = 0,
+  beat: F32 = 0,
+  tail: F32 = 1,
+}
 
 // `wait` is the seconds until its next decision, and `hunger` is how much of its next seed it has
 // digested. It's relaxed if it could see a sentry when it last looked.
@@ -46,8 +56,9 @@ pub fn Bird.land(edit self, activity: Activity) {
 pub fn Bird.move(edit self, seconds: F32) {
   match @activity {
     :feeding => @walk()
-    :flying | :volunteering => @fly(seconds)
-    :watching => {}
+    :flying | :volunteering => @fly(flying_speed, seconds)
+    :wheeling => @fly(wheeling_speed, seconds)
+    :watching | :startled => @velocity = Vec2.zero()
   }
 
   @at += @velocity * seconds
@@ -61,23 +72,24 @@ fn Bird.walk(edit self) {
 }
 
 // It climbs while it has far to go, and slows and sinks as it gets there.
-fn Bird.fly(edit self, seconds: F32) {
+fn Bird.fly(edit self, top_speed: F32, seconds: F32) {
   way = @goal - @at
   distance = way.length()
-  wanted = way * (min(flying_speed, distance * 2 + 0.6) / max(distance, 0.01))
+  wanted = way * (min(top_speed, distance * 2 + 0.6) / max(distance, 0.01))
   @velocity = @velocity.mix(wanted, seconds * 5)
   @height =
     mix(@height, @goal_height + min(distance * 0.4, 4.5 - @goal_height * 0.3), seconds * 3.5)
 }
 
 fn Bird.hold_pose(edit self, seconds: F32) {
-  is_flying = @activity is :flying | :volunteering
+  is_flying = @activity is :flying | :volunteering | :wheeling
   is_bowed = @activity == :feeding and not @is_looking_up
   edit pose = @pose
   if @velocity.x.abs() > 0.3 { pose.facing = sign(@velocity.x) }
   pose.bow = ease(pose.bow, is_bowed, seconds * 9)
   pose.crest = ease(pose.crest, not is_flying and not is_bowed, seconds * 6)
   pose.spread = ease(pose.spread, is_flying, seconds * 10)
+  pose.tail = saturate(pose.tail + seconds / seconds_to_regrow_tail)
   pose.beat = (pose.beat + seconds * (if is_flying { 19 } else { @velocity.length() * 11 })) % tau
 }
 

@@ -1,6 +1,7 @@
 // The flock, and what each bird decides to do. A bird has the same number here as in the ledger,
 // which has the last word on whether it may eat or volunteer.
-import shading { Vec2, vec2 }
+import shading { Vec2, direction, mix, random, vec2 }
+import ../rules/alarm { Alarm }
 import ../rules/ledger { Ledger }
 import ./bird { Bird }
 import ./dice { Dice }
@@ -13,6 +14,7 @@ import ./watch { Watch }
 const seconds_per_seed: F32 = 7
 const seconds_per_seed_on_watch: F32 = 2.7
 const chance_of_a_seed: F32 = 0.245
+pub const alarm_speed: F32 = 42
 const farthest_perch: F32 = 17
 
 pub data Surroundings { scrub: read Scrub, grove: read Grove, watch: read Watch }
@@ -81,6 +83,8 @@ fn Flock.decide(edit self, id: Size, edit ledger: Ledger, around: Surroundings) 
     :volunteering | :watching if not is_on_duty => @rejoin(id, ledger, around)
     :volunteering => if @birds[id].has_arrived() { @birds[id].land(:watching) }
     :watching => if @birds[id].wait <= 0 { @look_the_other_way(id) }
+    :startled => if @birds[id].wait <= 0 { @take_off(id) }
+    :wheeling => if @birds[id].wait <= 0 { @rejoin(id, ledger, around) } else { @wheel(id) }
   }
 }
 
@@ -137,4 +141,49 @@ fn Flock.best_spot(self, spots: [Vec2], ledger: Ledger, scrub: Scrub) -> Vec2? {
     patch = land.patch_at(spot)
     ledger.patches[patch] - @crowding[patch] * 3
   })
+}
+
+// ## The fox
+
+// The nearest bird that's feeding within some distance of a place.
+pub fn Flock.feeder_near(self, at: Vec2, distance: F32) -> Size? {
+  var nearest: Size? = none, least = distance * distance
+  for id, bird in @birds {
+    apart = (bird.at - at).length_squared()
+    if bird.activity == :feeding and apart < least { (nearest, least) = (id, apart) }
+  }
+
+  nearest
+}
+
+pub fn Flock.pluck(edit self, id: Size) {
+  @birds[id].pose.tail = 0
+  @birds[id].fly_to(@pasture.any_spot(edit @dice))
+}
+
+// The flock goes up in a wave, as the alarm spreads through it. The sentries keep their posts.
+pub fn Flock.take_fright(edit self, alarm: Alarm, ledger: Ledger) {
+  @pasture.flee(land.from_point(alarm.fox), ledger.patches)
+  for edit bird in @birds {
+    if bird.activity is :volunteering | :watching { continue }
+    bird.activity = if bird.activity == :feeding { :startled } else { :wheeling }
+    delay =
+      (bird.at - land.from_point(alarm.caller)).length() / alarm_speed + @dice.between(0, 0.25)
+    bird.wait = if bird.activity == :startled { delay } else { time_aloft(edit @dice) }
+  }
+}
+
+fn Flock.take_off(edit self, id: Size) {
+  @birds[id].activity = :wheeling
+  @birds[id].wait = time_aloft(edit @dice)
+}
+
+fn time_aloft(edit dice: Dice) -> F32 { dice.between(6, 10.5) }
+
+// Each bird has its own ring around the pasture, and aims a little way ahead along it.
+fn Flock.wheel(edit self, id: Size) {
+  edit bird = @birds[id]
+  ahead = (bird.at - @pasture.center).normalize_or_zero().rotate(direction(0.75))
+  bird.goal = @pasture.center + ahead * mix(11, 33, random(id + 1000))
+  bird.goal_height = mix(2, 9, random(id + 2000)) - ahead.x * 2
 }

@@ -8,18 +8,31 @@ import ./land
 pub const radius: F32 = 28
 const border: F32 = 20
 const creeping_speed: F32 = 0.9
+const fleeing_speed: F32 = 11
 const seconds_between_surveys: F32 = 3
 
-pub type Pasture { pub readonly center: Vec2, goal: Vec2, wait: F32 = 0 }
+pub type Pasture {
+  pub readonly center: Vec2,
+  goal: Vec2,
+  speed: F32 = creeping_speed,
+  wait: F32 = 0,
+}
 
 pub fn Pasture.new(center: Vec2) -> Pasture { Pasture { center, goal: center } }
 
 pub fn Pasture.step(edit self, seconds: F32, patches: [Seeds]) {
-  @center += (@goal - @center).normalize_or_zero() * (creeping_speed * seconds)
+  @center += (@goal - @center).normalize_or_zero()
+    * min(@speed * seconds, (@goal - @center).length())
   @wait -= seconds
   if @wait > 0 { return }
-  @wait = seconds_between_surveys
+  (@speed, @wait) = (creeping_speed, seconds_between_surveys)
   @goal = best_ground(patches, at => -(at - @center).length() * 0.05)
+}
+
+pub fn Pasture.flee(edit self, fox: Vec2, patches: [Seeds]) {
+  (@speed, @wait) = (fleeing_speed, 6)
+  @goal =
+    best_ground(patches, at => min((at - fox).length(), 48) * 0.4 - (at - @center).length() * 0.08)
 }
 
 // The place with the most seeds around it, once `preference` has been added.

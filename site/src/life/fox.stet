@@ -1,0 +1,61 @@
+// The fox's body: how it creeps, leaps and runs away.
+import math { pi, tau }
+import shading { Vec2, mix, saturate, sign, sin }
+import ./land
+
+const trotting_speed: F32 = 7.5
+const bolting_speed: F32 = 14
+const leap_seconds: F32 = 0.45
+
+pub type Gait = prowling | leaping | bolting
+
+// `gait_seconds` is how long it has had this gait. `goal` is where it's leaping or bolting to.
+// `stride` is the angle that its legs have reached in their cycle, and `facing` is -1 or 1.
+pub data Fox {
+  at: Vec2,
+  height: F32 = 0,
+  velocity: Vec2 = Vec2.zero(),
+  gait: Gait = :prowling,
+  gait_seconds: F32 = 0,
+  goal: Vec2 = Vec2.zero(),
+  stride: F32 = 0,
+  facing: F32 = 1,
+  has_feather: Bool = false,
+}
+
+pub fn Fox.leap_at(edit self, prey: Vec2) {
+  (@gait, @gait_seconds, @goal) = (:leaping, 0, prey)
+  @velocity = (prey - @at) / leap_seconds
+}
+
+pub fn Fox.has_landed(self) -> Bool { @gait == :leaping and @gait_seconds >= leap_seconds }
+
+pub fn Fox.bolt_to(edit self, refuge: Vec2) {
+  (@gait, @gait_seconds, @goal, @height) = (:bolting, 0, refuge, 0)
+}
+
+// A prowling fox goes where it's led, and lies still if it isn't.
+pub fn Fox.move(edit self, seconds: F32, lead: Vec2?) {
+  @gait_seconds += seconds
+  match @gait {
+    :prowling => @head_for(lead else @at, trotting_speed, seconds)
+    :leaping => @height = sin(saturate(@gait_seconds / leap_seconds) * pi) * 1.7
+    :bolting => @head_for(@goal, bolting_speed, seconds)
+  }
+
+  @at = land.keep_inside(@at + @velocity * seconds)
+  @stride = (@stride + min(@velocity.length() * 2.2, 20) * seconds) % tau
+  if @velocity.x.abs() > 0.4 { @facing = sign(@velocity.x) }
+  if @gait == :bolting and (@goal - @at).length() < 0.3 {
+    (@gait, @gait_seconds, @has_feather) = (:prowling, 0, false)
+  }
+}
+
+fn Fox.head_for(edit self, goal: Vec2, top_speed: F32, seconds: F32) {
+  way = land.keep_inside(goal) - @at
+  @velocity =
+    @velocity.mix(way.normalize_or_zero() * min(way.length() * 3, top_speed), seconds * 11)
+}
+
+// How fast it's going, from 0 when it's still to 1 at a full trot.
+pub fn Fox.pace(self) -> F32 { saturate(@velocity.length() / trotting_speed) }

@@ -1,0 +1,127 @@
+// The game between the fox and the flock: who can see it, when they cry out, and what it gets away
+// with. It never gets more than a tail feather.
+import shading { Vec2, mix, saturate, vec2 }
+import ../rules/alarm { Alarm }
+import ../rules/sight { Eye }
+import ./flock { Flock }
+import ./fox { Fox }
+import ./land
+import ./scrub { Scrub }
+import ./watch { Watch }
+
+const leaping_distance: F32 = 4.2
+const biting_distance: F32 = 1.3
+const feeder_sight: F32 = 7
+
+// These are how much suspicion rises or falls in a second.
+const sentry_keenness: F32 = 1.15
+const feeder_keenness: F32 = 0.25
+const forgetting: F32 = 0.5
+
+// A bird that's looking out for danger. `perch` and `height` say where its head is.
+pub data Witness { eye: Eye, perch: Vec2, height: F32, keenness: F32 }
+
+pub data Outcry { alarm: Alarm, witness: Witness, lost_feather: Bool }
+
+// `witnesses` can see the fox now. One of them cries out when `suspicion` reaches 1, so a quick
+// dash across the gold can go unremarked.
+pub type Hunt {
+  pub readonly fox: Fox,
+  pub readonly witnesses: List<Witness> = [],
+  pub readonly suspicion: F32 = 0,
+  pub readonly feathers: Int = 0,
+  pub readonly times_foiled: Int = 0,
+}
+
+pub fn Hunt.new(den: Vec2) -> Hunt { Hunt { fox: Fox { at: den } } }
+
+pub fn Hunt.step(
+  edit self,
+  seconds: F32,
+  lead: Vec2?,
+  edit flock: Flock,
+  watch: Watch,
+  scrub: Scrub,
+) -> Outcry? {
+  @fox.move(seconds, lead)
+  @look_for_fox(seconds, flock, watch, scrub)
+  match @fox.gait {
+    :prowling if @suspicion == 1 => @be_spotted(flock, scrub)
+    :prowling => {
+      if lead is not none and flock.feeder_near(@fox.at, leaping_distance) is some(prey) {
+        @fox.leap_at(flock.birds[prey].at)
+      }
+
+      none
+    }
+    :leaping if @fox.has_landed() => @bite(edit flock, scrub)
+    :leaping | :bolting => none
+  }
+}
+
+fn Hunt.look_for_fox(edit self, seconds: F32, flock: Flock, watch: Watch, scrub: Scrub) {
+  fox = land.to_point(@fox.at)
+  @witnesses = if @fox.gait == :bolting {
+    []
+  } else {
+    lookers(flock, watch, @fox.at).filter(witness => witness.eye.sees(fox, scrub.cover))
+  }
+
+  // A fox that lies still is harder to make out.
+  keenness = min(@witnesses.sum(witness => witness.keenness), 2) * mix(0.55, 1, @fox.pace())
+  @suspicion =
+    saturate(@suspicion + (if @witnesses.is_empty() { -forgetting } else { keenness }) * seconds)
+}
+
+// The sentries, and then the feeders near a place that have their heads up.
+fn lookers(flock: Flock, watch: Watch, near: Vec2) -> List<Witness> {
+  sentries = watch.sentries.map(sentry => Witness {
+    eye: watch.eye_of(sentry),
+    perch: sentry.tree.under_perch(),
+    height: sentry.tree.height(),
+    keenness: sentry_keenness,
+  })
+
+  feeders = flock.birds.filter(bird => {
+    bird.activity == :feeding and bird.is_looking_up and (bird.at - near).length() < feeder_sight
+  })
+
+  sentries + feeders.map(bird => feeder_at(bird.at))
+}
+
+fn feeder_at(at: Vec2) -> Witness {
+  eye = Eye { at: land.to_point(at), reach: land.to_distance(feeder_sight) }
+  Witness { eye, perch: at, height: 0, keenness: feeder_keenness }
+}
+
+fn Hunt.be_spotted(edit self, flock: Flock, scrub: Scrub) -> Outcry? {
+  witness = try copy @witnesses.first()
+  alarm = try Alarm.raise(witness.eye, land.to_point(@fox.at), scrub.cover)
+  @times_foiled += 1
+  @retreat(flock, scrub)
+  Outcry { alarm, witness, lost_feather: false }
+}
+
+// Even a bird that's bitten only raises the alarm if it can see what bit it.
+fn Hunt.bite(edit self, edit flock: Flock, scrub: Scrub) -> Outcry? {
+  @retreat(flock, scrub)
+  prey = try flock.feeder_near(@fox.at, biting_distance)
+  flock.pluck(prey)
+  @feathers += 1
+  @fox.has_feather = true
+  witness = feeder_at(flock.birds[prey].at)
+  alarm = try Alarm.raise(witness.eye, land.to_point(@fox.at), scrub.cover)
+  Outcry { alarm, witness, lost_feather: true }
+}
+
+// It runs for a bush that's close by, but away from the flock.
+fn Hunt.retreat(edit self, flock: Flock, scrub: Scrub) {
+  refuge = scrub.bushes.min_by(bush => {
+    (bush.at - @fox.at).length()
+      - min((bush.at - flock.pasture.center).length(), 36) * 1.3
+      - bush.radius * 4
+  })
+
+  @fox.bolt_to(refuge?.at else land.keep_inside(vec2(0, @fox.at.y)))
+  @suspicion = 0
+}
