@@ -2,13 +2,16 @@
 import browser
 import gpu
 import graphics
-import shading { vec2 }
+import shading { Vec2, vec2 }
 import ./art/scene
 import ./camera { Camera }
 import ./world { World, step_seconds }
 
 var screen: HTMLCanvasElement? = none
 var has_gpu: Bool? = none
+
+// Where the pointer is while it's held down, in the window's pixels.
+var pointer: Vec2? = none
 
 // A browser may take its GPU away, as after a long sleep, and then have none for a while.
 task find_gpu {
@@ -35,7 +38,7 @@ task play {
     unspent = min(unspent + F32(now - last_frame) / 1000, 6.25 * step_seconds)
     last_frame = now
     while unspent >= step_seconds {
-      world.step()
+      world.step(@pointer.map(at => camera.ground_at(at)))
       unspent -= step_seconds
     }
 
@@ -47,7 +50,15 @@ task play {
 
 view Page() {
   <main>
-    <canvas role="img" aria-label="A red field" on.mount={@screen = element}></canvas>
+    <canvas
+      role="img"
+      aria-label="A red field"
+      on.mount={@screen = element}
+      on.pointerdown={@pointer = vec2(F32(event.x), F32(event.y))}
+      on.pointermove={if @pointer is not none { @pointer = vec2(F32(event.x), F32(event.y)) }}
+      on.pointerup={@pointer = none}
+      on.pointercancel={@pointer = none}
+    ></canvas>
     if @has_gpu == false { <p>"This page needs WebGPU."</p> }
   </main>
 }

@@ -25,6 +25,25 @@ fn color_of(tab: BrowserTab, at: Vec2, height: F32 = 0) -> TestColor {
   tab.color_at(css("canvas"), x, y)
 }
 
+fn hold(tab: BrowserTab, at: Vec2) {
+  (x, y) = pixel_of(at, 0)
+  tab.point_at(css("canvas"), x, y)
+  tab.pointer_down()
+}
+
+// Drawing is slow without a real GPU, so only the last frame is drawn.
+fn skip(tab: BrowserTab, time: Duration) {
+  tab.set_gpu_drawing(false)
+  tab.set_frame_rate(10)
+  wait(time - 100ms)
+  tab.set_gpu_drawing(true)
+  wait(100ms)
+}
+
+fn is_fur(color: TestColor) -> Bool { color.r > 225 and 90 < color.g < 160 and color.b < 70 }
+
+fn is_warning(color: TestColor) -> Bool { color.r > 240 and color.g < 70 }
+
 fn is_earth(color: TestColor) -> Bool { color.r > 110 and color.r > color.g * 2 }
 
 fn is_gold(color: TestColor) -> Bool {
@@ -106,6 +125,29 @@ test "each sentry is at the top of its tree, against a dark badge with a bead" {
     expect color_of(tab, perch + vec2(1.3, 0), height + 0.95).r < 90
     expect is_gold(color_of(tab, perch + vec2(-1.05, 0), height - 0.49))
   }
+}
+
+test "the fox goes where it's led, and a sentry's stare fills its ring until the flock goes up" {
+  set_time_limit(120s)
+  tab = open_with_gpu()
+  expect is_fur(color_of(tab, World.opening().hunt.fox.at, 0.6))
+
+  // It's led to the edge of the shadow that it starts in, and then into the gold.
+  (hidden, exposed) = (vec2(20, 62), vec2(21, 54))
+  hold(tab, hidden)
+  skip(tab, 2s)
+  expect is_fur(color_of(tab, hidden, 0.6)) and not is_warning(color_of(tab, hidden + vec2(0, 4.2)))
+  tab.pointer_up()
+  hold(tab, exposed)
+  skip(tab, 900ms)
+  expect List
+    .filled_by(24, k => vec2(20.5, 57 + F32(k) / 3))
+    .any(at => is_warning(color_of(tab, at)))
+
+  tab.pointer_up()
+  skip(tab, 4s)
+  feeders = birds_in_the_open(World.opening()).filter(bird => bird.at.x < 45)
+  expect feeders.size >= 3 and feeders.all(bird => not is_plumage(color_of(tab, bird.at, 0.55)))
 }
 
 test "a browser with no GPU is told so" {

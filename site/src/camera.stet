@@ -17,3 +17,9 @@ pub fn Camera.view(self) -> Camera2d {
   size = @window * ((picture.bottom - picture.top) / @window.y)
   Camera2d { top_left: @center - size / 2, size }
 }
+
+// The place on the field that's drawn at a point of the window.
+pub fn Camera.ground_at(self, pointer: Vec2) -> Vec2 {
+  view = @view()
+  picture.ground_under(view.top_left + pointer / @window * view.size)
+}

@@ -75,7 +75,12 @@ fn paint_crest(edit brush: Brush, at: Vec2, bones: Skeleton, raised: F32) {
 fn paint_body(edit brush: Brush, at: Vec2, bones: Skeleton, pose: Pose) {
   Skeleton { hip, forward, head, .. } = bones
   down = forward.perpendicular()
-  tail_tip = hip - forward.rotate(direction((1 - pose.bow) * (1 - pose.spread) * 0.35)) * 0.76
+  tail_tip = hip
+    - forward.rotate(direction((1 - pose.bow) * (1 - pose.spread) * 0.35)) * mix(
+      0.25,
+      0.76,
+      pose.tail,
+    )
   tail = stroke(at, hip, tail_tip, 0.17, 0.095)
   trunk = stroke(at, hip - forward * 0.12, hip + forward * 0.17, 0.24, 0.31)
   body = blend(blend(trunk, tail, 0.1), disc(at, head, 0.235), 0.1)

@@ -1,19 +1,22 @@
 // Everything that stands on the field or flies over it. They share one list, so that they can be
 // drawn in order from far to near.
-import shading { Quad, Rgba, Vec2 }
+import shading { Quad, Rgba, Vec2, mix, smoothstep }
+import ../life/fox { Fox }
 import ../life/scrub { Bush }
 import ../world { World }
 import ./badge { Badge }
 import ./bush as bush_art
 import ./cockatoo { Cockatoo }
+import ./fox as fox_art
 import ./light { Light }
 import ./limb { Limb, limbs_of }
 
-pub type Figure = badge(Badge) | bird(Cockatoo) | bush(Bush) | limb(Limb)
+pub type Figure = badge(Badge) | bird(Cockatoo) | bush(Bush, opacity: F32) | fox(Fox) | limb(Limb)
 
 pub fn figures_of(world: World) -> List<Figure> {
-  var figures = List<Figure>()
-  for bush in world.scrub.bushes { figures.push(:bush(bush)) }
+  fox = world.hunt.fox
+  var figures: List<Figure> = [:fox(fox)]
+  for bush in world.scrub.bushes { figures.push(:bush(bush, opacity_of(bush, fox))) }
   for sentry in world.watch.sentries {
     (account, hunger) = (world.ledger.birds[sentry.bird], world.flock.birds[sentry.bird].hunger)
     figures.push(:badge(Badge.of(sentry, account, hunger)))
@@ -28,11 +31,17 @@ pub fn figures_of(world: World) -> List<Figure> {
   figures
 }
 
+// The birds can't see into a bush, but the viewer can while the fox is there.
+fn opacity_of(bush: Bush, fox: Fox) -> F32 {
+  mix(0.5, 1, smoothstep(bush.radius, bush.radius + 2, (bush.at - fox.at).length()))
+}
+
 fn Figure.nearness(self) -> F32 {
   match self {
     :badge(badge) => badge.foot.y
     :bird(bird) => bird.at.y + bird.height * 0.01
-    :bush(bush) => bush.at.y
+    :bush(bush, _) => bush.at.y
+    :fox(fox) => fox.at.y + 0.5
     :limb(limb) => limb.foot.y
   }
 }
@@ -41,7 +50,8 @@ pub fn Figure.quad(self, light: Light) -> Quad {
   match self {
     :badge(badge) => badge.quad()
     :bird(bird) => bird.quad()
-    :bush(bush) => bush_art.quad(bush)
+    :bush(bush, _) => bush_art.quad(bush)
+    :fox(fox) => fox_art.quad(fox)
     :limb(limb) => limb.quad(light)
   }
 }
@@ -50,7 +60,8 @@ pub fn Figure.color_at(self, point: Vec2, light: Light) -> Rgba {
   match self {
     :badge(badge) => badge.color_at(point, light)
     :bird(bird) => bird.color_at(point, light)
-    :bush(bush) => bush_art.color_at(bush, point, light)
+    :bush(bush, opacity) => bush_art.color_at(bush, point, light) * opacity
+    :fox(fox) => fox_art.color_at(fox, point, light)
     :limb(limb) => limb.color_at(point, light)
   }
 }

@@ -11,6 +11,7 @@ import ./ground
 import ./light { Light }
 import ./picture
 import ./shadow { Shadow }
+import ./signs { Sign, signs_in_air, signs_on_ground }
 import ./sky
 
 const shade = rgb(0.42, 0.38, 0.55)
@@ -37,7 +38,9 @@ pub fn draw(world: World, view: Camera2d, canvas: HTMLCanvasElement) {
       sky.hazed(lit * white.mix(shade, mark.b), point, light)
     })
 
+    draw_signs(edit pass, signs_on_ground(world), light)
     draw_figures(edit pass, figures, light)
+    draw_signs(edit pass, signs_in_air(world), light)
   })
 }
 
@@ -62,5 +65,14 @@ fn draw_figures(edit pass: RenderPass, figures: [Figure], light: Light) {
     :premultiplied,
     figure => figure.quad(light),
     (pixel, figure) => figure.color_at(pixel.position_2d(), light),
+  )
+}
+
+fn draw_signs(edit pass: RenderPass, signs: [Sign], light: Light) {
+  pass.draw_quads(
+    gpu.Buffer.of(signs),
+    :premultiplied,
+    sign => sign.quad(),
+    (pixel, sign) => sign.color_at(pixel.position_2d(), light),
   )
 }

@@ -22,7 +22,15 @@ pub fn Shadow.of(figure: Figure, light: Light) -> Shadow? {
         darkness: 0.9 / (1 + bird.height * 0.12),
       }
     }
-    :bush(bush) => Shadow {
+    :fox(fox) => {
+      under = cast(fox.at, vec2(0, -fox.height - 0.3), light)
+      Shadow {
+        from: under - vec2(fox.facing * 1.9, 0),
+        to: under + vec2(fox.facing, 0),
+        radius: 0.6,
+      }
+    }
+    :bush(bush, _) => Shadow {
       from: bush.at + vec2(0, 0.15),
       to: bush.at + light.slant * bush.radius * 0.6,
       radius: bush.radius,

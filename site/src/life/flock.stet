@@ -41,7 +41,7 @@ pub fn Flock.new(size: Size, edit ledger: Ledger, scrub: Scrub, seed: u32) -> Fl
 }
 
 pub fn Flock.step(edit self, seconds: F32, edit ledger: Ledger, around: Surroundings) {
-  @pasture.step(seconds, ledger.patches)
+  @pasture.step(seconds, ledger.patches, around.grove)
   @crowding.fill(0)
   for bird in @birds { @crowding[land.patch_at(bird.goal)] += 1 }
   for id in 0..@birds.size {
@@ -183,7 +183,9 @@ fn time_aloft(edit dice: Dice) -> F32 { dice.between(6, 10.5) }
 // Each bird has its own ring around the pasture, and aims a little way ahead along it.
 fn Flock.wheel(edit self, id: Size) {
   edit bird = @birds[id]
-  ahead = (bird.at - @pasture.center).normalize_or_zero().rotate(direction(0.75))
-  bird.goal = @pasture.center + ahead * mix(11, 33, random(id + 1000))
-  bird.goal_height = mix(2, 9, random(id + 2000)) - ahead.x * 2
+  ahead = (bird.at - @pasture.center).normalize_or_zero()
+    .rotate(direction(mix(0.3, 0.9, random(id + 3000))))
+  bird.goal =
+    @pasture.center + ahead * (mix(10, 44, random(id + 1000)) * vec2(1.1, 0.85).dot(ahead * ahead))
+  bird.goal_height = mix(1, 11, random(id + 2000)) - ahead.x * 2
 }

@@ -9,13 +9,13 @@ import ./land
 import ./scrub { Scrub }
 import ./watch { Watch }
 
-const leaping_distance: F32 = 4.2
+const leaping_distance: F32 = 3.8
 const biting_distance: F32 = 1.3
 const feeder_sight: F32 = 7
 
 // These are how much suspicion rises or falls in a second.
-const sentry_keenness: F32 = 1.15
-const feeder_keenness: F32 = 0.25
+const sentry_keenness: F32 = 1.9
+const feeder_keenness: F32 = 0.35
 const forgetting: F32 = 0.5
 
 // A bird that's looking out for danger. `perch` and `height` say where its head is.
@@ -68,7 +68,7 @@ fn Hunt.look_for_fox(edit self, seconds: F32, flock: Flock, watch: Watch, scrub:
   }
 
   // A fox that lies still is harder to make out.
-  keenness = min(@witnesses.sum(witness => witness.keenness), 2) * mix(0.55, 1, @fox.pace())
+  keenness = min(@witnesses.sum(witness => witness.keenness), 2.6) * mix(0.55, 1, @fox.pace())
   @suspicion =
     saturate(@suspicion + (if @witnesses.is_empty() { -forgetting } else { keenness }) * seconds)
 }
@@ -114,10 +114,10 @@ fn Hunt.bite(edit self, edit flock: Flock, scrub: Scrub) -> Outcry? {
   Outcry { alarm, witness, lost_feather: true }
 }
 
-// It runs for a bush that's close by, but away from the flock.
+// It runs for a large bush that's a short dash off, and away from the flock.
 fn Hunt.retreat(edit self, flock: Flock, scrub: Scrub) {
   refuge = scrub.bushes.min_by(bush => {
-    (bush.at - @fox.at).length()
+    ((bush.at - @fox.at).length() - 15).abs()
       - min((bush.at - flock.pasture.center).length(), 36) * 1.3
       - bush.radius * 4
   })

@@ -1,8 +1,9 @@
 // The part of the field that the flock is working. It creeps toward richer ground, and the birds
 // that it leaves on bare earth fly over the others to its front, so the whole flock rolls along.
-import shading { Vec2, vec2 }
+import shading { Vec2, smoothstep, vec2 }
 import ../rules/ledger { Seeds }
 import ./dice { Dice }
+import ./grove { Grove }
 import ./land
 
 pub const radius: F32 = 28
@@ -20,19 +21,25 @@ pub type Pasture {
 
 pub fn Pasture.new(center: Vec2) -> Pasture { Pasture { center, goal: center } }
 
-pub fn Pasture.step(edit self, seconds: F32, patches: [Seeds]) {
+pub fn Pasture.step(edit self, seconds: F32, patches: [Seeds], grove: Grove) {
   @center += (@goal - @center).normalize_or_zero()
     * min(@speed * seconds, (@goal - @center).length())
   @wait -= seconds
   if @wait > 0 { return }
   (@speed, @wait) = (creeping_speed, seconds_between_surveys)
-  @goal = best_ground(patches, at => -(at - @center).length() * 0.05)
+  @goal = best_ground(patches, at => appeal_of_trees(grove, at) - (at - @center).length() * 0.05)
 }
 
 pub fn Pasture.flee(edit self, fox: Vec2, patches: [Seeds]) {
   (@speed, @wait) = (fleeing_speed, 6)
   @goal =
     best_ground(patches, at => min((at - fox).length(), 48) * 0.4 - (at - @center).length() * 0.08)
+}
+
+// The flock would rather feed where there's a tree to watch from.
+fn appeal_of_trees(grove: Grove, at: Vec2) -> F32 {
+  nearest = grove.trees.map(tree => (tree.at - at).length()).min() else return 0
+  smoothstep(30, 10, nearest) * 2
 }
 
 // The place with the most seeds around it, once `preference` has been added.
