@@ -11,6 +11,8 @@ import ./rules/ledger { Ledger }
 
 pub const step_seconds: F32 = 1.0 / 60.0
 
+const most_trees = 16
+const most_bushes = 64
 const opening_steps = 14 * 60
 
 // This many patches, chosen at random, get a chance to ripen a seed in each step.
@@ -50,6 +52,7 @@ pub fn World.step(edit self, lead: Vec2? = none) {
   @time += step_seconds
   @ripen_seeds()
   @grove.step(step_seconds)
+  @scrub.step(step_seconds)
   @flock.step(step_seconds, edit @ledger, Surroundings {
     scrub: @scrub,
     grove: @grove,
@@ -73,3 +76,32 @@ fn World.ripen_seeds(edit self) {
     if @ledger.patches[patch] < land.fertility(patch) { @ledger.ripen(patch) }
   }
 }
+
+// ## What the viewer can change
+
+pub type Refusal = off_the_field | no_room | too_many
+
+pub fn World.plant_tree(edit self, at: Vec2) {
+  if not land.contains(at) { fail Refusal.off_the_field }
+  if @grove.trees.size >= most_trees { fail Refusal.too_many }
+  is_in_scrub = @scrub.bushes.any(bush => (bush.at - at).length() < bush.grown_radius + 0.8)
+  if is_in_scrub or @grove.is_near(at, 3) { fail Refusal.no_room }
+  @grove.add(at)
+}
+
+// Whoever is on its perch, or on the way there, is let off duty.
+pub fn World.fell_tree(edit self, id: Int) {
+  @grove.remove(id)
+  if @ledger.birds.find_where(bird => bird.perch() == id) is some(bird) { @ledger.stand_down(bird) }
+}
+
+// A bush is kept off the foot of a tree, where it would blind the sentry.
+pub fn World.plant_bush(edit self, at: Vec2) {
+  radius = @dice.between(1.5, 2.7)
+  if not land.contains(at) { fail Refusal.off_the_field }
+  if @scrub.bushes.size >= most_bushes { fail Refusal.too_many }
+  if @grove.is_near(at, radius + 0.8) { fail Refusal.no_room }
+  @scrub.add(at, radius)
+}
+
+pub fn World.clear_bush(edit self, index: Size) { @scrub.remove(index) }

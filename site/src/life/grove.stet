@@ -27,13 +27,17 @@ pub fn Grove.new() -> Grove {
   grove
 }
 
-fn Grove.add(edit self, at: Vec2) {
+pub fn Grove.add(edit self, at: Vec2) {
   @trees.push(Tree { id: @next_id, at })
   @next_id += 1
 }
+
+pub fn Grove.remove(edit self, id: Int) { @trees.retain(tree => tree.id != id) }
 
 pub fn Grove.step(edit self, seconds: F32) {
   for edit tree in @trees { tree.age += seconds }
 }
 
 pub fn Grove.find(self, id: Int) -> Tree? { @trees.first_where(tree => tree.id == id) }
+
+pub fn Grove.is_near(self, at: Vec2, gap: F32) -> Bool { @trees.any(tree => (tree.at - at).length() < gap) }

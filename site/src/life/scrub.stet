@@ -3,9 +3,11 @@ import shading { Vec2, vec2 }
 import ../rules/sight { Cover }
 import ./land
 
+const growing_speed: F32 = 6
+
 pub type Species = saltbush | spinifex
 
-pub data Bush { at: Vec2, radius: F32, species: Species }
+pub data Bush { at: Vec2, radius: F32, grown_radius: F32, species: Species }
 
 pub fn Bush.cover(self) -> Cover {
   Cover { center: land.to_point(@at), radius: land.to_distance(@radius) }
@@ -27,13 +29,28 @@ const first_bushes: [(F32, F32, F32); _] = [
 pub fn Scrub.new() -> Scrub {
   var scrub = Scrub {}
   for (x, y, radius) in first_bushes { scrub.add(vec2(x, y), radius) }
+  scrub.step(1)
   scrub
 }
 
-fn Scrub.add(edit self, at: Vec2, radius: F32) {
-  bush = Bush { at, radius, species: if radius < 1.85 { :spinifex } else { :saltbush } }
+pub fn Scrub.add(edit self, at: Vec2, grown_radius: F32) {
+  bush = Bush { at, radius: 0.3, grown_radius, species: if grown_radius < 1.85 { :spinifex } else { :saltbush } }
   @bushes.push(bush)
   @cover.push(bush.cover())
+}
+
+pub fn Scrub.remove(edit self, index: Size) {
+  _ = @bushes.remove(index)
+  _ = @cover.remove(index)
+}
+
+pub fn Scrub.step(edit self, seconds: F32) {
+  for index in 0..@bushes.size {
+    edit bush = @bushes[index]
+    if bush.radius == bush.grown_radius { continue }
+    bush.radius = min(bush.radius + growing_speed * seconds, bush.grown_radius)
+    @cover[index] = bush.cover()
+  }
 }
 
 // Whether a place is inside a bush, or within `gap` of one.
