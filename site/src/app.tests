@@ -2,6 +2,7 @@ import shading { Vec2, vec2 }
 import test_tabs { BrowserTab, TestColor, css, open_blank_tab, open_tab, wait }
 import ./art/picture
 import ./life/bird { Bird }
+import ./world { World }
 
 with test_tabs
 
@@ -148,6 +149,75 @@ test "the fox goes where it's led, and a sentry's stare fills its ring until the
   skip(tab, 4s)
   feeders = birds_in_the_open(World.opening()).filter(bird => bird.at.x < 45)
   expect feeders.size >= 3 and feeders.all(bird => not is_plumage(color_of(tab, bird.at, 0.55)))
+}
+
+fn tap(tab: BrowserTab, at: Vec2) {
+  hold(tab, at)
+  tab.pointer_up()
+}
+
+test "a tree and a bush stand where they're planted, until they're tapped again" {
+  set_time_limit(120s)
+  tab = open_with_gpu()
+  (tree, bush) = (vec2(122, 58), vec2(6, 50))
+  tab.click("Tree")
+  expect tab.texts(css(".hint"))
+    == ["Tap to plant a dead tree for a lookout, or tap a tree to fell it."]
+  tap(tab, tree)
+  tab.click("Bush")
+  tap(tab, bush)
+  skip(tab, 1s)
+  expect shows_trunk(tab, tree) and is_leaf(color_of(tab, bush, 0.5))
+
+  tap(tab, bush)
+  tab.click("Tree")
+  tap(tab, tree - vec2(0, 8))
+  skip(tab, 200ms)
+  expect is_earth(color_of(tab, tree, 0.3)) and is_earth(color_of(tab, bush, 0.5))
+}
+
+// These tests only read the page's text, so they don't draw.
+fn open_undrawn() -> BrowserTab {
+  tab = open_blank_tab()
+  tab.add_gpu()
+  tab.set_gpu_drawing(false)
+  tab.resize(1024, 624)
+  tab.set_frame_rate(10)
+  tab.set_reduced_motion(true)
+  tab.visit("/")
+  wait(300ms)
+  tab
+}
+
+fn tallies(tab: BrowserTab) -> List<Text> { tab.texts(css(".tallies dd")) }
+
+test "the tallies follow the world, which starts paused for someone who wants less motion" {
+  set_time_limit(120s)
+  tab = open_undrawn()
+  world = World.opening()
+  at_ease = world.flock.birds.count(bird => bird.activity == :feeding and bird.is_relaxed)
+  first = ["{world.watch.sentries.size}", "{at_ease / 32 * 5}%", "{world.watch.turns}", "0", "0"]
+  expect tab.texts(css(".tallies dt")) == ["On watch", "At ease", "Turns", "Fox foiled", "Feathers"]
+  expect tallies(tab) == first
+  wait(10s)
+  expect tallies(tab) == first
+
+  tab.click("Play")
+  hold(tab, vec2(21, 46))
+  wait(2500ms)
+  tab.pointer_up()
+  wait(2s)
+  expect tallies(tab)[1] == "0%" and tallies(tab)[3..] == ["1", "0"]
+}
+
+test "a tap that can't plant anything says why" {
+  set_time_limit(120s)
+  tab = open_undrawn()
+  tab.click("Tree")
+  tap(tab, vec2(64, -6))
+  expect tab.is_visible("That's outside the field.")
+  tap(tab, vec2(120, 22))
+  expect tab.is_visible("There's no room for it there.")
 }
 
 test "a browser with no GPU is told so" {

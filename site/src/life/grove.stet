@@ -40,4 +40,6 @@ pub fn Grove.step(edit self, seconds: F32) {
 
 pub fn Grove.find(self, id: Int) -> Tree? { @trees.first_where(tree => tree.id == id) }
 
-pub fn Grove.is_near(self, at: Vec2, gap: F32) -> Bool { @trees.any(tree => (tree.at - at).length() < gap) }
+pub fn Grove.is_near(self, at: Vec2, gap: F32) -> Bool {
+  @trees.any(tree => (tree.at - at).length() < gap)
+}

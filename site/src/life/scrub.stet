@@ -34,7 +34,13 @@ pub fn Scrub.new() -> Scrub {
 }
 
 pub fn Scrub.add(edit self, at: Vec2, grown_radius: F32) {
-  bush = Bush { at, radius: 0.3, grown_radius, species: if grown_radius < 1.85 { :spinifex } else { :saltbush } }
+  bush = Bush {
+    at,
+    radius: 0.3,
+    grown_radius,
+    species: if grown_radius < 1.85 { :spinifex } else { :saltbush },
+  }
+
   @bushes.push(bush)
   @cover.push(bush.cover())
 }

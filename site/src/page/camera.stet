@@ -1,7 +1,7 @@
 // Which part of the picture the window shows.
 import shading { Camera2d, Vec2, vec2 }
-import ./art/picture
-import ./life/land
+import ../art/picture
+import ../life/land
 
 // `window` is the window's size in CSS pixels.
 pub type Camera {

@@ -1,0 +1,54 @@
+// The title, the tallies and the toolbar, which lie over the picture.
+import icons { Drawing, Icon }
+import ./stage
+import ./tool { Tool }
+
+pub view Masthead() {
+  live birds = stage.world.flock.birds
+  live at_ease =
+    @birds.count(bird => bird.activity == :feeding and bird.is_relaxed) * 20 / @birds.size * 5
+
+  <header class="masthead">
+    <hgroup>
+      <h1>"Who Takes the Lookout"</h1>
+      <p>"Full birds keep watch. Hungry birds come down. Gold is what they can see."</p>
+    </hgroup>
+    <dl class="tallies">
+      <div><dt>"On watch"</dt><dd>{stage.world.watch.sentries.size}</dd></div>
+      <div><dt>"At ease"</dt><dd>"{@at_ease}%"</dd></div>
+      <div><dt>"Turns"</dt><dd>{stage.world.watch.turns}</dd></div>
+      <div><dt>"Fox foiled"</dt><dd>{stage.world.hunt.times_foiled}</dd></div>
+      <div><dt>"Feathers"</dt><dd>{stage.world.hunt.feathers}</dd></div>
+    </dl>
+  </header>
+}
+
+table icon_of(tool: Tool) -> Drawing {
+  :fox  => icons.paw_print
+  :tree => icons.tree_pine
+  :bush => icons.shrub
+}
+
+pub view Toolbar() {
+  live pause_label = if stage.is_paused { "Play" } else { "Pause" }
+
+  <footer class="toolbar">
+    <p class="hint">{stage.tool.hint}</p>
+    <div class="tools">
+      for tool in Tool.all {
+        <button class="ghost" aria-pressed={stage.tool == tool} on.click={stage.choose(tool)}>
+          <Icon name={icon_of(tool)}/>
+          {tool.label}
+        </button>
+      }
+      <button
+        class="ghost icon"
+        aria-label={@pause_label}
+        data-tip={@pause_label}
+        on.click={stage.toggle_pause()}
+      >
+        <Icon name={if stage.is_paused { icons.play } else { icons.pause }}/>
+      </button>
+    </div>
+  </footer>
+}

@@ -1,0 +1,103 @@
+// The page's state, and the loop that steps the world and draws it. The world is kept on the CPU,
+// so it outlasts the loss of the GPU.
+import browser
+import gpu
+import graphics
+import shading { Vec2, vec2 }
+import extra/gestures
+import widgets/toasts
+import ../art/scene
+import ../world { Refusal, World, step_seconds }
+import ./camera { Camera }
+import ./tool { Tool }
+
+pub var has_gpu: Bool? = none
+pub var world = World.opening()
+pub var tool = Tool.fox
+pub var is_paused = Window.matches_media("(prefers-reduced-motion: reduce)")
+
+var camera = Camera()
+var pointers = gestures.Pointers.new()
+
+// Where the pointer is while it leads the fox, in the window's pixels.
+var leash: Vec2? = none
+
+// A browser may take its GPU away, as after a long sleep, and then have none for a while.
+task find_gpu {
+  loop {
+    @has_gpu = await gpu.start()
+    if @has_gpu == true {
+      await gpu.lost()
+      @has_gpu = none
+    }
+
+    await sleep(2s)
+  }
+}
+
+pub fn play(canvas: HTMLCanvasElement) {
+  var last_frame = await Window.next_frame(), unspent = step_seconds / 4
+  loop {
+    now = await Window.next_frame()
+
+    // Steps are all the same length. A hidden tab gets no frames, so the gap is limited.
+    seconds = min(F32(now - last_frame) / 1000, 6 * step_seconds)
+    last_frame = now
+    if @has_gpu != true { continue }
+    graphics.resize_to_display(canvas)
+    @camera.resize(vec2(F32(canvas.client_width), F32(canvas.client_height)))
+    if not @is_paused { unspent += seconds }
+    while unspent >= step_seconds {
+      step()
+      unspent -= step_seconds
+    }
+
+    scene.draw(@world, @camera.view(), canvas)
+  }
+}
+
+fn step() {
+  @world.step(@leash.map(pointer => @camera.ground_at(pointer)))
+}
+
+pub fn choose(chosen: Tool) { (@tool, @leash) = (chosen, none) }
+
+pub fn toggle_pause() { @is_paused = not @is_paused }
+
+// ## The pointer
+
+fn position_of(event: PointerEvent) -> Vec2 { vec2(F32(event.x), F32(event.y)) }
+
+pub fn press(event: PointerEvent) {
+  @pointers.press(event)
+  @leash = if @tool == :fox and @pointers.count() == 1 { position_of(event) } else { none }
+  if @leash is not none { @is_paused = false }
+}
+
+pub fn move(event: PointerEvent) {
+  _ = @pointers.move(event)
+  if @leash is not none { @leash = position_of(event) }
+}
+
+pub fn lift(event: PointerEvent) {
+  @leash = none
+  if @pointers.lift(event) { tap(position_of(event)) }
+}
+
+pub fn cancel(event: PointerEvent) {
+  @leash = none
+  @pointers.cancel(event)
+}
+
+fn tap(pointer: Vec2) {
+  @is_paused = false
+  _ = @tool.tap(edit @world, @camera.ground_at(pointer)) catch refusal {
+    toasts.show(explain(refusal), kind: :warning, duration: 3s)
+  }
+}
+
+table explain(refusal: Refusal) -> Str {
+  :off_the_field => "That's outside the field."
+  :no_room       => "There's no room for it there."
+  :too_many      => "The field can't take any more. Tap one to remove it."
+}
