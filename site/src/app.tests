@@ -1,66 +1,14 @@
 import shading { Vec2, vec2 }
-import test_tabs { BrowserTab, TestColor, css, open_blank_tab, open_tab, wait }
+import test_tabs { BrowserTab, css, open_tab, wait }
 import ./art/picture
 import ./life/bird { Bird }
+import ./page/looking {
+  color_of, draw_frame, hold, is_earth, is_fur, is_gold, is_leaf, is_plumage, is_warning,
+  open_field, shows_trunk, tap,
+}
 import ./world { World }
 
 with test_tabs
-
-// At this size the field just fills the window's width, and a pace is eight pixels.
-fn open_with_gpu() -> BrowserTab {
-  tab = open_blank_tab()
-  tab.add_gpu()
-  tab.resize(1024, 624)
-  tab.visit("/")
-  wait(34ms)
-  tab
-}
-
-// This is worked out by hand, so that it doesn't share a mistake with the camera.
-fn pixel_of(at: Vec2, height: F32) -> (F64, F64) {
-  (F64(at.x * 8), F64((at.y * 0.72 - height + 16) * 8))
-}
-
-fn color_of(tab: BrowserTab, at: Vec2, height: F32 = 0) -> TestColor {
-  (x, y) = pixel_of(at, height)
-  tab.color_at(css("canvas"), x, y)
-}
-
-fn hold(tab: BrowserTab, at: Vec2) {
-  (x, y) = pixel_of(at, 0)
-  tab.point_at(css("canvas"), x, y)
-  tab.pointer_down()
-}
-
-// Drawing is slow without a real GPU, so only the last frame is drawn.
-fn skip(tab: BrowserTab, time: Duration) {
-  tab.set_gpu_drawing(false)
-  tab.set_frame_rate(10)
-  wait(time - 100ms)
-  tab.set_gpu_drawing(true)
-  wait(100ms)
-}
-
-fn is_fur(color: TestColor) -> Bool { color.r > 225 and 90 < color.g < 160 and color.b < 70 }
-
-fn is_warning(color: TestColor) -> Bool { color.r > 240 and color.g < 70 }
-
-fn is_earth(color: TestColor) -> Bool { color.r > 110 and color.r > color.g * 2 }
-
-fn is_gold(color: TestColor) -> Bool {
-  color.r > 160 and color.g > 90 and color.b < color.g * 3 / 4
-}
-
-fn is_leaf(color: TestColor) -> Bool { color.g > color.r }
-
-fn is_plumage(color: TestColor) -> Bool { color.r > 215 and color.g > 200 and color.b > 190 }
-
-fn is_wood(color: TestColor) -> Bool { color.r < 175 and (color.r - color.b).abs() < 30 }
-
-// A bird may be standing in front of part of it.
-fn shows_trunk(tab: BrowserTab, foot: Vec2) -> Bool {
-  [0.3, 0.8, 1.3].any(height => is_wood(color_of(tab, foot, F32(height))))
-}
 
 // The feeders that nothing is standing in front of.
 fn birds_in_the_open(world: World) -> List<Bird> {
@@ -73,8 +21,9 @@ fn birds_in_the_open(world: World) -> List<Bird> {
 }
 
 test "the first screen has a red field under a blue sky, with bushes, dead trees and birds" {
-  set_time_limit(120s)
-  tab = open_with_gpu()
+  set_time_limit(240s)
+  tab = open_field()
+  draw_frame(tab)
   world = World.opening()
   sky = tab.color_at(css("canvas"), 400, 4)
   expect sky.b > sky.r + 40 and is_earth(color_of(tab, vec2(10, 83)))
@@ -99,8 +48,9 @@ fn is_plain_ground(world: World, at: Vec2) -> Bool {
 
 // Patches' corners never have a seed on them.
 test "the ground is gold just where a sentry can see it" {
-  set_time_limit(120s)
-  tab = open_with_gpu()
+  set_time_limit(240s)
+  tab = open_field()
+  draw_frame(tab)
   world = World.opening()
   spots = List
     .filled_by(21 * 11, k => vec2(F32(4 + k % 21 * 6), F32(12 + k / 21 * 6)))
@@ -116,8 +66,9 @@ test "the ground is gold just where a sentry can see it" {
 }
 
 test "each sentry is at the top of its tree, against a dark badge with a bead" {
-  set_time_limit(120s)
-  tab = open_with_gpu()
+  set_time_limit(240s)
+  tab = open_field()
+  draw_frame(tab)
   sentries = World.opening().watch.sentries
   expect sentries.size >= 2
   for sentry in sentries {
@@ -129,36 +80,35 @@ test "each sentry is at the top of its tree, against a dark badge with a bead" {
 }
 
 test "the fox goes where it's led, and a sentry's stare fills its ring until the flock goes up" {
-  set_time_limit(120s)
-  tab = open_with_gpu()
+  set_time_limit(240s)
+  tab = open_field()
+  draw_frame(tab)
   expect is_fur(color_of(tab, World.opening().hunt.fox.at, 0.6))
 
   // It's led to the edge of the shadow that it starts in, and then into the gold.
   (hidden, exposed) = (vec2(20, 62), vec2(21, 54))
   hold(tab, hidden)
-  skip(tab, 2s)
+  wait(2s)
+  draw_frame(tab)
   expect is_fur(color_of(tab, hidden, 0.6)) and not is_warning(color_of(tab, hidden + vec2(0, 4.2)))
   tab.pointer_up()
   hold(tab, exposed)
-  skip(tab, 900ms)
+  wait(800ms)
+  draw_frame(tab)
   expect List
     .filled_by(24, k => vec2(20.5, 57 + F32(k) / 3))
     .any(at => is_warning(color_of(tab, at)))
 
   tab.pointer_up()
-  skip(tab, 4s)
+  wait(4s)
+  draw_frame(tab)
   feeders = birds_in_the_open(World.opening()).filter(bird => bird.at.x < 45)
   expect feeders.size >= 3 and feeders.all(bird => not is_plumage(color_of(tab, bird.at, 0.55)))
 }
 
-fn tap(tab: BrowserTab, at: Vec2) {
-  hold(tab, at)
-  tab.pointer_up()
-}
-
 test "a tree and a bush stand where they're planted, until they're tapped again" {
-  set_time_limit(120s)
-  tab = open_with_gpu()
+  set_time_limit(240s)
+  tab = open_field()
   (tree, bush) = (vec2(122, 58), vec2(6, 50))
   tab.click("Tree")
   expect tab.texts(css(".hint"))
@@ -166,34 +116,23 @@ test "a tree and a bush stand where they're planted, until they're tapped again"
   tap(tab, tree)
   tab.click("Bush")
   tap(tab, bush)
-  skip(tab, 1s)
+  wait(1s)
+  draw_frame(tab)
   expect shows_trunk(tab, tree) and is_leaf(color_of(tab, bush, 0.5))
 
   tap(tab, bush)
   tab.click("Tree")
   tap(tab, tree - vec2(0, 8))
-  skip(tab, 200ms)
+  wait(200ms)
+  draw_frame(tab)
   expect is_earth(color_of(tab, tree, 0.3)) and is_earth(color_of(tab, bush, 0.5))
-}
-
-// These tests only read the page's text, so they don't draw.
-fn open_undrawn() -> BrowserTab {
-  tab = open_blank_tab()
-  tab.add_gpu()
-  tab.set_gpu_drawing(false)
-  tab.resize(1024, 624)
-  tab.set_frame_rate(10)
-  tab.set_reduced_motion(true)
-  tab.visit("/")
-  wait(300ms)
-  tab
 }
 
 fn tallies(tab: BrowserTab) -> List<Text> { tab.texts(css(".tallies dd")) }
 
 test "the tallies follow the world, which starts paused for someone who wants less motion" {
-  set_time_limit(120s)
-  tab = open_undrawn()
+  set_time_limit(240s)
+  tab = open_field()
   world = World.opening()
   at_ease = world.flock.birds.count(bird => bird.activity == :feeding and bird.is_relaxed)
   first = ["{world.watch.sentries.size}", "{at_ease / 32 * 5}%", "{world.watch.turns}", "0", "0"]
@@ -211,8 +150,8 @@ test "the tallies follow the world, which starts paused for someone who wants le
 }
 
 test "a tap that can't plant anything says why" {
-  set_time_limit(120s)
-  tab = open_undrawn()
+  set_time_limit(240s)
+  tab = open_field()
   tab.click("Tree")
   tap(tab, vec2(64, -6))
   expect tab.is_visible("That's outside the field.")

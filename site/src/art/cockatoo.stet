@@ -1,6 +1,8 @@
 // A sulphur-crested cockatoo, seen from the side. It's drawn facing right, with its feet at (0, 0)
 // and y running down, and is then mirrored if it faces left.
-import shading { Quad, Rgb, Rgba, Vec2, cos, direction, mix, sin, smoothstep, srgb, vec2 }
+import shading {
+  Quad, Rgb, Rgba, Vec2, cos, direction, mix, sin, smoothstep, srgb, transparent, vec2,
+}
 import ../life/bird { Bird, Pose }
 import ./brush { Brush, blend, disc, stroke }
 import ./light { Light }
@@ -42,6 +44,7 @@ fn Cockatoo.skeleton(self, time: F32) -> Skeleton {
 
 pub fn Cockatoo.color_at(self, point: Vec2, light: Light) -> Rgba {
   at = (point - picture.place(@at, @height)) * vec2(@pose.facing, 1) / @size
+  if (at - vec2(0, -0.8)).length() > 1.3 + @pose.spread * 0.5 { return transparent }
   bones = @skeleton(light.time)
   var brush = Brush { pixel: light.pixel / @size }
   if @pose.spread > 0.05 { paint_wing(edit brush, at, bones, @pose, is_near: false) }

@@ -44,7 +44,7 @@ pub fn play(canvas: HTMLCanvasElement) {
     seconds = min(F32(now - last_frame) / 1000, 6 * step_seconds)
     last_frame = now
     if @has_gpu != true { continue }
-    graphics.resize_to_display(canvas)
+    graphics.resize_to_display(canvas, most_pixels: 3_000_000)
     @camera.resize(vec2(F32(canvas.client_width), F32(canvas.client_height)))
     if not @is_paused { unspent += seconds }
     while unspent >= step_seconds {
