@@ -38,6 +38,8 @@ canvas { position: fixed; inset: 0; width: 100%; height: 100%; touch-action: non
 .tools { display: flex; gap: 0.15rem; padding: 0.3rem; border-radius: 1rem; background: var(--glass); pointer-events: auto; }
 .tools button { color: var(--cream); }
 .tools button[aria-pressed="true"] { color: #2b1420; background: var(--gold); }
+.zoom { pointer-events: auto; }
+.toasts { --toasts-inset: auto auto 1rem 1rem; }
 
 .no-gpu { position: fixed; inset: 45% auto auto 50%; translate: -50%; }
 
@@ -52,5 +54,5 @@ canvas { position: fixed; inset: 0; width: 100%; height: 100%; touch-action: non
 @media (max-width: 36rem) {
   .tallies { flex: 1 100%; justify-content: space-between; }
   .tools button:not(.icon) { flex-direction: column; gap: 0; height: auto; padding: 0.3rem 0.7rem; font-size: 0.75rem; }
-  .toasts { --toasts-inset: auto 1rem 7rem auto; }
+  .toasts { --toasts-inset: auto auto 7rem 1rem; }
 }

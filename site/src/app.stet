@@ -15,6 +15,7 @@ view Page() {
       on.pointermove={stage.move(event)}
       on.pointerup={stage.lift(event)}
       on.pointercancel={stage.cancel(event)}
+      on.wheel.prevent={stage.turn_wheel(event)}
     ></canvas>
     <Masthead/>
     if stage.has_gpu == false {

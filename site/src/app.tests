@@ -162,3 +162,25 @@ test "a tap that can't plant anything says why" {
 test "a browser with no GPU is told so" {
   expect open_tab("/").is_visible("This page needs WebGPU.")
 }
+
+// The fox lies 0.6 paces high, and at twice the zoom a pace is sixteen pixels.
+test "the picture can be zoomed and dragged, and Show all puts it back" {
+  set_time_limit(240s)
+  tab = open_field()
+  fox = World.opening().hunt.fox.at
+  tab.click("Zoom in")
+  tab.click("Bush")
+  tab.point_at(css("canvas"), 100, 500)
+  tab.pointer_down()
+  tab.point_at(css("canvas"), 500, 300)
+  tab.pointer_up()
+  draw_frame(tab)
+  (x, y) = (512 + (fox.x - 64) * 16 + 400, 312 + (fox.y * 0.72 - 0.6 - 23) * 16 - 200)
+  expect is_fur(tab.color_at(css("canvas"), F64(x), F64(y)))
+
+  tab.click("Show all")
+  draw_frame(tab)
+  expect is_fur(color_of(tab, fox, 0.6)) and tab.is_disabled("Zoom out")
+  tab.scroll_by(css("canvas"), 0, -200)
+  expect tab.is_enabled("Zoom out")
+}

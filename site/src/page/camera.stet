@@ -1,25 +1,54 @@
-// Which part of the picture the window shows.
-import shading { Camera2d, Vec2, vec2 }
-import ../art/picture
+// Which part of the picture the window shows. Zoomed all the way out, that's its whole height.
+import shading { Camera2d, Vec2, clamp, vec2 }
+import ../art/picture { bottom, top }
 import ../life/land
 
-// `window` is the window's size in CSS pixels.
+const closest_zoom: F32 = 6
+
+// `window` is the window's size in CSS pixels, and pointers are measured in those too.
 pub type Camera {
-  center: Vec2 = vec2(land.width / 2, (picture.top + picture.bottom) / 2),
+  pub readonly zoom: F32 = 1,
+  center: Vec2 = vec2(land.width / 2, (top + bottom) / 2),
   window: Vec2 = vec2(1, 1),
 }
 
 pub fn Camera.new() -> Camera { Camera {} }
 
-pub fn Camera.resize(edit self, window: Vec2) { @window = window.max(vec2(1, 1)) }
+pub fn Camera.view(self) -> Camera2d { Camera2d { top_left: @center - @size() / 2, size: @size() } }
 
-pub fn Camera.view(self) -> Camera2d {
-  size = @window * ((picture.bottom - picture.top) / @window.y)
-  Camera2d { top_left: @center - size / 2, size }
+fn Camera.size(self) -> Vec2 { @window * ((bottom - top) / @zoom / @window.y) }
+
+fn Camera.point_at(self, pointer: Vec2) -> Vec2 { @center + (pointer / @window - 0.5) * @size() }
+
+// The place on the field that's drawn under a pointer.
+pub fn Camera.ground_at(self, pointer: Vec2) -> Vec2 { picture.ground_under(@point_at(pointer)) }
+
+pub fn Camera.can_zoom_in(self) -> Bool { @zoom < closest_zoom }
+
+pub fn Camera.resize(edit self, window: Vec2) {
+  @window = window.max(vec2(1, 1))
+  @stay_on_field()
 }
 
-// The place on the field that's drawn at a point of the window.
-pub fn Camera.ground_at(self, pointer: Vec2) -> Vec2 {
-  view = @view()
-  picture.ground_under(view.top_left + pointer / @window * view.size)
+// Whatever was under the pointer before it moved stays under it, until an edge stops that.
+pub fn Camera.drag(edit self, pointer: Vec2, moved: Vec2, scale: F32) {
+  held = @point_at(pointer - moved)
+  @zoom = clamp(@zoom * scale, 1, closest_zoom)
+  @center += held - @point_at(pointer)
+  @stay_on_field()
+}
+
+pub fn Camera.zoom_by(edit self, scale: F32) { @drag(@window / 2, Vec2.zero(), scale) }
+
+// Drifts after a place on the field, once that has left the middle of the window.
+pub fn Camera.follow(edit self, at: Vec2, seconds: F32) {
+  (offset, slack) = (picture.place(at) - @center, @size() * 0.15)
+  @center += (offset - offset.max(-slack).min(slack)) * (seconds * 1.5)
+  @stay_on_field()
+}
+
+fn Camera.stay_on_field(edit self) {
+  (corner, span) = (vec2(0, top), vec2(land.width, bottom - top))
+  half = @size().min(span) / 2
+  @center = @center.max(corner + half).min(corner + span - half)
 }

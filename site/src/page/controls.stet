@@ -1,4 +1,5 @@
 // The title, the tallies and the toolbar, which lie over the picture.
+import extra/zoomable/buttons
 import icons { Drawing, Icon }
 import ./stage
 import ./tool { Tool }
@@ -49,6 +50,13 @@ pub view Toolbar() {
       >
         <Icon name={if stage.is_paused { icons.play } else { icons.pause }}/>
       </button>
+    </div>
+    <div class="zoom wide-only">
+      <buttons.Buttons
+        can_zoom_in={stage.camera.can_zoom_in()}
+        can_zoom_out={stage.camera.zoom > 1}
+        on.zoom={stage.zoom_by(F32(value))}
+      />
     </div>
   </footer>
 }

@@ -11,12 +11,17 @@ import ../world { Refusal, World, step_seconds }
 import ./camera { Camera }
 import ./tool { Tool }
 
+const camera_patience: F32 = 10
+
 pub var has_gpu: Bool? = none
 pub var world = World.opening()
 pub var tool = Tool.fox
 pub var is_paused = Window.matches_media("(prefers-reduced-motion: reduce)")
 
-var camera = Camera()
+pub var camera = Camera()
+
+// The camera stays where the viewer has put it for this many more seconds.
+var camera_rest: F32 = 0
 var pointers = gestures.Pointers.new()
 
 // Where the pointer is while it leads the fox, in the window's pixels.
@@ -52,6 +57,7 @@ pub fn play(canvas: HTMLCanvasElement) {
       unspent -= step_seconds
     }
 
+    aim_camera(seconds)
     scene.draw(@world, @camera.view(), canvas)
   }
 }
@@ -59,6 +65,19 @@ pub fn play(canvas: HTMLCanvasElement) {
 fn step() {
   @world.step(@leash.map(pointer => @camera.ground_at(pointer)))
 }
+
+// A window that's too narrow for the whole field follows the flock, or the fox while it's led.
+fn aim_camera(seconds: F32) {
+  @camera_rest = max(@camera_rest - seconds, 0)
+  if @leash is not none {
+    @camera.follow(@world.hunt.fox.at, seconds)
+    @camera_rest = camera_patience
+  } else if @camera_rest == 0 and @camera.zoom == 1 and not @is_paused {
+    @camera.follow(@world.flock.pasture.center, seconds)
+  }
+}
+
+pub fn zoom_by(scale: F32) { @camera.zoom_by(scale) }
 
 pub fn choose(chosen: Tool) { (@tool, @leash) = (chosen, none) }
 
@@ -75,8 +94,20 @@ pub fn press(event: PointerEvent) {
 }
 
 pub fn move(event: PointerEvent) {
-  _ = @pointers.move(event)
-  if @leash is not none { @leash = position_of(event) }
+  motion = @pointers.move(event)
+  if @leash is not none {
+    @leash = position_of(event)
+  } else if motion is some(drag) {
+    move_camera(drag)
+  }
+}
+
+pub fn turn_wheel(event: PointerEvent) { move_camera(gestures.wheel(event, always_zooms: true)) }
+
+fn move_camera(motion: gestures.Motion) {
+  (pointer, moved) = (vec2(F32(motion.x), F32(motion.y)), vec2(F32(motion.dx), F32(motion.dy)))
+  @camera.drag(pointer, moved, F32(motion.scale))
+  @camera_rest = camera_patience
 }
 
 pub fn lift(event: PointerEvent) {

@@ -1,0 +1,34 @@
+fn camera_in(width: F32, height: F32) -> Camera {
+  var camera = Camera()
+  camera.resize(vec2(width, height))
+  camera
+}
+
+fn is_about(a: Vec2, b: Vec2) -> Bool { (a - b).length() < 0.01 }
+
+test "zooming keeps the same ground under the pointer" {
+  var camera = camera_in(1024, 624)
+  expect is_about(camera.ground_at(vec2(240, 416)), vec2(30, 50))
+  camera.drag(vec2(240, 416), Vec2.zero(), 3)
+  expect is_about(camera.ground_at(vec2(240, 416)), vec2(30, 50))
+  camera.drag(vec2(300, 400), vec2(60, -16), 1)
+  expect is_about(camera.ground_at(vec2(300, 400)), vec2(30, 50))
+}
+
+test "no gesture takes a phone's window off the picture" (gestures: List<(i16, i16, u8)>) {
+  var camera = camera_in(390, 800)
+  for (x, y, scale) in gestures {
+    camera.drag(vec2(100, 300), vec2(F32(x), F32(y)), F32(scale) / 64)
+    view = camera.view()
+    far_corner = view.top_left + view.size
+    expect view.top_left.x > -0.01 and view.top_left.y > top - 0.01
+    expect far_corner.x < 128.01 and far_corner.y < bottom + 0.01
+  }
+}
+
+test "a narrow window drifts until what it follows is in view" {
+  var camera = camera_in(390, 800)
+  for _ in 0..300 { camera.follow(vec2(15, 40), 1.0 / 60.0) }
+  view = camera.view()
+  expect view.top_left.x < 10 and view.top_left.x + view.size.x > 20
+}
