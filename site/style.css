@@ -25,6 +25,7 @@ canvas { position: fixed; inset: 0; width: 100%; height: 100%; touch-action: non
   background: linear-gradient(rgb(12 24 56 / 0.55), transparent);
   text-shadow: 0 1px 3px rgb(12 20 48 / 0.7);
 }
+.masthead.over-ground { padding-bottom: 0.6rem; background: var(--glass); }
 .masthead h1 { margin: 0; font-size: 1.75rem; font-weight: 600; line-height: 1.15; }
 .masthead p { margin: 0; color: inherit; font-size: 0.9rem; }
 
@@ -33,8 +34,8 @@ canvas { position: fixed; inset: 0; width: 100%; height: 100%; touch-action: non
 .tallies dt { color: inherit; font-size: 0.8rem; white-space: nowrap; }
 .tallies dd { min-width: 4ch; margin: 0; font-size: 1.5rem; font-weight: 600; line-height: 1.3; font-variant-numeric: tabular-nums; }
 
-.toolbar { bottom: 0; display: grid; justify-items: center; gap: 0.4rem; padding: 0.7rem; }
-.hint { margin: 0; font-size: 0.9rem; text-align: center; text-shadow: 0 0 4px #2b1420, 0 1px 2px #2b1420; }
+.toolbar { bottom: 0; display: grid; justify-items: center; gap: 0.3rem; padding: 0.6rem; }
+.hint { margin: 0; padding: 0.1rem 0.7rem; border-radius: 0.8rem; font-size: 0.85rem; text-align: center; background: rgb(36 16 24 / 0.6); }
 .tools { display: flex; gap: 0.15rem; padding: 0.3rem; border-radius: 1rem; background: var(--glass); pointer-events: auto; }
 .tools button { color: var(--cream); }
 .tools button[aria-pressed="true"] { color: #2b1420; background: var(--gold); }

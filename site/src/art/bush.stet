@@ -1,9 +1,10 @@
 // Saltbush and spinifex. Each stands on just the ground that it hides.
 import shading {
-  Quad, Rgba, Vec2, direction, fract, mix, noise, saturate, sin, smoothstep, sqrt, srgb, vec2,
+  Quad, Rgba, Vec2, direction, floor, fract, mix, noise, saturate, sin, smoothstep, sqrt, srgb,
+  vec2,
 }
 import ../life/scrub { Bush }
-import ./brush { Brush, disc, oval }
+import ./brush { Brush, coverage, disc, oval, scatter }
 import ./light { Light }
 import ./picture { squash }
 
@@ -36,8 +37,7 @@ pub fn color_at(bush: Bush, point: Vec2, light: Light) -> Rgba {
 
 // It's a heap of leafy clumps, painted from the rim inward so that the middle bulges.
 fn paint_saltbush(edit brush: Brush, at: Vec2, bush: Bush, light: Light) {
-  leaves = noise(at * bush.radius * 3.6 + bush.at)
-  flecks = noise(at * bush.radius * 7.5 - bush.at)
+  leaves = leaves_at(at * bush.grown_radius + bush.at, brush.pixel * bush.grown_radius)
   toward_sun = vec2(-light.slant.x * 0.6, -1).normalize_or_zero()
   brush.fill(oval(at, vec2(0, 0), vec2(0.9, squash * 0.9)) + (leaves - 0.5) * 0.15, leaf_dark)
   for k in 0..clumps {
@@ -45,12 +45,27 @@ fn paint_saltbush(edit brush: Brush, at: Vec2, bush: Bush, light: Light) {
     center = outward * vec2(0.72, 0.58) + vec2(0, -0.2)
     radius = 0.3 + fract(F32(k) * 0.37 + bush.at.y * 0.3) * 0.1
     facing = (at - center).dot(toward_sun) / radius * 0.36 + outward.dot(toward_sun) * 0.2
-    shade = 0.4 + facing + (flecks - 0.5) * 0.55
+    shade = 0.4 + facing + (leaves - 0.45) * 0.5
     color = leaf_dark
       .mix(leaf_mid, smoothstep(0, 0.55, shade))
       .mix(leaf_pale, smoothstep(0.55, 1.1, shade))
-    brush.fill(disc(at, center, radius) + (leaves - 0.5) * 0.17, color)
+    brush.fill(disc(at, center, radius) + 0.07 - leaves * 0.16, color)
   }
+}
+
+// Three layers of small leaves, each on a grid of its own. The result is 0 between leaves, and
+// otherwise says how pale the top one is.
+fn leaves_at(at: Vec2, pixel: F32) -> F32 {
+  var paleness: F32 = 0
+  for layer in 0..3 {
+    on_grid = at.rotate(direction(F32(layer) * 1.1)) * 2.3
+    square = on_grid.map(floor)
+    on_leaf = (on_grid - square - 0.5).rotate(direction(scatter(square) * 6))
+    leaf = coverage(oval(on_leaf, Vec2.zero(), vec2(0.48, 0.27)), pixel * 2.3)
+    paleness = mix(paleness, 0.3 + F32(layer) * 0.17 + scatter(square, 1) * 0.36, leaf)
+  }
+
+  paleness
 }
 
 // It's three rings of spines, each paler at the tips.

@@ -3,7 +3,7 @@
 import math { pi }
 import shading { Quad, Rgba, Vec2, cos, direction, mix, sin, smoothstep, srgb, vec2 }
 import ../life/fox { Fox }
-import ./brush { Brush, blend, disc, stroke }
+import ./brush { Brush, blend, disc, oval, stroke }
 import ./light { Light }
 import ./picture
 
@@ -65,9 +65,12 @@ fn paint_legs(edit brush: Brush, at: Vec2, bones: Skeleton, fox: Fox) {
 fn paint_coat(edit brush: Brush, at: Vec2, bones: Skeleton, time: F32) {
   Skeleton { hip, shoulder, head, .. } = bones
   swish = sin(time * 2.6) * 0.13
-  (tail_middle, tail_tip) = (hip + vec2(-1.05, 0.12 + swish * 0.4), hip + vec2(-1.8, swish - 0.05))
-  tail =
-    min(stroke(at, hip, tail_middle, 0.08, 0.29), stroke(at, tail_middle, tail_tip, 0.29, 0.05))
+  (tail_middle, tail_tip) = (hip + vec2(-1.05, swish * 0.55), hip + vec2(-1.8, swish))
+  tail = blend(
+    oval((at - tail_middle).rotate(direction(swish * -0.5)), Vec2.zero(), vec2(0.68, 0.3)),
+    stroke(at, hip, tail_tip, 0.1, 0.03),
+    0.16,
+  )
   trunk = blend(stroke(at, hip, shoulder, 0.32, 0.36), stroke(at, shoulder, head, 0.3, 0.24), 0.1)
   face = blend(
     disc(at, head, 0.3),

@@ -1,5 +1,5 @@
 // A dead tree is drawn as a few dozen tapering limbs.
-import shading { Quad, Rgba, Vec2, direction, mix, noise, saturate, smoothstep, srgb, vec2 }
+import shading { Quad, Rgba, Vec2, direction, mix, noise, saturate, smoothstep, srgb, step, vec2 }
 import ../life/dice { Dice }
 import ../life/grove { Tree }
 import ./brush { Brush, stroke }
@@ -80,14 +80,18 @@ pub fn Limb.color_at(self, point: Vec2, light: Light) -> Rgba {
   at = point - picture.place(@foot)
   shape = stroke(at, @from, @to, @from_radius, @to_radius)
 
-  // If a small step toward the sun leads out of the wood, this side is lit.
-  step = vec2(-shading.sign(light.slant.x), -0.4) * (@from_radius * 0.3)
-  facing = (stroke(at + step, @from, @to, @from_radius, @to_radius) - shape) / step.length()
-  grain = noise(vec2(at.x * 9 + at.y, at.y * 1.1))
+  // It's shaded as an endless cylinder, so that no seam shows where limbs meet.
+  along = (@to - @from).normalize_or_zero()
+  across = (at - @from).dot(along.perpendicular()) / max(@from_radius, 0.01)
+  sunward = across * along.perpendicular().dot(vec2(-shading.clamp(light.slant.x * 2, -1, 1), -0.6))
+  grain = noise(vec2(across * 3.5, at.y * 0.9))
   var brush = Brush { pixel: light.pixel }
-  brush.fill(
-    shape,
-    charred.mix(weathered, saturate(smoothstep(-0.2, 1.4, facing) * (0.3 + grain) + grain * 0.06)),
+  bark = charred.mix(
+    weathered,
+    saturate(smoothstep(-0.3, 1, sunward) * (0.35 + grain * 0.7) + grain * 0.06),
   )
+
+  // The foot of the trunk is cut off where it enters the ground.
+  brush.fill(max(shape, at.y - 0.22 + at.x * at.x * 0.3 * step(-1, at.y)), bark)
   brush.lit_by(light.sun)
 }

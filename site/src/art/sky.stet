@@ -30,7 +30,11 @@ pub fn color_at(point: Vec2, light: Light) -> Rgb {
 fn air(point: Vec2, light: Light) -> Rgb {
   height = horizon - point.y
   drift = vec2(point.x * 0.06 - light.time * 0.012, height * 0.55)
-  cloud = smoothstep(0.58, 0.85, noise(drift) * 0.7 + noise(drift * vec2(3.7, 2.3)) * 0.3)
+  cloud = smoothstep(
+    0.5,
+    0.85,
+    noise(drift) * 0.6 + noise(drift * vec2(3.7, 2.9)) * 0.28 + noise(drift * vec2(11, 7)) * 0.12,
+  ) * smoothstep(11, 5, height)
   light.haze.mix(light.zenith, smoothstep(-2, 10, height)).mix(light.haze * 1.05, cloud * 0.55)
 }
 

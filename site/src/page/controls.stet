@@ -1,6 +1,6 @@
 // The title, the tallies and the toolbar, which lie over the picture.
-import extra/zoomable/buttons
 import icons { Drawing, Icon }
+import extra/zoomable/buttons
 import ./stage
 import ./tool { Tool }
 
@@ -9,7 +9,7 @@ pub view Masthead() {
   live at_ease =
     @birds.count(bird => bird.activity == :feeding and bird.is_relaxed) * 20 / @birds.size * 5
 
-  <header class="masthead">
+  <header class="masthead" class.over-ground={stage.camera.zoom > 1.1}>
     <hgroup>
       <h1>"Who Takes the Lookout"</h1>
       <p>"Full birds keep watch. Hungry birds come down. Gold is what they can see."</p>
