@@ -47,8 +47,7 @@ pub fn World.opening() -> World {
   world
 }
 
-// `lead` is where the viewer is leading the fox.
-pub fn World.step(edit self, lead: Vec2? = none) {
+pub fn World.step(edit self) {
   @time += step_seconds
   @ripen_seeds()
   @grove.step(step_seconds)
@@ -60,13 +59,13 @@ pub fn World.step(edit self, lead: Vec2? = none) {
   })
 
   @watch.step(step_seconds, @flock.perched(@ledger, @grove))
-  @play_hunt(lead)
+  @play_hunt()
 }
 
-fn World.play_hunt(edit self, lead: Vec2?) {
+fn World.play_hunt(edit self) {
   if edit @echo is some(echo) { echo.age += step_seconds }
-  outcry = @hunt.step(step_seconds, lead, edit @flock, @watch, @scrub) else return
-  @flock.take_fright(outcry.alarm, @ledger)
+  outcry = @hunt.step(step_seconds, edit @flock, @watch, @scrub) else return
+  @flock.take_fright(outcry.alarm, @ledger, @grove)
   @echo = Echo { outcry }
 }
 
@@ -80,6 +79,8 @@ fn World.ripen_seeds(edit self) {
 // ## What the viewer can change
 
 pub type Refusal = off_the_field | no_room | too_many
+
+pub fn World.lead_fox(edit self, to: Vec2) { @hunt.lead_fox(to) }
 
 pub fn World.plant_tree(edit self, at: Vec2) {
   if not land.contains(at) { fail Refusal.off_the_field }

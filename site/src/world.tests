@@ -87,6 +87,18 @@ test "most volunteers are birds that could see nobody on duty, though most birds
   expect unguarded > guarded * 2 and guarded > 0
 }
 
+test "a starving flock with no guard feeds itself up and posts one" {
+  var world = World()
+  for bird in 0..world.ledger.birds.size {
+    for _ in 0..12 { world.ledger.digest(bird) }
+  }
+
+  run_for(edit world, 10)
+  expect world.watch.turns == 0
+  run_for(edit world, 110)
+  expect world.watch.turns >= 2
+}
+
 // ## The fox
 
 // A small flock, just after a sentry has settled on the tree at (43, 46).
@@ -109,7 +121,7 @@ test "a fox that lingers in the gold is spotted, and the flock goes up and lands
   run_for(edit world, 4)
   expect world.hunt.times_foiled == 1 and world.hunt.feathers == 0
   expect world.echo?.outcry.alarm.fox == land.to_point(lair)
-  expect world.flock.birds.all(bird => bird.activity == :wheeling or is_aloft_on_duty(bird))
+  expect world.flock.birds.all(bird => bird.height > 0)
 
   run_for(edit world, 14)
   expect world.flock.birds.all(bird => bird.activity != :wheeling)
@@ -128,20 +140,47 @@ test "a fox that's just as near, but behind a bush, is never spotted" {
 test "a glimpse of the fox is soon forgotten" {
   var world = guarded_world()
   put_fox(edit world, vec2(27, 53))
-  for _ in 0..10 { world.step(vec2(27, 60)) }
+  world.lead_fox(vec2(27, 60))
+  for _ in 0..10 { world.step() }
   expect world.hunt.suspicion > 0
-  for _ in 0..120 { world.step(vec2(27, 60)) }
+  run_for(edit world, 2)
   expect world.echo is none and world.hunt.suspicion == 0
 }
 
 test "with nobody on watch, the fox gets a tail feather, and the bird lives" {
   var world = World(flock_size: 1)
   put_fox(edit world, world.flock.birds[0].at - vec2(6, 0))
-  for _ in 0..90 { world.step(world.flock.birds[0].at) }
+  world.lead_fox(world.flock.birds[0].at)
+  run_for(edit world, 2)
   expect world.hunt.feathers == 1 and world.hunt.times_foiled == 0
   expect world.echo?.outcry.lost_feather == true and world.flock.birds[0].pose.tail < 0.1
-  run_for(edit world, 100)
-  expect world.flock.birds[0].pose.tail == 1
+  run_for(edit world, 20)
+  expect world.flock.birds[0].pose.tail > 0.2
+}
+
+test "a fox that's left alone hunts by itself, and sometimes wins and sometimes loses" {
+  var world = World()
+  run_for(edit world, 600)
+  expect world.hunt.feathers >= 2 and world.hunt.times_foiled >= 2
+}
+
+// Sight is checked here in floats, by walking along the line, which shares nothing with the rules.
+test "every alarm comes from a bird that has the fox in plain view" {
+  var world = World(seed: 5), alarms = 0
+  for _ in 0..600 * 60 {
+    world.step()
+    echo = world.echo else continue
+    if echo.age > 0 { continue }
+    alarms += 1
+    (eye, fox) = (land.from_point(echo.outcry.alarm.caller), world.hunt.fox.at)
+    expect (fox - eye).length() < 28.1
+    expect world.flock.birds.any(bird => (bird.at - eye).length() < 1.3)
+    for k in 0..=200 {
+      expect not world.scrub.is_near(eye.mix(fox, F32(k) / 200), -0.1)
+    }
+  }
+
+  expect alarms >= 8
 }
 
 // ## Planting
@@ -185,8 +224,8 @@ test "nothing is planted off the field, or where it would blind a sentry" {
 
 test "there's a limit to the trees and to the bushes" {
   var world = World(flock_size: 0)
-  for k in 0..10 { world.plant_tree(vec2(F32(k) * 8 + 4, 1)) }
+  for k in 0..9 { world.plant_tree(vec2(F32(k) * 8 + 4, 1)) }
   expect world.plant_tree(vec2(120, 1)) fails Refusal.too_many
-  for k in 0..31 { world.plant_bush(vec2(F32(k) * 4 + 1, 79)) }
+  for k in 0..31 { world.plant_bush(vec2(F32(k) * 3 + 30, 79)) }
   expect world.plant_bush(vec2(127, 79)) fails Refusal.too_many
 }

@@ -18,15 +18,23 @@ const ring_radius: F32 = 4.2
 const echo_seconds: F32 = 1.5
 const feather_seconds: F32 = 5
 
-// Rings lie on the ground, and their centers are places on the field. The rest are in the picture.
+// Rings and targets lie on the ground, and their centers are places on the field. The rest are in
+// the picture.
 pub type Sign =
   | ring(center: Vec2, suspicion: F32)
+  | target(center: Vec2)
   | stare(from: Vec2, to: Vec2, strength: F32)
   | cry(center: Vec2, radius: F32, strength: F32)
   | feather(center: Vec2, angle: F32, strength: F32)
 
 pub fn signs_on_ground(world: World) -> List<Sign> {
-  [:ring(world.hunt.fox.at, world.hunt.suspicion)]
+  hunt = world.hunt
+  var signs: List<Sign> = [:ring(hunt.fox.at, hunt.suspicion)]
+  if hunt.stalker.destination is some(at) and not hunt.stalker.is_hunting_alone() {
+    signs.push(:target(at))
+  }
+
+  signs
 }
 
 pub fn signs_in_air(world: World) -> List<Sign> {
@@ -76,6 +84,7 @@ fn add_feathers(edit signs: List<Sign>, echo: Echo) {
 pub fn Sign.quad(self) -> Quad {
   match self {
     :ring(center, _) => Quad.square(picture.place(center), ring_radius + 0.8)
+    :target(center) => Quad.square(picture.place(center), 0.9)
     :stare(from, to, _) => Quad.stroke(from, to, 0.5)
     :cry(center, radius, _) => Quad.rectangle(center, picture.place(vec2(2, 2) * (radius + 1)), 0)
     :feather(center, _, _) => Quad.square(center, 0.7)
@@ -87,6 +96,8 @@ pub fn Sign.color_at(self, point: Vec2, light: Light) -> Rgba {
   match self {
     :ring(center, suspicion) =>
       paint_ring(edit brush, picture.ground_under(point) - center, suspicion)
+    :target(center) =>
+      brush.fill(((picture.ground_under(point) - center).length() - 0.6).abs() - 0.12, chalk)
     :stare(from, to, strength) => {
       is_dash = fract((point - from).length() * 0.7 - light.time * 3) < 0.62
       line = stroke(point, from, to, 0.06, 0.15)

@@ -2,7 +2,7 @@
 // which has the last word on whether it may eat or volunteer.
 import shading { Vec2, direction, mix, random, vec2 }
 import ../rules/alarm { Alarm }
-import ../rules/ledger { Ledger }
+import ../rules/ledger { Account, Ledger, crop_size }
 import ./bird { Bird }
 import ./dice { Dice }
 import ./grove { Grove, Tree }
@@ -13,9 +13,9 @@ import ./watch { Watch }
 
 const seconds_per_seed: F32 = 7
 const seconds_per_seed_on_watch: F32 = 2.7
-const chance_of_a_seed: F32 = 0.245
 pub const alarm_speed: F32 = 42
-const farthest_perch: F32 = 17
+const willingness: F32 = 0.007
+const farthest_perch: F32 = 20
 
 pub data Surroundings { scrub: read Scrub, grove: read Grove, watch: read Watch }
 
@@ -32,7 +32,7 @@ pub fn Flock.new(size: Size, edit ledger: Ledger, scrub: Scrub, seed: u32) -> Fl
   while flock.birds.size < size {
     at = flock.pasture.any_spot(edit flock.dice)
     if scrub.is_near(at, 0.6) { continue }
-    ledger.add_bird(reserve: 5 + flock.dice.below(8), margin: 3 + flock.dice.below(4))
+    ledger.add_bird(reserve: 7 + flock.dice.below(6), margin: 3 + flock.dice.below(4))
     (wait, hunger) = (flock.dice.between(0, 1.5), flock.dice.between(0, 1))
     flock.birds.push(Bird { at, goal: at, wait, hunger })
   }
@@ -93,7 +93,10 @@ fn Flock.decide(edit self, id: Size, edit ledger: Ledger, around: Surroundings) 
 fn Flock.feed(edit self, id: Size, edit ledger: Ledger, around: Surroundings) {
   edit bird = @birds[id]
   was_pecking = not bird.is_looking_up
-  if was_pecking and @dice.chance(chance_of_a_seed) { _ = ledger.eat(id, land.patch_at(bird.at)) }
+  if was_pecking and @dice.chance(appetite(ledger.birds[id])) {
+    _ = ledger.eat(id, land.patch_at(bird.at))
+  }
+
   bird.is_relaxed = around.watch.covers(bird.at, around.scrub)
   bird.is_looking_up = was_pecking and @dice.chance(if bird.is_relaxed { 0.02 } else { 0.6 })
   bird.wait = @dice.between(0.7, 1.5)
@@ -101,16 +104,20 @@ fn Flock.feed(edit self, id: Size, edit ledger: Ledger, around: Surroundings) {
   if ledger.birds[id].is_full() { @consider_volunteering(id, edit ledger, around.grove) }
 }
 
+// The chance that a peck finds a seed. Hungry birds try harder. Without that, a flock with no guard
+// would be too nervous ever to fill a crop and post one.
+fn appetite(account: Account) -> F32 { mix(0.9, 0.17, F32(account.reserve) / crop_size) }
+
 // Nobody keeps a roster. A full bird may take the nearest free tree, and is far likelier to if it
-// can see nobody on duty.
+// can see nobody on duty. Cockatoos are curious, so a newly planted tree tempts them too.
 fn Flock.consider_volunteering(edit self, id: Size, edit ledger: Ledger, grove: Grove) {
   edit bird = @birds[id]
-  if not @dice.chance(if bird.is_relaxed { 0.0003 } else { 0.008 }) { return }
+  if not @dice.chance(willingness) { return }
   free = grove.trees.filter(tree => tree.growth() == 1 and not ledger.is_taken(tree.id))
   tree = free.min_by(tree => (tree.at - bird.at).length()) else return
-  if (tree.at - bird.at).length() < farthest_perch and ledger.volunteer(id, tree.id) {
-    bird.fly_to_top_of(tree)
-  }
+  is_put_off = bird.is_relaxed and not tree.is_new() and @dice.chance(0.92)
+  if is_put_off or (tree.at - bird.at).length() > farthest_perch { return }
+  if ledger.volunteer(id, tree.id) { bird.fly_to_top_of(tree) }
 }
 
 fn Flock.look_the_other_way(edit self, id: Size) {
@@ -162,8 +169,8 @@ pub fn Flock.pluck(edit self, id: Size) {
 }
 
 // The flock goes up in a wave, as the alarm spreads through it. The sentries keep their posts.
-pub fn Flock.take_fright(edit self, alarm: Alarm, ledger: Ledger) {
-  @pasture.flee(land.from_point(alarm.fox), ledger.patches)
+pub fn Flock.take_fright(edit self, alarm: Alarm, ledger: Ledger, grove: Grove) {
+  @pasture.flee(land.from_point(alarm.fox), ledger.patches, grove)
   for edit bird in @birds {
     if bird.activity is :volunteering | :watching { continue }
     bird.activity = if bird.activity == :feeding { :startled } else { :wheeling }

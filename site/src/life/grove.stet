@@ -2,6 +2,7 @@
 import shading { Vec2, random, smoothstep, vec2 }
 
 const seconds_to_rise: F32 = 0.7
+const seconds_of_novelty: F32 = 8
 
 // The id is also the perch's number in the ledger, and decides the tree's shape. `age` is in
 // seconds.
@@ -15,15 +16,20 @@ pub fn Tree.under_perch(self) -> Vec2 { @at + vec2(random(@id + 500) * 2.4 - 1.2
 // How much of its full size a tree has reached, from 0 to 1.
 pub fn Tree.growth(self) -> F32 { smoothstep(-0.1, seconds_to_rise, @age) }
 
+pub fn Tree.is_new(self) -> Bool { @age < seconds_of_novelty }
+
 pub type Grove { pub readonly trees: List<Tree> = [], next_id: Int = 0 }
 
 pub fn Grove.new() -> Grove {
   var grove = Grove {}
-  for at in [vec2(19, 26), vec2(43, 46), vec2(64, 20), vec2(85, 51), vec2(108, 27), vec2(22, 73)] {
+  for at in [
+    vec2(19, 26), vec2(43, 46), vec2(64, 20), vec2(85, 51), vec2(108, 27), vec2(16, 76),
+    vec2(108, 66),
+  ] {
     grove.add(at)
   }
 
-  grove.step(seconds_to_rise)
+  grove.step(seconds_of_novelty)
   grove
 }
 

@@ -7,15 +7,16 @@ import ./flock { Flock }
 import ./fox { Fox }
 import ./land
 import ./scrub { Scrub }
+import ./stalker { Stalker }
 import ./watch { Watch }
 
-const leaping_distance: F32 = 3.8
+const leaping_distance: F32 = 3.4
 const biting_distance: F32 = 1.3
-const feeder_sight: F32 = 7
+const feeder_sight: F32 = 8.5
 
 // These are how much suspicion rises or falls in a second.
 const sentry_keenness: F32 = 1.9
-const feeder_keenness: F32 = 0.35
+const feeder_keenness: F32 = 0.7
 const forgetting: F32 = 0.5
 
 // A bird that's looking out for danger. `perch` and `height` say where its head is.
@@ -27,6 +28,7 @@ pub data Outcry { alarm: Alarm, witness: Witness, lost_feather: Bool }
 // dash across the gold can go unremarked.
 pub type Hunt {
   pub readonly fox: Fox,
+  pub readonly stalker: Stalker = Stalker(),
   pub readonly witnesses: List<Witness> = [],
   pub readonly suspicion: F32 = 0,
   pub readonly feathers: Int = 0,
@@ -35,20 +37,26 @@ pub type Hunt {
 
 pub fn Hunt.new(den: Vec2) -> Hunt { Hunt { fox: Fox { at: den } } }
 
+// A fox that's leaping or bolting takes no orders.
+pub fn Hunt.lead_fox(edit self, to: Vec2) {
+  if @fox.gait == :prowling { @stalker = Stalker.sent_to(to) }
+}
+
 pub fn Hunt.step(
   edit self,
   seconds: F32,
-  lead: Vec2?,
   edit flock: Flock,
   watch: Watch,
   scrub: Scrub,
 ) -> Outcry? {
-  @fox.move(seconds, lead)
+  @stalker.step(seconds, @fox.at, flock, watch, scrub)
+  @fox.move(seconds, @stalker.destination)
   @look_for_fox(seconds, flock, watch, scrub)
   match @fox.gait {
     :prowling if @suspicion == 1 => @be_spotted(flock, scrub)
     :prowling => {
-      if lead is not none and flock.feeder_near(@fox.at, leaping_distance) is some(prey) {
+      if @stalker.destination is not none
+          and flock.feeder_near(@fox.at, leaping_distance) is some(prey) {
         @fox.leap_at(flock.birds[prey].at)
       }
 
@@ -108,7 +116,7 @@ fn Hunt.bite(edit self, edit flock: Flock, scrub: Scrub) -> Outcry? {
   prey = try flock.feeder_near(@fox.at, biting_distance)
   flock.pluck(prey)
   @feathers += 1
-  @fox.has_feather = true
+  (@fox.has_feather, @stalker) = (true, Stalker(is_cocky: true))
   witness = feeder_at(flock.birds[prey].at)
   alarm = try Alarm.raise(witness.eye, land.to_point(@fox.at), scrub.cover)
   Outcry { alarm, witness, lost_feather: true }
@@ -123,5 +131,5 @@ fn Hunt.retreat(edit self, flock: Flock, scrub: Scrub) {
   })
 
   @fox.bolt_to(refuge?.at else land.keep_inside(vec2(0, @fox.at.y)))
-  @suspicion = 0
+  (@suspicion, @stalker) = (0, Stalker())
 }

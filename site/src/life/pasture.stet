@@ -30,10 +30,12 @@ pub fn Pasture.step(edit self, seconds: F32, patches: [Seeds], grove: Grove) {
   @goal = best_ground(patches, at => appeal_of_trees(grove, at) - (at - @center).length() * 0.05)
 }
 
-pub fn Pasture.flee(edit self, fox: Vec2, patches: [Seeds]) {
+pub fn Pasture.flee(edit self, fox: Vec2, patches: [Seeds], grove: Grove) {
   (@speed, @wait) = (fleeing_speed, 6)
-  @goal =
-    best_ground(patches, at => min((at - fox).length(), 48) * 0.4 - (at - @center).length() * 0.08)
+  @goal = best_ground(patches, at => {
+    safety = min((at - fox).length(), 48) * 0.4
+    safety + appeal_of_trees(grove, at) - (at - @center).length() * 0.08
+  })
 }
 
 // The flock would rather feed where there's a tree to watch from.

@@ -63,7 +63,8 @@ pub fn play(canvas: HTMLCanvasElement) {
 }
 
 fn step() {
-  @world.step(@leash.map(pointer => @camera.ground_at(pointer)))
+  if @leash is some(pointer) { @world.lead_fox(@camera.ground_at(pointer)) }
+  @world.step()
 }
 
 // A window that's too narrow for the whole field follows the flock, or the fox while it's led.

@@ -5,14 +5,14 @@ import ../life/grove { Tree }
 import ../world { World }
 
 pub table Tool | label: Str | hint: Str {
-  fox          | "Fox"      | "Hold to lead the fox. Keep off the gold, and pounce on a feeder."
+  fox          | "Fox"      | "Tap or drag to lead the fox. Keep off the gold, and it will pounce on a feeder."
   tree         | "Tree"     | "Tap to plant a dead tree for a lookout, or tap a tree to fell it."
   bush         | "Bush"     | "Tap to plant a bush for a shadow, or tap a bush to clear it."
 }
 
 pub fn Tool.tap(self, edit world: World, at: Vec2) {
   match self {
-    :fox => {}
+    :fox => world.lead_fox(at)
     :tree => match world.grove.trees.last_where(tree => is_drawn_over(tree, at)) {
       some(tree) => world.fell_tree(tree.id)
       none => world.plant_tree(at)
