@@ -42,6 +42,9 @@ canvas { position: fixed; inset: 0; width: 100%; height: 100%; touch-action: non
 .zoom { pointer-events: auto; }
 .toasts { --toasts-inset: auto auto 1rem 1rem; }
 
+.help { max-width: 36rem; }
+.help p { margin-block: 0.6rem; }
+
 .no-gpu { position: fixed; inset: 45% auto auto 50%; translate: -50%; }
 
 @media (max-width: 60rem), (max-height: 32rem) {

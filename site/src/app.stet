@@ -2,11 +2,17 @@
 import browser
 import widgets/toasts
 import widgets/tooltips
+import ./page/commands
 import ./page/controls { Masthead, Toolbar }
+import ./page/help { Help }
 import ./page/stage
 
 view Page() {
-  <main class="dark">
+  <main
+    class="dark"
+    on.keydown={commands.key_down(event)}
+    on.keyup={stage.hold_arrow(event, is_down: false)}
+  >
     <canvas
       role="img"
       aria-label="White cockatoos feed on a red field while sentries watch from dead trees. The ground that they can see is gold, and a fox keeps to the shadows."
@@ -23,6 +29,7 @@ view Page() {
     } else {
       <Toolbar/>
     }
+    if commands.shows_help { <Help/> }
     <toasts.ToastList/>
     <tooltips.Tooltips/>
   </main>

@@ -125,7 +125,9 @@ test "a tree and a bush stand where they're planted, until they're tapped again"
   tap(tab, tree - vec2(0, 8))
   wait(200ms)
   draw_frame(tab)
-  for ground in [color_of(tab, tree, 0.3), color_of(tab, bush, 0.5)] { expect is_earth(ground) or is_gold(ground) }
+  for ground in [color_of(tab, tree, 0.3), color_of(tab, bush, 0.5)] {
+    expect is_earth(ground) or is_gold(ground)
+  }
 }
 
 fn tallies(tab: BrowserTab) -> List<Text> { tab.texts(css(".tallies dd")) }
@@ -183,4 +185,35 @@ test "the picture can be zoomed and dragged, and Show all puts it back" {
   expect is_fur(color_of(tab, fox, 0.6)) and tab.is_disabled("Zoom out")
   tab.scroll_by(css("canvas"), 0, -200)
   expect tab.is_enabled("Zoom out")
+}
+
+test "the arrow keys lead the fox, and other keys choose a tool and use it" {
+  set_time_limit(240s)
+  tab = open_field()
+  tab.key_down("down")
+  wait(4s)
+  tab.key_up("down")
+  tab.press("3")
+  tab.press("e")
+  wait(1s)
+  tab.press("p")
+  expect tab.is_visible("Play")
+  draw_frame(tab)
+  expect is_fur(color_of(tab, vec2(27, 79.5), 0.6)) and is_leaf(color_of(tab, vec2(31, 79.5), 0.5))
+}
+
+test "the help opens and closes" {
+  tab = open_field()
+  tab.click("How it works")
+  expect tab.has_text(css("dialog"), "Nobody keeps a roster.")
+    and tab.has_text(css("dialog"), "Pause or play")
+  tab.click("Back to the field")
+  expect tab.count(css("dialog")) == 0
+}
+
+test "the controls fit a phone" {
+  tab = open_field(width: 360, height: 740)
+  for box in tab.bounding_boxes(css(".tools, .hint, .tallies, h1")) {
+    expect box.x >= 0 and box.x + box.width <= 360
+  }
 }

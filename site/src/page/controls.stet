@@ -1,6 +1,7 @@
 // The title, the tallies and the toolbar, which lie over the picture.
 import icons { Drawing, Icon }
 import extra/zoomable/buttons
+import ./commands
 import ./stage
 import ./tool { Tool }
 
@@ -49,6 +50,14 @@ pub view Toolbar() {
         on.click={stage.toggle_pause()}
       >
         <Icon name={if stage.is_paused { icons.play } else { icons.pause }}/>
+      </button>
+      <button
+        class="ghost icon"
+        aria-label="How it works"
+        data-tip="How it works"
+        on.click={commands.set_help(true)}
+      >
+        <Icon name={icons.info}/>
       </button>
     </div>
     <div class="zoom wide-only">

@@ -27,6 +27,9 @@ var pointers = gestures.Pointers.new()
 // Where the pointer is while it leads the fox, in the window's pixels.
 var leash: Vec2? = none
 
+// The directions of the arrow keys that are held.
+var arrows: List<Vec2> = []
+
 // A browser may take its GPU away, as after a long sleep, and then have none for a while.
 task find_gpu {
   loop {
@@ -64,13 +67,19 @@ pub fn play(canvas: HTMLCanvasElement) {
 
 fn step() {
   if @leash is some(pointer) { @world.lead_fox(@camera.ground_at(pointer)) }
+  var heading = Vec2.zero()
+  for arrow in @arrows { heading += arrow }
+  if heading != Vec2.zero() {
+    @world.lead_fox(@world.hunt.fox.at + heading.normalize_or_zero() * 2.5)
+  }
+
   @world.step()
 }
 
 // A window that's too narrow for the whole field follows the flock, or the fox while it's led.
 fn aim_camera(seconds: F32) {
   @camera_rest = max(@camera_rest - seconds, 0)
-  if @leash is not none {
+  if @leash is not none or not @arrows.is_empty() {
     @camera.follow(@world.hunt.fox.at, seconds)
     @camera_rest = camera_patience
   } else if @camera_rest == 0 and @camera.zoom == 1 and not @is_paused {
@@ -113,7 +122,7 @@ fn move_camera(motion: gestures.Motion) {
 
 pub fn lift(event: PointerEvent) {
   @leash = none
-  if @pointers.lift(event) { tap(position_of(event)) }
+  if @pointers.lift(event) { use_tool(@camera.ground_at(position_of(event))) }
 }
 
 pub fn cancel(event: PointerEvent) {
@@ -121,9 +130,9 @@ pub fn cancel(event: PointerEvent) {
   @pointers.cancel(event)
 }
 
-fn tap(pointer: Vec2) {
+fn use_tool(at: Vec2) {
   @is_paused = false
-  _ = @tool.tap(edit @world, @camera.ground_at(pointer)) catch refusal {
+  _ = @tool.tap(edit @world, at) catch refusal {
     toasts.show(explain(refusal), kind: :warning, duration: 3s)
   }
 }
@@ -132,4 +141,36 @@ table explain(refusal: Refusal) -> Str {
   :off_the_field => "That's outside the field."
   :no_room       => "There's no room for it there."
   :too_many      => "The field can't take any more. Tap one to remove it."
+}
+
+// ## The keyboard
+
+pub fn hold_arrow(event: KeyEvent, is_down: Bool) {
+  arrow = match event.key {
+    "ArrowLeft" => vec2(-1, 0)
+    "ArrowRight" => vec2(1, 0)
+    "ArrowUp" => vec2(0, -1)
+    "ArrowDown" => vec2(0, 1)
+    else => return
+  }
+
+  @arrows.retain(held => held != arrow)
+  if is_down {
+    @arrows.push(arrow)
+    @is_paused = false
+  }
+}
+
+pub fn release_arrows() { @arrows = [] }
+
+// A key that's let go in another window is never reported.
+task release_arrows_on_blur {
+  loop {
+    await Window.wait_for(["blur"])
+    release_arrows()
+  }
+}
+
+pub fn use_tool_beside_fox() {
+  use_tool(@world.hunt.fox.at + vec2(@world.hunt.fox.facing * 4, 0))
 }

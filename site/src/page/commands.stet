@@ -1,0 +1,40 @@
+// The keys. One list feeds both the keyboard and the help.
+import widgets/shortcuts { Command }
+import ./stage
+import ./tool { Tool }
+
+pub type Action = choose(Tool) | use_tool | pause | zoom_in | zoom_out | help
+
+pub live commands: List<Command<Action>> = Tool.all.map(tool => Command {
+  id: Action.choose(tool),
+  label: tool.label,
+  keys: "{Int(tool) + 1}",
+})
+  + [
+    Command { id: Action.use_tool, label: "Use the tool beside the fox", keys: "e" },
+    Command { id: Action.pause, label: "Pause or play", keys: "p" },
+    Command { id: Action.zoom_in, label: "Zoom in", keys: "plus" },
+    Command { id: Action.zoom_out, label: "Zoom out", keys: "-" },
+    Command { id: Action.help, label: "How it works", keys: "?" },
+  ]
+
+pub var shows_help = false
+var listener = shortcuts.Listener()
+
+pub fn set_help(is_shown: Bool) {
+  @shows_help = is_shown
+  stage.release_arrows()
+}
+
+pub fn key_down(event: KeyEvent) {
+  stage.hold_arrow(event, is_down: true)
+  chosen = @listener.press(event, @commands) else return
+  match chosen {
+    :choose(tool) => stage.choose(tool)
+    :use_tool => stage.use_tool_beside_fox()
+    :pause => stage.toggle_pause()
+    :zoom_in => stage.zoom_by(2)
+    :zoom_out => stage.zoom_by(0.5)
+    :help => set_help(true)
+  }
+}

@@ -1,0 +1,24 @@
+// A sheet that explains what the viewer is looking at.
+import widgets/dialog
+import widgets/shortcuts
+import ./commands
+
+pub view Help() {
+  <dialog.Dialog class="help" aria-label="How it works" on.close={commands.set_help(false)}>
+    <h2>"How it works"</h2>
+    <p>
+      "Nobody keeps a roster. A cockatoo with a full crop may fly up to a dead tree, most of all when it can see nobody on duty. It can't eat up there. The beads around it are the seeds that it can spare, and when they're gone it comes down."
+    </p>
+    <p>
+      "Gold ground is in a sentry's sight, and birds there keep their heads down. In the red shadows they keep looking up."
+    </p>
+    <p>
+      "The fox is after a tail feather. Its ring fills while any bird can see it, and the alarm goes up when the ring closes. Hide in the bushes, and wait for a change of guard. Left alone, it hunts by itself."
+    </p>
+    <p>"The arrow keys lead the fox. Scroll or pinch to zoom."</p>
+    <shortcuts.Sheet commands={commands.commands}/>
+    <footer>
+      <button class="primary" on.click={commands.set_help(false)}>"Back to the field"</button>
+    </footer>
+  </dialog.Dialog>
+}
