@@ -22,7 +22,7 @@ canvas { position: fixed; inset: 0; width: 100%; height: 100%; touch-action: non
   justify-content: space-between;
   gap: 0.3rem 2rem;
   padding: 0.8rem 1.4rem 1.6rem;
-  background: linear-gradient(rgb(12 24 56 / 0.55), transparent);
+  background: linear-gradient(rgb(12 24 56 / 0.25), transparent);
   text-shadow: 0 1px 3px rgb(12 20 48 / 0.7);
 }
 .masthead.over-ground { padding-bottom: 0.6rem; background: var(--glass); }

@@ -217,3 +217,14 @@ test "the controls fit a phone" {
     expect box.x >= 0 and box.x + box.width <= 360
   }
 }
+
+test "night darkens the sky and the earth" {
+  set_time_limit(240s)
+  tab = open_field()
+  tab.click("Play")
+  wait(195s)
+  tab.click("Pause")
+  draw_frame(tab)
+  sky = tab.color_at(css("canvas"), 100, 4)
+  expect sky.b < 90 and sky.b > sky.r and color_of(tab, vec2(55, 85)).r < 110
+}

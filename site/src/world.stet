@@ -1,5 +1,6 @@
 // The whole world, moved on in short steps. It knows nothing of the page or of the GPU.
 import shading { Vec2, vec2 }
+import ./life/day
 import ./life/dice { Dice }
 import ./life/flock { Flock, Surroundings }
 import ./life/grove { Grove }
@@ -58,7 +59,7 @@ pub fn World.step(edit self) {
     watch: @watch,
   })
 
-  @watch.step(step_seconds, @flock.perched(@ledger, @grove))
+  @watch.step(step_seconds, @flock.perched(@ledger, @grove), day.darkness_at(day.hour_at(@time)))
   @play_hunt()
 }
 

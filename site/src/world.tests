@@ -99,6 +99,19 @@ test "a starving flock with no guard feeds itself up and posts one" {
   expect world.watch.turns >= 2
 }
 
+test "sentries don't see as far at night" {
+  var world = guarded_world()
+  (near, far) = (vec2(25, 46), vec2(18, 46))
+  expect world.watch.covers(far, world.scrub)
+  for tree in copy world.grove.trees {
+    if tree.id != 1 { world.fell_tree(tree.id) }
+  }
+
+  world.time = 220
+  world.step()
+  expect world.watch.covers(near, world.scrub) and not world.watch.covers(far, world.scrub)
+}
+
 // ## The fox
 
 // A small flock, just after a sentry has settled on the tree at (43, 46).

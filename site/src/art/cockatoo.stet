@@ -1,7 +1,7 @@
 // A sulphur-crested cockatoo, seen from the side. It's drawn facing right, with its feet at (0, 0)
 // and y running down, and is then mirrored if it faces left.
 import shading {
-  Quad, Rgb, Rgba, Vec2, cos, direction, mix, sin, smoothstep, srgb, transparent, vec2,
+  Quad, Rgb, Rgba, Vec2, cos, direction, mix, sin, smoothstep, srgb, transparent, vec2, white,
 }
 import ../life/bird { Bird, Pose }
 import ./brush { Brush, blend, disc, stroke }
@@ -53,7 +53,9 @@ pub fn Cockatoo.color_at(self, point: Vec2, light: Light) -> Rgba {
   paint_body(edit brush, at, bones, @pose)
   paint_face(edit brush, at, bones)
   if @pose.spread > 0.05 { paint_wing(edit brush, at, bones, @pose, is_near: true) }
-  brush.lit_by(light.sun)
+
+  // White feathers catch whatever light there is.
+  brush.lit_by(light.sun.mix(white, 0.6))
 }
 
 fn paint_legs(edit brush: Brush, at: Vec2, bones: Skeleton, pose: Pose) {

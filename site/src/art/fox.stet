@@ -1,7 +1,7 @@
 // A red fox, seen from the side. Like the cockatoo, it's drawn facing right with its feet at (0,
 // 0).
 import math { pi }
-import shading { Quad, Rgba, Vec2, cos, direction, mix, sin, smoothstep, srgb, vec2 }
+import shading { Quad, Rgba, Vec2, cos, direction, mix, sin, smoothstep, srgb, vec2, white }
 import ../life/fox { Fox }
 import ./brush { Brush, blend, disc, oval, stroke }
 import ./light { Light }
@@ -40,7 +40,7 @@ pub fn color_at(fox: Fox, point: Vec2, light: Light) -> Rgba {
   paint_legs(edit brush, at, bones, fox)
   paint_coat(edit brush, at, bones, light.time)
   paint_face(edit brush, at - bones.head, fox.has_feather)
-  brush.lit_by(light.sun)
+  brush.lit_by(light.sun.mix(white, 0.5))
 }
 
 // Diagonal legs swing together, and all four stretch out in a leap.

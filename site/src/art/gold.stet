@@ -2,7 +2,7 @@
 // rules use, so a fox that's outside the gold is out of the sentries' sight.
 import gpu
 import graphics { RenderPass }
-import shading { Quad, Rgb, Rgba, Vec2, noise, rgba, saturate, smoothstep, srgb, vec2 }
+import shading { Quad, Rgb, Rgba, Vec2, noise, rgba, saturate, smoothstep, srgb, vec2, white }
 import ../life/land
 import ../rules/sight { Cover }
 import ../world { World }
@@ -77,9 +77,12 @@ fn clearance(line: Vec2, center: Vec2, radius: F32) -> F32 {
   ((line * along - center).length() - radius) / max(along, 0.05)
 }
 
-// Lays the gold over the ground. It's a glaze, so the grain and the seeds show through.
-pub fn wash(ground: Rgb, marks: Rgba) -> Rgb {
-  if marks.r < 0.002 { return ground }
-  glazed = leaf * (0.62 + ground.r * 0.6 + ground.g * 1.2)
-  ground.mix(glazed, marks.r * 0.6).mix(glint, marks.g * 0.42 + marks.a * 0.45)
+// Lights the ground and lays the gold over it. It's a glaze, so the grain and the seeds show
+// through, and it keeps its own light at night.
+pub fn wash(ground: Rgb, marks: Rgba, light: Light) -> Rgb {
+  lit = ground * light.sun + light.zenith * (light.darkness * 0.9)
+  if marks.r < 0.002 { return lit }
+  own_light = white.mix(light.sun, 0.3 * (1 - light.darkness)) * (1 + light.darkness * 0.15)
+  glazed = leaf * (0.66 + ground.r * 0.6 + ground.g * 1.2) * own_light
+  lit.mix(glazed, marks.r * 0.62).mix(glint * own_light, marks.g * 0.42 + marks.a * 0.45)
 }

@@ -18,7 +18,7 @@ const shade = rgb(0.42, 0.38, 0.55)
 
 pub fn draw(world: World, view: Camera2d, canvas: HTMLCanvasElement) {
   var frame = Frame.new(canvas)
-  light = Light.new(F32(world.time), view.size.y / F32(frame.height))
+  light = Light.new(world.time, view.size.y / F32(frame.height))
   seeds = seed_grid(world)
   figures = figures_of(world)
 
@@ -34,8 +34,8 @@ pub fn draw(world: World, view: Camera2d, canvas: HTMLCanvasElement) {
     pass.fill(pixel => {
       (point, mark) = (pixel.position_2d(), marks.load(pixel.column(), pixel.row()))
       if point.y < picture.horizon { return sky.color_at(point, light) }
-      lit = gold.wash(ground.color_at(point, seeds, light) * light.sun, mark)
-      sky.hazed(lit * white.mix(shade, mark.b), point, light)
+      lit = gold.wash(ground.color_at(point, seeds, light), mark, light)
+      sky.hazed(lit * white.mix(shade, mark.b * light.shadow_strength), point, light)
     })
 
     draw_signs(edit pass, signs_on_ground(world), light)

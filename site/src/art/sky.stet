@@ -1,9 +1,10 @@
 // The sky, the far ranges, and the haze where the plain meets them.
-import shading { Rgb, Vec2, noise, smoothstep, srgb, vec2 }
-import ./brush { coverage }
+import shading { Rgb, Vec2, exp, floor, noise, sin, smoothstep, srgb, vec2, white }
+import ./brush { coverage, scatter }
 import ./light { Light }
 import ./picture { horizon }
 
+const orb = srgb(0xfff8e0)
 const far_rock = srgb(0x8a78a8)
 const near_rock = srgb(0xa5503f)
 const mulga = srgb(0x4c4a3c)
@@ -29,16 +30,29 @@ pub fn color_at(point: Vec2, light: Light) -> Rgb {
 
 fn air(point: Vec2, light: Light) -> Rgb {
   height = horizon - point.y
-  drift = vec2(point.x * 0.06 - light.time * 0.012, height * 0.55)
-  cloud = smoothstep(
-    0.5,
-    0.85,
-    noise(drift) * 0.6 + noise(drift * vec2(3.7, 2.9)) * 0.28 + noise(drift * vec2(11, 7)) * 0.12,
-  ) * smoothstep(11, 5, height)
-  light.haze.mix(light.zenith, smoothstep(-2, 10, height)).mix(light.haze * 1.05, cloud * 0.55)
+  clear = light.haze.mix(light.zenith, smoothstep(-3, 9, height)) + white * star_at(point, light)
+  from_orb = (point - light.orb).length()
+  glow = light.haze * (exp(from_orb * -0.16) * 0.7)
+  (clear + glow)
+    .mix(orb, coverage(from_orb - 1.5, light.pixel))
+    .mix(light.haze * 1.1 + glow, cloud_at(point, light) * 0.6)
+}
+
+fn cloud_at(point: Vec2, light: Light) -> F32 {
+  drift = vec2(point.x * 0.06 - light.time * 0.012, (horizon - point.y) * 0.55)
+  billows =
+    noise(drift) * 0.6 + noise(drift * vec2(3.7, 2.9)) * 0.28 + noise(drift * vec2(11, 7)) * 0.12
+  smoothstep(0.5, 0.85, billows) * smoothstep(11, 5, horizon - point.y)
+}
+
+fn star_at(point: Vec2, light: Light) -> F32 {
+  square = point.map(floor)
+  center = square + vec2(scatter(square, 1), scatter(square, 2)) * 0.6 + 0.2
+  brightness = scatter(square, 3).powi(14) * (0.8 + sin(light.time * 2 + center.x * 9) * 0.2)
+  coverage((point - center).length() - 0.07, light.pixel) * brightness * light.darkness
 }
 
 // The ground pales toward the horizon.
 pub fn hazed(ground: Rgb, point: Vec2, light: Light) -> Rgb {
-  ground.mix(light.haze, smoothstep(horizon + 12, horizon - 3, point.y).powi(2) * 0.25)
+  ground.mix(light.haze, smoothstep(horizon + 9, horizon - 3, point.y).powi(2) * 0.24)
 }

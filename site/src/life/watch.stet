@@ -1,11 +1,12 @@
 // The sentries that are on their perches, and the ground that they can see.
-import shading { Vec2, saturate, smoothstep }
+import shading { Vec2, mix, saturate, smoothstep }
 import ../rules/sight { Eye }
 import ./grove { Tree }
 import ./land
 import ./scrub { Scrub }
 
-const farthest_sight: F32 = 28
+const sight_by_day: F32 = 28
+const sight_by_night: F32 = 20
 const seconds_to_settle: F32 = 1.6
 const seconds_to_fade: F32 = 0.7
 
@@ -18,12 +19,14 @@ pub type Watch {
   pub readonly sentries: List<Sentry> = [],
   pub readonly departed: List<Sentry> = [],
   pub readonly turns: Int = 0,
+  farthest_sight: F32 = sight_by_day,
 }
 
 pub fn Watch.new() -> Watch { Watch {} }
 
 // `perched` lists the birds that are now at the top of a tree.
-pub fn Watch.step(edit self, seconds: F32, perched: [(Size, Tree)]) {
+pub fn Watch.step(edit self, seconds: F32, perched: [(Size, Tree)], darkness: F32) {
+  @farthest_sight = mix(sight_by_day, sight_by_night, darkness)
   @departed.extend(@sentries.filter(sentry => not sentry.is_among(perched)))
   @sentries.retain(sentry => sentry.is_among(perched))
   for (bird, tree) in perched {
@@ -45,7 +48,7 @@ fn Sentry.is_among(self, perched: [(Size, Tree)]) -> Bool {
 }
 
 pub fn Watch.eye_of(self, sentry: Sentry) -> Eye {
-  reach = farthest_sight * smoothstep(0, 1, sentry.openness)
+  reach = @farthest_sight * smoothstep(0, 1, sentry.openness)
   Eye { at: land.to_point(sentry.tree.at), reach: land.to_distance(reach) }
 }
 
