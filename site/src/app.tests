@@ -1,5 +1,5 @@
 import shading { Vec2, vec2 }
-import test_tabs { BrowserTab, css, open_tab, wait }
+import test_tabs { BrowserTab, TestColor, css, open_tab, wait }
 import ./art/picture
 import ./life/bird { Bird }
 import ./page/looking {
@@ -227,4 +227,26 @@ test "night darkens the sky and the earth" {
   draw_frame(tab)
   sky = tab.color_at(css("canvas"), 100, 4)
   expect sky.b < 90 and sky.b > sky.r and color_of(tab, vec2(55, 85)).r < 110
+}
+
+// Every pixel of a box on the ground, row by row.
+fn colors_in(tab: BrowserTab, corner: Vec2, columns: Size, rows: Size) -> List<TestColor> {
+  List.filled_by(
+    columns * rows,
+    k => color_of(tab, corner + vec2(F32(k % columns), F32(k / columns) / 0.72) / 8),
+  )
+}
+
+test "rain falls where it's called, and flowers come up there" {
+  set_time_limit(240s)
+  tab = open_field()
+  tab.click("Rain")
+  tap(tab, vec2(112, 8))
+  wait(2s)
+  draw_frame(tab)
+  expect colors_in(tab, vec2(110, 9), 48, 2).count(color => color.b > 110) >= 4
+  wait(12s)
+  draw_frame(tab)
+  colors = colors_in(tab, vec2(113, 8), 40, 7)
+  expect colors.any(is_leaf) and colors.any(color => color.b > 160 and color.b > color.g + 20)
 }

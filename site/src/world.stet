@@ -8,12 +8,14 @@ import ./life/hunt { Hunt, Outcry }
 import ./life/land
 import ./life/scrub { Scrub }
 import ./life/watch { Watch }
+import ./life/weather { Weather }
 import ./rules/ledger { Ledger }
 
 pub const step_seconds: F32 = 1.0 / 60.0
 
 const most_trees = 16
 const most_bushes = 64
+const most_showers = 3
 const opening_steps = 14 * 60
 
 // This many patches, chosen at random, get a chance to ripen a seed in each step.
@@ -29,6 +31,7 @@ pub type World {
   pub readonly grove: Grove = Grove(),
   pub readonly watch: Watch = Watch(),
   pub readonly hunt: Hunt = Hunt(vec2(27, 63)),
+  pub readonly weather: Weather,
   pub readonly echo: Echo? = none,
   pub readonly time: F64 = 0.0,
   dice: Dice,
@@ -38,7 +41,7 @@ pub fn World.new(seed: u32 = 1, flock_size: Size = 640) -> World {
   var ledger = Ledger.new(List.filled_by(land.patch_count, land.fertility))
   scrub = Scrub()
   flock = Flock.new(flock_size, edit ledger, scrub, seed)
-  World { ledger, flock, scrub, dice: Dice(seed +% 1) }
+  World { ledger, flock, scrub, weather: Weather(seed +% 2), dice: Dice(seed +% 1) }
 }
 
 // The world as the viewer first finds it, with a guard already posted.
@@ -51,6 +54,7 @@ pub fn World.opening() -> World {
 pub fn World.step(edit self) {
   @time += step_seconds
   @ripen_seeds()
+  @weather.step(step_seconds, edit @ledger)
   @grove.step(step_seconds)
   @scrub.step(step_seconds)
   @flock.step(step_seconds, edit @ledger, Surroundings {
@@ -79,7 +83,7 @@ fn World.ripen_seeds(edit self) {
 
 // ## What the viewer can change
 
-pub type Refusal = off_the_field | no_room | too_many
+pub type Refusal = off_the_field | no_room | too_many | no_clouds
 
 pub fn World.lead_fox(edit self, to: Vec2) { @hunt.lead_fox(to) }
 
@@ -107,3 +111,9 @@ pub fn World.plant_bush(edit self, at: Vec2) {
 }
 
 pub fn World.clear_bush(edit self, index: Size) { @scrub.remove(index) }
+
+pub fn World.call_rain(edit self, at: Vec2) {
+  if not land.contains(at) { fail Refusal.off_the_field }
+  if @weather.showers.size >= most_showers { fail Refusal.no_clouds }
+  @weather.start_shower(at)
+}

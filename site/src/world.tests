@@ -16,10 +16,10 @@ test "the flock grazes the ground under it, and works its way across the field" 
   expect (world.flock.pasture.center - start).length() > 10
 }
 
-test "bare ground ripens again, as far as its fertility allows" {
+test "without rain, bare ground ripens again as far as its fertility allows" {
   var world = World(flock_size: 0)
   world.ledger = Ledger.new(List.filled(land.patch_count, 0))
-  run_for(edit world, 400)
+  for _ in 0..400 * 60 { world.ripen_seeds() }
   for patch, seeds in world.ledger.patches { expect seeds == land.fertility(patch) }
 }
 
@@ -241,4 +241,30 @@ test "there's a limit to the trees and to the bushes" {
   expect world.plant_tree(vec2(120, 1)) fails Refusal.too_many
   for k in 0..31 { world.plant_bush(vec2(F32(k) * 3 + 30, 79)) }
   expect world.plant_bush(vec2(127, 79)) fails Refusal.too_many
+}
+
+// ## Rain
+
+test "a shower ripens seeds where it falls and nowhere else, and then dries up" {
+  var world = World(flock_size: 0)
+  (wet, dry) = (land.patch_at(vec2(23, 30)), land.patch_at(vec2(60, 30)))
+  world.call_rain(vec2(20, 30))
+  run_for(edit world, 40)
+  expect world.ledger.patches[wet] == 16 and world.ledger.patches[dry] == land.fertility(dry)
+  run_for(edit world, 40)
+  expect world.weather.showers.is_empty() and world.weather.soil[wet].damp == 0
+}
+
+test "the flock turns toward the rain" {
+  var lured = World(), left_alone = World()
+  lured.call_rain(vec2(30, 40))
+  run_for(edit lured, 39)
+  run_for(edit left_alone, 39)
+  expect lured.flock.pasture.center.x < left_alone.flock.pasture.center.x - 15
+}
+
+test "only three showers fall at once" {
+  var world = World(flock_size: 0)
+  for _ in 0..3 { world.call_rain(vec2(20, 30)) }
+  expect world.call_rain(vec2(20, 30)) fails Refusal.no_clouds
 }

@@ -33,7 +33,7 @@ pub fn figures_of(world: World) -> List<Figure> {
 
 // The birds can't see into a bush, but the viewer can while the fox is there.
 fn opacity_of(bush: Bush, fox: Fox) -> F32 {
-  mix(0.5, 1, smoothstep(bush.radius, bush.radius + 2, (bush.at - fox.at).length()))
+  mix(0.55, 1, smoothstep(bush.radius, bush.radius + 2, (bush.at - fox.at).length()))
 }
 
 fn Figure.nearness(self) -> F32 {
@@ -41,7 +41,7 @@ fn Figure.nearness(self) -> F32 {
     :badge(badge) => badge.foot.y
     :bird(bird) => bird.at.y + bird.height * 0.01
     :bush(bush, _) => bush.at.y
-    :fox(fox) => fox.at.y + 0.5
+    :fox(fox) => fox.at.y - 0.4
     :limb(limb) => limb.foot.y
   }
 }

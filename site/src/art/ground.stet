@@ -1,10 +1,11 @@
 // The red earth, and the seeds on it. Each pale dot is one seed of the ledger's.
 import graphics { Grid }
-import shading { Rgb, Vec2, floor, mix, modulo, noise, sin, smoothstep, srgb, vec2 }
+import shading { Rgb, Vec2, floor, modulo, noise, sin, smoothstep, srgb, vec2 }
 import ../life/land
 import ./brush { coverage, scatter }
 import ./light { Light }
 import ./picture
+import ./rain
 
 const oxide = srgb(0x741c16)
 const ochre = srgb(0xad3a22)
@@ -16,12 +17,17 @@ const straw = srgb(0xf0cf9a)
 const spots_across = 4
 const spot_width: F32 = 0.5
 
-pub fn color_at(point: Vec2, seeds: Grid<F32>, light: Light) -> Rgb {
+pub data Patch { seeds: F32 = 0, damp: F32 = 0, bloom: F32 = 0 }
+pub Patch is vector
+
+pub fn color_at(point: Vec2, patches: Grid<Patch>, light: Light) -> Rgb {
   at = picture.ground_under(point)
-  plenty = if land.contains(at) { seeds.sample(at / vec2(land.width, land.depth), mix) } else { 0 }
-  earth(at, light)
-    .mix(stubble, smoothstep(2, 14, plenty) * 0.16)
-    .mix(straw, seed_at(at, seeds, light) * 0.6)
+  beyond_field = (at - land.keep_inside(at)).length()
+  here = patches.sample(at / vec2(land.width, land.depth), (a, b, t) => a + (b - a) * t)
+    * smoothstep(3, 0, beyond_field)
+  soil =
+    earth(at, light).mix(stubble, smoothstep(2, 14, here.seeds) * 0.16) * (1 - here.damp * 0.45)
+  rain.paint_plants(soil.mix(straw, seed_at(at, patches, light) * 0.6), at, here.bloom, light)
 }
 
 fn earth(at: Vec2, light: Light) -> Rgb {
@@ -41,12 +47,12 @@ fn pebble_at(at: Vec2, stoniness: F32, light: Light) -> F32 {
 }
 
 // A patch's spots are ranked in a scrambled order, and it has seeds on the first few of them.
-fn seed_at(at: Vec2, seeds: Grid<F32>, light: Light) -> F32 {
+fn seed_at(at: Vec2, patches: Grid<Patch>, light: Light) -> F32 {
   if not land.contains(at) { return 0 }
   (patch, spot) = ((at / land.patch_width).map(floor), (at / spot_width).map(floor))
   place = spot - patch * spots_across
   rank = modulo((place.y * spots_across + place.x) * 7 + floor(scatter(patch) * 16), 16)
-  if rank >= seeds.at(patch.x.to_int_clamped(), patch.y.to_int_clamped()) { return 0 }
+  if rank >= patches.at(patch.x.to_int_clamped(), patch.y.to_int_clamped()).seeds { return 0 }
 
   center = (spot + vec2(scatter(spot, 1), scatter(spot, 2)) * 0.56 + 0.22) * spot_width
   half = shading.direction(scatter(spot, 3) * 6) * 0.04

@@ -4,12 +4,14 @@ import gpu
 import graphics { Frame, Grid, RenderPass }
 import shading { Camera2d, black, rgb, rgba, transparent, white }
 import ../life/land
+import ../life/weather { Shower }
 import ../world { World }
 import ./figure { Figure, figures_of }
 import ./gold
-import ./ground
+import ./ground { Patch }
 import ./light { Light }
 import ./picture
+import ./rain
 import ./shadow { Shadow }
 import ./signs { Sign, signs_in_air, signs_on_ground }
 import ./sky
@@ -19,7 +21,7 @@ const shade = rgb(0.42, 0.38, 0.55)
 pub fn draw(world: World, view: Camera2d, canvas: HTMLCanvasElement) {
   var frame = Frame.new(canvas)
   light = Light.new(world.time, view.size.y / F32(frame.height))
-  seeds = seed_grid(world)
+  patches = patch_grid(world)
   figures = figures_of(world)
 
   // What falls on the ground is gathered first, so that shadows which overlap are no darker.
@@ -34,19 +36,24 @@ pub fn draw(world: World, view: Camera2d, canvas: HTMLCanvasElement) {
     pass.fill(pixel => {
       (point, mark) = (pixel.position_2d(), marks.load(pixel.column(), pixel.row()))
       if point.y < picture.horizon { return sky.color_at(point, light) }
-      lit = gold.wash(ground.color_at(point, seeds, light), mark, light)
+      lit = gold.wash(ground.color_at(point, patches, light), mark, light)
       sky.hazed(lit * white.mix(shade, mark.b * light.shadow_strength), point, light)
     })
 
     draw_signs(edit pass, signs_on_ground(world), light)
     draw_figures(edit pass, figures, light)
+    draw_rain(edit pass, world.weather.showers, light)
     draw_signs(edit pass, signs_in_air(world), light)
   })
 }
 
-fn seed_grid(world: World) -> Grid<F32> {
-  var grid = Grid.filled(land.columns, land.rows, F32(0))
-  grid.cells = gpu.Buffer.of(world.ledger.patches.map(seeds => F32(seeds)))
+fn patch_grid(world: World) -> Grid<Patch> {
+  var grid = Grid.filled(land.columns, land.rows, Patch {})
+  grid.cells = gpu.Buffer.of(List.filled_by(land.patch_count, patch => {
+    soil = world.weather.soil[patch]
+    Patch { seeds: F32(world.ledger.patches[patch]), damp: soil.damp, bloom: soil.bloom }
+  }))
+
   grid
 }
 
@@ -74,5 +81,14 @@ fn draw_signs(edit pass: RenderPass, signs: [Sign], light: Light) {
     :premultiplied,
     sign => sign.quad(),
     (pixel, sign) => sign.color_at(pixel.position_2d(), light),
+  )
+}
+
+fn draw_rain(edit pass: RenderPass, showers: [Shower], light: Light) {
+  pass.draw_quads(
+    gpu.Buffer.of(showers),
+    :premultiplied,
+    shower => rain.quad(shower),
+    (pixel, shower) => rain.color_at(shower, pixel.position_2d(), light),
   )
 }

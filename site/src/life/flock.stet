@@ -146,7 +146,7 @@ fn Flock.rejoin(edit self, id: Size, ledger: Ledger, around: Surroundings) {
 fn Flock.best_spot(self, spots: [Vec2], ledger: Ledger, scrub: Scrub) -> Vec2? {
   spots.filter(spot => land.contains(spot) and not scrub.is_near(spot, 0.6)).max_by(spot => {
     patch = land.patch_at(spot)
-    ledger.patches[patch] - @crowding[patch] * 3
+    min(ledger.patches[patch], 9) - @crowding[patch] * 3
   })
 }
 

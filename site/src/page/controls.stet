@@ -13,7 +13,7 @@ pub view Masthead() {
   <header class="masthead" class.over-ground={stage.camera.zoom > 1.1}>
     <hgroup>
       <h1>"Who Takes the Lookout"</h1>
-      <p>"Full birds keep watch. Hungry birds come down. Gold is what they can see."</p>
+      <p>"Full birds keep watch. Hungry birds come down. Gold ground is watched."</p>
     </hgroup>
     <dl class="tallies">
       <div><dt>"On watch"</dt><dd>{stage.world.watch.sentries.size}</dd></div>
@@ -29,6 +29,7 @@ table icon_of(tool: Tool) -> Drawing {
   :fox  => icons.paw_print
   :tree => icons.tree_pine
   :bush => icons.shrub
+  :rain => icons.cloud_rain
 }
 
 pub view Toolbar() {

@@ -141,6 +141,7 @@ table explain(refusal: Refusal) -> Str {
   :off_the_field => "That's outside the field."
   :no_room       => "There's no room for it there."
   :too_many      => "The field can't take any more. Tap one to remove it."
+  :no_clouds     => "The clouds are spent. Wait for a shower to pass."
 }
 
 // ## The keyboard
