@@ -268,3 +268,54 @@ test "only three showers fall at once" {
   for _ in 0..3 { world.call_rain(vec2(20, 30)) }
   expect world.call_rain(vec2(20, 30)) fails Refusal.no_clouds
 }
+
+// ## Whatever the viewer does
+
+test "a fox that bolts for a bush on the very edge of the field gets there" {
+  var world = guarded_world()
+  while not world.scrub.bushes.is_empty() { world.clear_bush(0) }
+  world.plant_bush(vec2(0, 46))
+  put_fox(edit world, vec2(22, 46))
+  run_for(edit world, 8)
+  expect world.hunt.times_foiled == 1 and world.hunt.fox.gait == :prowling
+}
+
+type Deed = lead_fox | plant_tree | fell_tree | plant_bush | clear_bush | call_rain
+
+// The places reach a little way outside the field.
+fn carry_out(edit world: World, deed: Deed, x: u8, y: u8) {
+  at = vec2(F32(x) * 0.55 - 6, F32(y) * 0.35 - 5)
+  (trees, bushes) = (world.grove.trees.size, world.scrub.bushes.size)
+  match deed {
+    :lead_fox => world.lead_fox(at)
+    :plant_tree => world.plant_tree(at)
+    :fell_tree => if trees > 0 { world.fell_tree(world.grove.trees[x % trees].id) }
+    :plant_bush => world.plant_bush(at)
+    :clear_bush => if bushes > 0 { world.clear_bush(x % bushes) }
+    :call_rain => world.call_rain(at)
+  }
+}
+
+test "the field keeps step with the books, whatever the viewer does" (
+  seed: u32,
+  deeds: [(Deed, u8, u8); 12],
+) {
+  set_time_limit(240s)
+  var world = World(seed: seed, flock_size: 60)
+  for (deed, x, y) in deeds {
+    _ = carry_out(edit world, deed, x, y) catch Refusal(_) {}
+    run_for(edit world, 1)
+    expect world.scrub.cover == world.scrub.bushes.map(bush => bush.cover())
+    expect land.contains(world.hunt.fox.at)
+    for id, bird in world.flock.birds {
+      expect is_aloft_on_duty(bird) == (world.ledger.birds[id].turn is not none)
+      if bird.activity == :feeding { expect land.contains(bird.at) and bird.height == 0 }
+    }
+
+    for sentry in world.watch.sentries {
+      expect world.grove.find(sentry.tree.id) is not none
+        and not world.scrub.is_near(sentry.tree.at, 0)
+      expect world.flock.birds[sentry.bird].at == sentry.tree.under_perch()
+    }
+  }
+}

@@ -31,7 +31,7 @@ pub fn Fox.leap_at(edit self, prey: Vec2) {
 pub fn Fox.has_landed(self) -> Bool { @gait == :leaping and @gait_seconds >= leap_seconds }
 
 pub fn Fox.bolt_to(edit self, refuge: Vec2) {
-  (@gait, @gait_seconds, @goal, @height) = (:bolting, 0, refuge, 0)
+  (@gait, @gait_seconds, @goal, @height) = (:bolting, 0, land.keep_inside(refuge), 0)
 }
 
 // A prowling fox goes where it's led, and lies still if it isn't.
@@ -52,7 +52,7 @@ pub fn Fox.move(edit self, seconds: F32, lead: Vec2?) {
 }
 
 fn Fox.head_for(edit self, goal: Vec2, top_speed: F32, seconds: F32) {
-  way = land.keep_inside(goal) - @at
+  way = goal - @at
   @velocity =
     @velocity.mix(way.normalize_or_zero() * min(way.length() * 3, top_speed), seconds * 11)
 }

@@ -130,6 +130,6 @@ fn Hunt.retreat(edit self, flock: Flock, scrub: Scrub) {
       - bush.radius * 4
   })
 
-  @fox.bolt_to(refuge?.at else land.keep_inside(vec2(0, @fox.at.y)))
+  @fox.bolt_to(refuge?.at else vec2(0, @fox.at.y))
   (@suspicion, @stalker) = (0, Stalker())
 }

@@ -99,7 +99,11 @@ fn position_of(event: PointerEvent) -> Vec2 { vec2(F32(event.x), F32(event.y)) }
 
 pub fn press(event: PointerEvent) {
   @pointers.press(event)
-  @leash = if @tool == :fox and @pointers.count() == 1 { position_of(event) } else { none }
+
+  // A second finger means a pinch, so the first one wasn't meant for the fox.
+  if @leash is not none { @world.lead_fox(@world.hunt.fox.at) }
+  is_leading = @tool == :fox and @pointers.count() == 1 and event.button == 0
+  @leash = if is_leading { position_of(event) } else { none }
   if @leash is not none { @is_paused = false }
 }
 
