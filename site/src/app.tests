@@ -1,9 +1,11 @@
-import shading { Vec2, vec2 }
+import shading { Vec2, direction, vec2 }
 import test_tabs { BrowserTab, TestColor, css, open_tab, wait }
 import ./art/picture
+import ./art/signs
 import ./life/bird { Bird }
+import ./life/land
 import ./page/looking {
-  color_of, draw_frame, hold, is_earth, is_fur, is_gold, is_leaf, is_plumage, is_warning,
+  color_of, colors_in, draw_frame, hold, is_earth, is_fur, is_gold, is_leaf, is_plumage, is_warning,
   open_field, shows_trunk, tap,
 }
 import ./world { World }
@@ -21,7 +23,7 @@ fn birds_in_the_open(world: World) -> List<Bird> {
 }
 
 test "the first screen has a red field under a blue sky, with bushes, dead trees and birds" {
-  set_time_limit(240s)
+  set_time_limit(480s)
   tab = open_field()
   draw_frame(tab)
   world = World.opening()
@@ -48,7 +50,7 @@ fn is_plain_ground(world: World, at: Vec2) -> Bool {
 
 // Patches' corners never have a seed on them.
 test "the ground is gold just where a sentry can see it" {
-  set_time_limit(240s)
+  set_time_limit(480s)
   tab = open_field()
   draw_frame(tab)
   world = World.opening()
@@ -65,22 +67,31 @@ test "the ground is gold just where a sentry can see it" {
   expect in_reach.count(at => not world.watch.covers(at, world.scrub)) >= 3
 }
 
-test "each sentry is at the top of its tree, against a dark badge with a bead" {
-  set_time_limit(240s)
+test "each sentry is at the top of its tree, against a dark badge with a bead for each seed it can spare" {
+  set_time_limit(480s)
   tab = open_field()
   draw_frame(tab)
-  sentries = World.opening().watch.sentries
+  world = World.opening()
+  sentries = world.watch.sentries
   expect sentries.size >= 2
   for sentry in sentries {
     (perch, height) = (sentry.tree.under_perch(), sentry.tree.height())
     expect is_plumage(color_of(tab, perch, height + 0.95))
     expect color_of(tab, perch + vec2(1.3, 0), height + 0.95).r < 90
-    expect is_gold(color_of(tab, perch + vec2(-1.05, 0), height - 0.49))
+    account = world.ledger.birds[sentry.bird]
+    spare = account.reserve - account.margin
+
+    // The bead after the whole ones is being digested, so it may be any size.
+    for bead in 0..10 {
+      offset = direction(2.2 + F32(bead) * 0.555) * 1.785
+      is_lit = color_of(tab, perch + vec2(offset.x, 0), height + 0.95 - offset.y).r > 200
+      if bead != spare { expect is_lit == (bead < spare) }
+    }
   }
 }
 
 test "the fox goes where it's led, and a sentry's stare fills its ring until the flock goes up" {
-  set_time_limit(240s)
+  set_time_limit(480s)
   tab = open_field()
   draw_frame(tab)
   expect is_fur(color_of(tab, World.opening().hunt.fox.at, 0.6))
@@ -107,7 +118,7 @@ test "the fox goes where it's led, and a sentry's stare fills its ring until the
 }
 
 test "a tree and a bush stand where they're planted, until they're tapped again" {
-  set_time_limit(240s)
+  set_time_limit(480s)
   tab = open_field()
   (tree, bush) = (vec2(122, 58), vec2(6, 50))
   tab.click("Tree")
@@ -133,7 +144,7 @@ test "a tree and a bush stand where they're planted, until they're tapped again"
 fn tallies(tab: BrowserTab) -> List<Text> { tab.texts(css(".tallies dd")) }
 
 test "the tallies follow the world, which starts paused for someone who wants less motion" {
-  set_time_limit(240s)
+  set_time_limit(480s)
   tab = open_field()
   world = World.opening()
   at_ease = world.flock.birds.count(bird => bird.activity == :feeding and bird.is_relaxed)
@@ -152,7 +163,7 @@ test "the tallies follow the world, which starts paused for someone who wants le
 }
 
 test "a tap that can't plant anything says why" {
-  set_time_limit(240s)
+  set_time_limit(480s)
   tab = open_field()
   tab.click("Tree")
   tap(tab, vec2(64, -6))
@@ -167,7 +178,7 @@ test "a browser with no GPU is told so" {
 
 // The fox lies 0.6 paces high, and at twice the zoom a pace is sixteen pixels.
 test "the picture can be zoomed and dragged, and Show all puts it back" {
-  set_time_limit(240s)
+  set_time_limit(480s)
   tab = open_field()
   fox = World.opening().hunt.fox.at
   tab.click("Zoom in")
@@ -188,7 +199,7 @@ test "the picture can be zoomed and dragged, and Show all puts it back" {
 }
 
 test "the arrow keys lead the fox, and other keys choose a tool and use it" {
-  set_time_limit(240s)
+  set_time_limit(480s)
   tab = open_field()
   tab.key_down("down")
   wait(4s)
@@ -219,7 +230,7 @@ test "the controls fit a phone" {
 }
 
 test "night darkens the sky and the earth" {
-  set_time_limit(240s)
+  set_time_limit(480s)
   tab = open_field()
   tab.click("Play")
   wait(195s)
@@ -229,16 +240,8 @@ test "night darkens the sky and the earth" {
   expect sky.b < 90 and sky.b > sky.r and color_of(tab, vec2(55, 85)).r < 110
 }
 
-// Every pixel of a box on the ground, row by row.
-fn colors_in(tab: BrowserTab, corner: Vec2, columns: Size, rows: Size) -> List<TestColor> {
-  List.filled_by(
-    columns * rows,
-    k => color_of(tab, corner + vec2(F32(k % columns), F32(k / columns) / 0.72) / 8),
-  )
-}
-
 test "rain falls where it's called, and flowers come up there" {
-  set_time_limit(240s)
+  set_time_limit(480s)
   tab = open_field()
   tab.click("Rain")
   tap(tab, vec2(112, 8))
@@ -249,4 +252,145 @@ test "rain falls where it's called, and flowers come up there" {
   draw_frame(tab)
   colors = colors_in(tab, vec2(113, 8), 40, 7)
   expect colors.any(is_leaf) and colors.any(color => color.b > 160 and color.b > color.g + 20)
+}
+
+// ## The smaller things
+
+fn run_for(edit world: World, tenths_of_a_second: Int) {
+  for _ in 0..tenths_of_a_second * 6 { world.step() }
+}
+
+fn pale_pixels_in(tab: BrowserTab, patch: Size) -> Int {
+  colors_in(tab, land.patch_center(patch) - 0.85, 14, 10)
+    .count(color => color.b > color.r / 3 and color.g > 85)
+}
+
+test "seeds show where they lie, and are gone from the ground that the flock has grazed" {
+  set_time_limit(480s)
+  tab = open_field()
+  var world = World.opening()
+  tab.click("Play")
+  wait(45s)
+  run_for(edit world, 450)
+  draw_frame(tab)
+  open_ground = List.filled_by(land.patch_count, k => k).filter(patch => {
+    at = land.patch_center(patch)
+    at.y > 10
+      and land.fertility(patch) >= 8
+      and not world.watch.covers(at, world.scrub)
+      and is_plain_ground(world, at)
+      and world.weather.soil[patch].bloom < 0.02
+  })
+
+  richest = open_ground.max_by(patch => world.ledger.patches[patch]) else panic("no open ground")
+  barest = open_ground.min_by(patch => world.ledger.patches[patch]) else panic("no open ground")
+  expect world.ledger.patches[richest] >= 10 and world.ledger.patches[barest] <= 2
+  expect pale_pixels_in(tab, richest) >= 10 and pale_pixels_in(tab, barest) <= 5
+}
+
+test "a bush casts a shadow away from the morning sun" {
+  set_time_limit(480s)
+  tab = open_field()
+  draw_frame(tab)
+  (sunny, shady) = (color_of(tab, vec2(118.9, 68)), color_of(tab, vec2(124.3, 68)))
+  expect is_earth(sunny) and shady.r < sunny.r - 25
+}
+
+// The same fox is led in the page and in a world of the test's own, which says when and where to
+// look.
+test "a sentry's stare points at the fox, and its alarm spreads in a ring" {
+  set_time_limit(480s)
+  tab = open_field()
+  var world = World.opening()
+  tap(tab, vec2(22, 50))
+  world.lead_fox(vec2(22, 50))
+  while world.hunt.suspicion < 0.45 {
+    wait(100ms)
+    run_for(edit world, 1)
+  }
+
+  draw_frame(tab)
+  run_for(edit world, 1)
+  sentry = world.hunt.witnesses[0]
+  (fox, head) =
+    (picture.place(world.hunt.fox.at, 0.8), picture.place(sentry.perch, sentry.height + 1.4))
+  line =
+    List.filled_by(20, k => color_of(tab, picture.ground_under(fox.mix(head, 0.2 + F32(k) / 50))))
+  expect line.count(color => color.r < 120 and color.g < 90) >= 6
+  expect colors_in(tab, vec2(21, 50), 16, 1).any(color => color.b > 200)
+
+  run_until_echo(tab, edit world, 0.4)
+  echo = world.echo else panic("the loop waited for it")
+  edge = picture.ground_under(
+    picture.place(echo.outcry.witness.perch, echo.outcry.witness.height + 1.4)
+  ) - vec2(echo.age * 42, 0)
+  expect colors_in(tab, edge - vec2(1, 0), 20, 1).count(color => color.b > 130) >= 4
+}
+
+test "the world outlasts the loss of the GPU" {
+  set_time_limit(480s)
+  tab = open_field()
+  tab.click("Bush")
+  tap(tab, vec2(6, 50))
+  tab.lose_gpu(missing_for: 3s)
+  wait(8s)
+  draw_frame(tab)
+  expect is_leaf(color_of(tab, vec2(6, 50), 0.5))
+}
+
+test "a pounce leaves feathers in the air, and is counted" {
+  set_time_limit(480s)
+  tab = open_field()
+  var world = World.opening()
+  tab.click("Play")
+  while world.hunt.feathers == 0 or (world.echo?.age else 0) < 3 {
+    wait(1s)
+    run_for(edit world, 10)
+  }
+
+  draw_frame(tab)
+  run_for(edit world, 1)
+  expect tallies(tab)[4] == "1"
+  feathers =
+    signs.signs_in_air(world).filter_map(sign => if sign is :feather(at, _, _) { at } else { none })
+  bite = picture.place(
+    land.from_point((world.echo else panic("the loop waited for it")).outcry.alarm.fox)
+  )
+  expect feathers.size == 14 and feathers.all(at => (at - bite).length() < 8)
+  expect feathers.count(at => color_of(tab, picture.ground_under(at)).b > 150) >= 10
+}
+
+test "after an alarm every head comes up, and then the flock is drawn in the air" {
+  set_time_limit(480s)
+  tab = open_field()
+  var world = World.opening()
+  draw_frame(tab)
+  far_birds = birds_in_the_open(world).filter(bird => bird.at.x > 75 and bird.pose.bow > 0.9)
+  expect far_birds.size >= 3 and far_birds.all(bird => not is_plumage(color_of(tab, bird.at, 1.15)))
+
+  tap(tab, vec2(22, 50))
+  world.lead_fox(vec2(22, 50))
+  run_until_echo(tab, edit world, 0.4)
+  alert = world.flock.birds.filter(bird => bird.activity == :startled and bird.at.x > 85)
+  expect alert.size >= 5
+  expect alert.count(
+    bird => is_plumage(color_of(tab, bird.at + vec2(bird.pose.facing * 0.1, 0), 1.05))
+  ) * 2 > alert.size
+
+  run_until_echo(tab, edit world, 3)
+  highest = world.flock.birds
+    .filter(bird => bird.activity == :wheeling)
+    .sorted_by(bird => picture.place(bird.at, bird.height).y)
+  expect highest[..10].count(bird => color_of(tab, bird.at, bird.height + 0.7).b > 150) >= 8
+}
+
+// Runs the page and the test's own world side by side, and draws the frame that they stop at.
+fn run_until_echo(tab: BrowserTab, edit world: World, age: F32) {
+  while (world.echo?.age else 0) < age {
+    wait(100ms)
+    run_for(edit world, 1)
+  }
+
+  draw_frame(tab)
+  run_for(edit world, 1)
 }

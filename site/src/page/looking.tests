@@ -1,5 +1,5 @@
 // Helpers for the tests that open the page and look at its picture.
-import shading { Vec2 }
+import shading { Vec2, vec2 }
 import test_tabs { BrowserTab, TestColor, css, open_blank_tab, wait }
 
 // The page opens paused, since it's told to reduce motion, so it shows just `World.opening()`.
@@ -31,6 +31,14 @@ fn pixel_of(at: Vec2, height: F32) -> (F64, F64) {
 pub fn color_of(tab: BrowserTab, at: Vec2, height: F32 = 0) -> TestColor {
   (x, y) = pixel_of(at, height)
   tab.color_at(css("canvas"), x, y)
+}
+
+// Every pixel of a box on the ground, row by row.
+pub fn colors_in(tab: BrowserTab, corner: Vec2, columns: Size, rows: Size) -> List<TestColor> {
+  List.filled_by(
+    columns * rows,
+    k => color_of(tab, corner + vec2(F32(k % columns), F32(k / columns) / 0.72) / 8),
+  )
 }
 
 pub fn hold(tab: BrowserTab, at: Vec2) {
