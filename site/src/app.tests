@@ -94,7 +94,11 @@ test "the fox goes where it's led, and a sentry's stare fills its ring until the
   set_time_limit(480s)
   tab = open_field()
   draw_frame(tab)
-  expect is_fur(color_of(tab, World.opening().hunt.fox.at, 0.6))
+  den = World.opening().hunt.fox.at
+  expect is_fur(color_of(tab, den, 0.6))
+
+  // It faces right, so the white tip of its tail is on the left.
+  expect colors_in(tab, den - vec2(3, 1.2), 3, 5).any(is_plumage)
 
   // It's led to the edge of the shadow that it starts in, and then into the gold.
   (hidden, exposed) = (vec2(20, 62), vec2(21, 54))

@@ -33,7 +33,7 @@ pub fn figures_of(world: World) -> List<Figure> {
 
 // The birds can't see into a bush, but the viewer can while the fox is there.
 fn opacity_of(bush: Bush, fox: Fox) -> F32 {
-  mix(0.55, 1, smoothstep(bush.radius, bush.radius + 2, (bush.at - fox.at).length()))
+  mix(0.4, 1, smoothstep(bush.radius, bush.radius + 2, (bush.at - fox.at).length()))
 }
 
 fn Figure.nearness(self) -> F32 {

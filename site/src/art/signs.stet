@@ -30,9 +30,7 @@ pub type Sign =
 pub fn signs_on_ground(world: World) -> List<Sign> {
   hunt = world.hunt
   var signs: List<Sign> = [:ring(hunt.fox.at, hunt.suspicion)]
-  if hunt.stalker.destination is some(at) and not hunt.stalker.is_hunting_alone() {
-    signs.push(:target(at))
-  }
+  if hunt.stalker.viewers_destination() is some(at) { signs.push(:target(at)) }
 
   signs
 }

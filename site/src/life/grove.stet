@@ -23,7 +23,7 @@ pub type Grove { pub readonly trees: List<Tree> = [], next_id: Int = 0 }
 pub fn Grove.new() -> Grove {
   var grove = Grove {}
   for at in [
-    vec2(19, 26), vec2(43, 46), vec2(64, 20), vec2(85, 51), vec2(108, 27), vec2(16, 76),
+    vec2(13, 26), vec2(43, 46), vec2(64, 20), vec2(85, 51), vec2(108, 27), vec2(16, 76),
     vec2(108, 66),
   ] {
     grove.add(at)

@@ -18,10 +18,10 @@ pub type Scrub { pub readonly bushes: List<Bush> = [], pub readonly cover: List<
 
 // Each is an x, a y and a radius. They're laid out to leave lanes of shadow from the edges inward.
 const first_bushes: [(F32, F32, F32); _] = [
-  (9, 12, 2.6), (13, 15, 1.6), (30, 7, 2), (47, 15, 2.4), (51, 12, 1.4), (70, 7, 1.8),
+  (9, 12, 2.6), (5, 15, 1.6), (30, 7, 2), (47, 15, 2.4), (51, 12, 1.4), (70, 7, 1.8),
   (76, 19, 2.7), (80, 22, 1.5), (102, 12, 2.2), (120, 22, 2.5), (9, 37, 2), (29, 32, 2.8),
   (33, 35, 1.5), (60, 30, 1.9), (72, 44, 2.3), (99, 38, 2.1), (116, 45, 2.9), (112, 48, 1.5),
-  (12, 62, 3), (17, 64, 1.7), (35, 53, 1.9), (50, 56, 2.6), (54, 58, 1.4), (83, 61, 1.7),
+  (12, 62, 3), (8, 65, 1.7), (35, 53, 1.9), (50, 56, 2.6), (54, 58, 1.4), (83, 61, 1.7),
   (37, 75, 2.3), (68, 73, 2.1), (99, 71, 2.8), (104, 73, 1.6), (122, 67, 1.9), (51, 42, 1.3),
   (94, 54, 1.5), (79, 36, 1.2), (49, 31, 1.2),
 ]

@@ -31,7 +31,10 @@ pub fn Stalker.sent_to(destination: Vec2) -> Stalker {
   Stalker { destination: land.keep_inside(destination) }
 }
 
-pub fn Stalker.is_hunting_alone(self) -> Bool { @stalked > 0 }
+// Where it's going, unless that was its own idea.
+pub fn Stalker.viewers_destination(self) -> Vec2? {
+  if @stalked == 0 { @destination } else { none }
+}
 
 pub fn Stalker.step(edit self, seconds: F32, fox: Vec2, flock: Flock, watch: Watch, scrub: Scrub) {
   if @destination is some(destination) and (destination - fox).length() < 0.1 {

@@ -4,6 +4,7 @@ import ../art/picture { bottom, top }
 import ../life/land
 
 const closest_zoom: F32 = 6
+const least_width: F32 = 60
 
 // `window` is the window's size in CSS pixels, and pointers are measured in those too.
 pub type Camera {
@@ -16,7 +17,10 @@ pub fn Camera.new() -> Camera { Camera {} }
 
 pub fn Camera.view(self) -> Camera2d { Camera2d { top_left: @center - @size() / 2, size: @size() } }
 
-fn Camera.size(self) -> Vec2 { @window * ((bottom - top) / @zoom / @window.y) }
+// A tall window shows more sky and foreground, rather than a thin slice of the field.
+fn Camera.size(self) -> Vec2 {
+  @window * (max((bottom - top) / @window.y, least_width / @window.x) / @zoom)
+}
 
 fn Camera.point_at(self, pointer: Vec2) -> Vec2 { @center + (pointer / @window - 0.5) * @size() }
 
@@ -42,7 +46,7 @@ pub fn Camera.zoom_by(edit self, scale: F32) { @drag(@window / 2, Vec2.zero(), s
 
 // Drifts after a place on the field, once that has left the middle of the window.
 pub fn Camera.follow(edit self, at: Vec2, seconds: F32) {
-  (offset, slack) = (picture.place(at) - @center, @size() * 0.15)
+  (offset, slack) = (picture.place(at) - @center, @size() * 0.06)
   @center += (offset - offset.max(-slack).min(slack)) * (seconds * 1.5)
   @stay_on_field()
 }

@@ -21,8 +21,11 @@ test "no gesture takes a phone's window off the picture" (gestures: List<(i16, i
     camera.drag(vec2(100, 300), vec2(F32(x), F32(y)), F32(scale) / 64)
     view = camera.view()
     far_corner = view.top_left + view.size
-    expect view.top_left.x > -0.01 and view.top_left.y > top - 0.01
-    expect far_corner.x < 128.01 and far_corner.y < bottom + 0.01
+    expect view.top_left.x > -0.01 and far_corner.x < 128.01
+
+    // From top to bottom, it's either inside the picture or shows all of it.
+    is_inside = view.top_left.y > top - 0.01 and far_corner.y < bottom + 0.01
+    expect is_inside or (view.top_left.y < top + 0.01 and far_corner.y > bottom - 0.01)
   }
 }
 

@@ -3,7 +3,7 @@
 import browser
 import gpu
 import graphics
-import shading { Vec2, vec2 }
+import shading { Vec2, clamp, vec2 }
 import extra/gestures
 import widgets/toasts
 import ../art/scene
@@ -76,14 +76,17 @@ fn step() {
   @world.step()
 }
 
-// A window that's too narrow for the whole field follows the flock, or the fox while it's led.
+// A window that can't show the whole field follows the fox while it's led. Otherwise it follows the
+// flock, and leans toward the fox.
 fn aim_camera(seconds: F32) {
   @camera_rest = max(@camera_rest - seconds, 0)
-  if @leash is not none or not @arrows.is_empty() {
-    @camera.follow(@world.hunt.fox.at, seconds)
+  if @is_paused { return }
+  (fox, flock) = (@world.hunt.fox.at, @world.flock.pasture.center)
+  if @world.hunt.stalker.viewers_destination() is not none {
+    @camera.follow(fox, seconds)
     @camera_rest = camera_patience
-  } else if @camera_rest == 0 and @camera.zoom == 1 and not @is_paused {
-    @camera.follow(@world.flock.pasture.center, seconds)
+  } else if @camera_rest == 0 and @camera.zoom == 1 {
+    @camera.follow(flock + vec2(clamp((fox.x - flock.x) / 2, -22, 22), 0), seconds)
   }
 }
 
