@@ -16,6 +16,25 @@ test "the flock grazes the ground under it, and works its way across the field" 
   expect (world.flock.pasture.center - start).length() > 10
 }
 
+test "each seed that a bird eats comes out of the patch that it's standing in" {
+  var world = World(flock_size: 30), meals = 0
+  around = Surroundings { scrub: world.scrub, grove: world.grove, watch: world.watch }
+  for _ in 0..20 * 60 {
+    (birds, accounts) = (copy world.flock.birds, copy world.ledger.birds)
+    var expected = world.ledger.patches.map(seeds => Int(seeds))
+    world.flock.step(step_seconds, edit world.ledger, around)
+    for id, bird in birds {
+      eaten = world.ledger.birds[id].eaten - accounts[id].eaten
+      expected[land.patch_at(bird.at)] -= eaten
+      meals += eaten
+    }
+
+    expect world.ledger.patches.map(seeds => Int(seeds)) == expected
+  }
+
+  expect meals > 50
+}
+
 test "without rain, bare ground ripens again as far as its fertility allows" {
   var world = World(flock_size: 0)
   world.ledger = Ledger.new(List.filled(land.patch_count, 0))

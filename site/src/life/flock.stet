@@ -13,9 +13,16 @@ import ./watch { Watch }
 
 const seconds_per_seed: F32 = 7
 const seconds_per_seed_on_watch: F32 = 2.7
-pub const alarm_speed: F32 = 42
-const willingness: F32 = 0.007
 const farthest_perch: F32 = 20
+
+// In paces a second.
+pub const alarm_speed: F32 = 42
+
+// These chances come up about once a second for each feeder.
+const chance_to_look_up_at_ease: F32 = 0.02
+const chance_to_look_up_unguarded: F32 = 0.6
+const chance_to_volunteer: F32 = 0.007
+const chance_to_leave_it_to_others: F32 = 0.92
 
 pub data Surroundings { scrub: read Scrub, grove: read Grove, watch: read Watch }
 
@@ -98,7 +105,8 @@ fn Flock.feed(edit self, id: Size, edit ledger: Ledger, around: Surroundings) {
   }
 
   bird.is_relaxed = around.watch.covers(bird.at, around.scrub)
-  bird.is_looking_up = was_pecking and @dice.chance(if bird.is_relaxed { 0.02 } else { 0.6 })
+  wariness = if bird.is_relaxed { chance_to_look_up_at_ease } else { chance_to_look_up_unguarded }
+  bird.is_looking_up = was_pecking and @dice.chance(wariness)
   bird.wait = @dice.between(0.7, 1.5)
   if not bird.is_looking_up { @move_on(id, ledger, around) }
   if ledger.birds[id].is_full() { @consider_volunteering(id, edit ledger, around.grove) }
@@ -112,10 +120,10 @@ fn appetite(account: Account) -> F32 { mix(0.9, 0.17, F32(account.reserve) / cro
 // can see nobody on duty. Cockatoos are curious, so a newly planted tree tempts them too.
 fn Flock.consider_volunteering(edit self, id: Size, edit ledger: Ledger, grove: Grove) {
   edit bird = @birds[id]
-  if not @dice.chance(willingness) { return }
+  if not @dice.chance(chance_to_volunteer) { return }
   free = grove.trees.filter(tree => tree.growth() == 1 and not ledger.is_taken(tree.id))
   tree = free.min_by(tree => (tree.at - bird.at).length()) else return
-  is_put_off = bird.is_relaxed and not tree.is_new() and @dice.chance(0.92)
+  is_put_off = bird.is_relaxed and not tree.is_new() and @dice.chance(chance_to_leave_it_to_others)
   if is_put_off or (tree.at - bird.at).length() > farthest_perch { return }
   if ledger.volunteer(id, tree.id) { bird.fly_to_top_of(tree) }
 }
@@ -143,6 +151,7 @@ fn Flock.rejoin(edit self, id: Size, ledger: Ledger, around: Surroundings) {
   @birds[id].fly_to(@best_spot(spots, ledger, around.scrub) else @pasture.center)
 }
 
+// A bird wants seeds and elbow room. Past a point, more seeds aren't worth a squeeze.
 fn Flock.best_spot(self, spots: [Vec2], ledger: Ledger, scrub: Scrub) -> Vec2? {
   spots.filter(spot => land.contains(spot) and not scrub.is_near(spot, 0.6)).max_by(spot => {
     patch = land.patch_at(spot)
@@ -187,12 +196,14 @@ fn Flock.take_off(edit self, id: Size) {
 
 fn time_aloft(edit dice: Dice) -> F32 { dice.between(6, 10.5) }
 
-// Each bird has its own ring around the pasture, and aims a little way ahead along it.
+// Each bird has its own oval around the pasture, and aims a little way ahead along it. The ovals
+// are tilted, so the flock climbs on one side and swoops on the other.
 fn Flock.wheel(edit self, id: Size) {
   edit bird = @birds[id]
-  ahead = (bird.at - @pasture.center).normalize_or_zero()
-    .rotate(direction(mix(0.3, 0.9, random(id + 3000))))
-  bird.goal =
-    @pasture.center + ahead * (mix(10, 44, random(id + 1000)) * vec2(1.1, 0.85).dot(ahead * ahead))
-  bird.goal_height = mix(1, 11, random(id + 2000)) - ahead.x * 2
+  radius = mix(10, 44, random(id + 1000))
+  height = mix(1, 11, random(id + 2000))
+  lead = mix(0.3, 0.9, random(id + 3000))
+  ahead = (bird.at - @pasture.center).normalize_or_zero().rotate(direction(lead))
+  bird.goal = @pasture.center + ahead * (radius * mix(0.85, 1.1, ahead.x * ahead.x))
+  bird.goal_height = max(height - ahead.x * 2, 1)
 }
