@@ -90,12 +90,11 @@ proof fn nothing_is_lower(length: Int, along: Int, clearance: Int, way: Fraction
     prove length * part * part >= 0 and along * part * whole <= 0 and clearance * whole * whole >= 0
   } else if along >= length {
     prove (whole - part) * (2 * along * whole - length * (whole + part)) >= 0
-    prove (length - 2 * along + clearance) * whole * whole >= 0
   } else {
+    // Completing the square makes `length` times the parabola the sum of the last two of these.
     prove clearance * length - along * along >= 0
     prove (clearance * length - along * along) * whole * whole >= 0
     prove (length * part - along * whole) * (length * part - along * whole) >= 0
-    prove length * parabola(length, along, clearance, way) >= 0
   }
 }
 
@@ -122,9 +121,7 @@ proof fn nearest_point_decides(
   }
 
   nearest = lowest_point(length, along)
-  if parabola(length, along, clearance, nearest) < 0 {
-    prove 0 <= nearest.part <= nearest.whole and is_inside(cover, from, to, nearest)
-  } else {
+  if parabola(length, along, clearance, nearest) >= 0 {
     prove every way: Fraction {
       if 0 <= way.part <= way.whole { parabola(length, along, clearance, way) >= 0 }
     } by {
