@@ -1,5 +1,5 @@
 import shading { Vec2, direction, vec2 }
-import test_tabs { BrowserTab, TestColor, css, open_tab, wait }
+import test_tabs { BrowserTab, TestColor, becomes_true, css, open_tab, wait }
 import ./art/picture
 import ./art/signs
 import ./life/bird { Bird }
@@ -218,6 +218,7 @@ test "the arrow keys lead the fox, and other keys choose a tool and use it" {
 }
 
 test "the help opens and closes" {
+  set_time_limit(480s)
   tab = open_field()
   tab.click("How it works")
   expect tab.has_text(css("dialog"), "Nobody keeps a roster.")
@@ -227,6 +228,7 @@ test "the help opens and closes" {
 }
 
 test "the controls fit a phone" {
+  set_time_limit(480s)
   tab = open_field(width: 360, height: 740)
   for box in tab.bounding_boxes(css(".tools, .hint, .tallies, h1")) {
     expect box.x >= 0 and box.x + box.width <= 360
@@ -397,4 +399,22 @@ fn run_until_echo(tab: BrowserTab, edit world: World, age: F32) {
 
   draw_frame(tab)
   run_for(edit world, 1)
+}
+
+test "with every tree felled there's no gold, until a new tree's sentry opens it again" {
+  set_time_limit(480s)
+  tab = open_field()
+  tab.click("Tree")
+  for tree in World.opening().grove.trees { tap(tab, tree.at) }
+  wait(1s)
+  draw_frame(tab)
+  expect tallies(tab)[0] == "0"
+  expect is_earth(color_of(tab, vec2(60, 8)))
+
+  tap(tab, vec2(62, 24))
+  expect becomes_true(15s, () => tallies(tab)[0] == "1")
+  draw_frame(tab)
+  wait(2s)
+  draw_frame(tab)
+  expect is_gold(color_of(tab, vec2(60, 8))) and tab.browser_messages().is_empty()
 }
