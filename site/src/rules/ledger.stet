@@ -37,6 +37,27 @@ pub type Ledger {
   claim every i, a in @birds {
     every j, b in @birds { i == j or a.perch() is none or a.perch() != b.perch() }
   }
+  // Whatever is added later, no bird or patch is ever dropped, and no margin is ever moved.
+  claim every method {
+    @patches.size == old @patches.size
+      and @birds.size >= old @birds.size
+      and every id, before in old @birds { @birds[id].margin == before.margin }
+  }
+  // Only `eat` takes a seed from the field, counts one as eaten, or adds one to a crop.
+  claim every method except [eat] {
+    (every patch, before in old @patches { @patches[patch] >= before })
+      and every id, before in old @birds {
+        @birds[id].eaten == before.eaten and @birds[id].reserve <= before.reserve
+      }
+  }
+  // Only `ripen` adds a seed to the field, or counts one as ripened.
+  claim every method except [ripen] {
+    @ripened == old @ripened and every patch, before in old @patches { @patches[patch] <= before }
+  }
+  // Only `volunteer` starts a turn of duty, or changes one.
+  claim every method except [volunteer] {
+    every id, before in old @birds { @birds[id].turn is none or @birds[id].turn == before.turn }
+  }
 
 pub fn Ledger.new(patches: [Seeds]) -> Ledger {
   claim result.patches == patches and result.birds.is_empty()
@@ -55,6 +76,7 @@ pub fn Ledger.add_bird(edit self, reserve: Reserve, margin: Margin) {
 pub fn Ledger.ripen(edit self, patch: Size) {
   require patch < @patches.size
   claim @patches[patch] == min(old @patches[patch] + 1, patch_size)
+  claim @ripened == old @ripened + @patches[patch] - old @patches[patch]
   claim are_same_except(@patches, old @patches, patch) and @birds == old @birds
 
   if @patches[patch] == patch_size { return }
@@ -75,7 +97,7 @@ pub fn Ledger.eat(edit self, bird: Size, patch: Size) -> Bool {
   }
 
   claim are_same_except(@patches, old @patches, patch)
-  claim are_same_except(@birds, old @birds, bird) and @birds[bird].margin == before.margin
+  claim are_same_except(@birds, old @birds, bird) and @birds[bird].turn == before.turn
 
   account = @birds[bird]
   if account.turn is not none or account.reserve == crop_size or @patches[patch] == 0 {
