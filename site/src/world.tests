@@ -190,6 +190,87 @@ test "with nobody on watch, the fox gets a tail feather, and the bird lives" {
   expect world.flock.birds[0].pose.tail > 0.2
 }
 
+fn fell_every_tree(edit world: World) {
+  for tree in copy world.grove.trees { world.fell_tree(tree.id) }
+}
+
+// One bird, with no tree to watch from and no bush in its way.
+fn lone_feeder() -> World {
+  var world = World(flock_size: 1)
+  fell_every_tree(edit world)
+  while not world.scrub.bushes.is_empty() { world.clear_bush(0) }
+  world
+}
+
+// The bush comes up around the bird while the fox is in the air.
+test "a bird that's bitten inside a bush loses a feather, but raises no alarm" {
+  var world = lone_feeder()
+  put_fox(edit world, world.flock.birds[0].at - vec2(6, 0))
+  world.lead_fox(world.flock.birds[0].at)
+  while world.hunt.fox.gait != :leaping or world.hunt.fox.gait_seconds < 0.35 { world.step() }
+  world.plant_bush(world.flock.birds[0].at)
+  run_for(edit world, 1)
+  expect world.hunt.feathers == 1 and world.echo is none
+  expect world.flock.birds[0].activity == :flying
+}
+
+test "the gold of a sentry that has left is still there for a moment, but sees nothing" {
+  var world = guarded_world(), fading_steps = 0
+  spot = vec2(22, 46)
+  put_fox(edit world, spot)
+  world.step()
+  expect world.watch.covers(spot, world.scrub) and world.hunt.witnesses.size == 1
+
+  fell_every_tree(edit world)
+  for _ in 0..60 {
+    world.step()
+    expect not world.watch.covers(spot, world.scrub) and world.hunt.witnesses.is_empty()
+    fading = world.watch.departed.map(sentry => world.watch.eye_of(sentry))
+    if fading.any(eye => eye.sees(land.to_point(spot), world.scrub.cover)) { fading_steps += 1 }
+  }
+
+  expect fading_steps >= 10 and world.watch.departed.is_empty()
+}
+
+// The fox is put back in every step, so that it's never in view for long enough to raise an alarm.
+test "a feeder sees a fox that's close by, but only while its head is up" {
+  (paces, is_close) = each((F32(4), true), (F32(8.4), true), (F32(8.6), false))
+  var world = lone_feeder(), steps_up = 0, steps_down = 0
+  for _ in 0..20 * 60 {
+    put_fox(edit world, world.flock.birds[0].at + vec2(paces, 0))
+    world.step()
+    bird = world.flock.birds[0]
+    is_up = bird.activity == :feeding and bird.is_looking_up
+    expect world.hunt.witnesses.map(witness => witness.perch)
+      == (if is_up and is_close { [bird.at] } else { [] })
+    if is_up { steps_up += 1 } else { steps_down += 1 }
+  }
+
+  expect steps_up > 120 and steps_down > 120
+}
+
+test "a bush hides the fox from a feeder that has its head up" {
+  var world = lone_feeder()
+  while not world.flock.birds[0].is_looking_up { world.step() }
+  at = world.flock.birds[0].at
+  put_fox(edit world, at + vec2(7, 0))
+  world.step()
+  expect world.hunt.witnesses.size == 1
+  world.plant_bush(at + vec2(3.5, 0))
+  world.step()
+  expect world.flock.birds[0].is_looking_up and world.hunt.witnesses.is_empty()
+}
+
+test "with nobody on watch, the feeders themselves spot a fox that lies among them" {
+  var world = World(flock_size: 200)
+  fell_every_tree(edit world)
+  put_fox(edit world, world.flock.pasture.center)
+  run_for(edit world, 4)
+  echo = world.echo else panic("there should have been an alarm")
+  expect world.hunt.times_foiled == 1 and world.hunt.feathers == 0
+  expect echo.outcry.witness.height == 0 and not echo.outcry.lost_feather
+}
+
 test "a fox that's left alone hunts by itself, and sometimes wins and sometimes loses" {
   var world = World()
   run_for(edit world, 600)
@@ -220,7 +301,7 @@ test "every alarm comes from a bird that has the fox in plain view" {
 test "a planted tree gets a sentry, and felling it sends that bird back to feed" {
   var world = World()
   spot = vec2(62, 38)
-  for tree in copy world.grove.trees { world.fell_tree(tree.id) }
+  fell_every_tree(edit world)
   run_for(edit world, 2)
   expect world.watch.turns == 0 and not world.watch.covers(spot, world.scrub)
 
