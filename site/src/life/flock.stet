@@ -174,7 +174,7 @@ pub fn Flock.feeder_near(self, at: Vec2, distance: F32) -> Size? {
 
 pub fn Flock.pluck(edit self, id: Size) {
   @birds[id].pose.tail = 0
-  @birds[id].fly_to(@pasture.any_spot(edit @dice))
+  @birds[id].fly_to(land.keep_inside(@pasture.any_spot(edit @dice)))
 }
 
 // The flock goes up in a wave, as the alarm spreads through it. The sentries keep their posts.
