@@ -41,12 +41,21 @@ pub fn fertility(patch: Size) -> Seeds {
 }
 
 pub fn to_point(at: Vec2) -> Point {
+  claim if contains(at) {
+    (F64(result.x) / 16 - F64(at.x)).abs() <= 0.032
+      and (F64(result.y) / 16 - F64(at.y)).abs() <= 0.032
+  }
+
   scaled = (at * sight_units).map(shading.round)
   Point { x: scaled.x.to_int_clamped(-4000, 4000), y: scaled.y.to_int_clamped(-4000, 4000) }
 }
 
 pub fn from_point(point: Point) -> Vec2 { vec2(F32(point.x), F32(point.y)) / sight_units }
 
-pub fn to_distance(paces: F32) -> Distance { (paces * sight_units).round().to_int_clamped(0, 4000) }
+pub fn to_distance(paces: F32) -> Distance {
+  claim if 0 <= paces <= width { (F64(result) / 16 - F64(paces)).abs() <= 0.032 }
+
+  (paces * sight_units).round().to_int_clamped(0, 4000)
+}
 
 pub fn from_distance(distance: Distance) -> F32 { F32(distance) / sight_units }

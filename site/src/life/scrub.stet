@@ -13,8 +13,11 @@ pub fn Bush.cover(self) -> Cover {
   Cover { center: land.to_point(@at), radius: land.to_distance(@radius) }
 }
 
-// `cover` has the same bushes, as lines of sight meet them.
 pub type Scrub { pub readonly bushes: List<Bush> = [], pub readonly cover: List<Cover> = [] }
+  // Lines of sight meet every bush and nothing else, where it stands and at the size it has now.
+  claim @cover.size == @bushes.size and every k, bush in @bushes {
+    @cover[k] == Cover { center: land.to_point(bush.at), radius: land.to_distance(bush.radius) }
+  }
 
 // Each is an x, a y and a radius. They're laid out to leave lanes of shadow from the edges inward.
 const first_bushes: [(F32, F32, F32); _] = [

@@ -48,12 +48,18 @@ fn Sentry.is_among(self, perched: [(Size, Tree)]) -> Bool {
 }
 
 pub fn Watch.eye_of(self, sentry: Sentry) -> Eye {
+  claim result.at == land.to_point(sentry.tree.at)
+
   reach = @farthest_sight * smoothstep(0, 1, sentry.openness)
   Eye { at: land.to_point(sentry.tree.at), reach: land.to_distance(reach) }
 }
 
 // Sight goes both ways, so this is also whether a bird that's there can see a sentry.
 pub fn Watch.covers(self, at: Vec2, scrub: Scrub) -> Bool {
+  claim result == any sentry in @sentries {
+    sight.has_clear_view(@eye_of(sentry), land.to_point(at), scrub.cover)
+  }
+
   point = land.to_point(at)
   @sentries.any(sentry => @eye_of(sentry).sees(point, scrub.cover))
 }
