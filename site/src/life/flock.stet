@@ -163,8 +163,23 @@ fn Flock.best_spot(self, spots: [Vec2], ledger: Ledger, scrub: Scrub) -> Vec2? {
 
 // The nearest bird that's feeding within some distance of a place.
 pub fn Flock.feeder_near(self, at: Vec2, distance: F32) -> Size? {
+  claim if result is some(id) {
+    id < @birds.size
+      and @birds[id].activity == :feeding
+      and (@birds[id].at - at).length_squared() < distance * distance
+  }
+
   var nearest: Size? = none, least = distance * distance
   for id, bird in @birds {
+    invariant if nearest is some(found) {
+      found < @birds.size
+        and @birds[found].activity == :feeding
+        and (@birds[found].at - at).length_squared() < distance * distance
+        and least < distance * distance
+    } else {
+      identical(least, distance * distance)
+    }
+
     apart = (bird.at - at).length_squared()
     if bird.activity == :feeding and apart < least { (nearest, least) = (id, apart) }
   }

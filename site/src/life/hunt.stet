@@ -3,6 +3,7 @@
 import shading { Vec2, mix, saturate, vec2 }
 import ../rules/alarm { Alarm }
 import ../rules/sight { Eye }
+import ./bird { Bird }
 import ./flock { Flock }
 import ./fox { Fox }
 import ./land
@@ -49,6 +50,12 @@ pub fn Hunt.step(
   watch: Watch,
   scrub: Scrub,
 ) -> Outcry? {
+  claim if result is some(outcry) { is_justified(outcry, @fox.at, old flock.birds, watch, scrub) }
+  claim @fox.gait == :bolting or are_all_who_see(@witnesses, @fox.at, old flock.birds, watch, scrub)
+
+  // A fox can't go on prowling in view once its ring has closed.
+  claim if @fox.gait == :prowling and @suspicion == 1 { @witnesses.is_empty() }
+
   @stalker.step(seconds, @fox.at, flock, watch, scrub)
   @fox.move(seconds, @stalker.destination)
   @look_for_fox(seconds, flock, watch, scrub)
@@ -68,6 +75,9 @@ pub fn Hunt.step(
 }
 
 fn Hunt.look_for_fox(edit self, seconds: F32, flock: Flock, watch: Watch, scrub: Scrub) {
+  claim @fox.gait == :bolting or are_all_who_see(@witnesses, @fox.at, flock.birds, watch, scrub)
+  claim identical(@fox, old @fox)
+
   fox = land.to_point(@fox.at)
   @witnesses = if @fox.gait == :bolting {
     []
@@ -83,6 +93,10 @@ fn Hunt.look_for_fox(edit self, seconds: F32, flock: Flock, watch: Watch, scrub:
 
 // The sentries, and then the feeders near a place that have their heads up.
 fn lookers(flock: Flock, watch: Watch, near: Vec2) -> List<Witness> {
+  claim every eye: Eye {
+    has_eye(result, eye) == is_looking_out(eye, near, flock.birds, watch)
+  }
+
   sentries = watch.sentries.map(sentry => Witness {
     eye: watch.eye_of(sentry),
     perch: sentry.tree.under_perch(),
@@ -103,6 +117,9 @@ fn feeder_at(at: Vec2) -> Witness {
 }
 
 fn Hunt.be_spotted(edit self, flock: Flock, scrub: Scrub) -> Outcry? {
+  claim (result is not none)
+    == (old @witnesses.first() is some(first) and sees_fox(first.eye, @fox.at, scrub))
+
   witness = try copy @witnesses.first()
   alarm = try Alarm.raise(witness.eye, land.to_point(@fox.at), scrub.cover)
   @times_foiled += 1
@@ -112,6 +129,10 @@ fn Hunt.be_spotted(edit self, flock: Flock, scrub: Scrub) -> Outcry? {
 
 // Even a bird that's bitten only raises the alarm if it can see what bit it.
 fn Hunt.bite(edit self, edit flock: Flock, scrub: Scrub) -> Outcry? {
+  claim (result is not none)
+    == (old flock.feeder_near(@fox.at, biting_distance) is some(bitten)
+      and sees_fox(eye_on_ground(old flock.birds[bitten]), @fox.at, scrub))
+
   @retreat(flock, scrub)
   prey = try flock.feeder_near(@fox.at, biting_distance)
   flock.pluck(prey)
@@ -132,4 +153,64 @@ fn Hunt.retreat(edit self, flock: Flock, scrub: Scrub) {
 
   @fox.bolt_to(refuge?.at else vec2(0, @fox.at.y))
   (@suspicion, @stalker) = (0, Stalker())
+}
+
+// ## Who may cry out
+
+// The caller is on the lookout or has just been bitten, and has a clear view of where the fox is.
+pub spec fn is_justified(
+  outcry: Outcry,
+  fox: Vec2,
+  birds: [Bird],
+  watch: Watch,
+  scrub: Scrub,
+) -> Bool {
+  eye = outcry.witness.eye
+  outcry.alarm.caller == eye.at
+    and outcry.alarm.fox == land.to_point(fox)
+    and sees_fox(eye, fox, scrub)
+    and if outcry.lost_feather {
+      any bird in birds { can_be_bitten(bird, fox) and eye == eye_on_ground(bird) }
+    } else {
+      is_looking_out(eye, fox, birds, watch)
+    }
+}
+
+spec fn are_all_who_see(
+  witnesses: [Witness],
+  fox: Vec2,
+  birds: [Bird],
+  watch: Watch,
+  scrub: Scrub,
+) -> Bool {
+  every eye: Eye {
+    has_eye(witnesses, eye)
+      == (is_looking_out(eye, fox, birds, watch) and sees_fox(eye, fox, scrub))
+  }
+}
+
+spec fn has_eye(witnesses: [Witness], eye: Eye) -> Bool {
+  any witness in witnesses { witness.eye == eye }
+}
+
+// The eye is a sentry's that hasn't departed, or a nearby feeder's that has its head up.
+spec fn is_looking_out(eye: Eye, fox: Vec2, birds: [Bird], watch: Watch) -> Bool {
+  (any sentry in watch.sentries { eye == watch.eye_of(sentry) }) or any bird in birds {
+    bird.activity == :feeding
+      and bird.is_looking_up
+      and (bird.at - fox).length() < feeder_sight
+      and eye == eye_on_ground(bird)
+  }
+}
+
+spec fn can_be_bitten(bird: Bird, fox: Vec2) -> Bool {
+  bird.activity == :feeding and (bird.at - fox).length_squared() < biting_distance * biting_distance
+}
+
+spec fn eye_on_ground(bird: Bird) -> Eye {
+  Eye { at: land.to_point(bird.at), reach: land.to_distance(feeder_sight) }
+}
+
+spec fn sees_fox(eye: Eye, fox: Vec2, scrub: Scrub) -> Bool {
+  sight.has_clear_view(eye, land.to_point(fox), scrub.cover)
 }
