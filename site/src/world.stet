@@ -2,7 +2,7 @@
 import shading { Vec2, vec2 }
 import ./life/day
 import ./life/dice { Dice }
-import ./life/flock { Flock, Surroundings }
+import ./life/flock { Flock, Surroundings, is_fair_step }
 import ./life/grove { Grove }
 import ./life/hunt { Hunt, Outcry }
 import ./life/land
@@ -36,6 +36,7 @@ pub type World {
   pub readonly time: F64 = 0.0,
   dice: Dice,
 }
+  claim @flock.follows(@ledger, @grove)
 
 pub fn World.new(seed: u32 = 1, flock_size: Size = 640) -> World {
   var ledger = Ledger.new(List.filled_by(land.patch_count, land.fertility))
@@ -52,6 +53,10 @@ pub fn World.opening() -> World {
 }
 
 pub fn World.step(edit self) {
+  claim @flock.birds.size == old @flock.birds.size and every id, bird in @flock.birds {
+    is_fair_step(old @flock.birds[id], old @ledger.birds[id], bird, @ledger.birds[id])
+  }
+
   @time += step_seconds
   @ripen_seeds()
   @weather.step(step_seconds, edit @ledger)

@@ -39,6 +39,11 @@ pub data Bird {
   pose: Pose = Pose {},
 }
 
+// It's on a perch, or on its way up to one.
+pub spec fn Bird.is_on_watch(self) -> Bool { @activity is :volunteering | :watching }
+
+pub spec fn Bird.is_frightened(self) -> Bool { @activity is :startled | :wheeling }
+
 pub fn Bird.fly_to(edit self, goal: Vec2) { (@activity, @goal, @goal_height) = (:flying, goal, 0) }
 
 pub fn Bird.fly_to_top_of(edit self, tree: Tree) {
@@ -54,6 +59,8 @@ pub fn Bird.land(edit self, activity: Activity) {
 }
 
 pub fn Bird.move(edit self, seconds: F32) {
+  claim @activity == old @activity
+
   match @activity {
     :feeding => @walk()
     :flying | :volunteering => @fly(flying_speed, seconds)

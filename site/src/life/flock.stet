@@ -2,7 +2,7 @@
 // which has the last word on whether it may eat or volunteer.
 import shading { Vec2, direction, mix, random, vec2 }
 import ../rules/alarm { Alarm }
-import ../rules/ledger { Account, Ledger, crop_size }
+import ../rules/ledger { Account, Ledger, are_same_except, crop_size, full_crop }
 import ./bird { Bird }
 import ./dice { Dice }
 import ./grove { Grove, Tree }
@@ -35,6 +35,10 @@ pub type Flock {
 }
 
 pub fn Flock.new(size: Size, edit ledger: Ledger, scrub: Scrub, seed: u32) -> Flock {
+  proved require ledger.birds.is_empty()
+  claim result.birds.size == size and ledger.birds.size == size
+  claim every account in ledger.birds { account.turn is none }
+
   var flock = Flock { pasture: Pasture(vec2(62, 42)), dice: Dice(seed) }
   while flock.birds.size < size {
     at = flock.pasture.any_spot(edit flock.dice)
@@ -48,15 +52,40 @@ pub fn Flock.new(size: Size, edit ledger: Ledger, scrub: Scrub, seed: u32) -> Fl
 }
 
 pub fn Flock.step(edit self, seconds: F32, edit ledger: Ledger, around: Surroundings) {
+  proved require @follows(ledger, around.grove)
+  claim @follows(ledger, around.grove) and @birds.size == old @birds.size
+  claim every id, bird in @birds {
+    is_fair_step(old @birds[id], old ledger.birds[id], bird, ledger.birds[id])
+  }
+
   @pasture.step(seconds, ledger.patches, around.grove)
   @crowding.fill(0)
   for bird in @birds { @crowding[land.patch_at(bird.goal)] += 1 }
   for id in 0..@birds.size {
-    @digest(id, seconds, edit ledger)
-    @birds[id].wait -= seconds
-    @decide(id, edit ledger, around)
-    @birds[id].move(seconds)
+    invariant @follows(ledger, around.grove) and @birds.size == old @birds.size
+    invariant every done in 0..id {
+      is_fair_step(old @birds[done], old ledger.birds[done], @birds[done], ledger.birds[done])
+    }
+
+    invariant every later in id..@birds.size {
+      identical(@birds[later], old @birds[later]) and ledger.birds[later] == old ledger.birds[later]
+    }
+
+    @step_bird(id, seconds, edit ledger, around)
   }
+}
+
+fn Flock.step_bird(edit self, id: Size, seconds: F32, edit ledger: Ledger, around: Surroundings) {
+  proved require id < @birds.size and @follows(ledger, around.grove)
+  claim @follows(ledger, around.grove)
+  claim is_fair_step(old @birds[id], old ledger.birds[id], @birds[id], ledger.birds[id])
+  claim are_same_except(@birds, old @birds, id)
+    and are_same_except(ledger.birds, old ledger.birds, id)
+
+  @digest(id, seconds, edit ledger)
+  @birds[id].wait -= seconds
+  @decide(id, edit ledger, around)
+  @birds[id].move(seconds)
 }
 
 // The birds that are on watch, each with its tree.
@@ -119,6 +148,17 @@ fn appetite(account: Account) -> F32 { mix(0.9, 0.17, F32(account.reserve) / cro
 // Nobody keeps a roster. A full bird may take the nearest free tree, and is far likelier to if it
 // can see nobody on duty. Cockatoos are curious, so a newly planted tree tempts them too.
 fn Flock.consider_volunteering(edit self, id: Size, edit ledger: Ledger, grove: Grove) {
+  proved require id < ledger.birds.size
+  claim are_same_except(@birds, old @birds, id)
+    and are_same_except(ledger.birds, old ledger.birds, id)
+  claim (identical(@birds, old @birds) and identical(ledger, old ledger))
+    or (@birds[id].activity == :volunteering
+      and ledger.birds[id].turn is some(turn)
+      and grove.has(turn.perch)
+      and ledger.birds[id].reserve >= full_crop)
+  claim ledger.birds[id].eaten == old ledger.birds[id].eaten
+    and ledger.patches == old ledger.patches
+
   edit bird = @birds[id]
   if not @dice.chance(chance_to_volunteer) { return }
   free = grove.trees.filter(tree => tree.growth() == 1 and not ledger.is_taken(tree.id))
@@ -136,6 +176,9 @@ fn Flock.look_the_other_way(edit self, id: Size) {
 
 // It shuffles toward more seeds, or flies to the front of the flock if there are none in reach.
 fn Flock.move_on(edit self, id: Size, ledger: Ledger, around: Surroundings) {
+  claim are_same_except(@birds, old @birds, id)
+  claim @birds[id].activity == old @birds[id].activity or @birds[id].activity == :flying
+
   at = @birds[id].at
   spot = @best_spot([at, @dice.near(at, 2), @dice.near(at, 2)], ledger, around.scrub) else at
   is_poor = ledger.patches[land.patch_at(spot)] == 0 or @pasture.has_left_behind(at)
@@ -147,6 +190,8 @@ fn Flock.move_on(edit self, id: Size, ledger: Ledger, around: Surroundings) {
 }
 
 fn Flock.rejoin(edit self, id: Size, ledger: Ledger, around: Surroundings) {
+  claim are_same_except(@birds, old @birds, id) and @birds[id].activity == :flying
+
   spots = List.filled_by(7, _ => @pasture.any_spot(edit @dice))
   @birds[id].fly_to(@best_spot(spots, ledger, around.scrub) else @pasture.center)
 }
@@ -194,6 +239,10 @@ pub fn Flock.pluck(edit self, id: Size) {
 
 // The flock goes up in a wave, as the alarm spreads through it. The sentries keep their posts.
 pub fn Flock.take_fright(edit self, alarm: Alarm, ledger: Ledger, grove: Grove) {
+  claim @birds.size == old @birds.size and every id, before in old @birds {
+    if before.is_on_watch() { identical(@birds[id], before) } else { @birds[id].is_frightened() }
+  }
+
   @pasture.flee(land.from_point(alarm.fox), ledger.patches, grove)
   for edit bird in @birds {
     if bird.activity is :volunteering | :watching { continue }
@@ -221,4 +270,30 @@ fn Flock.wheel(edit self, id: Size) {
   ahead = (bird.at - @pasture.center).normalize_or_zero().rotate(direction(lead))
   bird.goal = @pasture.center + ahead * (radius * mix(0.85, 1.1, ahead.x * ahead.x))
   bird.goal_height = max(height - ahead.x * 2, 1)
+}
+
+// ## What it means to follow the ledger
+
+// Each bird has an account, and each that the ledger has on duty is on watch, at a tree that's
+// still standing.
+pub spec fn Flock.follows(self, ledger: Ledger, grove: Grove) -> Bool {
+  @birds.size == ledger.birds.size and every id, account in ledger.birds {
+    if account.turn is some(turn) { @birds[id].is_on_watch() and grove.has(turn.perch) }
+  }
+}
+
+// What a step may do to one bird, which was `before` and had the account `had`.
+pub spec fn is_fair_step(before: Bird, had: Account, now: Bird, has: Account) -> Bool {
+  // It's on watch just when the ledger says so.
+  now.is_on_watch() == (has.turn is not none)
+    // It only goes up with a full crop, and never below its safety margin.
+    and (if now.is_on_watch() and not before.is_on_watch() {
+      has.reserve >= full_crop and has.reserve >= had.margin
+    })
+    // It keeps its perch until it's hungry.
+    and (if had.turn is not none {
+      has.turn == (if has.reserve < had.margin { none } else { had.turn })
+    })
+    // It takes one seed at most, and only while it's feeding.
+    and (has.eaten == had.eaten or (has.eaten == had.eaten + 1 and before.activity == :feeding))
 }

@@ -41,7 +41,15 @@ pub fn Grove.add(edit self, at: Vec2) {
 pub fn Grove.remove(edit self, id: Int) { @trees.retain(tree => tree.id != id) }
 
 pub fn Grove.step(edit self, seconds: F32) {
+  claim @trees.size == old @trees.size and every k, before in old @trees {
+    @trees[k].id == before.id and identical(@trees[k].at, before.at)
+  }
+
   for edit tree in @trees { tree.age += seconds }
+}
+
+pub spec fn Grove.has(self, id: Int) -> Bool {
+  any tree in @trees { tree.id == id }
 }
 
 pub fn Grove.find(self, id: Int) -> Tree? { @trees.first_where(tree => tree.id == id) }

@@ -53,6 +53,12 @@ pub fn Hunt.step(
   claim if result is some(outcry) { is_justified(outcry, @fox.at, old flock.birds, watch, scrub) }
   claim @fox.gait == :bolting or are_all_who_see(@witnesses, @fox.at, old flock.birds, watch, scrub)
 
+  // A bite sends a feeder flying, and the hunt does nothing else to any bird.
+  claim flock.birds.size == old flock.birds.size and every id, before in old flock.birds {
+    identical(flock.birds[id], before)
+      or (before.activity == :feeding and flock.birds[id].activity == :flying)
+  }
+
   // A fox can't go on prowling in view once its ring has closed.
   claim if @fox.gait == :prowling and @suspicion == 1 { @witnesses.is_empty() }
 

@@ -37,6 +37,8 @@ pub fn Weather.start_shower(edit self, at: Vec2) {
 }
 
 pub fn Weather.step(edit self, seconds: F32, edit ledger: Ledger) {
+  claim ledger.birds == old ledger.birds
+
   @wait -= seconds
   if @wait <= 0 {
     @start_shower(vec2(@dice.between(10, land.width - 20), @dice.between(15, land.depth - 15)))

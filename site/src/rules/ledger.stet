@@ -153,6 +153,7 @@ pub fn Ledger.stand_down(edit self, bird: Size) {
 
 pub fn Ledger.is_taken(self, perch: Int) -> Bool { @birds.any(bird => bird.perch() == perch) }
 
-spec fn are_same_except<T: Equal>(now: [T], before: [T], changed: Int) -> Bool {
-  now.size == before.size and every k in 0..now.size { k == changed or now[k] == before[k] }
+pub spec fn are_same_except<T>(now: [T], before: [T], changed: Int) -> Bool {
+  now.size == before.size
+    and every k in 0..now.size { k == changed or identical(now[k], before[k]) }
 }
