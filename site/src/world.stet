@@ -2,14 +2,14 @@
 import shading { Vec2, vec2 }
 import ./life/day
 import ./life/dice { Dice }
-import ./life/flock { Flock, Surroundings, is_fair_step }
+import ./life/flock { Flock, Surroundings, is_fair_step, meals_in }
 import ./life/grove { Grove }
 import ./life/hunt { Hunt, Outcry }
 import ./life/land
 import ./life/scrub { Scrub }
 import ./life/watch { Watch }
 import ./life/weather { Weather }
-import ./rules/ledger { Ledger }
+import ./rules/ledger { Account, Ledger }
 
 pub const step_seconds: F32 = 1.0 / 60.0
 
@@ -37,6 +37,14 @@ pub type World {
   dice: Dice,
 }
   claim @flock.follows(@ledger, @grove)
+  // Nothing that the viewer does moves a bird, or touches a seed or a crop.
+  claim every pub method except [step] {
+    identical(@flock, old @flock)
+      and @ledger.patches == old @ledger.patches
+      and every id, had in old @ledger.birds {
+        @ledger.birds[id] == had or @ledger.birds[id] == Account { ..had, turn: none }
+      }
+  }
 
 pub fn World.new(seed: u32 = 1, flock_size: Size = 640) -> World {
   var ledger = Ledger.new(List.filled_by(land.patch_count, land.fertility))
@@ -55,6 +63,13 @@ pub fn World.opening() -> World {
 pub fn World.step(edit self) {
   claim @flock.birds.size == old @flock.birds.size and every id, bird in @flock.birds {
     is_fair_step(old @flock.birds[id], old @ledger.birds[id], bird, @ledger.birds[id])
+  }
+
+  // A patch may ripen, but it only loses seeds to the birds that are standing in it.
+  claim @ledger.patches.size == old @ledger.patches.size and every patch, seeds in @ledger.patches {
+    seeds
+      >= old @ledger.patches[patch]
+        - meals_in(patch, old @flock.birds, old @ledger.birds, @ledger.birds, @flock.birds.size)
   }
 
   @time += step_seconds
@@ -102,6 +117,10 @@ pub fn World.plant_tree(edit self, at: Vec2) {
 
 // Whoever is on its perch, or on the way there, is let off duty.
 pub fn World.fell_tree(edit self, id: Int) {
+  claim not @grove.has(id) and every bird, had in old @ledger.birds {
+    @ledger.birds[bird].turn == (if had.perch() == id { none } else { had.turn })
+  }
+
   @grove.remove(id)
   if @ledger.birds.find_where(bird => bird.perch() == id) is some(bird) { @ledger.stand_down(bird) }
 }

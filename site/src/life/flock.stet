@@ -58,6 +58,13 @@ pub fn Flock.step(edit self, seconds: F32, edit ledger: Ledger, around: Surround
     is_fair_step(old @birds[id], old ledger.birds[id], bird, ledger.birds[id])
   }
 
+  // Each patch loses just the seeds that were eaten by the birds standing in it.
+  claim ledger.patches.size == old ledger.patches.size and every patch, seeds in ledger.patches {
+    seeds
+      == old ledger.patches[patch]
+        - meals_in(patch, old @birds, old ledger.birds, ledger.birds, @birds.size)
+  }
+
   @pasture.step(seconds, ledger.patches, around.grove)
   @crowding.fill(0)
   for bird in @birds { @crowding[land.patch_at(bird.goal)] += 1 }
@@ -71,6 +78,13 @@ pub fn Flock.step(edit self, seconds: F32, edit ledger: Ledger, around: Surround
       identical(@birds[later], old @birds[later]) and ledger.birds[later] == old ledger.birds[later]
     }
 
+    invariant ledger.patches.size == old ledger.patches.size
+      and every patch, seeds in ledger.patches {
+        seeds
+          == old ledger.patches[patch]
+            - meals_in(patch, old @birds, old ledger.birds, ledger.birds, id)
+      }
+
     @step_bird(id, seconds, edit ledger, around)
   }
 }
@@ -81,6 +95,15 @@ fn Flock.step_bird(edit self, id: Size, seconds: F32, edit ledger: Ledger, aroun
   claim is_fair_step(old @birds[id], old ledger.birds[id], @birds[id], ledger.birds[id])
   claim are_same_except(@birds, old @birds, id)
     and are_same_except(ledger.birds, old ledger.birds, id)
+  claim ledger.patches.size == old ledger.patches.size and every patch, seeds in ledger.patches {
+    seeds
+      == old ledger.patches[patch]
+        - (if patch == land.patch_at(old @birds[id].at) {
+          ledger.birds[id].eaten - old ledger.birds[id].eaten
+        } else {
+          0
+        })
+  }
 
   @digest(id, seconds, edit ledger)
   @birds[id].wait -= seconds
@@ -296,4 +319,18 @@ pub spec fn is_fair_step(before: Bird, had: Account, now: Bird, has: Account) ->
     })
     // It takes one seed at most, and only while it's feeding.
     and (has.eaten == had.eaten or (has.eaten == had.eaten + 1 and before.activity == :feeding))
+}
+
+// How many of the first `count` birds stood in a patch and ate, between two states of the accounts.
+pub spec fn meals_in(
+  patch: Int,
+  birds: [Bird],
+  before: [Account],
+  now: [Account],
+  count: Int,
+) -> Int {
+  require 0 <= count <= birds.size and birds.size == before.size and birds.size == now.size
+
+  range_list(0, count)
+    .count(id => land.patch_at(birds[id].at) == patch and now[id].eaten != before[id].eaten)
 }

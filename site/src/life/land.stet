@@ -22,9 +22,20 @@ pub fn contains(at: Vec2) -> Bool { 0 <= at.x < width and 0 <= at.y < depth }
 
 // The patch that's under a place, or the nearest one if the place is outside the field.
 pub fn patch_at(at: Vec2) -> Size {
+  claim result < patch_count
+  claim if contains(at) {
+    is_in_strip(at.x, result % columns) and is_in_strip(at.y, result / columns)
+  }
+
   column = (at.x / patch_width).to_int_clamped(0, columns - 1)
   row = (at.y / patch_width).to_int_clamped(0, rows - 1)
+  prove (row * columns + column) % columns == column and (row * columns + column) / columns == row
   row * columns + column
+}
+
+// The thousandth of a pace allows for rounding.
+spec fn is_in_strip(paces: F32, strip: Int) -> Bool {
+  -0.001 <= F64(paces) - F64(strip) * patch_width <= patch_width + 0.001
 }
 
 pub fn patch_center(patch: Size) -> Vec2 {

@@ -37,7 +37,7 @@ pub fn Weather.start_shower(edit self, at: Vec2) {
 }
 
 pub fn Weather.step(edit self, seconds: F32, edit ledger: Ledger) {
-  claim ledger.birds == old ledger.birds
+  claim ledger.has_only_ripened(old ledger)
 
   @wait -= seconds
   if @wait <= 0 {

@@ -153,6 +153,12 @@ pub fn Ledger.stand_down(edit self, bird: Size) {
 
 pub fn Ledger.is_taken(self, perch: Int) -> Bool { @birds.any(bird => bird.perch() == perch) }
 
+pub spec fn Ledger.has_only_ripened(self, before: Ledger) -> Bool {
+  @birds == before.birds
+    and @patches.size == before.patches.size
+    and every patch, seeds in @patches { seeds >= before.patches[patch] }
+}
+
 pub spec fn are_same_except<T>(now: [T], before: [T], changed: Int) -> Bool {
   now.size == before.size
     and every k in 0..now.size { k == changed or identical(now[k], before[k]) }
