@@ -7,7 +7,7 @@ import ./life/grove { Grove }
 import ./life/hunt { Hunt, Outcry }
 import ./life/land
 import ./life/scrub { Scrub }
-import ./life/watch { Watch }
+import ./life/watch { Sentry, Watch }
 import ./life/weather { Weather }
 import ./rules/ledger { Account, Ledger }
 
@@ -37,6 +37,7 @@ pub type World {
   dice: Dice,
 }
   claim @flock.follows(@ledger, @grove)
+  claim every sentry in @watch.sentries { @grove.has_planted(sentry.tree) }
   // Nothing that the viewer does moves a bird, or touches a seed or a crop.
   claim every pub method except [step] {
     identical(@flock, old @flock)
@@ -72,6 +73,14 @@ pub fn World.step(edit self) {
         - meals_in(patch, old @flock.birds, old @ledger.birds, @ledger.birds, @flock.birds.size)
   }
 
+  // The sentries are just the birds that are on a perch, and each looks out from its own tree.
+  claim every sentry in @watch.sentries { @is_at_post(sentry) }
+  claim every id, bird in @flock.birds {
+    if bird.activity == :watching {
+      any sentry in @watch.sentries { sentry.bird == id }
+    }
+  }
+
   @time += step_seconds
   @ripen_seeds()
   @weather.step(step_seconds, edit @ledger)
@@ -99,6 +108,14 @@ fn World.ripen_seeds(edit self) {
     patch = @dice.below(land.patch_count)
     if @ledger.patches[patch] < land.fertility(patch) { @ledger.ripen(patch) }
   }
+}
+
+spec fn World.is_at_post(self, sentry: Sentry) -> Bool {
+  sentry.bird < @flock.birds.size
+    and @flock.birds[sentry.bird].activity == :watching
+    and any tree in @grove.trees {
+      @ledger.birds[sentry.bird].perch() == tree.id and identical(tree.at, sentry.tree.at)
+    }
 }
 
 // ## What the viewer can change

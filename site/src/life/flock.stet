@@ -113,6 +113,20 @@ fn Flock.step_bird(edit self, id: Size, seconds: F32, edit ledger: Ledger, aroun
 
 // The birds that are on watch, each with its tree.
 pub fn Flock.perched(self, ledger: Ledger, grove: Grove) -> List<(Size, Tree)> {
+  proved require @follows(ledger, grove)
+  claim every (id, tree) in result {
+    id < @birds.size
+      and @birds[id].activity == :watching
+      and ledger.birds[id].perch() == tree.id
+      and grove.has_planted(tree)
+  }
+
+  claim every id, bird in @birds {
+    if bird.activity == :watching and ledger.birds[id].turn is not none {
+      any (listed, _) in result { listed == id }
+    }
+  }
+
   var perched = List<(Size, Tree)>()
   for id, bird in @birds {
     if bird.activity == :watching

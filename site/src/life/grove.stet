@@ -19,6 +19,13 @@ pub fn Tree.growth(self) -> F32 { smoothstep(-0.1, seconds_to_rise, @age) }
 pub fn Tree.is_new(self) -> Bool { @age < seconds_of_novelty }
 
 pub type Grove { pub readonly trees: List<Tree> = [], next_id: Int = 0 }
+  // A tree never moves, and its id is never given to another.
+  claim every tree in @trees { @has_planted(tree) }
+  claim every method {
+    every tree: Tree {
+      if (old self).has_planted(tree) { @has_planted(tree) }
+    }
+  }
 
 pub fn Grove.new() -> Grove {
   var grove = Grove {}
@@ -50,6 +57,12 @@ pub fn Grove.step(edit self, seconds: F32) {
 
 pub spec fn Grove.has(self, id: Int) -> Bool {
   any tree in @trees { tree.id == id }
+}
+
+// The tree has been given its id, and if it's still standing then this is where.
+pub spec fn Grove.has_planted(self, tree: Tree) -> Bool {
+  tree.id < @next_id
+    and every standing in @trees { standing.id != tree.id or identical(standing.at, tree.at) }
 }
 
 pub fn Grove.find(self, id: Int) -> Tree? { @trees.first_where(tree => tree.id == id) }

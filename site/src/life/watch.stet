@@ -26,6 +26,16 @@ pub fn Watch.new() -> Watch { Watch {} }
 
 // `perched` lists the birds that are now at the top of a tree.
 pub fn Watch.step(edit self, seconds: F32, perched: [(Size, Tree)], darkness: F32) {
+  claim every sentry in @sentries { sentry.is_among(perched) }
+  claim every (bird, _) in perched {
+    any sentry in @sentries { sentry.bird == bird }
+  }
+
+  claim every sentry in @sentries {
+    (any before in old @sentries { identical(before.tree, sentry.tree) })
+      or any (_, tree) in perched { identical(tree, sentry.tree) }
+  }
+
   @farthest_sight = mix(sight_by_day, sight_by_night, darkness)
   @departed.extend(@sentries.filter(sentry => not sentry.is_among(perched)))
   @sentries.retain(sentry => sentry.is_among(perched))
@@ -43,7 +53,7 @@ pub fn Watch.step(edit self, seconds: F32, perched: [(Size, Tree)], darkness: F3
   @departed.retain(sentry => sentry.openness > 0)
 }
 
-fn Sentry.is_among(self, perched: [(Size, Tree)]) -> Bool {
+pub fn Sentry.is_among(self, perched: [(Size, Tree)]) -> Bool {
   perched.any(((bird, tree)) => bird == @bird and tree.id == @tree.id)
 }
 
