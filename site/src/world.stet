@@ -4,7 +4,7 @@ import ./life/day
 import ./life/dice { Dice }
 import ./life/flock { Flock, Surroundings, is_fair_step, meals_in }
 import ./life/grove { Grove }
-import ./life/hunt { Hunt, Outcry }
+import ./life/hunt { Hunt, Outcry, eye_on_ground, is_justified, sees_fox }
 import ./life/land
 import ./life/scrub { Scrub }
 import ./life/watch { Sentry, Watch }
@@ -81,6 +81,12 @@ pub fn World.step(edit self) {
     }
   }
 
+  // No bird takes fright unless the fox is in view as the step ends. `play_hunt` says whose view.
+  claim never uses Flock.take_fright except [World.play_hunt]
+  claim every id, bird in @flock.birds {
+    if bird.is_frightened() and not old @flock.birds[id].is_frightened() { @is_fox_in_view() }
+  }
+
   @time += step_seconds
   @ripen_seeds()
   @weather.step(step_seconds, edit @ledger)
@@ -97,6 +103,15 @@ pub fn World.step(edit self) {
 }
 
 fn World.play_hunt(edit self) {
+  // An outcry frightens every bird that isn't on watch, and nothing else frightens any.
+  claim if Hunt.step returned some(_) {
+    @echo is some(echo)
+      and is_justified(echo.outcry, @hunt.fox.at, old @flock.birds, @watch, @scrub)
+      and every bird in @flock.birds { bird.is_on_watch() or bird.is_frightened() }
+  } else {
+    every id, bird in @flock.birds { bird.is_frightened() == old @flock.birds[id].is_frightened() }
+  }
+
   if edit @echo is some(echo) { echo.age += step_seconds }
   outcry = @hunt.step(step_seconds, edit @flock, @watch, @scrub) else return
   @flock.take_fright(outcry.alarm, @ledger, @grove)
@@ -116,6 +131,11 @@ spec fn World.is_at_post(self, sentry: Sentry) -> Bool {
     and any tree in @grove.trees {
       @ledger.birds[sentry.bird].perch() == tree.id and identical(tree.at, sentry.tree.at)
     }
+}
+
+spec fn World.is_fox_in_view(self) -> Bool {
+  (any sentry in @watch.sentries { sees_fox(@watch.eye_of(sentry), @hunt.fox.at, @scrub) })
+    or any bird in @flock.birds { sees_fox(eye_on_ground(bird), @hunt.fox.at, @scrub) }
 }
 
 // ## What the viewer can change

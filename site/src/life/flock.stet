@@ -58,6 +58,10 @@ pub fn Flock.step(edit self, seconds: F32, edit ledger: Ledger, around: Surround
     is_fair_step(old @birds[id], old ledger.birds[id], bird, ledger.birds[id])
   }
 
+  claim every id, bird in @birds {
+    if bird.is_frightened() { old @birds[id].is_frightened() }
+  }
+
   // Each patch loses just the seeds that were eaten by the birds standing in it.
   claim ledger.patches.size == old ledger.patches.size and every patch, seeds in ledger.patches {
     seeds
@@ -72,6 +76,10 @@ pub fn Flock.step(edit self, seconds: F32, edit ledger: Ledger, around: Surround
     invariant @follows(ledger, around.grove) and @birds.size == old @birds.size
     invariant every done in 0..id {
       is_fair_step(old @birds[done], old ledger.birds[done], @birds[done], ledger.birds[done])
+    }
+
+    invariant every k, bird in @birds {
+      if bird.is_frightened() { old @birds[k].is_frightened() }
     }
 
     invariant every later in id..@birds.size {
@@ -93,6 +101,7 @@ fn Flock.step_bird(edit self, id: Size, seconds: F32, edit ledger: Ledger, aroun
   proved require id < @birds.size and @follows(ledger, around.grove)
   claim @follows(ledger, around.grove)
   claim is_fair_step(old @birds[id], old ledger.birds[id], @birds[id], ledger.birds[id])
+  claim if @birds[id].is_frightened() { old @birds[id].is_frightened() }
   claim are_same_except(@birds, old @birds, id)
     and are_same_except(ledger.birds, old ledger.birds, id)
   claim ledger.patches.size == old ledger.patches.size and every patch, seeds in ledger.patches {
@@ -277,7 +286,12 @@ pub fn Flock.pluck(edit self, id: Size) {
 // The flock goes up in a wave, as the alarm spreads through it. The sentries keep their posts.
 pub fn Flock.take_fright(edit self, alarm: Alarm, ledger: Ledger, grove: Grove) {
   claim @birds.size == old @birds.size and every id, before in old @birds {
-    if before.is_on_watch() { identical(@birds[id], before) } else { @birds[id].is_frightened() }
+    identical(@birds[id].at, before.at)
+      and if before.is_on_watch() {
+        identical(@birds[id], before)
+      } else {
+        @birds[id].is_frightened()
+      }
   }
 
   @pasture.flee(land.from_point(alarm.fox), ledger.patches, grove)

@@ -56,7 +56,9 @@ pub fn Hunt.step(
   // A bite sends a feeder flying, and the hunt does nothing else to any bird.
   claim flock.birds.size == old flock.birds.size and every id, before in old flock.birds {
     identical(flock.birds[id], before)
-      or (before.activity == :feeding and flock.birds[id].activity == :flying)
+      or (before.activity == :feeding
+        and flock.birds[id].activity == :flying
+        and identical(flock.birds[id].at, before.at))
   }
 
   // A fox can't go on prowling in view once its ring has closed.
@@ -213,10 +215,10 @@ spec fn can_be_bitten(bird: Bird, fox: Vec2) -> Bool {
   bird.activity == :feeding and (bird.at - fox).length_squared() < biting_distance * biting_distance
 }
 
-spec fn eye_on_ground(bird: Bird) -> Eye {
+pub spec fn eye_on_ground(bird: Bird) -> Eye {
   Eye { at: land.to_point(bird.at), reach: land.to_distance(feeder_sight) }
 }
 
-spec fn sees_fox(eye: Eye, fox: Vec2, scrub: Scrub) -> Bool {
+pub spec fn sees_fox(eye: Eye, fox: Vec2, scrub: Scrub) -> Bool {
   sight.has_clear_view(eye, land.to_point(fox), scrub.cover)
 }
