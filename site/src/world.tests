@@ -1,4 +1,4 @@
-import ./life/bird { Bird }
+import ./life/bird { Activity, Bird }
 
 fn run_for(edit world: World, seconds: Int) {
   for _ in 0..seconds * 60 { world.step() }
@@ -404,7 +404,7 @@ test "the field keeps step with the books, whatever the viewer does" (
   var world = World(seed: seed, flock_size: 60)
   for (deed, x, y) in deeds {
     _ = carry_out(edit world, deed, x, y) catch Refusal(_) {}
-    run_for(edit world, 1)
+    for _ in 0..60 { _ = step_and_check_sight(edit world) }
     expect world.scrub.cover == world.scrub.bushes.map(bush => bush.cover())
     expect land.contains(world.hunt.fox.at)
     for id, bird in world.flock.birds {
@@ -418,4 +418,107 @@ test "the field keeps step with the books, whatever the viewer does" (
       expect world.flock.birds[sentry.bird].at == sentry.tree.under_perch()
     }
   }
+}
+
+// ## Sight, while the viewer meddles
+
+// The rules round their places, so a line that only grazes a bush or the limit of sight may go
+// either way.
+type View = clear | doubtful | hidden
+
+// This walks along the line in floats, which shares nothing with the rules. The eye can surely see
+// as far as `least_reach`, and surely no farther than `most_reach`.
+fn view_of_fox(world: World, eye: Vec2, least_reach: F32, most_reach: F32) -> View {
+  fox = world.hunt.fox.at
+  distance = (fox - eye).length()
+  if distance > most_reach + 0.15 { return :hidden }
+  near = world.scrub.bushes.filter(bush => (bush.at - eye).length() < distance + bush.radius + 1)
+  line = List.filled_by(201, k => eye.mix(fox, F32(k) / 200))
+  gap = near.flat_map(bush => line.map(at => (bush.at - at).length() - bush.radius)).min() else 1
+  if gap < -0.15 { return :hidden }
+  if gap > 0.25 and distance < least_reach - 0.15 { :clear } else { :doubtful }
+}
+
+data Looker { perch: Vec2, view: View }
+
+// These tests end before dusk, so a sentry that has settled sees for 28 paces.
+fn sentry_lookers(world: World) -> List<Looker> {
+  var lookers = List<Looker>()
+  for id, bird in world.flock.birds {
+    if bird.activity != :watching { continue }
+    tree = world.grove.trees.first_where(tree => tree.under_perch() == bird.at)
+      else panic("a sentry should be on a tree")
+    has_settled = world.watch.sentries.any(sentry => sentry.bird == id and sentry.openness == 1)
+    view = view_of_fox(world, tree.at, if has_settled { 28 } else { 0 }, 28)
+    lookers.push(Looker { perch: bird.at, view })
+  }
+
+  lookers
+}
+
+fn feeder_looker(world: World, bird: Bird) -> Looker {
+  Looker { perch: bird.at, view: view_of_fox(world, bird.at, 8.5, 8.5) }
+}
+
+// Returns the step's outcry, if it had one.
+fn step_and_check_sight(edit world: World) -> Outcry? {
+  world.step()
+  outcry = if world.echo is some(echo) and echo.age == 0 { echo.outcry } else { none }
+
+  // An outcry has startled the feeders by now, but they haven't moved.
+  on_ground = if outcry is none { Activity.feeding } else { :startled }
+  heads_up = world.flock.birds.filter(bird => bird.activity == on_ground and bird.is_looking_up)
+  lookers = sentry_lookers(world) + heads_up.map(bird => feeder_looker(world, bird))
+  if outcry is some(cry) {
+    bitten = world.flock.birds.filter(bird => bird.pose.tail == 0)
+    callers = if cry.lost_feather {
+      bitten.map(bird => feeder_looker(world, bird))
+    } else {
+      lookers
+    }
+
+    expect callers.any(caller => caller.perch == cry.witness.perch and caller.view != :hidden)
+    expect (land.from_point(cry.alarm.fox) - world.hunt.fox.at).length() < 0.05
+  } else if world.hunt.fox.gait != :bolting {
+    perches = world.hunt.witnesses.map(witness => witness.perch)
+    expect lookers.all(looker => looker.view != :clear or perches.has(looker.perch))
+    expect perches.all(at => lookers.any(looker => looker.perch == at and looker.view != :hidden))
+  }
+
+  outcry
+}
+
+// It leads the fox at the birds, and plants, clears and fells where that will matter.
+fn meddle(edit world: World, edit dice: Dice) {
+  (fox, trees, bushes) = (world.hunt.fox.at, world.grove.trees.size, world.scrub.bushes.size)
+  match dice.below(20) {
+    0..=6 => world.lead_fox(world.flock.birds[dice.below(world.flock.birds.size)].at)
+    7..=11 => world.plant_bush(dice.near(fox, 7))
+    12..=16 => if bushes > 0 { world.clear_bush(dice.below(bushes)) }
+    17 | 18 => world.plant_tree(dice.near(world.flock.pasture.center, 25))
+    else => if trees > 0 { world.fell_tree(world.grove.trees[dice.below(trees)].id) }
+  }
+}
+
+test "just the birds with a clear line see the fox and cry out, while the viewer leads and plants" {
+  set_time_limit(240s)
+  var outcries = List<Outcry>(), feathers = 0
+  for seed in 1..=6 {
+    var world = World(seed: u32(seed), flock_size: 150), dice = Dice(u32(seed) + 100)
+    for _ in 0..300 {
+      _ = meddle(edit world, edit dice) catch Refusal(_) {}
+      for _ in 0..30 {
+        if step_and_check_sight(edit world) is some(outcry) { outcries.push(outcry) }
+      }
+    }
+
+    feathers += world.hunt.feathers
+  }
+
+  // Sentries, feeders and bitten birds all cried out, and some bites were out of sight.
+  (bites, sightings) =
+    (outcries.count(cry => cry.lost_feather), outcries.filter(cry => not cry.lost_feather))
+  expect sightings.count(cry => cry.witness.height > 0) >= 3
+  expect sightings.count(cry => cry.witness.height == 0) >= 3
+  expect bites >= 3 and feathers > bites
 }
