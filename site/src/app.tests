@@ -202,6 +202,74 @@ test "the picture can be zoomed and dragged, and Show all puts it back" {
   expect tab.is_enabled("Zoom out")
 }
 
+// The fox is drawn at (216, 486), which is 84 pixels left of the fingers' midpoint and 86 below it.
+test "a pinch zooms about the point between the fingers, and plants nothing" {
+  set_time_limit(480s)
+  (tab, canvas) = (open_field(), css("canvas"))
+  tab.click("Bush")
+  tab.finger_down(canvas, 250, 400, finger: 1)
+  tab.finger_down(canvas, 350, 400, finger: 2)
+  tab.finger_move(canvas, 200, 400, finger: 1)
+  tab.finger_move(canvas, 400, 400, finger: 2)
+  draw_frame(tab)
+  expect is_fur(tab.color_at(canvas, 300 - 84 * 2, 400 + 86 * 2))
+
+  // Two fingers that move together drag the picture.
+  tab.finger_move(canvas, 500, 300, finger: 2)
+  tab.finger_move(canvas, 300, 300, finger: 1)
+  draw_frame(tab)
+  expect is_fur(tab.color_at(canvas, 400 - 84 * 2, 300 + 86 * 2)) and tab.is_enabled("Zoom out")
+
+  tab.finger_move(canvas, 340, 300, finger: 2)
+  tab.finger_up(finger: 2)
+  tab.finger_up(finger: 1)
+  draw_frame(tab)
+  expect is_fur(tab.color_at(canvas, 216, 486)) and tab.is_disabled("Zoom out")
+
+  // Using a tool would have ended the pause, as this tap does.
+  expect tab.is_visible("Play")
+  tab.finger_down(canvas, 48, 416)
+  tab.finger_up()
+  expect tab.is_visible("Pause")
+}
+
+// The fingers are on the gold, where the fox would soon be spotted.
+test "one finger leads the fox, but a pinch doesn't" {
+  set_time_limit(480s)
+  (tab, canvas) = (open_field(), css("canvas"))
+  tab.finger_down(canvas, 168, 393, finger: 1)
+  wait(100ms)
+  tab.finger_down(canvas, 228, 393, finger: 2)
+  tab.finger_move(canvas, 288, 393, finger: 2)
+  wait(2s)
+  tab.finger_up(finger: 2)
+  wait(1s)
+  tab.finger_up(finger: 1)
+  wait(2s)
+  expect tab.is_enabled("Zoom out")
+  tab.click("Show all")
+  draw_frame(tab)
+
+  // It got only as far as the first finger led it before the second came down.
+  var world = World.opening()
+  world.lead_fox(vec2(21, 46))
+  run_for(edit world, 1)
+  expect is_fur(color_of(tab, world.hunt.fox.at, 0.6)) and tallies(tab)[3] == "0"
+
+  tab.finger_down(canvas, 168, 393)
+  expect becomes_true(5s, () => tallies(tab)[3] == "1")
+}
+
+test "a pinch that's interrupted leaves no finger behind" {
+  set_time_limit(480s)
+  (tab, canvas) = (open_field(), css("canvas"))
+  tab.finger_down(canvas, 600, 300, finger: 1)
+  tab.finger_down(canvas, 700, 300, finger: 2)
+  tab.cancel_touch()
+  tab.finger_down(canvas, 168, 393, finger: 3)
+  expect becomes_true(5s, () => tallies(tab)[3] == "1")
+}
+
 test "the arrow keys lead the fox, and other keys choose a tool and use it" {
   set_time_limit(480s)
   tab = open_field()
