@@ -92,6 +92,36 @@ test "feeders keep their heads down where they can see a sentry" {
   expect unwatched.count(bird => bird.is_looking_up) * 4 > unwatched.size
 }
 
+// A feeder looks for a sentry as it finishes a peck or a look around, which renews its wait.
+test "a feeder relaxes just where it can see a sentry, and so not in a bush's shadow" {
+  var world = World.opening(), in_gold = 0, in_shadow = 0
+  no_bushes = lone_feeder().scrub
+  world.plant_bush(vec2(48, 47))
+  for _ in 0..10 * 60 {
+    (birds, watch) = (copy world.flock.birds, copy world.watch)
+    world.step()
+    for id, bird in birds {
+      if bird.activity != :feeding or world.flock.birds[id].wait <= bird.wait { continue }
+      is_watched = watch.covers(bird.at, world.scrub)
+      expect world.flock.birds[id].is_relaxed == is_watched
+      if is_watched { in_gold += 1 } else if watch.covers(bird.at, no_bushes) { in_shadow += 1 }
+    }
+  }
+
+  expect in_gold > 100 and in_shadow > 100
+}
+
+test "a sentry's view widens as it settles on its perch" {
+  var world = World(flock_size: 60), reaches = List<F32>()
+  while world.watch.sentries.is_empty() { world.step() }
+  for _ in 0..3 {
+    reaches.push(land.from_distance(world.watch.eye_of(world.watch.sentries[0]).reach))
+    run_for(edit world, 1)
+  }
+
+  expect reaches[0] < 1 and 10 < reaches[1] < 25 and reaches[2] == 28
+}
+
 test "most volunteers are birds that could see nobody on duty, though most birds can" {
   var world = World(), unguarded = 0, guarded = 0
   for _ in 0..240 * 60 {

@@ -15,3 +15,14 @@ test "a bitten bird that raises no alarm lands on the field, even from a corner 
 
   expect flock.birds.count(bird => bird.activity == :feeding) > 50
 }
+
+test "the fox's prey is the nearest bird that's feeding and within reach" {
+  var flock = Flock { pasture: Pasture(vec2(62, 42)), dice: Dice(1) }
+  for x in [13, 12, 11, 14] {
+    flock.birds.push(Bird { at: vec2(F32(x), 10), goal: vec2(F32(x), 10) })
+  }
+
+  flock.birds[2].fly_to(vec2(50, 50))
+  expect flock.feeder_near(vec2(10, 10), 5) == 1
+  expect flock.feeder_near(vec2(10, 10), 1.9) is none
+}
