@@ -36,6 +36,7 @@ pub type World {
   pub readonly time: F64 = 0.0,
   dice: Dice,
 }
+  // A sentry whose tree is felled only comes down in the next step, so `step` claims more.
   claim @flock.follows(@ledger, @grove)
   claim every sentry in @watch.sentries { @grove.has_planted(sentry.tree) }
   // Nothing that the viewer does moves a bird, or touches a seed or a crop.

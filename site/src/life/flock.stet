@@ -62,12 +62,7 @@ pub fn Flock.step(edit self, seconds: F32, edit ledger: Ledger, around: Surround
     if bird.is_frightened() { old @birds[id].is_frightened() }
   }
 
-  // Each patch loses just the seeds that were eaten by the birds standing in it.
-  claim ledger.patches.size == old ledger.patches.size and every patch, seeds in ledger.patches {
-    seeds
-      == old ledger.patches[patch]
-        - meals_in(patch, old @birds, old ledger.birds, ledger.birds, @birds.size)
-  }
+  claim has_lost_just_meals(ledger, old ledger, old @birds, @birds.size)
 
   @pasture.step(seconds, ledger.patches, around.grove)
   @crowding.fill(0)
@@ -86,14 +81,16 @@ pub fn Flock.step(edit self, seconds: F32, edit ledger: Ledger, around: Surround
       identical(@birds[later], old @birds[later]) and ledger.birds[later] == old ledger.birds[later]
     }
 
-    invariant ledger.patches.size == old ledger.patches.size
-      and every patch, seeds in ledger.patches {
-        seeds
-          == old ledger.patches[patch]
-            - meals_in(patch, old @birds, old ledger.birds, ledger.birds, id)
-      }
+    invariant has_lost_just_meals(ledger, old ledger, old @birds, id)
 
+    spec so_far = ledger.birds
     @step_bird(id, seconds, edit ledger, around)
+
+    // This bird's step leaves the earlier birds' meals as they were.
+    prove every patch in 0..ledger.patches.size {
+      meals_in(patch, old @birds, old ledger.birds, ledger.birds, id)
+        == meals_in(patch, old @birds, old ledger.birds, so_far, id)
+    }
   }
 }
 
@@ -347,6 +344,17 @@ pub spec fn is_fair_step(before: Bird, had: Account, now: Bird, has: Account) ->
     })
     // It takes one seed at most, and only while it's feeding.
     and (has.eaten == had.eaten or (has.eaten == had.eaten + 1 and before.activity == :feeding))
+}
+
+// Each patch has lost just the seeds that were eaten in it, by the first `count` birds.
+spec fn has_lost_just_meals(now: Ledger, before: Ledger, birds: [Bird], count: Int) -> Bool {
+  require 0 <= count <= birds.size
+    and birds.size == before.birds.size
+    and birds.size == now.birds.size
+
+  now.patches.size == before.patches.size and every patch, seeds in now.patches {
+    seeds == before.patches[patch] - meals_in(patch, birds, before.birds, now.birds, count)
+  }
 }
 
 // How many of the first `count` birds stood in a patch and ate, between two states of the accounts.

@@ -53,7 +53,7 @@ pub fn Watch.step(edit self, seconds: F32, perched: [(Size, Tree)], darkness: F3
   @departed.retain(sentry => sentry.openness > 0)
 }
 
-pub fn Sentry.is_among(self, perched: [(Size, Tree)]) -> Bool {
+fn Sentry.is_among(self, perched: [(Size, Tree)]) -> Bool {
   perched.any(((bird, tree)) => bird == @bird and tree.id == @tree.id)
 }
 

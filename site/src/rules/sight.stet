@@ -87,6 +87,7 @@ proof fn nothing_is_lower(length: Int, along: Int, clearance: Int, way: Fraction
 
   (part, whole) = (way.part, way.whole)
   if along <= 0 {
+    // The center is behind the eye, so no term of the parabola is negative.
     prove length * part * part >= 0 and along * part * whole <= 0 and clearance * whole * whole >= 0
   } else if along >= length {
     prove (whole - part) * (2 * along * whole - length * (whole + part)) >= 0
