@@ -47,6 +47,8 @@ pub type World {
         @ledger.birds[id] == had or @ledger.birds[id] == Account { ..had, turn: none }
       }
   }
+  // Felling its tree is the only way for the viewer to end a bird's turn.
+  claim every pub method except [step, fell_tree] { identical(@ledger, old @ledger) }
 
 pub fn World.new(seed: u32 = 1, flock_size: Size = 640) -> World {
   var ledger = Ledger.new(List.filled_by(land.patch_count, land.fertility))

@@ -61,6 +61,9 @@ pub fn Hunt.step(
         and identical(flock.birds[id].at, before.at))
   }
 
+  // No outcry is lost on its way to the flock.
+  claim (result is not none) == (Hunt.bite returned some(_) or Hunt.be_spotted returned some(_))
+
   // A fox can't go on prowling in view once its ring has closed.
   claim if @fox.gait == :prowling and @suspicion == 1 { @witnesses.is_empty() }
 
