@@ -14,19 +14,27 @@ Scroll or pinch to zoom, and press `?` for the keys. It needs a browser with Web
 
 ## The rules
 
-These are proved, in site/src/rules. Other code can only change the flock's ledger, or get an alarm, through the functions there.
+These are proved of the flock's ledger and of sight, in site/src/rules, and then of every step of the world, in site/src/world.stet and site/src/life. They hold whatever the viewer plants, fells or clears, and wherever the fox is led.
 
-- **A bird never volunteers below its safety margin.** The ledger accepts a volunteer exactly when it's off duty, its crop is full and at or above its own margin, and the perch is free. No bird stays on duty below its margin, and no two share a perch.
-- **A bird can't eat on watch.** From volunteering until standing down, it takes no seed.
-- **Every seed eaten leaves the field exactly once.** A meal takes one seed from one patch, adds one to one crop, and changes no other patch or bird. The seeds lying in the field and the seeds eaten always add up to the seeds that have ripened.
-- **An alarm needs a clear line of sight.** Given an eye, the fox's place and the bushes, there's an alarm exactly when the fox is within the eye's reach and no point on the line between them is inside a bush.
+- **A bird never volunteers below its safety margin.** The ledger accepts a volunteer exactly when it's off duty, its crop is full and at or above its own margin, and the perch is free. After each step, the birds that are on a perch or flying up to one are just those that the ledger has on duty. Each stays until it drops below its margin or its tree is felled, and no longer. No two share a perch.
+- **A bird can't eat on watch.** From volunteering until standing down, it takes no seed. Only a bird that's feeding eats, and it takes at most one seed in a step.
+- **Every seed eaten leaves the field exactly once.** A meal takes one seed from the patch that the bird stands in, adds one to its crop, and changes no other patch or bird. Nothing but a meal takes a seed or counts one as eaten, and nothing but ripening adds one. The seeds lying in the field and the seeds eaten always add up to the seeds that have ripened.
+- **An alarm needs a clear line of sight.** The flock takes fright only when a bird cries out. The fox is then within that bird's reach, and no point on the line between them is inside a bush. That goes by where the bird and the fox are in that step, and by every bush at the size it has then, each rounded to a sixteenth of a pace.
+- **Only three kinds of bird can cry out:** a sentry on its perch, which looks from the foot of its own tree; a feeder that's close by with its head up; and a feeder that has just been bitten. A sentry that has left sees nothing. Unless the fox is running away, every such sentry or feeder with a clear line does see it, and a bitten bird cries out exactly when it has one.
 
-The rest is only tested:
+### Where the proofs stop
 
-- That the birds on the field do what the ledger says: that those in the trees are the ones on duty, and that a bird eats from the patch it stands in.
-- That the alarm is given the true places of the bird, the fox and the bushes. They're rounded to a sixteenth of a pace.
-- That the guard rotates, that most volunteers could see nobody on duty, that feeders relax in sight of a sentry, and that a starving flock recovers and posts a guard.
-- The picture and the controls. Tests open the page on a software GPU, and look for the birds, sentries, beads, seeds, trees, bushes, fox, alarm, feathers, rain and night. One checks the gold against the rule for sight on a grid of open spots. It hasn't been run on a real GPU.
+They say what may happen, and a flock that never ate or volunteered would keep most of them. They take a bird's word for whether it's feeding or perched. Some indexes and sums aren't proved to be in range and are checked as the page runs, and the proofs say nothing of a step that such a check stops.
+
+So these are only tested:
+
+- That birds do eat and volunteer, that the guard rotates, that most volunteers could see nobody on duty, and that a starving flock recovers and posts a guard.
+- That a feeder relaxes just where it can see a sentry.
+- That a sentry's body is at the top of its tree, and that a feeder's is on the ground and inside the field.
+- How far a sentry sees by day, by night and as it settles, how fast the fox's ring fills, and which bird the fox goes for.
+- The picture and the controls, including pinching. Tests open the page on a software GPU, and look for the birds, sentries, beads, seeds, trees, bushes, fox, alarm, feathers, rain and night. One checks the gold against the rule for sight on a grid of open spots. It hasn't been run on a real GPU or a real touch screen.
+
+Sight is also checked a second way, by walking each line in floats in every step, while a made-up viewer leads the fox, plants, clears and fells.
 
 ## Choices that the brief left open
 
@@ -40,7 +48,7 @@ The rest is only tested:
 It's all in site/src. Start with world.stet, which steps everything and knows nothing of the page.
 
 - rules/ has the ledger and the lines of sight, in whole numbers.
-- life/ has the birds, the fox, the plants and the weather, which run on the CPU.
+- life/ has the birds, the fox, the plants and the weather, which run on the CPU, and the claims that tie them to the rules.
 - art/ has the shaders, and scene.stet draws a frame. There are no images: each shape is cut out of a quad.
 - page/ has the camera, the input and the controls.
 
