@@ -220,6 +220,28 @@ test "with nobody on watch, the fox gets a tail feather, and the bird lives" {
   expect world.flock.birds[0].pose.tail > 0.2
 }
 
+// The fox lies in the gold until its ring is nearly closed, and then leaps. A bush that comes up
+// around its prey would keep a bite from raising the alarm.
+test "a ring that closes in the middle of a leap raises the alarm, and foils the fox" {
+  hides_prey = each(true, false)
+  var world = guarded_world()
+  prey = world.flock.birds
+      .filter(bird => bird.activity == :feeding and world.watch.covers(bird.at, world.scrub))
+      .min_by(bird => bird.at.x)?.at
+    else panic("a feeder should be in the gold")
+  put_fox(edit world, prey - vec2(3, 0))
+  while world.hunt.suspicion < 0.7 { world.step() }
+  world.lead_fox(prey)
+  world.step()
+  expect world.hunt.fox.gait == :leaping and world.echo is none
+
+  for _ in 0..15 { world.step() }
+  if hides_prey { world.plant_bush(prey) }
+  run_for(edit world, 1)
+  expect world.echo is not none
+  expect world.hunt.times_foiled == 1 and world.hunt.feathers == 0 and world.hunt.fox.height == 0
+}
+
 fn fell_every_tree(edit world: World) {
   for tree in copy world.grove.trees { world.fell_tree(tree.id) }
 }
