@@ -515,6 +515,7 @@ fn feeder_looker(world: World, bird: Bird) -> Looker {
 // Returns the step's outcry, if it had one.
 fn step_and_check_sight(edit world: World) -> Outcry? {
   world.step()
+  expect world.hunt.suspicion < 1
   outcry = if world.echo is some(echo) and echo.age == 0 { echo.outcry } else { none }
 
   // An outcry has startled the feeders by now, but they haven't moved.

@@ -64,8 +64,8 @@ pub fn Hunt.step(
   // No outcry is lost on its way to the flock.
   claim (result is not none) == (Hunt.bite returned some(_) or Hunt.be_spotted returned some(_))
 
-  // A fox can't go on prowling in view once its ring has closed.
-  claim if @fox.gait == :prowling and @suspicion == 1 { @witnesses.is_empty() }
+  // Whatever the fox is doing, a ring that closes on it is answered in the same step.
+  claim if @suspicion == 1 { @witnesses.is_empty() }
 
   @stalker.step(seconds, @fox.at, flock, watch, scrub)
   @fox.move(seconds, @stalker.destination)
@@ -140,6 +140,8 @@ fn Hunt.be_spotted(edit self, flock: Flock, scrub: Scrub) -> Outcry? {
 
 // Even a bird that's bitten only raises the alarm if it can see what bit it.
 fn Hunt.bite(edit self, edit flock: Flock, scrub: Scrub) -> Outcry? {
+  // A bite empties the ring, so it mustn't take the place of the alarm that a closed one raises.
+  proved require @suspicion != 1
   claim (result is not none)
     == (old flock.feeder_near(@fox.at, biting_distance) is some(bitten)
       and sees_fox(eye_on_ground(old flock.birds[bitten]), @fox.at, scrub))
