@@ -122,14 +122,19 @@ test "a sentry's view widens as it settles on its perch" {
   expect reaches[0] < 1 and 10 < reaches[1] < 25 and reaches[2] == 28
 }
 
+// Only one or two in thirty can see a sentry, so a single flock may have none that can.
 test "most volunteers are birds that could see nobody on duty, though most birds can" {
-  var world = World(), unguarded = 0, guarded = 0
-  for _ in 0..240 * 60 {
-    before = world.flock.birds.map(is_aloft_on_duty)
-    world.step()
-    for id, bird in world.flock.birds {
-      if before[id] or not is_aloft_on_duty(bird) { continue }
-      if bird.is_relaxed { guarded += 1 } else { unguarded += 1 }
+  set_time_limit(240s)
+  var unguarded = 0, guarded = 0
+  for seed in 1..=4 {
+    var world = World(seed: u32(seed))
+    for _ in 0..240 * 60 {
+      before = world.flock.birds.map(is_aloft_on_duty)
+      world.step()
+      for id, bird in world.flock.birds {
+        if before[id] or not is_aloft_on_duty(bird) { continue }
+        if bird.is_relaxed { guarded += 1 } else { unguarded += 1 }
+      }
     }
   }
 

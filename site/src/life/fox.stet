@@ -5,6 +5,7 @@ import ./land
 
 const trotting_speed: F32 = 7.5
 const bolting_speed: F32 = 14
+const falling_speed: F32 = 9
 const leap_seconds: F32 = 0.45
 
 pub type Gait = prowling | leaping | bolting
@@ -31,12 +32,15 @@ pub fn Fox.leap_at(edit self, prey: Vec2) {
 pub fn Fox.has_landed(self) -> Bool { @gait == :leaping and @gait_seconds >= leap_seconds }
 
 pub fn Fox.bolt_to(edit self, refuge: Vec2) {
-  (@gait, @gait_seconds, @goal, @height) = (:bolting, 0, land.keep_inside(refuge), 0)
+  (@gait, @gait_seconds, @goal) = (:bolting, 0, land.keep_inside(refuge))
 }
 
 // A prowling fox goes where it's led, and lies still if it isn't.
 pub fn Fox.move(edit self, seconds: F32, lead: Vec2?) {
   @gait_seconds += seconds
+
+  // An alarm may have cut a leap short.
+  @height = max(@height - falling_speed * seconds, 0)
   match @gait {
     :prowling => @head_for(lead else @at, trotting_speed, seconds)
     :leaping => @height = sin(saturate(@gait_seconds / leap_seconds) * pi) * 1.7

@@ -70,8 +70,8 @@ pub fn Hunt.step(
   @stalker.step(seconds, @fox.at, flock, watch, scrub)
   @fox.move(seconds, @stalker.destination)
   @look_for_fox(seconds, flock, watch, scrub)
+  if @suspicion == 1 { return @be_spotted(flock, scrub) }
   match @fox.gait {
-    :prowling if @suspicion == 1 => @be_spotted(flock, scrub)
     :prowling => {
       if @stalker.destination is not none
           and flock.feeder_near(@fox.at, leaping_distance) is some(prey) {
