@@ -84,10 +84,15 @@ pub fn World.step(edit self) {
     }
   }
 
-  // No bird takes fright unless the fox is in view as the step ends. `play_hunt` says whose view.
+  // No bird takes fright unless there's an outcry, and the fox is in view as the step ends.
+  // `play_hunt` says whose view.
   claim never uses Flock.take_fright except [World.play_hunt]
   claim every id, bird in @flock.birds {
     if bird.is_frightened() and not old @flock.birds[id].is_frightened() { @is_fox_in_view() }
+  }
+
+  claim Hunt.step returned some(_) or every id, bird in @flock.birds {
+    if bird.is_frightened() { old @flock.birds[id].is_frightened() }
   }
 
   @time += step_seconds
