@@ -21,6 +21,11 @@ pub fn quad(bush: Bush) -> Quad {
   Quad.square(picture.place(bush.at, bush.radius * 0.3), bush.radius * 1.35)
 }
 
+// Whether a point of the picture is inside an oval that holds all of the bush's leaves.
+pub fn surrounds(bush: Bush, point: Vec2) -> Bool {
+  oval((point - picture.place(bush.at)) / bush.radius, vec2(0, -0.2), vec2(1.28, 1.12)) < 0
+}
+
 pub fn color_at(bush: Bush, point: Vec2, light: Light) -> Rgba {
   // From here on, lengths are in the bush's own radius.
   upright = (point - picture.place(bush.at)) / bush.radius

@@ -76,9 +76,13 @@ pub fn Limb.quad(self, light: Light) -> Quad {
   Quad.stroke(foot + @from, foot + @to, @from_radius + light.pixel)
 }
 
+// How far a point of the picture is from the limb. It's negative inside it.
+pub fn Limb.gap_to(self, point: Vec2) -> F32 {
+  stroke(point - picture.place(@foot), @from, @to, @from_radius, @to_radius)
+}
+
 pub fn Limb.color_at(self, point: Vec2, light: Light) -> Rgba {
-  at = point - picture.place(@foot)
-  shape = stroke(at, @from, @to, @from_radius, @to_radius)
+  (at, shape) = (point - picture.place(@foot), @gap_to(point))
 
   // It's shaded as an endless cylinder, so that no seam shows where limbs meet.
   along = (@to - @from).normalize_or_zero()
