@@ -260,6 +260,32 @@ test "one finger leads the fox, but a pinch doesn't" {
   expect becomes_true(5s, () => tallies(tab)[3] == "1")
 }
 
+test "a pinch's first finger doesn't end a pause or nudge the fox" {
+  set_time_limit(480s)
+  (tab, canvas) = (open_field(), css("canvas"))
+  tab.finger_down(canvas, 168, 393, finger: 1)
+  wait(100ms)
+  tab.finger_down(canvas, 228, 393, finger: 2)
+  tab.finger_up(finger: 2)
+  tab.finger_up(finger: 1)
+  expect tab.is_visible("Play")
+  tab.click("Play")
+  wait(1s)
+  draw_frame(tab)
+  expect is_fur(color_of(tab, World.opening().hunt.fox.at, 0.6))
+}
+
+// The click lands in the middle of the window, where a shower would start.
+test "a right click doesn't use the tool" {
+  set_time_limit(480s)
+  tab = open_field()
+  tab.click("Rain")
+  for _ in 0..4 { tab.right_click(css("canvas")) }
+  expect not tab.is_visible("The clouds are spent. Wait for a shower to pass.")
+  for _ in 0..4 { tap(tab, vec2(64, 32)) }
+  expect tab.is_visible("The clouds are spent. Wait for a shower to pass.")
+}
+
 test "a pinch that's interrupted leaves no finger behind" {
   set_time_limit(480s)
   (tab, canvas) = (open_field(), css("canvas"))
