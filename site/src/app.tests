@@ -3,11 +3,13 @@ import test_tabs { BrowserTab, TestColor, becomes_true, css, open_tab, wait }
 import ./art/picture
 import ./art/signs
 import ./life/bird { Bird }
+import ./life/dice { Dice }
 import ./life/land
 import ./page/looking {
   color_of, colors_in, draw_frame, hold, is_earth, is_fur, is_gold, is_leaf, is_plumage, is_warning,
   open_field, shows_trunk, tap,
 }
+import ./page/tool { Tool }
 import ./world { World }
 
 with test_tabs
@@ -284,6 +286,55 @@ test "a right click doesn't use the tool" {
   expect not tab.is_visible("The clouds are spent. Wait for a shower to pass.")
   for _ in 0..4 { tap(tab, vec2(64, 32)) }
   expect tab.is_visible("The clouds are spent. Wait for a shower to pass.")
+}
+
+// The second finger comes up to 0.15 seconds after the first, which may have begun to slide.
+fn pinch(tab: BrowserTab, edit dice: Dice) {
+  canvas = css("canvas")
+  (x, y) = (F64(dice.between(200, 700)), F64(dice.between(150, 450)))
+  tab.finger_down(canvas, x, y, finger: 1)
+  if dice.chance(0.5) { tab.finger_move(canvas, x - 30, y, finger: 1) }
+  wait(50ms * dice.below(4))
+  tab.finger_down(canvas, x + 80, y, finger: 2)
+  if dice.chance(0.5) { tab.finger_move(canvas, x + 140, y, finger: 2) }
+  for finger in if dice.chance(0.5) { [1, 2] } else { [2, 1] } {
+    wait(300ms * dice.below(2))
+    tab.finger_up(finger: finger)
+  }
+}
+
+// Using a tool or leading the fox ends a pause, so a page that stays paused has done neither.
+test "no way of looking around changes the field, whichever tool is chosen" {
+  set_time_limit(480s)
+  (tab, canvas) = (open_field(), css("canvas"))
+  var dice = Dice(1)
+  for tool in Tool.all {
+    tab.click(tool.label)
+    for _ in 0..10 {
+      match dice.below(6) {
+        0 => tab.right_click(canvas)
+        1 => tab.scroll_by(canvas, 0, F64(dice.between(-200, 200)))
+        2 => {
+          tab.finger_down(canvas, 500, 300)
+          tab.cancel_touch()
+        }
+        else => pinch(tab, edit dice)
+      }
+
+      wait(300ms)
+      expect tab.is_visible("Play")
+    }
+  }
+}
+
+test "a finger that taps or flicks leads the fox, however soon it's lifted" {
+  set_time_limit(480s)
+  from = each(168.0, 216.0)
+  (tab, canvas) = (open_field(), css("canvas"))
+  tab.finger_down(canvas, from, 393)
+  tab.finger_move(canvas, 168, 393)
+  tab.finger_up()
+  expect becomes_true(5s, () => tallies(tab)[3] == "1")
 }
 
 test "a pinch that's interrupted leaves no finger behind" {
