@@ -240,7 +240,7 @@ test "one finger leads the fox, but a pinch doesn't" {
   set_time_limit(480s)
   (tab, canvas) = (open_field(), css("canvas"))
   tab.finger_down(canvas, 168, 393, finger: 1)
-  wait(100ms)
+  wait(300ms)
   tab.finger_down(canvas, 228, 393, finger: 2)
   tab.finger_move(canvas, 288, 393, finger: 2)
   wait(2s)
@@ -252,7 +252,7 @@ test "one finger leads the fox, but a pinch doesn't" {
   tab.click("Show all")
   draw_frame(tab)
 
-  // It got only as far as the first finger led it before the second came down.
+  // The second finger was late, so the first had led it for a tenth of a second.
   var world = World.opening()
   world.lead_fox(vec2(21, 46))
   run_for(edit world, 1)

@@ -13,6 +13,9 @@ import ./tool { Tool }
 
 const camera_patience: F32 = 10
 
+// The two fingers of a pinch come down within this time of each other.
+const pinch_spread = 200ms
+
 pub var has_gpu: Bool? = none
 pub var world = World.opening()
 pub var tool = Tool.fox
@@ -24,7 +27,7 @@ pub var camera = Camera()
 var camera_rest: F32 = 0
 var pointers = gestures.Pointers.new()
 
-// Where the pointer is while it leads the fox, in the window's pixels.
+// Where the pointer is while it's held down to lead the fox, in the window's pixels.
 var leash: Vec2? = none
 
 // The directions of the arrow keys that are held.
@@ -66,7 +69,7 @@ pub fn play(canvas: HTMLCanvasElement) {
 }
 
 fn step() {
-  if @leash is some(pointer) { @world.lead_fox(@camera.ground_at(pointer)) }
+  if @leash is some(pointer) and not take_up_leash.running { @world.lead_fox(@camera.ground_at(pointer)) }
   var heading = Vec2.zero()
   for arrow in @arrows { heading += arrow }
   if heading != Vec2.zero() {
@@ -103,10 +106,18 @@ fn position_of(event: PointerEvent) -> Vec2 { vec2(F32(event.x), F32(event.y)) }
 pub fn press(event: PointerEvent) {
   @pointers.press(event)
 
-  // A second finger means a pinch, so the first one wasn't meant for the fox.
-  if @leash is not none { @world.lead_fox(@world.hunt.fox.at) }
+  // A second finger means a pinch, so if the first has set the fox going, that wasn't meant.
+  if @leash is not none and not take_up_leash.running { @world.lead_fox(@world.hunt.fox.at) }
   is_leading = @tool == :fox and @pointers.count() == 1 and event.button == 0
   @leash = if is_leading { position_of(event) } else { none }
+  if is_leading { take_up_leash(event.touch) }
+}
+
+// A finger may be the first of a pinch, so it leads only once a second has had time to come.
+action take_up_leash(is_finger: Bool) {
+  restart if running
+
+  if is_finger { await sleep(pinch_spread) }
   if @leash is not none { @is_paused = false }
 }
 
@@ -128,8 +139,10 @@ fn move_camera(motion: gestures.Motion) {
 }
 
 pub fn lift(event: PointerEvent) {
+  is_tap = @pointers.lift(event) and event.button == 0
+  is_flick = @leash is not none and take_up_leash.running
   @leash = none
-  if @pointers.lift(event) { use_tool(@camera.ground_at(position_of(event))) }
+  if is_tap or is_flick { use_tool(@camera.ground_at(position_of(event))) }
 }
 
 pub fn cancel(event: PointerEvent) {
