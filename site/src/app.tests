@@ -362,6 +362,32 @@ test "the arrow keys lead the fox, and other keys choose a tool and use it" {
   expect is_fur(color_of(tab, vec2(27, 79.5), 0.6)) and is_leaf(color_of(tab, vec2(31, 79.5), 0.5))
 }
 
+test "the plus key zooms in, though it's typed with Shift" {
+  set_time_limit(480s)
+  tab = open_field()
+  tab.press("+")
+  expect tab.is_enabled("Zoom out")
+}
+
+test "holding P ends a pause, and doesn't start another" {
+  set_time_limit(480s)
+  tab = open_field()
+  tab.key_down("p")
+  tab.key_repeat("p")
+  expect tab.is_visible("Pause")
+}
+
+// A Mac doesn't report that a key has come up if Command is down.
+test "the fox isn't left running by an arrow key that's let go under Command" {
+  set_time_limit(480s)
+  tab = open_field()
+  tab.key_down("up")
+  tab.key_down("meta")
+  tab.key_up("meta")
+  wait(5s)
+  expect tallies(tab)[3] == "0"
+}
+
 test "the help opens and closes" {
   set_time_limit(480s)
   tab = open_field()
