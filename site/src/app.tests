@@ -388,6 +388,43 @@ test "the fox isn't left running by an arrow key that's let go under Command" {
   expect tallies(tab)[3] == "0"
 }
 
+fn controls_of(tab: BrowserTab) -> (List<Text>, Bool, Bool, Bool, Bool, Int) {
+  (
+    tab.texts(css(".hint")),
+    tab.is_visible("Play"),
+    tab.is_enabled("Zoom in"),
+    tab.is_enabled("Zoom out"),
+    tab.is_visible("The clouds are spent. Wait for a shower to pass."),
+    tab.count(css("dialog")),
+  )
+}
+
+// Each key has something to change when its turn comes. A fourth shower would be refused.
+test "each key acts once however long it's held, and leaves the browser's shortcuts alone" {
+  set_time_limit(480s)
+  tab = open_field()
+  for key in ["left", "right", "up", "down", "2", "3", "1", "4", "e", "p", "+", "-", "?"] {
+    before = controls_of(tab)
+    for modifier in ["ctrl", "alt", "meta"] {
+      tab.press("{modifier}+{key}")
+      expect controls_of(tab) == before
+    }
+
+    if key is "+" | "?" { tab.key_down("shift") }
+    tab.key_down(key)
+    after = controls_of(tab)
+    expect after != before
+    for _ in 0..3 {
+      tab.key_repeat(key)
+      expect controls_of(tab) == after
+    }
+
+    tab.key_up(key)
+    if key is "+" | "?" { tab.key_up("shift") }
+    if key is "left" | "right" | "up" | "down" { tab.press("p") }
+  }
+}
+
 test "the help opens and closes" {
   set_time_limit(480s)
   tab = open_field()

@@ -69,7 +69,10 @@ pub fn play(canvas: HTMLCanvasElement) {
 }
 
 fn step() {
-  if @leash is some(pointer) and not take_up_leash.running { @world.lead_fox(@camera.ground_at(pointer)) }
+  if @leash is some(pointer) and not take_up_leash.running {
+    @world.lead_fox(@camera.ground_at(pointer))
+  }
+
   var heading = Vec2.zero()
   for arrow in @arrows { heading += arrow }
   if heading != Vec2.zero() {
