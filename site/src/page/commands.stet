@@ -28,7 +28,11 @@ pub fn set_help(is_shown: Bool) {
 
 pub fn key_down(event: KeyEvent) {
   stage.hold_arrow(event, is_down: true)
-  chosen = @listener.press(event, @commands) else return
+
+  // The listener would take a + that's typed with Shift for another key.
+  typed = KeyEvent { ..event, shift: event.shift and event.key != "+" }
+  chosen = @listener.press(typed, @commands) else return
+  if event.repeat { return }
   match chosen {
     :choose(tool) => stage.choose(tool)
     :use_tool => stage.use_tool_beside_fox()

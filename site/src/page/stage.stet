@@ -170,6 +170,8 @@ table explain(refusal: Refusal) -> Str {
 // ## The keyboard
 
 pub fn hold_arrow(event: KeyEvent, is_down: Bool) {
+  // These make the browser's own shortcuts, and a Mac reports no key coming up under Command.
+  if event.ctrl or event.alt or event.meta { return release_arrows() }
   arrow = match event.key {
     "ArrowLeft" => vec2(-1, 0)
     "ArrowRight" => vec2(1, 0)
