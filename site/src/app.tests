@@ -435,6 +435,17 @@ test "the help opens and closes" {
   expect tab.count(css("dialog")) == 0
 }
 
+test "the help opens at its top, even in a window that's too short for it" {
+  set_time_limit(480s)
+  tab = open_field()
+  for (width, height) in [(360, 740), (740, 360), (1024, 624)] {
+    tab.resize(width, height)
+    tab.click("How it works")
+    expect tab.bounding_box(css("dialog h2")).y > tab.bounding_box(css("dialog")).y
+    tab.press("escape")
+  }
+}
+
 test "the controls fit a phone" {
   set_time_limit(480s)
   tab = open_field(width: 360, height: 740)
