@@ -43,6 +43,7 @@ canvas { position: fixed; inset: 0; width: 100%; height: 100%; touch-action: non
 .toasts { --toasts-inset: auto auto 1rem 1rem; }
 
 .help { max-width: 36rem; }
+.help h2 { outline: none; }
 .help p { margin-block: 0.6rem; color: inherit; }
 
 .no-gpu { position: fixed; inset: 45% auto auto 50%; translate: -50%; }

@@ -5,7 +5,8 @@ import ./commands
 
 pub view Help() {
   <dialog.Dialog class="help" aria-label="How it works" on.close={commands.set_help(false)}>
-    <h2>"How it works"</h2>
+    // Otherwise the button at the foot takes the focus, and scrolls the rest out of sight.
+    <h2 tabindex="-1" autofocus>"How it works"</h2>
     <p>
       "Nobody keeps a roster. A cockatoo with a full crop may fly up to a dead tree, most of all when it can see nobody on duty. It can't eat up there. The beads around it are the seeds that it can spare, and when they're gone it comes down."
     </p>
