@@ -362,6 +362,27 @@ test "the arrow keys lead the fox, and other keys choose a tool and use it" {
   expect is_fur(color_of(tab, vec2(27, 79.5), 0.6)) and is_leaf(color_of(tab, vec2(31, 79.5), 0.5))
 }
 
+// The aim starts at (31, 63), in front of the fox, and each press moves it a pace and a half.
+fn aim_by(tab: BrowserTab, right: Int, down: Int) {
+  for _ in 0..right.abs() {
+    tab.press(if right > 0 { "shift+right" } else { "shift+left" })
+  }
+
+  for _ in 0..down.abs() {
+    tab.press(if down > 0 { "shift+down" } else { "shift+up" })
+  }
+}
+
+test "the keyboard can fell a sentry's tree, which the fox couldn't get near unseen" {
+  set_time_limit(480s)
+  tab = open_field()
+  tab.press("2")
+  aim_by(tab, 8, -12)
+  tab.press("e")
+  wait(1s)
+  expect tallies(tab)[0] == "2" and tallies(tab)[3..] == ["0", "0"]
+}
+
 test "the plus key zooms in, though it's typed with Shift" {
   set_time_limit(480s)
   tab = open_field()
