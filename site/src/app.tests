@@ -383,6 +383,43 @@ test "the keyboard can fell a sentry's tree, which the fox couldn't get near uns
   expect tallies(tab)[0] == "2" and tallies(tab)[3..] == ["0", "0"]
 }
 
+// Zoomed in, the window stops at the field's edges, and a pace is sixteen pixels.
+test "the keyboard reaches the field's far corners, and brings them into view, while the fox stays" {
+  set_time_limit(480s)
+  (tab, canvas) = (open_field(), css("canvas"))
+  tab.press("+")
+  tab.press("3")
+  aim_by(tab, 70, 15)
+  expect tab.is_visible("Play")
+  tab.press("e")
+  wait(1s)
+  draw_frame(tab)
+  expect is_leaf(tab.color_at(canvas, 1016, 540))
+
+  aim_by(tab, -90, -55)
+  tab.press("e")
+  tab.click("Show all")
+  wait(1s)
+  draw_frame(tab)
+  expect is_leaf(color_of(tab, vec2(0.5, 0.5), 0.5)) and is_fur(color_of(tab, vec2(27, 63), 0.6))
+}
+
+test "the aim is marked until an arrow leads the fox, and then the tool is used beside the fox" {
+  set_time_limit(480s)
+  tab = open_field()
+  mark = vec2(23.5, 70.5)
+  tab.press("3")
+  aim_by(tab, -5, 5)
+  draw_frame(tab)
+  expect is_plumage(color_of(tab, mark + vec2(1.3, 0)))
+
+  tab.press("right")
+  tab.press("e")
+  wait(1s)
+  draw_frame(tab)
+  expect is_earth(color_of(tab, mark + vec2(1.3, 0))) and is_leaf(color_of(tab, vec2(31, 63), 0.5))
+}
+
 test "the plus key zooms in, though it's typed with Shift" {
   set_time_limit(480s)
   tab = open_field()
