@@ -420,6 +420,16 @@ test "the aim is marked until an arrow leads the fox, and then the tool is used 
   expect is_earth(color_of(tab, mark + vec2(1.3, 0))) and is_leaf(color_of(tab, vec2(31, 63), 0.5))
 }
 
+test "an arrow that was aiming doesn't lead the fox if Shift is let go first" {
+  set_time_limit(480s)
+  tab = open_field()
+  tab.key_down("shift")
+  tab.key_down("up")
+  tab.key_up("shift")
+  tab.key_repeat("up")
+  expect tab.is_visible("Play")
+}
+
 test "the plus key zooms in, though it's typed with Shift" {
   set_time_limit(480s)
   tab = open_field()

@@ -2,7 +2,7 @@
 import browser
 import gpu
 import graphics { Frame, Grid, RenderPass }
-import shading { Camera2d, black, rgb, rgba, transparent, white }
+import shading { Camera2d, Vec2, black, rgb, rgba, transparent, white }
 import ../life/land
 import ../life/weather { Shower }
 import ../world { World }
@@ -18,7 +18,8 @@ import ./sky
 
 const shade = rgb(0.42, 0.38, 0.55)
 
-pub fn draw(world: World, view: Camera2d, canvas: HTMLCanvasElement) {
+// `aim` is the place on the field that the keyboard has aimed at.
+pub fn draw(world: World, aim: Vec2?, view: Camera2d, canvas: HTMLCanvasElement) {
   var frame = Frame.new(canvas)
   light = Light.new(world.time, view.size.y / F32(frame.height))
   patches = patch_grid(world)
@@ -44,6 +45,7 @@ pub fn draw(world: World, view: Camera2d, canvas: HTMLCanvasElement) {
     draw_figures(edit pass, figures, light)
     draw_rain(edit pass, world.weather.showers, light)
     draw_signs(edit pass, signs_in_air(world), light)
+    if aim is some(at) { draw_signs(edit pass, [Sign.aim(at)], light) }
   })
 }
 

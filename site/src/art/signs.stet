@@ -15,14 +15,16 @@ const ink = srgb(0x2b1420)
 const danger = srgb(0xff2a4d)
 
 const ring_radius: F32 = 4.2
+const aim_radius: F32 = 1.3
 const echo_seconds: F32 = 1.5
 const feather_seconds: F32 = 5
 
-// Rings and targets lie on the ground, and their centers are places on the field. The rest are in
-// the picture.
+// Rings, targets and the keyboard's aim lie on the ground, and their centers are places on the
+// field. The rest are in the picture.
 pub type Sign =
   | ring(center: Vec2, suspicion: F32)
   | target(center: Vec2)
+  | aim(center: Vec2)
   | stare(from: Vec2, to: Vec2, strength: F32)
   | cry(center: Vec2, radius: F32, strength: F32)
   | feather(center: Vec2, angle: F32, strength: F32)
@@ -83,6 +85,7 @@ pub fn Sign.quad(self) -> Quad {
   match self {
     :ring(center, _) => Quad.square(picture.place(center), ring_radius + 0.8)
     :target(center) => Quad.square(picture.place(center), 0.9)
+    :aim(center) => Quad.square(picture.place(center), aim_radius + 0.7)
     :stare(from, to, _) => Quad.stroke(from, to, 0.5)
     :cry(center, radius, _) => Quad.rectangle(center, picture.place(vec2(2, 2) * (radius + 1)), 0)
     :feather(center, _, _) => Quad.square(center, 0.7)
@@ -96,6 +99,11 @@ pub fn Sign.color_at(self, point: Vec2, light: Light) -> Rgba {
       paint_ring(edit brush, picture.ground_under(point) - center, suspicion)
     :target(center) =>
       brush.fill(((picture.ground_under(point) - center).length() - 0.6).abs() - 0.12, chalk)
+    :aim(center) => {
+      off_ring = ((picture.ground_under(point) - center).length() - aim_radius).abs()
+      brush.fill(off_ring - 0.5, ink)
+      brush.fill(off_ring - 0.2, chalk)
+    }
     :stare(from, to, strength) => {
       is_dash = fract((point - from).length() * 0.7 - light.time * 3) < 0.62
       line = stroke(point, from, to, 0.06, 0.15)

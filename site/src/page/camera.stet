@@ -51,6 +51,13 @@ pub fn Camera.follow(edit self, at: Vec2, seconds: F32) {
   @stay_on_field()
 }
 
+// Moves just far enough that a place on the field is well inside the window.
+pub fn Camera.bring_into_view(edit self, at: Vec2) {
+  (point, slack) = (picture.place(at), @size() * 0.3)
+  @center = @center.max(point - slack).min(point + slack)
+  @stay_on_field()
+}
+
 fn Camera.stay_on_field(edit self) {
   (corner, span) = (vec2(0, top), vec2(land.width, bottom - top))
   half = @size().min(span) / 2

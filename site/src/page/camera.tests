@@ -35,3 +35,19 @@ test "a narrow window drifts until what it follows is in view" {
   view = camera.view()
   expect view.top_left.x < 10 and view.top_left.x + view.size.x > 20
 }
+
+test "any place on the field can be brought into view, in any window and at any zoom" (
+  width: u8,
+  height: u8,
+  zoom: u8,
+  x: u8,
+  y: u8,
+) {
+  var camera = camera_in(F32(width) * 16, F32(height) * 16)
+  camera.zoom_by(F32(zoom) / 32)
+  at = land.keep_inside(vec2(F32(x) / 2, F32(y) / 3))
+  camera.bring_into_view(at)
+  view = camera.view()
+  from_corner = picture.place(at) - view.top_left
+  expect 0 < from_corner.x < view.size.x and 0 < from_corner.y < view.size.y
+}

@@ -11,7 +11,7 @@ pub live commands: List<Command<Action>> = Tool.all.map(tool => Command {
   keys: "{Int(tool) + 1}",
 })
   + [
-    Command { id: Action.use_tool, label: "Use the tool beside the fox", keys: "e" },
+    Command { id: Action.use_tool, label: "Use the tool at the aim, or beside the fox", keys: "e" },
     Command { id: Action.pause, label: "Pause or play", keys: "p" },
     Command { id: Action.zoom_in, label: "Zoom in", keys: "plus" },
     Command { id: Action.zoom_out, label: "Zoom out", keys: "-" },
@@ -35,7 +35,7 @@ pub fn key_down(event: KeyEvent) {
   if event.repeat { return }
   match chosen {
     :choose(tool) => stage.choose(tool)
-    :use_tool => stage.use_tool_beside_fox()
+    :use_tool => stage.use_tool_at_aim()
     :pause => stage.toggle_pause()
     :zoom_in => stage.zoom_by(2)
     :zoom_out => stage.zoom_by(0.5)

@@ -16,7 +16,7 @@ pub view Help() {
     <p>
       "The fox is after a tail feather. Its ring fills while any bird can see it, and the alarm goes up when the ring closes. Hide in the bushes, and wait for a change of guard. Left alone, it hunts by itself."
     </p>
-    <p>"The arrow keys lead the fox. Scroll or pinch to zoom."</p>
+    <p>"The arrow keys lead the fox, and with Shift they aim the tool. Scroll or pinch to zoom."</p>
     <shortcuts.Sheet commands={commands.commands}/>
     <footer>
       <button class="primary" on.click={commands.set_help(false)}>"Back to the field"</button>

@@ -7,11 +7,15 @@ import shading { Vec2, clamp, vec2 }
 import extra/gestures
 import widgets/toasts
 import ../art/scene
+import ../life/land
 import ../world { Refusal, World, step_seconds }
 import ./camera { Camera }
 import ./tool { Tool }
 
 const camera_patience: F32 = 10
+
+// In paces. It's short enough that the aim can land on the smallest bush.
+const aim_step: F32 = 1.5
 
 // The two fingers of a pinch come down within this time of each other.
 const pinch_spread = 200ms
@@ -32,6 +36,9 @@ var leash: Vec2? = none
 
 // The directions of the arrow keys that are held.
 var arrows: List<Vec2> = []
+
+// The place on the field that the keyboard has aimed at, until the pointer or the fox takes over.
+var aim: Vec2? = none
 
 // A browser may take its GPU away, as after a long sleep, and then have none for a while.
 task find_gpu {
@@ -64,7 +71,7 @@ pub fn play(canvas: HTMLCanvasElement) {
     }
 
     aim_camera(seconds)
-    scene.draw(@world, @camera.view(), canvas)
+    scene.draw(@world, @aim, @camera.view(), canvas)
   }
 }
 
@@ -82,10 +89,11 @@ fn step() {
   @world.step()
 }
 
-// A window that can't show the whole field follows the fox while it's led. Otherwise it follows the
-// flock, and leans toward the fox.
+// A window that can't show the whole field follows the keyboard's aim, or the fox while it's led.
+// Otherwise it follows the flock, and leans toward the fox.
 fn aim_camera(seconds: F32) {
   @camera_rest = max(@camera_rest - seconds, 0)
+  if @aim is some(at) { return @camera.bring_into_view(at) }
   if @is_paused { return }
   (fox, flock) = (@world.hunt.fox.at, @world.flock.pasture.center)
   if @world.hunt.stalker.viewers_destination() is not none {
@@ -108,6 +116,7 @@ fn position_of(event: PointerEvent) -> Vec2 { vec2(F32(event.x), F32(event.y)) }
 
 pub fn press(event: PointerEvent) {
   @pointers.press(event)
+  @aim = none
 
   // A second finger means a pinch, so if the first has set the fox going, that wasn't meant.
   if @leash is not none and not take_up_leash.running { @world.lead_fox(@world.hunt.fox.at) }
@@ -138,7 +147,7 @@ pub fn turn_wheel(event: PointerEvent) { move_camera(gestures.wheel(event, alway
 fn move_camera(motion: gestures.Motion) {
   (pointer, moved) = (vec2(F32(motion.x), F32(motion.y)), vec2(F32(motion.dx), F32(motion.dy)))
   @camera.drag(pointer, moved, F32(motion.scale))
-  @camera_rest = camera_patience
+  (@camera_rest, @aim) = (camera_patience, none)
 }
 
 pub fn lift(event: PointerEvent) {
@@ -180,10 +189,15 @@ pub fn hold_arrow(event: KeyEvent, is_down: Bool) {
     else => return
   }
 
+  // Shift may be let go a moment before the arrow that was aiming, which mustn't then lead the fox.
+  if event.repeat and not event.shift { return }
   @arrows.retain(held => held != arrow)
-  if is_down {
+  if not is_down { return }
+  if event.shift {
+    @aim = land.keep_inside(aimed_at() + arrow * aim_step)
+  } else {
     @arrows.push(arrow)
-    @is_paused = false
+    (@aim, @is_paused) = (none, false)
   }
 }
 
@@ -197,6 +211,6 @@ task release_arrows_on_blur {
   }
 }
 
-pub fn use_tool_beside_fox() {
-  use_tool(@world.hunt.fox.at + vec2(@world.hunt.fox.facing * 4, 0))
-}
+fn aimed_at() -> Vec2 { @aim else (@world.hunt.fox.at + vec2(@world.hunt.fox.facing * 4, 0)) }
+
+pub fn use_tool_at_aim() { use_tool(aimed_at()) }
