@@ -2,11 +2,11 @@
 
 Six hundred and forty cockatoos work across a red field. Nobody keeps a roster: a bird with a full crop may fly up to a dead tree, most of all when it can see nobody on duty, and it comes down when it's hungry. The ground that the sentries can see is washed in gold, and birds there keep their heads down. In the red shadows behind the bushes they keep looking up. A day lasts five minutes, and sentries don't see as far at night.
 
-- **Fox.** Tap or drag to lead it, or use the arrow keys. It pounces on any feeder that it reaches, and only ever gets a tail feather. Its ring fills while a bird can see it, and when the ring closes the whole flock goes up. The beads around a sentry show how soon it will come down. Left alone, the fox hunts by itself.
+- **Fox.** Tap or drag to lead it, or use the arrow keys. It pounces on any feeder that it reaches, and only ever gets a tail feather. Its ring fills while a bird can see it, and when the ring closes the whole flock goes up, even in the middle of a pounce. The beads around a sentry show how soon it will come down. Left alone, the fox hunts by itself.
 - **Tree** and **Bush.** Tap to plant a lookout or a shadow, and tap it again to remove it.
 - **Rain.** A shower brings flowers and seed, and the flock comes for them.
 
-Scroll or pinch to zoom, and press `?` for the keys. It needs a browser with WebGPU, and starts paused if the device asks for reduced motion.
+Scroll or pinch to zoom. With a keyboard, Shift and the arrows aim the tool and `E` uses it, and `?` lists the other keys. It needs a browser with WebGPU, and starts paused if the device asks for reduced motion.
 
     stet run      # serves it at http://127.0.0.1:8080
     stet prove    # proves the rules
@@ -20,19 +20,20 @@ These are proved of the flock's ledger and of sight, in site/src/rules, and then
 - **A bird can't eat on watch.** From volunteering until standing down, it takes no seed. Only a bird that's feeding eats, and it takes at most one seed in a step.
 - **Every seed eaten leaves the field exactly once.** A meal takes one seed from the patch that the bird stands in, adds one to its crop, and changes no other patch or bird. Nothing but a meal takes a seed or counts one as eaten, and nothing but ripening adds one. The seeds lying in the field and the seeds eaten always add up to the seeds that have ripened.
 - **An alarm needs a clear line of sight.** The flock takes fright only when a bird cries out. The fox is then within that bird's reach, and no point on the line between them is inside a bush. That goes by where the bird and the fox are in that step, and by every bush at the size it has then, each rounded to a sixteenth of a pace.
-- **Only three kinds of bird can cry out:** a sentry on its perch, which looks from the foot of its own tree; a feeder that's close by with its head up; and a feeder that has just been bitten. A sentry that has left sees nothing. Unless the fox is running away, every such sentry or feeder with a clear line does see it, and a bitten bird cries out exactly when it has one.
+- **Only three kinds of bird can cry out:** a sentry on its perch, which looks from the foot of its own tree; a feeder that's close by with its head up; and a feeder that has just been bitten. A sentry that has left sees nothing. Unless the fox is running away, every such sentry or feeder that has it within reach and a clear line does see it, and a bitten bird cries out exactly when it has one.
+- **A closed ring stops a pounce.** The ring is never left closed while a bird can see the fox, and the fox can't bite while it's closed. That the flock then goes up is only tested.
 
 ### Where the proofs stop
 
-They say what may happen, and a flock that never ate or volunteered would keep most of them. They take a bird's word for whether it's feeding or perched. Some indexes and sums aren't proved to be in range and are checked as the page runs, and the proofs say nothing of a step that such a check stops.
+They say what may happen, and a flock that never ate or volunteered would keep most of them. They take a bird's word for whether it's feeding or perched. They take any seed that's added for one that has ripened, and don't say how fast a crop empties. Some indexes and sums aren't proved to be in range and are checked as the page runs, and the proofs say nothing of a step that such a check stops.
 
 So these are only tested:
 
 - That birds do eat and volunteer, that the guard rotates, that most volunteers could see nobody on duty, and that a starving flock recovers and posts a guard.
-- That a feeder relaxes just where it can see a sentry.
+- That a feeder relaxes just where it could see a sentry when it last looked.
 - That a sentry's body is at the top of its tree, and that a feeder's is on the ground and inside the field.
 - How far a sentry sees by day, by night and as it settles, how fast the fox's ring fills, and which bird the fox goes for.
-- The picture and the controls, including pinching. Tests open the page on a software GPU, and look for the birds, sentries, beads, seeds, trees, bushes, fox, alarm, feathers, rain and night. One checks the gold against the rule for sight on a grid of open spots. It hasn't been run on a real GPU or a real touch screen.
+- The picture and the controls, including pinching, aiming by keys, and that a tap removes the plant that's drawn there. Tests open the page on a software GPU, and look for the birds, sentries, beads, seeds, trees, bushes, fox, alarm, feathers, rain and night. One checks the gold against the rule for sight on a grid of open spots. It hasn't been run on a real GPU, a real touch screen or a Mac.
 
 Sight is also checked a second way, by walking each line in floats in every step, while a made-up viewer leads the fox, plants, clears and fells.
 
@@ -40,8 +41,16 @@ Sight is also checked a second way, by walking each line in floats in every step
 
 - Sight is traced along the ground, from the foot of a sentry's tree, and only bushes block it. The fox can hide inside one.
 - A feeder with its head up can also spot the fox from close by, and so can one that's bitten. Both need a clear line too.
-- A sentry's gold shrinks away for under a second after it leaves. That gold sees nothing.
+- A finger leads the fox after a fifth of a second, in case it's the first of a pinch. If the second finger comes later than that, it stops the fox, but a pause has already ended.
 - Hungry birds peck harder. Otherwise a flock that lost its guard would stay too nervous ever to post another.
+
+## Questions for the owner
+
+- **Should a reload keep what was planted?** Nothing is saved, so it starts the field afresh. The trees and bushes could be kept in the browser.
+- **Where should the fox run when every bush has been cleared?** It runs to the left edge. If a sentry can see that spot, the alarm goes up again and again until the sentry comes down. It could run for unwatched ground, or leave the field.
+- **Should a feeder notice at once that its sentry has gone?** It looks between pecks, so it may stay relaxed for up to a second and a half, and it goes by the sentries of a sixtieth of a second before. Looking in every step would make the shadows nervous sooner. Alarms always go by the present sentries.
+- **Should gold vanish as its sentry leaves?** For under a second it shrinks away over ground that nobody watches, which may make a viewer wait but never gets the fox seen.
+- **Should a sentry see over bushes?** It looks from the foot of its tree, so the smallest bush casts a shadow to the edge of its sight. From the top, shadows would be short, and the fox would have few lanes.
 
 ## The code
 
