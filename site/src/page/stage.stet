@@ -211,6 +211,8 @@ task release_arrows_on_blur {
   }
 }
 
-fn aimed_at() -> Vec2 { @aim else (@world.hunt.fox.at + vec2(@world.hunt.fox.facing * 4, 0)) }
+fn aimed_at() -> Vec2 {
+  @aim else (@world.hunt.fox.at + vec2(@world.hunt.fox.facing * 4, 0))
+}
 
 pub fn use_tool_at_aim() { use_tool(aimed_at()) }
