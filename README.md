@@ -50,6 +50,7 @@ Sight is also checked a second way, by walking each line in floats in every step
 - **Where should the fox run when every bush has been cleared?** It runs to the left edge. If a sentry can see that spot, the alarm goes up again and again until the sentry comes down. It could run for unwatched ground, or leave the field.
 - **Should a feeder notice at once that its sentry has gone?** It looks between pecks, so it may stay relaxed for up to a second and a half, and it goes by the sentries of a sixtieth of a second before. Looking in every step would make the shadows nervous sooner. Alarms always go by the present sentries.
 - **Should gold vanish as its sentry leaves?** For under a second it shrinks away over ground that nobody watches, which may make a viewer wait but never gets the fox seen.
+- **Should birds see a fox that's running away?** For those few seconds nobody does, even on the gold, so a fox that bit unseen gets clean away. If they did, a retreat across the gold could raise a second alarm.
 - **Should a sentry see over bushes?** It looks from the foot of its tree, so the smallest bush casts a shadow to the edge of its sight. From the top, shadows would be short, and the fox would have few lanes.
 
 ## The code
