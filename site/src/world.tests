@@ -1,4 +1,5 @@
 import ./life/bird { Activity, Bird }
+import ./life/flock { send_up }
 
 fn run_for(edit world: World, seconds: Int) {
   for _ in 0..seconds * 60 { world.step() }
@@ -251,11 +252,15 @@ fn fell_every_tree(edit world: World) {
   for tree in copy world.grove.trees { world.fell_tree(tree.id) }
 }
 
+fn clear_every_bush(edit world: World) {
+  while not world.scrub.bushes.is_empty() { world.clear_bush(0) }
+}
+
 // One bird, with no tree to watch from and no bush in its way.
 fn lone_feeder() -> World {
   var world = World(flock_size: 1)
   fell_every_tree(edit world)
-  while not world.scrub.bushes.is_empty() { world.clear_bush(0) }
+  clear_every_bush(edit world)
   world
 }
 
@@ -353,6 +358,112 @@ test "every alarm comes from a bird that has the fox in plain view" {
   expect alarms >= 8
 }
 
+// ## Running away
+
+test "on a bare field, no alarm comes within five seconds of the last, and the fox still hunts" {
+  set_time_limit(240s)
+  var world = World.opening(), alarms = List<F64>()
+  clear_every_bush(edit world)
+  for _ in 0..30 * 60 * 60 {
+    world.step()
+    if world.echo?.age == 0 { alarms.push(world.time) }
+  }
+
+  for k in 1..alarms.size { expect alarms[k] - alarms[k - 1] > 5 }
+  expect world.hunt.feathers >= 5 and world.hunt.times_foiled >= 5
+}
+
+// No bushes, and a sentry that has settled on the tree at (13, 26).
+fn bare_world() -> World {
+  var world = World(flock_size: 60)
+  clear_every_bush(edit world)
+  put_fox(edit world, vec2(127, 79))
+  send_up(edit world.flock, world.grove.trees[0], edit world.ledger)
+  while not world.watch.sentries.any(sentry => sentry.tree.id == 0 and sentry.openness == 1) {
+    world.step()
+  }
+
+  world
+}
+
+// The feet of the trees that have a bird on top, or on its way there.
+fn posts_in(world: World) -> List<Vec2> {
+  world.grove.trees
+    .filter(tree => {
+      world.flock.birds.any(bird => is_aloft_on_duty(bird) and bird.goal == tree.under_perch())
+    })
+    .map(tree => tree.at)
+}
+
+fn run_until_fox_bolts(edit world: World) {
+  for _ in 0..10 * 60 {
+    world.step()
+    if world.hunt.fox.gait == :bolting { return }
+  }
+
+  panic("the fox should have run away")
+}
+
+test "a fox that's spotted on a bare field stops out of every sentry's sight, and is foiled once" {
+  var world = bare_world()
+  put_fox(edit world, vec2(20, 26))
+  run_until_fox_bolts(edit world)
+  posts = posts_in(world)
+  run_for(edit world, 5)
+  fox = world.hunt.fox
+  expect world.hunt.times_foiled == 1 and fox.gait == :prowling and land.contains(fox.at)
+  expect posts.has(vec2(13, 26)) and posts.all(post => (fox.at - post).length() > 28)
+}
+
+// The second tree is planted just where the fox would otherwise have run.
+test "at night the fox runs beyond daytime sight, even of a bird that's still flying up" {
+  var world = bare_world()
+  world.time = 220
+  put_fox(edit world, vec2(20, 26))
+  var rehearsal = copy world
+  run_until_fox_bolts(edit rehearsal)
+  second = rehearsal.hunt.fox.goal
+  world.plant_tree(second)
+  while world.hunt.suspicion < 0.9 { world.step() }
+  send_up(edit world.flock, world.grove.trees[7], edit world.ledger)
+  run_until_fox_bolts(edit world)
+  expect posts_in(world).has(second) and world.watch.sentries.all(sentry => sentry.tree.id != 7)
+  expect land.from_distance(world.watch.eye_of(world.watch.sentries[0]).reach) == 20
+
+  run_for(edit world, 5)
+  fox = world.hunt.fox
+  expect fox.gait == :prowling and world.hunt.times_foiled == 1
+  expect (fox.at - vec2(13, 26)).length() > 28 and (fox.at - second).length() > 28
+}
+
+test "with no bushes and no trees, a fox takes its feather a short dash off, and can then be led" {
+  var world = lone_feeder()
+  put_fox(edit world, world.flock.birds[0].at - vec2(6, 0))
+  world.lead_fox(world.flock.birds[0].at)
+  run_until_fox_bolts(edit world)
+  bite = world.hunt.fox.at
+  run_for(edit world, 4)
+  refuge = world.hunt.fox.at
+  expect world.hunt.feathers == 1 and world.hunt.fox.gait == :prowling
+  expect 10 <= (refuge - bite).length() < 37 and land.contains(refuge)
+
+  next = land.keep_inside(refuge + vec2(3, 3))
+  world.lead_fox(next)
+  run_for(edit world, 2)
+  expect (world.hunt.fox.at - next).length() < 0.2
+}
+
+test "while one bush stands, the fox runs to it, though it's across the field" {
+  var world = bare_world()
+  world.plant_bush(vec2(122, 67))
+  put_fox(edit world, vec2(20, 26))
+  run_until_fox_bolts(edit world)
+  expect world.hunt.fox.goal == vec2(122, 67)
+  run_for(edit world, 12)
+  expect world.hunt.fox.gait == :prowling and world.scrub.is_near(world.hunt.fox.at, 0)
+  expect world.hunt.times_foiled == 1
+}
+
 // ## Planting
 
 test "a planted tree gets a sentry, and felling it sends that bird back to feed" {
@@ -430,7 +541,7 @@ test "only three showers fall at once" {
 
 test "a fox that bolts for a bush on the very edge of the field gets there" {
   var world = guarded_world()
-  while not world.scrub.bushes.is_empty() { world.clear_bush(0) }
+  clear_every_bush(edit world)
   world.plant_bush(vec2(0, 46))
   put_fox(edit world, vec2(22, 46))
   run_for(edit world, 8)

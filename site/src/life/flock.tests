@@ -26,3 +26,10 @@ test "the fox's prey is the nearest bird that's feeding and within reach" {
   expect flock.feeder_near(vec2(10, 10), 5) == 1
   expect flock.feeder_near(vec2(10, 10), 1.9) is none
 }
+
+// Sends a full bird up to a tree, for tests that need a guard in a certain place.
+pub fn send_up(edit flock: Flock, tree: Tree, edit ledger: Ledger) {
+  id = ledger.birds.find_where(account => account.is_full() and account.turn is none)
+    else panic("a bird should be full")
+  if ledger.volunteer(id, tree.id) { flock.birds[id].fly_to_top_of(tree) }
+}
