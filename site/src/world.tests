@@ -464,6 +464,62 @@ test "while one bush stands, the fox runs to it, though it's across the field" {
   expect world.hunt.times_foiled == 1
 }
 
+fn distance_from_posts(at: Vec2, posts: [Vec2]) -> F32 {
+  posts.map(post => (post - at).length()).min() else 1000
+}
+
+// This tries every half pace of the field in floats, which shares nothing with the fox's search.
+// The margins allow for the rules' rounding.
+fn check_refuge(from: Vec2, refuge: Vec2, posts: [Vec2]) {
+  spots = List.filled_by(255 * 159, k => vec2(F32(k % 255 + 1), F32(k / 255 + 1)) / 2)
+  farthest = spots.map(at => distance_from_posts(at, posts)).max() else panic("there are spots")
+  (dash, distance) = ((refuge - from).length(), distance_from_posts(refuge, posts))
+  expect land.contains(refuge)
+  if spots.any(at => (at - from).length() > 10.5 and distance_from_posts(at, posts) > 28.5) {
+    expect dash >= 10 and distance > 28
+  } else {
+    expect (dash > 9.9 and distance > 27.9) or distance > farthest - 0.15
+  }
+}
+
+// The guard is sent up at odd times, so some of it is still flying or settling as the fox bolts.
+test "wherever the guard stands on a bare field, the fox stops beyond its sight, or as far off as it can" (
+  seed: u32,
+) {
+  set_time_limit(240s)
+  (trees, time) = each((2, 0.0), (5, 220.0), (9, 0.0), (16, 220.0))
+  var world = World(seed: seed, flock_size: 150), dice = Dice(seed +% 100)
+  world.time = time
+  fell_every_tree(edit world)
+  clear_every_bush(edit world)
+  while world.grove.trees.size < trees {
+    _ = world.plant_tree(vec2(dice.between(0, 128), dice.between(0, 80))) catch Refusal(_) {}
+  }
+
+  for _ in 0..3 {
+    for tree in copy world.grove.trees {
+      if dice.chance(0.6) and not world.ledger.is_taken(tree.id) {
+        send_up(edit world.flock, tree, edit world.ledger)
+      }
+    }
+
+    // It's put beside a bird, which it bites or is seen by.
+    while world.hunt.fox.gait != :bolting {
+      if world.hunt.fox.gait == :prowling and world.hunt.suspicion == 0 {
+        bird = copy world.flock.birds[dice.below(150)]
+        put_fox(edit world, land.keep_inside(dice.near(bird.at, 3)))
+        if dice.chance(0.5) { world.lead_fox(bird.at) }
+      }
+
+      world.step()
+    }
+
+    (from, posts) = (world.hunt.fox.at, posts_in(world))
+    while world.hunt.fox.gait == :bolting { world.step() }
+    check_refuge(from, world.hunt.fox.at, posts)
+  }
+}
+
 // ## Planting
 
 test "a planted tree gets a sentry, and felling it sends that bird back to feed" {
