@@ -22,6 +22,7 @@ These are proved of the flock's ledger and of sight, in site/src/rules, and then
 - **An alarm needs a clear line of sight.** The flock takes fright only when a bird cries out. The fox is then within that bird's reach, and no point on the line between them is inside a bush. That goes by where the bird and the fox are in that step, and by every bush at the size it has then, each rounded to a sixteenth of a pace.
 - **Only three kinds of bird can cry out:** a sentry on its perch, which looks from the foot of its own tree; a feeder that's close by with its head up; and a feeder that has just been bitten. A sentry that has left sees nothing. Unless the fox is running away, every such sentry or feeder that has it within reach and a clear line does see it, and a bitten bird cries out exactly when it has one.
 - **A closed ring stops a pounce.** The ring is never left closed while a bird can see the fox, and the fox can't bite while it's closed. That the flock then goes up is only tested.
+- **A fox with no bush to hide in never makes for watched ground, if there's any other.** Ground counts as watched if it's within daytime sight of a tree whose bird is on duty as the fox sets off, even one that's still flying up or settling. The spot is also ten paces off or more, if any unwatched spot is. Failing that, no spot is farther from the nearest of those trees. That holds for every sixteenth of a pace that the fox can stand on, which is all but the field's outer half pace.
 
 ### Where the proofs stop
 
@@ -32,10 +33,17 @@ So these are only tested:
 - That birds do eat and volunteer, that the guard rotates, that most volunteers could see nobody on duty, and that a starving flock recovers and posts a guard.
 - That a feeder relaxes just where it could see a sentry when it last looked.
 - That a sentry's body is at the top of its tree, and that a feeder's is on the ground and inside the field.
+- That a fox which runs away stops on the spot that it made for, that it prefers a short dash away from the flock, and that it runs to a bush while any stands.
 - How far a sentry sees by day, by night and as it settles, how fast the fox's ring fills, and which bird the fox goes for.
 - The picture and the controls, including pinching, aiming by keys, and that a tap removes the plant that's drawn there. Tests open the page on a software GPU, and look for the birds, sentries, beads, seeds, trees, bushes, fox, alarm, feathers, rain and night. One checks the gold against the rule for sight on a grid of open spots. It hasn't been run on a real GPU, a real touch screen or a Mac.
 
 Sight is also checked a second way, by walking each line in floats in every step, while a made-up viewer leads the fox, plants, clears and fells.
+
+### Where the fox runs
+
+After an alarm or a pounce, it runs to a bush. If there's none, it runs to open ground that's at least ten paces off, and more than 28 from every bird on duty, which is as far as they see by day. Either way it prefers a short dash, away from the flock. It chooses as it sets off, and doesn't turn aside if a bush is cleared or another bird goes up.
+
+**There may be no such spot,** since eight sentries that are evenly spaced can see the whole of a bare field. The fox then runs as far from the birds on duty as the field allows, even if that's less than ten paces off. It always gets 14 paces from the nearest, but if that's still on the gold, it's seen there as usual. Alarm can then follow alarm, until a sentry comes down or the viewer plants a bush or fells a tree.
 
 ## Choices that the brief left open
 
@@ -47,7 +55,6 @@ Sight is also checked a second way, by walking each line in floats in every step
 ## Questions for the owner
 
 - **Should a reload keep what was planted?** Nothing is saved, so it starts the field afresh. The trees and bushes could be kept in the browser.
-- **Where should the fox run when every bush has been cleared?** It runs to the left edge. If a sentry can see that spot, the alarm goes up again and again until the sentry comes down. It could run for unwatched ground, or leave the field.
 - **Should a feeder notice at once that its sentry has gone?** It looks between pecks, so it may stay relaxed for up to a second and a half, and it goes by the sentries of a sixtieth of a second before. Looking in every step would make the shadows nervous sooner. Alarms always go by the present sentries.
 - **Should gold vanish as its sentry leaves?** For under a second it shrinks away over ground that nobody watches, which may make a viewer wait but never gets the fox seen.
 - **Should birds see a fox that's running away?** For those few seconds nobody does, even on the gold, so a fox that bit unseen gets clean away. If they did, a retreat across the gold could raise a second alarm.
@@ -57,7 +64,7 @@ Sight is also checked a second way, by walking each line in floats in every step
 
 It's all in site/src. Start with world.stet, which steps everything and knows nothing of the page.
 
-- rules/ has the ledger and the lines of sight, in whole numbers.
+- rules/ has the ledger, the lines of sight and the search for unwatched ground, in whole numbers.
 - life/ has the birds, the fox, the plants and the weather, which run on the CPU, and the claims that tie them to the rules.
 - art/ has the shaders, and scene.stet draws a frame. There are no images: each shape is cut out of a quad.
 - page/ has the camera, the input and the controls.

@@ -4,7 +4,7 @@ import ./life/day
 import ./life/dice { Dice }
 import ./life/flock { Flock, Surroundings, is_fair_step, meals_in }
 import ./life/grove { Grove }
-import ./life/hunt { Hunt, Outcry, eye_on_ground, is_justified, sees_fox }
+import ./life/hunt { Duty, Hunt, Outcry, eye_on_ground, is_justified, sees_fox }
 import ./life/land
 import ./life/scrub { Scrub }
 import ./life/watch { Sentry, Watch }
@@ -121,7 +121,11 @@ fn World.play_hunt(edit self) {
   }
 
   if edit @echo is some(echo) { echo.age += step_seconds }
-  outcry = @hunt.step(step_seconds, edit @flock, @watch, @scrub) else return
+  outcry = @hunt.step(step_seconds, edit @flock, @watch, @scrub, Duty {
+    ledger: @ledger,
+    grove: @grove,
+  }) else return
+
   @flock.take_fright(outcry.alarm, @ledger, @grove)
   @echo = Echo { outcry }
 }

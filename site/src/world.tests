@@ -453,6 +453,39 @@ test "with no bushes and no trees, a fox takes its feather a short dash off, and
   expect (world.hunt.fox.at - next).length() < 0.2
 }
 
+// The fox lies between the flock and the left edge, with nobody on watch.
+test "on open ground the fox prefers a short dash, away from the flock" {
+  var world = World(flock_size: 200)
+  fell_every_tree(edit world)
+  clear_every_bush(edit world)
+  put_fox(edit world, vec2(38, 42))
+  run_until_fox_bolts(edit world)
+  fox = world.hunt.fox
+  expect 14.5 < (fox.goal - fox.at).length() < 15.5
+  expect (fox.goal - world.flock.pasture.center).length() > 35
+}
+
+// Eight sentries see all but the far left corner, which is 28.04 paces from the first.
+test "a fox that runs for a sliver of unwatched ground stops on it, and isn't seen again" {
+  var world = World(flock_size: 60)
+  fell_every_tree(edit world)
+  clear_every_bush(edit world)
+  put_fox(edit world, vec2(0.5, 0.5))
+  for k in 0..8 {
+    world.plant_tree(
+      if k == 0 { vec2(20.5, 20.15) } else { vec2(F32(16 + k % 4 * 32), F32(20 + k / 4 * 40)) }
+    )
+    send_up(edit world.flock, world.grove.trees[k], edit world.ledger)
+  }
+
+  while world.watch.sentries.size < 8 { world.step() }
+  put_fox(edit world, vec2(12, 12))
+  run_until_fox_bolts(edit world)
+  run_for(edit world, 3)
+  expect world.hunt.fox.gait == :prowling and world.hunt.times_foiled == 1
+  expect world.watch.covers(vec2(0.65, 0.65), world.scrub) and world.hunt.witnesses.is_empty()
+}
+
 test "while one bush stands, the fox runs to it, though it's across the field" {
   var world = bare_world()
   world.plant_bush(vec2(122, 67))

@@ -10,8 +10,9 @@ const leap_seconds: F32 = 0.45
 
 pub type Gait = prowling | leaping | bolting
 
-// `gait_seconds` is how long it has had this gait. `goal` is where it's leaping or bolting to.
-// `stride` is the angle that its legs have reached in their cycle, and `facing` is -1 or 1.
+// `gait_seconds` is how long it has had this gait. `goal` is where it's leaping or bolting to, and
+// a bolt ends within `leeway` of there. `stride` is the angle that its legs have reached in their
+// cycle, and `facing` is -1 or 1.
 pub data Fox {
   at: Vec2,
   height: F32 = 0,
@@ -19,6 +20,7 @@ pub data Fox {
   gait: Gait = :prowling,
   gait_seconds: F32 = 0,
   goal: Vec2 = Vec2.zero(),
+  leeway: F32 = 0,
   stride: F32 = 0,
   facing: F32 = 1,
   has_feather: Bool = false,
@@ -31,8 +33,8 @@ pub fn Fox.leap_at(edit self, prey: Vec2) {
 
 pub fn Fox.has_landed(self) -> Bool { @gait == :leaping and @gait_seconds >= leap_seconds }
 
-pub fn Fox.bolt_to(edit self, refuge: Vec2) {
-  (@gait, @gait_seconds, @goal) = (:bolting, 0, land.keep_inside(refuge))
+pub fn Fox.bolt_to(edit self, refuge: Vec2, leeway: F32) {
+  (@gait, @gait_seconds, @goal, @leeway) = (:bolting, 0, land.keep_inside(refuge), leeway)
 }
 
 // A prowling fox goes where it's led, and lies still if it isn't.
@@ -50,7 +52,7 @@ pub fn Fox.move(edit self, seconds: F32, lead: Vec2?) {
   @at = land.keep_inside(@at + @velocity * seconds)
   @stride = (@stride + min(@velocity.length() * 2.2, 20) * seconds) % tau
   if @velocity.x.abs() > 0.4 { @facing = sign(@velocity.x) }
-  if @gait == :bolting and (@goal - @at).length() < 0.3 {
+  if @gait == :bolting and (@goal - @at).length() < @leeway {
     (@gait, @gait_seconds, @has_feather) = (:prowling, 0, false)
   }
 }

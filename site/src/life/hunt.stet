@@ -2,11 +2,14 @@
 // with. It never gets more than a tail feather.
 import shading { Vec2, mix, saturate, vec2 }
 import ../rules/alarm { Alarm }
-import ../rules/sight { Eye }
+import ../rules/ledger { Ledger }
+import ../rules/sight { Eye, Point }
 import ./bird { Bird }
 import ./flock { Flock }
 import ./fox { Fox }
+import ./grove { Grove }
 import ./land
+import ./refuge
 import ./scrub { Scrub }
 import ./stalker { Stalker }
 import ./watch { Watch }
@@ -24,6 +27,25 @@ const forgetting: F32 = 0.5
 pub data Witness { eye: Eye, perch: Vec2, height: F32, keenness: F32 }
 
 pub data Outcry { alarm: Alarm, witness: Witness, lost_feather: Bool }
+
+// Who is on duty, and where. Unlike the watch, this counts the birds that are still flying up.
+pub data Duty { ledger: read Ledger, grove: read Grove }
+
+fn Duty.posts(self) -> List<Point> {
+  claim every account in @ledger.birds {
+    every tree in @grove.trees {
+      if account.perch() == tree.id { result.has(land.to_point(tree.at)) }
+    }
+  }
+
+  claim every post in result {
+    any tree in @grove.trees {
+      post == land.to_point(tree.at) and any account in @ledger.birds { account.perch() == tree.id }
+    }
+  }
+
+  @grove.trees.filter(tree => @ledger.is_taken(tree.id)).map(tree => land.to_point(tree.at))
+}
 
 // `witnesses` can see the fox now. One of them cries out when `suspicion` reaches 1, so a quick
 // dash across the gold can go unremarked.
@@ -49,6 +71,7 @@ pub fn Hunt.step(
   edit flock: Flock,
   watch: Watch,
   scrub: Scrub,
+  duty: Duty,
 ) -> Outcry? {
   claim if result is some(outcry) { is_justified(outcry, @fox.at, old flock.birds, watch, scrub) }
   claim @fox.gait == :bolting or are_all_who_see(@witnesses, @fox.at, old flock.birds, watch, scrub)
@@ -61,6 +84,8 @@ pub fn Hunt.step(
         and identical(flock.birds[id].at, before.at))
   }
 
+  claim never uses Fox.bolt_to except [Hunt.retreat]
+
   // No outcry is lost on its way to the flock.
   claim (result is not none) == (Hunt.bite returned some(_) or Hunt.be_spotted returned some(_))
 
@@ -70,7 +95,7 @@ pub fn Hunt.step(
   @stalker.step(seconds, @fox.at, flock, watch, scrub)
   @fox.move(seconds, @stalker.destination)
   @look_for_fox(seconds, flock, watch, scrub)
-  if @suspicion == 1 { return @be_spotted(flock, scrub) }
+  if @suspicion == 1 { return @be_spotted(flock, scrub, duty) }
   match @fox.gait {
     :prowling => {
       if @stalker.destination is not none
@@ -80,7 +105,7 @@ pub fn Hunt.step(
 
       none
     }
-    :leaping if @fox.has_landed() => @bite(edit flock, scrub)
+    :leaping if @fox.has_landed() => @bite(edit flock, scrub, duty)
     :leaping | :bolting => none
   }
 }
@@ -127,26 +152,26 @@ fn feeder_at(at: Vec2) -> Witness {
   Witness { eye, perch: at, height: 0, keenness: feeder_keenness }
 }
 
-fn Hunt.be_spotted(edit self, flock: Flock, scrub: Scrub) -> Outcry? {
+fn Hunt.be_spotted(edit self, flock: Flock, scrub: Scrub, duty: Duty) -> Outcry? {
   claim (result is not none)
     == (old @witnesses.first() is some(first) and sees_fox(first.eye, @fox.at, scrub))
 
   witness = try copy @witnesses.first()
   alarm = try Alarm.raise(witness.eye, land.to_point(@fox.at), scrub.cover)
   @times_foiled += 1
-  @retreat(flock, scrub)
+  @retreat(flock, scrub, duty)
   Outcry { alarm, witness, lost_feather: false }
 }
 
 // Even a bird that's bitten only raises the alarm if it can see what bit it.
-fn Hunt.bite(edit self, edit flock: Flock, scrub: Scrub) -> Outcry? {
+fn Hunt.bite(edit self, edit flock: Flock, scrub: Scrub, duty: Duty) -> Outcry? {
   // A bite empties the ring, so it mustn't take the place of the alarm that a closed one raises.
   proved require @suspicion != 1
   claim (result is not none)
     == (old flock.feeder_near(@fox.at, biting_distance) is some(bitten)
       and sees_fox(eye_on_ground(old flock.birds[bitten]), @fox.at, scrub))
 
-  @retreat(flock, scrub)
+  @retreat(flock, scrub, duty)
   prey = try flock.feeder_near(@fox.at, biting_distance)
   flock.pluck(prey)
   @feathers += 1
@@ -156,16 +181,32 @@ fn Hunt.bite(edit self, edit flock: Flock, scrub: Scrub) -> Outcry? {
   Outcry { alarm, witness, lost_feather: true }
 }
 
-// It runs for a large bush that's a short dash off, and away from the flock.
-fn Hunt.retreat(edit self, flock: Flock, scrub: Scrub) {
-  refuge = scrub.bushes.min_by(bush => {
-    ((bush.at - @fox.at).length() - 15).abs()
-      - min((bush.at - flock.pasture.center).length(), 36) * 1.3
-      - bush.radius * 4
-  })
+// It runs for a large bush, or for unwatched ground if there are no bushes.
+fn Hunt.retreat(edit self, flock: Flock, scrub: Scrub, duty: Duty) {
+  claim if scrub.bushes.is_empty() {
+    any spot: Point {
+      refuge.is_refuge(spot, land.to_point(@fox.at), duty.posts())
+        and identical(@fox.goal, land.keep_inside(land.from_point(spot)))
+    }
+  }
 
-  @fox.bolt_to(refuge?.at else vec2(0, @fox.at.y))
+  fox = @fox.at
+  if scrub.bushes.min_by(bush => cost_of_dash(fox, bush.at, flock) - bush.radius * 4)
+      is some(bush) {
+    @fox.bolt_to(bush.at, 0.3)
+  } else {
+    spot = refuge.open_ground(land.to_point(fox), duty.posts(), at => cost_of_dash(fox, at, flock))
+
+    // The gold may begin at the very next point, so it mustn't stop short.
+    @fox.bolt_to(land.from_point(spot), 0.02)
+  }
+
   (@suspicion, @stalker) = (0, Stalker())
+}
+
+// The best refuge is a short dash off, and away from the flock.
+fn cost_of_dash(from: Vec2, to: Vec2, flock: Flock) -> F32 {
+  ((to - from).length() - 15).abs() - min((to - flock.pasture.center).length(), 36) * 1.3
 }
 
 // ## Who may cry out

@@ -5,7 +5,7 @@ import ./grove { Tree }
 import ./land
 import ./scrub { Scrub }
 
-const sight_by_day: F32 = 28
+pub const sight_by_day: F32 = 28
 const sight_by_night: F32 = 20
 const seconds_to_settle: F32 = 1.6
 const seconds_to_fade: F32 = 0.7

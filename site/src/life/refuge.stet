@@ -1,0 +1,82 @@
+// Where the fox runs when there's no bush to hide in. `posts` are the feet of the trees whose birds
+// are on duty.
+import shading { Vec2, vec2 }
+import ../rules/clearing { Area, Circle, clearance, squared_distance }
+import ../rules/sight { Eye, Point }
+import ./land
+import ./watch { sight_by_day }
+
+const shortest_dash = land.to_distance(10)
+const daytime_reach = land.to_distance(sight_by_day)
+const pace = land.to_distance(1)
+
+// All the ground that the fox can stand on.
+const field = Area {
+  low: land.to_point(land.keep_inside(vec2(0, 0))),
+  high: land.to_point(land.keep_inside(vec2(land.width, land.depth))),
+}
+
+// Of the spots that have a pace to spare, it takes the one that costs least. If there's none, it
+// makes do with any sliver of ground that's far enough off, and then with the least watched.
+pub fn open_ground(fox: Point, posts: [Point], cost: fn(Vec2) -> F32) -> Point {
+  claim is_refuge(result, fox, posts)
+
+  watched = posts.map(post => Circle { center: post, radius: daytime_reach })
+  unfit = watched + [Circle { center: fox, radius: shortest_dash }]
+  cramped = unfit.map(circle => Circle { ..circle, radius: circle.radius + pace })
+  roomy = every_pace().filter(spot => clearance(spot, cramped) > 0)
+  if roomy.min_by(spot => cost(land.from_point(spot))) is some(spot) { return spot }
+  sliver = field.clearest(unfit)
+  prove every spot: Point { (clearance(spot, watched) > 0) == is_unwatched(spot, posts) }
+  prove every spot: Point { (clearance(spot, unfit) > 0) == is_safe(spot, fox, posts) }
+  if clearance(sliver, unfit) > 0 { return sliver }
+  farthest = field.clearest(watched)
+  prove every spot: Point {
+    if clearance(spot, watched) <= clearance(farthest, watched) {
+      is_no_farther(spot, farthest, posts)
+    }
+  }
+
+  farthest
+}
+
+fn every_pace() -> List<Point> {
+  List.filled_by(land.width * land.depth, k => {
+    Point { x: field.low.x + k % land.width * pace, y: field.low.y + k / land.width * pace }
+  })
+}
+
+// ## What makes a refuge
+
+pub spec fn is_refuge(refuge: Point, fox: Point, posts: [Point]) -> Bool {
+  field.has(refuge)
+    // It's never on watched ground, if there's any other.
+    and (every spot: Point {
+      if field.has(spot) and is_unwatched(spot, posts) { is_unwatched(refuge, posts) }
+    })
+    // It's unwatched and a dash away. Or else no spot is, and none is farther from the guard.
+    and (is_safe(refuge, fox, posts) or every spot: Point {
+      if field.has(spot) {
+        not is_safe(spot, fox, posts) and is_no_farther(spot, refuge, posts)
+      }
+    })
+}
+
+spec fn is_safe(spot: Point, fox: Point, posts: [Point]) -> Bool {
+  is_unwatched(spot, posts) and squared_distance(spot, fox) > Int(shortest_dash) * shortest_dash
+}
+
+spec fn is_unwatched(spot: Point, posts: [Point]) -> Bool {
+  every post in posts {
+    not sight.has_clear_view(Eye { at: post, reach: daytime_reach }, spot, [])
+  }
+}
+
+// Some post is at least as near to the spot as any is to the refuge.
+spec fn is_no_farther(spot: Point, refuge: Point, posts: [Point]) -> Bool {
+  every post in posts {
+    any other in posts {
+      squared_distance(spot, other) <= squared_distance(refuge, post)
+    }
+  }
+}
