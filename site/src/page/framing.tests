@@ -1,0 +1,91 @@
+// Where the picture lies in windows of many sizes, and what the controls cover. A camera of the
+// test's own says where to look, and the page's pixels and taps then have to agree with it.
+import shading { Vec2, vec2 }
+import test_tabs { BoundingBox, BrowserTab, TestColor, css, wait }
+import ../art/picture
+import ./camera { Camera }
+import ./looking { draw_frame, is_fur, is_leaf, open_field }
+import ./tool { Tool }
+
+with test_tabs
+
+data Framing { camera: Camera, window: BoundingBox }
+
+fn framing_of(tab: BrowserTab) -> Framing {
+  window = tab.bounding_box(css("canvas"))
+  var camera = Camera()
+  camera.resize(vec2(F32(window.width), F32(window.height)))
+  Framing { camera, window }
+}
+
+fn Framing.pixel_of(self, at: Vec2, height: F32 = 0) -> (F64, F64) {
+  view = @camera.view()
+  share = (picture.place(at, height) - view.top_left) / view.size
+  (F64(share.x) * @window.width, F64(share.y) * @window.height)
+}
+
+// The box around some ground, and around the ring of a fox that stands anywhere on it. The ring
+// reaches 4.7 paces when it's full, and the fox is inside it.
+fn Framing.box_around(self, from: Vec2, to: Vec2) -> BoundingBox {
+  ((left, top), (right, bottom)) = (@pixel_of(from - 4.7), @pixel_of(to + 4.7))
+  BoundingBox { x: left, y: top, width: right - left, height: bottom - top }
+}
+
+fn Framing.holds(self, box: BoundingBox) -> Bool {
+  box.x >= 0
+    and box.y >= 0
+    and box.x + box.width <= @window.width
+    and box.y + box.height <= @window.height
+}
+
+// The pixel that's drawn there, and its neighbors, since a fox may be only three pixels thick.
+fn Framing.colors_at(self, tab: BrowserTab, at: Vec2, height: F32) -> List<TestColor> {
+  (x, y) = @pixel_of(at, height)
+  List.filled_by(9, k => tab.color_at(css("canvas"), x + F64(k % 3 - 1), y + F64(k / 3 - 1)))
+}
+
+fn Framing.tap(self, tab: BrowserTab, at: Vec2) {
+  (x, y) = @pixel_of(at)
+  tab.point_at(css("canvas"), x, y)
+  tab.pointer_down()
+  tab.pointer_up()
+}
+
+fn is_under_controls(tab: BrowserTab, box: BoundingBox) -> Bool {
+  tab.bounding_boxes(css(".hint, .tools, .zoom button")).any(control => control.overlaps(box))
+}
+
+// ## The near edge
+
+test "a fox at the near edge or in a near corner is in full view, whichever tool is chosen" {
+  set_time_limit(480s)
+  (width, height) = each((844, 390), (1280, 780))
+  tab = open_field(width: width, height: height)
+  framing = framing_of(tab)
+  for at in [vec2(0.5, 79.5), vec2(64, 79.5), vec2(127.5, 79.5)] {
+    ring = framing.box_around(at, at)
+    for tool in Tool.all {
+      tab.click(tool.label)
+      expect framing.holds(ring) and not is_under_controls(tab, ring)
+    }
+
+    tab.click("Fox")
+    framing.tap(tab, at)
+    wait(11s)
+    draw_frame(tab)
+    expect framing.colors_at(tab, at, 0.6).any(is_fur)
+  }
+}
+
+test "on a phone that's held sideways, a tap clears the bush that's in the near strip" {
+  set_time_limit(480s)
+  tab = open_field(width: 844, height: 390)
+  (framing, bush) = (framing_of(tab), vec2(68, 73))
+  tab.click("Bush")
+  draw_frame(tab)
+  expect framing.colors_at(tab, bush, 0.5).all(is_leaf)
+  framing.tap(tab, bush)
+  draw_frame(tab)
+  expect not framing.colors_at(tab, bush, 0.5).any(is_leaf)
+  expect tab.attribute("Bush", "aria-pressed") == "true"
+}
