@@ -89,3 +89,34 @@ test "on a phone that's held sideways, a tap clears the bush that's in the near 
   expect not framing.colors_at(tab, bush, 0.5).any(is_leaf)
   expect tab.attribute("Bush", "aria-pressed") == "true"
 }
+
+// The sizes are the least that's promised, those on each side of where the styles change or a hint
+// wraps, and some large ones.
+fn windows() -> List<(Int, Int)> {
+  upright = [320, 390, 450, 500, 576, 577, 700].flat_map(width => [(width, 568), (width, 844)])
+  upright
+    + [844, 961, 1280, 2560].flat_map(width => [390, 513, 780, 1440].map(height => (width, height)))
+}
+
+// The tap shows that the page's field ends where the test's does.
+test "zoomed out, no control covers the field or the fox, in any window and with any hint" {
+  set_time_limit(480s)
+  tab = open_field()
+  for (width, height) in windows() {
+    tab.resize(width, height)
+    wait(200ms)
+    framing = framing_of(tab)
+    field = framing.box_around(vec2(0.5, 0.5), vec2(127.5, 79.5))
+    for tool in Tool.all {
+      tab.click(tool.label)
+      expect not is_under_controls(tab, field)
+      expect framing_of(tab).pixel_of(vec2(64, 80)) == framing.pixel_of(vec2(64, 80))
+    }
+
+    expect not tab.is_visible("That's outside the field.")
+    framing.tap(tab, vec2(64, 80.5))
+    expect tab.is_visible("That's outside the field.")
+    tab.click("Pause")
+    wait(4s)
+  }
+}
