@@ -6,7 +6,7 @@ Six hundred and forty cockatoos work across a red field. Nobody keeps a roster: 
 - **Tree** and **Bush.** Tap to plant a lookout or a shadow, and tap it again to remove it.
 - **Rain.** A shower brings flowers and seed, and the flock comes for them.
 
-Scroll or pinch to zoom. With a keyboard, Shift and the arrows aim the tool and `E` uses it, and `?` lists the other keys. It needs a browser with WebGPU, and starts paused if the device asks for reduced motion.
+Scroll or pinch to zoom. Zoomed all the way out, the hint and the buttons lie below the field, and cover none of it or of the fox, in any window from 320 by 568 or 844 by 390 upward. With a keyboard, Shift and the arrows aim the tool and `E` uses it, and `?` lists the other keys. It needs a browser with WebGPU, and starts paused if the device asks for reduced motion.
 
     stet run      # serves it at http://127.0.0.1:8080
     stet prove    # proves the rules

@@ -34,7 +34,8 @@ canvas { position: fixed; inset: 0; width: 100%; height: 100%; touch-action: non
 .tallies dt { color: inherit; font-size: 0.8rem; white-space: nowrap; }
 .tallies dd { min-width: 4ch; margin: 0; font-size: 1.5rem; font-weight: 600; line-height: 1.3; font-variant-numeric: tabular-nums; }
 
-.toolbar { bottom: 0; display: grid; justify-items: center; gap: 0.3rem; padding: 0.6rem; }
+/* The camera fits the field above this, so the hint and all the buttons have to be inside it. */
+.toolbar { bottom: 0; display: grid; align-content: end; justify-items: center; gap: 0.3rem; padding: 0.6rem; }
 .hint { margin: 0; padding: 0.1rem 0.7rem; border-radius: 0.8rem; font-size: 0.85rem; text-align: center; background: rgb(36 16 24 / 0.6); }
 .tools { display: flex; gap: 0.15rem; padding: 0.3rem; border-radius: 1rem; background: var(--glass); pointer-events: auto; }
 .tools button { color: var(--cream); }
@@ -56,8 +57,15 @@ canvas { position: fixed; inset: 0; width: 100%; height: 100%; touch-action: non
   .tallies dd { font-size: 1.05rem; }
 }
 
+/* There's so little sky that the tallies reach the pale horizon. */
+@media (max-height: 32rem) {
+  .masthead { background: linear-gradient(rgb(12 24 56 / 0.4) 65%, transparent); }
+}
+
 @media (max-width: 36rem) {
   .tallies { flex: 1 100%; justify-content: space-between; }
+  /* This has room for two lines of hint, so that a shorter one doesn't move the picture. */
+  .toolbar { min-height: 7.3rem; }
   .tools button:not(.icon) { flex-direction: column; gap: 0; height: auto; padding: 0.3rem 0.7rem; font-size: 0.75rem; }
   .toasts { --toasts-inset: auto auto 7rem 1rem; }
 }

@@ -1,4 +1,5 @@
-// Which part of the picture the window shows. Zoomed all the way out, that's its whole height.
+// Which part of the picture the window shows. Zoomed all the way out, its whole height fits above
+// the toolbar.
 import shading { Camera2d, Vec2, clamp, vec2 }
 import ../art/picture { bottom, top }
 import ../life/land
@@ -6,16 +7,24 @@ import ../life/land
 const closest_zoom: F32 = 6
 const least_width: F32 = 60
 
-// `window` is the window's size in CSS pixels, and pointers are measured in those too.
+// `window` is the size of the window down to the toolbar, in CSS pixels, and pointers are measured
+// in those too.
 pub type Camera {
   pub readonly zoom: F32 = 1,
   center: Vec2 = vec2(land.width / 2, (top + bottom) / 2),
   window: Vec2 = vec2(1, 1),
+  toolbar_height: F32 = 0,
 }
 
 pub fn Camera.new() -> Camera { Camera {} }
 
-pub fn Camera.view(self) -> Camera2d { Camera2d { top_left: @center - @size() / 2, size: @size() } }
+// The picture runs on behind the toolbar.
+pub fn Camera.view(self) -> Camera2d {
+  Camera2d {
+    top_left: @center - @size() / 2,
+    size: @size() * vec2(1, 1 + @toolbar_height / @window.y),
+  }
+}
 
 // A tall window shows more sky and foreground, rather than a thin slice of the field.
 fn Camera.size(self) -> Vec2 {
@@ -29,8 +38,9 @@ pub fn Camera.ground_at(self, pointer: Vec2) -> Vec2 { picture.ground_under(@poi
 
 pub fn Camera.can_zoom_in(self) -> Bool { @zoom < closest_zoom }
 
-pub fn Camera.resize(edit self, window: Vec2) {
-  @window = window.max(vec2(1, 1))
+pub fn Camera.resize(edit self, whole_window: Vec2, toolbar_height: F32) {
+  @window = (whole_window - vec2(0, toolbar_height)).max(vec2(1, 1))
+  @toolbar_height = toolbar_height
   @stay_on_field()
 }
 

@@ -1,6 +1,6 @@
 fn camera_in(width: F32, height: F32) -> Camera {
   var camera = Camera()
-  camera.resize(vec2(width, height))
+  camera.resize(vec2(width, height), 0)
   camera
 }
 
@@ -13,6 +13,14 @@ test "zooming keeps the same ground under the pointer" {
   expect is_about(camera.ground_at(vec2(240, 416)), vec2(30, 50))
   camera.drag(vec2(300, 400), vec2(60, -16), 1)
   expect is_about(camera.ground_at(vec2(300, 400)), vec2(30, 50))
+}
+
+test "the picture is fitted above the toolbar, and runs on behind it at the same scale" {
+  var camera = Camera()
+  camera.resize(vec2(1024, 724), 100)
+  view = camera.view()
+  expect is_about(view.top_left, vec2(0, top)) and is_about(view.size, vec2(128, 90.5))
+  expect is_about(camera.ground_at(vec2(240, 704)), vec2(30, 100))
 }
 
 test "no gesture takes a phone's window off the picture" (gestures: List<(i16, i16, u8)>) {

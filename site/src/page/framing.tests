@@ -14,7 +14,8 @@ data Framing { camera: Camera, window: BoundingBox }
 fn framing_of(tab: BrowserTab) -> Framing {
   window = tab.bounding_box(css("canvas"))
   var camera = Camera()
-  camera.resize(vec2(F32(window.width), F32(window.height)))
+  toolbar = tab.bounding_box(css(".toolbar"))
+  camera.resize(vec2(F32(window.width), F32(window.height)), F32(toolbar.height))
   Framing { camera, window }
 }
 
@@ -57,6 +58,14 @@ fn is_under_controls(tab: BrowserTab, box: BoundingBox) -> Bool {
 
 // ## The near edge
 
+// A pounce or an alarm on the way sends the fox running, and then it has to be led again.
+fn lead_fox(tab: BrowserTab, framing: Framing, to: Vec2) {
+  before = tab.texts(css(".tallies dd"))
+  framing.tap(tab, to)
+  wait(15s)
+  if tab.texts(css(".tallies dd"))[3..] != before[3..] { lead_fox(tab, framing, to) }
+}
+
 test "a fox at the near edge or in a near corner is in full view, whichever tool is chosen" {
   set_time_limit(480s)
   (width, height) = each((844, 390), (1280, 780))
@@ -70,8 +79,7 @@ test "a fox at the near edge or in a near corner is in full view, whichever tool
     }
 
     tab.click("Fox")
-    framing.tap(tab, at)
-    wait(11s)
+    lead_fox(tab, framing, at)
     draw_frame(tab)
     expect framing.colors_at(tab, at, 0.6).any(is_fur)
   }
@@ -100,11 +108,12 @@ fn windows() -> List<(Int, Int)> {
 
 // The tap shows that the page's field ends where the test's does.
 test "zoomed out, no control covers the field or the fox, in any window and with any hint" {
-  set_time_limit(480s)
+  set_time_limit(1200s)
   tab = open_field()
+  tab.set_frame_rate(1)
   for (width, height) in windows() {
     tab.resize(width, height)
-    wait(200ms)
+    wait(1s)
     framing = framing_of(tab)
     field = framing.box_around(vec2(0.5, 0.5), vec2(127.5, 79.5))
     for tool in Tool.all {

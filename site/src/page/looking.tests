@@ -3,8 +3,9 @@ import shading { Vec2, vec2 }
 import test_tabs { BrowserTab, TestColor, css, open_blank_tab, wait }
 
 // The page opens paused, since it's told to reduce motion, so it shows just `World.opening()`.
-// At this size the field fills the window's width, and a pace is eight pixels.
-pub fn open_field(width: Int = 1024, height: Int = 624) -> BrowserTab {
+// At this size the field fills the window's width, and a pace is eight pixels. The picture is 624
+// high, and the toolbar takes the rest.
+pub fn open_field(width: Int = 1024, height: Int = 717) -> BrowserTab {
   tab = open_blank_tab()
   tab.add_gpu()
   tab.set_gpu_drawing(false)

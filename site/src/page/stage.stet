@@ -3,6 +3,7 @@
 import browser
 import gpu
 import graphics
+import page
 import shading { Vec2, clamp, vec2 }
 import extra/gestures
 import widgets/toasts
@@ -63,7 +64,8 @@ pub fn play(canvas: HTMLCanvasElement) {
     last_frame = now
     if @has_gpu != true { continue }
     graphics.resize_to_display(canvas, most_pixels: 3_000_000)
-    @camera.resize(vec2(F32(canvas.client_width), F32(canvas.client_height)))
+    toolbar = page.rect(".toolbar") else continue
+    @camera.resize(vec2(F32(canvas.client_width), F32(canvas.client_height)), F32(toolbar.height))
     if not @is_paused { unspent += seconds }
     while unspent >= step_seconds {
       step()
