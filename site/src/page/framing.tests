@@ -3,8 +3,9 @@
 import shading { Vec2, vec2 }
 import test_tabs { BoundingBox, BrowserTab, TestColor, css, wait }
 import ../art/picture
+import ../world { World }
 import ./camera { Camera }
-import ./looking { draw_frame, is_fur, is_leaf, open_field }
+import ./looking { draw_frame, is_fur, is_leaf, is_plumage, load_field, open_field }
 import ./tool { Tool }
 
 with test_tabs
@@ -128,4 +129,46 @@ test "zoomed out, no control covers the field or the fox, in any window and with
     tab.click("Pause")
     wait(4s)
   }
+}
+
+// ## Keeping the fox in view
+
+// The canvas is blank until then.
+fn draw_first_frame(tab: BrowserTab) {
+  tab.set_gpu_drawing(true)
+  while tab.color_at(css("canvas"), 5, 5).b == 0 { wait(50ms) }
+  tab.set_gpu_drawing(false)
+}
+
+fn Framing.shows_bird(self, tab: BrowserTab, at: Vec2, height: F32) -> Bool {
+  @holds(@box_around(at, at)) and @colors_at(tab, at, height).any(is_plumage)
+}
+
+fn check_opening(tab: BrowserTab) {
+  (framing, world) = (framing_of(tab), World.opening())
+  fox = world.hunt.fox.at
+  ring = framing.box_around(fox, fox)
+  expect framing.holds(ring) and framing.colors_at(tab, fox, 0.6).any(is_fur)
+  expect not is_under_controls(tab, ring) and not tab.bounding_box(css(".masthead")).overlaps(ring)
+  expect world.watch.sentries.any(sentry => {
+    framing.shows_bird(tab, sentry.tree.under_perch(), sentry.tree.height() + 0.95)
+  })
+
+  expect world.flock.birds[..40].count(bird => framing.shows_bird(tab, bird.at, 0.55)) >= 10
+}
+
+test "the first frame has the fox and its whole ring, a sentry and part of the flock" {
+  set_time_limit(480s)
+  (width, height) = each((390, 844), (320, 568), (844, 390), (1280, 780))
+  tab = load_field(width, height, is_still: each(true, false))
+  draw_first_frame(tab)
+  check_opening(tab)
+}
+
+test "a turn of the wheel while the page is loading doesn't open it on some other ground" {
+  set_time_limit(480s)
+  tab = load_field(390, 844, is_still: true)
+  tab.scroll_by(css("canvas"), 0, -200)
+  draw_first_frame(tab)
+  check_opening(tab)
 }
