@@ -172,3 +172,39 @@ test "a turn of the wheel while the page is loading doesn't open it on some othe
   draw_first_frame(tab)
   check_opening(tab)
 }
+
+// This looks for fur along the row where a fox is lying, so it doesn't matter how the view has
+// slid sideways.
+fn shows_whole_ring(tab: BrowserTab, fox: Vec2) -> Bool {
+  draw_frame(tab)
+  framing = framing_of(tab)
+  (row, radius) = (framing.pixel_of(fox, 0.6).1, framing.box_around(fox, fox).width / 2)
+  fur = List
+    .filled_by(framing.window.width.to_int_clamped(0, 2000) / 2, k => F64(k * 2))
+    .filter(x => is_fur(tab.color_at(css("canvas"), x, row)))
+  not fur.is_empty() and radius <= fur.sum() / F64(fur.size) <= framing.window.width - radius
+}
+
+// The fox rests for forty seconds, while the flock works its way to the right.
+test "a narrow window doesn't lose the fox as the flock moves off, or as the window changes" {
+  set_time_limit(480s)
+  is_still = each(true, false)
+  tab = load_field(1024, 717, is_still: is_still)
+  for (width, height) in [(390, 844), (320, 568), (844, 390), (600, 900), (500, 568), (360, 740)] {
+    tab.resize(width, height)
+    wait(100ms)
+    expect shows_whole_ring(tab, vec2(27, 63))
+    wait(3s)
+    expect shows_whole_ring(tab, vec2(27, 63))
+  }
+}
+
+test "a narrow window shows the whole ring of a fox that's led to the very edge" {
+  set_time_limit(480s)
+  tab = open_field(width: 390, height: 844)
+  tab.key_down("left")
+  wait(5s)
+  tab.key_up("left")
+  wait(1s)
+  expect shows_whole_ring(tab, vec2(0.5, 63))
+}
