@@ -6,6 +6,8 @@ Six hundred and forty cockatoos work across a red field. Nobody keeps a roster: 
 - **Tree** and **Bush.** Tap to plant a lookout or a shadow, and tap it again to remove it.
 - **Rain.** A shower brings flowers and seed, and the flock comes for them.
 
+The page opens with the fox and its whole ring in view, and a sentry and part of the flock. A narrow window shows only part of the field's width, so it follows the flock as far as it can without losing the fox. If the fox is too far from the flock or the sentries to show them together, it stays with the fox. The viewer can still drag, zoom or aim away from the fox, and the view drifts back for it when it next starts to follow.
+
 Scroll or pinch to zoom. Zoomed all the way out, the hint and the buttons lie below the field, and cover none of it or of the fox, in any window from 320 by 568 or 844 by 390 upward. With a keyboard, Shift and the arrows aim the tool and `E` uses it, and `?` lists the other keys. It needs a browser with WebGPU, and starts paused if the device asks for reduced motion.
 
     stet run      # serves it at http://127.0.0.1:8080
@@ -35,6 +37,7 @@ So these are only tested:
 - That a sentry's body is at the top of its tree, and that a feeder's is on the ground and inside the field.
 - That a fox which runs away stops on the spot that it made for, that it prefers a short dash away from the flock, and that it runs to a bush while any stands.
 - How far a sentry sees by day, by night and as it settles, how fast the fox's ring fills, and which bird the fox goes for.
+- That the view keeps the fox, and that the controls are clear of the field, which is tried in thirty sizes of window.
 - The picture and the controls, including pinching, aiming by keys, and that a tap removes the plant that's drawn there. Tests open the page on a software GPU, and look for the birds, sentries, beads, seeds, trees, bushes, fox, alarm, feathers, rain and night. One checks the gold against the rule for sight on a grid of open spots. It hasn't been run on a real GPU, a real touch screen or a Mac.
 
 Sight is also checked a second way, by walking each line in floats in every step, while a made-up viewer leads the fox, plants, clears and fells.

@@ -58,7 +58,7 @@ canvas { position: fixed; inset: 0; width: 100%; height: 100%; touch-action: non
 }
 
 /* There's so little sky that the tallies reach the pale horizon. */
-@media (max-height: 32rem) {
+@media (max-height: 40rem) {
   .masthead { background: linear-gradient(rgb(12 24 56 / 0.4) 65%, transparent); }
 }
 

@@ -4,16 +4,22 @@ import shading { Camera2d, Vec2, clamp, vec2 }
 import ../art/picture { bottom, top }
 import ../life/land
 
+const middle = vec2(land.width / 2, (top + bottom) / 2)
 const closest_zoom: F32 = 6
 const least_width: F32 = 60
 
+// The fox's ring fits within this many paces of it, with a little to spare.
+const room_for_fox: F32 = 6
+
 // `window` is the size of the window down to the toolbar, in CSS pixels, and pointers are measured
-// in those too.
+// in those too. It `keeps_fox` in view from the start, until the viewer looks somewhere else.
 pub type Camera {
   pub readonly zoom: F32 = 1,
-  center: Vec2 = vec2(land.width / 2, (top + bottom) / 2),
+  center: Vec2 = middle,
   window: Vec2 = vec2(1, 1),
   toolbar_height: F32 = 0,
+  fox_x: F32 = middle.x,
+  keeps_fox: Bool = true,
 }
 
 pub fn Camera.new() -> Camera { Camera {} }
@@ -49,13 +55,38 @@ pub fn Camera.drag(edit self, pointer: Vec2, moved: Vec2, scale: F32) {
   held = @point_at(pointer - moved)
   @zoom = clamp(@zoom * scale, 1, closest_zoom)
   @center += held - @point_at(pointer)
+  @keeps_fox = false
   @stay_on_field()
 }
 
 pub fn Camera.zoom_by(edit self, scale: F32) { @drag(@window / 2, Vec2.zero(), scale) }
 
+// Zoomed out, the field's whole depth is in view, so it only has to move sideways.
+pub fn Camera.track_fox(edit self, fox: Vec2) {
+  @fox_x = fox.x
+  if @keeps_fox {
+    @center.x = clamp(@center.x, fox.x - @fox_slack(), fox.x + @fox_slack())
+  }
+
+  @stay_on_field()
+}
+
+// How far the fox can be from the middle of the window, with its whole ring inside.
+fn Camera.fox_slack(self) -> F32 { @size().x / 2 - room_for_fox }
+
+pub fn Camera.follow_fox(edit self, fox: Vec2, seconds: F32) {
+  @follow(fox, seconds)
+  if @zoom == 1 and (fox.x - @center.x).abs() <= @fox_slack() { @keeps_fox = true }
+}
+
+// It leans toward the fox, and goes back for it first if the viewer has left it out of view.
+pub fn Camera.follow_flock(edit self, flock: Vec2, fox: Vec2, seconds: F32) {
+  if not @keeps_fox { return @follow_fox(fox, seconds) }
+  @follow(flock + vec2(clamp((fox.x - flock.x) / 2, -22, 22), 0), seconds)
+}
+
 // Drifts after a place on the field, once that has left the middle of the window.
-pub fn Camera.follow(edit self, at: Vec2, seconds: F32) {
+fn Camera.follow(edit self, at: Vec2, seconds: F32) {
   (offset, slack) = (picture.place(at) - @center, @size() * 0.06)
   @center += (offset - offset.max(-slack).min(slack)) * (seconds * 1.5)
   @stay_on_field()
@@ -65,11 +96,13 @@ pub fn Camera.follow(edit self, at: Vec2, seconds: F32) {
 pub fn Camera.bring_into_view(edit self, at: Vec2) {
   (point, slack) = (picture.place(at), @size() * 0.3)
   @center = @center.max(point - slack).min(point + slack)
+  @keeps_fox = false
   @stay_on_field()
 }
 
+// It may go past the field's side by just enough to show a fox that's there.
 fn Camera.stay_on_field(edit self) {
-  (corner, span) = (vec2(0, top), vec2(land.width, bottom - top))
-  half = @size().min(span) / 2
-  @center = @center.max(corner + half).min(corner + span - half)
+  first = vec2(min(@fox_x - room_for_fox, 0), top) + @size() / 2
+  last = vec2(max(@fox_x + room_for_fox, land.width), bottom) - @size() / 2
+  @center = @center.max(first.min(middle)).min(last.max(middle))
 }

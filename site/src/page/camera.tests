@@ -1,3 +1,5 @@
+import ../world { World, step_seconds }
+
 fn camera_in(width: F32, height: F32) -> Camera {
   var camera = Camera()
   camera.resize(vec2(width, height), 0)
@@ -58,4 +60,65 @@ test "any place on the field can be brought into view, in any window and at any 
   view = camera.view()
   from_corner = picture.place(at) - view.top_left
   expect 0 < from_corner.x < view.size.x and 0 < from_corner.y < view.size.y
+}
+
+// The ring reaches 4.7 paces from the fox when it's full.
+fn shows_ring(camera: Camera, fox: Vec2) -> Bool {
+  view = camera.view()
+  (first, last) =
+    (picture.place(fox - 4.7) - view.top_left, picture.place(fox + 4.7) - view.top_left)
+  first.x > 0 and first.y > 0 and last.x < view.size.x and last.y < view.size.y
+}
+
+test "zoomed out, the fox's whole ring is in any window, wherever it and the flock go" (
+  frames: List<((u8, u8), (u8, u8), u8, Bool)>,
+) {
+  var camera = Camera()
+  for ((width, height), (x, y), flock_x, is_led) in frames {
+    fox = land.keep_inside(vec2(F32(x) / 2, F32(y) / 3))
+    camera.resize(vec2(320 + F32(width) * 8, 390 + F32(height) * 4), 100)
+    if is_led {
+      camera.follow_fox(fox, 0.1)
+    } else {
+      camera.follow_flock(vec2(F32(flock_x) / 2, 40), fox, 0.1)
+    }
+
+    camera.track_fox(fox)
+    expect shows_ring(camera, fox)
+  }
+}
+
+test "a phone that's left alone keeps the fox in view, and nearly always some of the flock" {
+  var world = World.opening(), camera = camera_in(390, 728), with_flock = 0
+  for _ in 0..300 {
+    for _ in 0..60 {
+      world.step()
+      camera.follow_flock(world.flock.pasture.center, world.hunt.fox.at, step_seconds)
+      camera.track_fox(world.hunt.fox.at)
+      expect shows_ring(camera, world.hunt.fox.at)
+    }
+
+    left = camera.view().top_left.x
+    if world.flock.birds.any(bird => left < bird.at.x < left + 60) { with_flock += 1 }
+  }
+
+  expect world.hunt.feathers + world.hunt.times_foiled >= 3 and with_flock > 270
+}
+
+// A drift covers a fortieth of the way in each step, and the fox is less than a hundred paces off.
+test "the viewer can look away from the fox, and the view then drifts back without a jump" {
+  (fox, flock) = (each(vec2(27, 63), vec2(0.5, 63)), vec2(108, 40))
+  var camera = camera_in(390, 728)
+  camera.track_fox(fox)
+  camera.drag(vec2(10, 300), vec2(-380, 0), 1)
+  camera.track_fox(fox)
+  expect not shows_ring(camera, fox)
+  for _ in 0..300 {
+    before = camera.view().top_left.x
+    camera.follow_flock(flock, fox, step_seconds)
+    camera.track_fox(fox)
+    expect (camera.view().top_left.x - before).abs() < 2.5
+  }
+
+  expect shows_ring(camera, fox)
 }

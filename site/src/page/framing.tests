@@ -5,18 +5,20 @@ import test_tabs { BoundingBox, BrowserTab, TestColor, css, wait }
 import ../art/picture
 import ../world { World }
 import ./camera { Camera }
-import ./looking { draw_frame, is_fur, is_leaf, is_plumage, load_field, open_field }
+import ./looking { blank_window, draw_frame, is_fur, is_leaf, is_plumage, open_field }
 import ./tool { Tool }
 
 with test_tabs
 
 data Framing { camera: Camera, window: BoundingBox }
 
+// This is how the page opens, with the fox in its starting place.
 fn framing_of(tab: BrowserTab) -> Framing {
   window = tab.bounding_box(css("canvas"))
   var camera = Camera()
   toolbar = tab.bounding_box(css(".toolbar"))
   camera.resize(vec2(F32(window.width), F32(window.height)), F32(toolbar.height))
+  camera.track_fox(vec2(27, 63))
   Framing { camera, window }
 }
 
@@ -133,13 +135,6 @@ test "zoomed out, no control covers the field or the fox, in any window and with
 
 // ## Keeping the fox in view
 
-// The canvas is blank until then.
-fn draw_first_frame(tab: BrowserTab) {
-  tab.set_gpu_drawing(true)
-  while tab.color_at(css("canvas"), 5, 5).b == 0 { wait(50ms) }
-  tab.set_gpu_drawing(false)
-}
-
 fn Framing.shows_bird(self, tab: BrowserTab, at: Vec2, height: F32) -> Bool {
   @holds(@box_around(at, at)) and @colors_at(tab, at, height).any(is_plumage)
 }
@@ -160,16 +155,20 @@ fn check_opening(tab: BrowserTab) {
 test "the first frame has the fox and its whole ring, a sentry and part of the flock" {
   set_time_limit(480s)
   (width, height) = each((390, 844), (320, 568), (844, 390), (1280, 780))
-  tab = load_field(width, height, is_still: each(true, false))
-  draw_first_frame(tab)
+  tab = blank_window(width, height, is_still: each(true, false))
+  tab.set_gpu_drawing(true)
+  tab.visit("/")
   check_opening(tab)
 }
 
-test "a turn of the wheel while the page is loading doesn't open it on some other ground" {
+test "a turn of the wheel while the page waits for its GPU doesn't open it on some other ground" {
   set_time_limit(480s)
-  tab = load_field(390, 844, is_still: true)
+  tab = blank_window(390, 844, is_still: true)
+  tab.lose_gpu(missing_for: 1s)
+  tab.visit("/")
   tab.scroll_by(css("canvas"), 0, -200)
-  draw_first_frame(tab)
+  wait(3s)
+  draw_frame(tab)
   check_opening(tab)
 }
 
@@ -189,7 +188,8 @@ fn shows_whole_ring(tab: BrowserTab, fox: Vec2) -> Bool {
 test "a narrow window doesn't lose the fox as the flock moves off, or as the window changes" {
   set_time_limit(480s)
   is_still = each(true, false)
-  tab = load_field(1024, 717, is_still: is_still)
+  tab = blank_window(1024, 717, is_still: is_still)
+  tab.visit("/")
   for (width, height) in [(390, 844), (320, 568), (844, 390), (600, 900), (500, 568), (360, 740)] {
     tab.resize(width, height)
     wait(100ms)

@@ -6,20 +6,19 @@ import test_tabs { BrowserTab, TestColor, css, open_blank_tab, wait }
 // At this size the field fills the window's width, and a pace is eight pixels. The picture is 624
 // high, and the toolbar takes the rest.
 pub fn open_field(width: Int = 1024, height: Int = 717) -> BrowserTab {
-  tab = load_field(width, height, is_still: true)
+  tab = blank_window(width, height, is_still: true)
+  tab.visit("/")
   wait(300ms)
   tab
 }
 
-// The page hasn't yet had a frame.
-pub fn load_field(width: Int, height: Int, is_still: Bool) -> BrowserTab {
+pub fn blank_window(width: Int, height: Int, is_still: Bool) -> BrowserTab {
   tab = open_blank_tab()
   tab.add_gpu()
   tab.set_gpu_drawing(false)
   tab.resize(width, height)
   tab.set_frame_rate(10)
   tab.set_reduced_motion(is_still)
-  tab.visit("/")
   tab
 }
 

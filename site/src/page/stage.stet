@@ -4,7 +4,7 @@ import browser
 import gpu
 import graphics
 import page
-import shading { Vec2, clamp, vec2 }
+import shading { Vec2, vec2 }
 import extra/gestures
 import widgets/toasts
 import ../art/scene
@@ -55,7 +55,7 @@ task find_gpu {
 }
 
 pub fn play(canvas: HTMLCanvasElement) {
-  var last_frame = await Window.next_frame(), unspent = step_seconds / 4
+  var last_frame = await Window.next_frame(), unspent = step_seconds / 4, has_opened = false
   loop {
     now = await Window.next_frame()
 
@@ -63,6 +63,9 @@ pub fn play(canvas: HTMLCanvasElement) {
     seconds = min(F32(now - last_frame) / 1000, 6 * step_seconds)
     last_frame = now
     if @has_gpu != true { continue }
+
+    // A scroll while the canvas was still blank mustn't decide what it opens on.
+    if not has_opened { (@camera, has_opened) = (Camera(), true) }
     graphics.resize_to_display(canvas, most_pixels: 3_000_000)
     toolbar = page.rect(".toolbar") else continue
     @camera.resize(vec2(F32(canvas.client_width), F32(canvas.client_height)), F32(toolbar.height))
@@ -73,6 +76,7 @@ pub fn play(canvas: HTMLCanvasElement) {
     }
 
     aim_camera(seconds)
+    @camera.track_fox(@world.hunt.fox.at)
     scene.draw(@world, @aim, @camera.view(), canvas)
   }
 }
@@ -92,17 +96,17 @@ fn step() {
 }
 
 // A window that can't show the whole field follows the keyboard's aim, or the fox while it's led.
-// Otherwise it follows the flock, and leans toward the fox.
+// Otherwise it follows the flock, as far as it can without losing the fox.
 fn aim_camera(seconds: F32) {
   @camera_rest = max(@camera_rest - seconds, 0)
   if @aim is some(at) { return @camera.bring_into_view(at) }
   if @is_paused { return }
   (fox, flock) = (@world.hunt.fox.at, @world.flock.pasture.center)
   if @world.hunt.stalker.viewers_destination() is not none {
-    @camera.follow(fox, seconds)
+    @camera.follow_fox(fox, seconds)
     @camera_rest = camera_patience
   } else if @camera_rest == 0 and @camera.zoom == 1 {
-    @camera.follow(flock + vec2(clamp((fox.x - flock.x) / 2, -22, 22), 0), seconds)
+    @camera.follow_flock(flock, fox, seconds)
   }
 }
 
