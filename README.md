@@ -50,18 +50,14 @@ After an alarm or a pounce, it runs to a bush. If there's none, it runs to open 
 
 ## Choices that the brief left open
 
-- Sight is traced along the ground, from the foot of a sentry's tree, and only bushes block it. The fox can hide inside one.
+- Sight is traced along the ground, and only bushes block it. So a sentry looks from the foot of its tree, and can't see over a bush. The fox can hide inside one.
 - A feeder with its head up can also spot the fox from close by, and so can one that's bitten. Both need a clear line too.
 - A finger leads the fox after a fifth of a second, in case it's the first of a pinch. If the second finger comes later than that, it stops the fox, but a pause has already ended.
 - Hungry birds peck harder. Otherwise a flock that lost its guard would stay too nervous ever to post another.
-
-## Questions for the owner
-
-- **Should a reload keep what was planted?** Nothing is saved, so it starts the field afresh. The trees and bushes could be kept in the browser.
-- **Should a feeder notice at once that its sentry has gone?** It looks between pecks, so it may stay relaxed for up to a second and a half, and it goes by the sentries of a sixtieth of a second before. Looking in every step would make the shadows nervous sooner. Alarms always go by the present sentries.
-- **Should gold vanish as its sentry leaves?** For under a second it shrinks away over ground that nobody watches, which may make a viewer wait but never gets the fox seen.
-- **Should birds see a fox that's running away?** For those few seconds nobody does, even on the gold, so a fox that bit unseen gets clean away. If they did, a retreat across the gold could raise a second alarm.
-- **Should a sentry see over bushes?** It looks from the foot of its tree, so the smallest bush casts a shadow to the edge of its sight. From the top, shadows would be short, and the fox would have few lanes.
+- A reload starts the field afresh. Nothing that was planted is saved.
+- A feeder learns at its next look that its sentry has gone, up to a second and a half later, and may go by the sentries of the step before. Alarms always go by the present sentries.
+- A departed sentry's gold shrinks away in under a second, and sees nothing.
+- No bird sees a fox while it's running away, even on the gold. Once it has stopped, it can be led and seen as usual.
 
 ## The code
 
