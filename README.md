@@ -24,7 +24,7 @@ These are proved of the flock's ledger and of sight, in site/src/rules, and then
 - **An alarm needs a clear line of sight.** The flock takes fright only when a bird cries out. The fox is then within that bird's reach, and no point on the line between them is inside a bush. That goes by where the bird and the fox are in that step, and by every bush at the size it has then, each rounded to a sixteenth of a pace.
 - **Only three kinds of bird can cry out:** a sentry on its perch, which looks from the foot of its own tree; a feeder that's close by with its head up; and a feeder that has just been bitten. A sentry that has left sees nothing. Unless the fox is running away, every such sentry or feeder that has it within reach and a clear line does see it, and a bitten bird cries out exactly when it has one.
 - **A closed ring stops a pounce.** The ring is never left closed while a bird can see the fox, and the fox can't bite while it's closed. That the flock then goes up is only tested.
-- **A fox with no bush to hide in never makes for watched ground, if there's any other.** Ground counts as watched if it's within daytime sight of a tree whose bird is on duty as the fox sets off, even one that's still flying up or settling. The spot is also ten paces off or more, if any unwatched spot is. Failing that, no spot is farther from the nearest of those trees. That holds for every sixteenth of a pace that the fox can stand on, which is all but the field's outer half pace.
+- **A fox with no bush to hide in never makes for watched ground, if there's any other.** Ground counts as watched if it's within daytime sight of a tree whose bird is on duty as the fox sets off, even one that's still flying up or settling. The spot is also more than ten paces off, if any unwatched spot is. Failing that, no spot is farther from the nearest of those trees. Places are rounded to a sixteenth of a pace, and the field's outer half pace, where the fox can't stand, is left out. This is proved of the choice of spot. That the fox then stops there is only tested.
 
 ### Where the proofs stop
 
@@ -35,7 +35,7 @@ So these are only tested:
 - That birds do eat and volunteer, that the guard rotates, that most volunteers could see nobody on duty, and that a starving flock recovers and posts a guard.
 - That a feeder relaxes just where it could see a sentry when it last looked.
 - That a sentry's body is at the top of its tree, and that a feeder's is on the ground and inside the field.
-- That a fox which runs away stops on the spot that it made for, that it prefers a short dash away from the flock, and that it runs to a bush while any stands.
+- That a fox which runs away prefers a short dash away from the flock, and runs to a bush while any stands.
 - How far a sentry sees by day, by night and as it settles, how fast the fox's ring fills, and which bird the fox goes for.
 - That the view keeps the fox, and that the controls are clear of the field, which is tried in thirty sizes of window.
 - The picture and the controls, including pinching, aiming by keys, and that a tap removes the plant that's drawn there. Tests open the page on a software GPU, and look for the birds, sentries, beads, seeds, trees, bushes, fox, alarm, feathers, rain and night. One checks the gold against the rule for sight on a grid of open spots. It hasn't been run on a real GPU, a real touch screen or a Mac.

@@ -26,9 +26,12 @@ pub fn open_ground(fox: Point, posts: [Point], cost: fn(Vec2) -> F32) -> Point {
   cramped = unfit.map(circle => Circle { ..circle, radius: circle.radius + pace })
   roomy = every_pace().filter(spot => clearance(spot, cramped) > 0)
   if roomy.min_by(spot => cost(land.from_point(spot))) is some(spot) { return spot }
-  sliver = field.clearest(unfit)
+
+  // The circles say the same as the rule for sight.
   prove every spot: Point { (clearance(spot, watched) > 0) == is_unwatched(spot, posts) }
   prove every spot: Point { (clearance(spot, unfit) > 0) == is_safe(spot, fox, posts) }
+
+  sliver = field.clearest(unfit)
   if clearance(sliver, unfit) > 0 { return sliver }
   farthest = field.clearest(watched)
   prove every spot: Point {
