@@ -14,6 +14,17 @@ Scroll or pinch to zoom. Zoomed all the way out, the hint and the buttons lie be
     stet prove    # proves the rules
     stet test     # runs the tests, some of them in Chromium
 
+## Raids
+
+A raid is a short game on a fresh field: carry three feathers home to the den before the third alarm, and within five minutes. **Raid** or `R` starts one, and **Leave** or `L` goes back to the viewer's own field, which has waited as it was.
+
+- **Starting.** The field has the opening's trees, bushes and hour, a sentry posted, and the fox unseen at its den. Each raid's flock has different luck.
+- **Stealing.** A bitten bird cries out only if it has a clear line to the fox and a sentry sees the fox too. If it doesn't, it flies off, the rest feed on, the ring empties, and the fox stays there with the feather. It never hunts by itself, and after a missed pounce it only runs.
+- **Carrying.** A fox with a feather doesn't pounce. The feather is home within two paces of the den, and a sign points the way while the den is out of view. Any alarm loses the feather that's carried or just bitten, for good.
+- **Feeders' sight.** Each feeder that has its head up, within 15 paces of the fox, faintly marks the ground that it sees.
+- **Tools.** There are three uses in all, of Tree, Bush and Rain. Nothing can be felled or cleared. A refused tap says why, and costs nothing.
+- **Ending.** Within one step an alarm comes first, then a feather's arrival, then the clock. Pausing or opening the help stops the raid. At the end the field stands still, and a card offers another raid or the viewer's own field.
+
 ## The rules
 
 These are proved of the flock's ledger and of sight, in site/src/rules, and then of every step of the world, in site/src/world.stet and site/src/life. They hold whatever the viewer plants, fells or clears, and wherever the fox is led.
