@@ -1,5 +1,5 @@
 // The whole world, moved on in short steps. It knows nothing of the page or of the GPU.
-import shading { Vec2, vec2 }
+import shading { Vec2 }
 import ./life/day
 import ./life/dice { Dice }
 import ./life/flock { Flock, Surroundings, is_fair_step, meals_in }
@@ -30,7 +30,7 @@ pub type World {
   pub readonly scrub: Scrub,
   pub readonly grove: Grove = Grove(),
   pub readonly watch: Watch = Watch(),
-  pub readonly hunt: Hunt = Hunt(vec2(27, 63)),
+  pub readonly hunt: Hunt,
   pub readonly weather: Weather,
   pub readonly echo: Echo? = none,
   pub readonly time: F64 = 0.0,
@@ -50,16 +50,17 @@ pub type World {
   // Felling its tree is the only way for the viewer to end a bird's turn.
   claim every pub method except [step, fell_tree] { identical(@ledger, old @ledger) }
 
-pub fn World.new(seed: u32 = 1, flock_size: Size = 640) -> World {
+pub fn World.new(seed: u32 = 1, flock_size: Size = 640, is_raid: Bool = false) -> World {
   var ledger = Ledger.new(List.filled_by(land.patch_count, land.fertility))
   scrub = Scrub()
   flock = Flock.new(flock_size, edit ledger, scrub, seed)
-  World { ledger, flock, scrub, weather: Weather(seed +% 2), dice: Dice(seed +% 1) }
+  hunt = Hunt(land.den, is_raid: is_raid)
+  World { ledger, flock, scrub, hunt, weather: Weather(seed +% 2), dice: Dice(seed +% 1) }
 }
 
 // The world as the viewer first finds it, with a guard already posted.
-pub fn World.opening() -> World {
-  var world = World()
+pub fn World.opening(seed: u32 = 1, is_raid: Bool = false) -> World {
+  var world = World(seed: seed, is_raid: is_raid)
   for _ in 0..opening_steps { world.step() }
   world
 }

@@ -1,5 +1,7 @@
+import shading { vec2 }
 import ./life/bird { Activity, Bird }
-import ./life/flock { send_up }
+import ./life/flock { put_feeder, send_up }
+import ./life/hunt { fill_ring, give_feather, move_fox }
 
 fn run_for(edit world: World, seconds: Int) {
   for _ in 0..seconds * 60 { world.step() }
@@ -179,7 +181,7 @@ fn guarded_world() -> World {
   world
 }
 
-fn put_fox(edit world: World, at: Vec2) { world.hunt = Hunt(at) }
+fn put_fox(edit world: World, at: Vec2) { world.hunt = Hunt(at, is_raid: world.hunt.is_raid) }
 
 test "a fox that lingers in the gold is spotted, and the flock goes up and lands away from it" {
   var world = guarded_world()
@@ -779,4 +781,169 @@ test "just the birds with a clear line see the fox and cry out, while the viewer
   expect sightings.count(cry => cry.witness.height > 0) >= 3
   expect sightings.count(cry => cry.witness.height == 0) >= 3
   expect bites >= 3 and feathers > bites
+}
+
+// ## Stealing in a raid
+
+// The feeders stand still with their heads down. Bird 0 is on the tree at `post`, if there's one.
+pub fn staged_world(feeders: [Vec2], post: Vec2? = none, is_raid: Bool = true) -> World {
+  var world = World(flock_size: feeders.size + 1, is_raid: is_raid)
+  put_fox(edit world, vec2(127, 79))
+  for id in 0..=feeders.size {
+    put_feeder(edit world.flock, id, if id == 0 { vec2(100, 2) } else { feeders[id - 1] }, false)
+  }
+
+  if world.grove.trees.first_where(tree => tree.at == post) is some(tree) {
+    while not world.ledger.birds[0].is_full() {
+      _ = world.ledger.eat(0, land.patch_at(vec2(62, 42)))
+    }
+
+    send_up(edit world.flock, tree, edit world.ledger)
+    while not world.watch.sentries.any(sentry => sentry.openness == 1) { world.step() }
+  }
+
+  put_fox(edit world, land.den)
+  world
+}
+
+// The fox leaps from three paces to the left, and is one step short of landing.
+fn leap_at(edit world: World, prey: Vec2) {
+  move_fox(edit world.hunt, prey - vec2(3, 0))
+  world.lead_fox(prey + vec2(9, 0))
+  while world.hunt.fox.gait != :leaping or world.hunt.fox.gait_seconds + step_seconds < 0.45 {
+    fill_ring(edit world.hunt, 0)
+    world.step()
+  }
+}
+
+// In the fox's mouth, in the den, and lost.
+fn feathers_in(world: World) -> (Bool, Int, Int) {
+  (world.hunt.fox.has_feather, world.hunt.feathers_home, world.hunt.feathers_lost)
+}
+
+// The sentry at (64, 20) is too far off to see any of this.
+test "a bite that no sentry sees is quiet in a raid, and the fox stays there with the feather" {
+  prey = vec2(45, 65)
+  var world = staged_world([prey, vec2(48, 68)], post: vec2(64, 20))
+  leap_at(edit world, prey)
+  fill_ring(edit world.hunt, 0.5)
+  world.step()
+  expect world.echo is none and world.hunt.alarms == 0 and world.hunt.suspicion == 0
+  expect feathers_in(world) == (true, 0, 0)
+  expect world.flock.birds.map(bird => bird.activity) == [:watching, :flying, :feeding]
+
+  bite = world.hunt.fox.at
+  run_for(edit world, 2)
+  expect world.hunt.fox.at == bite and feathers_in(world) == (true, 0, 0)
+}
+
+test "outside a raid, a bite that no sentry sees raises the alarm" {
+  prey = vec2(45, 65)
+  var world = staged_world([prey, vec2(48, 68)], post: vec2(64, 20), is_raid: false)
+  leap_at(edit world, prey)
+  world.step()
+  expect world.echo?.outcry.lost_feather == true and world.hunt.fox.gait == :bolting
+}
+
+test "a fox with a feather passes a feeder, and can pounce again once the feather is home" {
+  (prey, passed) = (vec2(45, 63), vec2(37, 64))
+  var world = staged_world([prey, passed])
+  leap_at(edit world, prey)
+  world.step()
+  world.lead_fox(land.den + vec2(3, 0))
+  for _ in 0..4 * 60 {
+    world.step()
+    expect world.hunt.fox.gait == :prowling
+  }
+
+  expect world.hunt.fox.at.x < 30.2 and world.flock.birds[2].activity == :feeding
+  move_fox(edit world.hunt, land.den + vec2(2.1, 0))
+  run_for(edit world, 1)
+  expect feathers_in(world) == (true, 0, 0)
+  move_fox(edit world.hunt, land.den + vec2(1.9, 0))
+  world.step()
+  expect feathers_in(world) == (false, 1, 0)
+
+  world.lead_fox(passed)
+  run_for(edit world, 3)
+  expect feathers_in(world) == (true, 1, 0) and world.hunt.alarms == 0
+}
+
+test "a feather that's bitten at the den is home in that step" {
+  var world = staged_world([land.den + vec2(1, 0)])
+  leap_at(edit world, land.den + vec2(1, 0))
+  world.step()
+  expect feathers_in(world) == (false, 1, 0)
+}
+
+// The only bush is beyond the den, so that's the way that the fox runs.
+test "a bite on the gold is one alarm, and the feather is lost though the fox runs over the den" {
+  prey = vec2(35, 58)
+  var world = staged_world([prey], post: vec2(43, 46)), nearest: F32 = 100
+  clear_every_bush(edit world)
+  world.plant_bush(vec2(19, 68))
+  leap_at(edit world, prey)
+  fill_ring(edit world.hunt, 0.5)
+  world.step()
+  expect world.echo?.outcry.lost_feather == true and world.hunt.fox.gait == :bolting
+  for _ in 0..5 * 60 {
+    expect feathers_in(world) == (false, 0, 1) and world.hunt.alarms == 1
+    world.step()
+    nearest = min(nearest, (world.hunt.fox.at - land.den).length())
+  }
+
+  expect nearest < 1
+}
+
+// The fox lands a pace from the bird, with the new bush's first leaves between them.
+test "a bitten bird that has no clear line is quiet in a raid, even on the gold" {
+  prey = vec2(43, 60)
+  var world = staged_world([prey], post: vec2(43, 46))
+  leap_at(edit world, prey)
+  put_feeder(edit world.flock, 1, prey + vec2(1.1, 0), false)
+  world.plant_bush(prey + vec2(1.1, 0))
+  world.step()
+  expect world.watch.covers(world.hunt.fox.at, world.scrub)
+  expect feathers_in(world) == (true, 0, 0) and world.hunt.alarms == 0
+}
+
+test "a fox with a feather is seen as usual, and loses it to a sentry's alarm or a feeder's" {
+  at = each(vec2(22, 46), vec2(70, 65))
+  var world = staged_world([vec2(74, 65)], post: vec2(43, 46))
+  put_feeder(edit world.flock, 1, vec2(74, 65), true)
+  move_fox(edit world.hunt, at)
+  give_feather(edit world.hunt)
+  run_until_fox_bolts(edit world)
+  expect feathers_in(world) == (false, 0, 1) and world.hunt.alarms == 1
+  expect world.scrub.bushes.any(bush => bush.at == world.hunt.fox.goal)
+}
+
+test "after a missed pounce in a raid, the fox only runs" {
+  prey = vec2(35, 58)
+  var world = staged_world([prey], post: vec2(43, 46))
+  leap_at(edit world, prey)
+  put_feeder(edit world.flock, 1, prey + vec2(2, 0), false)
+  world.step()
+  expect world.hunt.fox.gait == :bolting and world.echo is none and world.hunt.alarms == 0
+  expect feathers_in(world) == (false, 0, 0) and world.hunt.feathers == 0
+}
+
+// Outside a raid it would set off after forty seconds.
+test "a fox that's left alone in a raid moves only when an alarm sends it running" {
+  set_time_limit(240s)
+  var world = World(seed: each(1, 2, 3), is_raid: true), rest = land.den, steps_since_run = 1000
+  for _ in 0..150 * 60 {
+    alarms = world.hunt.alarms
+    was_running = world.hunt.fox.gait == :bolting
+    world.step()
+    fox = world.hunt.fox
+    expect fox.gait == :prowling or was_running or world.hunt.alarms == alarms + 1
+
+    // It takes a moment to slide to a stop.
+    steps_since_run = if fox.gait == :bolting { 0 } else { steps_since_run + 1 }
+    if steps_since_run < 60 { rest = fox.at }
+    expect (fox.at - rest).length() < 0.01
+  }
+
+  expect world.hunt.feathers == 0
 }

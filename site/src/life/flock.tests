@@ -33,3 +33,8 @@ pub fn send_up(edit flock: Flock, tree: Tree, edit ledger: Ledger) {
     else panic("a bird should be full")
   if ledger.volunteer(id, tree.id) { flock.birds[id].fly_to_top_of(tree) }
 }
+
+// The bird stands there for as long as any test lasts, with its head up or down.
+pub fn put_feeder(edit flock: Flock, id: Size, at: Vec2, is_looking_up: Bool) {
+  flock.birds[id] = Bird { at, goal: at, wait: 1000, is_looking_up }
+}

@@ -17,6 +17,7 @@ import ./watch { Watch }
 const leaping_distance: F32 = 3.4
 const biting_distance: F32 = 1.3
 const feeder_sight: F32 = 8.5
+const den_radius: F32 = 2
 
 // These are how much suspicion rises or falls in a second.
 const sentry_keenness: F32 = 1.9
@@ -48,17 +49,25 @@ fn Duty.posts(self) -> List<Point> {
 }
 
 // `witnesses` can see the fox now. One of them cries out when `suspicion` reaches 1, so a quick
-// dash across the gold can go unremarked.
+// dash across the gold can go unremarked. `feathers` counts all that have been taken, and in a raid
+// each then has to be carried home.
 pub type Hunt {
   pub readonly fox: Fox,
+  pub readonly is_raid: Bool,
   pub readonly stalker: Stalker = Stalker(),
   pub readonly witnesses: List<Witness> = [],
   pub readonly suspicion: F32 = 0,
   pub readonly feathers: Int = 0,
+  pub readonly feathers_home: Int = 0,
+  pub readonly feathers_lost: Int = 0,
   pub readonly times_foiled: Int = 0,
+  pub readonly alarms: Int = 0,
 }
 
-pub fn Hunt.new(den: Vec2) -> Hunt { Hunt { fox: Fox { at: den } } }
+pub fn Hunt.new(at: Vec2, is_raid: Bool = false) -> Hunt { Hunt { fox: Fox { at }, is_raid } }
+
+// Outside a raid, a feather is only a trophy that the fox runs off with.
+pub fn Hunt.is_carrying(self) -> Bool { @is_raid and @fox.has_feather }
 
 // A fox that's leaping or bolting takes no orders.
 pub fn Hunt.lead_fox(edit self, to: Vec2) {
@@ -92,22 +101,33 @@ pub fn Hunt.step(
   // Whatever the fox is doing, a ring that closes on it is answered in the same step.
   claim if @suspicion == 1 { @witnesses.is_empty() }
 
-  @stalker.step(seconds, @fox.at, flock, watch, scrub)
+  @stalker.stop_on_arrival(@fox.at)
+  if not @is_raid { @stalker.hunt_if_idle(seconds, @fox.at, flock, watch, scrub) }
   @fox.move(seconds, @stalker.destination)
   @look_for_fox(seconds, flock, watch, scrub)
-  if @suspicion == 1 { return @be_spotted(flock, scrub, duty) }
-  match @fox.gait {
+  outcry = match @fox.gait {
+    _ if @suspicion == 1 => @be_spotted(flock, scrub, duty)
     :prowling => {
       if @stalker.destination is not none
+          and not @is_carrying()
           and flock.feeder_near(@fox.at, leaping_distance) is some(prey) {
         @fox.leap_at(flock.birds[prey].at)
       }
 
       none
     }
-    :leaping if @fox.has_landed() => @bite(edit flock, scrub, duty)
+    :leaping if @fox.has_landed() => @bite(edit flock, watch, scrub, duty)
     :leaping | :bolting => none
   }
+
+  // An alarm comes first, and by now it has lost the fox any feather that it had.
+  if outcry is not none { @alarms += 1 }
+  if @is_carrying() and (@fox.at - land.den).length() <= den_radius {
+    @fox.has_feather = false
+    @feathers_home += 1
+  }
+
+  outcry
 }
 
 fn Hunt.look_for_fox(edit self, seconds: F32, flock: Flock, watch: Watch, scrub: Scrub) {
@@ -159,26 +179,47 @@ fn Hunt.be_spotted(edit self, flock: Flock, scrub: Scrub, duty: Duty) -> Outcry?
   witness = try copy @witnesses.first()
   alarm = try Alarm.raise(witness.eye, land.to_point(@fox.at), scrub.cover)
   @times_foiled += 1
+  if @is_carrying() {
+    @fox.has_feather = false
+    @feathers_lost += 1
+  }
+
   @retreat(flock, scrub, duty)
   Outcry { alarm, witness, lost_feather: false }
 }
 
-// Even a bird that's bitten only raises the alarm if it can see what bit it.
-fn Hunt.bite(edit self, edit flock: Flock, scrub: Scrub, duty: Duty) -> Outcry? {
+// Even a bird that's bitten only raises the alarm if it can see what bit it. In a raid, a sentry has
+// to see the fox as well.
+fn Hunt.bite(edit self, edit flock: Flock, watch: Watch, scrub: Scrub, duty: Duty) -> Outcry? {
   // A bite empties the ring, so it mustn't take the place of the alarm that a closed one raises.
   proved require @suspicion != 1
   claim (result is not none)
     == (old flock.feeder_near(@fox.at, biting_distance) is some(bitten)
-      and sees_fox(eye_on_ground(old flock.birds[bitten]), @fox.at, scrub))
+      and sees_fox(eye_on_ground(old flock.birds[bitten]), @fox.at, scrub)
+      and (not @is_raid or is_seen_by_sentry(@fox.at, watch, scrub)))
 
-  @retreat(flock, scrub, duty)
-  prey = try flock.feeder_near(@fox.at, biting_distance)
+  prey = flock.feeder_near(@fox.at, biting_distance) else {
+    @retreat(flock, scrub, duty)
+    return none
+  }
+
   flock.pluck(prey)
-  @feathers += 1
-  (@fox.has_feather, @stalker) = (true, Stalker(is_cocky: true))
   witness = feeder_at(flock.birds[prey].at)
-  alarm = try Alarm.raise(witness.eye, land.to_point(@fox.at), scrub.cover)
-  Outcry { alarm, witness, lost_feather: true }
+  may_cry = not @is_raid or watch.covers(@fox.at, scrub)
+  alarm = if may_cry { Alarm.raise(witness.eye, land.to_point(@fox.at), scrub.cover) } else { none }
+  if not @is_raid {
+    @retreat(flock, scrub, duty)
+    (@fox.has_feather, @stalker) = (true, Stalker(is_cocky: true))
+  } else if alarm is none {
+    @fox.halt()
+    (@fox.has_feather, @suspicion, @stalker) = (true, 0, Stalker())
+  } else {
+    @retreat(flock, scrub, duty)
+    @feathers_lost += 1
+  }
+
+  @feathers += 1
+  Outcry { alarm: try alarm, witness, lost_feather: true }
 }
 
 // It runs for a large bush, or for unwatched ground if there are no bushes.
@@ -255,6 +296,10 @@ spec fn is_looking_out(eye: Eye, fox: Vec2, birds: [Bird], watch: Watch) -> Bool
       and (bird.at - fox).length() < feeder_sight
       and eye == eye_on_ground(bird)
   }
+}
+
+pub spec fn is_seen_by_sentry(fox: Vec2, watch: Watch, scrub: Scrub) -> Bool {
+  any sentry in watch.sentries { sees_fox(watch.eye_of(sentry), fox, scrub) }
 }
 
 spec fn can_be_bitten(bird: Bird, fox: Vec2) -> Bool {

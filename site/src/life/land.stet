@@ -11,6 +11,9 @@ pub const columns = width / patch_width
 pub const rows = depth / patch_width
 pub const patch_count = columns * rows
 
+// The fox starts here.
+pub const den = vec2(27, 63)
+
 // Lines of sight are traced in sixteenths of a pace.
 const sight_units = 16
 

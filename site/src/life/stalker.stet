@@ -36,11 +36,13 @@ pub fn Stalker.viewers_destination(self) -> Vec2? {
   if @stalked == 0 { @destination } else { none }
 }
 
-pub fn Stalker.step(edit self, seconds: F32, fox: Vec2, flock: Flock, watch: Watch, scrub: Scrub) {
+pub fn Stalker.stop_on_arrival(edit self, fox: Vec2) {
   if @destination is some(destination) and (destination - fox).length() < 0.1 {
     @destination = none
   }
+}
 
+pub fn Stalker.hunt_if_idle(edit self, seconds: F32, fox: Vec2, flock: Flock, watch: Watch, scrub: Scrub) {
   @wait -= seconds
   if @wait > 0 { return }
   @wait = seconds_between_moves
