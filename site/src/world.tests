@@ -1,7 +1,7 @@
 import shading { vec2 }
 import ./life/bird { Activity, Bird }
 import ./life/flock { put_feeder, send_up }
-import ./life/hunt { fill_ring, give_feather, move_fox }
+import ./life/hunt { add_to_score, fill_ring, give_feather, move_fox }
 
 fn run_for(edit world: World, seconds: Int) {
   for _ in 0..seconds * 60 { world.step() }
@@ -785,12 +785,12 @@ test "just the birds with a clear line see the fox and cry out, while the viewer
 
 // ## Stealing in a raid
 
-// The feeders stand still with their heads down. Bird 0 is on the tree at `post`, if there's one.
-pub fn staged_world(feeders: [Vec2], post: Vec2? = none, is_raid: Bool = true) -> World {
+// The feeders stand still, and keep their heads as they are. Bird 0 is on the tree at `post`, if there's one.
+pub fn staged_world(feeders: [Vec2], post: Vec2? = none, is_looking_up: Bool = false, is_raid: Bool = true) -> World {
   var world = World(flock_size: feeders.size + 1, is_raid: is_raid)
   put_fox(edit world, vec2(127, 79))
   for id in 0..=feeders.size {
-    put_feeder(edit world.flock, id, if id == 0 { vec2(100, 2) } else { feeders[id - 1] }, false)
+    put_feeder(edit world.flock, id, if id == 0 { vec2(100, 2) } else { feeders[id - 1] }, is_looking_up)
   }
 
   if world.grove.trees.first_where(tree => tree.at == post) is some(tree) {
@@ -804,6 +804,16 @@ pub fn staged_world(feeders: [Vec2], post: Vec2? = none, is_raid: Bool = true) -
 
   put_fox(edit world, land.den)
   world
+}
+
+pub fn stage_fox(edit world: World, at: Vec2, suspicion: F32, has_feather: Bool) {
+  move_fox(edit world.hunt, at)
+  fill_ring(edit world.hunt, suspicion)
+  if has_feather { give_feather(edit world.hunt) }
+}
+
+pub fn set_score(edit world: World, feathers_home: Int, alarms: Int) {
+  add_to_score(edit world.hunt, feathers_home, alarms)
 }
 
 // The fox leaps from three paces to the left, and is one step short of landing.
@@ -909,10 +919,8 @@ test "a bitten bird that has no clear line is quiet in a raid, even on the gold"
 
 test "a fox with a feather is seen as usual, and loses it to a sentry's alarm or a feeder's" {
   at = each(vec2(22, 46), vec2(70, 65))
-  var world = staged_world([vec2(74, 65)], post: vec2(43, 46))
-  put_feeder(edit world.flock, 1, vec2(74, 65), true)
-  move_fox(edit world.hunt, at)
-  give_feather(edit world.hunt)
+  var world = staged_world([vec2(74, 65)], post: vec2(43, 46), is_looking_up: true)
+  stage_fox(edit world, at, 0, has_feather: true)
   run_until_fox_bolts(edit world)
   expect feathers_in(world) == (false, 0, 1) and world.hunt.alarms == 1
   expect world.scrub.bushes.any(bush => bush.at == world.hunt.fox.goal)

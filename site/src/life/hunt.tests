@@ -8,3 +8,9 @@ pub fn give_feather(edit hunt: Hunt) {
   hunt.fox.has_feather = true
   hunt.feathers += 1
 }
+
+pub fn add_to_score(edit hunt: Hunt, feathers_home: Int, alarms: Int) {
+  hunt.feathers += feathers_home
+  hunt.feathers_home += feathers_home
+  hunt.alarms += alarms
+}

@@ -1,0 +1,54 @@
+// A raid: a short game on a field of its own, in which the fox has to carry three feathers home.
+import ./world { World }
+
+pub const feathers_to_win = 3
+pub const alarms_to_lose = 3
+const steps_per_second = 60
+const most_steps = 5 * 60 * steps_per_second
+
+// A world rolls its dice from this many seeds in a row.
+const seeds_per_world: u32 = 3
+
+pub type Ending = won | too_many_alarms | out_of_time
+
+pub type Raid { pub readonly world: World, seed: u32, steps: Int = 0 }
+
+// By the opening's hour, an unlucky flock may have no guard yet, or have wandered up to the den.
+// The next seed is tried then.
+pub fn Raid.new(first_seed: u32) -> Raid {
+  var seed = first_seed
+  loop {
+    world = World.opening(seed: seed, is_raid: true)
+    if is_fair_start(world) { return Raid { world, seed } }
+    seed = seed +% seeds_per_world
+  }
+}
+
+fn is_fair_start(world: World) -> Bool {
+  world.watch.sentries.any(sentry => sentry.openness == 1)
+    and world.hunt.witnesses.is_empty()
+    and world.hunt.suspicion == 0
+    and world.hunt.alarms == 0
+}
+
+// A raid that starts from this seed has other luck than this one.
+pub fn Raid.next_seed(self) -> u32 { @seed +% seeds_per_world }
+
+pub fn Raid.ending(self) -> Ending? {
+  if @world.hunt.alarms >= alarms_to_lose { return :too_many_alarms }
+  if @world.hunt.feathers_home >= feathers_to_win { return :won }
+  if @steps >= most_steps { return :out_of_time }
+  none
+}
+
+pub fn Raid.is_over(self) -> Bool { @ending() is not none }
+
+pub fn Raid.seconds_played(self) -> Int { @steps / steps_per_second }
+
+pub fn Raid.seconds_left(self) -> Int { most_steps / steps_per_second - @seconds_played() }
+
+pub fn Raid.step(edit self) {
+  if @is_over() { return }
+  @world.step()
+  @steps += 1
+}
