@@ -1,8 +1,10 @@
 // A raid: a short game on a field of its own, in which the fox has to carry three feathers home.
-import ./world { World }
+import ./order { Order }
+import ./world { Refusal, World }
 
 pub const feathers_to_win = 3
 pub const alarms_to_lose = 3
+const most_uses = 3
 const steps_per_second = 60
 const most_steps = 5 * 60 * steps_per_second
 
@@ -11,7 +13,12 @@ const seeds_per_world: u32 = 3
 
 pub type Ending = won | too_many_alarms | out_of_time
 
-pub type Raid { pub readonly world: World, seed: u32, steps: Int = 0 }
+pub type Raid {
+  pub readonly world: World,
+  pub readonly uses_left: Int = most_uses,
+  seed: u32,
+  steps: Int = 0,
+}
 
 // By the opening's hour, an unlucky flock may have no guard yet, or have wandered up to the den.
 // The next seed is tried then.
@@ -51,4 +58,18 @@ pub fn Raid.step(edit self) {
   if @is_over() { return }
   @world.step()
   @steps += 1
+}
+
+pub fn Raid.obey(edit self, order: Order) {
+  if @is_over() { return }
+  match order {
+    :lead_fox(_) => order.carry_out(edit @world)
+    :fell_tree(_) => fail Refusal.no_felling
+    :clear_bush(_) => fail Refusal.no_clearing
+    :plant_tree(_) | :plant_bush(_) | :call_rain(_) => {
+      if @uses_left == 0 { fail Refusal.no_uses }
+      order.carry_out(edit @world)
+      @uses_left -= 1
+    }
+  }
 }

@@ -46,6 +46,22 @@ fn last_dash(home: Int, alarms: Int, paces: F32, suspicion: F32, steps: Int = 60
   Raid { world, seed: 0, steps }
 }
 
+fn check_stands_still(edit raid: Raid) {
+  (ended, at) = (copy raid, vec2(90, 10))
+  for order in [
+    Order.lead_fox(at),
+    :plant_tree(at),
+    :plant_bush(at),
+    :call_rain(at),
+    :fell_tree(0),
+  ] {
+    raid.obey(order)
+    run_for(edit raid, 2)
+  }
+
+  expect raid == ended
+}
+
 test "the third feather home wins, and the second doesn't" {
   (home, ending) = each((1, none), (2, some(Ending.won)))
   var raid = last_dash(home, 2, 2.01, 0)
@@ -59,10 +75,7 @@ test "a ring that closes in the very step that the third feather arrives loses t
   raid.step()
   expect (raid.world.hunt.fox.at - land.den).length() < 2
   expect raid.ending() == :too_many_alarms and counts_of(raid) == (2, 3, 290)
-
-  ended = copy raid
-  run_for(edit raid, 10)
-  expect raid == ended
+  check_stands_still(edit raid)
 }
 
 test "an earlier alarm in the step that a feather arrives loses just the feather" {
@@ -83,10 +96,7 @@ test "in the step that makes five minutes, an alarm comes first, then a feather,
   raid.step()
   expect raid.ending() == ending and raid.world.hunt.feathers_home == home
   expect raid.seconds_left() == 0 and raid.seconds_played() == 300
-
-  ended = copy raid
-  run_for(edit raid, 10)
-  expect raid == ended
+  check_stands_still(edit raid)
 }
 
 test "a fox that's a step short at five minutes would have been home in the next" {

@@ -170,7 +170,7 @@ pub fn cancel(event: PointerEvent) {
 
 fn use_tool(at: Vec2) {
   @is_paused = false
-  _ = @tool.tap(edit @world, at) catch refusal {
+  _ = @tool.order_at(@world, at).carry_out(edit @world) catch refusal {
     toasts.show(explain(refusal), kind: :warning, duration: 3s)
   }
 }
@@ -180,6 +180,9 @@ table explain(refusal: Refusal) -> Str {
   :no_room       => "There's no room for it there."
   :too_many      => "The field can't take any more. Tap one to remove it."
   :no_clouds     => "The clouds are spent. Wait for a shower to pass."
+  :no_felling    => "No tree can be felled in a raid."
+  :no_clearing   => "No bush can be cleared in a raid."
+  :no_uses       => "This raid's three uses are spent."
 }
 
 // ## The keyboard

@@ -5,6 +5,7 @@ import ../art/light { Light }
 import ../art/limb { limbs_of }
 import ../art/picture
 import ../life/grove { Tree }
+import ../order { Order }
 import ../world { World }
 
 // Limbs are thin, so a tap within this many paces of one counts.
@@ -17,17 +18,17 @@ pub table Tool | label: Str | hint: Str {
   rain         | "Rain"     | "Tap to call a shower. The flock will come for the seeds that it ripens."
 }
 
-pub fn Tool.tap(self, edit world: World, at: Vec2) {
+pub fn Tool.order_at(self, world: World, at: Vec2) -> Order {
   match self {
-    :fox => world.lead_fox(at)
-    :rain => world.call_rain(at)
+    :fox => :lead_fox(at)
+    :rain => :call_rain(at)
     :tree => match tree_at(world, picture.place(at)) {
-      some(tree) => world.fell_tree(tree.id)
-      none => world.plant_tree(at)
+      some(tree) => :fell_tree(tree.id)
+      none => :plant_tree(at)
     }
     :bush => match bush_at(world, picture.place(at)) {
-      some(index) => world.clear_bush(index)
-      none => world.plant_bush(at)
+      some(index) => :clear_bush(index)
+      none => :plant_bush(at)
     }
   }
 }

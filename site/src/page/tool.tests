@@ -2,7 +2,10 @@ import shading { vec2 }
 import ../art/figure { Figure, figures_of }
 import ../art/light { Light }
 import ../life/dice { Dice }
+import ../raid { Raid }
 import ../world { Refusal }
+
+fn Tool.tap(self, edit world: World, at: Vec2) { @order_at(world, at).carry_out(edit world) }
 
 // The place on the field that a tap points at, if it's this far across and up from a plant's foot.
 fn above(foot: Vec2, across: F32, up: F32) -> Vec2 { foot + vec2(across, -up / picture.squash) }
@@ -100,4 +103,46 @@ test "a tap on open ground close to a plant removes nothing, and plants another"
   before = feet_in(world, tool)
   tool.tap(edit world, at)
   expect feet_in(world, tool) == before + [at]
+}
+
+// ## In a raid
+
+fn Tool.tap_in(self, edit raid: Raid, at: Vec2) { raid.obey(@order_at(raid.world, at)) }
+
+// Trees, bushes, showers and uses left.
+fn stock_of(raid: Raid) -> (Int, Int, Int, Int) {
+  world = raid.world
+  (world.grove.trees.size, world.scrub.bushes.size, world.weather.showers.size, raid.uses_left)
+}
+
+test "a raid allows three uses in all, removes nothing, and charges nothing for a refusal" {
+  var raid = Raid(1)
+  expect Tool.bush.tap_in(edit raid, vec2(116, 45)) fails Refusal.no_clearing
+  expect Tool.tree.tap_in(edit raid, vec2(13, 26)) fails Refusal.no_felling
+  expect Tool.rain.tap_in(edit raid, vec2(64, 81)) fails Refusal.off_the_field
+  expect Tool.tree.tap_in(edit raid, vec2(116, 45)) fails Refusal.no_room
+  expect stock_of(raid) == (7, 33, 0, 3)
+
+  Tool.tree.tap_in(edit raid, vec2(30, 18))
+  expect stock_of(raid) == (8, 33, 0, 2)
+  Tool.bush.tap_in(edit raid, vec2(20, 50))
+  Tool.rain.tap_in(edit raid, vec2(100, 20))
+  expect stock_of(raid) == (8, 34, 1, 0)
+
+  for tool in [Tool.tree, :bush, :rain] {
+    expect tool.tap_in(edit raid, vec2(90, 10)) fails Refusal.no_uses
+  }
+
+  Tool.fox.tap_in(edit raid, vec2(22, 65))
+  for _ in 0..120 { raid.step() }
+  expect stock_of(raid) == (8, 34, 1, 0)
+  expect (raid.world.hunt.fox.at - vec2(22, 65)).length() < 0.2
+}
+
+test "a raid's three uses may all be of one tool" {
+  (tool, stock) =
+    each((Tool.tree, (10, 33, 0, 0)), (Tool.bush, (7, 36, 0, 0)), (Tool.rain, (7, 33, 3, 0)))
+  var raid = Raid(1)
+  for k in 0..3 { tool.tap_in(edit raid, vec2(20 + F32(k) * 18, 2)) }
+  expect stock_of(raid) == stock
 }
