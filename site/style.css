@@ -45,9 +45,15 @@ canvas { position: fixed; inset: 0; width: 100%; height: 100%; touch-action: non
 
 .help { max-width: 36rem; }
 .help h2 { outline: none; }
+.help h3 { margin-block: 1rem 0; }
 .help p { margin-block: 0.6rem; color: inherit; }
 
 .no-gpu { position: fixed; inset: 45% auto auto 50%; translate: -50%; }
+
+/* A raid's clock doesn't wait for a toast to get off the tools. */
+@media (max-width: 76rem) {
+  .toasts { --toasts-inset: auto auto 4.4rem 1rem; }
+}
 
 @media (max-width: 60rem), (max-height: 32rem) {
   .masthead { padding: 0.5rem 0.9rem 1rem; }
@@ -65,7 +71,8 @@ canvas { position: fixed; inset: 0; width: 100%; height: 100%; touch-action: non
 @media (max-width: 36rem) {
   .tallies { flex: 1 100%; justify-content: space-between; }
   /* This has room for two lines of hint, so that a shorter one doesn't move the picture. */
-  .toolbar { min-height: 7.3rem; }
-  .tools button:not(.icon) { flex-direction: column; gap: 0; height: auto; padding: 0.3rem 0.7rem; font-size: 0.75rem; }
+  .toolbar { min-height: 7.5rem; }
+  .tools { gap: 0; }
+  .tools button:not(.icon) { flex-direction: column; gap: 0; width: min(3rem, 12.6vw); min-width: 0; height: auto; padding: 0.3rem 0; font-size: 0.75rem; }
   .toasts { --toasts-inset: auto auto 7rem 1rem; }
 }

@@ -7,7 +7,7 @@ import ./life/dice { Dice }
 import ./life/land
 import ./page/looking {
   color_of, colors_in, draw_frame, hold, is_earth, is_fur, is_gold, is_leaf, is_plumage, is_warning,
-  open_field, shows_trunk, tap,
+  open_field, shows_trunk, tallies, tap,
 }
 import ./page/tool { Tool }
 import ./world { World }
@@ -146,8 +146,6 @@ test "a tree and a bush stand where they're planted, until they're tapped again"
     expect is_earth(ground) or is_gold(ground)
   }
 }
-
-fn tallies(tab: BrowserTab) -> List<Text> { tab.texts(css(".tallies dd")) }
 
 test "the tallies follow the world, which starts paused for someone who wants less motion" {
   set_time_limit(480s)

@@ -153,7 +153,14 @@ spec fn World.is_fox_in_view(self) -> Bool {
 
 // ## What the viewer can change
 
-pub type Refusal = off_the_field | no_room | too_many | no_clouds | no_felling | no_clearing | no_uses
+pub type Refusal =
+  | off_the_field
+  | no_room
+  | too_many
+  | no_clouds
+  | no_felling
+  | no_clearing
+  | no_uses
 
 pub fn World.lead_fox(edit self, to: Vec2) { @hunt.lead_fox(to) }
 

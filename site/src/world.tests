@@ -785,12 +785,23 @@ test "just the birds with a clear line see the fox and cry out, while the viewer
 
 // ## Stealing in a raid
 
-// The feeders stand still, and keep their heads as they are. Bird 0 is on the tree at `post`, if there's one.
-pub fn staged_world(feeders: [Vec2], post: Vec2? = none, is_looking_up: Bool = false, is_raid: Bool = true) -> World {
+// The feeders stand still, and keep their heads as they are. Bird 0 is on the tree at `post`, if
+// there's one.
+pub fn staged_world(
+  feeders: [Vec2],
+  post: Vec2? = none,
+  is_looking_up: Bool = false,
+  is_raid: Bool = true,
+) -> World {
   var world = World(flock_size: feeders.size + 1, is_raid: is_raid)
   put_fox(edit world, vec2(127, 79))
   for id in 0..=feeders.size {
-    put_feeder(edit world.flock, id, if id == 0 { vec2(100, 2) } else { feeders[id - 1] }, is_looking_up)
+    put_feeder(
+      edit world.flock,
+      id,
+      if id == 0 { vec2(100, 2) } else { feeders[id - 1] },
+      is_looking_up,
+    )
   }
 
   if world.grove.trees.first_where(tree => tree.at == post) is some(tree) {

@@ -33,7 +33,9 @@ pub fn Fox.leap_at(edit self, prey: Vec2) {
 
 pub fn Fox.has_landed(self) -> Bool { @gait == :leaping and @gait_seconds >= leap_seconds }
 
-pub fn Fox.halt(edit self) { (@gait, @gait_seconds, @velocity) = (:prowling, 0, Vec2.zero()) }
+pub fn Fox.halt(edit self) {
+  (@gait, @gait_seconds, @velocity) = (:prowling, 0, Vec2.zero())
+}
 
 pub fn Fox.bolt_to(edit self, refuge: Vec2, leeway: F32) {
   (@gait, @gait_seconds, @goal, @leeway) = (:bolting, 0, land.keep_inside(refuge), leeway)

@@ -188,8 +188,8 @@ fn Hunt.be_spotted(edit self, flock: Flock, scrub: Scrub, duty: Duty) -> Outcry?
   Outcry { alarm, witness, lost_feather: false }
 }
 
-// Even a bird that's bitten only raises the alarm if it can see what bit it. In a raid, a sentry has
-// to see the fox as well.
+// Even a bird that's bitten only raises the alarm if it can see what bit it. In a raid, a sentry
+// has to see the fox as well.
 fn Hunt.bite(edit self, edit flock: Flock, watch: Watch, scrub: Scrub, duty: Duty) -> Outcry? {
   // A bite empties the ring, so it mustn't take the place of the alarm that a closed one raises.
   proved require @suspicion != 1
@@ -206,7 +206,12 @@ fn Hunt.bite(edit self, edit flock: Flock, watch: Watch, scrub: Scrub, duty: Dut
   flock.pluck(prey)
   witness = feeder_at(flock.birds[prey].at)
   may_cry = not @is_raid or watch.covers(@fox.at, scrub)
-  alarm = if may_cry { Alarm.raise(witness.eye, land.to_point(@fox.at), scrub.cover) } else { none }
+  alarm = if may_cry {
+    Alarm.raise(witness.eye, land.to_point(@fox.at), scrub.cover)
+  } else {
+    none
+  }
+
   if not @is_raid {
     @retreat(flock, scrub, duty)
     (@fox.has_feather, @stalker) = (true, Stalker(is_cocky: true))

@@ -42,7 +42,14 @@ pub fn Stalker.stop_on_arrival(edit self, fox: Vec2) {
   }
 }
 
-pub fn Stalker.hunt_if_idle(edit self, seconds: F32, fox: Vec2, flock: Flock, watch: Watch, scrub: Scrub) {
+pub fn Stalker.hunt_if_idle(
+  edit self,
+  seconds: F32,
+  fox: Vec2,
+  flock: Flock,
+  watch: Watch,
+  scrub: Scrub,
+) {
   @wait -= seconds
   if @wait > 0 { return }
   @wait = seconds_between_moves

@@ -24,6 +24,13 @@ pub type Camera {
 
 pub fn Camera.new() -> Camera { Camera {} }
 
+// A new camera in the same window, with the fox in view.
+pub fn Camera.reopened(self, fox: Vec2) -> Camera {
+  var camera = Camera { window: @window, toolbar_height: @toolbar_height }
+  camera.track_fox(fox)
+  camera
+}
+
 // The picture runs on behind the toolbar.
 pub fn Camera.view(self) -> Camera2d {
   Camera2d {

@@ -3,7 +3,7 @@ import widgets/shortcuts { Command }
 import ./stage
 import ./tool { Tool }
 
-pub type Action = choose(Tool) | use_tool | pause | zoom_in | zoom_out | help
+pub type Action = choose(Tool) | use_tool | raid | leave | pause | zoom_in | zoom_out | help
 
 pub live commands: List<Command<Action>> = Tool.all.map(tool => Command {
   id: Action.choose(tool),
@@ -12,6 +12,8 @@ pub live commands: List<Command<Action>> = Tool.all.map(tool => Command {
 })
   + [
     Command { id: Action.use_tool, label: "Use the tool at the aim, or beside the fox", keys: "e" },
+    Command { id: Action.raid, label: "Start a raid", keys: "r" },
+    Command { id: Action.leave, label: "Leave the raid", keys: "l" },
     Command { id: Action.pause, label: "Pause or play", keys: "p" },
     Command { id: Action.zoom_in, label: "Zoom in", keys: "plus" },
     Command { id: Action.zoom_out, label: "Zoom out", keys: "-" },
@@ -36,6 +38,8 @@ pub fn key_down(event: KeyEvent) {
   match chosen {
     :choose(tool) => stage.choose(tool)
     :use_tool => stage.use_tool_at_aim()
+    :raid => stage.start_raid()
+    :leave => stage.leave_raid()
     :pause => stage.toggle_pause()
     :zoom_in => stage.zoom_by(2)
     :zoom_out => stage.zoom_by(0.5)

@@ -2,27 +2,32 @@
 import icons { Drawing, Icon }
 import extra/zoomable/buttons
 import ./commands
+import ./raiding { Counts }
 import ./stage
 import ./tool { Tool }
 
 pub view Masthead() {
-  live birds = stage.world.flock.birds
-  live at_ease =
-    @birds.count(bird => bird.activity == :feeding and bird.is_relaxed) * 20 / @birds.size * 5
-
   <header class="masthead" class.over-ground={stage.camera.zoom > 1.1}>
     <hgroup>
       <h1>"Who Takes the Lookout"</h1>
       <p>"Full birds keep watch. Hungry birds come down. Gold ground is watched."</p>
     </hgroup>
-    <dl class="tallies">
-      <div><dt>"On watch"</dt><dd>{stage.world.watch.sentries.size}</dd></div>
-      <div><dt>"At ease"</dt><dd>"{@at_ease}%"</dd></div>
-      <div><dt>"Turns"</dt><dd>{stage.world.watch.turns}</dd></div>
-      <div><dt>"Fox foiled"</dt><dd>{stage.world.hunt.times_foiled}</dd></div>
-      <div><dt>"Feathers"</dt><dd>{stage.world.hunt.feathers}</dd></div>
-    </dl>
+    if stage.game.raid is some(raid) { <Counts raid={raid}/> } else { <Tallies/> }
   </header>
+}
+
+view Tallies() {
+  live birds = stage.game.own_field.flock.birds
+  live at_ease =
+    @birds.count(bird => bird.activity == :feeding and bird.is_relaxed) * 20 / @birds.size * 5
+
+  <dl class="tallies">
+    <div><dt>"On watch"</dt><dd>{stage.game.own_field.watch.sentries.size}</dd></div>
+    <div><dt>"At ease"</dt><dd>"{@at_ease}%"</dd></div>
+    <div><dt>"Turns"</dt><dd>{stage.game.own_field.watch.turns}</dd></div>
+    <div><dt>"Fox foiled"</dt><dd>{stage.game.own_field.hunt.times_foiled}</dd></div>
+    <div><dt>"Feathers"</dt><dd>{stage.game.own_field.hunt.feathers}</dd></div>
+  </dl>
 }
 
 table icon_of(tool: Tool) -> Drawing {
@@ -36,12 +41,27 @@ pub view Toolbar() {
   live pause_label = if stage.is_paused { "Play" } else { "Pause" }
 
   <footer class="toolbar">
-    <p class="hint">{stage.tool.hint}</p>
+    <p class="hint">
+      if stage.game.raid is some(raid) {
+        {raiding.hint(raid, stage.tool)}
+      } else {
+        {stage.tool.hint}
+      }
+    </p>
     <div class="tools">
       for tool in Tool.all {
         <button class="ghost" aria-pressed={stage.tool == tool} on.click={stage.choose(tool)}>
           <Icon name={icon_of(tool)}/>
           {tool.label}
+        </button>
+      }
+      if stage.game.raid is none {
+        <button class="ghost" on.click={stage.start_raid()}>
+          <Icon name={icons.feather}/>"Raid"
+        </button>
+      } else {
+        <button class="ghost" on.click={stage.leave_raid()}>
+          <Icon name={icons.log_out}/>"Leave"
         </button>
       }
       <button

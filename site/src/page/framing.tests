@@ -5,7 +5,9 @@ import test_tabs { BoundingBox, BrowserTab, TestColor, css, wait }
 import ../art/picture
 import ../world { World }
 import ./camera { Camera }
-import ./looking { blank_window, draw_frame, is_fur, is_leaf, is_plumage, open_field }
+import ./looking {
+  blank_window, draw_frame, is_fur, is_leaf, is_plumage, open_field, open_with_seed,
+}
 import ./tool { Tool }
 
 with test_tabs
@@ -133,6 +135,35 @@ test "zoomed out, no control covers the field or the fox, in any window and with
   }
 }
 
+fn Framing.holds_all(self, tab: BrowserTab, selector: Str) -> Bool {
+  boxes = tab.bounding_boxes(css(selector))
+  not boxes.is_empty() and boxes.all(box => @holds(box))
+}
+
+test "a raid's counts and controls fit any window, and leave the field where it was" {
+  set_time_limit(1200s)
+  tab = open_with_seed(1000, has_touch: each(false, true))
+  tab.set_frame_rate(1)
+  var framings = List<Framing>()
+  for (width, height) in windows() {
+    tab.resize(width, height)
+    framings.push(framing_of(tab))
+    expect framing_of(tab).holds_all(tab, ".tools button")
+  }
+
+  tab.click("Raid")
+  tab.click("Pause")
+  for k, (width, height) in windows() {
+    tab.resize(width, height)
+    field = framings[k].box_around(vec2(0.5, 0.5), vec2(127.5, 79.5))
+    expect framings[k].holds_all(tab, ".tallies dt, .tallies dd, .tools button")
+    for key in ["1", "2", "3", "4"] {
+      tab.press(key)
+      expect not is_under_controls(tab, field) and framing_of(tab) == framings[k]
+    }
+  }
+}
+
 // ## Keeping the fox in view
 
 fn Framing.shows_bird(self, tab: BrowserTab, at: Vec2, height: F32) -> Bool {
@@ -159,6 +190,20 @@ test "the first frame has the fox and its whole ring, a sentry and part of the f
   tab.set_gpu_drawing(true)
   tab.visit("/")
   check_opening(tab)
+}
+
+test "a raid opens with the fox and its whole ring in view, wherever the viewer was looking" {
+  set_time_limit(480s)
+  (width, height) = each((320, 568), (844, 390), (1280, 780))
+  tab = open_field(width: width, height: height)
+  tab.press("+")
+  for _ in 0..60 { tab.press("shift+right") }
+  wait(100ms)
+  tab.press("r")
+  draw_frame(tab)
+  framing = framing_of(tab)
+  expect framing.holds(framing.box_around(vec2(27, 63), vec2(27, 63)))
+  expect framing.colors_at(tab, vec2(27, 63), 0.6).any(is_fur)
 }
 
 test "a turn of the wheel while the page waits for its GPU doesn't open it on some other ground" {

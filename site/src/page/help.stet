@@ -16,6 +16,17 @@ pub view Help() {
     <p>
       "The fox is after a tail feather. Its ring fills while any bird can see it, and the alarm goes up when the ring closes. Hide in the bushes, and wait for a change of guard. Left alone, it hunts by itself."
     </p>
+    <h3>"Raids"</h3>
+    <p>
+      "A raid is a short game on a fresh field, while yours waits. Carry three feathers home to the den, one at a time, before the third alarm and within five minutes."
+    </p>
+    <p>
+      "Bite where no sentry can see the fox, and the bird won't cry out. Any alarm loses the feather that the fox has. Pale blue ground is in sight of a feeder that has its head up."
+    </p>
+    <p>
+      "You have three uses of Tree, Bush and Rain in all, and can't fell or clear anything. The clock stops while you pause or read this."
+    </p>
+    <h3>"Controls"</h3>
     <p>"The arrow keys lead the fox, and with Shift they aim the tool. Scroll or pinch to zoom."</p>
     <shortcuts.Sheet commands={commands.commands}/>
     <footer>

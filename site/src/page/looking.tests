@@ -12,6 +12,23 @@ pub fn open_field(width: Int = 1024, height: Int = 717) -> BrowserTab {
   tab
 }
 
+// The page takes its first raid's seed from the clock. A touch screen gets larger buttons.
+pub fn open_with_seed(
+  seed: u32,
+  width: Int = 1024,
+  height: Int = 717,
+  has_touch: Bool = false,
+) -> BrowserTab {
+  tab = blank_window(width, height, is_still: true)
+  if has_touch { tab.add_touch_screen() }
+  wait(Duration.from_ms(seed -% u32.wrap(Clock.now().ms())))
+  tab.visit("/")
+  wait(300ms)
+  tab
+}
+
+pub fn tallies(tab: BrowserTab) -> List<Text> { tab.texts(css(".tallies dd")) }
+
 pub fn blank_window(width: Int, height: Int, is_still: Bool) -> BrowserTab {
   tab = open_blank_tab()
   tab.add_gpu()

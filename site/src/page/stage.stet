@@ -8,9 +8,12 @@ import shading { Vec2, vec2 }
 import extra/gestures
 import widgets/toasts
 import ../art/scene
+import ../game { Game }
 import ../life/land
-import ../world { Refusal, World, step_seconds }
+import ../order { Order }
+import ../world { Refusal, step_seconds }
 import ./camera { Camera }
+import ./commands
 import ./tool { Tool }
 
 const camera_patience: F32 = 10
@@ -22,11 +25,19 @@ const aim_step: F32 = 1.5
 const pinch_spread = 200ms
 
 pub var has_gpu: Bool? = none
-pub var world = World.opening()
+pub var game = Game(u32.wrap(Clock.now().ms()))
 pub var tool = Tool.fox
 pub var is_paused = Window.matches_media("(prefers-reduced-motion: reduce)")
 
+// The help stops a raid, though the viewer's own field goes on behind it.
+live is_still = @is_paused or @game.is_over() or (@game.raid is not none and commands.shows_help)
+
 pub var camera = Camera()
+
+// How the viewer had set the page up, which a raid gives back along with their field.
+data Setup { tool: Tool, is_paused: Bool, camera: Camera }
+
+var own_setup: Setup? = none
 
 // The camera stays where the viewer has put it for this many more seconds.
 var camera_rest: F32 = 0
@@ -69,30 +80,30 @@ pub fn play(canvas: HTMLCanvasElement) {
     graphics.resize_to_display(canvas, most_pixels: 3_000_000)
     toolbar = page.rect(".toolbar") else continue
     @camera.resize(vec2(F32(canvas.client_width), F32(canvas.client_height)), F32(toolbar.height))
-    if not @is_paused { unspent += seconds }
+    if not @is_still { unspent += seconds }
     while unspent >= step_seconds {
       step()
       unspent -= step_seconds
     }
 
     aim_camera(seconds)
-    @camera.track_fox(@world.hunt.fox.at)
-    scene.draw(@world, @aim, @camera.view(), canvas)
+    @camera.track_fox(@game.world().hunt.fox.at)
+    scene.draw(@game.world(), @aim, @camera.view(), canvas)
   }
 }
 
 fn step() {
   if @leash is some(pointer) and not take_up_leash.running {
-    @world.lead_fox(@camera.ground_at(pointer))
+    give(:lead_fox(@camera.ground_at(pointer)))
   }
 
   var heading = Vec2.zero()
   for arrow in @arrows { heading += arrow }
   if heading != Vec2.zero() {
-    @world.lead_fox(@world.hunt.fox.at + heading.normalize_or_zero() * 2.5)
+    give(:lead_fox(@game.world().hunt.fox.at + heading.normalize_or_zero() * 2.5))
   }
 
-  @world.step()
+  @game.step()
 }
 
 // A window that can't show the whole field follows the keyboard's aim, or the fox while it's led.
@@ -100,9 +111,9 @@ fn step() {
 fn aim_camera(seconds: F32) {
   @camera_rest = max(@camera_rest - seconds, 0)
   if @aim is some(at) { return @camera.bring_into_view(at) }
-  if @is_paused { return }
-  (fox, flock) = (@world.hunt.fox.at, @world.flock.pasture.center)
-  if @world.hunt.stalker.viewers_destination() is not none {
+  if @is_still { return }
+  (fox, flock) = (@game.world().hunt.fox.at, @game.world().flock.pasture.center)
+  if @game.world().hunt.stalker.viewers_destination() is not none {
     @camera.follow_fox(fox, seconds)
     @camera_rest = camera_patience
   } else if @camera_rest == 0 and @camera.zoom == 1 {
@@ -116,6 +127,31 @@ pub fn choose(chosen: Tool) { (@tool, @leash) = (chosen, none) }
 
 pub fn toggle_pause() { @is_paused = not @is_paused }
 
+// ## Raids
+
+pub fn start_raid() {
+  if @game.raid is not none and not @game.is_over() { return }
+  if @game.raid is none {
+    @own_setup = Setup { tool: @tool, is_paused: @is_paused, camera: @camera }
+  }
+
+  @game.start_raid()
+  set_up(Setup { tool: :fox, is_paused: false, camera: @camera.reopened(land.den) })
+}
+
+pub fn leave_raid() {
+  setup = @own_setup.take() else return
+  @game.leave_raid()
+  set_up(setup)
+}
+
+// A finger or a key that's still down was meant for the other field.
+fn set_up(setup: Setup) {
+  (@tool, @is_paused, @camera) = (setup.tool, setup.is_paused, setup.camera)
+  (@pointers, @leash, @arrows, @aim) = (gestures.Pointers.new(), none, [], none)
+  @camera_rest = camera_patience
+}
+
 // ## The pointer
 
 fn position_of(event: PointerEvent) -> Vec2 { vec2(F32(event.x), F32(event.y)) }
@@ -125,7 +161,7 @@ pub fn press(event: PointerEvent) {
   @aim = none
 
   // A second finger means a pinch, so if the first has set the fox going, that wasn't meant.
-  if @leash is not none and not take_up_leash.running { @world.lead_fox(@world.hunt.fox.at) }
+  if @leash is not none and not take_up_leash.running { give(:lead_fox(@game.world().hunt.fox.at)) }
   is_leading = @tool == :fox and @pointers.count() == 1 and event.button == 0
   @leash = if is_leading { position_of(event) } else { none }
   if is_leading { take_up_leash(event.touch) }
@@ -168,11 +204,20 @@ pub fn cancel(event: PointerEvent) {
   @pointers.cancel(event)
 }
 
+// In a raid a refused tap costs nothing, so it doesn't start the clock again.
 fn use_tool(at: Vec2) {
-  @is_paused = false
-  _ = @tool.order_at(@world, at).carry_out(edit @world) catch refusal {
+  is_obeyed = give(@tool.order_at(@game.world(), at))
+  if is_obeyed or @game.raid is none { @is_paused = false }
+}
+
+// Returns false if the order is refused, and tells the viewer why.
+fn give(order: Order) -> ignorable Bool {
+  @game.obey(order) catch refusal {
     toasts.show(explain(refusal), kind: :warning, duration: 3s)
+    return false
   }
+
+  true
 }
 
 table explain(refusal: Refusal) -> Str {
@@ -221,7 +266,8 @@ task release_arrows_on_blur {
 }
 
 fn aimed_at() -> Vec2 {
-  @aim else (@world.hunt.fox.at + vec2(@world.hunt.fox.facing * 4, 0))
+  fox = @game.world().hunt.fox
+  @aim else (fox.at + vec2(fox.facing * 4, 0))
 }
 
 pub fn use_tool_at_aim() { use_tool(aimed_at()) }

@@ -1,0 +1,28 @@
+// What the controls say during a raid.
+import ../raid { Raid, alarms_to_lose, feathers_to_win }
+import ./tool { Tool }
+
+pub view Counts(raid: Raid) {
+  <dl class="tallies">
+    <div><dt>"Feathers home"</dt><dd>"{raid.world.hunt.feathers_home}/{feathers_to_win}"</dd></div>
+    <div><dt>"Alarms"</dt><dd>"{raid.world.hunt.alarms}/{alarms_to_lose}"</dd></div>
+    <div><dt>"Time left"</dt><dd>{on_clock(raid.seconds_left())}</dd></div>
+    <div><dt>"Uses left"</dt><dd>{raid.uses_left}</dd></div>
+  </dl>
+}
+
+fn on_clock(seconds: Int) -> Text { "{seconds / 60}:{(seconds % 60).zero_pad(2)}" }
+
+pub fn hint(raid: Raid, tool: Tool) -> Str {
+  hunt = raid.world.hunt
+  match tool {
+    :fox if hunt.fox.gait == :bolting =>
+      "The fox is running for cover. Lead it again once it stops."
+    :fox if hunt.is_carrying() => "Carry the feather home to the den. An alarm would lose it."
+    :fox => "Lead the fox through the shadows, to a feeder that's off the gold."
+    _ if raid.uses_left == 0 => "No uses are left. Choose Fox, and lead it."
+    :tree => "Tap to spend a use on a dead tree, which tempts a lookout."
+    :bush => "Tap to spend a use on a bush, which casts a shadow."
+    :rain => "Tap to spend a use on a shower, which draws the flock."
+  }
+}

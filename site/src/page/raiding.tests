@@ -1,0 +1,156 @@
+// Raids as the viewer plays them. Where a test has a raid of its own with the same seed, that says
+// what the page has to show.
+import shading { vec2 }
+import test_tabs { BrowserTab, TestColor, becomes_true, css, wait }
+import ./looking {
+  color_of, draw_frame, hold, is_fur, is_leaf, is_plumage, open_field, open_with_seed, shows_trunk,
+  tallies, tap,
+}
+
+with test_tabs
+
+const fresh_counts: List<Text> = ["0/3", "0/3", "5:00", "3"]
+
+fn hint_of(tab: BrowserTab) -> Text { tab.texts(css(".hint")).join("") }
+
+// Enough pixels to tell one flock from another, or one hour from the next.
+fn picture_of(tab: BrowserTab) -> List<TestColor> {
+  draw_frame(tab)
+  List.filled_by(300, k => color_of(tab, vec2(F32(5 + k % 20 * 6), F32(k / 20 * 6 - 10))))
+}
+
+test "a raid has a fresh field and its own counts, and leaving it gives the viewer's field back" {
+  set_time_limit(480s)
+  tab = open_with_seed(1000)
+  (tree, bush) = (vec2(122, 58), vec2(120, 22))
+  tab.click("Tree")
+  tap(tab, tree)
+  tab.click("Bush")
+  tap(tab, bush)
+  wait(60s)
+  tab.click("Pause")
+  (own_picture, own_tallies) = (picture_of(tab), tallies(tab))
+  expect shows_trunk(tab, tree) and not is_leaf(color_of(tab, bush, 0.5))
+
+  tab.click("Raid")
+  expect tab.texts(css(".tallies dt")) == ["Feathers home", "Alarms", "Time left", "Uses left"]
+  expect tallies(tab) == fresh_counts and tab.attribute("Fox", "aria-pressed") == "true"
+  expect hint_of(tab) == "Lead the fox through the shadows, to a feeder that's off the gold."
+  first_picture = picture_of(tab)
+  expect not shows_trunk(tab, tree) and is_leaf(color_of(tab, bush, 0.5))
+  expect is_fur(color_of(tab, vec2(27, 63), 0.6))
+
+  tap(tab, vec2(22, 46))
+  expect becomes_true(10s, () => tallies(tab)[1] == "1/3")
+  expect hint_of(tab) == "The fox is running for cover. Lead it again once it stops."
+  tab.click("Leave")
+  expect tallies(tab) == own_tallies and picture_of(tab) == own_picture
+  expect tab.is_visible("Play") and tab.attribute("Bush", "aria-pressed") == "true"
+
+  tab.click("Raid")
+  expect tallies(tab) == fresh_counts and picture_of(tab) != first_picture
+}
+
+test "the page's first raid has the luck of the moment that it was opened" {
+  set_time_limit(480s)
+  seed: u32 = each(1000, 2000)
+  tab = open_with_seed(seed)
+  tab.press("r")
+  tab.press("p")
+  draw_frame(tab)
+  birds = Raid(seed).world.flock.birds
+  expect birds[..40].count(bird => is_plumage(color_of(tab, bird.at, bird.height + 0.55))) >= 28
+}
+
+test "a pause or the help stops a raid's clock, though the help doesn't stop the viewer's field" {
+  set_time_limit(480s)
+  tab = open_with_seed(1000)
+  tab.press("r")
+  wait(2500ms)
+  expect tallies(tab)[2] == "4:58"
+  tab.press("p")
+  wait(10s)
+  tab.press("p")
+  tab.press("?")
+  expect tab.has_text(css("dialog"), "Carry three feathers home to the den")
+  wait(10s)
+  expect tallies(tab)[2] == "4:58"
+  tab.press("escape")
+  wait(1s)
+  expect tallies(tab)[2] == "4:57"
+
+  tab.press("l")
+  tab.press("p")
+  tab.press("?")
+  before = tallies(tab)
+  expect becomes_true(60s, () => tallies(tab)[2] != before[2])
+}
+
+test "a refused tap in a raid says why, and costs no use and no time" {
+  set_time_limit(480s)
+  tab = open_with_seed(1000)
+  tab.click("Raid")
+  tab.click("Pause")
+  for (tool, at, reason) in [
+    ("Bush", vec2(116, 45), "No bush can be cleared in a raid."),
+    ("Tree", vec2(13, 26), "No tree can be felled in a raid."),
+    ("Rain", vec2(64, -6), "That's outside the field."),
+  ] {
+    tab.click(tool)
+    tap(tab, at)
+    expect tab.is_visible(reason)
+    wait(4s)
+    expect tallies(tab) == fresh_counts
+  }
+
+  for (tool, at, left) in [
+    ("Tree", vec2(30, 18), "2"),
+    ("Bush", vec2(20, 50), "1"),
+    ("Rain", vec2(100, 20), "0"),
+  ] {
+    tab.click(tool)
+    expect hint_of(tab).starts_with("Tap to spend a use")
+    tap(tab, at)
+    expect tallies(tab)[3] == left
+  }
+
+  tab.click("Bush")
+  tap(tab, vec2(90, 10))
+  expect tab.is_visible("This raid's three uses are spent.")
+  expect hint_of(tab) == "No uses are left. Choose Fox, and lead it."
+  toast = tab.bounding_box(css(".toast"))
+  expect not toast.overlaps(tab.bounding_box(css(".tools")))
+  tab.click("Fox")
+  tap(tab, vec2(22, 68))
+  wait(2s)
+  draw_frame(tab)
+  expect is_fur(color_of(tab, vec2(22, 68), 0.6)) and is_leaf(color_of(tab, vec2(20, 50), 0.5))
+  expect not is_leaf(color_of(tab, vec2(90, 10), 0.5))
+}
+
+// R is next to E, which uses the tool.
+test "R doesn't throw away a raid that's under way" {
+  set_time_limit(480s)
+  tab = open_with_seed(1000)
+  tab.press("r")
+  wait(2500ms)
+  tab.press("r")
+  expect tallies(tab)[2] == "4:58"
+}
+
+// Using a tool would end the pause that the viewer's field was left in.
+test "a press that began in a raid does nothing to the viewer's own field" {
+  set_time_limit(480s)
+  tab = open_field()
+  tab.press(each("1", "2"))
+  tab.press("r")
+  hold(tab, vec2(22, 46))
+  tab.key_down("up")
+  tab.press("l")
+  tab.pointer_up()
+  expect tab.is_visible("Play")
+  tab.press("p")
+  wait(5s)
+  draw_frame(tab)
+  expect is_fur(color_of(tab, vec2(27, 63), 0.6))
+}
