@@ -40,6 +40,31 @@ canvas { position: fixed; inset: 0; width: 100%; height: 100%; touch-action: non
 .tools { display: flex; gap: 0.15rem; padding: 0.3rem; border-radius: 1rem; background: var(--glass); pointer-events: auto; }
 .tools button { color: var(--cream); }
 .tools button[aria-pressed="true"] { color: #2b1420; background: var(--gold); }
+
+/* The card takes the tools' place, so the field stays where it is and all of it can be seen. */
+.under-card > :is(.hint, .tools) { visibility: hidden; }
+.raid-card {
+  position: absolute;
+  inset: 0.3rem 0.6rem 0.6rem;
+  display: flex;
+  flex-wrap: wrap;
+  align-content: center;
+  align-items: center;
+  justify-content: space-between;
+  gap: 0.3rem 1rem;
+  max-width: 32rem;
+  margin-inline: auto;
+  padding: 0 1rem;
+  border: 2px solid var(--gold);
+  border-radius: 1rem;
+  background: #241018;
+  pointer-events: auto;
+}
+.raid-card hgroup { display: block; margin: 0; }
+.raid-card h2 { margin: 0; color: var(--gold); font-size: 1.25rem; line-height: 1.2; }
+.raid-card p { margin: 0; color: inherit; font-size: 0.9rem; line-height: 1.3; }
+.raid-card footer { display: flex; gap: 0.5rem; }
+
 .zoom { pointer-events: auto; }
 .toasts { --toasts-inset: auto auto 1rem 1rem; }
 
@@ -72,6 +97,7 @@ canvas { position: fixed; inset: 0; width: 100%; height: 100%; touch-action: non
   .tallies { flex: 1 100%; justify-content: space-between; }
   /* This has room for two lines of hint, so that a shorter one doesn't move the picture. */
   .toolbar { min-height: 7.5rem; }
+  .raid-card { flex-flow: column; justify-content: center; text-align: center; }
   .tools { gap: 0; }
   .tools button:not(.icon) { flex-direction: column; gap: 0; width: min(3rem, 12.6vw); min-width: 0; height: auto; padding: 0.3rem 0; font-size: 0.75rem; }
   .toasts { --toasts-inset: auto auto 7rem 1rem; }

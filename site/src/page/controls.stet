@@ -2,7 +2,7 @@
 import icons { Drawing, Icon }
 import extra/zoomable/buttons
 import ./commands
-import ./raiding { Counts }
+import ./raiding { Card, Counts }
 import ./stage
 import ./tool { Tool }
 
@@ -40,7 +40,7 @@ table icon_of(tool: Tool) -> Drawing {
 pub view Toolbar() {
   live pause_label = if stage.is_paused { "Play" } else { "Pause" }
 
-  <footer class="toolbar">
+  <footer class="toolbar" class.under-card={stage.game.is_over()}>
     <p class="hint">
       if stage.game.raid is some(raid) {
         {raiding.hint(raid, stage.tool)}
@@ -81,6 +81,9 @@ pub view Toolbar() {
         <Icon name={icons.info}/>
       </button>
     </div>
+    if stage.game.raid is some(raid) and raid.ending() is some(ending) {
+      <Card raid={raid} ending={ending}/>
+    }
     <div class="zoom wide-only">
       <buttons.Buttons
         can_zoom_in={stage.camera.can_zoom_in()}

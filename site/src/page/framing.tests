@@ -3,11 +3,13 @@
 import shading { Vec2, vec2 }
 import test_tabs { BoundingBox, BrowserTab, TestColor, css, wait }
 import ../art/picture
+import ../raid { Raid, heading_for }
 import ../world { World }
 import ./camera { Camera }
 import ./looking {
-  blank_window, draw_frame, is_fur, is_leaf, is_plumage, open_field, open_with_seed,
+  blank_window, draw_frame, is_fur, is_leaf, is_plumage, open_field, open_with_seed, tallies,
 }
+import ./raiding { play }
 import ./tool { Tool }
 
 with test_tabs
@@ -140,17 +142,19 @@ fn Framing.holds_all(self, tab: BrowserTab, selector: Str) -> Bool {
   not boxes.is_empty() and boxes.all(box => @holds(box))
 }
 
+fn framings_of(tab: BrowserTab) -> List<Framing> {
+  windows().map(((width, height)) => {
+    tab.resize(width, height)
+    expect framing_of(tab).holds_all(tab, ".tools button")
+    framing_of(tab)
+  })
+}
+
 test "a raid's counts and controls fit any window, and leave the field where it was" {
   set_time_limit(1200s)
   tab = open_with_seed(1000, has_touch: each(false, true))
   tab.set_frame_rate(1)
-  var framings = List<Framing>()
-  for (width, height) in windows() {
-    tab.resize(width, height)
-    framings.push(framing_of(tab))
-    expect framing_of(tab).holds_all(tab, ".tools button")
-  }
-
+  framings = framings_of(tab)
   tab.click("Raid")
   tab.click("Pause")
   for k, (width, height) in windows() {
@@ -162,6 +166,46 @@ test "a raid's counts and controls fit any window, and leave the field where it 
       expect not is_under_controls(tab, field) and framing_of(tab) == framings[k]
     }
   }
+}
+
+// The fox runs straight at the birds, in the page's first raid.
+fn lose_raid(tab: BrowserTab) {
+  var raid = Raid(1000)
+  play(tab, edit raid, now => heading_for(now.world, false))
+  expect tab.texts(css(".raid-card h2")) == ["Raid lost: the third alarm"]
+}
+
+test "a raid's card fits any window, and takes the tools' place without moving the field" {
+  set_time_limit(1200s)
+  tab = open_with_seed(1000, has_touch: each(false, true))
+  framings = framings_of(tab)
+  tab.press("r")
+  lose_raid(tab)
+  for k, (width, height) in windows() {
+    tab.resize(width, height)
+    card = tab.bounding_box(css(".raid-card"))
+    expect framing_of(tab) == framings[k] and framings[k].holds(card)
+    expect not card.overlaps(framings[k].box_around(vec2(0.5, 0.5), vec2(127.5, 79.5)))
+    for part in tab.bounding_boxes(css(".raid-card :is(h2, p, button)")) {
+      expect part.x > card.x and part.x + part.width < card.x + card.width
+      expect part.y > card.y and part.y + part.height < card.y + card.height
+    }
+  }
+}
+
+test "a raid is started, started again from its card, and left, by taps or by keys alone" {
+  set_time_limit(480s)
+  (width, height) = each((320, 568), (844, 390), (1280, 780))
+  by_touch = each(true, false)
+  tab = open_with_seed(1000, width: width, height: height, has_touch: by_touch)
+  own_tallies = tallies(tab)
+  if by_touch { tab.tap("Raid") } else { tab.press("r") }
+  lose_raid(tab)
+  expect tallies(tab)[1] == "3/3" and tab.is_focused("Raid again")
+  if by_touch { tab.tap("Raid again") } else { tab.press("enter") }
+  expect tallies(tab) == ["0/3", "0/3", "5:00", "3"] and tab.count(css(".raid-card")) == 0
+  if by_touch { tab.tap("Leave") } else { tab.press("l") }
+  expect tallies(tab) == own_tallies
 }
 
 // ## Keeping the fox in view

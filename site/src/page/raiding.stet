@@ -1,5 +1,6 @@
-// What the controls say during a raid.
-import ../raid { Raid, alarms_to_lose, feathers_to_win }
+// What the controls say during a raid, and the card that ends it.
+import ../raid { Ending, Raid, alarms_to_lose, feathers_to_win }
+import ./stage
 import ./tool { Tool }
 
 pub view Counts(raid: Raid) {
@@ -25,4 +26,27 @@ pub fn hint(raid: Raid, tool: Tool) -> Str {
     :bush => "Tap to spend a use on a bush, which casts a shadow."
     :rain => "Tap to spend a use on a shower, which draws the flock."
   }
+}
+
+table headline(ending: Ending) -> Str {
+  :won             => "Raid won!"
+  :too_many_alarms => "Raid lost: the third alarm"
+  :out_of_time     => "Raid lost: out of time"
+}
+
+pub view Card(raid: Raid, ending: Ending) {
+  hunt = raid.world.hunt
+
+  <section class="raid-card" aria-label="How the raid ended">
+    <hgroup role="alert">
+      <h2>{headline(ending)}</h2>
+      <p>
+        "{hunt.feathers_home.with_noun("feather", "feathers")} home, {hunt.alarms.with_noun("alarm", "alarms")}, in {on_clock(raid.seconds_played())}"
+      </p>
+    </hgroup>
+    <footer>
+      <button class="primary" autofocus on.click={stage.start_raid()}>"Raid again"</button>
+      <button on.click={stage.leave_raid()}>"My field"</button>
+    </footer>
+  </section>
 }

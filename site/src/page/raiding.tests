@@ -1,7 +1,8 @@
 // Raids as the viewer plays them. Where a test has a raid of its own with the same seed, that says
 // what the page has to show.
-import shading { vec2 }
+import shading { Vec2, vec2 }
 import test_tabs { BrowserTab, TestColor, becomes_true, css, wait }
+import ../raid { heading_for, hold_for_a_moment }
 import ./looking {
   color_of, draw_frame, hold, is_fur, is_leaf, is_plumage, open_field, open_with_seed, shows_trunk,
   tallies, tap,
@@ -153,4 +154,87 @@ test "a press that began in a raid does nothing to the viewer's own field" {
   wait(5s)
   draw_frame(tab)
   expect is_fur(color_of(tab, vec2(27, 63), 0.6))
+}
+
+// ## The card
+
+fn arrows_for(heading: Vec2) -> List<Text> {
+  var keys = List<Text>()
+  if heading.x != 0 {
+    keys.push(if heading.x < 0 { "left" } else { "right" })
+  }
+
+  if heading.y != 0 {
+    keys.push(if heading.y < 0 { "up" } else { "down" })
+  }
+
+  keys
+}
+
+// Holds the same arrows in the page and in the test's own raid, for as long as `steer` chooses any.
+pub fn play(tab: BrowserTab, edit raid: Raid, steer: fn(Raid) -> Vec2?) {
+  var held = List<Text>()
+  while not raid.is_over() and steer(raid) is some(heading) {
+    keys = arrows_for(heading)
+    for key in held.filter(key => not keys.has(key)) { tab.key_up(key) }
+    for key in keys.filter(key => not held.has(key)) { tab.key_down(key) }
+    held = keys
+    wait(300ms)
+    hold_for_a_moment(edit raid, heading)
+  }
+
+  for key in held { tab.key_up(key) }
+}
+
+fn card_of(tab: BrowserTab) -> List<Text> { tab.texts(css(".raid-card :is(h2, p, button)")) }
+
+test "a raid is won by keys alone, and then nothing changes until the viewer leaves its card" {
+  set_time_limit(480s)
+  tab = open_with_seed(1100)
+  own_tallies = tallies(tab)
+  var raid = Raid(1100)
+  tab.press("r")
+  play(tab, edit raid, now => if now.world.hunt.is_carrying() {
+    none
+  } else {
+    heading_for(now.world, true)
+  })
+
+  expect hint_of(tab) == "Carry the feather home to the den. An alarm would lose it."
+  expect tallies(tab)[0] == "0/3" and tab.count(css(".raid-card")) == 0
+  play(tab, edit raid, now => heading_for(now.world, true))
+  card = card_of(tab)
+  expect card == ["Raid won!", "3 feathers home, 0 alarms, in 0:34", "Raid again", "My field"]
+  expect tallies(tab) == ["3/3", "0/3", "4:26", "3"]
+
+  last_picture = picture_of(tab)
+  for key in ["1", "2", "3", "4"] {
+    tab.press(key)
+    tap(tab, vec2(30, 18))
+    tab.press("shift+up")
+    tab.press("e")
+    tab.key_down("up")
+    wait(2500ms)
+    tab.key_up("up")
+  }
+
+  expect picture_of(tab) == last_picture and card_of(tab) == card
+  expect tallies(tab) == ["3/3", "0/3", "4:26", "3"] and tab.count(css(".toast")) == 0
+  tab.press_in("Raid again", "tab")
+  tab.press("enter")
+  expect tallies(tab) == own_tallies and tab.count(css(".raid-card")) == 0
+}
+
+test "a raid that reaches five minutes is lost on time" {
+  set_time_limit(480s)
+  tab = open_with_seed(1000)
+  tab.click("Raid")
+  tap(tab, vec2(12, 62))
+  wait(299s)
+  expect tallies(tab)[2] == "0:01" and tab.count(css(".raid-card")) == 0
+  wait(1s)
+  expect card_of(tab)[..2] == ["Raid lost: out of time", "0 feathers home, 0 alarms, in 5:00"]
+  expect tallies(tab) == ["0/3", "0/3", "0:00", "3"]
+  tab.press("r")
+  expect tallies(tab) == fresh_counts
 }

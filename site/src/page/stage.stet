@@ -104,6 +104,7 @@ fn step() {
   }
 
   @game.step()
+  if @game.is_over() { (@leash, @aim) = (none, none) }
 }
 
 // A window that can't show the whole field follows the keyboard's aim, or the fox while it's led.
@@ -162,7 +163,8 @@ pub fn press(event: PointerEvent) {
 
   // A second finger means a pinch, so if the first has set the fox going, that wasn't meant.
   if @leash is not none and not take_up_leash.running { give(:lead_fox(@game.world().hunt.fox.at)) }
-  is_leading = @tool == :fox and @pointers.count() == 1 and event.button == 0
+  is_leading =
+    @tool == :fox and @pointers.count() == 1 and event.button == 0 and not @game.is_over()
   @leash = if is_leading { position_of(event) } else { none }
   if is_leading { take_up_leash(event.touch) }
 }
@@ -235,6 +237,7 @@ table explain(refusal: Refusal) -> Str {
 pub fn hold_arrow(event: KeyEvent, is_down: Bool) {
   // These make the browser's own shortcuts, and a Mac reports no key coming up under Command.
   if event.ctrl or event.alt or event.meta { return release_arrows() }
+  if @game.is_over() { return }
   arrow = match event.key {
     "ArrowLeft" => vec2(-1, 0)
     "ArrowRight" => vec2(1, 0)
