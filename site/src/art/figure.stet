@@ -2,6 +2,7 @@
 // drawn in order from far to near.
 import shading { Quad, Rgba, Vec2, mix, smoothstep }
 import ../life/fox { Fox }
+import ../life/land
 import ../life/scrub { Bush }
 import ../world { World }
 import ./badge { Badge }
@@ -16,7 +17,11 @@ pub type Figure = badge(Badge) | bird(Cockatoo) | bush(Bush, opacity: F32) | fox
 pub fn figures_of(world: World) -> List<Figure> {
   fox = world.hunt.fox
   var figures: List<Figure> = [:fox(fox)]
-  for bush in world.scrub.bushes { figures.push(:bush(bush, opacity_of(bush, fox))) }
+  for bush in world.scrub.bushes {
+    over_den = if world.hunt.is_raid { opacity_of(bush, land.den) } else { 1 }
+    figures.push(:bush(bush, min(opacity_of(bush, fox.at), over_den)))
+  }
+
   for sentry in world.watch.sentries {
     (account, hunger) = (world.ledger.birds[sentry.bird], world.flock.birds[sentry.bird].hunger)
     figures.push(:badge(Badge.of(sentry, account, hunger)))
@@ -31,9 +36,9 @@ pub fn figures_of(world: World) -> List<Figure> {
   figures
 }
 
-// The birds can't see into a bush, but the viewer can while the fox is there.
-fn opacity_of(bush: Bush, fox: Fox) -> F32 {
-  mix(0.4, 1, smoothstep(bush.radius, bush.radius + 2, (bush.at - fox.at).length()))
+// The birds can't see into a bush, but the viewer can while the fox or its den is there.
+fn opacity_of(bush: Bush, hidden: Vec2) -> F32 {
+  mix(0.4, 1, smoothstep(bush.radius, bush.radius + 2, (bush.at - hidden).length()))
 }
 
 fn Figure.nearness(self) -> F32 {

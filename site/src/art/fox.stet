@@ -30,6 +30,11 @@ fn skeleton(fox: Fox) -> Skeleton {
   Skeleton { hip: vec2(-0.55, back + bounce), shoulder, head, stand }
 }
 
+pub fn mouth_of(fox: Fox) -> Vec2 {
+  picture.place(fox.at, fox.height)
+    + (skeleton(fox).head + vec2(0.45, 0.25)) * vec2(fox.facing, 1) * size
+}
+
 pub fn color_at(fox: Fox, point: Vec2, light: Light) -> Rgba {
   // It rises nose up, and comes down nose first.
   pitch = if fox.gait == :leaping { 0.5 - fox.gait_seconds * 2.4 } else { 0 }

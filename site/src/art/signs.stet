@@ -1,5 +1,5 @@
 // The signs that tell the story of a hunt: the ring around the fox, the stares of the birds that
-// can see it, the spreading alarm, and loose feathers.
+// can see it, the spreading alarm, and feathers that are loose or on their way to the den.
 import math { tau }
 import shading { Quad, Rgba, Vec2, direction, fract, random, sin, smoothstep, srgb, vec2 }
 import ../life/flock { alarm_speed }
@@ -7,8 +7,11 @@ import ../life/hunt { Witness }
 import ../life/land
 import ../world { Echo, World }
 import ./brush { Brush, oval, stroke }
+import ./den
+import ./fox as fox_art
 import ./light { Light }
 import ./picture
+import ./plume
 
 const chalk = srgb(0xfff6e6)
 const ink = srgb(0x2b1420)
@@ -22,16 +25,22 @@ const feather_seconds: F32 = 5
 // Rings, targets and the keyboard's aim lie on the ground, and their centers are places on the
 // field. The rest are in the picture.
 pub type Sign =
+  | den(feathers: u8)
   | ring(center: Vec2, suspicion: F32)
   | target(center: Vec2)
   | aim(center: Vec2)
   | stare(from: Vec2, to: Vec2, strength: F32)
   | cry(center: Vec2, radius: F32, strength: F32)
   | feather(center: Vec2, angle: F32, strength: F32)
+  | prize(quill: Vec2, heading: Vec2)
 
 pub fn signs_on_ground(world: World) -> List<Sign> {
   hunt = world.hunt
-  var signs: List<Sign> = [:ring(hunt.fox.at, hunt.suspicion)]
+  var signs = List<Sign>()
+
+  // The den comes first, so that it never hides the fox or its ring.
+  if hunt.is_raid { signs.push(:den(u8(hunt.feathers_home))) }
+  signs.push(:ring(hunt.fox.at, hunt.suspicion))
   if hunt.stalker.viewers_destination() is some(at) { signs.push(:target(at)) }
 
   signs
@@ -43,6 +52,10 @@ pub fn signs_in_air(world: World) -> List<Sign> {
   for witness in world.hunt.witnesses {
     strength = smoothstep(-0.15, 0.5, world.hunt.suspicion)
     signs.push(:stare(head_of(witness), picture.place(fox.at, 0.8), strength))
+  }
+
+  if world.hunt.is_carrying() {
+    signs.push(:prize(fox_art.mouth_of(fox), direction(-0.75) * vec2(fox.facing, 1)))
   }
 
   if world.echo is some(echo) {
@@ -83,18 +96,21 @@ fn add_feathers(edit signs: List<Sign>, echo: Echo) {
 
 pub fn Sign.quad(self) -> Quad {
   match self {
+    :den(_) => den.quad()
     :ring(center, _) => Quad.square(picture.place(center), ring_radius + 0.8)
     :target(center) => Quad.square(picture.place(center), 0.9)
     :aim(center) => Quad.square(picture.place(center), aim_radius + 0.7)
     :stare(from, to, _) => Quad.stroke(from, to, 0.5)
     :cry(center, radius, _) => Quad.rectangle(center, picture.place(vec2(2, 2) * (radius + 1)), 0)
     :feather(center, _, _) => Quad.square(center, 0.7)
+    :prize(quill, _) => Quad.square(quill, plume.length + 0.5)
   }
 }
 
 pub fn Sign.color_at(self, point: Vec2, light: Light) -> Rgba {
   var brush = Brush { pixel: light.pixel }
   match self {
+    :den(feathers) => return den.color_at(feathers, point, light)
     :ring(center, suspicion) =>
       paint_ring(edit brush, picture.ground_under(point) - center, suspicion)
     :target(center) =>
@@ -121,6 +137,7 @@ pub fn Sign.color_at(self, point: Vec2, light: Light) -> Rgba {
         strength,
       )
     }
+    :prize(quill, heading) => plume.paint(edit brush, point - quill, heading)
   }
 
   brush.paint

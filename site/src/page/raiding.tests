@@ -2,10 +2,11 @@
 // what the page has to show.
 import shading { Vec2, vec2 }
 import test_tabs { BrowserTab, TestColor, becomes_true, css, wait }
+import ../life/fox { Fox }
 import ../raid { heading_for, hold_for_a_moment }
 import ./looking {
-  color_of, draw_frame, hold, is_fur, is_leaf, is_plumage, open_field, open_with_seed, shows_trunk,
-  tallies, tap,
+  color_of, colors_in, draw_frame, hold, is_fur, is_leaf, is_plumage, open_field, open_with_seed,
+  shows_trunk, tallies, tap,
 }
 
 with test_tabs
@@ -237,4 +238,57 @@ test "a raid that reaches five minutes is lost on time" {
   expect tallies(tab) == ["0/3", "0/3", "0:00", "3"]
   tab.press("r")
   expect tallies(tab) == fresh_counts
+}
+
+// ## The den and its feathers
+
+// Whether each of the three feathers stands on the den's bank. This looks near their tips.
+fn feathers_on_den(tab: BrowserTab) -> List<Bool> {
+  draw_frame(tab)
+  [(-2.65, 4.15), (0.2, 4.8), (2.65, 4.15)].map(((across, up)) => {
+    is_plumage(color_of(tab, vec2(27 + F32(across), 63), F32(up)))
+  })
+}
+
+fn shows_burrow(tab: BrowserTab) -> Bool { color_of(tab, vec2(26.5, 63), -0.6).r < 50 }
+
+fn shows_prize(tab: BrowserTab, fox: Fox) -> Bool {
+  draw_frame(tab)
+  colors_in(tab, fox.at + vec2(fox.facing * 3.9 - 0.5, -3.9), 8, 8).count(is_plumage) >= 16
+}
+
+test "a raid's den is a burrow, and a feather shows in the fox's mouth and then on the den" {
+  set_time_limit(480s)
+  tab = open_with_seed(1100)
+  draw_frame(tab)
+  expect not shows_burrow(tab)
+
+  var raid = Raid(1100)
+  tab.press("r")
+  tab.press("p")
+  expect feathers_on_den(tab) == [false, false, false] and shows_burrow(tab)
+  expect not shows_prize(tab, raid.world.hunt.fox)
+  tab.press("p")
+  play(tab, edit raid, now => if now.world.hunt.is_carrying() {
+    none
+  } else {
+    heading_for(now.world, true)
+  })
+
+  tab.press("p")
+  expect shows_prize(tab, raid.world.hunt.fox) and feathers_on_den(tab) == [false, false, false]
+  tab.press("p")
+  play(tab, edit raid, now => if now.world.hunt.is_carrying() {
+    heading_for(now.world, true)
+  } else {
+    none
+  })
+
+  tab.press("p")
+  expect feathers_on_den(tab) == [true, false, false] and tallies(tab)[0] == "1/3"
+  expect not shows_prize(tab, raid.world.hunt.fox)
+  tab.press("p")
+  play(tab, edit raid, now => heading_for(now.world, true))
+  draw_frame(tab)
+  expect feathers_on_den(tab) == [true, true, true]
 }
