@@ -34,6 +34,25 @@ canvas { position: fixed; inset: 0; width: 100%; height: 100%; touch-action: non
 .tallies dt { color: inherit; font-size: 0.8rem; white-space: nowrap; }
 .tallies dd { min-width: 4ch; margin: 0; font-size: 1.5rem; font-weight: 600; line-height: 1.3; font-variant-numeric: tabular-nums; }
 
+.way-home {
+  position: fixed;
+  display: grid;
+  place-content: center;
+  justify-items: center;
+  width: 44px;
+  height: 44px;
+  translate: -50% -50%;
+  border: 1px solid var(--cream);
+  border-radius: 50%;
+  color: var(--cream);
+  background: var(--glass);
+  font-size: 11px;
+  line-height: 1;
+  pointer-events: none;
+  user-select: none;
+}
+.way-home svg { width: 22px; height: 22px; }
+
 /* The camera fits the field above this, so the hint and all the buttons have to be inside it. */
 .toolbar { bottom: 0; display: grid; align-content: end; justify-items: center; gap: 0.3rem; padding: 0.6rem; }
 .hint { margin: 0; padding: 0.1rem 0.7rem; border-radius: 0.8rem; font-size: 0.85rem; text-align: center; background: rgb(36 16 24 / 0.6); }

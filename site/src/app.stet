@@ -5,6 +5,7 @@ import widgets/tooltips
 import ./page/commands
 import ./page/controls { Masthead, Toolbar }
 import ./page/help { Help }
+import ./page/raiding { WayHome }
 import ./page/stage
 
 view Page() {
@@ -23,6 +24,7 @@ view Page() {
       on.pointercancel={stage.cancel(event)}
       on.wheel.prevent={stage.turn_wheel(event)}
     ></canvas>
+    if stage.way_home is some(signpost) { <WayHome signpost={signpost}/> }
     <Masthead/>
     if stage.has_gpu == false {
       <p class="alert no-gpu">"This page needs WebGPU."</p>

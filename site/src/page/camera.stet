@@ -11,6 +11,9 @@ const least_width: F32 = 60
 // The fox's ring fits within this many paces of it, with a little to spare.
 const room_for_fox: F32 = 6
 
+// In pixels, from its middle.
+const room_for_signpost: F32 = 28
+
 // `window` is the size of the window down to the toolbar, in CSS pixels, and pointers are measured
 // in those too. It `keeps_fox` in view from the start, until the viewer looks somewhere else.
 pub type Camera {
@@ -48,6 +51,17 @@ fn Camera.point_at(self, pointer: Vec2) -> Vec2 { @center + (pointer / @window -
 
 // The place on the field that's drawn under a pointer.
 pub fn Camera.ground_at(self, pointer: Vec2) -> Vec2 { picture.ground_under(@point_at(pointer)) }
+
+// `at` is in the window's pixels, and `heading` points from there to the place.
+pub data Signpost { at: Vec2, heading: Vec2 }
+
+// The way to a place on the field, unless it's in view between the masthead and the toolbar.
+pub fn Camera.signpost_to(self, place: Vec2, masthead_height: F32) -> Signpost? {
+  pixel = ((picture.place(place) - @center) / @size() + 0.5) * @window
+  if 0 <= pixel.x <= @window.x and masthead_height <= pixel.y <= @window.y { return none }
+  at = pixel.max(vec2(0, masthead_height) + room_for_signpost).min(@window - room_for_signpost)
+  Signpost { at, heading: (pixel - at).normalize_or_zero() }
+}
 
 pub fn Camera.can_zoom_in(self) -> Bool { @zoom < closest_zoom }
 

@@ -122,3 +122,37 @@ test "the viewer can look away from the fox, and the view then drifts back witho
 
   expect shows_ring(camera, fox)
 }
+
+// ## The way to the den
+
+test "on a small phone, a fox at (100, 40) is shown that the den is off to the left" {
+  var camera = Camera()
+  camera.resize(vec2(320, 568), 120)
+  camera.track_fox(vec2(27, 63))
+  expect camera.signpost_to(vec2(27, 63), 90) is none
+  camera.track_fox(vec2(100, 40))
+  signpost = camera.signpost_to(vec2(27, 63), 90) else panic("the den should be out of view")
+  expect signpost.at.x == 28 and 300 < signpost.at.y < 400 and signpost.heading.x < -0.99
+}
+
+test "in any view, the den can be seen, or else a signpost that can be seen points at it" (
+  width: u8,
+  height: u8,
+  gestures: [(i8, i8, u8); 3],
+) {
+  (window, den) = (vec2(320 + F32(width) * 8, 390 + F32(height) * 4), vec2(27, 63))
+  var camera = Camera()
+  camera.resize(window, 100)
+  for (x, y, scale) in gestures {
+    camera.drag(window / 2, vec2(F32(x), F32(y)) * 20, F32(scale) / 32)
+    (first, last) = (camera.ground_at(vec2(0, 90)), camera.ground_at(window - vec2(0, 100)))
+    if camera.signpost_to(den, 90) is some(signpost) {
+      expect not (first.x + 0.01 < den.x < last.x - 0.01 and first.y + 0.01 < den.y < last.y - 0.01)
+      expect 22 < signpost.at.x < window.x - 22 and 112 < signpost.at.y < window.y - 122
+      way = picture.place(den - camera.ground_at(signpost.at)).normalize_or_zero()
+      expect is_about(signpost.heading, way)
+    } else {
+      expect first.x - 0.01 < den.x < last.x + 0.01 and first.y - 0.01 < den.y < last.y + 0.01
+    }
+  }
+}

@@ -1,5 +1,7 @@
 // What the controls say during a raid, and the card that ends it.
+import icons { Icon }
 import ../raid { Ending, Raid, alarms_to_lose, feathers_to_win }
+import ./camera { Signpost }
 import ./stage
 import ./tool { Tool }
 
@@ -26,6 +28,16 @@ pub fn hint(raid: Raid, tool: Tool) -> Str {
     :bush => "Tap to spend a use on a bush, which casts a shadow."
     :rain => "Tap to spend a use on a shower, which draws the flock."
   }
+}
+
+pub view WayHome(signpost: Signpost) {
+  <div class="way-home" style.left="{signpost.at.x}px" style.top="{signpost.at.y}px">
+    <Icon
+      name={icons.arrow_right}
+      style.rotate="{signpost.heading.y.atan2(signpost.heading.x)}rad"
+    />
+    "Den"
+  </div>
 }
 
 table headline(ending: Ending) -> Str {

@@ -187,6 +187,12 @@ pub fn play(tab: BrowserTab, edit raid: Raid, steer: fn(Raid) -> Vec2?) {
   for key in held { tab.key_up(key) }
 }
 
+fn play_until_carrying(tab: BrowserTab, edit raid: Raid, is_carrying: Bool) {
+  play(tab, edit raid, now => {
+    if now.world.hunt.is_carrying() == is_carrying { none } else { heading_for(now.world, true) }
+  })
+}
+
 fn card_of(tab: BrowserTab) -> List<Text> { tab.texts(css(".raid-card :is(h2, p, button)")) }
 
 test "a raid is won by keys alone, and then nothing changes until the viewer leaves its card" {
@@ -291,4 +297,34 @@ test "a raid's den is a burrow, and a feather shows in the fox's mouth and then 
   play(tab, edit raid, now => heading_for(now.world, true))
   draw_frame(tab)
   expect feathers_on_den(tab) == [true, true, true]
+}
+
+test "on a small phone, the way home is shown while the fox has a feather and the den is out of view" {
+  set_time_limit(480s)
+  (tab, signpost) = (open_with_seed(1100, width: 320, height: 568), css(".way-home"))
+  var raid = Raid(1100)
+  tab.press("r")
+  tab.press("p")
+  for _ in 0..40 { tab.press("shift+right") }
+  wait(100ms)
+  expect tab.count(signpost) == 0
+
+  tab.press("p")
+  play_until_carrying(tab, edit raid, true)
+  tab.press("p")
+  for _ in 0..40 { tab.press("shift+right") }
+  wait(100ms)
+  box = tab.bounding_box(signpost)
+  expect tab.texts(signpost) == ["Den"] and 0 < box.x < 10 and 300 < box.y < 350
+  expect (tab.attribute(css(".way-home svg"), "style") else "").contains("rotate: 3.14")
+
+  for _ in 0..40 { tab.press("shift+left") }
+  wait(100ms)
+  expect tab.count(signpost) == 0
+  for _ in 0..40 { tab.press("shift+right") }
+  wait(100ms)
+  expect tab.count(signpost) == 1
+  tab.press("l")
+  wait(100ms)
+  expect tab.count(signpost) == 0
 }

@@ -12,7 +12,7 @@ import ../game { Game }
 import ../life/land
 import ../order { Order }
 import ../world { Refusal, step_seconds }
-import ./camera { Camera }
+import ./camera { Camera, Signpost }
 import ./commands
 import ./tool { Tool }
 
@@ -33,6 +33,8 @@ pub var is_paused = Window.matches_media("(prefers-reduced-motion: reduce)")
 live is_still = @is_paused or @game.is_over() or (@game.raid is not none and commands.shows_help)
 
 pub var camera = Camera()
+
+pub var way_home: Signpost? = none
 
 // How the viewer had set the page up, which a raid gives back along with their field.
 data Setup { tool: Tool, is_paused: Bool, camera: Camera }
@@ -88,6 +90,7 @@ pub fn play(canvas: HTMLCanvasElement) {
 
     aim_camera(seconds)
     @camera.track_fox(@game.world().hunt.fox.at)
+    point_way_home()
     scene.draw(@game.world(), @aim, @camera.view(), canvas)
   }
 }
@@ -118,7 +121,8 @@ fn aim_camera(seconds: F32) {
     @camera.follow_fox(fox, seconds)
     @camera_rest = camera_patience
   } else if @camera_rest == 0 and @camera.zoom == 1 {
-    @camera.follow_flock(flock, fox, seconds)
+    // A fox at the window's edge could be under the signpost, so one with a feather is kept off it.
+    @camera.follow_flock(if @game.world().hunt.is_carrying() { fox } else { flock }, fox, seconds)
   }
 }
 
@@ -144,6 +148,14 @@ pub fn leave_raid() {
   setup = @own_setup.take() else return
   @game.leave_raid()
   set_up(setup)
+}
+
+fn point_way_home() {
+  @way_home = if @game.world().hunt.is_carrying() and page.rect(".masthead") is some(masthead) {
+    @camera.signpost_to(land.den, F32(masthead.height))
+  } else {
+    none
+  }
 }
 
 // A finger or a key that's still down was meant for the other field.
