@@ -160,11 +160,15 @@ fn lookers(flock: Flock, watch: Watch, near: Vec2) -> List<Witness> {
     keenness: sentry_keenness,
   })
 
+  sentries + feeders_looking_up(flock, near, feeder_sight)
+}
+
+pub fn feeders_looking_up(flock: Flock, near: Vec2, distance: F32) -> List<Witness> {
   feeders = flock.birds.filter(bird => {
-    bird.activity == :feeding and bird.is_looking_up and (bird.at - near).length() < feeder_sight
+    bird.activity == :feeding and bird.is_looking_up and (bird.at - near).length() < distance
   })
 
-  sentries + feeders.map(bird => feeder_at(bird.at))
+  feeders.map(bird => feeder_at(bird.at))
 }
 
 fn feeder_at(at: Vec2) -> Witness {

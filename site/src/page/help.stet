@@ -21,7 +21,7 @@ pub view Help() {
       "A raid is a short game on a fresh field, while yours waits. Carry three feathers home to the den, one at a time, before the third alarm and within five minutes."
     </p>
     <p>
-      "Bite where no sentry can see the fox, and the bird won't cry out. Any alarm loses the feather that the fox has. Pale blue ground is in sight of a feeder that has its head up."
+      "Bite where no sentry can see the fox, and the bird won't cry out. Any alarm loses the feather that the fox has. Near the fox, faint mauve ground is in sight of a feeder that has its head up."
     </p>
     <p>
       "You have three uses of Tree, Bush and Rain in all, and can't fell or clear anything. The clock stops while you pause or read this."
