@@ -6,6 +6,7 @@ import ./brush { coverage, scatter }
 import ./light { Light }
 import ./picture
 import ./rain
+import ./verge
 
 const oxide = srgb(0x741c16)
 const ochre = srgb(0xad3a22)
@@ -27,7 +28,8 @@ pub fn color_at(point: Vec2, patches: Grid<Patch>, light: Light) -> Rgb {
     * smoothstep(3, 0, beyond_field)
   soil =
     earth(at, light).mix(stubble, smoothstep(2, 14, here.seeds) * 0.16) * (1 - here.damp * 0.45)
-  rain.paint_plants(soil.mix(straw, seed_at(at, patches, light) * 0.6), at, here.bloom, light)
+  seeded = soil.mix(straw, seed_at(at, patches, light) * 0.6)
+  rain.paint_plants(verge.paint(seeded, at, light), at, here.bloom, light)
 }
 
 fn earth(at: Vec2, light: Light) -> Rgb {
