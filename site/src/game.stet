@@ -4,6 +4,14 @@ import ./raid { Raid }
 import ./world { World }
 
 pub type Game { pub readonly own_field: World, pub readonly raid: Raid? = none, raid_seed: u32 }
+  // Nothing alters the viewer's own field from the start of a raid until it has been left.
+  claim every method {
+    if old @raid is not none or @raid is not none { identical(@own_field, old @own_field) }
+  }
+  // A raid that has ended stays as it is, until the viewer leaves it or starts another.
+  claim every method except [start_raid, leave_raid] {
+    if old @is_over() { identical(self, old self) }
+  }
 
 pub fn Game.new(raid_seed: u32) -> Game { Game { own_field: World.opening(), raid_seed } }
 

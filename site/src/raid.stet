@@ -19,10 +19,22 @@ pub type Raid {
   seed: u32,
   steps: Int = 0,
 }
+  claim @world.hunt.is_raid and 0 <= @uses_left <= 3 and 0 <= @steps <= 300 * 60
+  // Play never runs past an ending, and no raid is both won and lost.
+  claim @world.hunt.alarms <= 3 and @world.hunt.feathers_home <= 3
+  claim @world.hunt.alarms < 3 or @world.hunt.feathers_home < 3
+  // Once it has ended, nothing about it ever changes.
+  claim every method {
+    if old @is_over() { identical(self, old self) }
+  }
 
 // By the opening's hour, an unlucky flock may have no guard yet, or have wandered up to the den.
 // The next seed is tried then.
 pub fn Raid.new(first_seed: u32) -> Raid {
+  claim not result.world.watch.sentries.is_empty() and result.world.hunt.witnesses.is_empty()
+  claim result.world.hunt.is_unplayed() and result.world.hunt.alarms == 0
+  claim result.steps == 0 and result.uses_left == 3
+
   var seed = first_seed
   loop {
     world = World.opening(seed: seed, is_raid: true)
@@ -42,6 +54,11 @@ fn is_fair_start(world: World) -> Bool {
 pub fn Raid.next_seed(self) -> u32 { @seed +% seeds_per_world }
 
 pub fn Raid.ending(self) -> Ending? {
+  claim (result == :won) == (@world.hunt.feathers_home == 3)
+  claim (result == :too_many_alarms) == (@world.hunt.alarms == 3)
+  claim (result is none)
+    == (@world.hunt.feathers_home < 3 and @world.hunt.alarms < 3 and @steps < 300 * 60)
+
   if @world.hunt.alarms >= alarms_to_lose { return :too_many_alarms }
   if @world.hunt.feathers_home >= feathers_to_win { return :won }
   if @steps >= most_steps { return :out_of_time }
@@ -55,12 +72,25 @@ pub fn Raid.seconds_played(self) -> Int { @steps / steps_per_second }
 pub fn Raid.seconds_left(self) -> Int { most_steps / steps_per_second - @seconds_played() }
 
 pub fn Raid.step(edit self) {
+  claim @uses_left == old @uses_left
+  claim if not old @is_over() {
+    @steps == old @steps + 1 and @world.hunt.is_fair_raid_step_from(old @world.hunt)
+  }
+
   if @is_over() { return }
   @world.step()
   @steps += 1
 }
 
 pub fn Raid.obey(edit self, order: Order) {
+  claim World.fell_tree never called and World.clear_bush never called
+  claim @steps == old @steps and @world.hunt.has_same_score_as(old @world.hunt)
+
+  // A use buys one tree, bush or shower, and nothing else costs one.
+  claim @uses_left + @things_made() == old @uses_left + old @things_made()
+  claim if fails { @uses_left == old @uses_left }
+  claim if order is :lead_fox(_) { succeeds }
+
   if @is_over() { return }
   match order {
     :lead_fox(_) => order.carry_out(edit @world)
@@ -72,4 +102,8 @@ pub fn Raid.obey(edit self, order: Order) {
       @uses_left -= 1
     }
   }
+}
+
+spec fn Raid.things_made(self) -> Int {
+  @world.grove.trees.size + @world.scrub.bushes.size + @world.weather.showers.size
 }

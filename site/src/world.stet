@@ -49,6 +49,8 @@ pub type World {
   }
   // Felling its tree is the only way for the viewer to end a bird's turn.
   claim every pub method except [step, fell_tree] { identical(@ledger, old @ledger) }
+  // Nor can the viewer hand the fox a feather, or take back an alarm.
+  claim every pub method except [step] { @hunt.has_same_score_as(old @hunt) }
 
 pub fn World.new(seed: u32 = 1, flock_size: Size = 640, is_raid: Bool = false) -> World {
   var ledger = Ledger.new(List.filled_by(land.patch_count, land.fertility))
@@ -60,8 +62,15 @@ pub fn World.new(seed: u32 = 1, flock_size: Size = 640, is_raid: Bool = false) -
 
 // The world as the viewer first finds it, with a guard already posted.
 pub fn World.opening(seed: u32 = 1, is_raid: Bool = false) -> World {
+  claim result.hunt.is_raid == is_raid and if is_raid { result.hunt.is_unplayed() }
+
   var world = World(seed: seed, is_raid: is_raid)
-  for _ in 0..opening_steps { world.step() }
+  for _ in 0..opening_steps {
+    invariant world.hunt.is_raid == is_raid and if is_raid { world.hunt.is_unplayed() }
+
+    world.step()
+  }
+
   world
 }
 
@@ -95,6 +104,10 @@ pub fn World.step(edit self) {
   claim Hunt.step returned some(_) or every id, bird in @flock.birds {
     if bird.is_frightened() { old @flock.birds[id].is_frightened() }
   }
+
+  claim @hunt.is_raid == old @hunt.is_raid
+  claim @hunt.alarms == old @hunt.alarms + (if Hunt.step returned some(_) { 1 } else { 0 })
+  claim if @hunt.is_raid { @hunt.is_fair_raid_step_from(old @hunt) }
 
   @time += step_seconds
   @ripen_seeds()

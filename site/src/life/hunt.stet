@@ -63,6 +63,14 @@ pub type Hunt {
   pub readonly times_foiled: Int = 0,
   pub readonly alarms: Int = 0,
 }
+  // Every feather that's taken in a raid is in the fox's mouth, in the den, or lost.
+  claim if @is_raid {
+    @feathers == (if @fox.has_feather { 1 } else { 0 }) + @feathers_home + @feathers_lost
+  }
+  // A fox that's carrying one is neither pouncing nor running away unseen.
+  claim if @is_carrying() { @fox.gait == :prowling }
+  claim every method { @is_raid == old @is_raid }
+  claim every pub method except [step] { @has_same_score_as(old self) }
 
 pub fn Hunt.new(at: Vec2, is_raid: Bool = false) -> Hunt { Hunt { fox: Fox { at }, is_raid } }
 
@@ -100,6 +108,12 @@ pub fn Hunt.step(
 
   // Whatever the fox is doing, a ring that closes on it is answered in the same step.
   claim if @suspicion == 1 { @witnesses.is_empty() }
+
+  claim @alarms == old @alarms + (if result is none { 0 } else { 1 })
+  claim if @is_raid { @is_fair_raid_step_from(old self) }
+  claim if @is_raid and result is some(outcry) and outcry.lost_feather {
+    is_seen_by_sentry(@fox.at, watch, scrub)
+  }
 
   @stalker.stop_on_arrival(@fox.at)
   if not @is_raid { @stalker.hunt_if_idle(seconds, @fox.at, flock, watch, scrub) }
@@ -197,6 +211,7 @@ fn Hunt.be_spotted(edit self, flock: Flock, scrub: Scrub, duty: Duty) -> Outcry?
 fn Hunt.bite(edit self, edit flock: Flock, watch: Watch, scrub: Scrub, duty: Duty) -> Outcry? {
   // A bite empties the ring, so it mustn't take the place of the alarm that a closed one raises.
   proved require @suspicion != 1
+  proved require not @is_carrying()
   claim (result is not none)
     == (old flock.feeder_near(@fox.at, biting_distance) is some(bitten)
       and sees_fox(eye_on_ground(old flock.birds[bitten]), @fox.at, scrub)
@@ -233,6 +248,7 @@ fn Hunt.bite(edit self, edit flock: Flock, watch: Watch, scrub: Scrub, duty: Dut
 
 // It runs for a large bush, or for unwatched ground if there are no bushes.
 fn Hunt.retreat(edit self, flock: Flock, scrub: Scrub, duty: Duty) {
+  proved require not @is_carrying()
   claim if scrub.bushes.is_empty() {
     any spot: Point {
       refuge.is_refuge(spot, land.to_point(@fox.at), duty.posts())
@@ -257,6 +273,51 @@ fn Hunt.retreat(edit self, flock: Flock, scrub: Scrub, duty: Duty) {
 // The best refuge is a short dash off, and away from the flock.
 fn cost_of_dash(from: Vec2, to: Vec2, flock: Flock) -> F32 {
   ((to - from).length() - 15).abs() - min((to - flock.pasture.center).length(), 36) * 1.3
+}
+
+// ## What a step of a raid may do
+
+pub spec fn Hunt.is_fair_raid_step_from(self, before: Hunt) -> Bool {
+  (is_alarm, is_bite) = (@alarms == before.alarms + 1, @feathers == before.feathers + 1)
+  has_had_feather = before.fox.has_feather or is_bite
+  is_at_den = (@fox.at - land.den).length() <= 2
+  (is_alarm or @alarms == before.alarms)
+    // It takes one feather at most, with an empty mouth and at the end of a pounce.
+    and (@feathers == before.feathers
+      or (is_bite and not before.fox.has_feather and before.fox.gait == :leaping))
+    // An alarm loses it and sends the fox running. Nothing else loses it.
+    and @feathers_lost == before.feathers_lost + (if has_had_feather and is_alarm { 1 } else { 0 })
+    and (if is_alarm { @fox.gait == :bolting })
+    // It's home just when it reaches the den with no alarm.
+    and @feathers_home
+      == before.feathers_home + (if has_had_feather and not is_alarm and is_at_den { 1 } else { 0 })
+    // A quiet bite empties the ring, and leaves the fox waiting to be led.
+    and (if is_bite and not is_alarm {
+      @suspicion == 0 and @fox.gait == :prowling and @stalker.destination is none
+    })
+    // It never chooses where to go, or pounces without being led.
+    and (@stalker.destination is none
+      or identical(@stalker.destination, before.stalker.destination))
+    and (if @fox.gait == :leaping {
+      before.fox.gait == :leaping or before.stalker.destination is not none
+    })
+}
+
+// The fox hasn't been led, and so it has taken nothing.
+pub spec fn Hunt.is_unplayed(self) -> Bool {
+  @stalker.destination is none
+    and @fox.gait != :leaping
+    and not @fox.has_feather
+    and @feathers == 0
+    and @feathers_home == 0
+}
+
+pub spec fn Hunt.has_same_score_as(self, before: Hunt) -> Bool {
+  @is_raid == before.is_raid
+    and @fox.has_feather == before.fox.has_feather
+    and @feathers_home == before.feathers_home
+    and @feathers_lost == before.feathers_lost
+    and @alarms == before.alarms
 }
 
 // ## Who may cry out
