@@ -18,7 +18,7 @@ pub view Help() {
     </p>
     <h3>"Raids"</h3>
     <p>
-      "A raid is a short game on a fresh field, while yours waits. Carry three feathers home to the den, one at a time, before the third alarm and within five minutes."
+      "A raid is a short game on a fresh field, while yours waits. Carry three feathers home to the den, one at a time, before the third alarm and within five minutes. The fox won't hunt by itself."
     </p>
     <p>
       "Bite where no sentry can see the fox, and the bird won't cry out. Any alarm loses the feather that the fox has. Near the fox, faint mauve ground is in sight of a feeder that has its head up."
