@@ -727,7 +727,11 @@ fn step_and_check_sight(edit world: World) -> Outcry? {
 
   // An outcry has startled the feeders by now, but they haven't moved.
   on_ground = if outcry is none { Activity.feeding } else { :startled }
-  heads_up = world.flock.birds.filter(bird => bird.activity == on_ground and bird.is_looking_up)
+
+  // Nor has a bird that was bitten in this step.
+  heads_up = world.flock.birds.filter(
+    bird => (bird.activity == on_ground or bird.pose.tail == 0) and bird.is_looking_up
+  )
   lookers = sentry_lookers(world) + heads_up.map(bird => feeder_looker(world, bird))
   if outcry is some(cry) {
     bitten = world.flock.birds.filter(bird => bird.pose.tail == 0)
@@ -965,4 +969,48 @@ test "a fox that's left alone in a raid moves only when an alarm sends it runnin
   }
 
   expect world.hunt.feathers == 0
+}
+
+// The test keeps its own account of the feathers, from the birds' tails and its own lines of sight.
+test "in a raid just the right birds cry out, and each feather ends up where it should" {
+  set_time_limit(240s)
+  var quiet = 0, loud = 0, dropped = 0, delivered = 0
+  for seed in 1..=20 {
+    var world = World(seed: u32(seed), flock_size: 150, is_raid: true), dice = Dice(u32(seed) + 100)
+    var has_feather = false, home = 0, lost = 0
+    for _ in 0..300 {
+      _ = meddle(edit world, edit dice) catch Refusal(_) {}
+      if has_feather { world.lead_fox(vec2(27, 63)) }
+      for _ in 0..30 {
+        is_alarm = step_and_check_sight(edit world) is not none
+        if world.flock.birds.first_where(bird => bird.pose.tail == 0) is some(bitten) {
+          (own_view, sentries) = (feeder_looker(world, bitten).view, sentry_lookers(world))
+          if own_view == :clear and sentries.any(sentry => sentry.view == :clear) {
+            expect is_alarm
+          }
+
+          if own_view == :hidden or sentries.all(sentry => sentry.view == :hidden) {
+            expect not is_alarm
+          }
+
+          expect not has_feather
+          if is_alarm { loud += 1 } else { quiet += 1 }
+          has_feather = true
+        } else if has_feather and is_alarm {
+          dropped += 1
+        }
+
+        if has_feather and is_alarm { (has_feather, lost) = (false, lost + 1) }
+        if has_feather and (world.hunt.fox.at - vec2(27, 63)).length() <= 2 {
+          (has_feather, home) = (false, home + 1)
+        }
+
+        expect feathers_in(world) == (has_feather, home, lost)
+      }
+    }
+
+    delivered += home
+  }
+
+  expect quiet >= 3 and loud >= 3 and dropped >= 3 and delivered >= 1
 }
