@@ -6,6 +6,8 @@ Six hundred and forty cockatoos work across a red field. Nobody keeps a roster: 
 - **Tree** and **Bush.** Tap to plant a lookout or a shadow, and tap it again to remove it.
 - **Rain.** A shower brings flowers and seed, and the flock comes for them.
 
+A row of stones shows where the field ends.
+
 The page opens with the fox and its whole ring in view, and a sentry and part of the flock. A narrow window shows only part of the field's width, so it follows the flock as far as it can without losing the fox. If the fox is too far from the flock or the sentries to show them together, it stays with the fox. The viewer can still drag, zoom or aim away from the fox, and the view drifts back for it when it next starts to follow.
 
 Scroll or pinch to zoom. Zoomed all the way out, the hint and the buttons lie below the field, and cover none of it or of the fox, in any window from 320 by 568 or 844 by 390 upward. With a keyboard, Shift and the arrows aim the tool and `E` uses it, and `?` lists the other keys. It needs a browser with WebGPU, and starts paused if the device asks for reduced motion.
@@ -27,15 +29,24 @@ A raid is a short game on a fresh field: carry three feathers home to the den be
 
 ## The rules
 
-These are proved of the flock's ledger and of sight, in site/src/rules, and then of every step of the world, in site/src/world.stet and site/src/life. They hold whatever the viewer plants, fells or clears, and wherever the fox is led.
+These are proved of the flock's ledger and of sight, in site/src/rules, and then of every step of the world, in site/src/world.stet and site/src/life. They hold in a raid too, whatever the viewer plants, fells or clears, and wherever the fox is led.
 
 - **A bird never volunteers below its safety margin.** The ledger accepts a volunteer exactly when it's off duty, its crop is full and at or above its own margin, and the perch is free. After each step, the birds that are on a perch or flying up to one are just those that the ledger has on duty. Each stays until it drops below its margin or its tree is felled, and no longer. No two share a perch.
 - **A bird can't eat on watch.** From volunteering until standing down, it takes no seed. Only a bird that's feeding eats, and it takes at most one seed in a step.
 - **Every seed eaten leaves the field exactly once.** A meal takes one seed from the patch that the bird stands in, adds one to its crop, and changes no other patch or bird. Nothing but a meal takes a seed or counts one as eaten, and nothing but ripening adds one. The seeds lying in the field and the seeds eaten always add up to the seeds that have ripened.
 - **An alarm needs a clear line of sight.** The flock takes fright only when a bird cries out. The fox is then within that bird's reach, and no point on the line between them is inside a bush. That goes by where the bird and the fox are in that step, and by every bush at the size it has then, each rounded to a sixteenth of a pace.
-- **Only three kinds of bird can cry out:** a sentry on its perch, which looks from the foot of its own tree; a feeder that's close by with its head up; and a feeder that has just been bitten. A sentry that has left sees nothing. Unless the fox is running away, every such sentry or feeder that has it within reach and a clear line does see it, and a bitten bird cries out exactly when it has one.
+- **Only three kinds of bird can cry out:** a sentry on its perch, which looks from the foot of its own tree; a feeder that's close by with its head up; and a feeder that has just been bitten. A sentry that has left sees nothing. Unless the fox is running away, every such sentry or feeder that has it within reach and a clear line does see it, and a bitten bird cries out exactly when it has one and, in a raid, a sentry sees the fox too.
 - **A closed ring stops a pounce.** The ring is never left closed while a bird can see the fox, and the fox can't bite while it's closed. That the flock then goes up is only tested.
 - **A fox with no bush to hide in never makes for watched ground, if there's any other.** Ground counts as watched if it's within daytime sight of a tree whose bird is on duty as the fox sets off, even one that's still flying up or settling. The spot is also more than ten paces off, if any unwatched spot is. Failing that, no spot is farther from the nearest of those trees. Places are rounded to a sixteenth of a pace, and the field's outer half pace, where the fox can't stand, is left out. This is proved of the choice of spot. That the fox then stops there is only tested.
+
+These are proved of raids, in site/src/life/hunt.stet, raid.stet and game.stet.
+
+- **Every feather that's taken is in exactly one place:** the fox's mouth, the den, or lost. The fox takes one only at the end of a pounce, with an empty mouth. It's home exactly when the fox has it within two paces of the den in a step with no alarm, and it's lost exactly when there's an alarm. Nothing that the viewer does between steps changes the score.
+- **The fox never chooses where to go,** except when it runs away, and never pounces unless it has been led or while it has a feather. A quiet bite empties its ring.
+- **A raid ends once, and then nothing about it changes.** It's won just when three feathers are home, and lost to alarms just when there have been three, and never both. Otherwise it ends after 18,000 steps, which is five minutes.
+- **A raid never alters the viewer's own field,** from its start until it's left.
+- **There are three uses.** Each buys one tree, bush or shower, a refusal costs none, and nothing is felled or cleared.
+- **A raid opens with a sentry posted, and with no bird seeing the fox.** That's checked on every start, and a flock that fails it is dropped for another, about one time in four. That one is ever found is only tested.
 
 ### Where the proofs stop
 
@@ -48,14 +59,15 @@ So these are only tested:
 - That a sentry's body is at the top of its tree, and that a feeder's is on the ground and inside the field.
 - That a fox which runs away prefers a short dash away from the flock, and runs to a bush while any stands.
 - How far a sentry sees by day, by night and as it settles, how fast the fox's ring fills, and which bird the fox goes for.
-- That the view keeps the fox, and that the controls are clear of the field, which is tried in thirty sizes of window.
-- The picture and the controls, including pinching, aiming by keys, and that a tap removes the plant that's drawn there. Tests open the page on a software GPU, and look for the birds, sentries, beads, seeds, trees, bushes, fox, alarm, feathers, rain and night. One checks the gold against the rule for sight on a grid of open spots. It hasn't been run on a real GPU, a real touch screen or a Mac.
+- That a raid has the opening's plants and hour and luck of its own, that a feather can be won at all, that a missed pounce only sends the fox running, and that a pause or the help stops the clock. A made-up player that reads the shadows brings home more than twice the feathers of one that charges.
+- That the view keeps the fox, and that the controls and a raid's card are clear of the field, which is tried in thirty sizes of window.
+- The picture and the controls, including pinching, aiming by keys, and that a tap removes the plant that's drawn there. Tests open the page on a software GPU, and look for the birds, sentries, beads, seeds, trees, bushes, fox, alarm, feathers, rain, night, den, signpost and the field's edge. One checks the gold against the rule for sight on a grid of open spots, and another does that for the feeders' marks. Whole raids are played in the page, to each of the three endings. It hasn't been run on a real GPU, a real touch screen or a Mac.
 
 Sight is also checked a second way, by walking each line in floats in every step, while a made-up viewer leads the fox, plants, clears and fells.
 
 ### Where the fox runs
 
-After an alarm or a pounce, it runs to a bush. If there's none, it runs to open ground that's at least ten paces off, and more than 28 from every bird on duty, which is as far as they see by day. Either way it prefers a short dash, away from the flock. It chooses as it sets off, and doesn't turn aside if a bush is cleared or another bird goes up.
+After an alarm or a pounce, other than a raid's quiet bite, it runs to a bush. If there's none, it runs to open ground that's at least ten paces off, and more than 28 from every bird on duty, which is as far as they see by day. Either way it prefers a short dash, away from the flock. It chooses as it sets off, and doesn't turn aside if a bush is cleared or another bird goes up.
 
 **There may be no such spot,** since eight sentries that are evenly spaced can see the whole of a bare field. The fox then runs as far from the birds on duty as the field allows, even if that's less than ten paces off. It always gets 14 paces from the nearest, but if that's still on the gold, it's seen there as usual. Alarm can then follow alarm, until a sentry comes down or the viewer plants a bush or fells a tree.
 
@@ -70,13 +82,22 @@ After an alarm or a pounce, it runs to a bush. If there's none, it runs to open 
 - A departed sentry's gold shrinks away in under a second, and sees nothing.
 - No bird sees a fox while it's running away, even on the gold. Once it has stopped, it can be led and seen as usual.
 
+In a raid:
+
+- It starts running, with the Fox tool and the view zoomed out, even if the viewer's field was paused. Leaving gives back their tool, view and pause. `R` does nothing while a raid is under way, since it's next to `E`.
+- A refused tap doesn't end a pause, since that would cost time. Outside a raid it still does, and the help doesn't stop the viewer's own field.
+- The card takes the tools' place, so the whole field can be seen as it ended. Its time is the time played.
+- The den is drawn only in a raid. It hides nothing from the birds, and a bush that's planted on it can be seen through.
+- The feeders' views are joined into one mauve shape with one outline, so a crowd is no brighter than one bird.
+- Showers still come by themselves, and cost no use.
+
 ## The code
 
-It's all in site/src. Start with world.stet, which steps everything and knows nothing of the page.
+It's all in site/src. Start with world.stet, which steps everything and knows nothing of the page. raid.stet puts a clock, an ending and three uses around a world, and game.stet holds the viewer's own field and any raid.
 
 - rules/ has the ledger, the lines of sight and the search for unwatched ground, in whole numbers.
 - life/ has the birds, the fox, the plants and the weather, which run on the CPU, and the claims that tie them to the rules.
 - art/ has the shaders, and scene.stet draws a frame. There are no images: each shape is cut out of a quad.
 - page/ has the camera, the input and the controls.
 
-The page uses Stet's look, icons, dialog, toasts, tooltips, shortcuts, gestures and zoom buttons. It leaves out extra/zoomable's frame, which scales markup and takes every drag, since here the GPU redraws at each zoom and a drag may be leading the fox.
+The page uses Stet's look, icons, dialog, toasts, tooltips, shortcuts, gestures and zoom buttons. It leaves out extra/zoomable's frame, which scales markup and takes every drag, since here the GPU redraws at each zoom and a drag may be leading the fox. A raid's card isn't a dialog, since that would cover the field and keep the page's keys from working.
