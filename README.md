@@ -42,7 +42,7 @@ These are proved of the flock's ledger and of sight, in site/src/rules, and then
 These are proved of raids, in site/src/life/hunt.stet, raid.stet and game.stet.
 
 - **Every feather that's taken is in exactly one place:** the fox's mouth, the den, or lost. The fox takes one only at the end of a pounce, with an empty mouth. It's home exactly when the fox has it within two paces of the den in a step with no alarm, and it's lost exactly when there's an alarm. Nothing that the viewer does between steps changes the score.
-- **The fox never chooses where to go,** except when it runs away, and never pounces unless it has been led or while it has a feather. A quiet bite empties its ring.
+- **The fox never chooses where to go,** except when it runs away. It pounces only while it's being led, and never with a feather. A quiet bite empties its ring.
 - **A raid ends once, and then nothing about it changes.** It's won just when three feathers are home, and lost to alarms just when there have been three, and never both. Otherwise it ends after 18,000 steps, which is five minutes.
 - **A raid never alters the viewer's own field,** from its start until it's left.
 - **There are three uses.** Each buys one tree, bush or shower, a refusal costs none, and nothing is felled or cleared.
@@ -59,7 +59,7 @@ So these are only tested:
 - That a sentry's body is at the top of its tree, and that a feeder's is on the ground and inside the field.
 - That a fox which runs away prefers a short dash away from the flock, and runs to a bush while any stands.
 - How far a sentry sees by day, by night and as it settles, how fast the fox's ring fills, and which bird the fox goes for.
-- That a raid has the opening's plants and hour and luck of its own, that a feather can be won at all, that a missed pounce only sends the fox running, and that a pause or the help stops the clock. A made-up player that reads the shadows brings home more than twice the feathers of one that charges.
+- That a raid has the opening's plants and hour and luck of its own, that a feather can be won at all, that a missed pounce only sends the fox running, and that a pause or the help stops the clock. Over eight raids, a made-up player that reads the shadows brings home more than twice the feathers of one that charges.
 - That the view keeps the fox, and that the controls and a raid's card are clear of the field, which is tried in thirty sizes of window.
 - The picture and the controls, including pinching, aiming by keys, and that a tap removes the plant that's drawn there. Tests open the page on a software GPU, and look for the birds, sentries, beads, seeds, trees, bushes, fox, alarm, feathers, rain, night, den, signpost and the field's edge. One checks the gold against the rule for sight on a grid of open spots, and another does that for the feeders' marks. Whole raids are played in the page, to each of the three endings. It hasn't been run on a real GPU, a real touch screen or a Mac.
 
