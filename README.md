@@ -3,7 +3,7 @@
 Six hundred and forty cockatoos work across a red field. Nobody keeps a roster: a bird with a full crop may fly up to a dead tree, most of all when it can see nobody on duty, and it comes down when it's hungry. The ground that the sentries can see is washed in gold, and birds there keep their heads down. In the red shadows behind the bushes they keep looking up. A day lasts five minutes, and sentries don't see as far at night.
 
 - **Fox.** Tap or drag to lead it, or use the arrow keys. It pounces on any feeder that it reaches, and only ever gets a tail feather. Its ring fills while a bird can see it, and when the ring closes the whole flock goes up, even in the middle of a pounce. The beads around a sentry show how soon it will come down. Left alone, the fox hunts by itself.
-- **Tree** and **Bush.** Tap to plant a lookout or a shadow, and tap it again to remove it.
+- **Tree** and **Bush.** Tap to plant a lookout or a shadow, and tap it again to remove it. A new tree calls a lookout.
 - **Rain.** A shower brings flowers and seed, and the flock comes for them.
 
 A row of stones shows where the field ends.
@@ -15,6 +15,16 @@ Scroll or pinch to zoom. Zoomed all the way out, the hint and the buttons lie be
     stet run      # serves it at http://127.0.0.1:8080
     stet prove    # proves the rules
     stet test     # runs the tests, some of them in Chromium
+
+## A new tree calls a lookout
+
+When a tree that the viewer planted reaches its full height, 0.7 seconds after planting, it calls the nearest feeder, which flies up at once. It's the same in a raid.
+
+**A question for the owner: should a feeder that's below its safety margin be called?** The ticket asks for the nearest feeder, but SPEC.md says that a bird never volunteers below its margin. That rule is kept. The tree passes over such a bird for the nearest feeder that's at or above its own margin, and if there's none it calls nobody.
+
+- **Who goes.** A feeder is a bird that's feeding on the ground, head up or down. Nearest is measured along the ground to the tree's foot, however far and whatever bushes are between. Luck plays no part, and the bird goes even if it can see a sentry or its crop isn't full.
+- **Once.** No other bird can take the tree before its call, and afterward it gets its lookouts as any tree does. If nobody can go, nobody is called later. Trees that are grown together call in the order that they were planted. One that's felled before it's grown calls nobody, and nor do the opening's seven.
+- **The turn** is like any other, and counts in the tallies once the bird lands. So a bird with next to nothing to spare may get hungry on the way and turn back, and the tree doesn't call another.
 
 ## Raids
 
