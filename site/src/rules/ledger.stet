@@ -19,6 +19,8 @@ pub fn Account.perch(self) -> Int? { @turn?.perch }
 
 pub fn Account.is_full(self) -> Bool { @reserve >= max(full_crop, @margin) }
 
+pub fn Account.can_keep_watch(self) -> Bool { @reserve >= @margin }
+
 // `ripened` counts all the seeds that the field has ever held.
 pub type Ledger {
   pub readonly patches: List<Seeds>,
@@ -123,14 +125,15 @@ pub fn Ledger.digest(edit self, bird: Size) {
   if account.reserve < account.margin { account.turn = none }
 }
 
-// Puts a bird on duty if it's full and the perch is free, and returns whether it did.
-pub fn Ledger.volunteer(edit self, bird: Size, perch: Int) -> Bool {
+// Puts a bird on duty if it's full and the perch is free, and returns whether it did. One that's
+// called needn't be full, but no call takes it up below its margin.
+pub fn Ledger.volunteer(edit self, bird: Size, perch: Int, is_called: Bool = false) -> Bool {
   require bird < @birds.size
   spec before = old @birds[bird]
   spec is_free = every other in old @birds { other.perch() != perch }
   claim result
     == (before.turn is none
-      and before.reserve >= full_crop
+      and (is_called or before.reserve >= full_crop)
       and before.reserve >= before.margin
       and is_free)
   claim if result { @birds[bird].perch() == perch } else { identical(self, old self) }
@@ -138,7 +141,8 @@ pub fn Ledger.volunteer(edit self, bird: Size, perch: Int) -> Bool {
   claim are_same_except(@birds, old @birds, bird) and @patches == old @patches
 
   account = @birds[bird]
-  if account.turn is not none or not account.is_full() or @is_taken(perch) { return false }
+  is_fed_enough = if is_called { account.can_keep_watch() } else { account.is_full() }
+  if account.turn is not none or not is_fed_enough or @is_taken(perch) { return false }
   @birds[bird].turn = Turn { perch, eaten_before: account.eaten }
   true
 }

@@ -26,6 +26,15 @@ test "a cautious bird waits for its own margin, even with a crop that others cal
   expect ledger.volunteer(0, 7)
 }
 
+test "a bird that's called needs only its margin, and a free perch" {
+  var ledger = two_birds(4, 5)
+  expect not ledger.volunteer(0, 7, is_called: true)
+  expect ledger.eat(0, 1) and ledger.eat(1, 1)
+  expect not ledger.volunteer(0, 7)
+  expect ledger.volunteer(0, 7, is_called: true)
+  expect not ledger.volunteer(1, 7, is_called: true)
+}
+
 test "a sentry fasts down to its margin, and then comes down and eats" {
   var ledger = two_birds(11, 5)
   expect ledger.volunteer(0, 7)
