@@ -120,8 +120,13 @@ pub fn World.step(edit self) {
     watch: @watch,
   })
 
+  @call_lookouts()
   @watch.step(step_seconds, @flock.perched(@ledger, @grove), day.darkness_at(day.hour_at(@time)))
   @play_hunt()
+}
+
+fn World.call_lookouts(edit self) {
+  for tree in @grove.take_callers() { @flock.answer_call(tree, edit @ledger) }
 }
 
 fn World.play_hunt(edit self) {

@@ -1,7 +1,8 @@
 import shading { vec2 }
 import ./life/bird { Activity, Bird }
-import ./life/flock { put_feeder, send_up }
+import ./life/flock { put_bird, put_feeder, send_up }
 import ./life/hunt { add_to_score, fill_ring, give_feather, move_fox }
+import ./rules/ledger { Reserve }
 
 fn run_for(edit world: World, seconds: Int) {
   for _ in 0..seconds * 60 { world.step() }
@@ -600,6 +601,181 @@ test "there's a limit to the trees and to the bushes" {
   expect world.plant_tree(vec2(120, 1)) fails Refusal.too_many
   for k in 0..31 { world.plant_bush(vec2(F32(k) * 3 + 30, 79)) }
   expect world.plant_bush(vec2(127, 79)) fails Refusal.too_many
+}
+
+// ## A new tree's call
+
+fn run_steps(edit world: World, steps: Int) {
+  for _ in 0..steps { world.step() }
+}
+
+// Each feeder stands still at its place, with that many seeds in its crop and a margin of five.
+fn feeders_at(feeders: [(Vec2, Reserve)], is_raid: Bool = false) -> World {
+  var world = World(flock_size: feeders.size, is_raid: is_raid)
+  put_fox(edit world, vec2(127, 79))
+  world.ledger = Ledger.new(copy world.ledger.patches)
+  for id, (at, reserve) in feeders {
+    world.ledger.add_bird(reserve, 5)
+    put_feeder(edit world.flock, id, at, false)
+  }
+
+  world
+}
+
+// For each bird, the foot of the tree that it's on or flying up to.
+pub fn trees_taken(world: World) -> List<Vec2?> {
+  world.flock.birds.map(bird => {
+    world.grove.trees.first_where(
+      tree => is_aloft_on_duty(bird) and bird.goal == tree.under_perch()
+    )?.at
+  })
+}
+
+// Bird 0 is on the tree at (13, 26). Bird 1 has 9 seeds, is 5 paces from (30, 18) and can see that
+// sentry, and bird 2 has 12 seeds and is 8 paces from there.
+pub fn two_feeders_and_a_sentry(is_raid: Bool = false) -> World {
+  near = vec2(25, 18)
+  var world = feeders_at([(vec2(13, 27), 12), (near, 9), (vec2(38, 18), 12)], is_raid: is_raid)
+  send_up(edit world.flock, world.grove.trees[0], edit world.ledger)
+  while not world.watch.sentries.any(sentry => sentry.openness == 1) { world.step() }
+  put_bird(edit world.flock, 1, Bird { at: near, goal: near, wait: 1000, is_relaxed: true })
+  expect world.watch.covers(near, world.scrub)
+  expect world.ledger.birds[1..].map(account => Int(account.reserve)) == [9, 12]
+  world
+}
+
+test "a new tree calls the nearest feeder as it's grown, though it isn't full and sees a sentry" {
+  var world = two_feeders_and_a_sentry()
+  (post, tree, beyond) = (vec2(13, 26), vec2(30, 18), vec2(45, 5))
+  world.plant_tree(tree)
+  run_steps(edit world, 41)
+  expect trees_taken(world) == [post, none, none]
+  world.step()
+  expect trees_taken(world) == [post, tree, none]
+
+  run_steps(edit world, 18)
+  expect world.flock.birds.map(bird => bird.activity) == [:watching, :volunteering, :feeding]
+  expect (world.watch.sentries.size, world.watch.turns) == (1, 1)
+  expect not world.watch.covers(beyond, world.scrub)
+  run_for(edit world, 4)
+  expect (world.watch.sentries.size, world.watch.turns) == (2, 2)
+  expect world.watch.covers(beyond, world.scrub)
+}
+
+test "a called bird comes down when it's hungry, and the tree doesn't call another" {
+  var world = two_feeders_and_a_sentry()
+  world.plant_tree(vec2(30, 18))
+  run_for(edit world, 1)
+  while trees_taken(world)[1] == vec2(30, 18) { world.step() }
+  expect world.ledger.birds[1].reserve == 4 and world.ledger.birds[1].eaten == 0
+  for _ in 0..10 * 60 {
+    world.step()
+    expect not trees_taken(world).has(vec2(30, 18))
+  }
+
+  expect world.flock.birds[2].activity == :feeding and world.ledger.birds[2].reserve >= 5
+}
+
+test "a new tree calls a feeder from any distance, and it lands there" {
+  (tree, feeder) = each((vec2(4, 4), vec2(34, 44)), (vec2(0, 79.9), vec2(127.9, 0)))
+  var world = feeders_at([(feeder, 11)])
+  world.plant_tree(tree)
+  run_for(edit world, 1)
+  expect trees_taken(world) == [tree]
+  run_for(edit world, 14)
+  expect world.watch.sentries.map(sentry => (sentry.bird, sentry.tree.at)) == [(0, tree)]
+}
+
+test "a new tree passes over a sentry and birds that are flying or startled, and calls past a bush" {
+  (post, tree, behind_bush) = (vec2(34, 18), vec2(30, 18), vec2(30, 40))
+  var world = feeders_at([(post, 12), (vec2(90, 70), 12), (behind_bush, 10)])
+  put_feeder(edit world.flock, 2, behind_bush, true)
+  world.plant_tree(post)
+  run_for(edit world, 4)
+  world.plant_tree(tree)
+  run_steps(edit world, 41)
+  activity = each(Activity.flying, :wheeling, :startled)
+  put_bird(edit world.flock, 1, Bird { at: tree, goal: vec2(90, 70), activity, wait: 1000 })
+  world.step()
+  expect trees_taken(world) == [post, none, tree] and world.flock.birds[0].activity == :watching
+}
+
+test "trees that are grown together call in the order that they were planted" {
+  (left, right) = (vec2(30, 18), vec2(36, 18))
+  planted = each([left, right], [right, left])
+  var world = feeders_at([(vec2(35, 22), 10), (vec2(45, 26), 10)])
+  for tree in planted { world.plant_tree(tree) }
+  run_for(edit world, 1)
+  expect trees_taken(world) == [planted[0], planted[1]]
+}
+
+test "a new tree calls just one of two feeders that are equally near" {
+  var world = feeders_at([(vec2(25, 18), 10), (vec2(35, 18), 10)])
+  world.plant_tree(vec2(30, 18))
+  run_for(edit world, 5)
+  expect trees_taken(world).count(tree => tree is not none) == 1
+}
+
+// They all finish a peck in the step that the tree is grown, and some would volunteer for it.
+test "no full bird takes a new tree ahead of the one that it calls" {
+  (tree, crowd) = (vec2(30, 18), vec2(34, 18))
+  var world = feeders_at(List.filled_by(1000, id => (crowd, if id == 999 { 6 } else { 12 })))
+  put_feeder(edit world.flock, 999, vec2(29, 18), false)
+  world.plant_tree(tree)
+  run_steps(edit world, 41)
+  for id in 0..999 {
+    put_bird(edit world.flock, id, Bird { at: crowd, goal: crowd })
+  }
+
+  world.step()
+  expect trees_taken(world)[999] == tree
+}
+
+test "a new tree passes over a feeder that's below its safety margin, but not one that's at it" {
+  tree = vec2(30, 18)
+  (near, far, taken): (Reserve, Reserve, List<Vec2?>) =
+    each((5, 12, [tree, none]), (4, 5, [none, tree]), (4, 0, [none, none]))
+
+  var world = feeders_at([(vec2(32, 18), near), (vec2(50, 18), far)])
+  world.plant_tree(tree)
+  run_for(edit world, 1)
+  expect trees_taken(world) == taken
+}
+
+// Nobody is full, so only a call could take a bird up.
+test "a tree that's grown while the flock is wheeling calls nobody, then or when they land" {
+  var world = feeders_at(List.filled_by(20, k => (vec2(50 + F32(k), 40), 10)))
+  put_fox(edit world, vec2(47, 40))
+  world.lead_fox(vec2(50, 40))
+  while not world.flock.birds.all(bird => bird.activity == :wheeling) { world.step() }
+  world.plant_tree(vec2(30, 18))
+  while not world.flock.birds.all(bird => bird.activity == :feeding) {
+    world.step()
+    expect not world.flock.birds.any(is_aloft_on_duty)
+  }
+}
+
+test "a tree that's felled before it's grown calls nobody, and nor do the opening's seven" {
+  var world = feeders_at([(vec2(35, 18), 10), (vec2(14, 26), 10)])
+  world.plant_tree(vec2(30, 18))
+  run_steps(edit world, 18)
+  world.fell_tree(7)
+  for _ in 0..5 * 60 {
+    world.step()
+    expect world.flock.birds.all(bird => bird.activity == :feeding)
+  }
+}
+
+test "after its call, a tree gets its lookouts from the full birds as any tree does" {
+  var world = World(), lookouts = Set<Int>()
+  fell_every_tree(edit world)
+  world.plant_tree(vec2(62, 38))
+  for _ in 0..90 {
+    run_for(edit world, 1)
+    for sentry in world.watch.sentries { lookouts.add(sentry.bird) }
+  }
+
+  expect lookouts.size >= 2
 }
 
 // Mixes every bird, seed and tally into a running hash.

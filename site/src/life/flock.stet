@@ -204,11 +204,22 @@ fn Flock.consider_volunteering(edit self, id: Size, edit ledger: Ledger, grove: 
 
   edit bird = @birds[id]
   if not @dice.chance(chance_to_volunteer) { return }
-  free = grove.trees.filter(tree => tree.growth() == 1 and not ledger.is_taken(tree.id))
+  free = grove.trees.filter(tree => tree.has_called and not ledger.is_taken(tree.id))
   tree = free.min_by(tree => (tree.at - bird.at).length()) else return
   is_put_off = bird.is_relaxed and not tree.is_new() and @dice.chance(chance_to_leave_it_to_others)
   if is_put_off or (tree.at - bird.at).length() > farthest_perch { return }
   if ledger.volunteer(id, tree.id) { bird.fly_to_top_of(tree) }
+}
+
+// The nearest feeder goes up to a new tree, whatever it can see and however full it is. One that's
+// below its safety margin never goes on watch, so it's passed over.
+pub fn Flock.answer_call(edit self, tree: Tree, edit ledger: Ledger) {
+  nearest = List
+      .filled_by(@birds.size, id => id)
+      .filter(id => @birds[id].activity == :feeding and ledger.birds[id].can_keep_watch())
+      .min_by(id => (@birds[id].at - tree.at).length())
+    else return
+  if ledger.volunteer(nearest, tree.id, is_called: true) { @birds[nearest].fly_to_top_of(tree) }
 }
 
 fn Flock.look_the_other_way(edit self, id: Size) {

@@ -38,3 +38,5 @@ pub fn send_up(edit flock: Flock, tree: Tree, edit ledger: Ledger) {
 pub fn put_feeder(edit flock: Flock, id: Size, at: Vec2, is_looking_up: Bool) {
   flock.birds[id] = Bird { at, goal: at, wait: 1000, is_looking_up }
 }
+
+pub fn put_bird(edit flock: Flock, id: Size, bird: Bird) { flock.birds[id] = bird }

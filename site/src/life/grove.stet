@@ -5,8 +5,9 @@ const seconds_to_rise: F32 = 0.7
 const seconds_of_novelty: F32 = 8
 
 // The id is also the perch's number in the ledger, and decides the tree's shape. `age` is in
-// seconds.
-pub data Tree { id: Int, at: Vec2, age: F32 = 0 }
+// seconds. A tree calls for a lookout once, as it reaches its full height, and no bird may take it
+// until then.
+pub data Tree { id: Int, at: Vec2, age: F32 = 0, has_called: Bool = false }
 
 pub fn Tree.height(self) -> F32 { 8 + random(@id) * 2.2 }
 
@@ -17,6 +18,8 @@ pub fn Tree.under_perch(self) -> Vec2 { @at + vec2(random(@id + 500) * 2.4 - 1.2
 pub fn Tree.growth(self) -> F32 { smoothstep(-0.1, seconds_to_rise, @age) }
 
 pub fn Tree.is_new(self) -> Bool { @age < seconds_of_novelty }
+
+pub fn Tree.is_due_to_call(self) -> Bool { not @has_called and @growth() == 1 }
 
 pub type Grove { pub readonly trees: List<Tree> = [], next_id: Int = 0 }
   // A tree never moves, and its id is never given to another.
@@ -36,7 +39,9 @@ pub fn Grove.new() -> Grove {
     grove.add(at)
   }
 
+  // These are grown before there's any bird to hear them.
   grove.step(seconds_of_novelty)
+  _ = grove.take_callers()
   grove
 }
 
@@ -53,6 +58,16 @@ pub fn Grove.step(edit self, seconds: F32) {
   }
 
   for edit tree in @trees { tree.age += seconds }
+}
+
+// The trees that have just reached their full height, in the order that they were planted.
+pub fn Grove.take_callers(edit self) -> List<Tree> {
+  callers = @trees.filter(tree => tree.is_due_to_call())
+  for edit tree in @trees {
+    if tree.is_due_to_call() { tree.has_called = true }
+  }
+
+  callers
 }
 
 pub spec fn Grove.has(self, id: Int) -> Bool {
