@@ -1,4 +1,5 @@
 import shading { vec2 }
+import ./world { trees_taken }
 
 fn run_for(edit game: Game, seconds: Int) {
   for _ in 0..seconds * 60 { game.step() }
@@ -36,4 +37,18 @@ test "the viewer's own field goes on after a raid as if there had been none" {
   run_for(edit raided, 5)
   for _ in 0..5 * 60 { left_alone.step() }
   expect raided.world() == left_alone
+}
+
+test "a tree that's still growing when a raid starts waits to call, and a raid's calls only there" {
+  var game = Game(7)
+  game.obey(:plant_tree(vec2(90, 10)))
+  own_field = copy game.world()
+  game.start_raid()
+  game.obey(:plant_tree(vec2(30, 18)))
+  run_for(edit game, 1)
+  expect trees_taken(game.world()).has(vec2(30, 18))
+  game.leave_raid()
+  expect game.world() == own_field
+  run_for(edit game, 1)
+  expect trees_taken(game.world()).has(vec2(90, 10))
 }

@@ -1,6 +1,8 @@
 import shading { Vec2, vec2 }
 import ./life/land
-import ./world { set_score, stage_fox, staged_world, step_seconds }
+import ./world {
+  set_score, stage_fox, staged_world, step_seconds, trees_taken, two_feeders_and_a_sentry,
+}
 
 fn run_for(edit raid: Raid, seconds: Int) {
   for _ in 0..seconds * 60 { raid.step() }
@@ -32,6 +34,16 @@ test "every raid has the opening's plants and hour, a sentry, an unseen fox and 
   }
 
   expect places.size == 30
+}
+
+test "a tree calls the same bird in a raid and costs a use, and one that's refused does neither" {
+  var raid = Raid { world: two_feeders_and_a_sentry(is_raid: true), seed: 0 }
+  expect raid.obey(:plant_tree(vec2(30, 7))) fails Refusal.no_room
+  run_for(edit raid, 1)
+  expect trees_taken(raid.world) == [vec2(13, 26), none, none] and raid.uses_left == 3
+  raid.obey(:plant_tree(vec2(30, 18)))
+  run_for(edit raid, 1)
+  expect trees_taken(raid.world) == [vec2(13, 26), vec2(30, 18), none] and raid.uses_left == 2
 }
 
 // ## Ending

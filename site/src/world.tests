@@ -778,6 +778,70 @@ test "after its call, a tree gets its lookouts from the full birds as any tree d
   expect lookouts.size >= 2
 }
 
+// The birds that were feeding as this step's trees called, which is before the fox has its turn.
+fn feeders_at_call(world: World, before: [Bird], callers: [Vec2]) -> List<Int> {
+  (is_alarm, taken) = (world.echo?.age == 0, trees_taken(world))
+  List.filled_by(before.size, id => id).filter(id => {
+    bird = world.flock.birds[id]
+    bird.activity == :feeding
+      or (bird.activity == :startled and is_alarm)
+      or bird.pose.tail == 0
+      or (taken[id] is some(tree) and callers.has(tree))
+  })
+}
+
+// The test keeps its own list of when each tree is due, and works out who should go from the
+// ticket. The flock starts hungry, so that many feeders are below their margins.
+test "just the right bird goes to each new tree, while the viewer leads, plants and fells" {
+  set_time_limit(240s)
+  var answered = 0, unanswered = 0, passed_over = 0
+  for seed in 1..=6 {
+    var world = World(seed: u32(seed), flock_size: 40), dice = Dice(u32(seed) + 100)
+    var due = Map<Int, Int>()
+    for id in 0..40 {
+      for _ in 0..dice.below(12) { world.ledger.digest(id) }
+    }
+
+    for step in 0..90 * 60 {
+      while dice.chance(0.03) {
+        trees = world.grove.trees.map(tree => tree.id)
+        if trees.size > 12 { world.fell_tree(trees[dice.below(trees.size)]) }
+        _ = meddle(edit world, edit dice) catch Refusal(_) {}
+        _ = world.plant_tree(dice.near(vec2(64, 40), 40)) catch Refusal(_) {}
+        for tree in world.grove.trees {
+          if not trees.has(tree.id) { due[tree.id] = step + 41 }
+        }
+      }
+
+      before = copy world.flock.birds
+      world.step()
+      callers = world.grove.trees.filter(tree => due.get(tree.id) == step).map(tree => tree.at)
+      var feeders = feeders_at_call(world, before, callers), called = List<Int>()
+      for tree in callers {
+        feeders.sort_by(id => (world.flock.birds[id].at - tree).length())
+        place =
+          feeders.find_where(id => world.ledger.birds[id].reserve >= world.ledger.birds[id].margin)
+        if place is some(k) {
+          called.push(feeders.remove(k))
+          expect trees_taken(world).find(tree) == called.last()
+          (answered, passed_over) = (answered + 1, passed_over + k)
+        } else {
+          expect not trees_taken(world).has(tree)
+          unanswered += 1
+        }
+      }
+
+      for id, account in world.ledger.birds {
+        perch = account.perch() else continue
+        expect (due.get(perch) else 0) <= step
+        if not is_aloft_on_duty(before[id]) { expect called.has(id) or account.reserve >= 11 }
+      }
+    }
+  }
+
+  expect answered > 200 and unanswered > 20 and passed_over > 20
+}
+
 // Mixes every bird, seed and tally into a running hash.
 fn add_to_fingerprint(edit fingerprint: u32, world: World) {
   (watch, hunt) = (world.watch, world.hunt)
