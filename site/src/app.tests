@@ -129,7 +129,7 @@ test "a tree and a bush stand where they're planted, until they're tapped again"
   (tree, bush) = (vec2(122, 58), vec2(6, 50))
   tab.click("Tree")
   expect tab.texts(css(".hint"))
-    == ["Tap to plant a dead tree for a lookout, or tap a tree to fell it."]
+    == ["Tap to plant a dead tree, or tap one to fell it. A new tree calls a lookout."]
   tap(tab, tree)
   tab.click("Bush")
   tap(tab, bush)
@@ -145,6 +145,32 @@ test "a tree and a bush stand where they're planted, until they're tapped again"
   for ground in [color_of(tab, tree, 0.3), color_of(tab, bush, 0.5)] {
     expect is_earth(ground) or is_gold(ground)
   }
+}
+
+// The tree is too far from the flock for any bird to volunteer.
+test "a new tree gets a lookout, whose gold opens around it and who counts in the tallies" {
+  set_time_limit(480s)
+  tab = open_field()
+  var world = World.opening()
+  (at, beside) = (vec2(122, 12), vec2(122, 16))
+  world.plant_tree(at)
+  tree = copy world.grove.trees[7]
+  tab.click("Tree")
+  tap(tab, at)
+  wait(1s)
+  draw_frame(tab)
+  expect not is_plumage(color_of(tab, tree.under_perch(), tree.height() + 0.95))
+  expect is_earth(color_of(tab, beside))
+
+  wait(6900ms)
+  tab.click("Pause")
+  draw_frame(tab)
+  expect is_plumage(color_of(tab, tree.under_perch(), tree.height() + 0.95))
+  expect is_gold(color_of(tab, beside))
+  run_for(edit world, 80)
+  expect world.watch.sentries.any(sentry => sentry.tree.at == at)
+  expect tallies(tab)[0] == "{world.watch.sentries.size}"
+    and tallies(tab)[2] == "{world.watch.turns}"
 }
 
 test "the tallies follow the world, which starts paused for someone who wants less motion" {
@@ -496,6 +522,7 @@ test "the help opens and closes" {
   tab = open_field()
   tab.click("How it works")
   expect tab.has_text(css("dialog"), "Nobody keeps a roster.")
+    and tab.has_text(css("dialog"), "A new tree calls a lookout.")
     and tab.has_text(css("dialog"), "Pause or play")
   tab.click("Back to the field")
   expect tab.count(css("dialog")) == 0

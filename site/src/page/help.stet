@@ -11,6 +11,9 @@ pub view Help() {
       "Nobody keeps a roster. A cockatoo with a full crop may fly up to a dead tree, most of all when it can see nobody on duty. It can't eat up there. The beads around it are the seeds that it can spare, and when they're gone it comes down."
     </p>
     <p>
+      "A new tree calls a lookout. As soon as it's grown, the nearest feeder with a seed to spare flies up to it, full or not."
+    </p>
+    <p>
       "Gold ground is in a sentry's sight, and birds there keep their heads down. In the red shadows they keep looking up."
     </p>
     <p>

@@ -24,7 +24,7 @@ pub fn hint(raid: Raid, tool: Tool) -> Str {
     :fox if hunt.is_carrying() => "Carry the feather home to the den. An alarm would lose it."
     :fox => "Lead the fox through the shadows, to a feeder that's off the gold."
     _ if raid.uses_left == 0 => "No uses are left. Choose Fox, and lead it."
-    :tree => "Tap to spend a use on a dead tree, which tempts a lookout."
+    :tree => "Tap to spend a use on a dead tree. A new tree calls a lookout."
     :bush => "Tap to spend a use on a bush, which casts a shadow."
     :rain => "Tap to spend a use on a shower, which draws the flock."
   }

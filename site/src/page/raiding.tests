@@ -3,6 +3,7 @@
 import shading { Vec2, vec2 }
 import test_tabs { BrowserTab, TestColor, becomes_true, css, wait }
 import ../life/fox { Fox }
+import ../life/grove { Tree }
 import ../raid { heading_for, hold_for_a_moment }
 import ../world { World }
 import ./looking {
@@ -129,6 +130,20 @@ test "a refused tap in a raid says why, and costs no use and no time" {
   draw_frame(tab)
   expect is_fur(color_of(tab, vec2(22, 68), 0.6)) and is_leaf(color_of(tab, vec2(20, 50), 0.5))
   expect not is_leaf(color_of(tab, vec2(90, 10), 0.5))
+}
+
+test "in a raid the Tree tool says that a new tree calls a lookout, and one comes" {
+  set_time_limit(480s)
+  tab = open_with_seed(1000)
+  tree = Tree { id: 7, at: vec2(122, 12) }
+  tab.click("Raid")
+  tab.click("Tree")
+  expect hint_of(tab) == "Tap to spend a use on a dead tree. A new tree calls a lookout."
+  tap(tab, tree.at)
+  wait(8s)
+  draw_frame(tab)
+  expect is_plumage(color_of(tab, tree.under_perch(), tree.height() + 0.95))
+  expect tallies(tab)[3] == "2"
 }
 
 // R is next to E, which uses the tool.

@@ -13,7 +13,7 @@ const fingers_breadth: F32 = 1.5
 
 pub table Tool | label: Str | hint: Str {
   fox          | "Fox"      | "Tap or drag to lead the fox. Keep off the gold, and it will pounce on a feeder."
-  tree         | "Tree"     | "Tap to plant a dead tree for a lookout, or tap a tree to fell it."
+  tree         | "Tree"     | "Tap to plant a dead tree, or tap one to fell it. A new tree calls a lookout."
   bush         | "Bush"     | "Tap to plant a bush for a shadow, or tap a bush to clear it."
   rain         | "Rain"     | "Tap to call a shower. The flock will come for the seeds that it ripens."
 }
