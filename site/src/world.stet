@@ -1,9 +1,13 @@
 // The whole world, moved on in short steps. It knows nothing of the page or of the GPU.
 import shading { Vec2 }
+import ./life/bird { Bird }
 import ./life/day
 import ./life/dice { Dice }
-import ./life/flock { Flock, Surroundings, is_fair_step, meals_in }
-import ./life/grove { Grove }
+import ./life/flock {
+  Flock, Surroundings, can_be_called, has_answered, has_lost_just_meals, is_fair_step, is_nearer,
+  meals_in,
+}
+import ./life/grove { Grove, Tree }
 import ./life/hunt { Duty, Hunt, Outcry, eye_on_ground, is_justified, sees_fox }
 import ./life/land
 import ./life/scrub { Scrub }
@@ -75,9 +79,11 @@ pub fn World.opening(seed: u32 = 1, is_raid: Bool = false) -> World {
 }
 
 pub fn World.step(edit self) {
-  claim @flock.birds.size == old @flock.birds.size and every id, bird in @flock.birds {
-    is_fair_step(old @flock.birds[id], old @ledger.birds[id], bird, @ledger.birds[id])
-  }
+  claim @are_fair_steps_from(old @flock.birds, old @ledger.birds, old @grove)
+
+  // A tree calls in the first step that finds it at full height. `call_lookouts` says who goes.
+  claim never uses Grove.take_callers except [World.call_lookouts]
+  claim @grove.has_made_calls_since(old @grove)
 
   // A patch may ripen, but it only loses seeds to the birds that are standing in it.
   claim @ledger.patches.size == old @ledger.patches.size and every patch, seeds in @ledger.patches {
@@ -114,19 +120,81 @@ pub fn World.step(edit self) {
   @weather.step(step_seconds, edit @ledger)
   @grove.step(step_seconds)
   @scrub.step(step_seconds)
+  @step_flock()
+  @watch.step(step_seconds, @flock.perched(@ledger, @grove), day.darkness_at(day.hour_at(@time)))
+  @play_hunt()
+}
+
+// The calls come last, so a bird is called for what it's doing and what it has as the step ends.
+fn World.step_flock(edit self) {
+  claim @are_fair_steps_from(old @flock.birds, old @ledger.birds, old @grove)
+  claim has_lost_just_meals(@ledger, old @ledger, old @flock.birds, @flock.birds.size)
+  claim every id, bird in @flock.birds {
+    if bird.is_frightened() { old @flock.birds[id].is_frightened() }
+  }
+
+  claim @grove.has_made_calls_since(old @grove)
+
   @flock.step(step_seconds, edit @ledger, Surroundings {
     scrub: @scrub,
     grove: @grove,
     watch: @watch,
   })
 
+  spec before_calls = @ledger.birds
   @call_lookouts()
-  @watch.step(step_seconds, @flock.perched(@ledger, @grove), day.darkness_at(day.hour_at(@time)))
-  @play_hunt()
+
+  // A call is no meal.
+  prove every patch in 0..@ledger.patches.size {
+    meals_in(patch, old @flock.birds, old @ledger.birds, @ledger.birds, @flock.birds.size)
+      == meals_in(patch, old @flock.birds, old @ledger.birds, before_calls, @flock.birds.size)
+  }
 }
 
 fn World.call_lookouts(edit self) {
-  for tree in @grove.take_callers() { @flock.answer_call(tree, edit @ledger) }
+  claim @grove.has_made_calls_since(old @grove)
+  claim @ledger.patches == old @ledger.patches and @flock.birds.size == old @flock.birds.size
+  claim if not old @grove.trees.any(tree => tree.is_due_to_call()) { identical(self, old self) }
+
+  // Each bird is left as it was, unless it answers a tree that's due to call.
+  claim every id, before in old @flock.birds {
+    (identical(@flock.birds[id], before) and @ledger.birds[id] == old @ledger.birds[id])
+      or any tree in old @grove.trees {
+        tree.is_due_to_call()
+          and has_answered(before, old @ledger.birds[id], @flock.birds[id], @ledger.birds[id], tree)
+      }
+  }
+
+  // Each such tree gets the nearest bird that can be called, of those that no earlier tree took.
+  claim every tree in old @grove.trees {
+    if tree.is_due_to_call() { has_nearest(tree, old @flock.birds, @ledger.birds) }
+  }
+
+  callers = @grove.take_callers()
+  prove every later in 0..callers.size {
+    every earlier in 0..later { callers[earlier].id < callers[later].id }
+  }
+
+  for k, tree in callers {
+    invariant @flock.follows(@ledger, @grove) and @flock.birds.size == old @flock.birds.size
+    invariant every id, before in old @flock.birds {
+      (identical(@flock.birds[id], before) and @ledger.birds[id] == old @ledger.birds[id])
+        or any done in 0..k {
+          has_answered(
+            before,
+            old @ledger.birds[id],
+            @flock.birds[id],
+            @ledger.birds[id],
+            callers[done],
+          )
+        }
+    }
+
+    invariant every done in 0..k { has_nearest(callers[done], old @flock.birds, @ledger.birds) }
+
+    @flock.answer_call(tree, edit @ledger)
+    prove has_nearest(tree, old @flock.birds, @ledger.birds)
+  }
 }
 
 fn World.play_hunt(edit self) {
@@ -137,6 +205,15 @@ fn World.play_hunt(edit self) {
       and every bird in @flock.birds { bird.is_on_watch() or bird.is_frightened() }
   } else {
     every id, bird in @flock.birds { bird.is_frightened() == old @flock.birds[id].is_frightened() }
+  }
+
+  claim @flock.birds.size == old @flock.birds.size and every id, before in old @flock.birds {
+    identical(@flock.birds[id].at, before.at)
+      and if before.is_on_watch() {
+        identical(@flock.birds[id], before)
+      } else {
+        not @flock.birds[id].is_on_watch()
+      }
   }
 
   if edit @echo is some(echo) { echo.age += step_seconds }
@@ -153,6 +230,28 @@ fn World.ripen_seeds(edit self) {
   for _ in 0..ripening_patches {
     patch = @dice.below(land.patch_count)
     if @ledger.patches[patch] < land.fertility(patch) { @ledger.ripen(patch) }
+  }
+}
+
+// A bird counts as called if its tree hadn't made its call in `grove`.
+spec fn World.are_fair_steps_from(self, birds: [Bird], accounts: [Account], grove: Grove) -> Bool {
+  @flock.birds.size == birds.size
+    and accounts.size == birds.size
+    and every id, bird in @flock.birds {
+      account = @ledger.birds[id]
+      is_called = account.perch() is some(perch) and not grove.has_open(perch)
+      is_fair_step(birds[id], accounts[id], bird, account, is_called: is_called)
+    }
+}
+
+spec fn has_nearest(tree: Tree, birds: [Bird], accounts: [Account]) -> Bool {
+  birds.size == accounts.size and every id, bird in birds {
+    is_spoken_for = accounts[id].perch() is some(perch) and perch < tree.id
+    if can_be_called(bird, accounts[id]) and not is_spoken_for {
+      any called, account in accounts {
+        account.perch() == tree.id and not is_nearer(bird, birds[called], tree)
+      }
+    }
   }
 }
 

@@ -55,7 +55,7 @@ pub fn Flock.step(edit self, seconds: F32, edit ledger: Ledger, around: Surround
   proved require @follows(ledger, around.grove)
   claim @follows(ledger, around.grove) and @birds.size == old @birds.size
   claim every id, bird in @birds {
-    is_fair_step(old @birds[id], old ledger.birds[id], bird, ledger.birds[id])
+    is_fair_step(old @birds[id], old ledger.birds[id], bird, ledger.birds[id], is_called: false)
   }
 
   claim every id, bird in @birds {
@@ -70,7 +70,13 @@ pub fn Flock.step(edit self, seconds: F32, edit ledger: Ledger, around: Surround
   for id in 0..@birds.size {
     invariant @follows(ledger, around.grove) and @birds.size == old @birds.size
     invariant every done in 0..id {
-      is_fair_step(old @birds[done], old ledger.birds[done], @birds[done], ledger.birds[done])
+      is_fair_step(
+        old @birds[done],
+        old ledger.birds[done],
+        @birds[done],
+        ledger.birds[done],
+        is_called: false,
+      )
     }
 
     invariant every k, bird in @birds {
@@ -97,7 +103,13 @@ pub fn Flock.step(edit self, seconds: F32, edit ledger: Ledger, around: Surround
 fn Flock.step_bird(edit self, id: Size, seconds: F32, edit ledger: Ledger, around: Surroundings) {
   proved require id < @birds.size and @follows(ledger, around.grove)
   claim @follows(ledger, around.grove)
-  claim is_fair_step(old @birds[id], old ledger.birds[id], @birds[id], ledger.birds[id])
+  claim is_fair_step(
+    old @birds[id],
+    old ledger.birds[id],
+    @birds[id],
+    ledger.birds[id],
+    is_called: false,
+  )
   claim if @birds[id].is_frightened() { old @birds[id].is_frightened() }
   claim are_same_except(@birds, old @birds, id)
     and are_same_except(ledger.birds, old ledger.birds, id)
@@ -197,7 +209,7 @@ fn Flock.consider_volunteering(edit self, id: Size, edit ledger: Ledger, grove: 
   claim (identical(@birds, old @birds) and identical(ledger, old ledger))
     or (@birds[id].activity == :volunteering
       and ledger.birds[id].turn is some(turn)
-      and grove.has(turn.perch)
+      and grove.has_open(turn.perch)
       and ledger.birds[id].reserve >= full_crop)
   claim ledger.birds[id].eaten == old ledger.birds[id].eaten
     and ledger.patches == old ledger.patches
@@ -214,6 +226,33 @@ fn Flock.consider_volunteering(edit self, id: Size, edit ledger: Ledger, grove: 
 // The nearest feeder goes up to a new tree, whatever it can see and however full it is. One that's
 // below its safety margin never goes on watch, so it's passed over.
 pub fn Flock.answer_call(edit self, tree: Tree, edit ledger: Ledger) {
+  proved require @birds.size == ledger.birds.size
+  proved require every id, account in ledger.birds {
+    account.perch() != tree.id and (account.turn is none or @birds[id].is_on_watch())
+  }
+
+  claim ledger.patches == old ledger.patches
+  claim if every id, bird in old @birds { not can_be_called(bird, old ledger.birds[id]) } {
+    identical(@birds, old @birds) and identical(ledger, old ledger)
+  } else {
+    any called in 0..old @birds.size {
+      are_same_except(@birds, old @birds, called)
+        and are_same_except(ledger.birds, old ledger.birds, called)
+        and has_answered(
+          old @birds[called],
+          old ledger.birds[called],
+          @birds[called],
+          ledger.birds[called],
+          tree,
+        )
+        and every id, bird in old @birds {
+          if can_be_called(bird, old ledger.birds[id]) {
+            not is_nearer(bird, old @birds[called], tree)
+          }
+        }
+    }
+  }
+
   nearest = List
       .filled_by(@birds.size, id => id)
       .filter(id => @birds[id].activity == :feeding and ledger.birds[id].can_keep_watch())
@@ -334,20 +373,26 @@ fn Flock.wheel(edit self, id: Size) {
 // ## What it means to follow the ledger
 
 // Each bird has an account, and each that the ledger has on duty is on watch, at a tree that's
-// still standing.
+// still standing and has made its call.
 pub spec fn Flock.follows(self, ledger: Ledger, grove: Grove) -> Bool {
   @birds.size == ledger.birds.size and every id, account in ledger.birds {
-    if account.turn is some(turn) { @birds[id].is_on_watch() and grove.has(turn.perch) }
+    if account.turn is some(turn) { @birds[id].is_on_watch() and grove.has_open(turn.perch) }
   }
 }
 
 // What a step may do to one bird, which was `before` and had the account `had`.
-pub spec fn is_fair_step(before: Bird, had: Account, now: Bird, has: Account) -> Bool {
+pub spec fn is_fair_step(
+  before: Bird,
+  had: Account,
+  now: Bird,
+  has: Account,
+  is_called: Bool,
+) -> Bool {
   // It's on watch just when the ledger says so.
   now.is_on_watch() == (has.turn is not none)
-    // It only goes up with a full crop, and never below its safety margin.
+    // It only goes up with a full crop or for a call, and never below its safety margin.
     and (if now.is_on_watch() and not before.is_on_watch() {
-      has.reserve >= full_crop and has.reserve >= had.margin
+      (is_called or has.reserve >= full_crop) and has.reserve >= had.margin
     })
     // It keeps its perch until it's hungry.
     and (if had.turn is not none {
@@ -357,8 +402,25 @@ pub spec fn is_fair_step(before: Bird, had: Account, now: Bird, has: Account) ->
     and (has.eaten == had.eaten or (has.eaten == had.eaten + 1 and before.activity == :feeding))
 }
 
+pub spec fn can_be_called(bird: Bird, account: Account) -> Bool {
+  bird.activity == :feeding and account.reserve >= account.margin
+}
+
+// The bird could be called, and has set off for the tree from where it stood.
+pub spec fn has_answered(before: Bird, had: Account, now: Bird, has: Account, tree: Tree) -> Bool {
+  can_be_called(before, had)
+    and now.activity == :volunteering
+    and identical(now.at, before.at)
+    and has.perch() == tree.id
+    and has == Account { ..had, turn: has.turn }
+}
+
+pub spec fn is_nearer(bird: Bird, other: Bird, tree: Tree) -> Bool {
+  (bird.at - tree.at).length() < (other.at - tree.at).length()
+}
+
 // Each patch has lost just the seeds that were eaten in it, by the first `count` birds.
-spec fn has_lost_just_meals(now: Ledger, before: Ledger, birds: [Bird], count: Int) -> Bool {
+pub spec fn has_lost_just_meals(now: Ledger, before: Ledger, birds: [Bird], count: Int) -> Bool {
   require 0 <= count <= birds.size
     and birds.size == before.birds.size
     and birds.size == now.birds.size

@@ -29,13 +29,27 @@ pub type Grove { pub readonly trees: List<Tree> = [], next_id: Int = 0 }
       if (old self).has_planted(tree) { @has_planted(tree) }
     }
   }
+  // They're listed in the order that they were planted.
+  claim every later in 0..@trees.size {
+    every earlier in 0..later { @trees[earlier].id < @trees[later].id }
+  }
+  // A tree that has called never calls again.
+  claim every method {
+    every tree in @trees {
+      if (old self).has_open(tree.id) { tree.has_called }
+    }
+  }
 
 pub fn Grove.new() -> Grove {
+  claim every tree in result.trees { tree.has_called }
+
   var grove = Grove {}
   for at in [
     vec2(13, 26), vec2(43, 46), vec2(64, 20), vec2(85, 51), vec2(108, 27), vec2(16, 76),
     vec2(108, 66),
   ] {
+    invariant every tree in grove.trees { identical(tree.age, 0) }
+
     grove.add(at)
   }
 
@@ -54,7 +68,7 @@ pub fn Grove.remove(edit self, id: Int) { @trees.retain(tree => tree.id != id) }
 
 pub fn Grove.step(edit self, seconds: F32) {
   claim @trees.size == old @trees.size and every k, before in old @trees {
-    @trees[k].id == before.id and identical(@trees[k].at, before.at)
+    identical(@trees[k], Tree { ..before, age: before.age + seconds })
   }
 
   for edit tree in @trees { tree.age += seconds }
@@ -62,6 +76,11 @@ pub fn Grove.step(edit self, seconds: F32) {
 
 // The trees that have just reached their full height, in the order that they were planted.
 pub fn Grove.take_callers(edit self) -> List<Tree> {
+  claim identical(result, old @trees.filter(tree => tree.is_due_to_call()))
+  claim @trees.size == old @trees.size and every k, before in old @trees {
+    identical(@trees[k], Tree { ..before, has_called: before.has_called or before.growth() == 1 })
+  }
+
   callers = @trees.filter(tree => tree.is_due_to_call())
   for edit tree in @trees {
     if tree.is_due_to_call() { tree.has_called = true }
@@ -72,6 +91,19 @@ pub fn Grove.take_callers(edit self) -> List<Tree> {
 
 pub spec fn Grove.has(self, id: Int) -> Bool {
   any tree in @trees { tree.id == id }
+}
+
+// The tree is standing and has made its call, so a bird may take it.
+pub spec fn Grove.has_open(self, id: Int) -> Bool {
+  any tree in @trees { tree.id == id and tree.has_called }
+}
+
+// The trees are the same, and those at full height have all called, but no others.
+pub spec fn Grove.has_made_calls_since(self, before: Grove) -> Bool {
+  @trees.size == before.trees.size and every k, tree in @trees {
+    tree.id == before.trees[k].id
+      and tree.has_called == (before.trees[k].has_called or tree.growth() == 1)
+  }
 }
 
 // The tree has been given its id, and if it's still standing then this is where.
