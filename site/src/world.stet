@@ -69,11 +69,7 @@ pub fn World.opening(seed: u32 = 1, is_raid: Bool = false) -> World {
   claim result.hunt.is_raid == is_raid and if is_raid { result.hunt.is_unplayed() }
 
   var world = World(seed: seed, is_raid: is_raid)
-  for _ in 0..opening_steps {
-    invariant world.hunt.is_raid == is_raid and if is_raid { world.hunt.is_unplayed() }
-
-    world.step()
-  }
+  for _ in 0..opening_steps { world.step() }
 
   world
 }
