@@ -41,7 +41,8 @@ A raid is a short game on a fresh field: carry three feathers home to the den be
 
 These are proved of the flock's ledger and of sight, in site/src/rules, and then of every step of the world, in site/src/world.stet and site/src/life. They hold in a raid too, whatever the viewer plants, fells or clears, and wherever the fox is led.
 
-- **A bird never volunteers below its safety margin.** The ledger accepts a volunteer exactly when it's off duty, its crop is full and at or above its own margin, and the perch is free. After each step, the birds that are on a perch or flying up to one are just those that the ledger has on duty. Each stays until it drops below its margin or its tree is felled, and no longer. No two share a perch.
+- **A bird never volunteers below its safety margin.** The ledger accepts a volunteer exactly when it's off duty, it's at or above its own margin, the perch is free, and its crop is full or it's called. The only bird that goes up without a full crop is one that answers a new tree's call. After each step, the birds that are on a perch or flying up to one are just those that the ledger has on duty. Each stays until it drops below its margin or its tree is felled, and no longer. No two share a perch.
+- **A tree calls once, and one bird at most.** It calls in the first step that finds it at full height, and until then no bird has it. The bird is the nearest feeder that's at or above its margin, leaving out any that an earlier tree has just taken. If there's such a bird, it goes, and if not, nobody does. A call changes no other bird, and no seed or crop. The opening's trees have no call to make.
 - **A bird can't eat on watch.** From volunteering until standing down, it takes no seed. Only a bird that's feeding eats, and it takes at most one seed in a step.
 - **Every seed eaten leaves the field exactly once.** A meal takes one seed from the patch that the bird stands in, adds one to its crop, and changes no other patch or bird. Nothing but a meal takes a seed or counts one as eaten, and nothing but ripening adds one. The seeds lying in the field and the seeds eaten always add up to the seeds that have ripened.
 - **An alarm needs a clear line of sight.** The flock takes fright only when a bird cries out. The fox is then within that bird's reach, and no point on the line between them is inside a bush. That goes by where the bird and the fox are in that step, and by every bush at the size it has then, each rounded to a sixteenth of a pace.
@@ -65,6 +66,8 @@ They say what may happen, and a flock that never ate or volunteered would keep m
 So these are only tested:
 
 - That birds do eat and volunteer, that the guard rotates, that most volunteers could see nobody on duty, and that a starving flock recovers and posts a guard.
+- That a tree takes 0.7 seconds to grow, and that the bird it calls flies there and lands. Who goes is also checked against a plain model, while a made-up viewer plants among a hungry flock.
+- That a field with no planted tree plays as it did before trees called. Five minutes of the opening are compared, step by step, with a fingerprint that was taken then.
 - That a feeder relaxes just where it could see a sentry when it last looked.
 - That a sentry's body is at the top of its tree, and that a feeder's is on the ground and inside the field.
 - That a fox which runs away prefers a short dash away from the flock, and runs to a bush while any stands.

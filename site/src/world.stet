@@ -121,7 +121,8 @@ pub fn World.step(edit self) {
   @play_hunt()
 }
 
-// The calls come last, so a bird is called for what it's doing and what it has as the step ends.
+// The calls come after the birds have moved and digested, so they go by this step's places and
+// crops.
 fn World.step_flock(edit self) {
   claim @are_fair_steps_from(old @flock.birds, old @ledger.birds, old @grove)
   claim has_lost_just_meals(@ledger, old @ledger, old @flock.birds, @flock.birds.size)
