@@ -39,31 +39,37 @@ A raid is a short game on a fresh field: carry three feathers home to the den be
 
 ## The rules
 
-These are proved of the flock's ledger and of sight, in site/src/rules, and then of every step of the world, in site/src/world.stet and site/src/life. They hold in a raid too, whatever the viewer plants, fells or clears, and wherever the fox is led.
+The world moves in steps, sixty to the second. These rules are proved of every step, in a raid too, whatever the viewer plants, fells or clears, and wherever the fox is led. The claims are in site/src/rules, site/src/life and site/src/world.stet.
 
-- **A bird never volunteers below its safety margin.** The ledger accepts a volunteer exactly when it's off duty, it's at or above its own margin, the perch is free, and its crop is full or it's called. The only bird that goes up without a full crop is one that answers a new tree's call. After each step, the birds that are on a perch or flying up to one are just those that the ledger has on duty. Each stays until it drops below its margin or its tree is felled, and no longer. No two share a perch.
-- **A tree calls once, and one bird at most.** It calls in the first step that finds it at full height, and until then no bird has it. The bird is the nearest feeder that's at or above its margin, leaving out any that an earlier tree has just taken. If there's such a bird, it goes, and if not, nobody does. A call changes no other bird, and no seed or crop. The opening's trees have no call to make.
-- **A bird can't eat on watch.** From volunteering until standing down, it takes no seed. Only a bird that's feeding eats, and it takes at most one seed in a step.
-- **Every seed eaten leaves the field exactly once.** A meal takes one seed from the patch that the bird stands in, adds one to its crop, and changes no other patch or bird. Nothing but a meal takes a seed or counts one as eaten, and nothing but ripening adds one. The seeds lying in the field and the seeds eaten always add up to the seeds that have ripened.
-- **An alarm needs a clear line of sight.** The flock takes fright only when a bird cries out. The fox is then within that bird's reach, and no point on the line between them is inside a bush. That goes by where the bird and the fox are in that step, and by every bush at the size it has then, each rounded to a sixteenth of a pace.
-- **Only three kinds of bird can cry out:** a sentry on its perch, which looks from the foot of its own tree; a feeder that's close by with its head up; and a feeder that has just been bitten. A sentry that has left sees nothing. Unless the fox is running away, every such sentry or feeder that has it within reach and a clear line does see it, and a bitten bird cries out exactly when it has one and, in a raid, a sentry sees the fox too.
-- **A closed ring stops a pounce.** The ring is never left closed while a bird can see the fox, and the fox can't bite while it's closed. That the flock then goes up is only tested.
-- **A fox with no bush to hide in never makes for watched ground, if there's any other.** Ground counts as watched if it's within daytime sight of a tree whose bird is on duty as the fox sets off, even one that's still flying up or settling. The spot is also more than ten paces off, if any unwatched spot is. Failing that, no spot is farther from the nearest of those trees. Places are rounded to a sixteenth of a pace, and the field's outer half pace, where the fox can't stand, is left out. This is proved of the choice of spot. That the fox then stops there is only tested.
+- **A bird never volunteers below its safety margin.** It also needs a full crop, unless a new tree calls it. It's on duty from the moment that it sets off until it drops below its margin or its tree is felled, and no longer. No two birds share a perch.
+- **A tree calls once at most, and one bird at most.** A tree that has yet to call does so as it reaches its full height, and until then no bird has it. The nearest feeder that's at or above its margin goes, unless an earlier tree has just taken it, and then the next nearest does. If there's no such feeder, nobody goes. A call changes no other bird, and no seed or crop. The opening's trees never call. That every planted tree starts with a call to make is only tested.
+- **A bird can't eat on watch.** It takes no seed while it's on duty. Only a bird that's feeding eats, and it takes at most one seed in a step.
+- **Every seed eaten leaves the field exactly once.** A meal moves one seed from the patch that the bird stands in to its crop, and changes no other patch or bird. Nothing but a meal takes a seed or counts one as eaten, and nothing but ripening adds one. The seeds lying in the field and the seeds eaten always add up to the seeds that have ripened.
+- **An alarm needs a clear line of sight.** The flock takes fright only when a bird cries out. The fox is then near enough for that bird to see, and no bush is on the line between them. A growing bush counts at the size that it has then.
+- **Only three kinds of bird can cry out:** a sentry on its perch, which looks from the foot of its own tree; a feeder that's close by with its head up; and a feeder that has just been bitten. A sentry that has left sees nothing.
+- **No bird that's looking misses the fox,** unless it's running away. Every such sentry or feeder sees it, if it's near enough and the line is clear. A bitten bird cries out exactly when it has a clear line and, in a raid, a sentry sees the fox too.
+- **A closed ring stops a pounce.** The fox can't bite while its ring is closed, and the ring never stays closed while a bird can see it. That the flock then goes up is only tested.
+- **A fox with no bush to hide in never makes for watched ground, if there's any other that it can stand on.** Here, ground is watched if it's within daytime sight of a tree whose bird is on duty as the fox sets off. The fox picks an unwatched spot that's more than ten paces off. If there's none, it picks the spot that's farthest from the nearest of those trees. That it then stops there is only tested.
 
 These are proved of raids, in site/src/life/hunt.stet, raid.stet and game.stet.
 
 - **Every feather that's taken is in exactly one place:** the fox's mouth, the den, or lost. The fox takes one only at the end of a pounce, with an empty mouth. It's home exactly when the fox has it within two paces of the den in a step with no alarm, and it's lost exactly when there's an alarm. Nothing that the viewer does between steps changes the score.
-- **The fox never chooses where to go,** except when it runs away. It pounces only while it's being led, and never with a feather. A quiet bite empties its ring.
+- **The fox never hunts by itself.** It's proved that it pounces only while it's being led, and never with a feather. That it goes where it's led, and otherwise lies still unless it's running away, is only tested.
+- **A bite that raises no alarm empties the fox's ring.**
 - **A raid ends once, and then nothing about it changes.** It's won just when three feathers are home, and lost to alarms just when there have been three, and never both. Otherwise it ends after 18,000 steps, which is five minutes.
 - **A raid never alters the viewer's own field,** from its start until it's left.
-- **There are three uses.** Each buys one tree, bush or shower, a refusal costs none, and nothing is felled or cleared.
-- **A raid opens with a sentry posted, and with no bird seeing the fox.** That's checked on every start, and a flock that fails it is dropped for another, about one time in four. That one is ever found is only tested.
+- **A raid allows no more than three uses.** Each buys one tree, bush or shower, a refusal costs none, and nothing is felled or cleared. That the three can be spent is only tested.
+- **A raid opens with a sentry posted, and with no bird seeing the fox.** That's checked on every start, and a flock that fails is dropped for another, about one time in six. That one is ever found is only tested. It holds for the first moment alone: a fox that's left at its den can be spotted within seconds.
 
 ### Where the proofs stop
 
-They say what may happen, and a flock that never ate or volunteered would keep most of them. They take a bird's word for whether it's feeding or perched. They take any seed that's added for one that has ripened, and don't say how fast a crop empties. Some indexes and sums aren't proved to be in range and are checked as the page runs, and the proofs say nothing of a step that such a check stops.
+- They mostly say what may happen, and a flock that never ate or volunteered would keep most of them.
+- They take their numbers from the code, and would hold as well with others. A crop holds 12 seeds and is full at 11, and each bird's margin is from 3 to 6. They don't say how fast a crop empties or seeds ripen.
+- They go by what a bird is recorded as doing, such as feeding or perching, and not by where its body is.
+- For sight and for the fox's choice of spot, places and sizes are rounded to a sixteenth of a pace.
+- Some indexes and sums are checked as the page runs, and the proofs say nothing of a step that such a check stops.
 
-So these are only tested:
+These are only tested too:
 
 - That birds do eat and volunteer, that the guard rotates, that most volunteers could see nobody on duty, and that a starving flock recovers and posts a guard.
 - That a tree takes 0.7 seconds to grow, and that the bird it calls flies there and lands. Who goes is also checked against a plain model, while a made-up viewer plants among a hungry flock.
