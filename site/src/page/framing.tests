@@ -14,10 +14,10 @@ import ./tool { Tool }
 
 with test_tabs
 
-data Framing { camera: Camera, window: BoundingBox }
+pub data Framing { camera: Camera, window: BoundingBox }
 
 // This is how the page opens, with the fox in its starting place.
-fn framing_of(tab: BrowserTab) -> Framing {
+pub fn framing_of(tab: BrowserTab) -> Framing {
   window = tab.bounding_box(css("canvas"))
   var camera = Camera()
   toolbar = tab.bounding_box(css(".toolbar"))
@@ -26,7 +26,7 @@ fn framing_of(tab: BrowserTab) -> Framing {
   Framing { camera, window }
 }
 
-fn Framing.pixel_of(self, at: Vec2, height: F32 = 0) -> (F64, F64) {
+pub fn Framing.pixel_of(self, at: Vec2, height: F32 = 0) -> (F64, F64) {
   view = @camera.view()
   share = (picture.place(at, height) - view.top_left) / view.size
   (F64(share.x) * @window.width, F64(share.y) * @window.height)
