@@ -1,8 +1,12 @@
 // Presses that last as long as a real hand's, while the view moves under them.
 import shading { Vec2, vec2 }
 import test_tabs { BrowserTab, css, wait }
-import ./framing { framing_of }
-import ./looking { color_of, draw_frame, is_leaf, is_plumage, open_with_seed }
+import ../life/dice { Dice }
+import ./framing { Framing, framing_of }
+import ./looking {
+  color_of, colors_in, draw_frame, is_leaf, is_plumage, open_field, open_with_seed, shows_trunk,
+}
+import ./tool { Tool }
 
 with test_tabs
 
@@ -23,8 +27,9 @@ fn Hand.lift(self, tab: BrowserTab) {
   if self == :finger { tab.finger_up() } else { tab.pointer_up() }
 }
 
+// In this seed's raid, the fox meets no feeder on its way to the bush at (35, 53).
 fn open_playing(width: Int, height: Int, is_raid: Bool = false) -> BrowserTab {
-  tab = open_with_seed(1000, width: width, height: height)
+  tab = open_with_seed(1003, width: width, height: height)
   tab.set_frame_rate(30)
   tab.press(if is_raid { "r" } else { "p" })
   tab
@@ -125,4 +130,91 @@ test "a dragged press leads the fox to the ground that's under the pointer, as t
   wait(7s)
   hand.lift(tab)
   expect is_fox_at(tab, vec2(180 / 10.35, 70))
+}
+
+// Drags a place into view, in some window and at some zoom. The page has to be paused.
+fn look_at(tab: BrowserTab, at: Vec2, edit dice: Dice) -> Framing {
+  tab.resize(1024, 717)
+  for _ in 0..3 { tab.press("-") }
+  wait(100ms)
+  (width, height) = [(390, 844), (700, 900), (844, 390), (1280, 780)][dice.below(4)]
+  tab.resize(width, height)
+  wait(100ms)
+
+  // Having shown the whole field, the page is on its middle, and no longer keeps to the fox.
+  var framing = framing_of(tab)
+  framing.camera.drag(
+    Vec2.zero(),
+    vec2(F32(F64(width) / 2 - framing.pixel_of(vec2(64, 0)).0), 0),
+    1,
+  )
+  for _ in 0..dice.below(3) {
+    tab.press("+")
+    framing.camera.zoom_by(2)
+  }
+
+  tab.press("4")
+  bottom = tab.bounding_box(css(".toolbar")).y
+  loop {
+    (x, y) = framing.pixel_of(at)
+    across: F32 = if x < 10 { 150 } else if x > F64(width) - 10 { -150 } else { 0 }
+    down: F32 = if y < 10 { 150 } else if y > bottom - 10 { -150 } else { 0 }
+    if across == 0 and down == 0 { return framing }
+    Hand.mouse.press(tab, (160, 160))
+    Hand.mouse.move(tab, (160 + F64(across), 160 + F64(down)))
+    Hand.mouse.lift(tab)
+    framing.camera.drag(Vec2.zero(), vec2(across, down), 1)
+  }
+}
+
+// It leaves the page paused, as it finds it.
+fn press_while_view_moves(tab: BrowserTab, tool: Tool, at: Vec2, edit dice: Dice) {
+  (x, y) = look_at(tab, at, edit dice).pixel_of(at)
+  hand = Hand.all[dice.below(2)]
+  tab.click(tool.label)
+  hand.press(tab, (x, y))
+  for _ in 0..3 {
+    match dice.below(3) {
+      0 => tab.press("+")
+      1 => tab.press("-")
+      else => tab.resize(1280 + dice.below(200), 900)
+    }
+
+    wait(100ms * (1 + dice.below(3)))
+    hand.move(tab, (x + F64(dice.between(-2, 2)), y + F64(dice.between(-2, 2))))
+  }
+
+  hand.lift(tab)
+  tab.press("p")
+}
+
+test "whatever the view does under a press that isn't dragged, the fox goes where it went down" {
+  set_time_limit(480s)
+  var dice = Dice(each(1, 2, 3, 4))
+  (tab, at) = (open_field(), vec2(dice.between(6, 24), dice.between(69, 76)))
+  press_while_view_moves(tab, :fox, at, edit dice)
+  tab.press("p")
+  wait(5s)
+  expect is_fox_at(tab, at)
+}
+
+test "whatever the view does under a press that isn't dragged, a tool is used where it went down" {
+  set_time_limit(480s)
+  (tab, tool) = (open_field(), each(Tool.tree, Tool.bush, Tool.rain))
+  spots = [
+    vec2(112, 8), vec2(20, 8), vec2(88, 77), vec2(40, 3), vec2(88, 4), vec2(4, 50), vec2(55, 77),
+    vec2(122, 56),
+  ][..if tool == :rain { 3 } else { 8 }].list()
+  var dice = Dice(u32(Int(tool)))
+  for at in spots { press_while_view_moves(tab, tool, at, edit dice) }
+  tab.press("p")
+  wait(1500ms)
+  show_whole_field(tab)
+  for at in spots {
+    expect match tool {
+      :tree => shows_trunk(tab, at)
+      :bush => is_leaf(color_of(tab, at, 0.5))
+      else => colors_in(tab, at - vec2(3, 0), 48, 2).count(color => color.b > 110) >= 4
+    }
+  }
 }
