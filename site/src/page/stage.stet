@@ -45,8 +45,11 @@ var own_setup: Setup? = none
 var camera_rest: F32 = 0
 var pointers = gestures.Pointers.new()
 
-// Where the pointer is while it's held down to lead the fox, in the window's pixels.
-var leash: Vec2? = none
+// A lone pointer that's down on the field. `ground` is the place that was under it as it went down.
+// Once it has moved by more than a wobble, `dragged_to` is where it is in the window's pixels.
+data Press { ground: Vec2, is_leading: Bool, dragged_to: Vec2? = none }
+
+var held: Press? = none
 
 // The directions of the arrow keys that are held.
 var arrows: List<Vec2> = []
@@ -96,8 +99,8 @@ pub fn play(canvas: HTMLCanvasElement) {
 }
 
 fn step() {
-  if @leash is some(pointer) and not take_up_leash.running {
-    give(:lead_fox(@camera.ground_at(pointer)))
+  if @held is some(held) and held.is_leading and not take_up_leash.running {
+    give(:lead_fox(held.place(@camera)))
   }
 
   var heading = Vec2.zero()
@@ -107,7 +110,7 @@ fn step() {
   }
 
   @game.step()
-  if @game.is_over() { (@leash, @aim) = (none, none) }
+  if @game.is_over() { (@held, @aim) = (none, none) }
 }
 
 // A window that can't show the whole field follows the keyboard's aim, or the fox while it's led.
@@ -128,7 +131,10 @@ fn aim_camera(seconds: F32) {
 
 pub fn zoom_by(scale: F32) { @camera.zoom_by(scale) }
 
-pub fn choose(chosen: Tool) { (@tool, @leash) = (chosen, none) }
+pub fn choose(chosen: Tool) {
+  @tool = chosen
+  if edit @held is some(held) { held.is_leading = false }
+}
 
 pub fn toggle_pause() { @is_paused = not @is_paused }
 
@@ -161,7 +167,7 @@ fn point_way_home() {
 // A finger or a key that's still down was meant for the other field.
 fn set_up(setup: Setup) {
   (@tool, @is_paused, @camera) = (setup.tool, setup.is_paused, setup.camera)
-  (@pointers, @leash, @arrows, @aim) = (gestures.Pointers.new(), none, [], none)
+  (@pointers, @held, @arrows, @aim) = (gestures.Pointers.new(), none, [], none)
   @camera_rest = camera_patience
 }
 
@@ -169,16 +175,26 @@ fn set_up(setup: Setup) {
 
 fn position_of(event: PointerEvent) -> Vec2 { vec2(F32(event.x), F32(event.y)) }
 
+// The view may slide under a press, which mustn't change its place unless it's being dragged.
+fn Press.place(self, camera: Camera) -> Vec2 {
+  if @dragged_to is some(pointer) { camera.ground_at(pointer) } else { @ground }
+}
+
+fn is_leading() -> Bool { @held is some(held) and held.is_leading }
+
 pub fn press(event: PointerEvent) {
   @pointers.press(event)
   @aim = none
 
   // A second finger means a pinch, so if the first has set the fox going, that wasn't meant.
-  if @leash is not none and not take_up_leash.running { give(:lead_fox(@game.world().hunt.fox.at)) }
-  is_leading =
-    @tool == :fox and @pointers.count() == 1 and event.button == 0 and not @game.is_over()
-  @leash = if is_leading { position_of(event) } else { none }
-  if is_leading { take_up_leash(event.touch) }
+  if is_leading() and not take_up_leash.running { give(:lead_fox(@game.world().hunt.fox.at)) }
+  @held = if @pointers.count() == 1 and event.button == 0 and not @game.is_over() {
+    Press { ground: @camera.ground_at(position_of(event)), is_leading: @tool == :fox }
+  } else {
+    none
+  }
+
+  if is_leading() { take_up_leash(event.touch) }
 }
 
 // A finger may be the first of a pinch, so it leads only once a second has had time to come.
@@ -186,15 +202,15 @@ action take_up_leash(is_finger: Bool) {
   restart if running
 
   if is_finger { await sleep(pinch_spread) }
-  if @leash is not none { @is_paused = false }
+  if is_leading() { @is_paused = false }
 }
 
 pub fn move(event: PointerEvent) {
-  motion = @pointers.move(event)
-  if @leash is not none {
-    @leash = position_of(event)
-  } else if motion is some(drag) {
-    move_camera(drag)
+  motion = @pointers.move(event) else return
+  if edit @held is some(held) and held.is_leading {
+    held.dragged_to = position_of(event)
+  } else {
+    move_camera(motion)
   }
 }
 
@@ -208,13 +224,12 @@ fn move_camera(motion: gestures.Motion) {
 
 pub fn lift(event: PointerEvent) {
   is_tap = @pointers.lift(event) and event.button == 0
-  is_flick = @leash is not none and take_up_leash.running
-  @leash = none
-  if is_tap or is_flick { use_tool(@camera.ground_at(position_of(event))) }
+  is_flick = is_leading() and take_up_leash.running
+  if @held.take() is some(held) and (is_tap or is_flick) { use_tool(held.place(@camera)) }
 }
 
 pub fn cancel(event: PointerEvent) {
-  @leash = none
+  @held = none
   @pointers.cancel(event)
 }
 
