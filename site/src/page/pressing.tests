@@ -5,6 +5,7 @@ import ../life/dice { Dice }
 import ./framing { Framing, framing_of }
 import ./looking {
   color_of, colors_in, draw_frame, is_leaf, is_plumage, open_field, open_with_seed, shows_trunk,
+  hold, tallies, tap,
 }
 import ./tool { Tool }
 
@@ -217,4 +218,53 @@ test "whatever the view does under a press that isn't dragged, a tool is used wh
       else => colors_in(tab, at - vec2(3, 0), 48, 2).count(color => color.b > 110) >= 4
     }
   }
+}
+
+// ## Pausing or changing tools during a press
+
+fn open_raid() -> BrowserTab {
+  tab = open_with_seed(1000)
+  tab.press("r")
+  tab
+}
+
+// Each tree, bush or shower costs a use, as raid.stet proves.
+test "choosing a tool while leading the fox plants nothing and costs nothing" {
+  set_time_limit(480s)
+  tab = open_raid()
+  hold(tab, vec2(22, 68))
+  wait(2s)
+  tab.press(each("2", "3", "4"))
+  wait(1s)
+  tab.pointer_up()
+  expect tallies(tab)[3] == "3"
+}
+
+test "a press that began with Tree plants one, unless another tool is chosen before it's let go" {
+  set_time_limit(480s)
+  (keys, uses_left): (List<Text>, Text) =
+    each((["4"], "3"), (["4", "2"], "3"), (["2"], "2"), ([], "2"))
+  tab = open_raid()
+  tab.press("2")
+  hold(tab, vec2(30, 18))
+  wait(2s)
+  for key in keys { tab.press(key) }
+  wait(1s)
+  tab.pointer_up()
+  expect tallies(tab)[3] == uses_left
+}
+
+test "letting go doesn't undo a pause, though a new click ends it" {
+  set_time_limit(480s)
+  tab = open_with_seed(1000)
+  tab.press(each("r", "p"))
+  hold(tab, vec2(22, 68))
+  wait(2s)
+  tab.press("p")
+  before = tallies(tab)
+  tab.pointer_up()
+  wait(1m)
+  expect tab.is_visible("Play") and tallies(tab) == before
+  tap(tab, vec2(22, 68))
+  expect tab.is_visible("Pause")
 }
