@@ -268,3 +268,69 @@ test "letting go doesn't undo a pause, though a new click ends it" {
   tap(tab, vec2(22, 68))
   expect tab.is_visible("Pause")
 }
+
+// What the viewer may do with the pointer still down.
+type Meanwhile = wait | drag | zoom | pause_key | tool_key
+
+// This works out from the README's rules whether the raid is paused and how many uses it has left.
+fn check_random_press(tab: BrowserTab, edit dice: Dice) {
+  (hand, tool) = (Hand.all[dice.below(2)], Tool.all[dice.below(2) * (1 + dice.below(3))])
+  var is_paused = dice.chance(0.5), is_called_off = false, is_dragged = false
+  if is_paused { tab.press("p") }
+  tab.click(tool.label)
+  hand.press(tab, (240, 232))
+  if tool == :fox and hand == :mouse { is_paused = false }
+  for _ in 0..dice.below(5) {
+    match Meanwhile.all[dice.below(5)] {
+      :wait => {
+        wait(300ms)
+        if tool == :fox and not is_called_off { is_paused = false }
+      }
+      :drag => {
+        hand.move(tab, (340, 232))
+        is_dragged = true
+      }
+      :zoom => tab.press("+")
+      :pause_key => {
+        tab.press("p")
+        is_paused = not is_paused
+        if is_paused { is_called_off = true }
+      }
+      :tool_key => {
+        chosen = Tool.all[dice.below(4)]
+        tab.press("{Int(chosen) + 1}")
+        if chosen != tool { is_called_off = true }
+      }
+    }
+
+    expect tab.is_visible("Play") == is_paused and tallies(tab)[3] == "3"
+  }
+
+  hand.lift(tab)
+  wait(300ms)
+  is_used = not is_called_off and (tool == :fox or not is_dragged)
+  expect tab.is_visible("Play") == (is_paused and not is_used)
+  expect tallies(tab)[3] == (if is_used and tool != :fox { "2" } else { "3" })
+}
+
+test "whatever happens during a press, it uses only its own tool, and ends no later pause" {
+  set_time_limit(480s)
+  tab = open_raid()
+  var dice = Dice(each(1, 2))
+  for _ in 0..40 {
+    check_random_press(tab, edit dice)
+    tab.press("l")
+    tab.press("r")
+  }
+}
+
+// A finger waits a fifth of a second for a second one before it leads.
+test "a pause that comes just after a finger goes down isn't ended when that finger starts to lead" {
+  set_time_limit(480s)
+  tab = open_raid()
+  Hand.finger.press(tab, (176, 520))
+  wait(100ms)
+  tab.press("p")
+  wait(1s)
+  expect tab.is_visible("Play")
+}
