@@ -8,7 +8,7 @@ Six hundred and forty cockatoos work across a red field. Nobody keeps a roster: 
 
 A row of stones shows where the field ends.
 
-A press that isn't dragged acts on the place that was under it as it went down, however long it lasts and however the view moves. A wobble of up to 4 pixels, or 10 for a finger, isn't a drag. A dragged press leads the fox to the ground under the pointer, and with any other tool it moves the view.
+A press that isn't dragged acts on the place that was under it as it went down, however long it lasts and however the view moves. A wobble of up to 4 pixels, or 10 for a finger, isn't a drag. A dragged press leads the fox to the ground under the pointer, and with any other tool it moves the view. Once the viewer has paused or changed tools during a press, letting go of it does nothing, and only something new that they do can end a pause.
 
 The page opens with the fox and its whole ring in view, and a sentry and part of the flock. A narrow window shows only part of the field's width, so it follows the flock as far as it can without losing the fox. If the fox is too far from the flock or the sentries to show them together, it stays with the fox. The viewer can still drag, zoom or aim away from the fox, and the view drifts back for it when it next starts to follow.
 

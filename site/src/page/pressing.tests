@@ -133,6 +133,17 @@ test "a dragged press leads the fox to the ground that's under the pointer, as t
   expect is_fox_at(tab, vec2(180 / 10.35, 70))
 }
 
+test "a drag that's let go before the next frame still leads the fox" {
+  set_time_limit(480s)
+  tab = open_playing(700, 900)
+  framing = framing_of(tab)
+  Hand.mouse.press(tab, framing.pixel_of(vec2(34, 70)))
+  Hand.mouse.move(tab, framing.pixel_of(vec2(24, 70)))
+  Hand.mouse.lift(tab)
+  wait(3s)
+  expect is_fox_at(tab, vec2(24, 70))
+}
+
 // Drags a place into view, in some window and at some zoom. The page has to be paused.
 fn look_at(tab: BrowserTab, at: Vec2, edit dice: Dice) -> Framing {
   tab.resize(1024, 717)

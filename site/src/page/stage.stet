@@ -45,10 +45,11 @@ var own_setup: Setup? = none
 var camera_rest: F32 = 0
 var pointers = gestures.Pointers.new()
 
-// A lone pointer that's down on the field. `ground` is the place that was under it as it went down.
-// Once it has moved by more than a wobble, `dragged_to` is where it is in the window's pixels.
-data Press { ground: Vec2, is_leading: Bool, dragged_to: Vec2? = none }
+// `ground` is the place that was under it as it went down. Once it has dragged the fox by more than
+// a wobble, `dragged_to` is where it is in the window's pixels.
+data Press { ground: Vec2, dragged_to: Vec2? = none, has_met_pause: Bool = false }
 
+// A lone pointer that's down on the field, and went down with the present tool.
 var held: Press? = none
 
 // The directions of the arrow keys that are held.
@@ -99,7 +100,7 @@ pub fn play(canvas: HTMLCanvasElement) {
 }
 
 fn step() {
-  if @held is some(held) and held.is_leading and not take_up_leash.running {
+  if @held is some(held) and @tool == :fox and not take_up_leash.running {
     give(:lead_fox(held.place(@camera)))
   }
 
@@ -132,11 +133,14 @@ fn aim_camera(seconds: F32) {
 pub fn zoom_by(scale: F32) { @camera.zoom_by(scale) }
 
 pub fn choose(chosen: Tool) {
-  @tool = chosen
-  if edit @held is some(held) { held.is_leading = false }
+  if chosen != @tool { (@tool, @held) = (chosen, none) }
 }
 
-pub fn toggle_pause() { @is_paused = not @is_paused }
+// A press that's already down can't end the pause, but it goes on leading if something else does.
+pub fn toggle_pause() {
+  @is_paused = not @is_paused
+  if @is_paused and edit @held is some(held) { held.has_met_pause = true }
+}
 
 // ## Raids
 
@@ -180,7 +184,7 @@ fn Press.place(self, camera: Camera) -> Vec2 {
   if @dragged_to is some(pointer) { camera.ground_at(pointer) } else { @ground }
 }
 
-fn is_leading() -> Bool { @held is some(held) and held.is_leading }
+fn is_leading() -> Bool { @held is not none and @tool == :fox }
 
 pub fn press(event: PointerEvent) {
   @pointers.press(event)
@@ -189,7 +193,7 @@ pub fn press(event: PointerEvent) {
   // A second finger means a pinch, so if the first has set the fox going, that wasn't meant.
   if is_leading() and not take_up_leash.running { give(:lead_fox(@game.world().hunt.fox.at)) }
   @held = if @pointers.count() == 1 and event.button == 0 and not @game.is_over() {
-    Press { ground: @camera.ground_at(position_of(event)), is_leading: @tool == :fox }
+    Press { ground: @camera.ground_at(position_of(event)) }
   } else {
     none
   }
@@ -202,12 +206,12 @@ action take_up_leash(is_finger: Bool) {
   restart if running
 
   if is_finger { await sleep(pinch_spread) }
-  if is_leading() { @is_paused = false }
+  if @held is some(held) and @tool == :fox and not held.has_met_pause { @is_paused = false }
 }
 
 pub fn move(event: PointerEvent) {
   motion = @pointers.move(event) else return
-  if edit @held is some(held) and held.is_leading {
+  if @tool == :fox and edit @held is some(held) {
     held.dragged_to = position_of(event)
   } else {
     move_camera(motion)
@@ -224,8 +228,9 @@ fn move_camera(motion: gestures.Motion) {
 
 pub fn lift(event: PointerEvent) {
   is_tap = @pointers.lift(event) and event.button == 0
-  is_flick = is_leading() and take_up_leash.running
-  if @held.take() is some(held) and (is_tap or is_flick) { use_tool(held.place(@camera)) }
+  if @pointers.count() > 0 { return }
+  lifted = @held.take() else return
+  if (is_tap or @tool == :fox) and not lifted.has_met_pause { use_tool(lifted.place(@camera)) }
 }
 
 pub fn cancel(event: PointerEvent) {
