@@ -311,7 +311,7 @@ test "a turn of the wheel while the page waits for its GPU doesn't open it on so
 
 // This looks for fur along the row where a fox is lying, so it doesn't matter how the view has
 // slid sideways.
-fn shows_whole_ring(tab: BrowserTab, fox: Vec2) -> Bool {
+pub fn shows_whole_ring(tab: BrowserTab, fox: Vec2) -> Bool {
   draw_frame(tab)
   framing = framing_of(tab)
   (row, radius) = (framing.pixel_of(fox, 0.6).1, framing.box_around(fox, fox).width / 2)

@@ -1,0 +1,102 @@
+// What fingers and the wheel leave of the zoom, and whether the view then follows the fox.
+import shading { vec2 }
+import test_tabs { BrowserTab, css, wait }
+import ./framing { shows_whole_ring }
+import ./looking { draw_frame, is_leaf, open_field }
+
+with test_tabs
+
+// The fox rests here for the first 26 seconds of play.
+const fox = vec2(27, 63)
+
+// A pixel of the wheel is worth a hundredth of the zoom. This winds it out to half a pixel short of
+// the whole field, and then past that, in a window that's wide enough to have the buttons.
+fn has_zoom(tab: BrowserTab, zoom: F64) -> Bool {
+  tab.resize(1024, 717)
+  if zoom > 1 {
+    for _ in 0..8 { tab.scroll_by(css("canvas"), 0, (zoom.ln() * 100 - 0.5) / 8) }
+    if tab.is_disabled("Zoom out") { return false }
+    tab.scroll_by(css("canvas"), 0, 1)
+  }
+
+  tab.is_disabled("Zoom out")
+}
+
+// Two fingers go down 80 pixels apart and slide 200, taking turns. They end `gap` apart.
+fn slide(tab: BrowserTab, from: F64, step: F64, order: [Int], gap: F64) {
+  canvas = css("canvas")
+  for finger in [1, 2] {
+    tab.finger_down(canvas, from + F64(finger - 1) * 80, 400, finger: finger)
+  }
+
+  for k in 1..=25 {
+    for finger in order {
+      tab.finger_move(canvas, from + F64(finger - 1) * 80 + F64(k) * step, 400, finger: finger)
+    }
+  }
+
+  tab.finger_move(canvas, from + 25 * step + gap, 400, finger: 2)
+  for finger in order { tab.finger_up(finger: finger) }
+}
+
+test "a slide with two fingers leaves the zoom as it was, whichever moves first" {
+  set_time_limit(480s)
+  (from, step) = each((260.0, -8.0), (60.0, 8.0))
+  tab = open_field(width: 390, height: 844)
+  slide(tab, from, step, each([1, 2], [2, 1]), 80)
+  expect has_zoom(tab, 1)
+}
+
+test "after a slide with two fingers the view comes back for the fox, even if they wobbled" {
+  set_time_limit(480s)
+  tab = open_field(width: 390, height: 844)
+  slide(tab, 260, -8, [2, 1], each(80.0, 82.0))
+  expect not shows_whole_ring(tab, fox)
+  tab.press("p")
+  wait(25s)
+  expect shows_whole_ring(tab, fox)
+}
+
+fn leaves_in_view(tab: BrowserTab) -> List<Int> {
+  draw_frame(tab)
+  List
+    .filled_by(19 * 25, k => k)
+    .filter(
+      k => is_leaf(tab.color_at(css("canvas"), F64(10 + k % 19 * 20), F64(200 + k / 19 * 20)))
+    )
+}
+
+test "fingers that end twice as far apart zoom in, and the view stays where they left it" {
+  set_time_limit(480s)
+  tab = open_field(width: 390, height: 844)
+  slide(tab, 260, -8, [1, 2], 160)
+  before = leaves_in_view(tab)
+  tab.press("p")
+  wait(30s)
+
+  // A bird may have walked in front of a few.
+  after = leaves_in_view(tab)
+  expect before.size >= 10 and before.count(k => after.has(k)) * 4 >= before.size * 3
+  expect has_zoom(tab, 2)
+}
+
+test "small steps of the wheel in and out leave a view that follows, and steps in alone add up" {
+  set_time_limit(480s)
+  (tab, canvas) = (open_field(width: 700, height: 900), css("canvas"))
+  tab.press("2")
+  tab.point_at(canvas, 600, 400)
+  tab.pointer_down()
+  tab.point_at(canvas, 200, 400)
+  tab.pointer_up()
+  for step in [-4.0, 4.0] {
+    for _ in 0..5 { tab.scroll_by(canvas, 0, step) }
+  }
+
+  expect not shows_whole_ring(tab, fox)
+  tab.press("p")
+  wait(25s)
+  expect shows_whole_ring(tab, fox) and has_zoom(tab, 1)
+
+  for _ in 0..40 { tab.scroll_by(canvas, 0, -1) }
+  expect has_zoom(tab, 1.492)
+}
