@@ -123,6 +123,39 @@ test "the viewer can look away from the fox, and the view then drifts back witho
   expect shows_ring(camera, fox)
 }
 
+test "zoomed in by up to a tenth, the view comes back for the fox's whole ring, and then keeps it" (
+  window: (u8, u8),
+  zoom: u8,
+  looked_away: (i8, i8),
+  first: (u8, u8),
+  frames: List<((u8, u8), (u8, u8), Bool)>,
+) {
+  var camera = camera_in(320 + F32(window.0) * 8, 290 + F32(window.1) * 4)
+  camera.drag(
+    vec2(100, 100),
+    vec2(F32(looked_away.0), F32(looked_away.1)) * 8,
+    1 + F32(zoom) / 2560,
+  )
+  for _ in 0..100 {
+    camera.follow_flock(vec2(64, 40), place_of(first), 0.1)
+    camera.track_fox(place_of(first))
+  }
+
+  expect shows_ring(camera, place_of(first))
+  for (fox, flock, is_led) in frames {
+    if is_led {
+      camera.follow_fox(place_of(fox), 0.1)
+    } else {
+      camera.follow_flock(place_of(flock), place_of(fox), 0.1)
+    }
+
+    camera.track_fox(place_of(fox))
+    expect shows_ring(camera, place_of(fox))
+  }
+}
+
+fn place_of(drawn: (u8, u8)) -> Vec2 { land.keep_inside(vec2(F32(drawn.0) / 2, F32(drawn.1) / 3)) }
+
 // ## The way to the den
 
 test "on a small phone, a fox at (100, 40) is shown that the den is off to the left" {

@@ -1,6 +1,7 @@
 // What fingers and the wheel leave of the zoom, and whether the view then follows the fox.
 import shading { vec2 }
 import test_tabs { BrowserTab, css, wait }
+import ../life/dice { Dice }
 import ./framing { shows_whole_ring }
 import ./looking { draw_frame, is_leaf, open_field }
 
@@ -99,4 +100,60 @@ test "small steps of the wheel in and out leave a view that follows, and steps i
 
   for _ in 0..40 { tab.scroll_by(canvas, 0, -1) }
   expect has_zoom(tab, 1.492)
+}
+
+fn somewhere(edit dice: Dice) -> (F64, F64) {
+  (F64(200 + dice.below(500)), F64(150 + dice.below(300)))
+}
+
+// The first finger may have begun to slide as the others land. They wander, and may even meet, and
+// then they take up their first pattern somewhere else.
+fn wander_and_return(tab: BrowserTab, edit dice: Dice) {
+  canvas = css("canvas")
+  pattern =
+    [(0.0, 0.0), (F64(40 + dice.below(100)), 20.0), (30.0, 90.0)][..2 + dice.below(2)].list()
+  (x, y) = somewhere(edit dice)
+  tab.finger_down(canvas, x + F64(dice.below(25)) - 12, y, finger: 1)
+  tab.finger_move(canvas, x, y, finger: 1)
+  for k in 1..pattern.size {
+    tab.finger_down(canvas, x + pattern[k].0, y + pattern[k].1, finger: k + 1)
+  }
+
+  for _ in 0..dice.below(4) {
+    (to_x, to_y) = if dice.chance(0.2) { (x, y) } else { somewhere(edit dice) }
+    tab.finger_move(canvas, to_x, to_y, finger: 1 + dice.below(pattern.size))
+  }
+
+  (last_x, last_y) = somewhere(edit dice)
+  for k, (across, down) in pattern {
+    tab.finger_move(canvas, last_x + across, last_y + down, finger: k + 1)
+  }
+
+  for k in 0..pattern.size { tab.finger_up(finger: k + 1) }
+}
+
+test "fingers that end as far apart as they began leave any zoom as it was, whatever they did" {
+  set_time_limit(480s)
+  tab = open_field()
+  var dice = Dice(1)
+  for _ in 0..6 {
+    for doublings, zoom in [1.0, 2.0, 4.0, 6.0] {
+      for _ in 0..doublings { tab.press("+") }
+      wander_and_return(tab, edit dice)
+      expect has_zoom(tab, zoom)
+    }
+  }
+}
+
+test "any steps of the wheel in, and the same steps out, leave nothing to zoom out of" {
+  set_time_limit(480s)
+  tab = open_field()
+  var dice = Dice(1)
+  for _ in 0..20 {
+    steps = List.filled_by(1 + dice.below(8), _ => F64(1 + dice.below(20)))
+    for step in steps { tab.scroll_by(css("canvas"), 0, -step) }
+    expect tab.is_enabled("Zoom out")
+    for step in steps { tab.scroll_by(css("canvas"), 0, step) }
+    expect tab.is_disabled("Zoom out")
+  }
 }
