@@ -12,7 +12,9 @@ A press that isn't dragged acts on the place that was under it as it went down, 
 
 The page opens with the fox and its whole ring in view, and a sentry and part of the flock. A narrow window shows only part of the field's width, so it follows the flock as far as it can without losing the fox. If the fox is too far from the flock or the sentries to show them together, it stays with the fox. The viewer can still drag, zoom or aim away from the fox, and the view drifts back for it when it next starts to follow.
 
-Scroll or pinch to zoom. Zoomed all the way out, the hint and the buttons lie below the field, and cover none of it or of the fox, in any window from 320 by 568 or 844 by 390 upward. With a keyboard, Shift and the arrows aim the tool and `E` uses it, and `?` lists the other keys. It needs a browser with WebGPU, and starts paused if the device asks for reduced motion.
+Scroll or pinch to zoom. Fingers that end as far apart as they began leave the zoom as it was. **A view that's zoomed in by a tenth or less follows as a zoomed-out one does.** Any closer, and it keeps its zoom and doesn't drift after the flock or back for the fox, though it still follows a fox that's being led.
+
+Zoomed all the way out, the hint and the buttons lie below the field, and cover none of it or of the fox, in any window from 320 by 568 or 844 by 390 upward. With a keyboard, Shift and the arrows aim the tool and `E` uses it, and `?` lists the other keys. It needs a browser with WebGPU, and starts paused if the device asks for reduced motion.
 
     stet run      # serves it at http://127.0.0.1:8080
     stet prove    # proves the rules

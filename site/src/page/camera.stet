@@ -8,6 +8,12 @@ const middle = vec2(land.width / 2, (top + bottom) / 2)
 const closest_zoom: F32 = 6
 const least_width: F32 = 60
 
+// Real fingers wobble, so up to this zoom the view follows as if it were zoomed out.
+const slightest_zoom: F32 = 1.1
+
+// Steps in and out don't cancel exactly, but what they leave is less than this, and can't be seen.
+const rounding: F32 = 0.0001
+
 // The fox's ring fits within this many paces of it, with a little to spare.
 const room_for_fox: F32 = 6
 
@@ -63,7 +69,11 @@ pub fn Camera.signpost_to(self, place: Vec2, masthead_height: F32) -> Signpost? 
   Signpost { at, heading: (pixel - at).normalize_or_zero() }
 }
 
-pub fn Camera.can_zoom_in(self) -> Bool { @zoom < closest_zoom }
+pub fn Camera.can_zoom_in(self) -> Bool { @zoom < closest_zoom - rounding }
+
+pub fn Camera.can_zoom_out(self) -> Bool { @zoom > 1 + rounding }
+
+pub fn Camera.is_zoomed_in(self) -> Bool { @zoom > slightest_zoom }
 
 pub fn Camera.resize(edit self, whole_window: Vec2, toolbar_height: F32) {
   @window = (whole_window - vec2(0, toolbar_height)).max(vec2(1, 1))
@@ -82,22 +92,22 @@ pub fn Camera.drag(edit self, pointer: Vec2, moved: Vec2, scale: F32) {
 
 pub fn Camera.zoom_by(edit self, scale: F32) { @drag(@window / 2, Vec2.zero(), scale) }
 
-// Zoomed out, the field's whole depth is in view, so it only has to move sideways.
 pub fn Camera.track_fox(edit self, fox: Vec2) {
   @fox_x = fox.x
-  if @keeps_fox {
-    @center.x = clamp(@center.x, fox.x - @fox_slack(), fox.x + @fox_slack())
-  }
+  if @keeps_fox { @center = @nearest_center_for(fox) }
 
   @stay_on_field()
 }
 
-// How far the fox can be from the middle of the window, with its whole ring inside.
-fn Camera.fox_slack(self) -> F32 { @size().x / 2 - room_for_fox }
+// The nearest that the center can be to where it is, with the fox's whole ring inside the window.
+fn Camera.nearest_center_for(self, fox: Vec2) -> Vec2 {
+  (point, slack) = (picture.place(fox), @size() / 2 - picture.place(vec2(1, 1) * room_for_fox))
+  @center.max(point - slack).min(point + slack)
+}
 
 pub fn Camera.follow_fox(edit self, fox: Vec2, seconds: F32) {
   @follow(fox, seconds)
-  if @zoom == 1 and (fox.x - @center.x).abs() <= @fox_slack() { @keeps_fox = true }
+  if not @is_zoomed_in() and @nearest_center_for(fox) == @center { @keeps_fox = true }
 }
 
 // It leans toward the fox, and goes back for it first if the viewer has left it out of view.

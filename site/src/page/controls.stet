@@ -7,7 +7,7 @@ import ./stage
 import ./tool { Tool }
 
 pub view Masthead() {
-  <header class="masthead" class.over-ground={stage.camera.zoom > 1.1}>
+  <header class="masthead" class.over-ground={stage.camera.is_zoomed_in()}>
     <hgroup>
       <h1>"Who Takes the Lookout"</h1>
       <p>"Full birds keep watch. Hungry birds come down. Gold ground is watched."</p>
@@ -87,7 +87,7 @@ pub view Toolbar() {
     <div class="zoom wide-only">
       <buttons.Buttons
         can_zoom_in={stage.camera.can_zoom_in()}
-        can_zoom_out={stage.camera.zoom > 1}
+        can_zoom_out={stage.camera.can_zoom_out()}
         on.zoom={stage.zoom_by(F32(value))}
       />
     </div>

@@ -310,7 +310,7 @@ test "a turn of the wheel while the page waits for its GPU doesn't open it on so
 }
 
 // This looks for fur along the row where a fox is lying, so it doesn't matter how the view has
-// slid sideways.
+// slid sideways. A seed on the gold may be the color of fur, so one or two pixels aren't enough.
 pub fn shows_whole_ring(tab: BrowserTab, fox: Vec2) -> Bool {
   draw_frame(tab)
   framing = framing_of(tab)
@@ -318,7 +318,7 @@ pub fn shows_whole_ring(tab: BrowserTab, fox: Vec2) -> Bool {
   fur = List
     .filled_by(framing.window.width.to_int_clamped(0, 2000) / 2, k => F64(k * 2))
     .filter(x => is_fur(tab.color_at(css("canvas"), x, row)))
-  not fur.is_empty() and radius <= fur.sum() / F64(fur.size) <= framing.window.width - radius
+  fur.size >= 3 and radius <= fur.sum() / F64(fur.size) <= framing.window.width - radius
 }
 
 // The fox rests for forty seconds, while the flock works its way to the right.

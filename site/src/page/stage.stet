@@ -14,6 +14,7 @@ import ../order { Order }
 import ../world { Refusal, step_seconds }
 import ./camera { Camera, Signpost }
 import ./commands
+import ./pinch { Pinch }
 import ./tool { Tool }
 
 const camera_patience: F32 = 10
@@ -44,6 +45,7 @@ var own_setup: Setup? = none
 // The camera stays where the viewer has put it for this many more seconds.
 var camera_rest: F32 = 0
 var pointers = gestures.Pointers.new()
+var fingers = Pinch()
 
 // `ground` is the place that was under it as it went down. Once it has dragged the fox by more than
 // a wobble, `dragged_to` is where it is in the window's pixels.
@@ -124,7 +126,7 @@ fn aim_camera(seconds: F32) {
   if @game.world().hunt.stalker.viewers_destination() is not none {
     @camera.follow_fox(fox, seconds)
     @camera_rest = camera_patience
-  } else if @camera_rest == 0 and @camera.zoom == 1 {
+  } else if @camera_rest == 0 and not @camera.is_zoomed_in() {
     // A fox at the window's edge could be under the signpost, so one with a feather is kept off it.
     @camera.follow_flock(if @game.world().hunt.is_carrying() { fox } else { flock }, fox, seconds)
   }
@@ -171,7 +173,8 @@ fn point_way_home() {
 // A finger or a key that's still down was meant for the other field.
 fn set_up(setup: Setup) {
   (@tool, @is_paused, @camera) = (setup.tool, setup.is_paused, setup.camera)
-  (@pointers, @held, @arrows, @aim) = (gestures.Pointers.new(), none, [], none)
+  (@pointers, @fingers) = (gestures.Pointers.new(), Pinch())
+  (@held, @arrows, @aim) = (none, [], none)
   @camera_rest = camera_patience
 }
 
@@ -188,6 +191,7 @@ fn is_leading() -> Bool { @held is not none and @tool == :fox }
 
 pub fn press(event: PointerEvent) {
   @pointers.press(event)
+  @fingers.press(event.id, position_of(event), @camera.zoom)
   @aim = none
 
   // A second finger means a pinch, so if the first has set the fox going, that wasn't meant.
@@ -210,9 +214,12 @@ action take_up_leash(is_finger: Bool) {
 }
 
 pub fn move(event: PointerEvent) {
+  @fingers.move(event.id, position_of(event))
   motion = @pointers.move(event) else return
   if @tool == :fox and edit @held is some(held) {
     held.dragged_to = position_of(event)
+  } else if motion.pointer_count > 1 {
+    move_camera(gestures.Motion { ..motion, scale: F64(@fingers.zoom() / @camera.zoom) })
   } else {
     move_camera(motion)
   }
@@ -228,6 +235,7 @@ fn move_camera(motion: gestures.Motion) {
 
 pub fn lift(event: PointerEvent) {
   is_tap = @pointers.lift(event) and event.button == 0
+  @fingers.lift(event.id, @camera.zoom)
   if @pointers.count() > 0 { return }
   lifted = @held.take() else return
   if (is_tap or @tool == :fox) and not lifted.has_met_pause { use_tool(lifted.place(@camera)) }
@@ -236,6 +244,7 @@ pub fn lift(event: PointerEvent) {
 pub fn cancel(event: PointerEvent) {
   @held = none
   @pointers.cancel(event)
+  @fingers.lift(event.id, @camera.zoom)
 }
 
 // In a raid a refused tap costs nothing, so it doesn't start the clock again.
