@@ -34,12 +34,12 @@ pub fn Framing.pixel_of(self, at: Vec2, height: F32 = 0) -> (F64, F64) {
 
 // The box around some ground, and around the ring of a fox that stands anywhere on it. The ring
 // reaches 4.7 paces when it's full, and the fox is inside it.
-fn Framing.box_around(self, from: Vec2, to: Vec2) -> BoundingBox {
+pub fn Framing.box_around(self, from: Vec2, to: Vec2) -> BoundingBox {
   ((left, top), (right, bottom)) = (@pixel_of(from - 4.7), @pixel_of(to + 4.7))
   BoundingBox { x: left, y: top, width: right - left, height: bottom - top }
 }
 
-fn Framing.holds(self, box: BoundingBox) -> Bool {
+pub fn Framing.holds(self, box: BoundingBox) -> Bool {
   box.x >= 0
     and box.y >= 0
     and box.x + box.width <= @window.width
@@ -52,7 +52,7 @@ fn Framing.colors_at(self, tab: BrowserTab, at: Vec2, height: F32) -> List<TestC
   List.filled_by(9, k => tab.color_at(css("canvas"), x + F64(k % 3 - 1), y + F64(k / 3 - 1)))
 }
 
-fn Framing.tap(self, tab: BrowserTab, at: Vec2) {
+pub fn Framing.tap(self, tab: BrowserTab, at: Vec2) {
   (x, y) = @pixel_of(at)
   tab.point_at(css("canvas"), x, y)
   tab.pointer_down()
@@ -107,7 +107,7 @@ test "on a phone that's held sideways, a tap clears the bush that's in the near 
 
 // The sizes are the least that's promised, those on each side of where the styles change or a hint
 // wraps, and some large ones.
-fn windows() -> List<(Int, Int)> {
+pub fn windows() -> List<(Int, Int)> {
   upright = [320, 390, 450, 500, 576, 577, 700].flat_map(width => [(width, 568), (width, 844)])
   upright
     + [844, 961, 1280, 2560].flat_map(width => [390, 513, 780, 1440].map(height => (width, height)))
