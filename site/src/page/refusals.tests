@@ -1,8 +1,9 @@
 // The notice that says why a tap was refused.
 import shading { vec2 }
 import test_tabs { BrowserTab, css, wait }
-import ./framing { Framing, framing_of }
-import ./looking { open_with_seed, tallies }
+import ../life/dice { Dice }
+import ./framing { Framing, framing_of, windows }
+import ./looking { open_with_seed, tallies, tap }
 import ./pressing { is_fox_at }
 
 with test_tabs
@@ -44,4 +45,54 @@ test "refusals in a raid show one at a time, clear of the field, and the next ta
   wait(100ms)
   expect tab.count(css(notice)) == 0 and tallies(tab)[3] == "3"
   expect is_fox_at(tab, vec2(30, 69))
+}
+
+// With sixteen trees standing, the next gets the longest refusal of all.
+test "in any window a notice covers nothing that matters, moves nothing, and takes no tap" {
+  set_time_limit(1200s)
+  (is_raid, has_touch) = each((false, false), (true, true))
+  tab = open_with_seed(1000, has_touch: has_touch)
+  if is_raid { tab.press("r") }
+  tab.press("2")
+  for k in 0..9 { tap(tab, vec2(20 + F32(k) * 6, 2)) }
+  tab.press("p")
+  tab.set_frame_rate(1)
+  for (width, height) in windows() {
+    tab.resize(width, height)
+    wait(3s)
+    framing = framing_of(tab)
+    expect tab.count(css(notice)) == 0
+    framing.tap(tab, vec2(60, 79))
+    if not is_raid { tab.press("p") }
+    expect shows_only(tab, if is_raid { "three uses are spent" } else { "can't take any more" })
+    box = tab.bounding_box(css(notice))
+    expect framing.holds(box) and framing_of(tab) == framing
+    expect not is_notice_in_the_way(tab, framing)
+
+    // This fails unless a tap there would reach the canvas.
+    tab.point_at(css("canvas"), box.x + box.width / 2, box.y + box.height / 2)
+  }
+}
+
+// A screen reader only tells of changes to a live region that was there before.
+test "whenever taps are refused, just the newest is shown and told of, for three seconds" {
+  set_time_limit(480s)
+  (tab, live_region) = (open_with_seed(1000), css("[aria-live], [role=status]"))
+  tab.press("r")
+  tab.press("p")
+  expect tab.count(live_region) == 1
+  var dice = Dice(1)
+  for _ in 0..30 {
+    (tool, at, reason) = [
+      ("Bush", vec2(116, 45), "No bush can be cleared in a raid."),
+      ("Tree", vec2(13, 26), "No tree can be felled in a raid."),
+      ("Rain", vec2(64, -6), "That's outside the field."),
+    ][dice.below(3)]
+    tab.click(tool)
+    tap(tab, at)
+    expect shows_only(tab, reason) and tab.has_text(live_region, reason)
+    pause = 400ms * dice.below(10)
+    wait(pause)
+    expect if pause < 3s { shows_only(tab, reason) } else { tab.count(css(notice)) == 0 }
+  }
 }
