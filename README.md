@@ -14,7 +14,9 @@ The page opens with the fox and its whole ring in view, and a sentry and part of
 
 Scroll or pinch to zoom. Fingers that end as far apart as they began leave the zoom as it was. **A view that's zoomed in by a tenth or less follows as a zoomed-out one does.** Any closer, and it keeps its zoom and doesn't drift after the flock or back for the fox, though it still follows a fox that's being led.
 
-Zoomed all the way out, the hint and the buttons lie below the field, and cover none of it or of the fox, in any window from 320 by 568 or 844 by 390 upward. With a keyboard, Shift and the arrows aim the tool and `E` uses it, and `?` lists the other keys. It needs a browser with WebGPU, and starts paused if the device asks for reduced motion.
+Zoomed all the way out, the hint and the buttons lie below the field, and cover none of it or of the fox, in any window from 320 by 568 or 844 by 390 upward. A refused tap says why, in the hint's place, for three seconds. Only the newest refusal shows, a screen reader is told of it, and it never takes a tap. A raid's card covers it.
+
+With a keyboard, Shift and the arrows aim the tool and `E` uses it, and `?` lists the other keys. It needs a browser with WebGPU, and starts paused if the device asks for reduced motion.
 
     stet run      # serves it at http://127.0.0.1:8080
     stet prove    # proves the rules
@@ -123,4 +125,4 @@ It's all in site/src. Start with world.stet, which steps everything and knows no
 - art/ has the shaders, and scene.stet draws a frame. There are no images: each shape is cut out of a quad.
 - page/ has the camera, the input and the controls.
 
-The page uses Stet's look, icons, dialog, toasts, tooltips, shortcuts, gestures and zoom buttons. It leaves out extra/zoomable's frame, which scales markup and takes every drag, since here the GPU redraws at each zoom and a drag may be leading the fox. A raid's card isn't a dialog, since that would cover the field and keep the page's keys from working.
+The page uses Stet's look, icons, dialog, tooltips, shortcuts, gestures and zoom buttons. It leaves out extra/zoomable's frame, which scales markup and takes every drag, since here the GPU redraws at each zoom and a drag may be leading the fox. A refusal isn't one of widgets/toasts, since those stack, can't be replaced by a newer warning, and take the pointer. A raid's card isn't a dialog, since that would cover the field and keep the page's keys from working.

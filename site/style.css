@@ -55,13 +55,17 @@ canvas { position: fixed; inset: 0; width: 100%; height: 100%; touch-action: non
 
 /* The camera fits the field above this, so the hint and all the buttons have to be inside it. */
 .toolbar { bottom: 0; display: grid; align-content: end; justify-items: center; gap: 0.3rem; padding: 0.6rem; }
-.hint { margin: 0; padding: 0.1rem 0.7rem; border-radius: 0.8rem; font-size: 0.85rem; text-align: center; background: rgb(36 16 24 / 0.6); }
+.caption { display: grid; }
+.caption > * { display: grid; grid-area: 1 / 1; }
+.hint, .notice { margin: 0; padding: 0.1rem 0.7rem; border-radius: 0.8rem; font-size: 0.85rem; text-align: center; }
+.hint { background: rgb(36 16 24 / 0.6); }
+.notice { align-content: center; color: #2b1420; background: var(--cream); }
 .tools { display: flex; gap: 0.15rem; padding: 0.3rem; border-radius: 1rem; background: var(--glass); pointer-events: auto; }
 .tools button { color: var(--cream); }
 .tools button[aria-pressed="true"] { color: #2b1420; background: var(--gold); }
 
 /* The card takes the tools' place, so the field stays where it is and all of it can be seen. */
-.under-card > :is(.hint, .tools) { visibility: hidden; }
+.under-card > :is(.caption, .tools) { visibility: hidden; }
 .raid-card {
   position: absolute;
   inset: 0.3rem 0.6rem 0.6rem;
@@ -85,7 +89,6 @@ canvas { position: fixed; inset: 0; width: 100%; height: 100%; touch-action: non
 .raid-card footer { display: flex; gap: 0.5rem; }
 
 .zoom { pointer-events: auto; }
-.toasts { --toasts-inset: auto auto 1rem 1rem; }
 
 .help { max-width: 36rem; }
 .help h2 { outline: none; }
@@ -93,11 +96,6 @@ canvas { position: fixed; inset: 0; width: 100%; height: 100%; touch-action: non
 .help p { margin-block: 0.6rem; color: inherit; }
 
 .no-gpu { position: fixed; inset: 45% auto auto 50%; translate: -50%; }
-
-/* A raid's clock doesn't wait for a toast to get off the tools. */
-@media (max-width: 76rem) {
-  .toasts { --toasts-inset: auto auto 4.4rem 1rem; }
-}
 
 @media (max-width: 60rem), (max-height: 32rem) {
   .masthead { padding: 0.5rem 0.9rem 1rem; }
@@ -119,5 +117,4 @@ canvas { position: fixed; inset: 0; width: 100%; height: 100%; touch-action: non
   .raid-card { flex-flow: column; justify-content: center; text-align: center; }
   .tools { gap: 0; }
   .tools button:not(.icon) { flex-direction: column; gap: 0; width: min(3rem, 12.6vw); min-width: 0; height: auto; padding: 0.3rem 0; font-size: 0.75rem; }
-  .toasts { --toasts-inset: auto auto 7rem 1rem; }
 }

@@ -1,6 +1,5 @@
 // The page: a canvas on which the world plays, with its controls laid over it.
 import browser
-import widgets/toasts
 import widgets/tooltips
 import ./page/commands
 import ./page/controls { Masthead, Toolbar }
@@ -32,7 +31,6 @@ view Page() {
       <Toolbar/>
     }
     if commands.shows_help { <Help/> }
-    <toasts.ToastList/>
     <tooltips.Tooltips/>
   </main>
 }

@@ -37,10 +37,9 @@ table icon_of(tool: Tool) -> Drawing {
   :rain => icons.cloud_rain
 }
 
-pub view Toolbar() {
-  live pause_label = if stage.is_paused { "Play" } else { "Pause" }
-
-  <footer class="toolbar" class.under-card={stage.game.is_over()}>
+// A notice lies over the hint, since a small window has no other room that's off the field.
+view Caption() {
+  <div class="caption">
     <p class="hint">
       if stage.game.raid is some(raid) {
         {raiding.hint(raid, stage.tool)}
@@ -48,6 +47,18 @@ pub view Toolbar() {
         {stage.tool.hint}
       }
     </p>
+    // The key makes each one a new element, so a screen reader tells of a repeated refusal too.
+    <div role="status">
+      if stage.notice is some(notice) { <p class="notice" key={notice.number}>{notice.text}</p> }
+    </div>
+  </div>
+}
+
+pub view Toolbar() {
+  live pause_label = if stage.is_paused { "Play" } else { "Pause" }
+
+  <footer class="toolbar" class.under-card={stage.game.is_over()}>
+    <Caption/>
     <div class="tools">
       for tool in Tool.all {
         <button class="ghost" aria-pressed={stage.tool == tool} on.click={stage.choose(tool)}>

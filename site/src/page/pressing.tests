@@ -47,7 +47,7 @@ fn show_whole_field(tab: BrowserTab) {
 
 // The keyboard's aim serves as a ruler, since its ring is white for just a fifth of a pace on each
 // side of its radius. It starts four paces in front of the fox, and the key moves it down.
-pub fn is_fox_at(tab: BrowserTab, at: Vec2) -> Bool {
+fn is_fox_at(tab: BrowserTab, at: Vec2) -> Bool {
   tab.press("shift+down")
   show_whole_field(tab)
   [vec2(4, 1.5), vec2(-4, 1.5)].any(ahead => {

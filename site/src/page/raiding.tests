@@ -122,8 +122,8 @@ test "a refused tap in a raid says why, and costs no use and no time" {
   tap(tab, vec2(90, 10))
   expect tab.is_visible("This raid's three uses are spent.")
   expect hint_of(tab) == "No uses are left. Choose Fox, and lead it."
-  toast = tab.bounding_box(css(".toast"))
-  expect not toast.overlaps(tab.bounding_box(css(".tools")))
+  notice = tab.bounding_box(css(".notice"))
+  expect not notice.overlaps(tab.bounding_box(css(".tools")))
   tab.click("Fox")
   tap(tab, vec2(22, 68))
   wait(2s)
@@ -242,7 +242,7 @@ test "a raid is won by keys alone, and then nothing changes until the viewer lea
   }
 
   expect picture_of(tab) == last_picture and card_of(tab) == card
-  expect tallies(tab) == ["3/3", "0/3", "4:26", "3"] and tab.count(css(".toast")) == 0
+  expect tallies(tab) == ["3/3", "0/3", "4:26", "3"] and tab.count(css(".notice")) == 0
   tab.press_in("Raid again", "tab")
   tab.press("enter")
   expect tallies(tab) == own_tallies and tab.count(css(".raid-card")) == 0

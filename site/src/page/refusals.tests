@@ -3,12 +3,11 @@ import shading { vec2 }
 import test_tabs { BrowserTab, css, wait }
 import ../life/dice { Dice }
 import ./framing { Framing, framing_of, windows }
-import ./looking { open_with_seed, tallies, tap }
-import ./pressing { is_fox_at }
+import ./looking { draw_frame, is_plumage, open_with_seed, tallies, tap }
 
 with test_tabs
 
-const notice = ".toast"
+const notice = ".notice"
 
 fn shows_only(tab: BrowserTab, reason: Str) -> Bool {
   tab.count(css(notice)) == 1 and tab.has_text(css(notice), reason)
@@ -40,11 +39,19 @@ test "refusals in a raid show one at a time, clear of the field, and the next ta
 
   tab.click("Fox")
   framing.tap(tab, vec2(30, 69))
+
+  // That's on the gold, and an alarm would take away the ring that marks where the fox was sent.
+  tab.press("p")
   wait(2900ms)
   expect shows_only(tab, "No tree can be felled in a raid.")
   wait(100ms)
   expect tab.count(css(notice)) == 0 and tallies(tab)[3] == "3"
-  expect is_fox_at(tab, vec2(30, 69))
+  tab.resize(1280, 780)
+  draw_frame(tab)
+  for side in [vec2(29.4, 69), vec2(30.6, 69)] {
+    (x, y) = framing_of(tab).pixel_of(side)
+    expect is_plumage(tab.color_at(css("canvas"), x, y))
+  }
 }
 
 // With sixteen trees standing, the next gets the longest refusal of all.

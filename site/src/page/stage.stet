@@ -6,7 +6,6 @@ import graphics
 import page
 import shading { Vec2, vec2 }
 import extra/gestures
-import widgets/toasts
 import ../art/scene
 import ../game { Game }
 import ../life/land
@@ -36,6 +35,11 @@ live is_still = @is_paused or @game.is_over() or (@game.raid is not none and com
 pub var camera = Camera()
 
 pub var way_home: Signpost? = none
+
+// Why the latest refused tap did nothing. Each has its own number, even if it says the same.
+pub data Notice { number: Int, text: Text }
+
+pub var notice: Notice? = none
 
 // How the viewer had set the page up, which a raid gives back along with their field.
 data Setup { tool: Tool, is_paused: Bool, camera: Camera }
@@ -256,11 +260,19 @@ fn use_tool(at: Vec2) {
 // Returns false if the order is refused, and tells the viewer why.
 fn give(order: Order) -> ignorable Bool {
   @game.obey(order) catch refusal {
-    toasts.show(explain(refusal), kind: :warning, duration: 3s)
+    show_notice(refusal)
     return false
   }
 
   true
+}
+
+action show_notice(refusal: Refusal) {
+  restart if running
+
+  @notice = Notice { number: (@notice?.number else 0) + 1, text: explain(refusal) }
+  await sleep(3s)
+  @notice = none
 }
 
 table explain(refusal: Refusal) -> Str {
