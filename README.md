@@ -8,13 +8,13 @@ Six hundred and forty cockatoos work across a red field. Nobody keeps a roster: 
 
 A row of stones shows where the field ends.
 
-A press that isn't dragged acts on the place that was under it as it went down, however long it lasts and however the view moves. A wobble of up to 4 pixels, or 10 for a finger, isn't a drag. A dragged press leads the fox to the ground under the pointer, and with any other tool it moves the view. Once the viewer has paused or changed tools during a press, letting go of it does nothing, and only something new that they do can end a pause.
+A press that isn't dragged acts on the place that was under it as it went down, however long it lasts and however the view moves. A wobble of up to 4 pixels, or 10 for a finger, isn't a drag. A dragged press leads the fox to the ground under the pointer, and with any other tool it moves the view. Once the viewer has paused or changed tools during a press, letting go of it does nothing, and only something new that they do can end a pause. A mouse whose release is never reported goes on leading.
 
 The page opens with the fox and its whole ring in view, and a sentry and part of the flock. A narrow window shows only part of the field's width, so it follows the flock as far as it can without losing the fox. If the fox is too far from the flock or the sentries to show them together, it stays with the fox. The viewer can still drag, zoom or aim away from the fox, and the view drifts back for it when it next starts to follow.
 
 Scroll or pinch to zoom. Fingers that end as far apart as they began leave the zoom as it was. **A view that's zoomed in by a tenth or less follows as a zoomed-out one does.** Any closer, and it keeps its zoom and doesn't drift after the flock or back for the fox, though it still follows a fox that's being led.
 
-Zoomed all the way out, the hint and the buttons lie below the field, and cover none of it or of the fox, in any window from 320 by 568 or 844 by 390 upward. A refused tap says why, in the hint's place, for three seconds. Only the newest refusal shows, a screen reader is told of it, and it never takes a tap. A raid's card covers it.
+Zoomed all the way out, the hint and the buttons lie below the field, and cover none of it or of the fox, in any window from 320 by 568 or 844 by 390 upward. Those sizes assume the browser's usual text size. A refused tap says why, in the hint's place, for three seconds. Only the newest refusal shows, a screen reader is told of it, and it never takes a tap. A raid's card covers it.
 
 With a keyboard, Shift and the arrows aim the tool and `E` uses it, and `?` lists the other keys. It needs a browser with WebGPU, and starts paused if the device asks for reduced motion.
 
@@ -26,8 +26,7 @@ With a keyboard, Shift and the arrows aim the tool and `E` uses it, and `?` list
 
 When a tree that the viewer planted reaches its full height, 0.7 seconds after planting, it calls the nearest feeder, which flies up at once. It's the same in a raid.
 
-**A question for the owner: should a feeder that's below its safety margin be called?** The ticket asks for the nearest feeder, but SPEC.md says that a bird never volunteers below its margin. That rule is kept. The tree passes over such a bird for the nearest feeder that's at or above its own margin, and if there's none it calls nobody.
-
+- **A feeder that's below its safety margin is never called.** The tree passes over such a bird for the nearest feeder that's at or above its own margin, and if there's none it calls nobody.
 - **Who goes.** A feeder is a bird that's feeding on the ground, head up or down. Nearest is measured along the ground to the tree's foot, however far and whatever bushes are between. Luck plays no part, and the bird goes even if it can see a sentry or its crop isn't full.
 - **Once.** No other bird can take the tree before its call, and afterward it gets its lookouts as any tree does. If nobody can go, nobody is called later. Trees that are grown together call in the order that they were planted. One that's felled before it's grown calls nobody, and nor do the opening's seven.
 - **The turn** is like any other, and counts in the tallies once the bird lands. So a bird with next to nothing to spare may get hungry on the way and turn back, and the tree doesn't call another.
@@ -86,6 +85,9 @@ These are only tested too:
 - How far a sentry sees by day, by night and as it settles, how fast the fox's ring fills, and which bird the fox goes for.
 - That a raid has the opening's plants and hour and luck of its own, that a feather can be won at all, that a missed pounce only sends the fox running, and that a pause or the help stops the clock. Over eight raids, a made-up player that reads the shadows brings home more than twice the feathers of one that charges.
 - That the view keeps the fox, and that the controls and a raid's card are clear of the field, which is tried in thirty sizes of window.
+- That a press which isn't dragged acts where it went down, with each tool, while the view is zoomed, resized or following the fox. Random presses in a raid are checked against a plain model of when they end a pause or spend a use.
+- That fingers which end as they began leave the zoom alone, and that a barely zoomed view comes back for the fox and keeps it.
+- That only the newest refusal shows, for three seconds, and that it's clear of the field and takes no tap in those thirty windows. It's in a live region, but hasn't been heard through a real screen reader.
 - The picture and the controls, including pinching, aiming by keys, and that a tap removes the plant that's drawn there. Tests open the page on a software GPU, and look for the birds, sentries, beads, seeds, trees, bushes, fox, alarm, feathers, rain, night, den, signpost and the field's edge. One checks the gold against the rule for sight on a grid of open spots, and another does that for the feeders' marks. Whole raids are played in the page, to each of the three endings. It hasn't been run on a real GPU, a real touch screen or a Mac.
 
 Sight is also checked a second way, by walking each line in floats in every step, while a made-up viewer leads the fox, plants, clears and fells.
@@ -101,6 +103,7 @@ After an alarm or a pounce, other than a raid's quiet bite, it runs to a bush. I
 - Sight is traced along the ground, and only bushes block it. So a sentry looks from the foot of its tree, and can't see over a bush. The fox can hide inside one.
 - A feeder with its head up can also spot the fox from close by, and so can one that's bitten. Both need a clear line too.
 - A finger leads the fox after a fifth of a second, in case it's the first of a pinch. If the second finger comes later than that, it stops the fox, but a pause has already ended.
+- A press that's leading the fox goes on leading if the viewer pauses and plays again without letting go. Choosing the tool that's already chosen doesn't count as changing tools.
 - Hungry birds peck harder. Otherwise a flock that lost its guard would stay too nervous ever to post another.
 - A reload starts the field afresh. Nothing that was planted is saved.
 - A feeder learns at its next look that its sentry has gone, up to a second and a half later, and may go by the sentries of the step before. Alarms always go by the present sentries.

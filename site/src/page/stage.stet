@@ -51,8 +51,8 @@ var camera_rest: F32 = 0
 var pointers = gestures.Pointers.new()
 var fingers = Pinch()
 
-// `ground` is the place that was under it as it went down. Once it has dragged the fox by more than
-// a wobble, `dragged_to` is where it is in the window's pixels.
+// `ground` is the place that was under the pointer as it went down. Once it's dragging the fox,
+// `dragged_to` is where it is in the window's pixels.
 data Press { ground: Vec2, dragged_to: Vec2? = none, has_met_pause: Bool = false }
 
 // A lone pointer that's down on the field, and went down with the present tool.
