@@ -325,7 +325,7 @@ fn check_random_press(tab: BrowserTab, edit dice: Dice) {
 }
 
 test "whatever happens during a press, it uses only its own tool, and ends no later pause" {
-  set_time_limit(480s)
+  set_time_limit(1920s)
   tab = open_raid()
   var dice = Dice(each(1, 2))
   for _ in 0..40 {

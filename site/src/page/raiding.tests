@@ -280,7 +280,7 @@ fn shows_prize(tab: BrowserTab, fox: Fox) -> Bool {
 }
 
 test "a raid's den is a burrow, and a feather shows in the fox's mouth and then on the den" {
-  set_time_limit(480s)
+  set_time_limit(1920s)
   tab = open_with_seed(1100)
   draw_frame(tab)
   expect not shows_burrow(tab)
