@@ -10,6 +10,7 @@ import ./page/looking {
   open_field, shows_trunk, tallies, tap,
 }
 import ./page/tool { Tool }
+import ./testing/worlds { run_for }
 import ./world { World }
 
 with test_tabs
@@ -167,7 +168,7 @@ test "a new tree gets a lookout, whose gold opens around it and who counts in th
   draw_frame(tab)
   expect is_plumage(color_of(tab, tree.under_perch(), tree.height() + 0.95))
   expect is_gold(color_of(tab, beside))
-  run_for(edit world, 80)
+  run_for(edit world, 8s)
   expect world.watch.sentries.any(sentry => sentry.tree.at == at)
   expect tallies(tab)[0] == "{world.watch.sentries.size}"
     and tallies(tab)[2] == "{world.watch.turns}"
@@ -279,7 +280,7 @@ test "one finger leads the fox, but a pinch doesn't" {
   // The second finger was late, so the first had led it for a tenth of a second.
   var world = World.opening()
   world.lead_fox(vec2(21, 46))
-  run_for(edit world, 1)
+  run_for(edit world, 100ms)
   expect is_fur(color_of(tab, world.hunt.fox.at, 0.6)) and tallies(tab)[3] == "0"
 
   tab.finger_down(canvas, 168, 393)
@@ -574,10 +575,6 @@ test "rain falls where it's called, and flowers come up there" {
 
 // ## The smaller things
 
-fn run_for(edit world: World, tenths_of_a_second: Int) {
-  for _ in 0..tenths_of_a_second * 6 { world.step() }
-}
-
 fn pale_pixels_in(tab: BrowserTab, patch: Size) -> Int {
   colors_in(tab, land.patch_center(patch) - 0.85, 14, 10)
     .count(color => color.b > color.r / 3 and color.g > 85)
@@ -589,7 +586,7 @@ test "seeds show where they lie, and are gone from the ground that the flock has
   var world = World.opening()
   tab.click("Play")
   wait(45s)
-  run_for(edit world, 450)
+  run_for(edit world, 45s)
   draw_frame(tab)
   open_ground = List.filled_by(land.patch_count, k => k).filter(patch => {
     at = land.patch_center(patch)
@@ -624,11 +621,11 @@ test "a sentry's stare points at the fox, and its alarm spreads in a ring" {
   world.lead_fox(vec2(22, 50))
   while world.hunt.suspicion < 0.45 {
     wait(100ms)
-    run_for(edit world, 1)
+    run_for(edit world, 100ms)
   }
 
   draw_frame(tab)
-  run_for(edit world, 1)
+  run_for(edit world, 100ms)
   sentry = world.hunt.witnesses[0]
   (fox, head) =
     (picture.place(world.hunt.fox.at, 0.8), picture.place(sentry.perch, sentry.height + 1.4))
@@ -663,11 +660,11 @@ test "a pounce leaves feathers in the air, and is counted" {
   tab.click("Play")
   while world.hunt.feathers == 0 or (world.echo?.age else 0) < 3 {
     wait(1s)
-    run_for(edit world, 10)
+    run_for(edit world, 1s)
   }
 
   draw_frame(tab)
-  run_for(edit world, 1)
+  run_for(edit world, 100ms)
   expect tallies(tab)[4] == "1"
   feathers =
     signs.signs_in_air(world).filter_map(sign => if sign is :feather(at, _, _) { at } else { none })
@@ -706,11 +703,11 @@ test "after an alarm every head comes up, and then the flock is drawn in the air
 fn run_until_echo(tab: BrowserTab, edit world: World, age: F32) {
   while (world.echo?.age else 0) < age {
     wait(100ms)
-    run_for(edit world, 1)
+    run_for(edit world, 100ms)
   }
 
   draw_frame(tab)
-  run_for(edit world, 1)
+  run_for(edit world, 100ms)
 }
 
 test "with every tree felled there's no gold, until a new tree's sentry opens it again" {

@@ -1,15 +1,16 @@
 import shading { vec2 }
+import ./testing/worlds { steps_in }
 import ./world { trees_taken }
 
-fn run_for(edit game: Game, seconds: Int) {
-  for _ in 0..seconds * 60 { game.step() }
+fn run_for(edit game: Game, time: Duration) {
+  for _ in 0..steps_in(time) { game.step() }
 }
 
 test "a raid starts afresh each time, and the viewer's own field waits as it was" {
   var game = Game(7)
   game.obey(:plant_tree(vec2(30, 18)))
   game.obey(:clear_bush(0))
-  run_for(edit game, 60)
+  run_for(edit game, 60s)
   own_field = copy game.world()
   expect own_field.grove.trees.size == 8 and own_field.scrub.bushes.size == 32
 
@@ -18,7 +19,7 @@ test "a raid starts afresh each time, and the viewer's own field waits as it was
   expect first.grove.trees.size == 7 and first.scrub.bushes.size == 33
   game.obey(:plant_bush(vec2(90, 10)))
   game.obey(:lead_fox(first.watch.sentries[0].tree.at))
-  run_for(edit game, 10)
+  run_for(edit game, 10s)
   expect game.world().hunt.alarms == 1
   game.leave_raid()
   expect game.world() == own_field
@@ -32,10 +33,10 @@ test "a raid starts afresh each time, and the viewer's own field waits as it was
 test "the viewer's own field goes on after a raid as if there had been none" {
   var raided = Game(7), left_alone = World.opening()
   raided.start_raid()
-  run_for(edit raided, 5)
+  run_for(edit raided, 5s)
   raided.leave_raid()
-  run_for(edit raided, 5)
-  for _ in 0..5 * 60 { left_alone.step() }
+  run_for(edit raided, 5s)
+  worlds.run_for(edit left_alone, 5s)
   expect raided.world() == left_alone
 }
 
@@ -45,10 +46,10 @@ test "a tree that's still growing when a raid starts waits to call, and a raid's
   own_field = copy game.world()
   game.start_raid()
   game.obey(:plant_tree(vec2(30, 18)))
-  run_for(edit game, 1)
+  run_for(edit game, 1s)
   expect trees_taken(game.world()).has(vec2(30, 18))
   game.leave_raid()
   expect game.world() == own_field
-  run_for(edit game, 1)
+  run_for(edit game, 1s)
   expect trees_taken(game.world()).has(vec2(90, 10))
 }

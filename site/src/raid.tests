@@ -1,11 +1,12 @@
 import shading { Vec2, vec2 }
 import ./life/land
+import ./testing/worlds { steps_in }
 import ./world {
   set_score, stage_fox, staged_world, step_seconds, trees_taken, two_feeders_and_a_sentry,
 }
 
-fn run_for(edit raid: Raid, seconds: Int) {
-  for _ in 0..seconds * 60 { raid.step() }
+fn run_for(edit raid: Raid, time: Duration) {
+  for _ in 0..steps_in(time) { raid.step() }
 }
 
 expect F32(steps_per_second) * step_seconds == 1
@@ -39,10 +40,10 @@ test "every raid has the opening's plants and hour, a sentry, an unseen fox and 
 test "a tree calls the same bird in a raid and costs a use, and one that's refused does neither" {
   var raid = Raid { world: two_feeders_and_a_sentry(is_raid: true), seed: 0 }
   expect raid.obey(:plant_tree(vec2(30, 7))) fails Refusal.no_room
-  run_for(edit raid, 1)
+  run_for(edit raid, 1s)
   expect trees_taken(raid.world) == [vec2(13, 26), none, none] and raid.uses_left == 3
   raid.obey(:plant_tree(vec2(30, 18)))
-  run_for(edit raid, 1)
+  run_for(edit raid, 1s)
   expect trees_taken(raid.world) == [vec2(13, 26), vec2(30, 18), none] and raid.uses_left == 2
 }
 
@@ -68,7 +69,7 @@ fn check_stands_still(edit raid: Raid) {
     :fell_tree(0),
   ] {
     raid.obey(order)
-    run_for(edit raid, 2)
+    run_for(edit raid, 2s)
   }
 
   expect raid == ended
@@ -92,7 +93,7 @@ test "a ring that closes in the very step that the third feather arrives loses t
 
 test "an earlier alarm in the step that a feather arrives loses just the feather" {
   var raid = last_dash(2, 1, 2.01, 0.999)
-  run_for(edit raid, 1)
+  run_for(edit raid, 1s)
   expect raid.ending() is none and counts_of(raid) == (2, 2, 289)
 }
 
@@ -121,7 +122,7 @@ test "a fox that's a step short at five minutes would have been home in the next
 
 test "a raid in which nothing happens lasts just five minutes" {
   var raid = Raid { world: staged_world([]), seed: 0 }
-  run_for(edit raid, 299)
+  run_for(edit raid, 299s)
   for _ in 0..59 { raid.step() }
   expect raid.ending() is none
   raid.step()

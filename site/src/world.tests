@@ -3,15 +3,12 @@ import ./life/bird { Activity, Bird }
 import ./life/flock { put_bird, put_feeder, send_up }
 import ./life/hunt { add_to_score, fill_ring, give_feather, move_fox }
 import ./rules/ledger { Reserve }
-
-fn run_for(edit world: World, seconds: Int) {
-  for _ in 0..seconds * 60 { world.step() }
-}
+import ./testing/worlds { run_for, run_steps }
 
 test "the flock grazes the ground under it, and works its way across the field" {
   var world = World()
   (start, before) = (world.flock.pasture.center, copy world.ledger.patches)
-  run_for(edit world, 60)
+  run_for(edit world, 60s)
   near = List
     .filled_by(land.patch_count, k => k)
     .filter(k => (land.patch_center(k) - start).length() < 15)
@@ -71,7 +68,7 @@ test "birds volunteer only when full, never eat on duty, and come down when hung
 test "the guard rotates through many birds, and the flock is seldom without one" {
   var world = World(), sentries = Set<Int>(), unguarded_seconds = 0
   for _ in 0..300 {
-    run_for(edit world, 1)
+    run_for(edit world, 1s)
     for sentry in world.watch.sentries { sentries.add(sentry.bird) }
     if world.watch.sentries.is_empty() { unguarded_seconds += 1 }
   }
@@ -82,7 +79,7 @@ test "the guard rotates through many birds, and the flock is seldom without one"
 test "feeders keep their heads down where they can see a sentry" {
   var world = World(), watched = List<Bird>(), unwatched = List<Bird>()
   for _ in 0..60 {
-    run_for(edit world, 1)
+    run_for(edit world, 1s)
     for bird in world.flock.birds.filter(bird => bird.activity == :feeding) {
       if world.watch.covers(bird.at, world.scrub) {
         watched.push(bird)
@@ -120,7 +117,7 @@ test "a sentry's view widens as it settles on its perch" {
   while world.watch.sentries.is_empty() { world.step() }
   for _ in 0..3 {
     reaches.push(land.from_distance(world.watch.eye_of(world.watch.sentries[0]).reach))
-    run_for(edit world, 1)
+    run_for(edit world, 1s)
   }
 
   expect reaches[0] < 1 and 10 < reaches[1] < 25 and reaches[2] == 28
@@ -151,9 +148,9 @@ test "a starving flock with no guard feeds itself up and posts one" {
     for _ in 0..12 { world.ledger.digest(bird) }
   }
 
-  run_for(edit world, 10)
+  run_for(edit world, 10s)
   expect world.watch.turns == 0
-  run_for(edit world, 110)
+  run_for(edit world, 110s)
   expect world.watch.turns >= 2
 }
 
@@ -189,12 +186,12 @@ test "a fox that lingers in the gold is spotted, and the flock goes up and lands
   lair = vec2(22, 46)
   expect world.watch.covers(lair, world.scrub)
   put_fox(edit world, lair)
-  run_for(edit world, 4)
+  run_for(edit world, 4s)
   expect world.hunt.times_foiled == 1 and world.hunt.feathers == 0
   expect world.echo?.outcry.alarm.fox == land.to_point(lair)
   expect world.flock.birds.all(bird => bird.height > 0)
 
-  run_for(edit world, 14)
+  run_for(edit world, 14s)
   expect world.flock.birds.all(bird => bird.activity != :wheeling)
   expect (world.flock.pasture.center - lair).length() > 40
   expect world.hunt.fox.gait == :prowling and world.scrub.is_near(world.hunt.fox.at, 0)
@@ -203,7 +200,7 @@ test "a fox that lingers in the gold is spotted, and the flock goes up and lands
 test "a fox that's just as near, but behind a bush, is never spotted" {
   var world = guarded_world()
   put_fox(edit world, vec2(27, 60))
-  run_for(edit world, 6)
+  run_for(edit world, 6s)
   expect world.watch.sentries.any(sentry => sentry.tree.id == 1)
   expect world.echo is none and world.hunt.suspicion == 0
 }
@@ -212,9 +209,9 @@ test "a glimpse of the fox is soon forgotten" {
   var world = guarded_world()
   put_fox(edit world, vec2(27, 53))
   world.lead_fox(vec2(27, 60))
-  for _ in 0..10 { world.step() }
+  run_steps(edit world, 10)
   expect world.hunt.suspicion > 0
-  run_for(edit world, 2)
+  run_for(edit world, 2s)
   expect world.echo is none and world.hunt.suspicion == 0
 }
 
@@ -222,10 +219,10 @@ test "with nobody on watch, the fox gets a tail feather, and the bird lives" {
   var world = World(flock_size: 1)
   put_fox(edit world, world.flock.birds[0].at - vec2(6, 0))
   world.lead_fox(world.flock.birds[0].at)
-  run_for(edit world, 2)
+  run_for(edit world, 2s)
   expect world.hunt.feathers == 1 and world.hunt.times_foiled == 0
   expect world.echo?.outcry.lost_feather == true and world.flock.birds[0].pose.tail < 0.1
-  run_for(edit world, 20)
+  run_for(edit world, 20s)
   expect world.flock.birds[0].pose.tail > 0.2
 }
 
@@ -244,9 +241,9 @@ test "a ring that closes in the middle of a leap raises the alarm, and foils the
   world.step()
   expect world.hunt.fox.gait == :leaping and world.echo is none
 
-  for _ in 0..15 { world.step() }
+  run_steps(edit world, 15)
   if hides_prey { world.plant_bush(prey) }
-  run_for(edit world, 1)
+  run_for(edit world, 1s)
   expect world.echo is not none
   expect world.hunt.times_foiled == 1 and world.hunt.feathers == 0 and world.hunt.fox.height == 0
 }
@@ -274,7 +271,7 @@ test "a bird that's bitten inside a bush loses a feather, but raises no alarm" {
   world.lead_fox(world.flock.birds[0].at)
   while world.hunt.fox.gait != :leaping or world.hunt.fox.gait_seconds < 0.35 { world.step() }
   world.plant_bush(world.flock.birds[0].at)
-  run_for(edit world, 1)
+  run_for(edit world, 1s)
   expect world.hunt.feathers == 1 and world.echo is none
   expect world.flock.birds[0].activity == :flying
 }
@@ -330,7 +327,7 @@ test "with nobody on watch, the feeders themselves spot a fox that lies among th
   var world = World(flock_size: 200)
   fell_every_tree(edit world)
   put_fox(edit world, world.flock.pasture.center)
-  run_for(edit world, 4)
+  run_for(edit world, 4s)
   echo = world.echo else panic("there should have been an alarm")
   expect world.hunt.times_foiled == 1 and world.hunt.feathers == 0
   expect echo.outcry.witness.height == 0 and not echo.outcry.lost_feather
@@ -338,7 +335,7 @@ test "with nobody on watch, the feeders themselves spot a fox that lies among th
 
 test "a fox that's left alone hunts by itself, and sometimes wins and sometimes loses" {
   var world = World()
-  run_for(edit world, 600)
+  run_for(edit world, 600s)
   expect world.hunt.feathers >= 2 and world.hunt.times_foiled >= 2
 }
 
@@ -412,7 +409,7 @@ test "a fox that's spotted on a bare field stops out of every sentry's sight, an
   put_fox(edit world, vec2(20, 26))
   run_until_fox_bolts(edit world)
   posts = posts_in(world)
-  run_for(edit world, 5)
+  run_for(edit world, 5s)
   fox = world.hunt.fox
   expect world.hunt.times_foiled == 1 and fox.gait == :prowling and land.contains(fox.at)
   expect posts.has(vec2(13, 26)) and posts.all(post => (fox.at - post).length() > 28)
@@ -433,7 +430,7 @@ test "at night the fox runs beyond daytime sight, even of a bird that's still fl
   expect posts_in(world).has(second) and world.watch.sentries.all(sentry => sentry.tree.id != 7)
   expect land.from_distance(world.watch.eye_of(world.watch.sentries[0]).reach) == 20
 
-  run_for(edit world, 5)
+  run_for(edit world, 5s)
   fox = world.hunt.fox
   expect fox.gait == :prowling and world.hunt.times_foiled == 1
   expect (fox.at - vec2(13, 26)).length() > 28 and (fox.at - second).length() > 28
@@ -445,14 +442,14 @@ test "with no bushes and no trees, a fox takes its feather a short dash off, and
   world.lead_fox(world.flock.birds[0].at)
   run_until_fox_bolts(edit world)
   bite = world.hunt.fox.at
-  run_for(edit world, 4)
+  run_for(edit world, 4s)
   refuge = world.hunt.fox.at
   expect world.hunt.feathers == 1 and world.hunt.fox.gait == :prowling
   expect 10 <= (refuge - bite).length() < 37 and land.contains(refuge)
 
   next = land.keep_inside(refuge + vec2(3, 3))
   world.lead_fox(next)
-  run_for(edit world, 2)
+  run_for(edit world, 2s)
   expect (world.hunt.fox.at - next).length() < 0.2
 }
 
@@ -484,7 +481,7 @@ test "a fox that runs for a sliver of unwatched ground stops on it, and isn't se
   while world.watch.sentries.size < 8 { world.step() }
   put_fox(edit world, vec2(12, 12))
   run_until_fox_bolts(edit world)
-  run_for(edit world, 3)
+  run_for(edit world, 3s)
   expect world.hunt.fox.gait == :prowling and world.hunt.times_foiled == 1
   expect world.watch.covers(vec2(0.65, 0.65), world.scrub) and world.hunt.witnesses.is_empty()
 }
@@ -495,7 +492,7 @@ test "while one bush stands, the fox runs to it, though it's across the field" {
   put_fox(edit world, vec2(20, 26))
   run_until_fox_bolts(edit world)
   expect world.hunt.fox.goal == vec2(122, 67)
-  run_for(edit world, 12)
+  run_for(edit world, 12s)
   expect world.hunt.fox.gait == :prowling and world.scrub.is_near(world.hunt.fox.at, 0)
   expect world.hunt.times_foiled == 1
 }
@@ -562,16 +559,16 @@ test "a planted tree gets a sentry, and felling it sends that bird back to feed"
   var world = World()
   spot = vec2(62, 38)
   fell_every_tree(edit world)
-  run_for(edit world, 2)
+  run_for(edit world, 2s)
   expect world.watch.turns == 0 and not world.watch.covers(spot, world.scrub)
 
   world.plant_tree(spot)
-  run_for(edit world, 8)
+  run_for(edit world, 8s)
   [sentry] = copy world.watch.sentries else panic("there should be just one sentry")
   expect sentry.tree.at == spot and world.watch.covers(spot + vec2(0, 20), world.scrub)
 
   world.fell_tree(sentry.tree.id)
-  run_for(edit world, 6)
+  run_for(edit world, 6s)
   expect world.watch.sentries.is_empty() and world.ledger.birds[sentry.bird].turn is none
   expect world.flock.birds[sentry.bird].activity == :feeding
 }
@@ -580,7 +577,7 @@ test "a planted bush casts a shadow, and clearing it takes the shadow away" {
   var world = guarded_world()
   behind = vec2(25, 46)
   world.plant_bush(vec2(33, 46))
-  run_for(edit world, 1)
+  run_for(edit world, 1s)
   expect not world.watch.covers(behind, world.scrub)
   world.clear_bush(world.scrub.bushes.size - 1)
   expect world.watch.covers(behind, world.scrub)
@@ -604,10 +601,6 @@ test "there's a limit to the trees and to the bushes" {
 }
 
 // ## A new tree's call
-
-fn run_steps(edit world: World, steps: Int) {
-  for _ in 0..steps { world.step() }
-}
 
 // Each feeder stands still at its place, with that many seeds in its crop and a margin of five.
 fn feeders_at(feeders: [(Vec2, Reserve)], is_raid: Bool = false) -> World {
@@ -657,7 +650,7 @@ test "a new tree calls the nearest feeder as it's grown, though it isn't full an
   expect world.flock.birds.map(bird => bird.activity) == [:watching, :volunteering, :feeding]
   expect (world.watch.sentries.size, world.watch.turns) == (1, 1)
   expect not world.watch.covers(beyond, world.scrub)
-  run_for(edit world, 4)
+  run_for(edit world, 4s)
   expect (world.watch.sentries.size, world.watch.turns) == (2, 2)
   expect world.watch.covers(beyond, world.scrub)
 }
@@ -665,7 +658,7 @@ test "a new tree calls the nearest feeder as it's grown, though it isn't full an
 test "a called bird comes down when it's hungry, and the tree doesn't call another" {
   var world = two_feeders_and_a_sentry()
   world.plant_tree(vec2(30, 18))
-  run_for(edit world, 1)
+  run_for(edit world, 1s)
   while trees_taken(world)[1] == vec2(30, 18) { world.step() }
   expect world.ledger.birds[1].reserve == 4 and world.ledger.birds[1].eaten == 0
   for _ in 0..10 * 60 {
@@ -680,9 +673,9 @@ test "a new tree calls a feeder from any distance, and it lands there" {
   (tree, feeder) = each((vec2(4, 4), vec2(34, 44)), (vec2(0, 79.9), vec2(127.9, 0)))
   var world = feeders_at([(feeder, 11)])
   world.plant_tree(tree)
-  run_for(edit world, 1)
+  run_for(edit world, 1s)
   expect trees_taken(world) == [tree]
-  run_for(edit world, 14)
+  run_for(edit world, 14s)
   expect world.watch.sentries.map(sentry => (sentry.bird, sentry.tree.at)) == [(0, tree)]
 }
 
@@ -691,7 +684,7 @@ test "a new tree passes over a sentry and birds that are flying or startled, and
   var world = feeders_at([(post, 12), (vec2(90, 70), 12), (behind_bush, 10)])
   put_feeder(edit world.flock, 2, behind_bush, true)
   world.plant_tree(post)
-  run_for(edit world, 4)
+  run_for(edit world, 4s)
   world.plant_tree(tree)
   run_steps(edit world, 41)
   activity = each(Activity.flying, :wheeling, :startled)
@@ -705,14 +698,14 @@ test "trees that are grown together call in the order that they were planted" {
   planted = each([left, right], [right, left])
   var world = feeders_at([(vec2(35, 22), 10), (vec2(45, 26), 10)])
   for tree in planted { world.plant_tree(tree) }
-  run_for(edit world, 1)
+  run_for(edit world, 1s)
   expect trees_taken(world) == [planted[0], planted[1]]
 }
 
 test "a new tree calls just one of two feeders that are equally near" {
   var world = feeders_at([(vec2(25, 18), 10), (vec2(35, 18), 10)])
   world.plant_tree(vec2(30, 18))
-  run_for(edit world, 5)
+  run_for(edit world, 5s)
   expect trees_taken(world).count(tree => tree is not none) == 1
 }
 
@@ -738,7 +731,7 @@ test "a new tree passes over a feeder that's below its safety margin, but not on
 
   var world = feeders_at([(vec2(32, 18), near), (vec2(50, 18), far)])
   world.plant_tree(tree)
-  run_for(edit world, 1)
+  run_for(edit world, 1s)
   expect trees_taken(world) == taken
 }
 
@@ -771,7 +764,7 @@ test "after its call, a tree gets its lookouts from the full birds as any tree d
   fell_every_tree(edit world)
   world.plant_tree(vec2(62, 38))
   for _ in 0..90 {
-    run_for(edit world, 1)
+    run_for(edit world, 1s)
     for sentry in world.watch.sentries { lookouts.add(sentry.bird) }
   }
 
@@ -884,17 +877,17 @@ test "a shower ripens seeds where it falls and nowhere else, and then dries up" 
   var world = World(flock_size: 0)
   (wet, dry) = (land.patch_at(vec2(23, 30)), land.patch_at(vec2(60, 30)))
   world.call_rain(vec2(20, 30))
-  run_for(edit world, 40)
+  run_for(edit world, 40s)
   expect world.ledger.patches[wet] == 16 and world.ledger.patches[dry] == land.fertility(dry)
-  run_for(edit world, 40)
+  run_for(edit world, 40s)
   expect world.weather.showers.is_empty() and world.weather.soil[wet].damp == 0
 }
 
 test "the flock turns toward the rain" {
   var lured = World(), left_alone = World()
   lured.call_rain(vec2(30, 40))
-  run_for(edit lured, 39)
-  run_for(edit left_alone, 39)
+  run_for(edit lured, 39s)
+  run_for(edit left_alone, 39s)
   expect lured.flock.pasture.center.x < left_alone.flock.pasture.center.x - 15
 }
 
@@ -911,7 +904,7 @@ test "a fox that bolts for a bush on the very edge of the field gets there" {
   clear_every_bush(edit world)
   world.plant_bush(vec2(0, 46))
   put_fox(edit world, vec2(22, 46))
-  run_for(edit world, 8)
+  run_for(edit world, 8s)
   expect world.hunt.times_foiled == 1 and world.hunt.fox.gait == :prowling
 }
 
@@ -1134,7 +1127,7 @@ test "a bite that no sentry sees is quiet in a raid, and the fox stays there wit
   expect world.flock.birds.map(bird => bird.activity) == [:watching, :flying, :feeding]
 
   bite = world.hunt.fox.at
-  run_for(edit world, 2)
+  run_for(edit world, 2s)
   expect world.hunt.fox.at == bite and feathers_in(world) == (true, 0, 0)
 }
 
@@ -1159,14 +1152,14 @@ test "a fox with a feather passes a feeder, and can pounce again once the feathe
 
   expect world.hunt.fox.at.x < 30.2 and world.flock.birds[2].activity == :feeding
   move_fox(edit world.hunt, land.den + vec2(2.1, 0))
-  run_for(edit world, 1)
+  run_for(edit world, 1s)
   expect feathers_in(world) == (true, 0, 0)
   move_fox(edit world.hunt, land.den + vec2(1.9, 0))
   world.step()
   expect feathers_in(world) == (false, 1, 0)
 
   world.lead_fox(passed)
-  run_for(edit world, 3)
+  run_for(edit world, 3s)
   expect feathers_in(world) == (true, 1, 0) and world.hunt.alarms == 0
 }
 
