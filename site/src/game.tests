@@ -1,6 +1,5 @@
 import shading { vec2 }
-import ./testing/worlds { steps_in }
-import ./world { trees_taken }
+import ./testing/worlds { steps_in, trees_taken }
 
 fn run_for(edit game: Game, time: Duration) {
   for _ in 0..steps_in(time) { game.step() }

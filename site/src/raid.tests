@@ -1,9 +1,7 @@
 import shading { Vec2, vec2 }
 import ./life/land
-import ./testing/worlds { steps_in }
-import ./world {
-  set_score, stage_fox, staged_world, step_seconds, trees_taken, two_feeders_and_a_sentry,
-}
+import ./testing/worlds { Feeder, staged_world, steps_in, trees_taken, two_feeders_and_a_sentry }
+import ./world { add_to_score, fill_ring, give_feather, move_fox, step_seconds }
 
 fn run_for(edit raid: Raid, time: Duration) {
   for _ in 0..steps_in(time) { raid.step() }
@@ -52,9 +50,11 @@ test "a tree calls the same bird in a raid and costs a use, and one that's refus
 // The fox has a feather, and its next step takes it from `paces` right of the den toward it. A
 // feeder beside the den is watching it.
 fn last_dash(home: Int, alarms: Int, paces: F32, suspicion: F32, steps: Int = 600) -> Raid {
-  var world = staged_world([land.den + vec2(0, 4)], is_looking_up: true)
-  set_score(edit world, home, alarms)
-  stage_fox(edit world, land.den + vec2(paces, 0), suspicion, has_feather: true)
+  var world = staged_world([Feeder(land.den + vec2(0, 4), is_looking_up: true)], is_raid: true)
+  add_to_score(edit world, home, alarms)
+  move_fox(edit world, land.den + vec2(paces, 0))
+  fill_ring(edit world, suspicion)
+  give_feather(edit world)
   world.lead_fox(land.den)
   Raid { world, seed: 0, steps }
 }
@@ -121,7 +121,7 @@ test "a fox that's a step short at five minutes would have been home in the next
 }
 
 test "a raid in which nothing happens lasts just five minutes" {
-  var raid = Raid { world: staged_world([]), seed: 0 }
+  var raid = Raid { world: staged_world([Feeder(vec2(100, 2))], is_raid: true), seed: 0 }
   run_for(edit raid, 299s)
   for _ in 0..59 { raid.step() }
   expect raid.ending() is none

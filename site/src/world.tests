@@ -1,9 +1,61 @@
+// These put a world in a state that would take long to play up to. They're here because no other
+// file can write a World's fields.
 import shading { vec2 }
 import ./life/bird { Activity, Bird }
-import ./life/flock { put_bird, put_feeder, send_up }
-import ./life/hunt { add_to_score, fill_ring, give_feather, move_fox }
 import ./rules/ledger { Reserve }
-import ./testing/worlds { run_for, run_steps }
+import ./testing/worlds {
+  Feeder, clear_every_bush, fell_every_tree, guarded_world, is_aloft_on_duty, lone_feeder, meddle,
+  run_for, run_steps, run_until_fox_bolts, staged_world, standing_at, trees_taken,
+  two_feeders_and_a_sentry,
+}
+
+pub fn set_time(edit world: World, seconds: F64) { world.time = seconds }
+
+// Puts a new fox there, with an empty ring and mouth, and wipes the score.
+pub fn restart_hunt(edit world: World, at: Vec2) {
+  world.hunt = Hunt(at, is_raid: world.hunt.is_raid)
+}
+
+// Changes the fox's place, and nothing else.
+pub fn move_fox(edit world: World, to: Vec2) { hunt.move_fox(edit world.hunt, to) }
+
+pub fn fill_ring(edit world: World, suspicion: F32) { hunt.fill_ring(edit world.hunt, suspicion) }
+
+pub fn give_feather(edit world: World) { hunt.give_feather(edit world.hunt) }
+
+pub fn add_to_score(edit world: World, feathers_home: Int, alarms: Int) {
+  hunt.add_to_score(edit world.hunt, feathers_home, alarms)
+}
+
+pub fn put_bird(edit world: World, id: Size, bird: Bird) {
+  flock.put_bird(edit world.flock, id, bird)
+}
+
+// Sends the first bird that's full and off duty up to a tree.
+pub fn send_up(edit world: World, tree: Tree) {
+  id = world.ledger.birds.find_where(account => account.is_full() and account.turn is none)
+    else panic("a bird should be full")
+  if not world.ledger.volunteer(id, tree.id) { return }
+  var bird = copy world.flock.birds[id]
+  bird.fly_to_top_of(tree)
+  put_bird(edit world, id, bird)
+}
+
+// Gives each bird that many seeds in its crop, and a safety margin of five.
+pub fn set_crops(edit world: World, reserves: [Reserve]) {
+  world.ledger = Ledger.new(copy world.ledger.patches)
+  for reserve in reserves { world.ledger.add_bird(reserve, 5) }
+}
+
+pub fn digest(edit world: World, id: Size, seeds: Int) {
+  for _ in 0..seeds { world.ledger.digest(id) }
+}
+
+// Takes every seed off a field that has no birds, and then lets nothing but ripening happen.
+pub fn ripen_bare_field(edit world: World, steps: Int) {
+  world.ledger = Ledger.new(List.filled(land.patch_count, 0))
+  for _ in 0..steps { world.ripen_seeds() }
+}
 
 test "the flock grazes the ground under it, and works its way across the field" {
   var world = World()
@@ -18,19 +70,20 @@ test "the flock grazes the ground under it, and works its way across the field" 
 }
 
 test "each seed that a bird eats comes out of the patch that it's standing in" {
-  var world = World(flock_size: 30), meals = 0
+  world = World(flock_size: 30)
+  var grazers = copy world.flock, books = copy world.ledger, meals = 0
   around = Surroundings { scrub: world.scrub, grove: world.grove, watch: world.watch }
   for _ in 0..20 * 60 {
-    (birds, accounts) = (copy world.flock.birds, copy world.ledger.birds)
-    var expected = world.ledger.patches.map(seeds => Int(seeds))
-    world.flock.step(step_seconds, edit world.ledger, around)
+    (birds, accounts) = (copy grazers.birds, copy books.birds)
+    var expected = books.patches.map(seeds => Int(seeds))
+    grazers.step(step_seconds, edit books, around)
     for id, bird in birds {
-      eaten = world.ledger.birds[id].eaten - accounts[id].eaten
+      eaten = books.birds[id].eaten - accounts[id].eaten
       expected[land.patch_at(bird.at)] -= eaten
       meals += eaten
     }
 
-    expect world.ledger.patches.map(seeds => Int(seeds)) == expected
+    expect books.patches.map(seeds => Int(seeds)) == expected
   }
 
   expect meals > 50
@@ -38,12 +91,9 @@ test "each seed that a bird eats comes out of the patch that it's standing in" {
 
 test "without rain, bare ground ripens again as far as its fertility allows" {
   var world = World(flock_size: 0)
-  world.ledger = Ledger.new(List.filled(land.patch_count, 0))
-  for _ in 0..400 * 60 { world.ripen_seeds() }
+  ripen_bare_field(edit world, 400 * 60)
   for patch, seeds in world.ledger.patches { expect seeds == land.fertility(patch) }
 }
-
-fn is_aloft_on_duty(bird: Bird) -> Bool { bird.activity is :volunteering | :watching }
 
 // The ledger's rules are proved. This checks that the birds on the field do what the ledger says.
 test "birds volunteer only when full, never eat on duty, and come down when hungry" {
@@ -144,10 +194,7 @@ test "most volunteers are birds that could see nobody on duty, though most birds
 
 test "a starving flock with no guard feeds itself up and posts one" {
   var world = World()
-  for bird in 0..world.ledger.birds.size {
-    for _ in 0..12 { world.ledger.digest(bird) }
-  }
-
+  for bird in 0..world.ledger.birds.size { digest(edit world, bird, 12) }
   run_for(edit world, 10s)
   expect world.watch.turns == 0
   run_for(edit world, 110s)
@@ -162,30 +209,18 @@ test "sentries don't see as far at night" {
     if tree.id != 1 { world.fell_tree(tree.id) }
   }
 
-  world.time = 220
+  set_time(edit world, 220)
   world.step()
   expect world.watch.covers(near, world.scrub) and not world.watch.covers(far, world.scrub)
 }
 
 // ## The fox
 
-// A small flock, just after a sentry has settled on the tree at (43, 46).
-fn guarded_world() -> World {
-  var world = World(flock_size: 60)
-  while not world.watch.sentries.any(sentry => sentry.tree.id == 1 and sentry.openness == 1) {
-    world.step()
-  }
-
-  world
-}
-
-fn put_fox(edit world: World, at: Vec2) { world.hunt = Hunt(at, is_raid: world.hunt.is_raid) }
-
 test "a fox that lingers in the gold is spotted, and the flock goes up and lands away from it" {
   var world = guarded_world()
   lair = vec2(22, 46)
   expect world.watch.covers(lair, world.scrub)
-  put_fox(edit world, lair)
+  restart_hunt(edit world, lair)
   run_for(edit world, 4s)
   expect world.hunt.times_foiled == 1 and world.hunt.feathers == 0
   expect world.echo?.outcry.alarm.fox == land.to_point(lair)
@@ -199,7 +234,7 @@ test "a fox that lingers in the gold is spotted, and the flock goes up and lands
 
 test "a fox that's just as near, but behind a bush, is never spotted" {
   var world = guarded_world()
-  put_fox(edit world, vec2(27, 60))
+  restart_hunt(edit world, vec2(27, 60))
   run_for(edit world, 6s)
   expect world.watch.sentries.any(sentry => sentry.tree.id == 1)
   expect world.echo is none and world.hunt.suspicion == 0
@@ -207,7 +242,7 @@ test "a fox that's just as near, but behind a bush, is never spotted" {
 
 test "a glimpse of the fox is soon forgotten" {
   var world = guarded_world()
-  put_fox(edit world, vec2(27, 53))
+  restart_hunt(edit world, vec2(27, 53))
   world.lead_fox(vec2(27, 60))
   run_steps(edit world, 10)
   expect world.hunt.suspicion > 0
@@ -217,7 +252,7 @@ test "a glimpse of the fox is soon forgotten" {
 
 test "with nobody on watch, the fox gets a tail feather, and the bird lives" {
   var world = World(flock_size: 1)
-  put_fox(edit world, world.flock.birds[0].at - vec2(6, 0))
+  restart_hunt(edit world, world.flock.birds[0].at - vec2(6, 0))
   world.lead_fox(world.flock.birds[0].at)
   run_for(edit world, 2s)
   expect world.hunt.feathers == 1 and world.hunt.times_foiled == 0
@@ -235,7 +270,7 @@ test "a ring that closes in the middle of a leap raises the alarm, and foils the
       .filter(bird => bird.activity == :feeding and world.watch.covers(bird.at, world.scrub))
       .min_by(bird => bird.at.x)?.at
     else panic("a feeder should be in the gold")
-  put_fox(edit world, prey - vec2(3, 0))
+  restart_hunt(edit world, prey - vec2(3, 0))
   while world.hunt.suspicion < 0.7 { world.step() }
   world.lead_fox(prey)
   world.step()
@@ -248,26 +283,10 @@ test "a ring that closes in the middle of a leap raises the alarm, and foils the
   expect world.hunt.times_foiled == 1 and world.hunt.feathers == 0 and world.hunt.fox.height == 0
 }
 
-fn fell_every_tree(edit world: World) {
-  for tree in copy world.grove.trees { world.fell_tree(tree.id) }
-}
-
-fn clear_every_bush(edit world: World) {
-  while not world.scrub.bushes.is_empty() { world.clear_bush(0) }
-}
-
-// One bird, with no tree to watch from and no bush in its way.
-fn lone_feeder() -> World {
-  var world = World(flock_size: 1)
-  fell_every_tree(edit world)
-  clear_every_bush(edit world)
-  world
-}
-
 // The bush comes up around the bird while the fox is in the air.
 test "a bird that's bitten inside a bush loses a feather, but raises no alarm" {
   var world = lone_feeder()
-  put_fox(edit world, world.flock.birds[0].at - vec2(6, 0))
+  restart_hunt(edit world, world.flock.birds[0].at - vec2(6, 0))
   world.lead_fox(world.flock.birds[0].at)
   while world.hunt.fox.gait != :leaping or world.hunt.fox.gait_seconds < 0.35 { world.step() }
   world.plant_bush(world.flock.birds[0].at)
@@ -279,7 +298,7 @@ test "a bird that's bitten inside a bush loses a feather, but raises no alarm" {
 test "the gold of a sentry that has left is still there for a moment, but sees nothing" {
   var world = guarded_world(), fading_steps = 0
   spot = vec2(22, 46)
-  put_fox(edit world, spot)
+  restart_hunt(edit world, spot)
   world.step()
   expect world.watch.covers(spot, world.scrub) and world.hunt.witnesses.size == 1
 
@@ -299,7 +318,7 @@ test "a feeder sees a fox that's close by, but only while its head is up" {
   (paces, is_close) = each((F32(4), true), (F32(8.4), true), (F32(8.6), false))
   var world = lone_feeder(), steps_up = 0, steps_down = 0
   for _ in 0..20 * 60 {
-    put_fox(edit world, world.flock.birds[0].at + vec2(paces, 0))
+    restart_hunt(edit world, world.flock.birds[0].at + vec2(paces, 0))
     world.step()
     bird = world.flock.birds[0]
     is_up = bird.activity == :feeding and bird.is_looking_up
@@ -315,7 +334,7 @@ test "a bush hides the fox from a feeder that has its head up" {
   var world = lone_feeder()
   while not world.flock.birds[0].is_looking_up { world.step() }
   at = world.flock.birds[0].at
-  put_fox(edit world, at + vec2(7, 0))
+  restart_hunt(edit world, at + vec2(7, 0))
   world.step()
   expect world.hunt.witnesses.size == 1
   world.plant_bush(at + vec2(3.5, 0))
@@ -326,7 +345,7 @@ test "a bush hides the fox from a feeder that has its head up" {
 test "with nobody on watch, the feeders themselves spot a fox that lies among them" {
   var world = World(flock_size: 200)
   fell_every_tree(edit world)
-  put_fox(edit world, world.flock.pasture.center)
+  restart_hunt(edit world, world.flock.pasture.center)
   run_for(edit world, 4s)
   echo = world.echo else panic("there should have been an alarm")
   expect world.hunt.times_foiled == 1 and world.hunt.feathers == 0
@@ -377,8 +396,8 @@ test "on a bare field, no alarm comes within five seconds of the last, and the f
 fn bare_world() -> World {
   var world = World(flock_size: 60)
   clear_every_bush(edit world)
-  put_fox(edit world, vec2(127, 79))
-  send_up(edit world.flock, world.grove.trees[0], edit world.ledger)
+  restart_hunt(edit world, vec2(127, 79))
+  send_up(edit world, world.grove.trees[0])
   while not world.watch.sentries.any(sentry => sentry.tree.id == 0 and sentry.openness == 1) {
     world.step()
   }
@@ -395,18 +414,9 @@ fn posts_in(world: World) -> List<Vec2> {
     .map(tree => tree.at)
 }
 
-fn run_until_fox_bolts(edit world: World) {
-  for _ in 0..10 * 60 {
-    world.step()
-    if world.hunt.fox.gait == :bolting { return }
-  }
-
-  panic("the fox should have run away")
-}
-
 test "a fox that's spotted on a bare field stops out of every sentry's sight, and is foiled once" {
   var world = bare_world()
-  put_fox(edit world, vec2(20, 26))
+  restart_hunt(edit world, vec2(20, 26))
   run_until_fox_bolts(edit world)
   posts = posts_in(world)
   run_for(edit world, 5s)
@@ -418,14 +428,14 @@ test "a fox that's spotted on a bare field stops out of every sentry's sight, an
 // The second tree is planted just where the fox would otherwise have run.
 test "at night the fox runs beyond daytime sight, even of a bird that's still flying up" {
   var world = bare_world()
-  world.time = 220
-  put_fox(edit world, vec2(20, 26))
+  set_time(edit world, 220)
+  restart_hunt(edit world, vec2(20, 26))
   var rehearsal = copy world
   run_until_fox_bolts(edit rehearsal)
   second = rehearsal.hunt.fox.goal
   world.plant_tree(second)
   while world.hunt.suspicion < 0.9 { world.step() }
-  send_up(edit world.flock, world.grove.trees[7], edit world.ledger)
+  send_up(edit world, world.grove.trees[7])
   run_until_fox_bolts(edit world)
   expect posts_in(world).has(second) and world.watch.sentries.all(sentry => sentry.tree.id != 7)
   expect land.from_distance(world.watch.eye_of(world.watch.sentries[0]).reach) == 20
@@ -438,7 +448,7 @@ test "at night the fox runs beyond daytime sight, even of a bird that's still fl
 
 test "with no bushes and no trees, a fox takes its feather a short dash off, and can then be led" {
   var world = lone_feeder()
-  put_fox(edit world, world.flock.birds[0].at - vec2(6, 0))
+  restart_hunt(edit world, world.flock.birds[0].at - vec2(6, 0))
   world.lead_fox(world.flock.birds[0].at)
   run_until_fox_bolts(edit world)
   bite = world.hunt.fox.at
@@ -458,7 +468,7 @@ test "on open ground the fox prefers a short dash, away from the flock" {
   var world = World(flock_size: 200)
   fell_every_tree(edit world)
   clear_every_bush(edit world)
-  put_fox(edit world, vec2(38, 42))
+  restart_hunt(edit world, vec2(38, 42))
   run_until_fox_bolts(edit world)
   fox = world.hunt.fox
   expect 14.5 < (fox.goal - fox.at).length() < 15.5
@@ -470,16 +480,16 @@ test "a fox that runs for a sliver of unwatched ground stops on it, and isn't se
   var world = World(flock_size: 60)
   fell_every_tree(edit world)
   clear_every_bush(edit world)
-  put_fox(edit world, vec2(0.5, 0.5))
+  restart_hunt(edit world, vec2(0.5, 0.5))
   for k in 0..8 {
     world.plant_tree(
       if k == 0 { vec2(20.5, 20.15) } else { vec2(F32(16 + k % 4 * 32), F32(20 + k / 4 * 40)) }
     )
-    send_up(edit world.flock, world.grove.trees[k], edit world.ledger)
+    send_up(edit world, world.grove.trees[k])
   }
 
   while world.watch.sentries.size < 8 { world.step() }
-  put_fox(edit world, vec2(12, 12))
+  restart_hunt(edit world, vec2(12, 12))
   run_until_fox_bolts(edit world)
   run_for(edit world, 3s)
   expect world.hunt.fox.gait == :prowling and world.hunt.times_foiled == 1
@@ -489,7 +499,7 @@ test "a fox that runs for a sliver of unwatched ground stops on it, and isn't se
 test "while one bush stands, the fox runs to it, though it's across the field" {
   var world = bare_world()
   world.plant_bush(vec2(122, 67))
-  put_fox(edit world, vec2(20, 26))
+  restart_hunt(edit world, vec2(20, 26))
   run_until_fox_bolts(edit world)
   expect world.hunt.fox.goal == vec2(122, 67)
   run_for(edit world, 12s)
@@ -522,7 +532,7 @@ test "wherever the guard stands on a bare field, the fox stops beyond its sight,
   set_time_limit(240s)
   (trees, time) = each((2, 0.0), (5, 220.0), (9, 0.0), (16, 220.0))
   var world = World(seed: seed, flock_size: 150), dice = Dice(seed +% 100)
-  world.time = time
+  set_time(edit world, time)
   fell_every_tree(edit world)
   clear_every_bush(edit world)
   while world.grove.trees.size < trees {
@@ -531,16 +541,14 @@ test "wherever the guard stands on a bare field, the fox stops beyond its sight,
 
   for _ in 0..3 {
     for tree in copy world.grove.trees {
-      if dice.chance(0.6) and not world.ledger.is_taken(tree.id) {
-        send_up(edit world.flock, tree, edit world.ledger)
-      }
+      if dice.chance(0.6) and not world.ledger.is_taken(tree.id) { send_up(edit world, tree) }
     }
 
     // It's put beside a bird, which it bites or is seen by.
     while world.hunt.fox.gait != :bolting {
       if world.hunt.fox.gait == :prowling and world.hunt.suspicion == 0 {
         bird = copy world.flock.birds[dice.below(150)]
-        put_fox(edit world, land.keep_inside(dice.near(bird.at, 3)))
+        restart_hunt(edit world, land.keep_inside(dice.near(bird.at, 3)))
         if dice.chance(0.5) { world.lead_fox(bird.at) }
       }
 
@@ -602,41 +610,6 @@ test "there's a limit to the trees and to the bushes" {
 
 // ## A new tree's call
 
-// Each feeder stands still at its place, with that many seeds in its crop and a margin of five.
-fn feeders_at(feeders: [(Vec2, Reserve)], is_raid: Bool = false) -> World {
-  var world = World(flock_size: feeders.size, is_raid: is_raid)
-  put_fox(edit world, vec2(127, 79))
-  world.ledger = Ledger.new(copy world.ledger.patches)
-  for id, (at, reserve) in feeders {
-    world.ledger.add_bird(reserve, 5)
-    put_feeder(edit world.flock, id, at, false)
-  }
-
-  world
-}
-
-// For each bird, the foot of the tree that it's on or flying up to.
-pub fn trees_taken(world: World) -> List<Vec2?> {
-  world.flock.birds.map(bird => {
-    world.grove.trees.first_where(
-      tree => is_aloft_on_duty(bird) and bird.goal == tree.under_perch()
-    )?.at
-  })
-}
-
-// Bird 0 is on the tree at (13, 26). Bird 1 has 9 seeds, is 5 paces from (30, 18) and can see that
-// sentry, and bird 2 has 12 seeds and is 8 paces from there.
-pub fn two_feeders_and_a_sentry(is_raid: Bool = false) -> World {
-  near = vec2(25, 18)
-  var world = feeders_at([(vec2(13, 27), 12), (near, 9), (vec2(38, 18), 12)], is_raid: is_raid)
-  send_up(edit world.flock, world.grove.trees[0], edit world.ledger)
-  while not world.watch.sentries.any(sentry => sentry.openness == 1) { world.step() }
-  put_bird(edit world.flock, 1, Bird { at: near, goal: near, wait: 1000, is_relaxed: true })
-  expect world.watch.covers(near, world.scrub)
-  expect world.ledger.birds[1..].map(account => Int(account.reserve)) == [9, 12]
-  world
-}
-
 test "a new tree calls the nearest feeder as it's grown, though it isn't full and sees a sentry" {
   var world = two_feeders_and_a_sentry()
   (post, tree, beyond) = (vec2(13, 26), vec2(30, 18), vec2(45, 5))
@@ -671,7 +644,7 @@ test "a called bird comes down when it's hungry, and the tree doesn't call anoth
 
 test "a new tree calls a feeder from any distance, and it lands there" {
   (tree, feeder) = each((vec2(4, 4), vec2(34, 44)), (vec2(0, 79.9), vec2(127.9, 0)))
-  var world = feeders_at([(feeder, 11)])
+  var world = staged_world([Feeder(feeder, reserve: 11)])
   world.plant_tree(tree)
   run_for(edit world, 1s)
   expect trees_taken(world) == [tree]
@@ -681,14 +654,18 @@ test "a new tree calls a feeder from any distance, and it lands there" {
 
 test "a new tree passes over a sentry and birds that are flying or startled, and calls past a bush" {
   (post, tree, behind_bush) = (vec2(34, 18), vec2(30, 18), vec2(30, 40))
-  var world = feeders_at([(post, 12), (vec2(90, 70), 12), (behind_bush, 10)])
-  put_feeder(edit world.flock, 2, behind_bush, true)
+  var world = staged_world([
+    Feeder(post, reserve: 12),
+    Feeder(vec2(90, 70), reserve: 12),
+    Feeder(behind_bush, is_looking_up: true),
+  ])
+
   world.plant_tree(post)
   run_for(edit world, 4s)
   world.plant_tree(tree)
   run_steps(edit world, 41)
   activity = each(Activity.flying, :wheeling, :startled)
-  put_bird(edit world.flock, 1, Bird { at: tree, goal: vec2(90, 70), activity, wait: 1000 })
+  put_bird(edit world, 1, Bird { at: tree, goal: vec2(90, 70), activity, wait: 1000 })
   world.step()
   expect trees_taken(world) == [post, none, tree] and world.flock.birds[0].activity == :watching
 }
@@ -696,14 +673,14 @@ test "a new tree passes over a sentry and birds that are flying or startled, and
 test "trees that are grown together call in the order that they were planted" {
   (left, right) = (vec2(30, 18), vec2(36, 18))
   planted = each([left, right], [right, left])
-  var world = feeders_at([(vec2(35, 22), 10), (vec2(45, 26), 10)])
+  var world = staged_world([Feeder(vec2(35, 22)), Feeder(vec2(45, 26))])
   for tree in planted { world.plant_tree(tree) }
   run_for(edit world, 1s)
   expect trees_taken(world) == [planted[0], planted[1]]
 }
 
 test "a new tree calls just one of two feeders that are equally near" {
-  var world = feeders_at([(vec2(25, 18), 10), (vec2(35, 18), 10)])
+  var world = staged_world([Feeder(vec2(25, 18)), Feeder(vec2(35, 18))])
   world.plant_tree(vec2(30, 18))
   run_for(edit world, 5s)
   expect trees_taken(world).count(tree => tree is not none) == 1
@@ -712,13 +689,11 @@ test "a new tree calls just one of two feeders that are equally near" {
 // They all finish a peck in the step that the tree is grown, and some would volunteer for it.
 test "no full bird takes a new tree ahead of the one that it calls" {
   (tree, crowd) = (vec2(30, 18), vec2(34, 18))
-  var world = feeders_at(List.filled_by(1000, id => (crowd, if id == 999 { 6 } else { 12 })))
-  put_feeder(edit world.flock, 999, vec2(29, 18), false)
+  var world =
+    staged_world(List.filled(999, Feeder(crowd, reserve: 12)) + [Feeder(vec2(29, 18), reserve: 6)])
   world.plant_tree(tree)
   run_steps(edit world, 41)
-  for id in 0..999 {
-    put_bird(edit world.flock, id, Bird { at: crowd, goal: crowd })
-  }
+  for id in 0..999 { put_bird(edit world, id, Bird { at: crowd, goal: crowd }) }
 
   world.step()
   expect trees_taken(world)[999] == tree
@@ -729,7 +704,8 @@ test "a new tree passes over a feeder that's below its safety margin, but not on
   (near, far, taken): (Reserve, Reserve, List<Vec2?>) =
     each((5, 12, [tree, none]), (4, 5, [none, tree]), (4, 0, [none, none]))
 
-  var world = feeders_at([(vec2(32, 18), near), (vec2(50, 18), far)])
+  var world =
+    staged_world([Feeder(vec2(32, 18), reserve: near), Feeder(vec2(50, 18), reserve: far)])
   world.plant_tree(tree)
   run_for(edit world, 1s)
   expect trees_taken(world) == taken
@@ -737,8 +713,8 @@ test "a new tree passes over a feeder that's below its safety margin, but not on
 
 // Nobody is full, so only a call could take a bird up.
 test "a tree that's grown while the flock is wheeling calls nobody, then or when they land" {
-  var world = feeders_at(List.filled_by(20, k => (vec2(50 + F32(k), 40), 10)))
-  put_fox(edit world, vec2(47, 40))
+  var world = staged_world(List.filled_by(20, k => Feeder(vec2(50 + F32(k), 40))))
+  restart_hunt(edit world, vec2(47, 40))
   world.lead_fox(vec2(50, 40))
   while not world.flock.birds.all(bird => bird.activity == :wheeling) { world.step() }
   world.plant_tree(vec2(30, 18))
@@ -749,7 +725,7 @@ test "a tree that's grown while the flock is wheeling calls nobody, then or when
 }
 
 test "a tree that's felled before it's grown calls nobody, and nor do the opening's seven" {
-  var world = feeders_at([(vec2(35, 18), 10), (vec2(14, 26), 10)])
+  var world = staged_world([Feeder(vec2(35, 18)), Feeder(vec2(14, 26))])
   world.plant_tree(vec2(30, 18))
   run_steps(edit world, 18)
   world.fell_tree(7)
@@ -791,10 +767,7 @@ test "just the right bird goes to each new tree, while the viewer leads, plants 
   for seed in 1..=6 {
     var world = World(seed: u32(seed), flock_size: 40), dice = Dice(u32(seed) + 100)
     var due = Map<Int, Int>()
-    for id in 0..40 {
-      for _ in 0..dice.below(12) { world.ledger.digest(id) }
-    }
-
+    for id in 0..40 { digest(edit world, id, dice.below(12)) }
     for step in 0..90 * 60 {
       while dice.chance(0.03) {
         trees = world.grove.trees.map(tree => tree.id)
@@ -903,7 +876,7 @@ test "a fox that bolts for a bush on the very edge of the field gets there" {
   var world = guarded_world()
   clear_every_bush(edit world)
   world.plant_bush(vec2(0, 46))
-  put_fox(edit world, vec2(22, 46))
+  restart_hunt(edit world, vec2(22, 46))
   run_for(edit world, 8s)
   expect world.hunt.times_foiled == 1 and world.hunt.fox.gait == :prowling
 }
@@ -1021,18 +994,6 @@ fn step_and_check_sight(edit world: World) -> Outcry? {
   outcry
 }
 
-// It leads the fox at the birds, and plants, clears and fells where that will matter.
-fn meddle(edit world: World, edit dice: Dice) {
-  (fox, trees, bushes) = (world.hunt.fox.at, world.grove.trees.size, world.scrub.bushes.size)
-  match dice.below(20) {
-    0..=6 => world.lead_fox(world.flock.birds[dice.below(world.flock.birds.size)].at)
-    7..=11 => world.plant_bush(dice.near(fox, 7))
-    12..=16 => if bushes > 0 { world.clear_bush(dice.below(bushes)) }
-    17 | 18 => world.plant_tree(dice.near(world.flock.pasture.center, 25))
-    else => if trees > 0 { world.fell_tree(world.grove.trees[dice.below(trees)].id) }
-  }
-}
-
 test "just the birds with a clear line see the fox and cry out, while the viewer leads and plants" {
   set_time_limit(240s)
   var outcries = List<Outcry>(), feathers = 0
@@ -1058,54 +1019,12 @@ test "just the birds with a clear line see the fox and cry out, while the viewer
 
 // ## Stealing in a raid
 
-// The feeders stand still, and keep their heads as they are. Bird 0 is on the tree at `post`, if
-// there's one.
-pub fn staged_world(
-  feeders: [Vec2],
-  post: Vec2? = none,
-  is_looking_up: Bool = false,
-  is_raid: Bool = true,
-) -> World {
-  var world = World(flock_size: feeders.size + 1, is_raid: is_raid)
-  put_fox(edit world, vec2(127, 79))
-  for id in 0..=feeders.size {
-    put_feeder(
-      edit world.flock,
-      id,
-      if id == 0 { vec2(100, 2) } else { feeders[id - 1] },
-      is_looking_up,
-    )
-  }
-
-  if world.grove.trees.first_where(tree => tree.at == post) is some(tree) {
-    while not world.ledger.birds[0].is_full() {
-      _ = world.ledger.eat(0, land.patch_at(vec2(62, 42)))
-    }
-
-    send_up(edit world.flock, tree, edit world.ledger)
-    while not world.watch.sentries.any(sentry => sentry.openness == 1) { world.step() }
-  }
-
-  put_fox(edit world, land.den)
-  world
-}
-
-pub fn stage_fox(edit world: World, at: Vec2, suspicion: F32, has_feather: Bool) {
-  move_fox(edit world.hunt, at)
-  fill_ring(edit world.hunt, suspicion)
-  if has_feather { give_feather(edit world.hunt) }
-}
-
-pub fn set_score(edit world: World, feathers_home: Int, alarms: Int) {
-  add_to_score(edit world.hunt, feathers_home, alarms)
-}
-
 // The fox leaps from three paces to the left, and is one step short of landing.
 fn leap_at(edit world: World, prey: Vec2) {
-  move_fox(edit world.hunt, prey - vec2(3, 0))
+  move_fox(edit world, prey - vec2(3, 0))
   world.lead_fox(prey + vec2(9, 0))
   while world.hunt.fox.gait != :leaping or world.hunt.fox.gait_seconds + step_seconds < 0.45 {
-    fill_ring(edit world.hunt, 0)
+    fill_ring(edit world, 0)
     world.step()
   }
 }
@@ -1118,9 +1037,9 @@ fn feathers_in(world: World) -> (Bool, Int, Int) {
 // The sentry at (64, 20) is too far off to see any of this.
 test "a bite that no sentry sees is quiet in a raid, and the fox stays there with the feather" {
   prey = vec2(45, 65)
-  var world = staged_world([prey, vec2(48, 68)], post: vec2(64, 20))
+  var world = staged_world([Feeder(prey), Feeder(vec2(48, 68))], post: vec2(64, 20), is_raid: true)
   leap_at(edit world, prey)
-  fill_ring(edit world.hunt, 0.5)
+  fill_ring(edit world, 0.5)
   world.step()
   expect world.echo is none and world.hunt.alarms == 0 and world.hunt.suspicion == 0
   expect feathers_in(world) == (true, 0, 0)
@@ -1133,7 +1052,7 @@ test "a bite that no sentry sees is quiet in a raid, and the fox stays there wit
 
 test "outside a raid, a bite that no sentry sees raises the alarm" {
   prey = vec2(45, 65)
-  var world = staged_world([prey, vec2(48, 68)], post: vec2(64, 20), is_raid: false)
+  var world = staged_world([Feeder(prey), Feeder(vec2(48, 68))], post: vec2(64, 20))
   leap_at(edit world, prey)
   world.step()
   expect world.echo?.outcry.lost_feather == true and world.hunt.fox.gait == :bolting
@@ -1141,7 +1060,7 @@ test "outside a raid, a bite that no sentry sees raises the alarm" {
 
 test "a fox with a feather passes a feeder, and can pounce again once the feather is home" {
   (prey, passed) = (vec2(45, 63), vec2(37, 64))
-  var world = staged_world([prey, passed])
+  var world = staged_world([Feeder(prey), Feeder(passed)], is_raid: true)
   leap_at(edit world, prey)
   world.step()
   world.lead_fox(land.den + vec2(3, 0))
@@ -1150,11 +1069,11 @@ test "a fox with a feather passes a feeder, and can pounce again once the feathe
     expect world.hunt.fox.gait == :prowling
   }
 
-  expect world.hunt.fox.at.x < 30.2 and world.flock.birds[2].activity == :feeding
-  move_fox(edit world.hunt, land.den + vec2(2.1, 0))
+  expect world.hunt.fox.at.x < 30.2 and world.flock.birds[1].activity == :feeding
+  move_fox(edit world, land.den + vec2(2.1, 0))
   run_for(edit world, 1s)
   expect feathers_in(world) == (true, 0, 0)
-  move_fox(edit world.hunt, land.den + vec2(1.9, 0))
+  move_fox(edit world, land.den + vec2(1.9, 0))
   world.step()
   expect feathers_in(world) == (false, 1, 0)
 
@@ -1164,7 +1083,7 @@ test "a fox with a feather passes a feeder, and can pounce again once the feathe
 }
 
 test "a feather that's bitten at the den is home in that step" {
-  var world = staged_world([land.den + vec2(1, 0)])
+  var world = staged_world([Feeder(land.den + vec2(1, 0))], is_raid: true)
   leap_at(edit world, land.den + vec2(1, 0))
   world.step()
   expect feathers_in(world) == (false, 1, 0)
@@ -1173,11 +1092,11 @@ test "a feather that's bitten at the den is home in that step" {
 // The only bush is beyond the den, so that's the way that the fox runs.
 test "a bite on the gold is one alarm, and the feather is lost though the fox runs over the den" {
   prey = vec2(35, 58)
-  var world = staged_world([prey], post: vec2(43, 46)), nearest: F32 = 100
+  var world = staged_world([Feeder(prey)], post: vec2(43, 46), is_raid: true), nearest: F32 = 100
   clear_every_bush(edit world)
   world.plant_bush(vec2(19, 68))
   leap_at(edit world, prey)
-  fill_ring(edit world.hunt, 0.5)
+  fill_ring(edit world, 0.5)
   world.step()
   expect world.echo?.outcry.lost_feather == true and world.hunt.fox.gait == :bolting
   for _ in 0..5 * 60 {
@@ -1192,9 +1111,9 @@ test "a bite on the gold is one alarm, and the feather is lost though the fox ru
 // The fox lands a pace from the bird, with the new bush's first leaves between them.
 test "a bitten bird that has no clear line is quiet in a raid, even on the gold" {
   prey = vec2(43, 60)
-  var world = staged_world([prey], post: vec2(43, 46))
+  var world = staged_world([Feeder(prey)], post: vec2(43, 46), is_raid: true)
   leap_at(edit world, prey)
-  put_feeder(edit world.flock, 1, prey + vec2(1.1, 0), false)
+  put_bird(edit world, 1, standing_at(prey + vec2(1.1, 0)))
   world.plant_bush(prey + vec2(1.1, 0))
   world.step()
   expect world.watch.covers(world.hunt.fox.at, world.scrub)
@@ -1203,8 +1122,10 @@ test "a bitten bird that has no clear line is quiet in a raid, even on the gold"
 
 test "a fox with a feather is seen as usual, and loses it to a sentry's alarm or a feeder's" {
   at = each(vec2(22, 46), vec2(70, 65))
-  var world = staged_world([vec2(74, 65)], post: vec2(43, 46), is_looking_up: true)
-  stage_fox(edit world, at, 0, has_feather: true)
+  feeder = Feeder(vec2(74, 65), is_looking_up: true)
+  var world = staged_world([feeder], post: vec2(43, 46), is_raid: true)
+  move_fox(edit world, at)
+  give_feather(edit world)
   run_until_fox_bolts(edit world)
   expect feathers_in(world) == (false, 0, 1) and world.hunt.alarms == 1
   expect world.scrub.bushes.any(bush => bush.at == world.hunt.fox.goal)
@@ -1212,9 +1133,9 @@ test "a fox with a feather is seen as usual, and loses it to a sentry's alarm or
 
 test "after a missed pounce in a raid, the fox only runs" {
   prey = vec2(35, 58)
-  var world = staged_world([prey], post: vec2(43, 46))
+  var world = staged_world([Feeder(prey)], post: vec2(43, 46), is_raid: true)
   leap_at(edit world, prey)
-  put_feeder(edit world.flock, 1, prey + vec2(2, 0), false)
+  put_bird(edit world, 1, standing_at(prey + vec2(2, 0)))
   world.step()
   expect world.hunt.fox.gait == :bolting and world.echo is none and world.hunt.alarms == 0
   expect feathers_in(world) == (false, 0, 0) and world.hunt.feathers == 0

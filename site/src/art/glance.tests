@@ -1,12 +1,13 @@
 import shading { direction, vec2 }
-import ../world { stage_fox, staged_world }
+import ../testing/worlds { Feeder, staged_world }
+import ../world { move_fox }
 
 // The bush at (68, 73), whose radius is 2.1, is five paces to its right.
 const feeder = vec2(63, 73)
 
 fn world_with_fox(paces_off: F32, is_looking_up: Bool = true, is_raid: Bool = true) -> World {
-  var world = staged_world([feeder], is_looking_up: is_looking_up, is_raid: is_raid)
-  stage_fox(edit world, feeder - vec2(paces_off, 0), 0, has_feather: false)
+  var world = staged_world([Feeder(feeder, is_looking_up: is_looking_up)], is_raid: is_raid)
+  move_fox(edit world, feeder - vec2(paces_off, 0))
   world
 }
 

@@ -27,16 +27,5 @@ test "the fox's prey is the nearest bird that's feeding and within reach" {
   expect flock.feeder_near(vec2(10, 10), 1.9) is none
 }
 
-// Sends a full bird up to a tree, for tests that need a guard in a certain place.
-pub fn send_up(edit flock: Flock, tree: Tree, edit ledger: Ledger) {
-  id = ledger.birds.find_where(account => account.is_full() and account.turn is none)
-    else panic("a bird should be full")
-  if ledger.volunteer(id, tree.id) { flock.birds[id].fly_to_top_of(tree) }
-}
-
-// The bird stands there for as long as any test lasts, with its head up or down.
-pub fn put_feeder(edit flock: Flock, id: Size, at: Vec2, is_looking_up: Bool) {
-  flock.birds[id] = Bird { at, goal: at, wait: 1000, is_looking_up }
-}
-
+// Only this file can write a flock's birds. Other tests get here through world.tests.
 pub fn put_bird(edit flock: Flock, id: Size, bird: Bird) { flock.birds[id] = bird }

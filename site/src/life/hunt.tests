@@ -1,4 +1,4 @@
-// These put a hunt in a state that would take long to play up to.
+// Only this file can write a hunt's fields. Other tests get here through world.tests.
 
 pub fn move_fox(edit hunt: Hunt, to: Vec2) { hunt.fox.at = to }
 
