@@ -2,6 +2,7 @@
 // file can write a World's fields.
 import shading { vec2 }
 import ./life/bird { Activity, Bird }
+import ./order { Order }
 import ./rules/ledger { Reserve }
 import ./testing/worlds {
   Feeder, clear_every_bush, fell_every_tree, guarded_world, is_aloft_on_duty, lone_feeder, meddle,
@@ -881,30 +882,32 @@ test "a fox that bolts for a bush on the very edge of the field gets there" {
   expect world.hunt.times_foiled == 1 and world.hunt.fox.gait == :prowling
 }
 
-type Deed = lead_fox | plant_tree | fell_tree | plant_bush | clear_bush | call_rain
-
-// The places reach a little way outside the field.
-fn carry_out(edit world: World, deed: Deed, x: u8, y: u8) {
+// Points a generated order at a plant that's there, or at a place that may be a little way outside
+// the field.
+fn aim(order: Order, world: World, x: u8, y: u8) -> Order? {
   at = vec2(F32(x) * 0.55 - 6, F32(y) * 0.35 - 5)
-  (trees, bushes) = (world.grove.trees.size, world.scrub.bushes.size)
-  match deed {
-    :lead_fox => world.lead_fox(at)
-    :plant_tree => world.plant_tree(at)
-    :fell_tree => if trees > 0 { world.fell_tree(world.grove.trees[x % trees].id) }
-    :plant_bush => world.plant_bush(at)
-    :clear_bush => if bushes > 0 { world.clear_bush(x % bushes) }
-    :call_rain => world.call_rain(at)
+  (trees, bushes) = (world.grove.trees, world.scrub.bushes)
+  match order {
+    :lead_fox(_) => :lead_fox(at)
+    :plant_tree(_) => :plant_tree(at)
+    :fell_tree(_) => if trees.is_empty() { none } else { :fell_tree(trees[x % trees.size].id) }
+    :plant_bush(_) => :plant_bush(at)
+    :clear_bush(_) => if bushes.is_empty() { none } else { :clear_bush(x % bushes.size) }
+    :call_rain(_) => :call_rain(at)
   }
 }
 
 test "the field keeps step with the books, whatever the viewer does" (
   seed: u32,
-  deeds: [(Deed, u8, u8); 12],
+  orders: [(Order, u8, u8); 12],
 ) {
   set_time_limit(240s)
   var world = World(seed: seed, flock_size: 60)
-  for (deed, x, y) in deeds {
-    _ = carry_out(edit world, deed, x, y) catch Refusal(_) {}
+  for (order, x, y) in orders {
+    if aim(order, world, x, y) is some(aimed) {
+      _ = aimed.carry_out(edit world) catch Refusal(_) {}
+    }
+
     for _ in 0..60 { _ = step_and_check_sight(edit world) }
     expect world.scrub.cover == world.scrub.bushes.map(bush => bush.cover())
     expect land.contains(world.hunt.fox.at)
