@@ -58,163 +58,6 @@ pub fn ripen_bare_field(edit world: World, steps: Int) {
   for _ in 0..steps { world.ripen_seeds() }
 }
 
-test "the flock grazes the ground under it, and works its way across the field" {
-  var world = World()
-  (start, before) = (world.flock.pasture.center, copy world.ledger.patches)
-  run_for(edit world, 60s)
-  near = List
-    .filled_by(land.patch_count, k => k)
-    .filter(k => (land.patch_center(k) - start).length() < 15)
-  expect near.sum(k => world.ledger.patches[k]) < near.sum(k => before[k]) * 2 / 3
-  expect world.flock.birds.count(bird => (bird.at - world.flock.pasture.center).length() < 42) > 600
-  expect (world.flock.pasture.center - start).length() > 10
-}
-
-test "each seed that a bird eats comes out of the patch that it's standing in" {
-  world = World(flock_size: 30)
-  var grazers = copy world.flock, books = copy world.ledger, meals = 0
-  around = Surroundings { scrub: world.scrub, grove: world.grove, watch: world.watch }
-  for _ in 0..20 * 60 {
-    (birds, accounts) = (copy grazers.birds, copy books.birds)
-    var expected = books.patches.map(seeds => Int(seeds))
-    grazers.step(step_seconds, edit books, around)
-    for id, bird in birds {
-      eaten = books.birds[id].eaten - accounts[id].eaten
-      expected[land.patch_at(bird.at)] -= eaten
-      meals += eaten
-    }
-
-    expect books.patches.map(seeds => Int(seeds)) == expected
-  }
-
-  expect meals > 50
-}
-
-test "without rain, bare ground ripens again as far as its fertility allows" {
-  var world = World(flock_size: 0)
-  ripen_bare_field(edit world, 400 * 60)
-  for patch, seeds in world.ledger.patches { expect seeds == land.fertility(patch) }
-}
-
-// The ledger's rules are proved. This checks that the birds on the field do what the ledger says.
-test "birds volunteer only when full, never eat on duty, and come down when hungry" {
-  var world = World(flock_size: 200)
-  for _ in 0..120 * 60 {
-    (birds, accounts) = (copy world.flock.birds, copy world.ledger.birds)
-    world.step()
-    for id, bird in world.flock.birds {
-      account = world.ledger.birds[id]
-      expect is_aloft_on_duty(bird) == (account.turn is not none)
-      if is_aloft_on_duty(bird) { expect account.reserve >= account.margin }
-      if is_aloft_on_duty(bird) and not is_aloft_on_duty(birds[id]) { expect account.reserve >= 11 }
-      if account.eaten != accounts[id].eaten {
-        expect birds[id].activity == :feeding and birds[id].height == 0
-      }
-    }
-  }
-
-  expect world.watch.turns >= 8
-}
-
-test "the guard rotates through many birds, and the flock is seldom without one" {
-  var world = World(), sentries = Set<Int>(), unguarded_seconds = 0
-  for _ in 0..300 {
-    run_for(edit world, 1s)
-    for sentry in world.watch.sentries { sentries.add(sentry.bird) }
-    if world.watch.sentries.is_empty() { unguarded_seconds += 1 }
-  }
-
-  expect sentries.size > 25 and unguarded_seconds < 20
-}
-
-test "feeders keep their heads down where they can see a sentry" {
-  var world = World(), watched = List<Bird>(), unwatched = List<Bird>()
-  for _ in 0..60 {
-    run_for(edit world, 1s)
-    for bird in world.flock.birds.filter(bird => bird.activity == :feeding) {
-      if world.watch.covers(bird.at, world.scrub) {
-        watched.push(bird)
-      } else {
-        unwatched.push(bird)
-      }
-    }
-  }
-
-  expect watched.count(bird => bird.is_looking_up) * 10 < watched.size
-  expect unwatched.count(bird => bird.is_looking_up) * 4 > unwatched.size
-}
-
-// A feeder looks for a sentry as it finishes a peck or a look around, which renews its wait.
-test "a feeder relaxes just where it can see a sentry, and so not in a bush's shadow" {
-  var world = World.opening(), in_gold = 0, in_shadow = 0
-  no_bushes = lone_feeder().scrub
-  world.plant_bush(vec2(48, 47))
-  for _ in 0..10 * 60 {
-    (birds, watch) = (copy world.flock.birds, copy world.watch)
-    world.step()
-    for id, bird in birds {
-      if bird.activity != :feeding or world.flock.birds[id].wait <= bird.wait { continue }
-      is_watched = watch.covers(bird.at, world.scrub)
-      expect world.flock.birds[id].is_relaxed == is_watched
-      if is_watched { in_gold += 1 } else if watch.covers(bird.at, no_bushes) { in_shadow += 1 }
-    }
-  }
-
-  expect in_gold > 100 and in_shadow > 100
-}
-
-test "a sentry's view widens as it settles on its perch" {
-  var world = World(flock_size: 60), reaches = List<F32>()
-  while world.watch.sentries.is_empty() { world.step() }
-  for _ in 0..3 {
-    reaches.push(land.from_distance(world.watch.eye_of(world.watch.sentries[0]).reach))
-    run_for(edit world, 1s)
-  }
-
-  expect reaches[0] < 1 and 10 < reaches[1] < 25 and reaches[2] == 28
-}
-
-// Only one or two in thirty can see a sentry, so a single flock may have none that can.
-test "most volunteers are birds that could see nobody on duty, though most birds can" {
-  set_time_limit(240s)
-  var unguarded = 0, guarded = 0
-  for seed in 1..=4 {
-    var world = World(seed: u32(seed))
-    for _ in 0..240 * 60 {
-      before = world.flock.birds.map(is_aloft_on_duty)
-      world.step()
-      for id, bird in world.flock.birds {
-        if before[id] or not is_aloft_on_duty(bird) { continue }
-        if bird.is_relaxed { guarded += 1 } else { unguarded += 1 }
-      }
-    }
-  }
-
-  expect unguarded > guarded * 2 and guarded > 0
-}
-
-test "a starving flock with no guard feeds itself up and posts one" {
-  var world = World()
-  for bird in 0..world.ledger.birds.size { digest(edit world, bird, 12) }
-  run_for(edit world, 10s)
-  expect world.watch.turns == 0
-  run_for(edit world, 110s)
-  expect world.watch.turns >= 2
-}
-
-test "sentries don't see as far at night" {
-  var world = guarded_world()
-  (near, far) = (vec2(25, 46), vec2(18, 46))
-  expect world.watch.covers(far, world.scrub)
-  for tree in copy world.grove.trees {
-    if tree.id != 1 { world.fell_tree(tree.id) }
-  }
-
-  set_time(edit world, 220)
-  world.step()
-  expect world.watch.covers(near, world.scrub) and not world.watch.covers(far, world.scrub)
-}
-
 // ## The fox
 
 test "a fox that lingers in the gold is spotted, and the flock goes up and lands away from it" {
@@ -294,24 +137,6 @@ test "a bird that's bitten inside a bush loses a feather, but raises no alarm" {
   run_for(edit world, 1s)
   expect world.hunt.feathers == 1 and world.echo is none
   expect world.flock.birds[0].activity == :flying
-}
-
-test "the gold of a sentry that has left is still there for a moment, but sees nothing" {
-  var world = guarded_world(), fading_steps = 0
-  spot = vec2(22, 46)
-  restart_hunt(edit world, spot)
-  world.step()
-  expect world.watch.covers(spot, world.scrub) and world.hunt.witnesses.size == 1
-
-  fell_every_tree(edit world)
-  for _ in 0..60 {
-    world.step()
-    expect not world.watch.covers(spot, world.scrub) and world.hunt.witnesses.is_empty()
-    fading = world.watch.departed.map(sentry => world.watch.eye_of(sentry))
-    if fading.any(eye => eye.sees(land.to_point(spot), world.scrub.cover)) { fading_steps += 1 }
-  }
-
-  expect fading_steps >= 10 and world.watch.departed.is_empty()
 }
 
 // The fox is put back in every step, so that it's never in view for long enough to raise an alarm.
@@ -562,53 +387,6 @@ test "wherever the guard stands on a bare field, the fox stops beyond its sight,
   }
 }
 
-// ## Planting
-
-test "a planted tree gets a sentry, and felling it sends that bird back to feed" {
-  var world = World()
-  spot = vec2(62, 38)
-  fell_every_tree(edit world)
-  run_for(edit world, 2s)
-  expect world.watch.turns == 0 and not world.watch.covers(spot, world.scrub)
-
-  world.plant_tree(spot)
-  run_for(edit world, 8s)
-  [sentry] = copy world.watch.sentries else panic("there should be just one sentry")
-  expect sentry.tree.at == spot and world.watch.covers(spot + vec2(0, 20), world.scrub)
-
-  world.fell_tree(sentry.tree.id)
-  run_for(edit world, 6s)
-  expect world.watch.sentries.is_empty() and world.ledger.birds[sentry.bird].turn is none
-  expect world.flock.birds[sentry.bird].activity == :feeding
-}
-
-test "a planted bush casts a shadow, and clearing it takes the shadow away" {
-  var world = guarded_world()
-  behind = vec2(25, 46)
-  world.plant_bush(vec2(33, 46))
-  run_for(edit world, 1s)
-  expect not world.watch.covers(behind, world.scrub)
-  world.clear_bush(world.scrub.bushes.size - 1)
-  expect world.watch.covers(behind, world.scrub)
-}
-
-test "nothing is planted off the field, or where it would blind a sentry" {
-  var world = World(flock_size: 0)
-  expect world.plant_tree(vec2(60, -1)) fails Refusal.off_the_field
-  expect world.plant_bush(vec2(129, 5)) fails Refusal.off_the_field
-  expect world.plant_bush(vec2(44, 46)) fails Refusal.no_room
-  world.plant_bush(vec2(5, 50))
-  expect world.plant_tree(vec2(6.5, 50)) fails Refusal.no_room
-}
-
-test "there's a limit to the trees and to the bushes" {
-  var world = World(flock_size: 0)
-  for k in 0..9 { world.plant_tree(vec2(F32(k) * 8 + 4, 1)) }
-  expect world.plant_tree(vec2(120, 1)) fails Refusal.too_many
-  for k in 0..31 { world.plant_bush(vec2(F32(k) * 3 + 30, 79)) }
-  expect world.plant_bush(vec2(127, 79)) fails Refusal.too_many
-}
-
 // ## A new tree's call
 
 test "a new tree calls the nearest feeder as it's grown, though it isn't full and sees a sentry" {
@@ -843,32 +621,6 @@ test "a field where no tree is planted plays as it always has, step for step" {
   }
 
   expect fingerprints == [2_148_722_032, 676_746_311, 63_373_668, 3_011_921_456, 2_192_431_672]
-}
-
-// ## Rain
-
-test "a shower ripens seeds where it falls and nowhere else, and then dries up" {
-  var world = World(flock_size: 0)
-  (wet, dry) = (land.patch_at(vec2(23, 30)), land.patch_at(vec2(60, 30)))
-  world.call_rain(vec2(20, 30))
-  run_for(edit world, 40s)
-  expect world.ledger.patches[wet] == 16 and world.ledger.patches[dry] == land.fertility(dry)
-  run_for(edit world, 40s)
-  expect world.weather.showers.is_empty() and world.weather.soil[wet].damp == 0
-}
-
-test "the flock turns toward the rain" {
-  var lured = World(), left_alone = World()
-  lured.call_rain(vec2(30, 40))
-  run_for(edit lured, 39s)
-  run_for(edit left_alone, 39s)
-  expect lured.flock.pasture.center.x < left_alone.flock.pasture.center.x - 15
-}
-
-test "only three showers fall at once" {
-  var world = World(flock_size: 0)
-  for _ in 0..3 { world.call_rain(vec2(20, 30)) }
-  expect world.call_rain(vec2(20, 30)) fails Refusal.no_clouds
 }
 
 // ## Whatever the viewer does

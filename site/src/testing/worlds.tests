@@ -59,7 +59,8 @@ pub fn lone_feeder() -> World {
   world
 }
 
-// A made-up viewer, who leads the fox at the birds, and plants, clears and fells where that will matter.
+// A made-up viewer, who leads the fox at the birds, and plants, clears and fells where that will
+// matter.
 pub fn meddle(edit world: World, edit dice: Dice) {
   (fox, trees, bushes) = (world.hunt.fox.at, world.grove.trees.size, world.scrub.bushes.size)
   match dice.below(20) {
