@@ -4,6 +4,7 @@ import shading { vec2 }
 import ./life/bird { Activity, Bird }
 import ./order { Order }
 import ./rules/ledger { Reserve }
+import ./testing/sightlines { feeder_looker, sentry_lookers, step_and_check_sight }
 import ./testing/worlds {
   Feeder, clear_every_bush, fell_every_tree, guarded_world, is_aloft_on_duty, lone_feeder, meddle,
   run_for, run_steps, run_until_fox_bolts, staged_world, standing_at, trees_taken,
@@ -56,151 +57,6 @@ pub fn digest(edit world: World, id: Size, seeds: Int) {
 pub fn ripen_bare_field(edit world: World, steps: Int) {
   world.ledger = Ledger.new(List.filled(land.patch_count, 0))
   for _ in 0..steps { world.ripen_seeds() }
-}
-
-// ## The fox
-
-test "a fox that lingers in the gold is spotted, and the flock goes up and lands away from it" {
-  var world = guarded_world()
-  lair = vec2(22, 46)
-  expect world.watch.covers(lair, world.scrub)
-  restart_hunt(edit world, lair)
-  run_for(edit world, 4s)
-  expect world.hunt.times_foiled == 1 and world.hunt.feathers == 0
-  expect world.echo?.outcry.alarm.fox == land.to_point(lair)
-  expect world.flock.birds.all(bird => bird.height > 0)
-
-  run_for(edit world, 14s)
-  expect world.flock.birds.all(bird => bird.activity != :wheeling)
-  expect (world.flock.pasture.center - lair).length() > 40
-  expect world.hunt.fox.gait == :prowling and world.scrub.is_near(world.hunt.fox.at, 0)
-}
-
-test "a fox that's just as near, but behind a bush, is never spotted" {
-  var world = guarded_world()
-  restart_hunt(edit world, vec2(27, 60))
-  run_for(edit world, 6s)
-  expect world.watch.sentries.any(sentry => sentry.tree.id == 1)
-  expect world.echo is none and world.hunt.suspicion == 0
-}
-
-test "a glimpse of the fox is soon forgotten" {
-  var world = guarded_world()
-  restart_hunt(edit world, vec2(27, 53))
-  world.lead_fox(vec2(27, 60))
-  run_steps(edit world, 10)
-  expect world.hunt.suspicion > 0
-  run_for(edit world, 2s)
-  expect world.echo is none and world.hunt.suspicion == 0
-}
-
-test "with nobody on watch, the fox gets a tail feather, and the bird lives" {
-  var world = World(flock_size: 1)
-  restart_hunt(edit world, world.flock.birds[0].at - vec2(6, 0))
-  world.lead_fox(world.flock.birds[0].at)
-  run_for(edit world, 2s)
-  expect world.hunt.feathers == 1 and world.hunt.times_foiled == 0
-  expect world.echo?.outcry.lost_feather == true and world.flock.birds[0].pose.tail < 0.1
-  run_for(edit world, 20s)
-  expect world.flock.birds[0].pose.tail > 0.2
-}
-
-// The fox lies in the gold until its ring is nearly closed, and then leaps. A bush that comes up
-// around its prey would keep a bite from raising the alarm.
-test "a ring that closes in the middle of a leap raises the alarm, and foils the fox" {
-  hides_prey = each(true, false)
-  var world = guarded_world()
-  prey = world.flock.birds
-      .filter(bird => bird.activity == :feeding and world.watch.covers(bird.at, world.scrub))
-      .min_by(bird => bird.at.x)?.at
-    else panic("a feeder should be in the gold")
-  restart_hunt(edit world, prey - vec2(3, 0))
-  while world.hunt.suspicion < 0.7 { world.step() }
-  world.lead_fox(prey)
-  world.step()
-  expect world.hunt.fox.gait == :leaping and world.echo is none
-
-  run_steps(edit world, 15)
-  if hides_prey { world.plant_bush(prey) }
-  run_for(edit world, 1s)
-  expect world.echo is not none
-  expect world.hunt.times_foiled == 1 and world.hunt.feathers == 0 and world.hunt.fox.height == 0
-}
-
-// The bush comes up around the bird while the fox is in the air.
-test "a bird that's bitten inside a bush loses a feather, but raises no alarm" {
-  var world = lone_feeder()
-  restart_hunt(edit world, world.flock.birds[0].at - vec2(6, 0))
-  world.lead_fox(world.flock.birds[0].at)
-  while world.hunt.fox.gait != :leaping or world.hunt.fox.gait_seconds < 0.35 { world.step() }
-  world.plant_bush(world.flock.birds[0].at)
-  run_for(edit world, 1s)
-  expect world.hunt.feathers == 1 and world.echo is none
-  expect world.flock.birds[0].activity == :flying
-}
-
-// The fox is put back in every step, so that it's never in view for long enough to raise an alarm.
-test "a feeder sees a fox that's close by, but only while its head is up" {
-  (paces, is_close) = each((F32(4), true), (F32(8.4), true), (F32(8.6), false))
-  var world = lone_feeder(), steps_up = 0, steps_down = 0
-  for _ in 0..20 * 60 {
-    restart_hunt(edit world, world.flock.birds[0].at + vec2(paces, 0))
-    world.step()
-    bird = world.flock.birds[0]
-    is_up = bird.activity == :feeding and bird.is_looking_up
-    expect world.hunt.witnesses.map(witness => witness.perch)
-      == (if is_up and is_close { [bird.at] } else { [] })
-    if is_up { steps_up += 1 } else { steps_down += 1 }
-  }
-
-  expect steps_up > 120 and steps_down > 120
-}
-
-test "a bush hides the fox from a feeder that has its head up" {
-  var world = lone_feeder()
-  while not world.flock.birds[0].is_looking_up { world.step() }
-  at = world.flock.birds[0].at
-  restart_hunt(edit world, at + vec2(7, 0))
-  world.step()
-  expect world.hunt.witnesses.size == 1
-  world.plant_bush(at + vec2(3.5, 0))
-  world.step()
-  expect world.flock.birds[0].is_looking_up and world.hunt.witnesses.is_empty()
-}
-
-test "with nobody on watch, the feeders themselves spot a fox that lies among them" {
-  var world = World(flock_size: 200)
-  fell_every_tree(edit world)
-  restart_hunt(edit world, world.flock.pasture.center)
-  run_for(edit world, 4s)
-  echo = world.echo else panic("there should have been an alarm")
-  expect world.hunt.times_foiled == 1 and world.hunt.feathers == 0
-  expect echo.outcry.witness.height == 0 and not echo.outcry.lost_feather
-}
-
-test "a fox that's left alone hunts by itself, and sometimes wins and sometimes loses" {
-  var world = World()
-  run_for(edit world, 600s)
-  expect world.hunt.feathers >= 2 and world.hunt.times_foiled >= 2
-}
-
-// Sight is checked here in floats, by walking along the line, which shares nothing with the rules.
-test "every alarm comes from a bird that has the fox in plain view" {
-  var world = World(seed: 5), alarms = 0
-  for _ in 0..600 * 60 {
-    world.step()
-    echo = world.echo else continue
-    if echo.age > 0 { continue }
-    alarms += 1
-    (eye, fox) = (land.from_point(echo.outcry.alarm.caller), world.hunt.fox.at)
-    expect (fox - eye).length() < 28.1
-    expect world.flock.birds.any(bird => (bird.at - eye).length() < 1.3)
-    for k in 0..=200 {
-      expect not world.scrub.is_near(eye.mix(fox, F32(k) / 200), -0.1)
-    }
-  }
-
-  expect alarms >= 8
 }
 
 // ## Running away
@@ -474,102 +330,6 @@ test "the field keeps step with the books, whatever the viewer does" (
       expect world.flock.birds[sentry.bird].at == sentry.tree.under_perch()
     }
   }
-}
-
-// ## Sight, while the viewer meddles
-
-// The rules round their places, so a line that only grazes a bush or the limit of sight may go
-// either way.
-type View = clear | doubtful | hidden
-
-// This walks along the line in floats, which shares nothing with the rules. The eye can surely see
-// as far as `least_reach`, and surely no farther than `most_reach`.
-fn view_of_fox(world: World, eye: Vec2, least_reach: F32, most_reach: F32) -> View {
-  fox = world.hunt.fox.at
-  distance = (fox - eye).length()
-  if distance > most_reach + 0.15 { return :hidden }
-  near = world.scrub.bushes.filter(bush => (bush.at - eye).length() < distance + bush.radius + 1)
-  line = List.filled_by(201, k => eye.mix(fox, F32(k) / 200))
-  gap = near.flat_map(bush => line.map(at => (bush.at - at).length() - bush.radius)).min() else 1
-  if gap < -0.15 { return :hidden }
-  if gap > 0.25 and distance < least_reach - 0.15 { :clear } else { :doubtful }
-}
-
-data Looker { perch: Vec2, view: View }
-
-// These tests end before dusk, so a sentry that has settled sees for 28 paces.
-fn sentry_lookers(world: World) -> List<Looker> {
-  var lookers = List<Looker>()
-  for id, bird in world.flock.birds {
-    if bird.activity != :watching { continue }
-    tree = world.grove.trees.first_where(tree => tree.under_perch() == bird.at)
-      else panic("a sentry should be on a tree")
-    has_settled = world.watch.sentries.any(sentry => sentry.bird == id and sentry.openness == 1)
-    view = view_of_fox(world, tree.at, if has_settled { 28 } else { 0 }, 28)
-    lookers.push(Looker { perch: bird.at, view })
-  }
-
-  lookers
-}
-
-fn feeder_looker(world: World, bird: Bird) -> Looker {
-  Looker { perch: bird.at, view: view_of_fox(world, bird.at, 8.5, 8.5) }
-}
-
-// Returns the step's outcry, if it had one.
-fn step_and_check_sight(edit world: World) -> Outcry? {
-  world.step()
-  expect world.hunt.suspicion < 1
-  outcry = if world.echo is some(echo) and echo.age == 0 { echo.outcry } else { none }
-
-  // An outcry has startled the feeders by now, but they haven't moved.
-  on_ground = if outcry is none { Activity.feeding } else { :startled }
-
-  // Nor has a bird that was bitten in this step.
-  heads_up = world.flock.birds.filter(
-    bird => (bird.activity == on_ground or bird.pose.tail == 0) and bird.is_looking_up
-  )
-  lookers = sentry_lookers(world) + heads_up.map(bird => feeder_looker(world, bird))
-  if outcry is some(cry) {
-    bitten = world.flock.birds.filter(bird => bird.pose.tail == 0)
-    callers = if cry.lost_feather {
-      bitten.map(bird => feeder_looker(world, bird))
-    } else {
-      lookers
-    }
-
-    expect callers.any(caller => caller.perch == cry.witness.perch and caller.view != :hidden)
-    expect (land.from_point(cry.alarm.fox) - world.hunt.fox.at).length() < 0.05
-  } else if world.hunt.fox.gait != :bolting {
-    perches = world.hunt.witnesses.map(witness => witness.perch)
-    expect lookers.all(looker => looker.view != :clear or perches.has(looker.perch))
-    expect perches.all(at => lookers.any(looker => looker.perch == at and looker.view != :hidden))
-  }
-
-  outcry
-}
-
-test "just the birds with a clear line see the fox and cry out, while the viewer leads and plants" {
-  set_time_limit(240s)
-  var outcries = List<Outcry>(), feathers = 0
-  for seed in 1..=6 {
-    var world = World(seed: u32(seed), flock_size: 150), dice = Dice(u32(seed) + 100)
-    for _ in 0..300 {
-      _ = meddle(edit world, edit dice) catch Refusal(_) {}
-      for _ in 0..30 {
-        if step_and_check_sight(edit world) is some(outcry) { outcries.push(outcry) }
-      }
-    }
-
-    feathers += world.hunt.feathers
-  }
-
-  // Sentries, feeders and bitten birds all cried out, and some bites were out of sight.
-  (bites, sightings) =
-    (outcries.count(cry => cry.lost_feather), outcries.filter(cry => not cry.lost_feather))
-  expect sightings.count(cry => cry.witness.height > 0) >= 3
-  expect sightings.count(cry => cry.witness.height == 0) >= 3
-  expect bites >= 3 and feathers > bites
 }
 
 // ## Stealing in a raid
