@@ -1,15 +1,16 @@
 import shading { Vec2, direction, vec2 }
-import test_tabs { BrowserTab, TestColor, becomes_true, css, open_tab, wait }
+import test_tabs { BrowserTab, becomes_true, css, open_tab, wait }
 import ./art/picture
 import ./art/signs
 import ./life/bird { Bird }
 import ./life/dice { Dice }
 import ./life/land
-import ./page/looking {
-  color_of, colors_in, draw_frame, hold, is_earth, is_fur, is_gold, is_leaf, is_plumage, is_warning,
-  open_field, shows_trunk, tallies, tap,
-}
 import ./page/tool { Tool }
+import ./testing/looking {
+  color_of, colors_in, draw_frame, hold, is_earth, is_fur, is_gold, is_leaf, is_plumage, is_warning,
+  shows_trunk, tap,
+}
+import ./testing/tabs { open_page, tallies, tally }
 import ./testing/worlds { run_for }
 import ./world { World }
 
@@ -27,7 +28,7 @@ fn birds_in_the_open(world: World) -> List<Bird> {
 
 test "the first screen has a red field under a blue sky, with bushes, dead trees and birds" {
   set_time_limit(480s)
-  tab = open_field()
+  tab = open_page()
   draw_frame(tab)
   world = World.opening()
   sky = tab.color_at(css("canvas"), 400, 4)
@@ -54,7 +55,7 @@ fn is_plain_ground(world: World, at: Vec2) -> Bool {
 // Patches' corners never have a seed on them.
 test "the ground is gold just where a sentry can see it" {
   set_time_limit(480s)
-  tab = open_field()
+  tab = open_page()
   draw_frame(tab)
   world = World.opening()
   spots = List
@@ -72,7 +73,7 @@ test "the ground is gold just where a sentry can see it" {
 
 test "each sentry is at the top of its tree, against a dark badge with a bead for each seed it can spare" {
   set_time_limit(480s)
-  tab = open_field()
+  tab = open_page()
   draw_frame(tab)
   world = World.opening()
   sentries = world.watch.sentries
@@ -95,7 +96,7 @@ test "each sentry is at the top of its tree, against a dark badge with a bead fo
 
 test "the fox goes where it's led, and a sentry's stare fills its ring until the flock goes up" {
   set_time_limit(480s)
-  tab = open_field()
+  tab = open_page()
   draw_frame(tab)
   den = World.opening().hunt.fox.at
   expect is_fur(color_of(tab, den, 0.6))
@@ -126,7 +127,7 @@ test "the fox goes where it's led, and a sentry's stare fills its ring until the
 
 test "a tree and a bush stand where they're planted, until they're tapped again" {
   set_time_limit(480s)
-  tab = open_field()
+  tab = open_page()
   (tree, bush) = (vec2(122, 58), vec2(6, 50))
   tab.click("Tree")
   expect tab.texts(css(".hint"))
@@ -151,7 +152,7 @@ test "a tree and a bush stand where they're planted, until they're tapped again"
 // The tree is too far from the flock for any bird to volunteer.
 test "a new tree gets a lookout, whose gold opens around it and who counts in the tallies" {
   set_time_limit(480s)
-  tab = open_field()
+  tab = open_page()
   var world = World.opening()
   (at, beside) = (vec2(122, 12), vec2(122, 16))
   world.plant_tree(at)
@@ -170,13 +171,13 @@ test "a new tree gets a lookout, whose gold opens around it and who counts in th
   expect is_gold(color_of(tab, beside))
   run_for(edit world, 8s)
   expect world.watch.sentries.any(sentry => sentry.tree.at == at)
-  expect tallies(tab)[0] == "{world.watch.sentries.size}"
-    and tallies(tab)[2] == "{world.watch.turns}"
+  expect tally(tab, "On watch") == "{world.watch.sentries.size}"
+  expect tally(tab, "Turns") == "{world.watch.turns}"
 }
 
 test "the tallies follow the world, which starts paused for someone who wants less motion" {
   set_time_limit(480s)
-  tab = open_field()
+  tab = open_page()
   world = World.opening()
   at_ease = world.flock.birds.count(bird => bird.activity == :feeding and bird.is_relaxed)
   first = ["{world.watch.sentries.size}", "{at_ease / 32 * 5}%", "{world.watch.turns}", "0", "0"]
@@ -190,12 +191,13 @@ test "the tallies follow the world, which starts paused for someone who wants le
   wait(2500ms)
   tab.pointer_up()
   wait(2s)
-  expect tallies(tab)[1] == "0%" and tallies(tab)[3..] == ["1", "0"]
+  expect tally(tab, "At ease") == "0%"
+  expect tally(tab, "Fox foiled") == "1" and tally(tab, "Feathers") == "0"
 }
 
 test "a tap that can't plant anything says why" {
   set_time_limit(480s)
-  tab = open_field()
+  tab = open_page()
   tab.click("Tree")
   tap(tab, vec2(64, -6))
   expect tab.is_visible("That's outside the field.")
@@ -210,7 +212,7 @@ test "a browser with no GPU is told so" {
 // The fox lies 0.6 paces high, and at twice the zoom a pace is sixteen pixels.
 test "the picture can be zoomed and dragged, and Show all puts it back" {
   set_time_limit(480s)
-  tab = open_field()
+  tab = open_page()
   fox = World.opening().hunt.fox.at
   tab.click("Zoom in")
   tab.click("Bush")
@@ -232,7 +234,7 @@ test "the picture can be zoomed and dragged, and Show all puts it back" {
 // The fox is drawn at (216, 486), which is 84 pixels left of the fingers' midpoint and 86 below it.
 test "a pinch zooms about the point between the fingers, and plants nothing" {
   set_time_limit(480s)
-  (tab, canvas) = (open_field(), css("canvas"))
+  (tab, canvas) = (open_page(), css("canvas"))
   tab.click("Bush")
   tab.finger_down(canvas, 250, 400, finger: 1)
   tab.finger_down(canvas, 350, 400, finger: 2)
@@ -263,7 +265,7 @@ test "a pinch zooms about the point between the fingers, and plants nothing" {
 // The fingers are on the gold, where the fox would soon be spotted.
 test "one finger leads the fox, but a pinch doesn't" {
   set_time_limit(480s)
-  (tab, canvas) = (open_field(), css("canvas"))
+  (tab, canvas) = (open_page(), css("canvas"))
   tab.finger_down(canvas, 168, 393, finger: 1)
   wait(300ms)
   tab.finger_down(canvas, 228, 393, finger: 2)
@@ -281,15 +283,15 @@ test "one finger leads the fox, but a pinch doesn't" {
   var world = World.opening()
   world.lead_fox(vec2(21, 46))
   run_for(edit world, 100ms)
-  expect is_fur(color_of(tab, world.hunt.fox.at, 0.6)) and tallies(tab)[3] == "0"
+  expect is_fur(color_of(tab, world.hunt.fox.at, 0.6)) and tally(tab, "Fox foiled") == "0"
 
   tab.finger_down(canvas, 168, 393)
-  expect becomes_true(5s, () => tallies(tab)[3] == "1")
+  expect becomes_true(5s, () => tally(tab, "Fox foiled") == "1")
 }
 
 test "a pinch's first finger doesn't end a pause or nudge the fox" {
   set_time_limit(480s)
-  (tab, canvas) = (open_field(), css("canvas"))
+  (tab, canvas) = (open_page(), css("canvas"))
   tab.finger_down(canvas, 168, 393, finger: 1)
   wait(100ms)
   tab.finger_down(canvas, 228, 393, finger: 2)
@@ -305,7 +307,7 @@ test "a pinch's first finger doesn't end a pause or nudge the fox" {
 // The click lands in the middle of the window, where a shower would start.
 test "a right click doesn't use the tool" {
   set_time_limit(480s)
-  tab = open_field()
+  tab = open_page()
   tab.click("Rain")
   for _ in 0..4 { tab.right_click(css("canvas")) }
   expect not tab.is_visible("The clouds are spent. Wait for a shower to pass.")
@@ -331,7 +333,7 @@ fn pinch(tab: BrowserTab, edit dice: Dice) {
 // Using a tool or leading the fox ends a pause, so a page that stays paused has done neither.
 test "no way of looking around changes the field, whichever tool is chosen" {
   set_time_limit(480s)
-  (tab, canvas) = (open_field(), css("canvas"))
+  (tab, canvas) = (open_page(), css("canvas"))
   var dice = Dice(1)
   for tool in Tool.all {
     tab.click(tool.label)
@@ -355,26 +357,26 @@ test "no way of looking around changes the field, whichever tool is chosen" {
 test "a finger that taps or flicks leads the fox, however soon it's lifted" {
   set_time_limit(480s)
   from = each(168.0, 216.0)
-  (tab, canvas) = (open_field(), css("canvas"))
+  (tab, canvas) = (open_page(), css("canvas"))
   tab.finger_down(canvas, from, 393)
   tab.finger_move(canvas, 168, 393)
   tab.finger_up()
-  expect becomes_true(5s, () => tallies(tab)[3] == "1")
+  expect becomes_true(5s, () => tally(tab, "Fox foiled") == "1")
 }
 
 test "a pinch that's interrupted leaves no finger behind" {
   set_time_limit(480s)
-  (tab, canvas) = (open_field(), css("canvas"))
+  (tab, canvas) = (open_page(), css("canvas"))
   tab.finger_down(canvas, 600, 300, finger: 1)
   tab.finger_down(canvas, 700, 300, finger: 2)
   tab.cancel_touch()
   tab.finger_down(canvas, 168, 393, finger: 3)
-  expect becomes_true(5s, () => tallies(tab)[3] == "1")
+  expect becomes_true(5s, () => tally(tab, "Fox foiled") == "1")
 }
 
 test "the arrow keys lead the fox, and other keys choose a tool and use it" {
   set_time_limit(480s)
-  tab = open_field()
+  tab = open_page()
   tab.key_down("down")
   wait(4s)
   tab.key_up("down")
@@ -400,18 +402,19 @@ fn aim_by(tab: BrowserTab, right: Int, down: Int) {
 
 test "the keyboard can fell a sentry's tree, which the fox couldn't get near unseen" {
   set_time_limit(480s)
-  tab = open_field()
+  tab = open_page()
   tab.press("2")
   aim_by(tab, 8, -12)
   tab.press("e")
   wait(1s)
-  expect tallies(tab)[0] == "2" and tallies(tab)[3..] == ["0", "0"]
+  expect tally(tab, "On watch") == "2"
+  expect tally(tab, "Fox foiled") == "0" and tally(tab, "Feathers") == "0"
 }
 
 // Zoomed in, the window stops at the field's edges, and a pace is sixteen pixels.
 test "the keyboard reaches the field's far corners, and brings them into view, while the fox stays" {
   set_time_limit(480s)
-  (tab, canvas) = (open_field(), css("canvas"))
+  (tab, canvas) = (open_page(), css("canvas"))
   tab.press("+")
   tab.press("3")
   aim_by(tab, 70, 15)
@@ -431,7 +434,7 @@ test "the keyboard reaches the field's far corners, and brings them into view, w
 
 test "the aim is marked until an arrow leads the fox, and then the tool is used beside the fox" {
   set_time_limit(480s)
-  tab = open_field()
+  tab = open_page()
   mark = vec2(23.5, 70.5)
   tab.press("3")
   aim_by(tab, -5, 5)
@@ -447,7 +450,7 @@ test "the aim is marked until an arrow leads the fox, and then the tool is used 
 
 test "an arrow that was aiming doesn't lead the fox if Shift is let go first" {
   set_time_limit(480s)
-  tab = open_field()
+  tab = open_page()
   tab.key_down("shift")
   tab.key_down("up")
   tab.key_up("shift")
@@ -457,14 +460,14 @@ test "an arrow that was aiming doesn't lead the fox if Shift is let go first" {
 
 test "the plus key zooms in, though it's typed with Shift" {
   set_time_limit(480s)
-  tab = open_field()
+  tab = open_page()
   tab.press("+")
   expect tab.is_enabled("Zoom out")
 }
 
 test "holding P ends a pause, and doesn't start another" {
   set_time_limit(480s)
-  tab = open_field()
+  tab = open_page()
   tab.key_down("p")
   tab.key_repeat("p")
   expect tab.is_visible("Pause")
@@ -473,12 +476,12 @@ test "holding P ends a pause, and doesn't start another" {
 // A Mac doesn't report that a key has come up if Command is down.
 test "the fox isn't left running by an arrow key that's let go under Command" {
   set_time_limit(480s)
-  tab = open_field()
+  tab = open_page()
   tab.key_down("up")
   tab.key_down("meta")
   tab.key_up("meta")
   wait(5s)
-  expect tallies(tab)[3] == "0"
+  expect tally(tab, "Fox foiled") == "0"
 }
 
 fn controls_of(tab: BrowserTab) -> (List<Text>, Bool, Bool, Bool, Bool, Int) {
@@ -495,7 +498,7 @@ fn controls_of(tab: BrowserTab) -> (List<Text>, Bool, Bool, Bool, Bool, Int) {
 // Each key has something to change when its turn comes. A fourth shower would be refused.
 test "each key acts once however long it's held, and leaves the browser's shortcuts alone" {
   set_time_limit(480s)
-  tab = open_field()
+  tab = open_page()
   for key in ["left", "right", "up", "down", "2", "3", "1", "4", "e", "p", "+", "-", "?"] {
     before = controls_of(tab)
     for modifier in ["ctrl", "alt", "meta"] {
@@ -520,7 +523,7 @@ test "each key acts once however long it's held, and leaves the browser's shortc
 
 test "the help opens and closes" {
   set_time_limit(480s)
-  tab = open_field()
+  tab = open_page()
   tab.click("How it works")
   expect tab.has_text(css("dialog"), "Nobody keeps a roster.")
     and tab.has_text(css("dialog"), "A new tree calls a lookout.")
@@ -531,7 +534,7 @@ test "the help opens and closes" {
 
 test "the help opens at its top, even in a window that's too short for it" {
   set_time_limit(480s)
-  tab = open_field()
+  tab = open_page()
   for (width, height) in [(360, 740), (740, 360), (1024, 624)] {
     tab.resize(width, height)
     tab.click("How it works")
@@ -542,7 +545,7 @@ test "the help opens at its top, even in a window that's too short for it" {
 
 test "the controls fit a phone" {
   set_time_limit(480s)
-  tab = open_field(width: 360, height: 740)
+  tab = open_page(width: 360, height: 740)
   for box in tab.bounding_boxes(css(".tools, .hint, .tallies, h1")) {
     expect box.x >= 0 and box.x + box.width <= 360
   }
@@ -550,7 +553,7 @@ test "the controls fit a phone" {
 
 test "night darkens the sky and the earth" {
   set_time_limit(480s)
-  tab = open_field()
+  tab = open_page()
   tab.click("Play")
   wait(195s)
   tab.click("Pause")
@@ -561,7 +564,7 @@ test "night darkens the sky and the earth" {
 
 test "rain falls where it's called, and flowers come up there" {
   set_time_limit(480s)
-  tab = open_field()
+  tab = open_page()
   tab.click("Rain")
   tap(tab, vec2(112, 8))
   wait(2s)
@@ -582,7 +585,7 @@ fn pale_pixels_in(tab: BrowserTab, patch: Size) -> Int {
 
 test "seeds show where they lie, and are gone from the ground that the flock has grazed" {
   set_time_limit(480s)
-  tab = open_field()
+  tab = open_page()
   var world = World.opening()
   tab.click("Play")
   wait(45s)
@@ -605,7 +608,7 @@ test "seeds show where they lie, and are gone from the ground that the flock has
 
 test "a bush casts a shadow away from the morning sun" {
   set_time_limit(480s)
-  tab = open_field()
+  tab = open_page()
   draw_frame(tab)
   (sunny, shady) = (color_of(tab, vec2(118.9, 68)), color_of(tab, vec2(124.3, 68)))
   expect is_earth(sunny) and shady.r < sunny.r - 25
@@ -615,7 +618,7 @@ test "a bush casts a shadow away from the morning sun" {
 // look.
 test "a sentry's stare points at the fox, and its alarm spreads in a ring" {
   set_time_limit(480s)
-  tab = open_field()
+  tab = open_page()
   var world = World.opening()
   tap(tab, vec2(22, 50))
   world.lead_fox(vec2(22, 50))
@@ -644,7 +647,7 @@ test "a sentry's stare points at the fox, and its alarm spreads in a ring" {
 
 test "the world outlasts the loss of the GPU" {
   set_time_limit(480s)
-  tab = open_field()
+  tab = open_page()
   tab.click("Bush")
   tap(tab, vec2(6, 50))
   tab.lose_gpu(missing_for: 3s)
@@ -655,7 +658,7 @@ test "the world outlasts the loss of the GPU" {
 
 test "a pounce leaves feathers in the air, and is counted" {
   set_time_limit(480s)
-  tab = open_field()
+  tab = open_page()
   var world = World.opening()
   tab.click("Play")
   while world.hunt.feathers == 0 or (world.echo?.age else 0) < 3 {
@@ -665,7 +668,7 @@ test "a pounce leaves feathers in the air, and is counted" {
 
   draw_frame(tab)
   run_for(edit world, 100ms)
-  expect tallies(tab)[4] == "1"
+  expect tally(tab, "Feathers") == "1"
   feathers =
     signs.signs_in_air(world).filter_map(sign => if sign is :feather(at, _, _) { at } else { none })
   bite = picture.place(
@@ -677,7 +680,7 @@ test "a pounce leaves feathers in the air, and is counted" {
 
 test "after an alarm every head comes up, and then the flock is drawn in the air" {
   set_time_limit(480s)
-  tab = open_field()
+  tab = open_page()
   var world = World.opening()
   draw_frame(tab)
   far_birds = birds_in_the_open(world).filter(bird => bird.at.x > 75 and bird.pose.bow > 0.9)
@@ -712,16 +715,16 @@ fn run_until_echo(tab: BrowserTab, edit world: World, age: F32) {
 
 test "with every tree felled there's no gold, until a new tree's sentry opens it again" {
   set_time_limit(480s)
-  tab = open_field()
+  tab = open_page()
   tab.click("Tree")
   for tree in World.opening().grove.trees { tap(tab, tree.at) }
   wait(1s)
   draw_frame(tab)
-  expect tallies(tab)[0] == "0"
+  expect tally(tab, "On watch") == "0"
   expect is_earth(color_of(tab, vec2(60, 8)))
 
   tap(tab, vec2(62, 24))
-  expect becomes_true(15s, () => tallies(tab)[0] == "1")
+  expect becomes_true(15s, () => tally(tab, "On watch") == "1")
   draw_frame(tab)
   wait(2s)
   draw_frame(tab)

@@ -4,11 +4,10 @@ import shading { Vec2, vec2 }
 import test_tabs { BoundingBox, BrowserTab, TestColor, css, wait }
 import ../art/picture
 import ../raid { Raid, heading_for }
+import ../testing/looking { draw_frame, is_fur, is_leaf, is_plumage, tap }
+import ../testing/tabs { blank_window, open_page, tallies, tally }
 import ../world { World }
 import ./camera { Camera }
-import ./looking {
-  blank_window, draw_frame, is_fur, is_leaf, is_plumage, open_field, open_with_seed, tallies, tap,
-}
 import ./raiding { play }
 import ./tool { Tool }
 
@@ -67,16 +66,16 @@ fn is_under_controls(tab: BrowserTab, box: BoundingBox) -> Bool {
 
 // A pounce or an alarm on the way sends the fox running, and then it has to be led again.
 fn lead_fox(tab: BrowserTab, framing: Framing, to: Vec2) {
-  before = tab.texts(css(".tallies dd"))
+  before = (tally(tab, "Fox foiled"), tally(tab, "Feathers"))
   framing.tap(tab, to)
   wait(15s)
-  if tab.texts(css(".tallies dd"))[3..] != before[3..] { lead_fox(tab, framing, to) }
+  if (tally(tab, "Fox foiled"), tally(tab, "Feathers")) != before { lead_fox(tab, framing, to) }
 }
 
 test "a fox at the near edge or in a near corner is in full view, whichever tool is chosen" {
   set_time_limit(480s)
   (width, height) = each((844, 390), (1280, 780))
-  tab = open_field(width: width, height: height)
+  tab = open_page(width: width, height: height)
   framing = framing_of(tab)
   for at in [vec2(0.5, 79.5), vec2(64, 79.5), vec2(127.5, 79.5)] {
     ring = framing.box_around(at, at)
@@ -94,7 +93,7 @@ test "a fox at the near edge or in a near corner is in full view, whichever tool
 
 test "on a phone that's held sideways, a tap clears the bush that's in the near strip" {
   set_time_limit(480s)
-  tab = open_field(width: 844, height: 390)
+  tab = open_page(width: 844, height: 390)
   (framing, bush) = (framing_of(tab), vec2(68, 73))
   tab.click("Bush")
   draw_frame(tab)
@@ -116,7 +115,7 @@ pub fn windows() -> List<(Int, Int)> {
 // The tap shows that the page's field ends where the test's does.
 test "zoomed out, no control covers the field or the fox, in any window and with any hint" {
   set_time_limit(1200s)
-  tab = open_field()
+  tab = open_page()
   tab.set_frame_rate(1)
   for (width, height) in windows() {
     tab.resize(width, height)
@@ -152,7 +151,7 @@ fn framings_of(tab: BrowserTab) -> List<Framing> {
 
 test "a raid's counts and controls fit any window, and leave the field where it was" {
   set_time_limit(1200s)
-  tab = open_with_seed(1000, has_touch: each(false, true))
+  tab = open_page(has_touch: each(false, true))
   tab.set_frame_rate(1)
   framings = framings_of(tab)
   tab.click("Raid")
@@ -177,7 +176,7 @@ fn lose_raid(tab: BrowserTab) {
 
 test "a raid's card fits any window, and takes the tools' place without moving the field" {
   set_time_limit(1200s)
-  tab = open_with_seed(1000, has_touch: each(false, true))
+  tab = open_page(has_touch: each(false, true))
   framings = framings_of(tab)
   tab.press("r")
   lose_raid(tab)
@@ -197,11 +196,11 @@ test "a raid is started, started again from its card, and left, by taps or by ke
   set_time_limit(480s)
   (width, height) = each((320, 568), (844, 390), (1280, 780))
   by_touch = each(true, false)
-  tab = open_with_seed(1000, width: width, height: height, has_touch: by_touch)
+  tab = open_page(width: width, height: height, has_touch: by_touch)
   own_tallies = tallies(tab)
   if by_touch { tab.tap("Raid") } else { tab.press("r") }
   lose_raid(tab)
-  expect tallies(tab)[1] == "3/3" and tab.is_focused("Raid again")
+  expect tally(tab, "Alarms") == "3/3" and tab.is_focused("Raid again")
   if by_touch { tab.tap("Raid again") } else { tab.press("enter") }
   expect tallies(tab) == ["0/3", "0/3", "5:00", "3"] and tab.count(css(".raid-card")) == 0
   if by_touch { tab.tap("Leave") } else { tab.press("l") }
@@ -245,7 +244,7 @@ fn check_edges(tab: BrowserTab) {
 
 test "the field's edge stands out by day and by night, in a raid and out of one" {
   set_time_limit(480s)
-  tab = open_with_seed(1000)
+  tab = open_page()
   check_edges(tab)
   tab.resize(1024, 717)
   tab.press("r")
@@ -287,7 +286,7 @@ test "the first frame has the fox and its whole ring, a sentry and part of the f
 test "a raid opens with the fox and its whole ring in view, wherever the viewer was looking" {
   set_time_limit(480s)
   (width, height) = each((320, 568), (844, 390), (1280, 780))
-  tab = open_field(width: width, height: height)
+  tab = open_page(width: width, height: height)
   tab.press("+")
   for _ in 0..60 { tab.press("shift+right") }
   wait(100ms)
@@ -338,7 +337,7 @@ test "a narrow window doesn't lose the fox as the flock moves off, or as the win
 
 test "a narrow window shows the whole ring of a fox that's led to the very edge" {
   set_time_limit(480s)
-  tab = open_field(width: 390, height: 844)
+  tab = open_page(width: 390, height: 844)
   tab.key_down("left")
   wait(5s)
   tab.key_up("left")

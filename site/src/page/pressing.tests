@@ -2,11 +2,11 @@
 import shading { Vec2, vec2 }
 import test_tabs { BrowserTab, css, wait }
 import ../life/dice { Dice }
-import ./framing { Framing, framing_of }
-import ./looking {
-  color_of, colors_in, draw_frame, is_leaf, is_plumage, open_field, open_with_seed, shows_trunk,
-  hold, tallies, tap,
+import ../testing/looking {
+  color_of, colors_in, draw_frame, hold, is_leaf, is_plumage, shows_trunk, tap,
 }
+import ../testing/tabs { open_page, tallies, tally }
+import ./framing { Framing, framing_of }
 import ./tool { Tool }
 
 with test_tabs
@@ -26,14 +26,6 @@ fn Hand.move(self, tab: BrowserTab, pixel: (F64, F64)) {
 
 fn Hand.lift(self, tab: BrowserTab) {
   if self == :finger { tab.finger_up() } else { tab.pointer_up() }
-}
-
-// In this seed's raid, the fox meets no feeder on its way to the bush at (35, 53).
-fn open_playing(width: Int, height: Int, is_raid: Bool = false) -> BrowserTab {
-  tab = open_with_seed(1003, width: width, height: height)
-  tab.set_frame_rate(30)
-  tab.press(if is_raid { "r" } else { "p" })
-  tab
 }
 
 // However the view has moved, this gives the one that `color_of` expects.
@@ -72,7 +64,9 @@ test "in a narrow window a click sends the fox to the bush, however long it last
     (4s, 2.0, true),
   )
 
-  tab = open_playing(700, 900, is_raid: is_raid)
+  // In this seed's raid, the fox meets no feeder on its way to the bush.
+  tab = open_page(width: 700, height: 900, raid_seed: 1003, frame_rate: 30)
+  tab.press(if is_raid { "r" } else { "p" })
   Hand.mouse.press(tab, (146, 564))
   wait(lasting / 2)
   Hand.mouse.move(tab, (146 + wobble, 564 - wobble))
@@ -84,7 +78,8 @@ test "in a narrow window a click sends the fox to the bush, however long it last
 
 test "on a phone a finger sends the fox to the bush, however long it stays" {
   set_time_limit(480s)
-  tab = open_playing(390, 844)
+  tab = open_page(width: 390, height: 844, frame_rate: 30)
+  tab.press("p")
   Hand.finger.press(tab, framing_of(tab).pixel_of(bush))
   wait(each(100ms, 350ms, 1s))
   Hand.finger.lift(tab)
@@ -94,7 +89,8 @@ test "on a phone a finger sends the fox to the bush, however long it stays" {
 
 test "zoomed in, an ordinary click sends the fox where an instant one does" {
   set_time_limit(480s)
-  tab = open_playing(1280, 780)
+  tab = open_page(width: 1280, height: 780, frame_rate: 30)
+  tab.press("p")
   var framing = framing_of(tab)
   tab.press("+")
   framing.camera.zoom_by(2)
@@ -108,7 +104,8 @@ test "zoomed in, an ordinary click sends the fox where an instant one does" {
 // The view drifts after the fox, which has just been sent off to the left.
 test "while the view drifts, a slow press plants a bush where it went down" {
   set_time_limit(480s)
-  (tab, open_ground) = (open_playing(700, 900), vec2(60, 68))
+  (tab, open_ground) = (open_page(width: 700, height: 900, frame_rate: 30), vec2(60, 68))
+  tab.press("p")
   framing = framing_of(tab)
   Hand.mouse.press(tab, framing.pixel_of(vec2(22, 68)))
   Hand.mouse.lift(tab)
@@ -124,7 +121,8 @@ test "while the view drifts, a slow press plants a bush where it went down" {
 // The view slides until the field's left edge is at the window's, and a pace is then 10.35 pixels.
 test "a dragged press leads the fox to the ground that's under the pointer, as the view slides" {
   set_time_limit(480s)
-  (tab, hand) = (open_playing(700, 900), each(Hand.mouse, Hand.finger))
+  (tab, hand) = (open_page(width: 700, height: 900, frame_rate: 30), each(Hand.mouse, Hand.finger))
+  tab.press("p")
   (_, row) = framing_of(tab).pixel_of(vec2(0, 70))
   hand.press(tab, (280, row))
   hand.move(tab, (180, row))
@@ -135,7 +133,8 @@ test "a dragged press leads the fox to the ground that's under the pointer, as t
 
 test "a drag that's let go before the next frame still leads the fox" {
   set_time_limit(480s)
-  tab = open_playing(700, 900)
+  tab = open_page(width: 700, height: 900, frame_rate: 30)
+  tab.press("p")
   framing = framing_of(tab)
   Hand.mouse.press(tab, framing.pixel_of(vec2(34, 70)))
   Hand.mouse.move(tab, framing.pixel_of(vec2(24, 70)))
@@ -203,7 +202,7 @@ fn press_while_view_moves(tab: BrowserTab, tool: Tool, at: Vec2, edit dice: Dice
 test "whatever the view does under a press that isn't dragged, the fox goes where it went down" {
   set_time_limit(480s)
   var dice = Dice(each(1, 2, 3, 4))
-  (tab, at) = (open_field(), vec2(dice.between(6, 24), dice.between(69, 76)))
+  (tab, at) = (open_page(), vec2(dice.between(6, 24), dice.between(69, 76)))
   press_while_view_moves(tab, :fox, at, edit dice)
   tab.press("p")
   wait(5s)
@@ -212,7 +211,7 @@ test "whatever the view does under a press that isn't dragged, the fox goes wher
 
 test "whatever the view does under a press that isn't dragged, a tool is used where it went down" {
   set_time_limit(480s)
-  (tab, tool) = (open_field(), each(Tool.tree, Tool.bush, Tool.rain))
+  (tab, tool) = (open_page(), each(Tool.tree, Tool.bush, Tool.rain))
   spots = [
     vec2(112, 8), vec2(20, 8), vec2(88, 77), vec2(40, 3), vec2(88, 4), vec2(4, 50), vec2(55, 77),
     vec2(122, 56),
@@ -233,41 +232,37 @@ test "whatever the view does under a press that isn't dragged, a tool is used wh
 
 // ## Pausing or changing tools during a press
 
-fn open_raid() -> BrowserTab {
-  tab = open_with_seed(1000)
-  tab.press("r")
-  tab
-}
-
 // Each tree, bush or shower costs a use, as raid.stet proves.
 test "choosing a tool while leading the fox plants nothing and costs nothing" {
   set_time_limit(480s)
-  tab = open_raid()
+  tab = open_page()
+  tab.press("r")
   hold(tab, vec2(22, 68))
   wait(2s)
   tab.press(each("2", "3", "4"))
   wait(1s)
   tab.pointer_up()
-  expect tallies(tab)[3] == "3"
+  expect tally(tab, "Uses left") == "3"
 }
 
 test "a press that began with Tree plants one, unless another tool is chosen before it's let go" {
   set_time_limit(480s)
   (keys, uses_left): (List<Text>, Text) =
     each((["4"], "3"), (["4", "2"], "3"), (["2"], "2"), ([], "2"))
-  tab = open_raid()
+  tab = open_page()
+  tab.press("r")
   tab.press("2")
   hold(tab, vec2(30, 18))
   wait(2s)
   for key in keys { tab.press(key) }
   wait(1s)
   tab.pointer_up()
-  expect tallies(tab)[3] == uses_left
+  expect tally(tab, "Uses left") == uses_left
 }
 
 test "letting go doesn't undo a pause, though a new click ends it" {
   set_time_limit(480s)
-  tab = open_with_seed(1000)
+  tab = open_page()
   tab.press(each("r", "p"))
   hold(tab, vec2(22, 68))
   wait(2s)
@@ -314,19 +309,20 @@ fn check_random_press(tab: BrowserTab, edit dice: Dice) {
       }
     }
 
-    expect tab.is_visible("Play") == is_paused and tallies(tab)[3] == "3"
+    expect tab.is_visible("Play") == is_paused and tally(tab, "Uses left") == "3"
   }
 
   hand.lift(tab)
   wait(300ms)
   is_used = not is_called_off and (tool == :fox or not is_dragged)
   expect tab.is_visible("Play") == (is_paused and not is_used)
-  expect tallies(tab)[3] == (if is_used and tool != :fox { "2" } else { "3" })
+  expect tally(tab, "Uses left") == (if is_used and tool != :fox { "2" } else { "3" })
 }
 
 test "whatever happens during a press, it uses only its own tool, and ends no later pause" {
   set_time_limit(1920s)
-  tab = open_raid()
+  tab = open_page()
+  tab.press("r")
   var dice = Dice(each(1, 2))
   for _ in 0..40 {
     check_random_press(tab, edit dice)
@@ -338,7 +334,8 @@ test "whatever happens during a press, it uses only its own tool, and ends no la
 // A finger waits a fifth of a second for a second one before it leads.
 test "a pause that comes just after a finger goes down isn't ended when that finger starts to lead" {
   set_time_limit(480s)
-  tab = open_raid()
+  tab = open_page()
+  tab.press("r")
   Hand.finger.press(tab, (176, 520))
   wait(100ms)
   tab.press("p")

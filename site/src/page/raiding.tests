@@ -5,17 +5,15 @@ import test_tabs { BrowserTab, TestColor, becomes_true, css, wait }
 import ../life/fox { Fox }
 import ../life/grove { Tree }
 import ../raid { heading_for, hold_for_a_moment }
-import ../world { World }
-import ./looking {
-  color_of, colors_in, draw_frame, hold, is_fur, is_gold, is_leaf, is_plumage, open_field,
-  open_with_seed, shows_trunk, tallies, tap,
+import ../testing/looking {
+  color_of, colors_in, draw_frame, hold, is_fur, is_gold, is_leaf, is_plumage, shows_trunk, tap,
 }
+import ../testing/tabs { hint_of, open_page, tallies, tally }
+import ../world { World }
 
 with test_tabs
 
 const fresh_counts: List<Text> = ["0/3", "0/3", "5:00", "3"]
-
-fn hint_of(tab: BrowserTab) -> Text { tab.texts(css(".hint")).join("") }
 
 // Enough pixels to tell one flock from another, or one hour from the next.
 fn picture_of(tab: BrowserTab) -> List<TestColor> {
@@ -25,7 +23,7 @@ fn picture_of(tab: BrowserTab) -> List<TestColor> {
 
 test "a raid has a fresh field and its own counts, and leaving it gives the viewer's field back" {
   set_time_limit(480s)
-  tab = open_with_seed(1000)
+  tab = open_page()
   (tree, bush) = (vec2(122, 58), vec2(120, 22))
   tab.click("Tree")
   tap(tab, tree)
@@ -45,7 +43,7 @@ test "a raid has a fresh field and its own counts, and leaving it gives the view
   expect is_fur(color_of(tab, vec2(27, 63), 0.6))
 
   tap(tab, vec2(22, 46))
-  expect becomes_true(10s, () => tallies(tab)[1] == "1/3")
+  expect becomes_true(10s, () => tally(tab, "Alarms") == "1/3")
   expect hint_of(tab) == "The fox is running for cover. Lead it again once it stops."
   tab.click("Leave")
   expect tallies(tab) == own_tallies and picture_of(tab) == own_picture
@@ -58,7 +56,7 @@ test "a raid has a fresh field and its own counts, and leaving it gives the view
 test "the page's first raid has the luck of the moment that it was opened" {
   set_time_limit(480s)
   seed: u32 = each(1000, 2000)
-  tab = open_with_seed(seed)
+  tab = open_page(raid_seed: seed)
   tab.press("r")
   tab.press("p")
   draw_frame(tab)
@@ -68,31 +66,31 @@ test "the page's first raid has the luck of the moment that it was opened" {
 
 test "a pause or the help stops a raid's clock, though the help doesn't stop the viewer's field" {
   set_time_limit(480s)
-  tab = open_with_seed(1000)
+  tab = open_page()
   tab.press("r")
   wait(2500ms)
-  expect tallies(tab)[2] == "4:58"
+  expect tally(tab, "Time left") == "4:58"
   tab.press("p")
   wait(10s)
   tab.press("p")
   tab.press("?")
   expect tab.has_text(css("dialog"), "Carry three feathers home to the den")
   wait(10s)
-  expect tallies(tab)[2] == "4:58"
+  expect tally(tab, "Time left") == "4:58"
   tab.press("escape")
   wait(1s)
-  expect tallies(tab)[2] == "4:57"
+  expect tally(tab, "Time left") == "4:57"
 
   tab.press("l")
   tab.press("p")
   tab.press("?")
-  before = tallies(tab)
-  expect becomes_true(60s, () => tallies(tab)[2] != before[2])
+  turns = tally(tab, "Turns")
+  expect becomes_true(60s, () => tally(tab, "Turns") != turns)
 }
 
 test "a refused tap in a raid says why, and costs no use and no time" {
   set_time_limit(480s)
-  tab = open_with_seed(1000)
+  tab = open_page()
   tab.click("Raid")
   tab.click("Pause")
   for (tool, at, reason) in [
@@ -115,7 +113,7 @@ test "a refused tap in a raid says why, and costs no use and no time" {
     tab.click(tool)
     expect hint_of(tab).starts_with("Tap to spend a use")
     tap(tab, at)
-    expect tallies(tab)[3] == left
+    expect tally(tab, "Uses left") == left
   }
 
   tab.click("Bush")
@@ -134,7 +132,7 @@ test "a refused tap in a raid says why, and costs no use and no time" {
 
 test "in a raid the Tree tool says that a new tree calls a lookout, and one comes" {
   set_time_limit(480s)
-  tab = open_with_seed(1000)
+  tab = open_page()
   tree = Tree { id: 7, at: vec2(122, 12) }
   tab.click("Raid")
   tab.click("Tree")
@@ -143,23 +141,23 @@ test "in a raid the Tree tool says that a new tree calls a lookout, and one come
   wait(8s)
   draw_frame(tab)
   expect is_plumage(color_of(tab, tree.under_perch(), tree.height() + 0.95))
-  expect tallies(tab)[3] == "2"
+  expect tally(tab, "Uses left") == "2"
 }
 
 // R is next to E, which uses the tool.
 test "R doesn't throw away a raid that's under way" {
   set_time_limit(480s)
-  tab = open_with_seed(1000)
+  tab = open_page()
   tab.press("r")
   wait(2500ms)
   tab.press("r")
-  expect tallies(tab)[2] == "4:58"
+  expect tally(tab, "Time left") == "4:58"
 }
 
 // Using a tool would end the pause that the viewer's field was left in.
 test "a press that began in a raid does nothing to the viewer's own field" {
   set_time_limit(480s)
-  tab = open_field()
+  tab = open_page()
   tab.press(each("1", "2"))
   tab.press("r")
   hold(tab, vec2(22, 46))
@@ -213,7 +211,7 @@ fn card_of(tab: BrowserTab) -> List<Text> { tab.texts(css(".raid-card :is(h2, p,
 
 test "a raid is won by keys alone, and then nothing changes until the viewer leaves its card" {
   set_time_limit(480s)
-  tab = open_with_seed(1100)
+  tab = open_page(raid_seed: 1100)
   own_tallies = tallies(tab)
   var raid = Raid(1100)
   tab.press("r")
@@ -224,7 +222,7 @@ test "a raid is won by keys alone, and then nothing changes until the viewer lea
   })
 
   expect hint_of(tab) == "Carry the feather home to the den. An alarm would lose it."
-  expect tallies(tab)[0] == "0/3" and tab.count(css(".raid-card")) == 0
+  expect tally(tab, "Feathers home") == "0/3" and tab.count(css(".raid-card")) == 0
   play(tab, edit raid, now => heading_for(now.world, true))
   card = card_of(tab)
   expect card == ["Raid won!", "3 feathers home, 0 alarms, in 0:34", "Raid again", "My field"]
@@ -250,11 +248,11 @@ test "a raid is won by keys alone, and then nothing changes until the viewer lea
 
 test "a raid that reaches five minutes is lost on time" {
   set_time_limit(480s)
-  tab = open_with_seed(1000)
+  tab = open_page()
   tab.click("Raid")
   tap(tab, vec2(12, 62))
   wait(299s)
-  expect tallies(tab)[2] == "0:01" and tab.count(css(".raid-card")) == 0
+  expect tally(tab, "Time left") == "0:01" and tab.count(css(".raid-card")) == 0
   wait(1s)
   expect card_of(tab)[..2] == ["Raid lost: out of time", "0 feathers home, 0 alarms, in 5:00"]
   expect tallies(tab) == ["0/3", "0/3", "0:00", "3"]
@@ -281,7 +279,7 @@ fn shows_prize(tab: BrowserTab, fox: Fox) -> Bool {
 
 test "a raid's den is a burrow, and a feather shows in the fox's mouth and then on the den" {
   set_time_limit(1920s)
-  tab = open_with_seed(1100)
+  tab = open_page(raid_seed: 1100)
   draw_frame(tab)
   expect not shows_burrow(tab)
 
@@ -307,7 +305,7 @@ test "a raid's den is a burrow, and a feather shows in the fox's mouth and then 
   })
 
   tab.press("p")
-  expect feathers_on_den(tab) == [true, false, false] and tallies(tab)[0] == "1/3"
+  expect feathers_on_den(tab) == [true, false, false] and tally(tab, "Feathers home") == "1/3"
   expect not shows_prize(tab, raid.world.hunt.fox)
   tab.press("p")
   play(tab, edit raid, now => heading_for(now.world, true))
@@ -317,7 +315,7 @@ test "a raid's den is a burrow, and a feather shows in the fox's mouth and then 
 
 test "on a small phone, the way home is shown while the fox has a feather and the den is out of view" {
   set_time_limit(480s)
-  (tab, signpost) = (open_with_seed(1100, width: 320, height: 568), css(".way-home"))
+  (tab, signpost) = (open_page(width: 320, height: 568, raid_seed: 1100), css(".way-home"))
   var raid = Raid(1100)
   tab.press("r")
   tab.press("p")
@@ -376,7 +374,7 @@ fn is_clear_to_look_at(world: World, at: Vec2) -> Bool {
 // Patches' corners never have a seed on them.
 test "the ground is faintly marked just where a feeder near the fox can see it, even in a crowd" {
   set_time_limit(480s)
-  tab = open_with_seed(1100)
+  tab = open_page(raid_seed: 1100)
   var raid = Raid(1100)
   tab.press("r")
   for is_carrying in [true, false, true, false, true] {

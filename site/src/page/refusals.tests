@@ -2,8 +2,9 @@
 import shading { vec2 }
 import test_tabs { BrowserTab, css, wait }
 import ../life/dice { Dice }
+import ../testing/looking { draw_frame, is_plumage, tap }
+import ../testing/tabs { open_page, tally }
 import ./framing { Framing, framing_of, windows }
-import ./looking { draw_frame, is_plumage, open_with_seed, tallies, tap }
 
 with test_tabs
 
@@ -23,7 +24,7 @@ fn is_notice_in_the_way(tab: BrowserTab, framing: Framing) -> Bool {
 test "refusals in a raid show one at a time, clear of the field, and the next tap gets through" {
   set_time_limit(480s)
   (width, height) = each((844, 390), (320, 568))
-  tab = open_with_seed(1000, width: width, height: height, has_touch: true)
+  tab = open_page(width: width, height: height, has_touch: true)
   framing = framing_of(tab)
   tab.click("Raid")
   tab.click("Tree")
@@ -45,7 +46,7 @@ test "refusals in a raid show one at a time, clear of the field, and the next ta
   wait(2900ms)
   expect shows_only(tab, "No tree can be felled in a raid.")
   wait(100ms)
-  expect tab.count(css(notice)) == 0 and tallies(tab)[3] == "3"
+  expect tab.count(css(notice)) == 0 and tally(tab, "Uses left") == "3"
   tab.resize(1280, 780)
   draw_frame(tab)
   for side in [vec2(29.4, 69), vec2(30.6, 69)] {
@@ -58,7 +59,7 @@ test "refusals in a raid show one at a time, clear of the field, and the next ta
 test "in any window a notice covers nothing that matters, moves nothing, and takes no tap" {
   set_time_limit(1200s)
   (is_raid, has_touch) = each((false, false), (true, true))
-  tab = open_with_seed(1000, has_touch: has_touch)
+  tab = open_page(has_touch: has_touch)
   if is_raid { tab.press("r") }
   tab.press("2")
   for k in 0..9 { tap(tab, vec2(20 + F32(k) * 6, 2)) }
@@ -84,7 +85,7 @@ test "in any window a notice covers nothing that matters, moves nothing, and tak
 // A screen reader only tells of changes to a live region that was there before.
 test "whenever taps are refused, just the newest is shown and told of, for three seconds" {
   set_time_limit(480s)
-  (tab, live_region) = (open_with_seed(1000), css("[aria-live], [role=status]"))
+  (tab, live_region) = (open_page(), css("[aria-live], [role=status]"))
   tab.press("r")
   tab.press("p")
   expect tab.count(live_region) == 1

@@ -2,8 +2,9 @@
 import shading { vec2 }
 import test_tabs { BrowserTab, css, wait }
 import ../life/dice { Dice }
+import ../testing/looking { draw_frame, is_leaf }
+import ../testing/tabs { open_page }
 import ./framing { shows_whole_ring }
-import ./looking { draw_frame, is_leaf, open_field }
 
 with test_tabs
 
@@ -43,14 +44,14 @@ fn slide(tab: BrowserTab, from: F64, step: F64, order: [Int], gap: F64) {
 test "a slide with two fingers leaves the zoom as it was, whichever moves first" {
   set_time_limit(480s)
   (from, step) = each((260.0, -8.0), (60.0, 8.0))
-  tab = open_field(width: 390, height: 844)
+  tab = open_page(width: 390, height: 844)
   slide(tab, from, step, each([1, 2], [2, 1]), 80)
   expect has_zoom(tab, 1)
 }
 
 test "after a slide with two fingers the view comes back for the fox, even if they wobbled" {
   set_time_limit(480s)
-  tab = open_field(width: 390, height: 844)
+  tab = open_page(width: 390, height: 844)
 
   // The fox is thirty paces below the middle, so a zoom of a fortieth draws it a little lower.
   (gap, drawn_at) = each((80.0, fox), (82.0, fox + vec2(0, 0.75)))
@@ -72,7 +73,7 @@ fn leaves_in_view(tab: BrowserTab) -> List<Int> {
 
 test "fingers that end twice as far apart zoom in, and the view stays where they left it" {
   set_time_limit(480s)
-  tab = open_field(width: 390, height: 844)
+  tab = open_page(width: 390, height: 844)
   slide(tab, 260, -8, [1, 2], 160)
   before = leaves_in_view(tab)
   tab.press("p")
@@ -86,7 +87,7 @@ test "fingers that end twice as far apart zoom in, and the view stays where they
 
 test "small steps of the wheel in and out leave a view that follows, and steps in alone add up" {
   set_time_limit(480s)
-  (tab, canvas) = (open_field(width: 700, height: 900), css("canvas"))
+  (tab, canvas) = (open_page(width: 700, height: 900), css("canvas"))
   tab.press("2")
   tab.point_at(canvas, 600, 400)
   tab.pointer_down()
@@ -137,7 +138,7 @@ fn wander_and_return(tab: BrowserTab, edit dice: Dice) {
 
 test "fingers that end as far apart as they began leave any zoom as it was, whatever they did" {
   set_time_limit(480s)
-  tab = open_field()
+  tab = open_page()
   var dice = Dice(1)
   for _ in 0..6 {
     for doublings, zoom in [1.0, 2.0, 4.0, 6.0] {
@@ -150,7 +151,7 @@ test "fingers that end as far apart as they began leave any zoom as it was, what
 
 test "any steps of the wheel in, and the same steps out, leave nothing to zoom out of" {
   set_time_limit(480s)
-  tab = open_field()
+  tab = open_page()
   var dice = Dice(1)
   for _ in 0..20 {
     steps = List.filled_by(1 + dice.below(8), _ => F64(1 + dice.below(20)))

@@ -1,43 +1,6 @@
-// Helpers for the tests that open the page and look at its picture.
+// Helpers that read the picture, in the window that `open_page` opens unless it's told otherwise.
 import shading { Vec2, vec2 }
-import test_tabs { BrowserTab, TestColor, css, open_blank_tab, wait }
-
-// The page opens paused, since it's told to reduce motion, so it shows just `World.opening()`.
-// At this size the field fills the window's width, and a pace is eight pixels. The picture is 624
-// high, and the toolbar takes the rest.
-pub fn open_field(width: Int = 1024, height: Int = 717) -> BrowserTab {
-  tab = blank_window(width, height, is_still: true)
-  tab.visit("/")
-  wait(300ms)
-  tab
-}
-
-// The page takes its first raid's seed from the clock. A touch screen gets larger buttons.
-pub fn open_with_seed(
-  seed: u32,
-  width: Int = 1024,
-  height: Int = 717,
-  has_touch: Bool = false,
-) -> BrowserTab {
-  tab = blank_window(width, height, is_still: true)
-  if has_touch { tab.add_touch_screen() }
-  wait(Duration.from_ms(seed -% u32.wrap(Clock.now().ms())))
-  tab.visit("/")
-  wait(300ms)
-  tab
-}
-
-pub fn tallies(tab: BrowserTab) -> List<Text> { tab.texts(css(".tallies dd")) }
-
-pub fn blank_window(width: Int, height: Int, is_still: Bool) -> BrowserTab {
-  tab = open_blank_tab()
-  tab.add_gpu()
-  tab.set_gpu_drawing(false)
-  tab.resize(width, height)
-  tab.set_frame_rate(10)
-  tab.set_reduced_motion(is_still)
-  tab
-}
+import test_tabs { BrowserTab, TestColor, css, wait }
 
 // Drawing is slow without a real GPU, so a test asks for each frame that it wants to look at.
 pub fn draw_frame(tab: BrowserTab) {
