@@ -6,9 +6,10 @@ import ./life/bird { Bird }
 import ./life/dice { Dice }
 import ./life/land
 import ./page/tool { Tool }
+import ./testing/hands { finger, mouse }
 import ./testing/looking {
-  color_of, colors_in, draw_frame, hold, is_earth, is_fur, is_gold, is_leaf, is_plumage, is_warning,
-  shows_trunk, tap,
+  color_of, colors_in, draw_frame, is_earth, is_fur, is_gold, is_leaf, is_plumage, is_warning,
+  pixel_of, shows_trunk,
 }
 import ./testing/tabs { open_page, tallies, tally }
 import ./testing/worlds { run_for }
@@ -106,19 +107,19 @@ test "the fox goes where it's led, and a sentry's stare fills its ring until the
 
   // It's led to the edge of the shadow that it starts in, and then into the gold.
   (hidden, exposed) = (vec2(20, 62), vec2(21, 54))
-  hold(tab, hidden)
+  mouse.press(tab, pixel_of(hidden))
   wait(2s)
   draw_frame(tab)
   expect is_fur(color_of(tab, hidden, 0.6)) and not is_warning(color_of(tab, hidden + vec2(0, 4.2)))
-  tab.pointer_up()
-  hold(tab, exposed)
+  mouse.lift(tab)
+  mouse.press(tab, pixel_of(exposed))
   wait(800ms)
   draw_frame(tab)
   expect List
     .filled_by(24, k => vec2(20.5, 57 + F32(k) / 3))
     .any(at => is_warning(color_of(tab, at)))
 
-  tab.pointer_up()
+  mouse.lift(tab)
   wait(4s)
   draw_frame(tab)
   feeders = birds_in_the_open(World.opening()).filter(bird => bird.at.x < 45)
@@ -132,16 +133,16 @@ test "a tree and a bush stand where they're planted, until they're tapped again"
   tab.click("Tree")
   expect tab.texts(css(".hint"))
     == ["Tap to plant a dead tree, or tap one to fell it. A new tree calls a lookout."]
-  tap(tab, tree)
+  mouse.tap(tab, pixel_of(tree))
   tab.click("Bush")
-  tap(tab, bush)
+  mouse.tap(tab, pixel_of(bush))
   wait(1s)
   draw_frame(tab)
   expect shows_trunk(tab, tree) and is_leaf(color_of(tab, bush, 0.5))
 
-  tap(tab, bush)
+  mouse.tap(tab, pixel_of(bush))
   tab.click("Tree")
-  tap(tab, tree - vec2(0, 8))
+  mouse.tap(tab, pixel_of(tree - vec2(0, 8)))
   wait(200ms)
   draw_frame(tab)
   for ground in [color_of(tab, tree, 0.3), color_of(tab, bush, 0.5)] {
@@ -158,7 +159,7 @@ test "a new tree gets a lookout, whose gold opens around it and who counts in th
   world.plant_tree(at)
   tree = copy world.grove.trees[7]
   tab.click("Tree")
-  tap(tab, at)
+  mouse.tap(tab, pixel_of(at))
   wait(1s)
   draw_frame(tab)
   expect not is_plumage(color_of(tab, tree.under_perch(), tree.height() + 0.95))
@@ -187,9 +188,9 @@ test "the tallies follow the world, which starts paused for someone who wants le
   expect tallies(tab) == first
 
   tab.click("Play")
-  hold(tab, vec2(21, 46))
+  mouse.press(tab, pixel_of(vec2(21, 46)))
   wait(2500ms)
-  tab.pointer_up()
+  mouse.lift(tab)
   wait(2s)
   expect tally(tab, "At ease") == "0%"
   expect tally(tab, "Fox foiled") == "1" and tally(tab, "Feathers") == "0"
@@ -199,9 +200,9 @@ test "a tap that can't plant anything says why" {
   set_time_limit(480s)
   tab = open_page()
   tab.click("Tree")
-  tap(tab, vec2(64, -6))
+  mouse.tap(tab, pixel_of(vec2(64, -6)))
   expect tab.is_visible("That's outside the field.")
-  tap(tab, vec2(120, 22))
+  mouse.tap(tab, pixel_of(vec2(120, 22)))
   expect tab.is_visible("There's no room for it there.")
 }
 
@@ -216,10 +217,7 @@ test "the picture can be zoomed and dragged, and Show all puts it back" {
   fox = World.opening().hunt.fox.at
   tab.click("Zoom in")
   tab.click("Bush")
-  tab.point_at(css("canvas"), 100, 500)
-  tab.pointer_down()
-  tab.point_at(css("canvas"), 500, 300)
-  tab.pointer_up()
+  mouse.drag(tab, (100, 500), (500, 300))
   draw_frame(tab)
   (x, y) = (512 + (fox.x - 64) * 16 + 400, 312 + (fox.y * 0.72 - 0.6 - 23) * 16 - 200)
   expect is_fur(tab.color_at(css("canvas"), F64(x), F64(y)))
@@ -257,8 +255,7 @@ test "a pinch zooms about the point between the fingers, and plants nothing" {
 
   // Using a tool would have ended the pause, as this tap does.
   expect tab.is_visible("Play")
-  tab.finger_down(canvas, 48, 416)
-  tab.finger_up()
+  finger.tap(tab, (48, 416))
   expect tab.is_visible("Pause")
 }
 
@@ -285,7 +282,7 @@ test "one finger leads the fox, but a pinch doesn't" {
   run_for(edit world, 100ms)
   expect is_fur(color_of(tab, world.hunt.fox.at, 0.6)) and tally(tab, "Fox foiled") == "0"
 
-  tab.finger_down(canvas, 168, 393)
+  finger.press(tab, (168, 393))
   expect becomes_true(5s, () => tally(tab, "Fox foiled") == "1")
 }
 
@@ -311,7 +308,7 @@ test "a right click doesn't use the tool" {
   tab.click("Rain")
   for _ in 0..4 { tab.right_click(css("canvas")) }
   expect not tab.is_visible("The clouds are spent. Wait for a shower to pass.")
-  for _ in 0..4 { tap(tab, vec2(64, 32)) }
+  for _ in 0..4 { mouse.tap(tab, pixel_of(vec2(64, 32))) }
   expect tab.is_visible("The clouds are spent. Wait for a shower to pass.")
 }
 
@@ -324,9 +321,9 @@ fn pinch(tab: BrowserTab, edit dice: Dice) {
   wait(50ms * dice.below(4))
   tab.finger_down(canvas, x + 80, y, finger: 2)
   if dice.chance(0.5) { tab.finger_move(canvas, x + 140, y, finger: 2) }
-  for finger in if dice.chance(0.5) { [1, 2] } else { [2, 1] } {
+  for id in if dice.chance(0.5) { [1, 2] } else { [2, 1] } {
     wait(300ms * dice.below(2))
-    tab.finger_up(finger: finger)
+    tab.finger_up(finger: id)
   }
 }
 
@@ -342,7 +339,7 @@ test "no way of looking around changes the field, whichever tool is chosen" {
         0 => tab.right_click(canvas)
         1 => tab.scroll_by(canvas, 0, F64(dice.between(-200, 200)))
         2 => {
-          tab.finger_down(canvas, 500, 300)
+          finger.press(tab, (500, 300))
           tab.cancel_touch()
         }
         else => pinch(tab, edit dice)
@@ -357,10 +354,8 @@ test "no way of looking around changes the field, whichever tool is chosen" {
 test "a finger that taps or flicks leads the fox, however soon it's lifted" {
   set_time_limit(480s)
   from = each(168.0, 216.0)
-  (tab, canvas) = (open_page(), css("canvas"))
-  tab.finger_down(canvas, from, 393)
-  tab.finger_move(canvas, 168, 393)
-  tab.finger_up()
+  tab = open_page()
+  finger.drag(tab, (from, 393), (168, 393))
   expect becomes_true(5s, () => tally(tab, "Fox foiled") == "1")
 }
 
@@ -566,7 +561,7 @@ test "rain falls where it's called, and flowers come up there" {
   set_time_limit(480s)
   tab = open_page()
   tab.click("Rain")
-  tap(tab, vec2(112, 8))
+  mouse.tap(tab, pixel_of(vec2(112, 8)))
   wait(2s)
   draw_frame(tab)
   expect colors_in(tab, vec2(110, 9), 48, 2).count(color => color.b > 110) >= 4
@@ -620,7 +615,7 @@ test "a sentry's stare points at the fox, and its alarm spreads in a ring" {
   set_time_limit(480s)
   tab = open_page()
   var world = World.opening()
-  tap(tab, vec2(22, 50))
+  mouse.tap(tab, pixel_of(vec2(22, 50)))
   world.lead_fox(vec2(22, 50))
   while world.hunt.suspicion < 0.45 {
     wait(100ms)
@@ -649,7 +644,7 @@ test "the world outlasts the loss of the GPU" {
   set_time_limit(480s)
   tab = open_page()
   tab.click("Bush")
-  tap(tab, vec2(6, 50))
+  mouse.tap(tab, pixel_of(vec2(6, 50)))
   tab.lose_gpu(missing_for: 3s)
   wait(8s)
   draw_frame(tab)
@@ -686,7 +681,7 @@ test "after an alarm every head comes up, and then the flock is drawn in the air
   far_birds = birds_in_the_open(world).filter(bird => bird.at.x > 75 and bird.pose.bow > 0.9)
   expect far_birds.size >= 3 and far_birds.all(bird => not is_plumage(color_of(tab, bird.at, 1.15)))
 
-  tap(tab, vec2(22, 50))
+  mouse.tap(tab, pixel_of(vec2(22, 50)))
   world.lead_fox(vec2(22, 50))
   run_until_echo(tab, edit world, 0.4)
   alert = world.flock.birds.filter(bird => bird.activity == :startled and bird.at.x > 85)
@@ -717,13 +712,13 @@ test "with every tree felled there's no gold, until a new tree's sentry opens it
   set_time_limit(480s)
   tab = open_page()
   tab.click("Tree")
-  for tree in World.opening().grove.trees { tap(tab, tree.at) }
+  for tree in World.opening().grove.trees { mouse.tap(tab, pixel_of(tree.at)) }
   wait(1s)
   draw_frame(tab)
   expect tally(tab, "On watch") == "0"
   expect is_earth(color_of(tab, vec2(60, 8)))
 
-  tap(tab, vec2(62, 24))
+  mouse.tap(tab, pixel_of(vec2(62, 24)))
   expect becomes_true(15s, () => tally(tab, "On watch") == "1")
   draw_frame(tab)
   wait(2s)

@@ -4,7 +4,8 @@ import shading { Vec2, vec2 }
 import test_tabs { BoundingBox, BrowserTab, TestColor, css, wait }
 import ../art/picture
 import ../raid { Raid, heading_for }
-import ../testing/looking { draw_frame, is_fur, is_leaf, is_plumage, tap }
+import ../testing/hands { Pixel, mouse }
+import ../testing/looking { draw_frame, is_fur, is_leaf, is_plumage, pixel_of }
 import ../testing/tabs { blank_window, open_page, tallies, tally }
 import ../world { World }
 import ./camera { Camera }
@@ -25,7 +26,7 @@ pub fn framing_of(tab: BrowserTab) -> Framing {
   Framing { camera, window }
 }
 
-pub fn Framing.pixel_of(self, at: Vec2, height: F32 = 0) -> (F64, F64) {
+pub fn Framing.pixel_of(self, at: Vec2, height: F32 = 0) -> Pixel {
   view = @camera.view()
   share = (picture.place(at, height) - view.top_left) / view.size
   (F64(share.x) * @window.width, F64(share.y) * @window.height)
@@ -51,13 +52,6 @@ fn Framing.colors_at(self, tab: BrowserTab, at: Vec2, height: F32) -> List<TestC
   List.filled_by(9, k => tab.color_at(css("canvas"), x + F64(k % 3 - 1), y + F64(k / 3 - 1)))
 }
 
-pub fn Framing.tap(self, tab: BrowserTab, at: Vec2) {
-  (x, y) = @pixel_of(at)
-  tab.point_at(css("canvas"), x, y)
-  tab.pointer_down()
-  tab.pointer_up()
-}
-
 fn is_under_controls(tab: BrowserTab, box: BoundingBox) -> Bool {
   tab.bounding_boxes(css(".hint, .tools, .zoom button")).any(control => control.overlaps(box))
 }
@@ -67,7 +61,7 @@ fn is_under_controls(tab: BrowserTab, box: BoundingBox) -> Bool {
 // A pounce or an alarm on the way sends the fox running, and then it has to be led again.
 fn lead_fox(tab: BrowserTab, framing: Framing, to: Vec2) {
   before = (tally(tab, "Fox foiled"), tally(tab, "Feathers"))
-  framing.tap(tab, to)
+  mouse.tap(tab, framing.pixel_of(to))
   wait(15s)
   if (tally(tab, "Fox foiled"), tally(tab, "Feathers")) != before { lead_fox(tab, framing, to) }
 }
@@ -98,7 +92,7 @@ test "on a phone that's held sideways, a tap clears the bush that's in the near 
   tab.click("Bush")
   draw_frame(tab)
   expect framing.colors_at(tab, bush, 0.5).all(is_leaf)
-  framing.tap(tab, bush)
+  mouse.tap(tab, framing.pixel_of(bush))
   draw_frame(tab)
   expect not framing.colors_at(tab, bush, 0.5).any(is_leaf)
   expect tab.attribute("Bush", "aria-pressed") == "true"
@@ -129,7 +123,7 @@ test "zoomed out, no control covers the field or the fox, in any window and with
     }
 
     expect not tab.is_visible("That's outside the field.")
-    framing.tap(tab, vec2(64, 80.5))
+    mouse.tap(tab, framing.pixel_of(vec2(64, 80.5)))
     expect tab.is_visible("That's outside the field.")
     tab.click("Pause")
     wait(4s)
@@ -248,7 +242,7 @@ test "the field's edge stands out by day and by night, in a raid and out of one"
   check_edges(tab)
   tab.resize(1024, 717)
   tab.press("r")
-  tap(tab, vec2(27, 68))
+  mouse.tap(tab, pixel_of(vec2(27, 68)))
   wait(195s)
   tab.press("p")
   check_edges(tab)

@@ -2,31 +2,15 @@
 import shading { Vec2, vec2 }
 import test_tabs { BrowserTab, css, wait }
 import ../life/dice { Dice }
+import ../testing/hands { Hand, finger, mouse }
 import ../testing/looking {
-  color_of, colors_in, draw_frame, hold, is_leaf, is_plumage, shows_trunk, tap,
+  color_of, colors_in, draw_frame, is_leaf, is_plumage, pixel_of, shows_trunk,
 }
 import ../testing/tabs { open_page, tallies, tally }
 import ./framing { Framing, framing_of }
 import ./tool { Tool }
 
 with test_tabs
-
-type Hand = mouse | finger
-
-fn Hand.press(self, tab: BrowserTab, pixel: (F64, F64)) {
-  if self == :finger { return tab.finger_down(css("canvas"), pixel.0, pixel.1) }
-  tab.point_at(css("canvas"), pixel.0, pixel.1)
-  tab.pointer_down()
-}
-
-fn Hand.move(self, tab: BrowserTab, pixel: (F64, F64)) {
-  if self == :finger { return tab.finger_move(css("canvas"), pixel.0, pixel.1) }
-  tab.point_at(css("canvas"), pixel.0, pixel.1)
-}
-
-fn Hand.lift(self, tab: BrowserTab) {
-  if self == :finger { tab.finger_up() } else { tab.pointer_up() }
-}
 
 // However the view has moved, this gives the one that `color_of` expects.
 fn show_whole_field(tab: BrowserTab) {
@@ -67,11 +51,11 @@ test "in a narrow window a click sends the fox to the bush, however long it last
   // In this seed's raid, the fox meets no feeder on its way to the bush.
   tab = open_page(width: 700, height: 900, raid_seed: 1003, frame_rate: 30)
   tab.press(if is_raid { "r" } else { "p" })
-  Hand.mouse.press(tab, (146, 564))
+  mouse.press(tab, (146, 564))
   wait(lasting / 2)
-  Hand.mouse.move(tab, (146 + wobble, 564 - wobble))
+  mouse.move(tab, (146 + wobble, 564 - wobble))
   wait(lasting / 2)
-  Hand.mouse.lift(tab)
+  mouse.lift(tab)
   wait(4s - lasting)
   expect is_fox_at(tab, bush)
 }
@@ -80,9 +64,9 @@ test "on a phone a finger sends the fox to the bush, however long it stays" {
   set_time_limit(480s)
   tab = open_page(width: 390, height: 844, frame_rate: 30)
   tab.press("p")
-  Hand.finger.press(tab, framing_of(tab).pixel_of(bush))
+  finger.press(tab, framing_of(tab).pixel_of(bush))
   wait(each(100ms, 350ms, 1s))
-  Hand.finger.lift(tab)
+  finger.lift(tab)
   wait(3s)
   expect is_fox_at(tab, bush)
 }
@@ -94,9 +78,9 @@ test "zoomed in, an ordinary click sends the fox where an instant one does" {
   var framing = framing_of(tab)
   tab.press("+")
   framing.camera.zoom_by(2)
-  Hand.mouse.press(tab, framing.pixel_of(bush))
+  mouse.press(tab, framing.pixel_of(bush))
   wait(each(0ms, 120ms))
-  Hand.mouse.lift(tab)
+  mouse.lift(tab)
   wait(4s)
   expect is_fox_at(tab, bush)
 }
@@ -107,12 +91,11 @@ test "while the view drifts, a slow press plants a bush where it went down" {
   (tab, open_ground) = (open_page(width: 700, height: 900, frame_rate: 30), vec2(60, 68))
   tab.press("p")
   framing = framing_of(tab)
-  Hand.mouse.press(tab, framing.pixel_of(vec2(22, 68)))
-  Hand.mouse.lift(tab)
+  mouse.tap(tab, framing.pixel_of(vec2(22, 68)))
   tab.press("3")
-  Hand.mouse.press(tab, framing.pixel_of(open_ground))
+  mouse.press(tab, framing.pixel_of(open_ground))
   wait(500ms)
-  Hand.mouse.lift(tab)
+  mouse.lift(tab)
   wait(1s)
   show_whole_field(tab)
   expect is_leaf(color_of(tab, open_ground, 0.5))
@@ -121,7 +104,7 @@ test "while the view drifts, a slow press plants a bush where it went down" {
 // The view slides until the field's left edge is at the window's, and a pace is then 10.35 pixels.
 test "a dragged press leads the fox to the ground that's under the pointer, as the view slides" {
   set_time_limit(480s)
-  (tab, hand) = (open_page(width: 700, height: 900, frame_rate: 30), each(Hand.mouse, Hand.finger))
+  (tab, hand) = (open_page(width: 700, height: 900, frame_rate: 30), each(mouse, finger))
   tab.press("p")
   (_, row) = framing_of(tab).pixel_of(vec2(0, 70))
   hand.press(tab, (280, row))
@@ -136,9 +119,7 @@ test "a drag that's let go before the next frame still leads the fox" {
   tab = open_page(width: 700, height: 900, frame_rate: 30)
   tab.press("p")
   framing = framing_of(tab)
-  Hand.mouse.press(tab, framing.pixel_of(vec2(34, 70)))
-  Hand.mouse.move(tab, framing.pixel_of(vec2(24, 70)))
-  Hand.mouse.lift(tab)
+  mouse.drag(tab, framing.pixel_of(vec2(34, 70)), framing.pixel_of(vec2(24, 70)))
   wait(3s)
   expect is_fox_at(tab, vec2(24, 70))
 }
@@ -171,9 +152,7 @@ fn look_at(tab: BrowserTab, at: Vec2, edit dice: Dice) -> Framing {
     across: F32 = if x < 10 { 150 } else if x > F64(width) - 10 { -150 } else { 0 }
     down: F32 = if y < 10 { 150 } else if y > bottom - 10 { -150 } else { 0 }
     if across == 0 and down == 0 { return framing }
-    Hand.mouse.press(tab, (160, 160))
-    Hand.mouse.move(tab, (160 + F64(across), 160 + F64(down)))
-    Hand.mouse.lift(tab)
+    mouse.drag(tab, (160, 160), (160 + F64(across), 160 + F64(down)))
     framing.camera.drag(Vec2.zero(), vec2(across, down), 1)
   }
 }
@@ -237,11 +216,11 @@ test "choosing a tool while leading the fox plants nothing and costs nothing" {
   set_time_limit(480s)
   tab = open_page()
   tab.press("r")
-  hold(tab, vec2(22, 68))
+  mouse.press(tab, pixel_of(vec2(22, 68)))
   wait(2s)
   tab.press(each("2", "3", "4"))
   wait(1s)
-  tab.pointer_up()
+  mouse.lift(tab)
   expect tally(tab, "Uses left") == "3"
 }
 
@@ -252,11 +231,11 @@ test "a press that began with Tree plants one, unless another tool is chosen bef
   tab = open_page()
   tab.press("r")
   tab.press("2")
-  hold(tab, vec2(30, 18))
+  mouse.press(tab, pixel_of(vec2(30, 18)))
   wait(2s)
   for key in keys { tab.press(key) }
   wait(1s)
-  tab.pointer_up()
+  mouse.lift(tab)
   expect tally(tab, "Uses left") == uses_left
 }
 
@@ -264,14 +243,14 @@ test "letting go doesn't undo a pause, though a new click ends it" {
   set_time_limit(480s)
   tab = open_page()
   tab.press(each("r", "p"))
-  hold(tab, vec2(22, 68))
+  mouse.press(tab, pixel_of(vec2(22, 68)))
   wait(2s)
   tab.press("p")
   before = tallies(tab)
-  tab.pointer_up()
+  mouse.lift(tab)
   wait(1m)
   expect tab.is_visible("Play") and tallies(tab) == before
-  tap(tab, vec2(22, 68))
+  mouse.tap(tab, pixel_of(vec2(22, 68)))
   expect tab.is_visible("Pause")
 }
 
@@ -336,7 +315,7 @@ test "a pause that comes just after a finger goes down isn't ended when that fin
   set_time_limit(480s)
   tab = open_page()
   tab.press("r")
-  Hand.finger.press(tab, (176, 520))
+  finger.press(tab, (176, 520))
   wait(100ms)
   tab.press("p")
   wait(1s)

@@ -5,8 +5,9 @@ import test_tabs { BrowserTab, TestColor, becomes_true, css, wait }
 import ../life/fox { Fox }
 import ../life/grove { Tree }
 import ../raid { heading_for, hold_for_a_moment }
+import ../testing/hands { mouse }
 import ../testing/looking {
-  color_of, colors_in, draw_frame, hold, is_fur, is_gold, is_leaf, is_plumage, shows_trunk, tap,
+  color_of, colors_in, draw_frame, is_fur, is_gold, is_leaf, is_plumage, pixel_of, shows_trunk,
 }
 import ../testing/tabs { hint_of, open_page, tallies, tally }
 import ../world { World }
@@ -26,9 +27,9 @@ test "a raid has a fresh field and its own counts, and leaving it gives the view
   tab = open_page()
   (tree, bush) = (vec2(122, 58), vec2(120, 22))
   tab.click("Tree")
-  tap(tab, tree)
+  mouse.tap(tab, pixel_of(tree))
   tab.click("Bush")
-  tap(tab, bush)
+  mouse.tap(tab, pixel_of(bush))
   wait(60s)
   tab.click("Pause")
   (own_picture, own_tallies) = (picture_of(tab), tallies(tab))
@@ -42,7 +43,7 @@ test "a raid has a fresh field and its own counts, and leaving it gives the view
   expect not shows_trunk(tab, tree) and is_leaf(color_of(tab, bush, 0.5))
   expect is_fur(color_of(tab, vec2(27, 63), 0.6))
 
-  tap(tab, vec2(22, 46))
+  mouse.tap(tab, pixel_of(vec2(22, 46)))
   expect becomes_true(10s, () => tally(tab, "Alarms") == "1/3")
   expect hint_of(tab) == "The fox is running for cover. Lead it again once it stops."
   tab.click("Leave")
@@ -99,7 +100,7 @@ test "a refused tap in a raid says why, and costs no use and no time" {
     ("Rain", vec2(64, -6), "That's outside the field."),
   ] {
     tab.click(tool)
-    tap(tab, at)
+    mouse.tap(tab, pixel_of(at))
     expect tab.is_visible(reason)
     wait(4s)
     expect tallies(tab) == fresh_counts
@@ -112,18 +113,18 @@ test "a refused tap in a raid says why, and costs no use and no time" {
   ] {
     tab.click(tool)
     expect hint_of(tab).starts_with("Tap to spend a use")
-    tap(tab, at)
+    mouse.tap(tab, pixel_of(at))
     expect tally(tab, "Uses left") == left
   }
 
   tab.click("Bush")
-  tap(tab, vec2(90, 10))
+  mouse.tap(tab, pixel_of(vec2(90, 10)))
   expect tab.is_visible("This raid's three uses are spent.")
   expect hint_of(tab) == "No uses are left. Choose Fox, and lead it."
   notice = tab.bounding_box(css(".notice"))
   expect not notice.overlaps(tab.bounding_box(css(".tools")))
   tab.click("Fox")
-  tap(tab, vec2(22, 68))
+  mouse.tap(tab, pixel_of(vec2(22, 68)))
   wait(2s)
   draw_frame(tab)
   expect is_fur(color_of(tab, vec2(22, 68), 0.6)) and is_leaf(color_of(tab, vec2(20, 50), 0.5))
@@ -137,7 +138,7 @@ test "in a raid the Tree tool says that a new tree calls a lookout, and one come
   tab.click("Raid")
   tab.click("Tree")
   expect hint_of(tab) == "Tap to spend a use on a dead tree. A new tree calls a lookout."
-  tap(tab, tree.at)
+  mouse.tap(tab, pixel_of(tree.at))
   wait(8s)
   draw_frame(tab)
   expect is_plumage(color_of(tab, tree.under_perch(), tree.height() + 0.95))
@@ -160,10 +161,10 @@ test "a press that began in a raid does nothing to the viewer's own field" {
   tab = open_page()
   tab.press(each("1", "2"))
   tab.press("r")
-  hold(tab, vec2(22, 46))
+  mouse.press(tab, pixel_of(vec2(22, 46)))
   tab.key_down("up")
   tab.press("l")
-  tab.pointer_up()
+  mouse.lift(tab)
   expect tab.is_visible("Play")
   tab.press("p")
   wait(5s)
@@ -231,7 +232,7 @@ test "a raid is won by keys alone, and then nothing changes until the viewer lea
   last_picture = picture_of(tab)
   for key in ["1", "2", "3", "4"] {
     tab.press(key)
-    tap(tab, vec2(30, 18))
+    mouse.tap(tab, pixel_of(vec2(30, 18)))
     tab.press("shift+up")
     tab.press("e")
     tab.key_down("up")
@@ -250,7 +251,7 @@ test "a raid that reaches five minutes is lost on time" {
   set_time_limit(480s)
   tab = open_page()
   tab.click("Raid")
-  tap(tab, vec2(12, 62))
+  mouse.tap(tab, pixel_of(vec2(12, 62)))
   wait(299s)
   expect tally(tab, "Time left") == "0:01" and tab.count(css(".raid-card")) == 0
   wait(1s)

@@ -2,7 +2,8 @@
 import shading { vec2 }
 import test_tabs { BrowserTab, css, wait }
 import ../life/dice { Dice }
-import ../testing/looking { draw_frame, is_plumage, tap }
+import ../testing/hands { mouse }
+import ../testing/looking { draw_frame, is_plumage, pixel_of }
 import ../testing/tabs { open_page, tally }
 import ./framing { Framing, framing_of, windows }
 
@@ -29,17 +30,17 @@ test "refusals in a raid show one at a time, clear of the field, and the next ta
   tab.click("Raid")
   tab.click("Tree")
   for _ in 0..3 {
-    framing.tap(tab, vec2(60, -4))
+    mouse.tap(tab, framing.pixel_of(vec2(60, -4)))
     wait(300ms)
   }
 
   expect shows_only(tab, "That's outside the field.")
-  framing.tap(tab, vec2(43, 45))
+  mouse.tap(tab, framing.pixel_of(vec2(43, 45)))
   expect shows_only(tab, "No tree can be felled in a raid.")
   expect framing_of(tab) == framing and not is_notice_in_the_way(tab, framing)
 
   tab.click("Fox")
-  framing.tap(tab, vec2(30, 69))
+  mouse.tap(tab, framing.pixel_of(vec2(30, 69)))
 
   // That's on the gold, and an alarm would take away the ring that marks where the fox was sent.
   tab.press("p")
@@ -62,7 +63,7 @@ test "in any window a notice covers nothing that matters, moves nothing, and tak
   tab = open_page(has_touch: has_touch)
   if is_raid { tab.press("r") }
   tab.press("2")
-  for k in 0..9 { tap(tab, vec2(20 + F32(k) * 6, 2)) }
+  for k in 0..9 { mouse.tap(tab, pixel_of(vec2(20 + F32(k) * 6, 2))) }
   tab.press("p")
   tab.set_frame_rate(1)
   for (width, height) in windows() {
@@ -70,7 +71,7 @@ test "in any window a notice covers nothing that matters, moves nothing, and tak
     wait(3s)
     framing = framing_of(tab)
     expect tab.count(css(notice)) == 0
-    framing.tap(tab, vec2(60, 79))
+    mouse.tap(tab, framing.pixel_of(vec2(60, 79)))
     if not is_raid { tab.press("p") }
     expect shows_only(tab, if is_raid { "three uses are spent" } else { "can't take any more" })
     box = tab.bounding_box(css(notice))
@@ -78,7 +79,7 @@ test "in any window a notice covers nothing that matters, moves nothing, and tak
     expect not is_notice_in_the_way(tab, framing)
 
     // This fails unless a tap there would reach the canvas.
-    tab.point_at(css("canvas"), box.x + box.width / 2, box.y + box.height / 2)
+    mouse.move(tab, (box.x + box.width / 2, box.y + box.height / 2))
   }
 }
 
@@ -97,7 +98,7 @@ test "whenever taps are refused, just the newest is shown and told of, for three
       ("Rain", vec2(64, -6), "That's outside the field."),
     ][dice.below(3)]
     tab.click(tool)
-    tap(tab, at)
+    mouse.tap(tab, pixel_of(at))
     expect shows_only(tab, reason) and tab.has_text(live_region, reason)
     pause = 400ms * dice.below(10)
     wait(pause)

@@ -2,6 +2,7 @@
 import shading { vec2 }
 import test_tabs { BrowserTab, css, wait }
 import ../life/dice { Dice }
+import ../testing/hands { Pixel, mouse }
 import ../testing/looking { draw_frame, is_leaf }
 import ../testing/tabs { open_page }
 import ./framing { shows_whole_ring }
@@ -27,18 +28,18 @@ fn has_zoom(tab: BrowserTab, zoom: F64) -> Bool {
 // Two fingers go down 80 pixels apart and slide 200, taking turns. They end `gap` apart.
 fn slide(tab: BrowserTab, from: F64, step: F64, order: [Int], gap: F64) {
   canvas = css("canvas")
-  for finger in [1, 2] {
-    tab.finger_down(canvas, from + F64(finger - 1) * 80, 400, finger: finger)
+  for id in [1, 2] {
+    tab.finger_down(canvas, from + F64(id - 1) * 80, 400, finger: id)
   }
 
   for k in 1..=25 {
-    for finger in order {
-      tab.finger_move(canvas, from + F64(finger - 1) * 80 + F64(k) * step, 400, finger: finger)
+    for id in order {
+      tab.finger_move(canvas, from + F64(id - 1) * 80 + F64(k) * step, 400, finger: id)
     }
   }
 
   tab.finger_move(canvas, from + 25 * step + gap, 400, finger: 2)
-  for finger in order { tab.finger_up(finger: finger) }
+  for id in order { tab.finger_up(finger: id) }
 }
 
 test "a slide with two fingers leaves the zoom as it was, whichever moves first" {
@@ -89,10 +90,7 @@ test "small steps of the wheel in and out leave a view that follows, and steps i
   set_time_limit(480s)
   (tab, canvas) = (open_page(width: 700, height: 900), css("canvas"))
   tab.press("2")
-  tab.point_at(canvas, 600, 400)
-  tab.pointer_down()
-  tab.point_at(canvas, 200, 400)
-  tab.pointer_up()
+  mouse.drag(tab, (600, 400), (200, 400))
   for step in [-4.0, 4.0] {
     for _ in 0..5 { tab.scroll_by(canvas, 0, step) }
   }
@@ -106,9 +104,7 @@ test "small steps of the wheel in and out leave a view that follows, and steps i
   expect has_zoom(tab, 1.492)
 }
 
-fn somewhere(edit dice: Dice) -> (F64, F64) {
-  (F64(200 + dice.below(500)), F64(150 + dice.below(300)))
-}
+fn somewhere(edit dice: Dice) -> Pixel { (F64(200 + dice.below(500)), F64(150 + dice.below(300))) }
 
 // The first finger may have begun to slide as the others land. They wander, and may even meet, and
 // then they take up their first pattern somewhere else.

@@ -1,6 +1,7 @@
 // Helpers that read the picture, in the window that `open_page` opens unless it's told otherwise.
 import shading { Vec2, vec2 }
 import test_tabs { BrowserTab, TestColor, css, wait }
+import ./hands { Pixel }
 
 // Drawing is slow without a real GPU, so a test asks for each frame that it wants to look at.
 pub fn draw_frame(tab: BrowserTab) {
@@ -10,7 +11,7 @@ pub fn draw_frame(tab: BrowserTab) {
 }
 
 // This is worked out by hand, so that it doesn't share a mistake with the camera.
-fn pixel_of(at: Vec2, height: F32) -> (F64, F64) {
+pub fn pixel_of(at: Vec2, height: F32 = 0) -> Pixel {
   (F64(at.x * 8), F64((at.y * 0.72 - height + 16) * 8))
 }
 
@@ -25,17 +26,6 @@ pub fn colors_in(tab: BrowserTab, corner: Vec2, columns: Size, rows: Size) -> Li
     columns * rows,
     k => color_of(tab, corner + vec2(F32(k % columns), F32(k / columns) / 0.72) / 8),
   )
-}
-
-pub fn hold(tab: BrowserTab, at: Vec2) {
-  (x, y) = pixel_of(at, 0)
-  tab.point_at(css("canvas"), x, y)
-  tab.pointer_down()
-}
-
-pub fn tap(tab: BrowserTab, at: Vec2) {
-  hold(tab, at)
-  tab.pointer_up()
 }
 
 pub fn is_earth(color: TestColor) -> Bool { color.r > 110 and color.r > color.g * 2 }
