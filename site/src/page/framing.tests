@@ -1,56 +1,15 @@
-// Where the picture lies in windows of many sizes, and what the controls cover. A camera of the
-// test's own says where to look, and the page's pixels and taps then have to agree with it.
+// Where the picture lies in windows of many sizes, and what the controls cover.
 import shading { Vec2, vec2 }
-import test_tabs { BoundingBox, BrowserTab, TestColor, css, wait }
-import ../art/picture
-import ../raid { Raid, heading_for }
-import ../testing/hands { Pixel, mouse }
+import test_tabs { BoundingBox, BrowserTab, css, wait }
+import ../testing/hands { mouse }
 import ../testing/looking { draw_frame, is_fur, is_leaf, is_plumage, pixel_of }
+import ../testing/player { lose_raid }
 import ../testing/tabs { blank_window, open_page, tallies, tally }
+import ../testing/windows { Framing, framing_of, shows_whole_ring, windows }
 import ../world { World }
-import ./camera { Camera }
-import ./raiding { play }
 import ./tool { Tool }
 
 with test_tabs
-
-pub data Framing { camera: Camera, window: BoundingBox }
-
-// This is how the page opens, with the fox in its starting place.
-pub fn framing_of(tab: BrowserTab) -> Framing {
-  window = tab.bounding_box(css("canvas"))
-  var camera = Camera()
-  toolbar = tab.bounding_box(css(".toolbar"))
-  camera.resize(vec2(F32(window.width), F32(window.height)), F32(toolbar.height))
-  camera.track_fox(vec2(27, 63))
-  Framing { camera, window }
-}
-
-pub fn Framing.pixel_of(self, at: Vec2, height: F32 = 0) -> Pixel {
-  view = @camera.view()
-  share = (picture.place(at, height) - view.top_left) / view.size
-  (F64(share.x) * @window.width, F64(share.y) * @window.height)
-}
-
-// The box around some ground, and around the ring of a fox that stands anywhere on it. The ring
-// reaches 4.7 paces when it's full, and the fox is inside it.
-pub fn Framing.box_around(self, from: Vec2, to: Vec2) -> BoundingBox {
-  ((left, top), (right, bottom)) = (@pixel_of(from - 4.7), @pixel_of(to + 4.7))
-  BoundingBox { x: left, y: top, width: right - left, height: bottom - top }
-}
-
-pub fn Framing.holds(self, box: BoundingBox) -> Bool {
-  box.x >= 0
-    and box.y >= 0
-    and box.x + box.width <= @window.width
-    and box.y + box.height <= @window.height
-}
-
-// The pixel that's drawn there, and its neighbors, since a fox may be only three pixels thick.
-fn Framing.colors_at(self, tab: BrowserTab, at: Vec2, height: F32) -> List<TestColor> {
-  (x, y) = @pixel_of(at, height)
-  List.filled_by(9, k => tab.color_at(css("canvas"), x + F64(k % 3 - 1), y + F64(k / 3 - 1)))
-}
 
 fn is_under_controls(tab: BrowserTab, box: BoundingBox) -> Bool {
   tab.bounding_boxes(css(".hint, .tools, .zoom button")).any(control => control.overlaps(box))
@@ -98,14 +57,6 @@ test "on a phone that's held sideways, a tap clears the bush that's in the near 
   expect tab.attribute("Bush", "aria-pressed") == "true"
 }
 
-// The sizes are the least that's promised, those on each side of where the styles change or a hint
-// wraps, and some large ones.
-pub fn windows() -> List<(Int, Int)> {
-  upright = [320, 390, 450, 500, 576, 577, 700].flat_map(width => [(width, 568), (width, 844)])
-  upright
-    + [844, 961, 1280, 2560].flat_map(width => [390, 513, 780, 1440].map(height => (width, height)))
-}
-
 // The tap shows that the page's field ends where the test's does.
 test "zoomed out, no control covers the field or the fox, in any window and with any hint" {
   set_time_limit(1200s)
@@ -115,7 +66,7 @@ test "zoomed out, no control covers the field or the fox, in any window and with
     tab.resize(width, height)
     wait(1s)
     framing = framing_of(tab)
-    field = framing.box_around(vec2(0.5, 0.5), vec2(127.5, 79.5))
+    field = framing.field_box()
     for tool in Tool.all {
       tab.click(tool.label)
       expect not is_under_controls(tab, field)
@@ -152,20 +103,13 @@ test "a raid's counts and controls fit any window, and leave the field where it 
   tab.click("Pause")
   for k, (width, height) in windows() {
     tab.resize(width, height)
-    field = framings[k].box_around(vec2(0.5, 0.5), vec2(127.5, 79.5))
+    field = framings[k].field_box()
     expect framings[k].holds_all(tab, ".tallies dt, .tallies dd, .tools button")
     for key in ["1", "2", "3", "4"] {
       tab.press(key)
       expect not is_under_controls(tab, field) and framing_of(tab) == framings[k]
     }
   }
-}
-
-// The fox runs straight at the birds, in the page's first raid.
-fn lose_raid(tab: BrowserTab) {
-  var raid = Raid(1000)
-  play(tab, edit raid, now => heading_for(now.world, false))
-  expect tab.texts(css(".raid-card h2")) == ["Raid lost: the third alarm"]
 }
 
 test "a raid's card fits any window, and takes the tools' place without moving the field" {
@@ -178,7 +122,7 @@ test "a raid's card fits any window, and takes the tools' place without moving t
     tab.resize(width, height)
     card = tab.bounding_box(css(".raid-card"))
     expect framing_of(tab) == framings[k] and framings[k].holds(card)
-    expect not card.overlaps(framings[k].box_around(vec2(0.5, 0.5), vec2(127.5, 79.5)))
+    expect not card.overlaps(framings[k].field_box())
     for part in tab.bounding_boxes(css(".raid-card :is(h2, p, button)")) {
       expect part.x > card.x and part.x + part.width < card.x + card.width
       expect part.y > card.y and part.y + part.height < card.y + card.height
@@ -300,18 +244,6 @@ test "a turn of the wheel while the page waits for its GPU doesn't open it on so
   wait(3s)
   draw_frame(tab)
   check_opening(tab)
-}
-
-// This looks for fur along the row where a fox is lying, so it doesn't matter how the view has
-// slid sideways. A seed on the gold may be the color of fur, so one or two pixels aren't enough.
-pub fn shows_whole_ring(tab: BrowserTab, fox: Vec2) -> Bool {
-  draw_frame(tab)
-  framing = framing_of(tab)
-  (row, radius) = (framing.pixel_of(fox, 0.6).1, framing.box_around(fox, fox).width / 2)
-  fur = List
-    .filled_by(framing.window.width.to_int_clamped(0, 2000) / 2, k => F64(k * 2))
-    .filter(x => is_fur(tab.color_at(css("canvas"), x, row)))
-  fur.size >= 3 and radius <= fur.sum() / F64(fur.size) <= framing.window.width - radius
 }
 
 // The fox rests for forty seconds, while the flock works its way to the right.

@@ -7,7 +7,7 @@ import ../testing/looking {
   color_of, colors_in, draw_frame, is_leaf, is_plumage, pixel_of, shows_trunk,
 }
 import ../testing/tabs { open_page, tallies, tally }
-import ./framing { Framing, framing_of }
+import ../testing/windows { Framing, framing_of }
 import ./tool { Tool }
 
 with test_tabs

@@ -4,11 +4,11 @@ import shading { Vec2, vec2 }
 import test_tabs { BrowserTab, TestColor, becomes_true, css, wait }
 import ../life/fox { Fox }
 import ../life/grove { Tree }
-import ../raid { heading_for, hold_for_a_moment }
 import ../testing/hands { mouse }
 import ../testing/looking {
   color_of, colors_in, draw_frame, is_fur, is_gold, is_leaf, is_plumage, pixel_of, shows_trunk,
 }
+import ../testing/player { heading_for, play, play_until_carrying }
 import ../testing/tabs { hint_of, open_page, tallies, tally }
 import ../world { World }
 
@@ -174,40 +174,6 @@ test "a press that began in a raid does nothing to the viewer's own field" {
 
 // ## The card
 
-fn arrows_for(heading: Vec2) -> List<Text> {
-  var keys = List<Text>()
-  if heading.x != 0 {
-    keys.push(if heading.x < 0 { "left" } else { "right" })
-  }
-
-  if heading.y != 0 {
-    keys.push(if heading.y < 0 { "up" } else { "down" })
-  }
-
-  keys
-}
-
-// Holds the same arrows in the page and in the test's own raid, for as long as `steer` chooses any.
-pub fn play(tab: BrowserTab, edit raid: Raid, steer: fn(Raid) -> Vec2?) {
-  var held = List<Text>()
-  while not raid.is_over() and steer(raid) is some(heading) {
-    keys = arrows_for(heading)
-    for key in held.filter(key => not keys.has(key)) { tab.key_up(key) }
-    for key in keys.filter(key => not held.has(key)) { tab.key_down(key) }
-    held = keys
-    wait(300ms)
-    hold_for_a_moment(edit raid, heading)
-  }
-
-  for key in held { tab.key_up(key) }
-}
-
-fn play_until_carrying(tab: BrowserTab, edit raid: Raid, is_carrying: Bool) {
-  play(tab, edit raid, now => {
-    if now.world.hunt.is_carrying() == is_carrying { none } else { heading_for(now.world, true) }
-  })
-}
-
 fn card_of(tab: BrowserTab) -> List<Text> { tab.texts(css(".raid-card :is(h2, p, button)")) }
 
 test "a raid is won by keys alone, and then nothing changes until the viewer leaves its card" {
@@ -216,12 +182,7 @@ test "a raid is won by keys alone, and then nothing changes until the viewer lea
   own_tallies = tallies(tab)
   var raid = Raid(1100)
   tab.press("r")
-  play(tab, edit raid, now => if now.world.hunt.is_carrying() {
-    none
-  } else {
-    heading_for(now.world, true)
-  })
-
+  play_until_carrying(tab, edit raid)
   expect hint_of(tab) == "Carry the feather home to the den. An alarm would lose it."
   expect tally(tab, "Feathers home") == "0/3" and tab.count(css(".raid-card")) == 0
   play(tab, edit raid, now => heading_for(now.world, true))
@@ -290,21 +251,11 @@ test "a raid's den is a burrow, and a feather shows in the fox's mouth and then 
   expect feathers_on_den(tab) == [false, false, false] and shows_burrow(tab)
   expect not shows_prize(tab, raid.world.hunt.fox)
   tab.press("p")
-  play(tab, edit raid, now => if now.world.hunt.is_carrying() {
-    none
-  } else {
-    heading_for(now.world, true)
-  })
-
+  play_until_carrying(tab, edit raid)
   tab.press("p")
   expect shows_prize(tab, raid.world.hunt.fox) and feathers_on_den(tab) == [false, false, false]
   tab.press("p")
-  play(tab, edit raid, now => if now.world.hunt.is_carrying() {
-    heading_for(now.world, true)
-  } else {
-    none
-  })
-
+  play_until_carrying(tab, edit raid, is_carrying: false)
   tab.press("p")
   expect feathers_on_den(tab) == [true, false, false] and tally(tab, "Feathers home") == "1/3"
   expect not shows_prize(tab, raid.world.hunt.fox)
@@ -325,7 +276,7 @@ test "on a small phone, the way home is shown while the fox has a feather and th
   expect tab.count(signpost) == 0
 
   tab.press("p")
-  play_until_carrying(tab, edit raid, true)
+  play_until_carrying(tab, edit raid)
   tab.press("p")
   for _ in 0..40 { tab.press("shift+right") }
   wait(100ms)
@@ -379,7 +330,7 @@ test "the ground is faintly marked just where a feeder near the fox can see it, 
   var raid = Raid(1100)
   tab.press("r")
   for is_carrying in [true, false, true, false, true] {
-    play_until_carrying(tab, edit raid, is_carrying)
+    play_until_carrying(tab, edit raid, is_carrying: is_carrying)
   }
 
   tab.press("p")

@@ -5,7 +5,7 @@ import ../life/dice { Dice }
 import ../testing/hands { mouse }
 import ../testing/looking { draw_frame, is_plumage, pixel_of }
 import ../testing/tabs { open_page, tally }
-import ./framing { Framing, framing_of, windows }
+import ../testing/windows { Framing, framing_of, windows }
 
 with test_tabs
 
@@ -15,10 +15,9 @@ fn shows_only(tab: BrowserTab, reason: Str) -> Bool {
   tab.count(css(notice)) == 1 and tab.has_text(css(notice), reason)
 }
 
-// The field's box takes in the ring of a fox that's anywhere on it.
 fn is_notice_in_the_way(tab: BrowserTab, framing: Framing) -> Bool {
   box = tab.bounding_box(css(notice))
-  box.overlaps(framing.box_around(vec2(0.5, 0.5), vec2(127.5, 79.5)))
+  box.overlaps(framing.field_box())
     or tab.bounding_boxes(css(".tools, .zoom button, .tallies")).any(other => other.overlaps(box))
 }
 

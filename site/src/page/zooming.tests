@@ -5,7 +5,7 @@ import ../life/dice { Dice }
 import ../testing/hands { Pixel, mouse }
 import ../testing/looking { draw_frame, is_leaf }
 import ../testing/tabs { open_page }
-import ./framing { shows_whole_ring }
+import ../testing/windows { shows_whole_ring }
 
 with test_tabs
 
