@@ -4,7 +4,7 @@ import test_tabs { BoundingBox, BrowserTab, css, wait }
 import ../testing/hands { mouse }
 import ../testing/looking { draw_frame, is_fur, is_leaf, is_plumage, pixel_of }
 import ../testing/player { lose_raid }
-import ../testing/tabs { blank_window, open_page, tallies, tally }
+import ../testing/tabs { blank_window, open_page, tally }
 import ../testing/windows { Framing, framing_of, shows_whole_ring, windows }
 import ../world { World }
 import ./tool { Tool }
@@ -86,6 +86,14 @@ fn Framing.holds_all(self, tab: BrowserTab, selector: Str) -> Bool {
   not boxes.is_empty() and boxes.all(box => @holds(box))
 }
 
+test "the controls fit a phone" {
+  set_time_limit(480s)
+  tab = open_page(width: 360, height: 740)
+  for box in tab.bounding_boxes(css(".tools, .hint, .tallies, h1")) {
+    expect box.x >= 0 and box.x + box.width <= 360
+  }
+}
+
 fn framings_of(tab: BrowserTab) -> List<Framing> {
   windows().map(((width, height)) => {
     tab.resize(width, height)
@@ -128,21 +136,6 @@ test "a raid's card fits any window, and takes the tools' place without moving t
       expect part.y > card.y and part.y + part.height < card.y + card.height
     }
   }
-}
-
-test "a raid is started, started again from its card, and left, by taps or by keys alone" {
-  set_time_limit(480s)
-  (width, height) = each((320, 568), (844, 390), (1280, 780))
-  by_touch = each(true, false)
-  tab = open_page(width: width, height: height, has_touch: by_touch)
-  own_tallies = tallies(tab)
-  if by_touch { tab.tap("Raid") } else { tab.press("r") }
-  lose_raid(tab)
-  expect tally(tab, "Alarms") == "3/3" and tab.is_focused("Raid again")
-  if by_touch { tab.tap("Raid again") } else { tab.press("enter") }
-  expect tallies(tab) == ["0/3", "0/3", "5:00", "3"] and tab.count(css(".raid-card")) == 0
-  if by_touch { tab.tap("Leave") } else { tab.press("l") }
-  expect tallies(tab) == own_tallies
 }
 
 // ## The field's edge

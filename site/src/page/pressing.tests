@@ -1,13 +1,15 @@
-// Presses that last as long as a real hand's, while the view moves under them.
+// What a press on the field does, however long it lasts and whatever happens meanwhile.
 import shading { Vec2, vec2 }
-import test_tabs { BrowserTab, css, wait }
+import test_tabs { BrowserTab, becomes_true, css, wait }
 import ../life/dice { Dice }
 import ../testing/hands { Hand, finger, mouse }
 import ../testing/looking {
-  color_of, colors_in, draw_frame, is_leaf, is_plumage, pixel_of, shows_trunk,
+  color_of, colors_in, draw_frame, is_fur, is_leaf, is_plumage, pixel_of, shows_trunk,
 }
 import ../testing/tabs { open_page, tallies, tally }
 import ../testing/windows { Framing, framing_of }
+import ../testing/worlds { run_for }
+import ../world { World }
 import ./tool { Tool }
 
 with test_tabs
@@ -320,4 +322,133 @@ test "a pause that comes just after a finger goes down isn't ended when that fin
   tab.press("p")
   wait(1s)
   expect tab.is_visible("Play")
+}
+
+// Using a tool would end the pause that the viewer's field was left in.
+test "a press that began in a raid does nothing to the viewer's own field" {
+  set_time_limit(480s)
+  tab = open_page()
+  tab.press(each("1", "2"))
+  tab.press("r")
+  mouse.press(tab, pixel_of(vec2(22, 46)))
+  tab.key_down("up")
+  tab.press("l")
+  mouse.lift(tab)
+  expect tab.is_visible("Play")
+  tab.press("p")
+  wait(5s)
+  draw_frame(tab)
+  expect is_fur(color_of(tab, vec2(27, 63), 0.6))
+}
+
+// ## Telling a press from looking around
+
+test "a finger that taps or flicks leads the fox, however soon it's lifted" {
+  set_time_limit(480s)
+  from = each(168.0, 216.0)
+  tab = open_page()
+  finger.drag(tab, (from, 393), (168, 393))
+  expect becomes_true(5s, () => tally(tab, "Fox foiled") == "1")
+}
+
+// The fingers are on the gold, where the fox would soon be spotted.
+test "one finger leads the fox, but a pinch doesn't" {
+  set_time_limit(480s)
+  (tab, canvas) = (open_page(), css("canvas"))
+  tab.finger_down(canvas, 168, 393, finger: 1)
+  wait(300ms)
+  tab.finger_down(canvas, 228, 393, finger: 2)
+  tab.finger_move(canvas, 288, 393, finger: 2)
+  wait(2s)
+  tab.finger_up(finger: 2)
+  wait(1s)
+  tab.finger_up(finger: 1)
+  wait(2s)
+  expect tab.is_enabled("Zoom out")
+  tab.click("Show all")
+  draw_frame(tab)
+
+  // The second finger was late, so the first had led it for a tenth of a second.
+  var world = World.opening()
+  world.lead_fox(vec2(21, 46))
+  run_for(edit world, 100ms)
+  expect is_fur(color_of(tab, world.hunt.fox.at, 0.6)) and tally(tab, "Fox foiled") == "0"
+
+  finger.press(tab, (168, 393))
+  expect becomes_true(5s, () => tally(tab, "Fox foiled") == "1")
+}
+
+test "a pinch's first finger doesn't end a pause or nudge the fox" {
+  set_time_limit(480s)
+  (tab, canvas) = (open_page(), css("canvas"))
+  tab.finger_down(canvas, 168, 393, finger: 1)
+  wait(100ms)
+  tab.finger_down(canvas, 228, 393, finger: 2)
+  tab.finger_up(finger: 2)
+  tab.finger_up(finger: 1)
+  expect tab.is_visible("Play")
+  tab.click("Play")
+  wait(1s)
+  draw_frame(tab)
+  expect is_fur(color_of(tab, World.opening().hunt.fox.at, 0.6))
+}
+
+test "a pinch that's interrupted leaves no finger behind" {
+  set_time_limit(480s)
+  (tab, canvas) = (open_page(), css("canvas"))
+  tab.finger_down(canvas, 600, 300, finger: 1)
+  tab.finger_down(canvas, 700, 300, finger: 2)
+  tab.cancel_touch()
+  tab.finger_down(canvas, 168, 393, finger: 3)
+  expect becomes_true(5s, () => tally(tab, "Fox foiled") == "1")
+}
+
+// The click lands in the middle of the window, where a shower would start.
+test "a right click doesn't use the tool" {
+  set_time_limit(480s)
+  tab = open_page()
+  tab.click("Rain")
+  for _ in 0..4 { tab.right_click(css("canvas")) }
+  expect not tab.is_visible("The clouds are spent. Wait for a shower to pass.")
+  for _ in 0..4 { mouse.tap(tab, pixel_of(vec2(64, 32))) }
+  expect tab.is_visible("The clouds are spent. Wait for a shower to pass.")
+}
+
+// The second finger comes up to 0.15 seconds after the first, which may have begun to slide.
+fn pinch(tab: BrowserTab, edit dice: Dice) {
+  canvas = css("canvas")
+  (x, y) = (F64(dice.between(200, 700)), F64(dice.between(150, 450)))
+  tab.finger_down(canvas, x, y, finger: 1)
+  if dice.chance(0.5) { tab.finger_move(canvas, x - 30, y, finger: 1) }
+  wait(50ms * dice.below(4))
+  tab.finger_down(canvas, x + 80, y, finger: 2)
+  if dice.chance(0.5) { tab.finger_move(canvas, x + 140, y, finger: 2) }
+  for id in if dice.chance(0.5) { [1, 2] } else { [2, 1] } {
+    wait(300ms * dice.below(2))
+    tab.finger_up(finger: id)
+  }
+}
+
+// Using a tool or leading the fox ends a pause, so a page that stays paused has done neither.
+test "no way of looking around changes the field, whichever tool is chosen" {
+  set_time_limit(480s)
+  (tab, canvas) = (open_page(), css("canvas"))
+  var dice = Dice(1)
+  for tool in Tool.all {
+    tab.click(tool.label)
+    for _ in 0..10 {
+      match dice.below(6) {
+        0 => tab.right_click(canvas)
+        1 => tab.scroll_by(canvas, 0, F64(dice.between(-200, 200)))
+        2 => {
+          finger.press(tab, (500, 300))
+          tab.cancel_touch()
+        }
+        else => pinch(tab, edit dice)
+      }
+
+      wait(300ms)
+      expect tab.is_visible("Play")
+    }
+  }
 }

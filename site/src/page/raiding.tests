@@ -3,18 +3,15 @@
 import shading { Vec2, vec2 }
 import test_tabs { BrowserTab, TestColor, becomes_true, css, wait }
 import ../life/fox { Fox }
-import ../life/grove { Tree }
 import ../testing/hands { mouse }
 import ../testing/looking {
   color_of, colors_in, draw_frame, is_fur, is_gold, is_leaf, is_plumage, pixel_of, shows_trunk,
 }
-import ../testing/player { heading_for, play, play_until_carrying }
-import ../testing/tabs { hint_of, open_page, tallies, tally }
+import ../testing/player { heading_for, lose_raid, play, play_until_carrying }
+import ../testing/tabs { fresh_counts, hint_of, open_page, tallies, tally }
 import ../world { World }
 
 with test_tabs
-
-const fresh_counts: List<Text> = ["0/3", "0/3", "5:00", "3"]
 
 // Enough pixels to tell one flock from another, or one hour from the next.
 fn picture_of(tab: BrowserTab) -> List<TestColor> {
@@ -89,62 +86,6 @@ test "a pause or the help stops a raid's clock, though the help doesn't stop the
   expect becomes_true(60s, () => tally(tab, "Turns") != turns)
 }
 
-test "a refused tap in a raid says why, and costs no use and no time" {
-  set_time_limit(480s)
-  tab = open_page()
-  tab.click("Raid")
-  tab.click("Pause")
-  for (tool, at, reason) in [
-    ("Bush", vec2(116, 45), "No bush can be cleared in a raid."),
-    ("Tree", vec2(13, 26), "No tree can be felled in a raid."),
-    ("Rain", vec2(64, -6), "That's outside the field."),
-  ] {
-    tab.click(tool)
-    mouse.tap(tab, pixel_of(at))
-    expect tab.is_visible(reason)
-    wait(4s)
-    expect tallies(tab) == fresh_counts
-  }
-
-  for (tool, at, left) in [
-    ("Tree", vec2(30, 18), "2"),
-    ("Bush", vec2(20, 50), "1"),
-    ("Rain", vec2(100, 20), "0"),
-  ] {
-    tab.click(tool)
-    expect hint_of(tab).starts_with("Tap to spend a use")
-    mouse.tap(tab, pixel_of(at))
-    expect tally(tab, "Uses left") == left
-  }
-
-  tab.click("Bush")
-  mouse.tap(tab, pixel_of(vec2(90, 10)))
-  expect tab.is_visible("This raid's three uses are spent.")
-  expect hint_of(tab) == "No uses are left. Choose Fox, and lead it."
-  notice = tab.bounding_box(css(".notice"))
-  expect not notice.overlaps(tab.bounding_box(css(".tools")))
-  tab.click("Fox")
-  mouse.tap(tab, pixel_of(vec2(22, 68)))
-  wait(2s)
-  draw_frame(tab)
-  expect is_fur(color_of(tab, vec2(22, 68), 0.6)) and is_leaf(color_of(tab, vec2(20, 50), 0.5))
-  expect not is_leaf(color_of(tab, vec2(90, 10), 0.5))
-}
-
-test "in a raid the Tree tool says that a new tree calls a lookout, and one comes" {
-  set_time_limit(480s)
-  tab = open_page()
-  tree = Tree { id: 7, at: vec2(122, 12) }
-  tab.click("Raid")
-  tab.click("Tree")
-  expect hint_of(tab) == "Tap to spend a use on a dead tree. A new tree calls a lookout."
-  mouse.tap(tab, pixel_of(tree.at))
-  wait(8s)
-  draw_frame(tab)
-  expect is_plumage(color_of(tab, tree.under_perch(), tree.height() + 0.95))
-  expect tally(tab, "Uses left") == "2"
-}
-
 // R is next to E, which uses the tool.
 test "R doesn't throw away a raid that's under way" {
   set_time_limit(480s)
@@ -153,23 +94,6 @@ test "R doesn't throw away a raid that's under way" {
   wait(2500ms)
   tab.press("r")
   expect tally(tab, "Time left") == "4:58"
-}
-
-// Using a tool would end the pause that the viewer's field was left in.
-test "a press that began in a raid does nothing to the viewer's own field" {
-  set_time_limit(480s)
-  tab = open_page()
-  tab.press(each("1", "2"))
-  tab.press("r")
-  mouse.press(tab, pixel_of(vec2(22, 46)))
-  tab.key_down("up")
-  tab.press("l")
-  mouse.lift(tab)
-  expect tab.is_visible("Play")
-  tab.press("p")
-  wait(5s)
-  draw_frame(tab)
-  expect is_fur(color_of(tab, vec2(27, 63), 0.6))
 }
 
 // ## The card
@@ -206,6 +130,21 @@ test "a raid is won by keys alone, and then nothing changes until the viewer lea
   tab.press_in("Raid again", "tab")
   tab.press("enter")
   expect tallies(tab) == own_tallies and tab.count(css(".raid-card")) == 0
+}
+
+test "a raid is started, started again from its card, and left, by taps or by keys alone" {
+  set_time_limit(480s)
+  (width, height) = each((320, 568), (844, 390), (1280, 780))
+  by_touch = each(true, false)
+  tab = open_page(width: width, height: height, has_touch: by_touch)
+  own_tallies = tallies(tab)
+  if by_touch { tab.tap("Raid") } else { tab.press("r") }
+  lose_raid(tab)
+  expect tally(tab, "Alarms") == "3/3" and tab.is_focused("Raid again")
+  if by_touch { tab.tap("Raid again") } else { tab.press("enter") }
+  expect tallies(tab) == ["0/3", "0/3", "5:00", "3"] and tab.count(css(".raid-card")) == 0
+  if by_touch { tab.tap("Leave") } else { tab.press("l") }
+  expect tallies(tab) == own_tallies
 }
 
 test "a raid that reaches five minutes is lost on time" {

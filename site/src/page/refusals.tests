@@ -3,8 +3,8 @@ import shading { vec2 }
 import test_tabs { BrowserTab, css, wait }
 import ../life/dice { Dice }
 import ../testing/hands { mouse }
-import ../testing/looking { draw_frame, is_plumage, pixel_of }
-import ../testing/tabs { open_page, tally }
+import ../testing/looking { color_of, draw_frame, is_fur, is_leaf, is_plumage, pixel_of }
+import ../testing/tabs { fresh_counts, hint_of, open_page, tallies, tally }
 import ../testing/windows { Framing, framing_of, windows }
 
 with test_tabs
@@ -19,6 +19,57 @@ fn is_notice_in_the_way(tab: BrowserTab, framing: Framing) -> Bool {
   box = tab.bounding_box(css(notice))
   box.overlaps(framing.field_box())
     or tab.bounding_boxes(css(".tools, .zoom button, .tallies")).any(other => other.overlaps(box))
+}
+
+test "a tap that can't plant anything says why" {
+  set_time_limit(480s)
+  tab = open_page()
+  tab.click("Tree")
+  mouse.tap(tab, pixel_of(vec2(64, -6)))
+  expect tab.is_visible("That's outside the field.")
+  mouse.tap(tab, pixel_of(vec2(120, 22)))
+  expect tab.is_visible("There's no room for it there.")
+}
+
+test "a refused tap in a raid says why, and costs no use and no time" {
+  set_time_limit(480s)
+  tab = open_page()
+  tab.click("Raid")
+  tab.click("Pause")
+  for (tool, at, reason) in [
+    ("Bush", vec2(116, 45), "No bush can be cleared in a raid."),
+    ("Tree", vec2(13, 26), "No tree can be felled in a raid."),
+    ("Rain", vec2(64, -6), "That's outside the field."),
+  ] {
+    tab.click(tool)
+    mouse.tap(tab, pixel_of(at))
+    expect tab.is_visible(reason)
+    wait(4s)
+    expect tallies(tab) == fresh_counts
+  }
+
+  for (tool, at, left) in [
+    ("Tree", vec2(30, 18), "2"),
+    ("Bush", vec2(20, 50), "1"),
+    ("Rain", vec2(100, 20), "0"),
+  ] {
+    tab.click(tool)
+    expect hint_of(tab).starts_with("Tap to spend a use")
+    mouse.tap(tab, pixel_of(at))
+    expect tally(tab, "Uses left") == left
+  }
+
+  tab.click("Bush")
+  mouse.tap(tab, pixel_of(vec2(90, 10)))
+  expect tab.is_visible("This raid's three uses are spent.")
+  expect hint_of(tab) == "No uses are left. Choose Fox, and lead it."
+  expect not tab.bounding_box(css(notice)).overlaps(tab.bounding_box(css(".tools")))
+  tab.click("Fox")
+  mouse.tap(tab, pixel_of(vec2(22, 68)))
+  wait(2s)
+  draw_frame(tab)
+  expect is_fur(color_of(tab, vec2(22, 68), 0.6)) and is_leaf(color_of(tab, vec2(20, 50), 0.5))
+  expect not is_leaf(color_of(tab, vec2(90, 10), 0.5))
 }
 
 test "refusals in a raid show one at a time, clear of the field, and the next tap gets through" {

@@ -1,9 +1,9 @@
-// What fingers and the wheel leave of the zoom, and whether the view then follows the fox.
+// Zooming and dragging the view, and whether it then follows the fox.
 import shading { vec2 }
 import test_tabs { BrowserTab, css, wait }
 import ../life/dice { Dice }
-import ../testing/hands { Pixel, mouse }
-import ../testing/looking { draw_frame, is_leaf }
+import ../testing/hands { Pixel, finger, mouse }
+import ../testing/looking { color_of, draw_frame, is_fur, is_leaf }
 import ../testing/tabs { open_page }
 import ../testing/windows { shows_whole_ring }
 
@@ -11,6 +11,56 @@ with test_tabs
 
 // The fox rests here for the first 26 seconds of play.
 const fox = vec2(27, 63)
+
+// The fox lies 0.6 paces high, and at twice the zoom a pace is sixteen pixels.
+test "the picture can be zoomed and dragged, and Show all puts it back" {
+  set_time_limit(480s)
+  tab = open_page()
+  tab.click("Zoom in")
+  tab.click("Bush")
+  mouse.drag(tab, (100, 500), (500, 300))
+  draw_frame(tab)
+  (x, y) = (512 + (fox.x - 64) * 16 + 400, 312 + (fox.y * 0.72 - 0.6 - 23) * 16 - 200)
+  expect is_fur(tab.color_at(css("canvas"), F64(x), F64(y)))
+
+  tab.click("Show all")
+  draw_frame(tab)
+  expect is_fur(color_of(tab, fox, 0.6)) and tab.is_disabled("Zoom out")
+  tab.scroll_by(css("canvas"), 0, -200)
+  expect tab.is_enabled("Zoom out")
+}
+
+// The fox is drawn at (216, 486), which is 84 pixels left of the fingers' midpoint and 86 below it.
+test "a pinch zooms about the point between the fingers, and plants nothing" {
+  set_time_limit(480s)
+  (tab, canvas) = (open_page(), css("canvas"))
+  tab.click("Bush")
+  tab.finger_down(canvas, 250, 400, finger: 1)
+  tab.finger_down(canvas, 350, 400, finger: 2)
+  tab.finger_move(canvas, 200, 400, finger: 1)
+  tab.finger_move(canvas, 400, 400, finger: 2)
+  draw_frame(tab)
+  expect is_fur(tab.color_at(canvas, 300 - 84 * 2, 400 + 86 * 2))
+
+  // Two fingers that move together drag the picture.
+  tab.finger_move(canvas, 500, 300, finger: 2)
+  tab.finger_move(canvas, 300, 300, finger: 1)
+  draw_frame(tab)
+  expect is_fur(tab.color_at(canvas, 400 - 84 * 2, 300 + 86 * 2)) and tab.is_enabled("Zoom out")
+
+  tab.finger_move(canvas, 340, 300, finger: 2)
+  tab.finger_up(finger: 2)
+  tab.finger_up(finger: 1)
+  draw_frame(tab)
+  expect is_fur(tab.color_at(canvas, 216, 486)) and tab.is_disabled("Zoom out")
+
+  // Using a tool would have ended the pause, as this tap does.
+  expect tab.is_visible("Play")
+  finger.tap(tab, (48, 416))
+  expect tab.is_visible("Pause")
+}
+
+// ## Gestures that undo themselves
 
 // A pixel of the wheel is worth a hundredth of the zoom. This winds it out to half a pixel short of
 // the whole field, and then past that, in a window that's wide enough to have the buttons.

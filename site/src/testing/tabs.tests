@@ -33,6 +33,9 @@ pub fn blank_window(width: Int, height: Int, is_still: Bool) -> BrowserTab {
   tab
 }
 
+// The tallies as a raid starts.
+pub const fresh_counts: List<Text> = ["0/3", "0/3", "5:00", "3"]
+
 pub fn tallies(tab: BrowserTab) -> List<Text> { tab.texts(css(".tallies dd")) }
 
 // The figure that has this label, which has to be showing.
