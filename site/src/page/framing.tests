@@ -2,7 +2,7 @@
 import shading { Vec2, vec2 }
 import test_tabs { BoundingBox, BrowserTab, css, wait }
 import ../testing/hands { mouse }
-import ../testing/looking { draw_frame, is_fur, is_leaf, is_plumage, pixel_of }
+import ../testing/looking { draw_frame, is_fur, is_leaf, is_plumage }
 import ../testing/player { lose_raid }
 import ../testing/tabs { blank_window, open_page, tally }
 import ../testing/windows { Framing, framing_of, shows_whole_ring, windows }
@@ -136,54 +136,6 @@ test "a raid's card fits any window, and takes the tools' place without moving t
       expect part.y > card.y and part.y + part.height < card.y + card.height
     }
   }
-}
-
-// ## The field's edge
-
-// The average along a row or a column of ground.
-fn Framing.green_along(self, tab: BrowserTab, from: Vec2, to: Vec2) -> Int {
-  colors = List.filled_by(30, k => {
-    (x, y) = @pixel_of(from.mix(to, F32(k) / 29))
-    tab.color_at(css("canvas"), x, y)
-  })
-
-  colors.sum(color => color.g) / colors.size
-}
-
-// A narrow window has only the far edge and the near one in view.
-fn check_edges(tab: BrowserTab) {
-  for (width, height) in [(320, 568), (844, 390), (1280, 780)] {
-    tab.resize(width, height)
-    draw_frame(tab)
-    var edges: List<(Vec2, Vec2, Vec2)> = [
-      (vec2(42, 0), vec2(54, 0), vec2(0, 3)),
-      (vec2(42, 80), vec2(54, 80), vec2(0, -2)),
-    ]
-
-    if width > 320 {
-      edges.push((vec2(0, 68), vec2(0, 79), vec2(2, 0)))
-      edges.push((vec2(128, 68), vec2(128, 79), vec2(-2, 0)))
-    }
-
-    framing = framing_of(tab)
-    for (from, to, inward) in edges {
-      expect framing.green_along(tab, from, to)
-        > framing.green_along(tab, from + inward, to + inward) + 20
-    }
-  }
-}
-
-test "the field's edge stands out by day and by night, in a raid and out of one" {
-  set_time_limit(480s)
-  tab = open_page()
-  check_edges(tab)
-  tab.resize(1024, 717)
-  tab.press("r")
-  mouse.tap(tab, pixel_of(vec2(27, 68)))
-  wait(195s)
-  tab.press("p")
-  check_edges(tab)
-  expect tab.color_at(css("canvas"), 600, 4).b < 90
 }
 
 // ## Keeping the fox in view

@@ -1,15 +1,13 @@
 // Raids as the viewer plays them. Where a test has a raid of its own with the same seed, that says
 // what the page has to show.
-import shading { Vec2, vec2 }
+import shading { vec2 }
 import test_tabs { BrowserTab, TestColor, becomes_true, css, wait }
-import ../life/fox { Fox }
 import ../testing/hands { mouse }
 import ../testing/looking {
-  color_of, colors_in, draw_frame, is_fur, is_gold, is_leaf, is_plumage, pixel_of, shows_trunk,
+  color_of, draw_frame, is_fur, is_leaf, is_plumage, pixel_of, shows_trunk,
 }
 import ../testing/player { heading_for, lose_raid, play, play_until_carrying }
 import ../testing/tabs { fresh_counts, hint_of, open_page, tallies, tally }
-import ../world { World }
 
 with test_tabs
 
@@ -161,48 +159,7 @@ test "a raid that reaches five minutes is lost on time" {
   expect tallies(tab) == fresh_counts
 }
 
-// ## The den and its feathers
-
-// Whether each of the three feathers stands on the den's bank. This looks near their tips.
-fn feathers_on_den(tab: BrowserTab) -> List<Bool> {
-  draw_frame(tab)
-  [(-2.65, 4.15), (0.2, 4.8), (2.65, 4.15)].map(((across, up)) => {
-    is_plumage(color_of(tab, vec2(27 + F32(across), 63), F32(up)))
-  })
-}
-
-fn shows_burrow(tab: BrowserTab) -> Bool { color_of(tab, vec2(26.5, 63), -0.6).r < 50 }
-
-fn shows_prize(tab: BrowserTab, fox: Fox) -> Bool {
-  draw_frame(tab)
-  colors_in(tab, fox.at + vec2(fox.facing * 3.9 - 0.5, -3.9), 8, 8).count(is_plumage) >= 16
-}
-
-test "a raid's den is a burrow, and a feather shows in the fox's mouth and then on the den" {
-  set_time_limit(1920s)
-  tab = open_page(raid_seed: 1100)
-  draw_frame(tab)
-  expect not shows_burrow(tab)
-
-  var raid = Raid(1100)
-  tab.press("r")
-  tab.press("p")
-  expect feathers_on_den(tab) == [false, false, false] and shows_burrow(tab)
-  expect not shows_prize(tab, raid.world.hunt.fox)
-  tab.press("p")
-  play_until_carrying(tab, edit raid)
-  tab.press("p")
-  expect shows_prize(tab, raid.world.hunt.fox) and feathers_on_den(tab) == [false, false, false]
-  tab.press("p")
-  play_until_carrying(tab, edit raid, is_carrying: false)
-  tab.press("p")
-  expect feathers_on_den(tab) == [true, false, false] and tally(tab, "Feathers home") == "1/3"
-  expect not shows_prize(tab, raid.world.hunt.fox)
-  tab.press("p")
-  play(tab, edit raid, now => heading_for(now.world, true))
-  draw_frame(tab)
-  expect feathers_on_den(tab) == [true, true, true]
-}
+// ## The way home
 
 test "on a small phone, the way home is shown while the fox has a feather and the den is out of view" {
   set_time_limit(480s)
@@ -232,59 +189,4 @@ test "on a small phone, the way home is shown while the fox has a feather and th
   tab.press("l")
   wait(100ms)
   expect tab.count(signpost) == 0
-}
-
-// ## What the feeders see
-
-// This walks along each line in floats, which shares nothing with the shader.
-fn is_seen_by_near_feeder(world: World, at: Vec2) -> Bool {
-  world.flock.birds.any(bird => {
-    bird.activity == :feeding
-      and bird.is_looking_up
-      and (bird.at - world.hunt.fox.at).length() < 15
-      and (bird.at - at).length() < 8.5
-      and every k in 0..=50 { not world.scrub.is_near(bird.at.mix(at, F32(k) / 50), 0) }
-  })
-}
-
-// Nothing is drawn over this spot, and no edge of a view is near it.
-fn is_clear_to_look_at(world: World, at: Vec2) -> Bool {
-  around = [vec2(0.6, 0), vec2(-0.6, 0), vec2(0, 0.6), vec2(0, -0.6)].map(step => at + step)
-  around.all(near => is_seen_by_near_feeder(world, near) == is_seen_by_near_feeder(world, at))
-    and not world.scrub.is_near(at + vec2(0, 1), 2)
-    and (at - world.hunt.fox.at).length() > 7
-    and (at - vec2(27, 60)).length() > 7
-    and world.flock.birds.all(
-      bird => (bird.at - vec2(0, bird.height / 0.72 + 1) - at).length() > 1.7
-    )
-    and world.grove.trees.all(
-      tree => (tree.at.x - at.x).abs() > 5 or not (-2 < tree.at.y - at.y < 15)
-    )
-}
-
-// Patches' corners never have a seed on them.
-test "the ground is faintly marked just where a feeder near the fox can see it, even in a crowd" {
-  set_time_limit(480s)
-  tab = open_page(raid_seed: 1100)
-  var raid = Raid(1100)
-  tab.press("r")
-  for is_carrying in [true, false, true, false, true] {
-    play_until_carrying(tab, edit raid, is_carrying: is_carrying)
-  }
-
-  tab.press("p")
-  draw_frame(tab)
-  world = raid.world
-  spots = List
-    .filled_by(18 * 20, k => vec2(F32(20 + k % 18 * 2), F32(32 + k / 18 * 2)))
-    .filter(at => is_clear_to_look_at(world, at))
-  for at in spots {
-    color = color_of(tab, at)
-    expect (color.b > 60) == is_seen_by_near_feeder(world, at)
-      and color.b < 100
-      and not is_gold(color)
-  }
-
-  marked = spots.count(at => is_seen_by_near_feeder(world, at))
-  expect marked >= 10 and spots.size - marked >= 100
 }

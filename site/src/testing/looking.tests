@@ -1,6 +1,9 @@
 // Helpers that read the picture, in the window that `open_page` opens unless it's told otherwise.
 import shading { Vec2, vec2 }
 import test_tabs { BrowserTab, TestColor, css, wait }
+import ../art/picture
+import ../life/bird { Bird }
+import ../world { World }
 import ./hands { Pixel }
 
 // Drawing is slow without a real GPU, so a test asks for each frame that it wants to look at.
@@ -48,4 +51,30 @@ pub fn shows_trunk(tab: BrowserTab, foot: Vec2) -> Bool {
     color = color_of(tab, foot, F32(height))
     color.r < 175 and (color.r - color.b).abs() < 30
   })
+}
+
+// ## Where to look
+
+// The feeders that nothing is standing in front of.
+pub fn birds_in_the_open(world: World) -> List<Bird> {
+  world.flock.birds.filter(bird => {
+    bird.activity == :feeding
+      and world.flock.birds.count(other => (other.at - bird.at).length() < 2) == 1
+      and not world.scrub.is_near(bird.at, 3)
+      and world.grove.trees.all(tree => (tree.at.x - bird.at.x).abs() > 5)
+  })
+}
+
+// Whether nothing stands on this spot or in front of it, and no shadow's edge is near.
+pub fn is_plain_ground(world: World, at: Vec2) -> Bool {
+  is_watched = world.watch.covers(at, world.scrub)
+  around = [vec2(1, 0), vec2(-1, 0), vec2(0, 1), vec2(0, -1)]
+  around.all(step => world.watch.covers(at + step * 0.6, world.scrub) == is_watched)
+    and not world.scrub.is_near(at, 2.5)
+    and world.flock.birds.all(
+      bird => (picture.place(bird.at, bird.height) - picture.place(at)).length() > 2
+    )
+    and world.grove.trees.all(
+      tree => (tree.at.x - at.x).abs() > 9 or not (-5 < tree.at.y - at.y < 19)
+    )
 }
