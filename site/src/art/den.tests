@@ -1,8 +1,9 @@
 // How a raid's den and its feathers are drawn.
-import test_tabs { BrowserTab }
+import test_tabs { BrowserTab, TestColor, wait }
 import ../life/fox { Fox }
 import ../raid { Raid }
-import ../testing/looking { color_of, colors_in, draw_frame, is_plumage }
+import ../testing/hands { mouse }
+import ../testing/looking { color_of, colors_in, draw_frame, is_leaf, is_plumage, pixel_of }
 import ../testing/player { heading_for, play, play_until_carrying }
 import ../testing/tabs { open_page, tally }
 
@@ -17,6 +18,8 @@ fn feathers_on_den(tab: BrowserTab) -> List<Bool> {
 }
 
 fn shows_burrow(tab: BrowserTab) -> Bool { color_of(tab, vec2(26.5, 63), -0.6).r < 50 }
+
+fn is_sand(color: TestColor) -> Bool { color.r > 180 and color.g > 120 and color.b > 80 }
 
 fn shows_prize(tab: BrowserTab, fox: Fox) -> Bool {
   draw_frame(tab)
@@ -47,4 +50,29 @@ test "a raid's den is a burrow, and a feather shows in the fox's mouth and then 
   play(tab, edit raid, now => heading_for(now.world, true))
   draw_frame(tab)
   expect feathers_on_den(tab) == [true, true, true]
+}
+
+// Sends the fox away, plants a bush on the den's spot, and returns the middle of it when it's
+// grown.
+fn bush_on_den(tab: BrowserTab) -> List<TestColor> {
+  mouse.tap(tab, pixel_of(vec2(12, 62)))
+  wait(4s)
+  tab.click("Bush")
+  mouse.tap(tab, pixel_of(vec2(27, 63)))
+  wait(1s)
+  draw_frame(tab)
+  colors_in(tab, vec2(26, 62.5), 16, 8)
+}
+
+// Earth that showed through the leaves would redden them, and the hole darkens them.
+test "a raid's den shows through a bush, and the same bush is solid on the viewer's own field" {
+  set_time_limit(480s)
+  tab = open_page()
+  solid = bush_on_den(tab)
+  expect solid.all(is_leaf) and not is_sand(color_of(tab, vec2(24, 63)))
+
+  tab.press("r")
+  over_hole = bush_on_den(tab)
+  expect over_hole.count(is_leaf) * 4 > over_hole.size * 3 and is_sand(color_of(tab, vec2(24, 63)))
+  expect over_hole.sum(color => color.g) * 4 < solid.sum(color => color.g) * 3
 }

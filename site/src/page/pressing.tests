@@ -256,6 +256,20 @@ test "letting go doesn't undo a pause, though a new click ends it" {
   expect tab.is_visible("Pause")
 }
 
+test "a press goes on leading the fox if the viewer pauses and plays again" {
+  set_time_limit(480s)
+  tab = open_page()
+  tab.press("r")
+  mouse.press(tab, pixel_of(vec2(22, 68)))
+  wait(2s)
+  tab.press("p")
+  wait(1s)
+  tab.press("p")
+  mouse.move(tab, pixel_of(vec2(20, 75)))
+  wait(2s)
+  expect is_fox_at(tab, vec2(20, 75)) and tally(tab, "Uses left") == "3"
+}
+
 // What the viewer may do with the pointer still down.
 type Meanwhile = wait | drag | zoom | pause_key | tool_key
 

@@ -49,6 +49,27 @@ test "a raid has a fresh field and its own counts, and leaving it gives the view
   expect tallies(tab) == fresh_counts and picture_of(tab) != first_picture
 }
 
+test "a raid starts running, with Fox and zoomed out, and gives back the tool, view and pause" {
+  set_time_limit(480s)
+  tab = open_page()
+  tab.click("Bush")
+  for _ in 0..2 { tab.press("+") }
+  undragged = picture_of(tab)
+  mouse.drag(tab, (300, 300), (500, 200))
+  own_picture = picture_of(tab)
+  expect own_picture != undragged
+
+  tab.click("Raid")
+  expect tab.is_visible("Pause") and tab.attribute("Fox", "aria-pressed") == "true"
+  expect tab.is_disabled("Zoom out")
+  wait(2s)
+  tab.press("+")
+  tab.press("2")
+  tab.click("Leave")
+  expect tab.is_visible("Play") and tab.attribute("Bush", "aria-pressed") == "true"
+  expect picture_of(tab) == own_picture
+}
+
 test "the page's first raid has the luck of the moment that it was opened" {
   set_time_limit(480s)
   seed: u32 = each(1000, 2000)

@@ -3,7 +3,7 @@ import shading { vec2 }
 import test_tabs { BrowserTab, css, wait }
 import ../life/dice { Dice }
 import ../testing/hands { mouse }
-import ../testing/looking { color_of, draw_frame, is_fur, is_leaf, is_plumage, pixel_of }
+import ../testing/looking { color_of, colors_in, draw_frame, is_fur, is_leaf, is_plumage, pixel_of }
 import ../testing/tabs { fresh_counts, hint_of, open_page, tallies, tally }
 import ../testing/windows { Framing, framing_of, windows }
 
@@ -70,6 +70,68 @@ test "a refused tap in a raid says why, and costs no use and no time" {
   draw_frame(tab)
   expect is_fur(color_of(tab, vec2(22, 68), 0.6)) and is_leaf(color_of(tab, vec2(20, 50), 0.5))
   expect not is_leaf(color_of(tab, vec2(90, 10), 0.5))
+}
+
+// This aims at (35.5, 54), which is inside a bush.
+fn plant_tree_in_bush_by_keys(tab: BrowserTab) {
+  tab.click("Tree")
+  for _ in 0..6 { tab.press("shift+up") }
+  for _ in 0..3 { tab.press("shift+right") }
+  tab.press("e")
+}
+
+test "a tree that the keys can't plant says why, and ends a pause except in a raid" {
+  set_time_limit(480s)
+  (tab, reason) = (open_page(), "There's no room for it there.")
+  plant_tree_in_bush_by_keys(tab)
+  expect shows_only(tab, reason) and tab.is_visible("Pause")
+  wait(3s)
+  draw_frame(tab)
+  expect tab.count(css(notice)) == 0
+  for side in [vec2(34.2, 54), vec2(36.8, 54)] { expect is_plumage(color_of(tab, side)) }
+
+  // If a tree had been planted, this would fell it.
+  tab.press("e")
+  expect shows_only(tab, reason)
+  wait(3s)
+
+  tab.press("r")
+  tab.press("p")
+  expect tab.count(css(notice)) == 0
+  plant_tree_in_bush_by_keys(tab)
+  expect shows_only(tab, reason)
+  wait(2s)
+  expect tab.is_visible("Play") and tallies(tab) == fresh_counts
+}
+
+// How many pale pixels there are on the ground where this raid's first shower falls.
+fn raindrops_in(tab: BrowserTab) -> Int {
+  tab.press("p")
+  draw_frame(tab)
+  tab.press("p")
+  rows = List.filled_by(5, k => colors_in(tab, vec2(30, 10 + F32(k) * 3), 48, 2))
+  rows.sum(row => row.count(color => color.b > 110))
+}
+
+test "a shower that comes by itself in a raid costs no use, but counts toward the three that can fall" {
+  set_time_limit(480s)
+  (tab, spot) = (open_page(), pixel_of(vec2(100, 30)))
+  tab.press("r")
+  mouse.tap(tab, pixel_of(vec2(12, 62)))
+  wait(15s)
+  expect raindrops_in(tab) <= 2
+  wait(2s)
+  expect raindrops_in(tab) >= 20 and tally(tab, "Uses left") == "3"
+
+  tab.click("Rain")
+  for _ in 0..2 { mouse.tap(tab, spot) }
+  expect tally(tab, "Uses left") == "1" and tab.count(css(notice)) == 0
+  mouse.tap(tab, spot)
+  expect shows_only(tab, "The clouds are spent. Wait for a shower to pass.")
+  expect tally(tab, "Uses left") == "1"
+  wait(10s)
+  mouse.tap(tab, spot)
+  expect tally(tab, "Uses left") == "0"
 }
 
 test "refusals in a raid show one at a time, clear of the field, and the next tap gets through" {

@@ -12,6 +12,19 @@ with test_tabs
 // The fox rests here for the first 26 seconds of play.
 const fox = vec2(27, 63)
 
+// A pixel of the wheel is worth a hundredth of the zoom. This winds it out to half a pixel short of
+// the whole field, and then past that, in a window that's wide enough to have the buttons.
+fn has_zoom(tab: BrowserTab, zoom: F64) -> Bool {
+  tab.resize(1024, 717)
+  if zoom > 1 {
+    for _ in 0..8 { tab.scroll_by(css("canvas"), 0, (zoom.ln() * 100 - 0.5) / 8) }
+    if tab.is_disabled("Zoom out") { return false }
+    tab.scroll_by(css("canvas"), 0, 1)
+  }
+
+  tab.is_disabled("Zoom out")
+}
+
 // The fox lies 0.6 paces high, and at twice the zoom a pace is sixteen pixels.
 test "the picture can be zoomed and dragged, and Show all puts it back" {
   set_time_limit(480s)
@@ -28,6 +41,21 @@ test "the picture can be zoomed and dragged, and Show all puts it back" {
   expect is_fur(color_of(tab, fox, 0.6)) and tab.is_disabled("Zoom out")
   tab.scroll_by(css("canvas"), 0, -200)
   expect tab.is_enabled("Zoom out")
+}
+
+// Reading the zoom winds it back to 1, so each row starts from there.
+test "the keys double and halve the zoom between 1 and 6, and the title's bar is dark above 1" {
+  set_time_limit(480s)
+  tab = open_page()
+  for (steps_in, steps_out, zoom) in [
+    (1, 0, 2.0), (2, 0, 4.0), (3, 0, 6.0), (4, 0, 6.0), (4, 1, 3.0), (4, 2, 1.5), (4, 3, 1.0),
+  ] {
+    for _ in 0..steps_in { tab.press("+") }
+    for _ in 0..steps_out { tab.press("-") }
+    expect tab.is_disabled("Zoom in") == (zoom == 6)
+    expect tab.count(css(".masthead.over-ground")) == (if zoom > 1 { 1 } else { 0 })
+    expect has_zoom(tab, zoom)
+  }
 }
 
 // The fox is drawn at (216, 486), which is 84 pixels left of the fingers' midpoint and 86 below it.
@@ -61,19 +89,6 @@ test "a pinch zooms about the point between the fingers, and plants nothing" {
 }
 
 // ## Gestures that undo themselves
-
-// A pixel of the wheel is worth a hundredth of the zoom. This winds it out to half a pixel short of
-// the whole field, and then past that, in a window that's wide enough to have the buttons.
-fn has_zoom(tab: BrowserTab, zoom: F64) -> Bool {
-  tab.resize(1024, 717)
-  if zoom > 1 {
-    for _ in 0..8 { tab.scroll_by(css("canvas"), 0, (zoom.ln() * 100 - 0.5) / 8) }
-    if tab.is_disabled("Zoom out") { return false }
-    tab.scroll_by(css("canvas"), 0, 1)
-  }
-
-  tab.is_disabled("Zoom out")
-}
 
 // Two fingers go down 80 pixels apart and slide 200, taking turns. They end `gap` apart.
 fn slide(tab: BrowserTab, from: F64, step: F64, order: [Int], gap: F64) {
