@@ -6,6 +6,7 @@ import ./page/controls { Masthead, Toolbar }
 import ./page/help { Help }
 import ./page/raiding { WayHome }
 import ./page/stage
+import ./page/steering
 
 view Page() {
   <main
@@ -23,7 +24,7 @@ view Page() {
       on.pointercancel={stage.cancel(event)}
       on.wheel.prevent={stage.turn_wheel(event)}
     ></canvas>
-    if stage.way_home is some(signpost) { <WayHome signpost={signpost}/> }
+    if steering.way_home is some(signpost) { <WayHome signpost={signpost}/> }
     <Masthead/>
     if stage.has_gpu == false {
       <p class="alert no-gpu">"This page needs WebGPU."</p>

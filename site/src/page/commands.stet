@@ -1,6 +1,7 @@
 // The keys. One list feeds both the keyboard and the help.
 import widgets/shortcuts { Command }
 import ./stage
+import ./steering
 import ./tool { Tool }
 
 pub type Action = choose(Tool) | use_tool | raid | leave | pause | zoom_in | zoom_out | help
@@ -41,8 +42,8 @@ pub fn key_down(event: KeyEvent) {
     :raid => stage.start_raid()
     :leave => stage.leave_raid()
     :pause => stage.toggle_pause()
-    :zoom_in => stage.zoom_by(2)
-    :zoom_out => stage.zoom_by(0.5)
+    :zoom_in => steering.zoom_by(2)
+    :zoom_out => steering.zoom_by(0.5)
     :help => set_help(true)
   }
 }

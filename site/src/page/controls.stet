@@ -2,12 +2,14 @@
 import icons { Drawing, Icon }
 import extra/zoomable/buttons
 import ./commands
+import ./notices
 import ./raiding { Card, Counts }
 import ./stage
+import ./steering
 import ./tool { Tool }
 
 pub view Masthead() {
-  <header class="masthead" class.over-ground={stage.camera.is_zoomed_in()}>
+  <header class="masthead" class.over-ground={steering.camera.is_zoomed_in()}>
     <hgroup>
       <h1>"Who Takes the Lookout"</h1>
       <p>"Full birds keep watch. Hungry birds come down. Gold ground is watched."</p>
@@ -49,7 +51,7 @@ view Caption() {
     </p>
     // The key makes each one a new element, so a screen reader tells of a repeated refusal too.
     <div role="status">
-      if stage.notice is some(notice) { <p class="notice" key={notice.number}>{notice.text}</p> }
+      if notices.notice is some(notice) { <p class="notice" key={notice.number}>{notice.text}</p> }
     </div>
   </div>
 }
@@ -97,9 +99,9 @@ pub view Toolbar() {
     }
     <div class="zoom wide-only">
       <buttons.Buttons
-        can_zoom_in={stage.camera.can_zoom_in()}
-        can_zoom_out={stage.camera.can_zoom_out()}
-        on.zoom={stage.zoom_by(F32(value))}
+        can_zoom_in={steering.camera.can_zoom_in()}
+        can_zoom_out={steering.camera.can_zoom_out()}
+        on.zoom={steering.zoom_by(F32(value))}
       />
     </div>
   </footer>

@@ -10,13 +10,13 @@ import ../art/scene
 import ../game { Game }
 import ../life/land
 import ../order { Order }
-import ../world { Refusal, step_seconds }
-import ./camera { Camera, Signpost }
+import ../world { step_seconds }
+import ./camera { Camera }
 import ./commands
+import ./notices
 import ./pinch { Pinch }
+import ./steering
 import ./tool { Tool }
-
-const camera_patience: F32 = 10
 
 // In paces. It's short enough that the aim can land on the smallest bush.
 const aim_step: F32 = 1.5
@@ -32,22 +32,11 @@ pub var is_paused = Window.matches_media("(prefers-reduced-motion: reduce)")
 // The help stops a raid, though the viewer's own field goes on behind it.
 live is_still = @is_paused or @game.is_over() or (@game.raid is not none and commands.shows_help)
 
-pub var camera = Camera()
-
-pub var way_home: Signpost? = none
-
-// Why the latest refused tap did nothing. Each has its own number, even if it says the same.
-pub data Notice { number: Int, text: Text }
-
-pub var notice: Notice? = none
-
 // How the viewer had set the page up, which a raid gives back along with their field.
 data Setup { tool: Tool, is_paused: Bool, camera: Camera }
 
 var own_setup: Setup? = none
 
-// The camera stays where the viewer has put it for this many more seconds.
-var camera_rest: F32 = 0
 var pointers = gestures.Pointers.new()
 var fingers = Pinch()
 
@@ -88,26 +77,28 @@ pub fn play(canvas: HTMLCanvasElement) {
     if @has_gpu != true { continue }
 
     // A scroll while the canvas was still blank mustn't decide what it opens on.
-    if not has_opened { (@camera, has_opened) = (Camera(), true) }
+    if not has_opened {
+      steering.reset()
+      has_opened = true
+    }
+
     graphics.resize_to_display(canvas, most_pixels: 3_000_000)
     toolbar = page.rect(".toolbar") else continue
-    @camera.resize(vec2(F32(canvas.client_width), F32(canvas.client_height)), F32(toolbar.height))
+    steering.resize(vec2(F32(canvas.client_width), F32(canvas.client_height)), F32(toolbar.height))
     if not @is_still { unspent += seconds }
     while unspent >= step_seconds {
       step()
       unspent -= step_seconds
     }
 
-    aim_camera(seconds)
-    @camera.track_fox(@game.world().hunt.fox.at)
-    point_way_home()
-    scene.draw(@game.world(), @aim, @camera.view(), canvas)
+    steering.steer(@game.world(), @aim, seconds, is_still: @is_still)
+    scene.draw(@game.world(), @aim, steering.camera.view(), canvas)
   }
 }
 
 fn step() {
   if @held is some(held) and @tool == :fox and not take_up_leash.running {
-    give(:lead_fox(held.place(@camera)))
+    give(:lead_fox(held.place(steering.camera)))
   }
 
   var heading = Vec2.zero()
@@ -119,24 +110,6 @@ fn step() {
   @game.step()
   if @game.is_over() { (@held, @aim) = (none, none) }
 }
-
-// A window that can't show the whole field follows the keyboard's aim, or the fox while it's led.
-// Otherwise it follows the flock, as far as it can without losing the fox.
-fn aim_camera(seconds: F32) {
-  @camera_rest = max(@camera_rest - seconds, 0)
-  if @aim is some(at) { return @camera.bring_into_view(at) }
-  if @is_still { return }
-  (fox, flock) = (@game.world().hunt.fox.at, @game.world().flock.pasture.center)
-  if @game.world().hunt.stalker.viewers_destination() is not none {
-    @camera.follow_fox(fox, seconds)
-    @camera_rest = camera_patience
-  } else if @camera_rest == 0 and not @camera.is_zoomed_in() {
-    // A fox at the window's edge could be under the signpost, so one with a feather is kept off it.
-    @camera.follow_flock(if @game.world().hunt.is_carrying() { fox } else { flock }, fox, seconds)
-  }
-}
-
-pub fn zoom_by(scale: F32) { @camera.zoom_by(scale) }
 
 pub fn choose(chosen: Tool) {
   if chosen != @tool { (@tool, @held) = (chosen, none) }
@@ -153,11 +126,11 @@ pub fn toggle_pause() {
 pub fn start_raid() {
   if @game.raid is not none and not @game.is_over() { return }
   if @game.raid is none {
-    @own_setup = Setup { tool: @tool, is_paused: @is_paused, camera: @camera }
+    @own_setup = Setup { tool: @tool, is_paused: @is_paused, camera: steering.camera }
   }
 
   @game.start_raid()
-  set_up(Setup { tool: :fox, is_paused: false, camera: @camera.reopened(land.den) })
+  set_up(Setup { tool: :fox, is_paused: false, camera: steering.camera.reopened(land.den) })
 }
 
 pub fn leave_raid() {
@@ -166,20 +139,12 @@ pub fn leave_raid() {
   set_up(setup)
 }
 
-fn point_way_home() {
-  @way_home = if @game.world().hunt.is_carrying() and page.rect(".masthead") is some(masthead) {
-    @camera.signpost_to(land.den, F32(masthead.height))
-  } else {
-    none
-  }
-}
-
 // A finger or a key that's still down was meant for the other field.
 fn set_up(setup: Setup) {
-  (@tool, @is_paused, @camera) = (setup.tool, setup.is_paused, setup.camera)
+  (@tool, @is_paused) = (setup.tool, setup.is_paused)
   (@pointers, @fingers) = (gestures.Pointers.new(), Pinch())
   (@held, @arrows, @aim) = (none, [], none)
-  @camera_rest = camera_patience
+  steering.switch_to(setup.camera)
 }
 
 // ## The pointer
@@ -195,13 +160,13 @@ fn is_leading() -> Bool { @held is not none and @tool == :fox }
 
 pub fn press(event: PointerEvent) {
   @pointers.press(event)
-  @fingers.press(event.id, position_of(event), @camera.zoom)
+  @fingers.press(event.id, position_of(event), steering.camera.zoom)
   @aim = none
 
   // A second finger means a pinch, so if the first has set the fox going, that wasn't meant.
   if is_leading() and not take_up_leash.running { give(:lead_fox(@game.world().hunt.fox.at)) }
   @held = if @pointers.count() == 1 and event.button == 0 and not @game.is_over() {
-    Press { ground: @camera.ground_at(position_of(event)) }
+    Press { ground: steering.camera.ground_at(position_of(event)) }
   } else {
     none
   }
@@ -223,7 +188,7 @@ pub fn move(event: PointerEvent) {
   if @tool == :fox and edit @held is some(held) {
     held.dragged_to = position_of(event)
   } else if motion.pointer_count > 1 {
-    move_camera(gestures.Motion { ..motion, scale: F64(@fingers.zoom() / @camera.zoom) })
+    move_camera(gestures.Motion { ..motion, scale: F64(@fingers.zoom() / steering.camera.zoom) })
   } else {
     move_camera(motion)
   }
@@ -232,23 +197,24 @@ pub fn move(event: PointerEvent) {
 pub fn turn_wheel(event: PointerEvent) { move_camera(gestures.wheel(event, always_zooms: true)) }
 
 fn move_camera(motion: gestures.Motion) {
-  (pointer, moved) = (vec2(F32(motion.x), F32(motion.y)), vec2(F32(motion.dx), F32(motion.dy)))
-  @camera.drag(pointer, moved, F32(motion.scale))
-  (@camera_rest, @aim) = (camera_patience, none)
+  steering.drag(motion)
+  @aim = none
 }
 
 pub fn lift(event: PointerEvent) {
   is_tap = @pointers.lift(event) and event.button == 0
-  @fingers.lift(event.id, @camera.zoom)
+  @fingers.lift(event.id, steering.camera.zoom)
   if @pointers.count() > 0 { return }
   lifted = @held.take() else return
-  if (is_tap or @tool == :fox) and not lifted.has_met_pause { use_tool(lifted.place(@camera)) }
+  if (is_tap or @tool == :fox) and not lifted.has_met_pause {
+    use_tool(lifted.place(steering.camera))
+  }
 }
 
 pub fn cancel(event: PointerEvent) {
   @held = none
   @pointers.cancel(event)
-  @fingers.lift(event.id, @camera.zoom)
+  @fingers.lift(event.id, steering.camera.zoom)
 }
 
 // In a raid a refused tap costs nothing, so it doesn't start the clock again.
@@ -260,29 +226,11 @@ fn use_tool(at: Vec2) {
 // Returns false if the order is refused, and tells the viewer why.
 fn give(order: Order) -> ignorable Bool {
   @game.obey(order) catch refusal {
-    show_notice(refusal)
+    notices.show(refusal)
     return false
   }
 
   true
-}
-
-action show_notice(refusal: Refusal) {
-  restart if running
-
-  @notice = Notice { number: (@notice?.number else 0) + 1, text: explain(refusal) }
-  await sleep(3s)
-  @notice = none
-}
-
-table explain(refusal: Refusal) -> Str {
-  :off_the_field => "That's outside the field."
-  :no_room       => "There's no room for it there."
-  :too_many      => "The field can't take any more. Tap one to remove it."
-  :no_clouds     => "The clouds are spent. Wait for a shower to pass."
-  :no_felling    => "No tree can be felled in a raid."
-  :no_clearing   => "No bush can be cleared in a raid."
-  :no_uses       => "This raid's three uses are spent."
 }
 
 // ## The keyboard
