@@ -1,8 +1,10 @@
 // The page: a canvas on which the world plays, with its controls laid over it.
 import browser
 import widgets/tooltips
+import ./page/arrows
 import ./page/commands
 import ./page/controls { Masthead, Toolbar }
+import ./page/frames
 import ./page/help { Help }
 import ./page/raiding { WayHome }
 import ./page/stage
@@ -12,12 +14,12 @@ view Page() {
   <main
     class="dark"
     on.keydown={commands.key_down(event)}
-    on.keyup={stage.hold_arrow(event, is_down: false)}
+    on.keyup={arrows.hold(event, is_down: false)}
   >
     <canvas
       role="img"
       aria-label="White cockatoos feed on a red field while sentries watch from dead trees. The ground that they can see is gold, and a fox keeps to the shadows."
-      on.mount={await stage.play(element)}
+      on.mount={await frames.play(element)}
       on.pointerdown={stage.press(event)}
       on.pointermove={stage.move(event)}
       on.pointerup={stage.lift(event)}
@@ -26,7 +28,7 @@ view Page() {
     ></canvas>
     if steering.way_home is some(signpost) { <WayHome signpost={signpost}/> }
     <Masthead/>
-    if stage.has_gpu == false {
+    if frames.has_gpu == false {
       <p class="alert no-gpu">"This page needs WebGPU."</p>
     } else {
       <Toolbar/>

@@ -1,5 +1,6 @@
 // The keys. One list feeds both the keyboard and the help.
 import widgets/shortcuts { Command }
+import ./arrows
 import ./stage
 import ./steering
 import ./tool { Tool }
@@ -26,11 +27,11 @@ var listener = shortcuts.Listener()
 
 pub fn set_help(is_shown: Bool) {
   @shows_help = is_shown
-  stage.release_arrows()
+  arrows.release()
 }
 
 pub fn key_down(event: KeyEvent) {
-  stage.hold_arrow(event, is_down: true)
+  arrows.hold(event, is_down: true)
 
   // The listener would take a + that's typed with Shift for another key.
   typed = KeyEvent { ..event, shift: event.shift and event.key != "+" }
@@ -38,7 +39,7 @@ pub fn key_down(event: KeyEvent) {
   if event.repeat { return }
   match chosen {
     :choose(tool) => stage.choose(tool)
-    :use_tool => stage.use_tool_at_aim()
+    :use_tool => stage.use_tool(arrows.aimed_at())
     :raid => stage.start_raid()
     :leave => stage.leave_raid()
     :pause => stage.toggle_pause()
