@@ -6,8 +6,8 @@ import ./page/commands
 import ./page/controls { Masthead, Toolbar }
 import ./page/frames
 import ./page/help { Help }
+import ./page/pointer
 import ./page/raiding { WayHome }
-import ./page/stage
 import ./page/steering
 
 view Page() {
@@ -20,11 +20,11 @@ view Page() {
       role="img"
       aria-label="White cockatoos feed on a red field while sentries watch from dead trees. The ground that they can see is gold, and a fox keeps to the shadows."
       on.mount={await frames.play(element)}
-      on.pointerdown={stage.press(event)}
-      on.pointermove={stage.move(event)}
-      on.pointerup={stage.lift(event)}
-      on.pointercancel={stage.cancel(event)}
-      on.wheel.prevent={stage.turn_wheel(event)}
+      on.pointerdown={pointer.go_down(event)}
+      on.pointermove={pointer.move(event)}
+      on.pointerup={pointer.lift(event)}
+      on.pointercancel={pointer.cancel(event)}
+      on.wheel.prevent={pointer.turn_wheel(event)}
     ></canvas>
     if steering.way_home is some(signpost) { <WayHome signpost={signpost}/> }
     <Masthead/>

@@ -47,8 +47,8 @@ task release_on_blur {
   }
 }
 
-// This is called before each step.
-pub fn lead_fox() {
+// Held arrows lead the fox afresh before each step of the world.
+pub fn step() {
   var heading = Vec2.zero()
   for arrow in @held { heading += arrow }
   if heading != Vec2.zero() {
