@@ -8,8 +8,9 @@ import ./life/flock {
   meals_in,
 }
 import ./life/grove { Grove, Tree }
-import ./life/hunt { Duty, Hunt, Outcry, eye_on_ground, is_justified, sees_fox }
+import ./life/hunt { Hunt, Outcry, eye_on_ground, is_justified, sees_fox }
 import ./life/land
+import ./life/refuge { Duty }
 import ./life/scrub { Scrub }
 import ./life/watch { Sentry, Watch }
 import ./life/weather { Weather }

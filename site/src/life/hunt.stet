@@ -2,14 +2,12 @@
 // with. It never gets more than a tail feather.
 import shading { Vec2, mix, saturate, vec2 }
 import ../rules/alarm { Alarm }
-import ../rules/ledger { Ledger }
 import ../rules/sight { Eye, Point }
 import ./bird { Bird }
 import ./flock { Flock }
 import ./fox { Fox }
-import ./grove { Grove }
 import ./land
-import ./refuge
+import ./refuge { Duty }
 import ./scrub { Scrub }
 import ./stalker { Stalker }
 import ./watch { Watch }
@@ -28,25 +26,6 @@ const forgetting: F32 = 0.5
 pub data Witness { eye: Eye, perch: Vec2, height: F32, keenness: F32 }
 
 pub data Outcry { alarm: Alarm, witness: Witness, lost_feather: Bool }
-
-// Who is on duty, and where. Unlike the watch, this counts the birds that are still flying up.
-pub data Duty { ledger: read Ledger, grove: read Grove }
-
-fn Duty.posts(self) -> List<Point> {
-  claim every account in @ledger.birds {
-    every tree in @grove.trees {
-      if account.perch() == tree.id { result.has(land.to_point(tree.at)) }
-    }
-  }
-
-  claim every post in result {
-    any tree in @grove.trees {
-      post == land.to_point(tree.at) and any account in @ledger.birds { account.perch() == tree.id }
-    }
-  }
-
-  @grove.trees.filter(tree => @ledger.is_taken(tree.id)).map(tree => land.to_point(tree.at))
-}
 
 // `witnesses` can see the fox now. One of them cries out when `suspicion` reaches 1, so a quick
 // dash across the gold can go unremarked. `feathers` counts all that have been taken, and in a raid
@@ -246,7 +225,6 @@ fn Hunt.bite(edit self, edit flock: Flock, watch: Watch, scrub: Scrub, duty: Dut
   Outcry { alarm: try alarm, witness, lost_feather: true }
 }
 
-// It runs for a large bush, or for unwatched ground if there are no bushes.
 fn Hunt.retreat(edit self, flock: Flock, scrub: Scrub, duty: Duty) {
   proved require not @is_carrying()
   claim if scrub.bushes.is_empty() {
@@ -256,23 +234,9 @@ fn Hunt.retreat(edit self, flock: Flock, scrub: Scrub, duty: Duty) {
     }
   }
 
-  fox = @fox.at
-  if scrub.bushes.min_by(bush => cost_of_dash(fox, bush.at, flock) - bush.radius * 4)
-      is some(bush) {
-    @fox.bolt_to(bush.at, 0.3)
-  } else {
-    spot = refuge.open_ground(land.to_point(fox), duty.posts(), at => cost_of_dash(fox, at, flock))
-
-    // The gold may begin at the very next point, so it mustn't stop short.
-    @fox.bolt_to(land.from_point(spot), 0.02)
-  }
-
+  chosen = refuge.choose(@fox.at, flock.pasture.center, scrub, duty)
+  @fox.bolt_to(chosen.at, chosen.leeway)
   (@suspicion, @stalker) = (0, Stalker())
-}
-
-// The best refuge is a short dash off, and away from the flock.
-fn cost_of_dash(from: Vec2, to: Vec2, flock: Flock) -> F32 {
-  ((to - from).length() - 15).abs() - min((to - flock.pasture.center).length(), 36) * 1.3
 }
 
 // ## What a step of a raid may do

@@ -1,9 +1,11 @@
-// Where the fox runs when there's no bush to hide in. `posts` are the feet of the trees whose birds
-// are on duty.
+// Where the fox runs after an alarm or a pounce.
 import shading { Vec2, vec2 }
 import ../rules/clearing { Area, Circle, clearance, squared_distance }
+import ../rules/ledger { Ledger }
 import ../rules/sight { Eye, Point }
+import ./grove { Grove }
 import ./land
+import ./scrub { Scrub }
 import ./watch { sight_by_day }
 
 const shortest_dash = land.to_distance(10)
@@ -16,9 +18,50 @@ const field = Area {
   high: land.to_point(land.keep_inside(vec2(land.width, land.depth))),
 }
 
+// Who is on duty, and where. Unlike the watch, this counts the birds that are still flying up.
+pub data Duty { ledger: read Ledger, grove: read Grove }
+
+// The feet of the trees whose birds are on duty.
+pub fn Duty.posts(self) -> List<Point> {
+  claim every account in @ledger.birds {
+    every tree in @grove.trees {
+      if account.perch() == tree.id { result.has(land.to_point(tree.at)) }
+    }
+  }
+
+  claim every post in result {
+    any tree in @grove.trees {
+      post == land.to_point(tree.at) and any account in @ledger.birds { account.perch() == tree.id }
+    }
+  }
+
+  @grove.trees.filter(tree => @ledger.is_taken(tree.id)).map(tree => land.to_point(tree.at))
+}
+
+// The fox has got there once it's within `leeway` paces.
+pub data Refuge { at: Vec2, leeway: F32 }
+
+// It runs for a large bush, or for unwatched ground if there are no bushes.
+pub fn choose(fox: Vec2, flock: Vec2, scrub: Scrub, duty: Duty) -> Refuge {
+  if scrub.bushes.min_by(bush => cost_of_dash(fox, bush.at, flock) - bush.radius * 4)
+      is some(bush) {
+    return Refuge { at: bush.at, leeway: 0.3 }
+  }
+
+  spot = open_ground(land.to_point(fox), duty.posts(), at => cost_of_dash(fox, at, flock))
+
+  // The gold may begin at the very next point, so it mustn't stop short.
+  Refuge { at: land.from_point(spot), leeway: 0.02 }
+}
+
+// The best refuge is a short dash off, and away from the flock.
+fn cost_of_dash(from: Vec2, to: Vec2, flock: Vec2) -> F32 {
+  ((to - from).length() - 15).abs() - min((to - flock).length(), 36) * 1.3
+}
+
 // Of the spots that have a pace to spare, it takes the one that costs least. If there's none, it
 // makes do with any sliver of ground that's far enough off, and then with the least watched.
-pub fn open_ground(fox: Point, posts: [Point], cost: fn(Vec2) -> F32) -> Point {
+fn open_ground(fox: Point, posts: [Point], cost: fn(Vec2) -> F32) -> Point {
   claim is_refuge(result, fox, posts)
 
   watched = posts.map(post => Circle { center: post, radius: daytime_reach })
