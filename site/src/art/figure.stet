@@ -12,11 +12,11 @@ import ./fox as fox_art
 import ./light { Light }
 import ./limb { Limb, limbs_of }
 
-pub type Figure = badge(Badge) | bird(Cockatoo) | bush(Bush, opacity: F32) | fox(Fox) | limb(Limb)
+pub type Figure = badge(Badge) | bird(Cockatoo) | bush(Bush, opacity: F32) | fox(Fox, has_feather: Bool) | limb(Limb)
 
 pub fn figures_of(world: World) -> List<Figure> {
   fox = world.hunt.fox
-  var figures: List<Figure> = [:fox(fox)]
+  var figures: List<Figure> = [:fox(fox, world.hunt.has_feather())]
   for bush in world.scrub.bushes {
     over_den = if world.hunt.is_raid { opacity_of(bush, land.den) } else { 1 }
     figures.push(:bush(bush, min(opacity_of(bush, fox.at), over_den)))
@@ -46,7 +46,7 @@ fn Figure.nearness(self) -> F32 {
     :badge(badge) => badge.foot.y
     :bird(bird) => bird.at.y + bird.height * 0.01
     :bush(bush, _) => bush.at.y
-    :fox(fox) => fox.at.y - 0.4
+    :fox(fox, _) => fox.at.y - 0.4
     :limb(limb) => limb.foot.y
   }
 }
@@ -56,7 +56,7 @@ pub fn Figure.quad(self, light: Light) -> Quad {
     :badge(badge) => badge.quad()
     :bird(bird) => bird.quad()
     :bush(bush, _) => bush_art.quad(bush)
-    :fox(fox) => fox_art.quad(fox)
+    :fox(fox, _) => fox_art.quad(fox)
     :limb(limb) => limb.quad(light)
   }
 }
@@ -66,7 +66,7 @@ pub fn Figure.color_at(self, point: Vec2, light: Light) -> Rgba {
     :badge(badge) => badge.color_at(point, light)
     :bird(bird) => bird.color_at(point, light)
     :bush(bush, opacity) => bush_art.color_at(bush, point, light) * opacity
-    :fox(fox) => fox_art.color_at(fox, point, light)
+    :fox(fox, has_feather) => fox_art.color_at(fox, has_feather, point, light)
     :limb(limb) => limb.color_at(point, light)
   }
 }

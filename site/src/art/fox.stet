@@ -35,7 +35,7 @@ pub fn mouth_of(fox: Fox) -> Vec2 {
     + (skeleton(fox).head + vec2(0.45, 0.25)) * vec2(fox.facing, 1) * size
 }
 
-pub fn color_at(fox: Fox, point: Vec2, light: Light) -> Rgba {
+pub fn color_at(fox: Fox, has_feather: Bool, point: Vec2, light: Light) -> Rgba {
   // It rises nose up, and comes down nose first.
   pitch = if fox.gait == :leaping { 0.5 - fox.gait_seconds * 2.4 } else { 0 }
   level = (point - picture.place(fox.at, fox.height)) * vec2(fox.facing, 1) / size
@@ -44,7 +44,7 @@ pub fn color_at(fox: Fox, point: Vec2, light: Light) -> Rgba {
   var brush = Brush { pixel: light.pixel / size }
   paint_legs(edit brush, at, bones, fox)
   paint_coat(edit brush, at, bones, light.time)
-  paint_face(edit brush, at - bones.head, fox.has_feather)
+  paint_face(edit brush, at - bones.head, has_feather)
   brush.lit_by(light.sun.mix(white, 0.5))
 }
 

@@ -22,7 +22,7 @@ pub fn Shadow.of(figure: Figure, light: Light) -> Shadow? {
         darkness: 0.9 / (1 + bird.height * 0.12),
       }
     }
-    :fox(fox) => {
+    :fox(fox, _) => {
       under = cast(fox.at, vec2(0, -fox.height - 0.3), light)
       Shadow {
         from: under - vec2(fox.facing * 1.9, 0),

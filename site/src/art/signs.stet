@@ -60,7 +60,7 @@ pub fn signs_in_air(world: World) -> List<Sign> {
 
   if world.echo is some(echo) {
     add_cries(edit signs, echo)
-    if echo.outcry.lost_feather { add_feathers(edit signs, echo) }
+    if echo.outcry.cause == :bite { add_feathers(edit signs, echo) }
   }
 
   signs

@@ -23,7 +23,6 @@ pub data Fox {
   leeway: F32 = 0,
   stride: F32 = 0,
   facing: F32 = 1,
-  has_feather: Bool = false,
 }
 
 pub fn Fox.leap_at(edit self, prey: Vec2) {
@@ -57,7 +56,7 @@ pub fn Fox.move(edit self, seconds: F32, lead: Vec2?) {
   @stride = (@stride + min(@velocity.length() * 2.2, 20) * seconds) % tau
   if @velocity.x.abs() > 0.4 { @facing = sign(@velocity.x) }
   if @gait == :bolting and (@goal - @at).length() < @leeway {
-    (@gait, @gait_seconds, @has_feather) = (:prowling, 0, false)
+    (@gait, @gait_seconds) = (:prowling, 0)
   }
 }
 

@@ -25,14 +25,22 @@ const forgetting: F32 = 0.5
 // A bird that's looking out for danger. `perch` and `height` say where its head is.
 pub data Witness { eye: Eye, perch: Vec2, height: F32, keenness: F32 }
 
-pub data Outcry { alarm: Alarm, witness: Witness, lost_feather: Bool }
+// A bird cries out because it has seen the fox, or because it has been bitten.
+pub type Cause = sighting | bite
+
+pub data Outcry { alarm: Alarm, witness: Witness, cause: Cause }
+
+// What the fox has in its mouth. On the viewer's own field a feather is a trophy, which it runs off
+// with and drops. In a raid it's cargo, which has to be carried home.
+pub type Mouth = empty | trophy | cargo
 
 // `witnesses` can see the fox now. One of them cries out when `suspicion` reaches 1, so a quick
 // dash across the gold can go unremarked. `feathers` counts all that have been taken, and in a raid
-// each then has to be carried home.
+// `feathers_lost` counts those that an alarm has cost the fox.
 pub type Hunt {
   pub readonly fox: Fox,
   pub readonly is_raid: Bool,
+  pub readonly mouth: Mouth = :empty,
   pub readonly stalker: Stalker = Stalker(),
   pub readonly witnesses: List<Witness> = [],
   pub readonly suspicion: F32 = 0,
@@ -42,9 +50,10 @@ pub type Hunt {
   pub readonly times_foiled: Int = 0,
   pub readonly alarms: Int = 0,
 }
+  claim @mouth != (if @is_raid { :trophy } else { :cargo })
   // Every feather that's taken in a raid is in the fox's mouth, in the den, or lost.
   claim if @is_raid {
-    @feathers == (if @fox.has_feather { 1 } else { 0 }) + @feathers_home + @feathers_lost
+    @feathers == (if @mouth == :cargo { 1 } else { 0 }) + @feathers_home + @feathers_lost
   }
   // A fox that's carrying one is neither pouncing nor running away unseen.
   claim if @is_carrying() { @fox.gait == :prowling }
@@ -53,8 +62,9 @@ pub type Hunt {
 
 pub fn Hunt.new(at: Vec2, is_raid: Bool = false) -> Hunt { Hunt { fox: Fox { at }, is_raid } }
 
-// Outside a raid, a feather is only a trophy that the fox runs off with.
-pub fn Hunt.is_carrying(self) -> Bool { @is_raid and @fox.has_feather }
+pub fn Hunt.has_feather(self) -> Bool { @mouth != :empty }
+
+pub fn Hunt.is_carrying(self) -> Bool { @mouth == :cargo }
 
 // A fox that's leaping or bolting takes no orders.
 pub fn Hunt.lead_fox(edit self, to: Vec2) {
@@ -90,13 +100,14 @@ pub fn Hunt.step(
 
   claim @alarms == old @alarms + (if result is none { 0 } else { 1 })
   claim if @is_raid { @is_fair_raid_step_from(old self) }
-  claim if @is_raid and result is some(outcry) and outcry.lost_feather {
+  claim if @is_raid and result is some(outcry) and outcry.cause == :bite {
     is_seen_by_sentry(@fox.at, watch, scrub)
   }
 
   @stalker.stop_on_arrival(@fox.at)
   if not @is_raid { @stalker.hunt_if_idle(seconds, @fox.at, flock, watch, scrub) }
   @fox.move(seconds, @stalker.destination)
+  if @mouth == :trophy and @fox.gait != :bolting { @mouth = :empty }
   @look_for_fox(seconds, flock, watch, scrub)
   outcry = match @fox.gait {
     _ if @suspicion == 1 => @be_spotted(flock, scrub, duty)
@@ -115,17 +126,13 @@ pub fn Hunt.step(
 
   // An alarm comes first, and by now it has lost the fox any feather that it had.
   if outcry is not none { @alarms += 1 }
-  if @is_carrying() and (@fox.at - land.den).length() <= den_radius {
-    @fox.has_feather = false
-    @feathers_home += 1
-  }
-
+  @deliver_cargo()
   outcry
 }
 
 fn Hunt.look_for_fox(edit self, seconds: F32, flock: Flock, watch: Watch, scrub: Scrub) {
   claim @fox.gait == :bolting or are_all_who_see(@witnesses, @fox.at, flock.birds, watch, scrub)
-  claim identical(@fox, old @fox)
+  claim identical(@fox, old @fox) and @mouth == old @mouth
 
   fox = land.to_point(@fox.at)
   @witnesses = if @fox.gait == :bolting {
@@ -176,17 +183,12 @@ fn Hunt.be_spotted(edit self, flock: Flock, scrub: Scrub, duty: Duty) -> Outcry?
   witness = try copy @witnesses.first()
   alarm = try Alarm.raise(witness.eye, land.to_point(@fox.at), scrub.cover)
   @times_foiled += 1
-  if @is_carrying() {
-    @fox.has_feather = false
-    @feathers_lost += 1
-  }
-
+  @lose_cargo()
   @retreat(flock, scrub, duty)
-  Outcry { alarm, witness, lost_feather: false }
+  Outcry { alarm, witness, cause: :sighting }
 }
 
-// Even a bird that's bitten only raises the alarm if it can see what bit it. In a raid, a sentry
-// has to see the fox as well.
+// A pounce has ended. In a raid, a bitten bird's cry only counts if a sentry sees the fox too.
 fn Hunt.bite(edit self, edit flock: Flock, watch: Watch, scrub: Scrub, duty: Duty) -> Outcry? {
   // A bite empties the ring, so it mustn't take the place of the alarm that a closed one raises.
   proved require @suspicion != 1
@@ -202,27 +204,34 @@ fn Hunt.bite(edit self, edit flock: Flock, watch: Watch, scrub: Scrub, duty: Dut
   }
 
   flock.pluck(prey)
-  witness = feeder_at(flock.birds[prey].at)
-  may_cry = not @is_raid or watch.covers(@fox.at, scrub)
-  alarm = if may_cry {
-    Alarm.raise(witness.eye, land.to_point(@fox.at), scrub.cover)
-  } else {
-    none
-  }
-
+  cry = cry_of_bitten(flock.birds[prey], @fox.at, scrub)
   if not @is_raid {
-    @retreat(flock, scrub, duty)
-    (@fox.has_feather, @stalker) = (true, Stalker(is_cocky: true))
-  } else if alarm is none {
-    @fox.halt()
-    (@fox.has_feather, @suspicion, @stalker) = (true, 0, Stalker())
-  } else {
-    @retreat(flock, scrub, duty)
-    @feathers_lost += 1
+    @run_off_with_trophy(flock, scrub, duty)
+    return cry
   }
 
+  if cry is not none and watch.covers(@fox.at, scrub) {
+    @run_off_without_cargo(flock, scrub, duty)
+    return cry
+  }
+
+  @take_cargo()
+  none
+}
+
+// Even a bird that's bitten can only cry out if it can see what bit it.
+fn cry_of_bitten(bird: Bird, fox: Vec2, scrub: Scrub) -> Outcry? {
+  witness = feeder_at(bird.at)
+  alarm = try Alarm.raise(witness.eye, land.to_point(fox), scrub.cover)
+  Outcry { alarm, witness, cause: :bite }
+}
+
+fn Hunt.run_off_with_trophy(edit self, flock: Flock, scrub: Scrub, duty: Duty) {
+  proved require not @is_raid
+
+  @retreat(flock, scrub, duty)
   @feathers += 1
-  Outcry { alarm: try alarm, witness, lost_feather: true }
+  (@mouth, @stalker) = (:trophy, Stalker(is_cocky: true))
 }
 
 fn Hunt.retreat(edit self, flock: Flock, scrub: Scrub, duty: Duty) {
@@ -239,16 +248,49 @@ fn Hunt.retreat(edit self, flock: Flock, scrub: Scrub, duty: Duty) {
   (@suspicion, @stalker) = (0, Stalker())
 }
 
+// ## A raid's cargo
+
+// The bite was quiet, so the fox stays where it is, and waits to be led home.
+fn Hunt.take_cargo(edit self) {
+  proved require @is_raid and not @is_carrying()
+
+  @fox.halt()
+  @feathers += 1
+  (@mouth, @suspicion, @stalker) = (:cargo, 0, Stalker())
+}
+
+// The bite raised the alarm, so the feather is lost as soon as it's taken.
+fn Hunt.run_off_without_cargo(edit self, flock: Flock, scrub: Scrub, duty: Duty) {
+  proved require not @is_carrying()
+
+  @retreat(flock, scrub, duty)
+  @feathers += 1
+  @feathers_lost += 1
+}
+
+fn Hunt.lose_cargo(edit self) {
+  if not @is_carrying() { return }
+  @mouth = :empty
+  @feathers_lost += 1
+}
+
+fn Hunt.deliver_cargo(edit self) {
+  if @is_carrying() and (@fox.at - land.den).length() <= den_radius {
+    @mouth = :empty
+    @feathers_home += 1
+  }
+}
+
 // ## What a step of a raid may do
 
 pub spec fn Hunt.is_fair_raid_step_from(self, before: Hunt) -> Bool {
   (is_alarm, is_bite) = (@alarms == before.alarms + 1, @feathers == before.feathers + 1)
-  has_had_feather = before.fox.has_feather or is_bite
+  has_had_feather = before.mouth != :empty or is_bite
   is_at_den = (@fox.at - land.den).length() <= 2
   (is_alarm or @alarms == before.alarms)
     // It takes one feather at most, with an empty mouth and at the end of a pounce.
     and (@feathers == before.feathers
-      or (is_bite and not before.fox.has_feather and before.fox.gait == :leaping))
+      or (is_bite and before.mouth == :empty and before.fox.gait == :leaping))
     // An alarm loses it and sends the fox running. Nothing else loses it.
     and @feathers_lost == before.feathers_lost + (if has_had_feather and is_alarm { 1 } else { 0 })
     and (if is_alarm { @fox.gait == :bolting })
@@ -271,14 +313,14 @@ pub spec fn Hunt.is_fair_raid_step_from(self, before: Hunt) -> Bool {
 pub spec fn Hunt.is_unplayed(self) -> Bool {
   @stalker.destination is none
     and @fox.gait != :leaping
-    and not @fox.has_feather
+    and @mouth == :empty
     and @feathers == 0
     and @feathers_home == 0
 }
 
 pub spec fn Hunt.has_same_score_as(self, before: Hunt) -> Bool {
   @is_raid == before.is_raid
-    and @fox.has_feather == before.fox.has_feather
+    and @mouth == before.mouth
     and @feathers_home == before.feathers_home
     and @feathers_lost == before.feathers_lost
     and @alarms == before.alarms
@@ -298,7 +340,7 @@ pub spec fn is_justified(
   outcry.alarm.caller == eye.at
     and outcry.alarm.fox == land.to_point(fox)
     and sees_fox(eye, fox, scrub)
-    and if outcry.lost_feather {
+    and if outcry.cause == :bite {
       any bird in birds { can_be_bitten(bird, fox) and eye == eye_on_ground(bird) }
     } else {
       is_looking_out(eye, fox, birds, watch)

@@ -5,7 +5,7 @@ pub fn move_fox(edit hunt: Hunt, to: Vec2) { hunt.fox.at = to }
 pub fn fill_ring(edit hunt: Hunt, suspicion: F32) { hunt.suspicion = suspicion }
 
 pub fn give_feather(edit hunt: Hunt) {
-  hunt.fox.has_feather = true
+  hunt.mouth = :cargo
   hunt.feathers += 1
 }
 

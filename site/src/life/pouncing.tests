@@ -9,7 +9,7 @@ test "with nobody on watch, the fox gets a tail feather, and the bird lives" {
   world.lead_fox(world.flock.birds[0].at)
   run_for(edit world, 2s)
   expect world.hunt.feathers == 1 and world.hunt.times_foiled == 0
-  expect world.echo?.outcry.lost_feather == true and world.flock.birds[0].pose.tail < 0.1
+  expect world.echo?.outcry.cause == :bite and world.flock.birds[0].pose.tail < 0.1
   run_for(edit world, 20s)
   expect world.flock.birds[0].pose.tail > 0.2
 }

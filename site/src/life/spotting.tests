@@ -77,7 +77,7 @@ test "with nobody on watch, the feeders themselves spot a fox that lies among th
   run_for(edit world, 4s)
   echo = world.echo else panic("there should have been an alarm")
   expect world.hunt.times_foiled == 1 and world.hunt.feathers == 0
-  expect echo.outcry.witness.height == 0 and not echo.outcry.lost_feather
+  expect echo.outcry.witness.height == 0 and echo.outcry.cause == :sighting
 }
 
 // ## Checked by walking each line
@@ -118,7 +118,7 @@ test "just the birds with a clear line see the fox and cry out, while the viewer
 
   // Sentries, feeders and bitten birds all cried out, and some bites were out of sight.
   (bites, sightings) =
-    (outcries.count(cry => cry.lost_feather), outcries.filter(cry => not cry.lost_feather))
+    (outcries.count(cry => cry.cause == :bite), outcries.filter(cry => cry.cause == :sighting))
   expect sightings.count(cry => cry.witness.height > 0) >= 3
   expect sightings.count(cry => cry.witness.height == 0) >= 3
   expect bites >= 3 and feathers > bites

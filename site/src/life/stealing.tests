@@ -20,7 +20,7 @@ fn leap_at(edit world: World, prey: Vec2) {
 
 // In the fox's mouth, in the den, and lost.
 fn feathers_in(world: World) -> (Bool, Int, Int) {
-  (world.hunt.fox.has_feather, world.hunt.feathers_home, world.hunt.feathers_lost)
+  (world.hunt.has_feather(), world.hunt.feathers_home, world.hunt.feathers_lost)
 }
 
 // The sentry at (64, 20) is too far off to see any of this.
@@ -44,7 +44,7 @@ test "outside a raid, a bite that no sentry sees raises the alarm" {
   var world = staged_world([Feeder(prey), Feeder(vec2(48, 68))], post: vec2(64, 20))
   leap_at(edit world, prey)
   world.step()
-  expect world.echo?.outcry.lost_feather == true and world.hunt.fox.gait == :bolting
+  expect world.echo?.outcry.cause == :bite and world.hunt.fox.gait == :bolting
 }
 
 test "a fox with a feather passes a feeder, and can pounce again once the feather is home" {
@@ -87,7 +87,7 @@ test "a bite on the gold is one alarm, and the feather is lost though the fox ru
   leap_at(edit world, prey)
   fill_ring(edit world, 0.5)
   world.step()
-  expect world.echo?.outcry.lost_feather == true and world.hunt.fox.gait == :bolting
+  expect world.echo?.outcry.cause == :bite and world.hunt.fox.gait == :bolting
   for _ in 0..5 * 60 {
     expect feathers_in(world) == (false, 0, 1) and world.hunt.alarms == 1
     world.step()

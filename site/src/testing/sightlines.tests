@@ -59,7 +59,7 @@ pub fn step_and_check_sight(edit world: World) -> Outcry? {
   lookers = sentry_lookers(world) + heads_up.map(bird => feeder_looker(world, bird))
   if outcry is some(cry) {
     bitten = world.flock.birds.filter(bird => bird.pose.tail == 0)
-    callers = if cry.lost_feather {
+    callers = if cry.cause == :bite {
       bitten.map(bird => feeder_looker(world, bird))
     } else {
       lookers
