@@ -196,21 +196,21 @@ fn World.call_lookouts(edit self) {
 }
 
 fn World.play_hunt(edit self) {
-  // An outcry frightens every bird that isn't on watch, and nothing else frightens any.
+  // An outcry frightens every bird that isn't on duty, and nothing else frightens any.
   claim if Hunt.step returned some(_) {
     @echo is some(echo)
       and is_justified(echo.outcry, @hunt.fox.at, old @flock.birds, @watch, @scrub)
-      and every bird in @flock.birds { bird.is_on_watch() or bird.is_frightened() }
+      and every bird in @flock.birds { bird.is_on_duty() or bird.is_frightened() }
   } else {
     every id, bird in @flock.birds { bird.is_frightened() == old @flock.birds[id].is_frightened() }
   }
 
   claim @flock.birds.size == old @flock.birds.size and every id, before in old @flock.birds {
     identical(@flock.birds[id].at, before.at)
-      and if before.is_on_watch() {
+      and if before.is_on_duty() {
         identical(@flock.birds[id], before)
       } else {
-        not @flock.birds[id].is_on_watch()
+        not @flock.birds[id].is_on_duty()
       }
   }
 
@@ -237,7 +237,7 @@ spec fn World.are_fair_steps_from(self, birds: [Bird], accounts: [Account], grov
     and accounts.size == birds.size
     and every id, bird in @flock.birds {
       account = @ledger.birds[id]
-      is_called = account.perch() is some(perch) and not grove.has_open(perch)
+      is_called = account.perch() is some(perch) and not grove.has_made_call(perch)
       is_fair_step(birds[id], accounts[id], bird, account, is_called: is_called)
     }
 }

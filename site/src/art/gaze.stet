@@ -1,5 +1,5 @@
-// The ground that one bird can see. It's traced from the same eye and the same cover as the rules
-// use.
+// The shape of the ground that one bird can see, traced from the same eye and the same cover as the
+// rules use. This paints nothing: gold.stet colors the sentries' gazes, and mauve.stet the feeders'.
 import shading { Quad, Vec2, saturate, vec2 }
 import ../life/land
 import ../life/scrub { Scrub }

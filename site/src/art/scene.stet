@@ -7,7 +7,7 @@ import ../life/land
 import ../life/weather { Shower }
 import ../world { World }
 import ./figure { Figure, figures_of }
-import ./glance
+import ./mauve
 import ./gold
 import ./ground { Patch }
 import ./light { Light }
@@ -33,7 +33,7 @@ pub fn draw(world: World, aim: Vec2?, view: Camera2d, canvas: HTMLCanvasElement)
     draw_shadows(edit pass, figures, light)
   })
 
-  glances = glance.mark(edit frame, world, view)
+  feeders_views = mauve.mark(edit frame, world, view)
   frame.render_to_screen(black, (edit pass) => {
     pass.camera = view
     pass.fill(pixel => {
@@ -43,7 +43,7 @@ pub fn draw(world: World, aim: Vec2?, view: Camera2d, canvas: HTMLCanvasElement)
       sky.hazed(lit * white.mix(shade, mark.b * light.shadow_strength), point, light)
     })
 
-    if glances is some(seen) { glance.wash(edit pass, seen, light) }
+    if feeders_views is some(seen) { mauve.wash(edit pass, seen, light) }
     draw_signs(edit pass, signs_on_ground(world), light)
     draw_figures(edit pass, figures, light)
     draw_rain(edit pass, world.weather.showers, light)

@@ -39,8 +39,8 @@ pub data Bird {
   pose: Pose = Pose {},
 }
 
-// It's on a perch, or on its way up to one.
-pub spec fn Bird.is_on_watch(self) -> Bool { @activity is :volunteering | :watching }
+// It's on a perch, or on its way up to one. It's only on watch once it has landed.
+pub spec fn Bird.is_on_duty(self) -> Bool { @activity is :volunteering | :watching }
 
 pub spec fn Bird.is_frightened(self) -> Bool { @activity is :startled | :wheeling }
 

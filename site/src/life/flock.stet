@@ -167,11 +167,11 @@ fn Flock.digest(edit self, id: Size, seconds: F32, edit ledger: Ledger) {
 }
 
 fn Flock.decide(edit self, id: Size, edit ledger: Ledger, around: Surroundings) {
-  is_on_duty = ledger.birds[id].turn is not none
+  has_turn = ledger.birds[id].turn is not none
   match @birds[id].activity {
     :feeding => if @birds[id].wait <= 0 { @feed(id, edit ledger, around) }
     :flying => if @birds[id].has_arrived() { @birds[id].land(:feeding) }
-    :volunteering | :watching if not is_on_duty => @rejoin(id, ledger, around)
+    :volunteering | :watching if not has_turn => @rejoin(id, ledger, around)
     :volunteering => if @birds[id].has_arrived() { @birds[id].land(:watching) }
     :watching => if @birds[id].wait <= 0 { @look_the_other_way(id) }
     :startled => if @birds[id].wait <= 0 { @take_off(id) }
@@ -209,7 +209,7 @@ fn Flock.consider_volunteering(edit self, id: Size, edit ledger: Ledger, grove: 
   claim (identical(@birds, old @birds) and identical(ledger, old ledger))
     or (@birds[id].activity == :volunteering
       and ledger.birds[id].turn is some(turn)
-      and grove.has_open(turn.perch)
+      and grove.has_made_call(turn.perch)
       and ledger.birds[id].reserve >= full_crop)
   claim ledger.birds[id].eaten == old ledger.birds[id].eaten
     and ledger.patches == old ledger.patches
@@ -224,11 +224,11 @@ fn Flock.consider_volunteering(edit self, id: Size, edit ledger: Ledger, grove: 
 }
 
 // The nearest feeder goes up to a new tree, whatever it can see and however full it is. One that's
-// below its safety margin never goes on watch, so it's passed over.
+// below its safety margin never goes on duty, so it's passed over.
 pub fn Flock.answer_call(edit self, tree: Tree, edit ledger: Ledger) {
   proved require @birds.size == ledger.birds.size
   proved require every id, account in ledger.birds {
-    account.perch() != tree.id and (account.turn is none or @birds[id].is_on_watch())
+    account.perch() != tree.id and (account.turn is none or @birds[id].is_on_duty())
   }
 
   claim ledger.patches == old ledger.patches
@@ -334,7 +334,7 @@ pub fn Flock.pluck(edit self, id: Size) {
 pub fn Flock.take_fright(edit self, alarm: Alarm, ledger: Ledger, grove: Grove) {
   claim @birds.size == old @birds.size and every id, before in old @birds {
     identical(@birds[id].at, before.at)
-      and if before.is_on_watch() {
+      and if before.is_on_duty() {
         identical(@birds[id], before)
       } else {
         @birds[id].is_frightened()
@@ -372,11 +372,11 @@ fn Flock.wheel(edit self, id: Size) {
 
 // ## What it means to follow the ledger
 
-// Each bird has an account, and each that the ledger has on duty is on watch, at a tree that's
+// Each bird has an account, and each that has a turn in the ledger is on duty, at a tree that's
 // still standing and has made its call.
 pub spec fn Flock.follows(self, ledger: Ledger, grove: Grove) -> Bool {
   @birds.size == ledger.birds.size and every id, account in ledger.birds {
-    if account.turn is some(turn) { @birds[id].is_on_watch() and grove.has_open(turn.perch) }
+    if account.turn is some(turn) { @birds[id].is_on_duty() and grove.has_made_call(turn.perch) }
   }
 }
 
@@ -388,10 +388,10 @@ pub spec fn is_fair_step(
   has: Account,
   is_called: Bool,
 ) -> Bool {
-  // It's on watch just when the ledger says so.
-  now.is_on_watch() == (has.turn is not none)
+  // It's on duty just when the ledger says so.
+  now.is_on_duty() == (has.turn is not none)
     // It only goes up with a full crop or for a call, and never below its safety margin.
-    and (if now.is_on_watch() and not before.is_on_watch() {
+    and (if now.is_on_duty() and not before.is_on_duty() {
       (is_called or has.reserve >= full_crop) and has.reserve >= had.margin
     })
     // It keeps its perch until it's hungry.

@@ -36,7 +36,7 @@ pub type Grove { pub readonly trees: List<Tree> = [], next_id: Int = 0 }
   // A tree that has called never calls again.
   claim every method {
     every tree in @trees {
-      if (old self).has_open(tree.id) { tree.has_called }
+      if (old self).has_made_call(tree.id) { tree.has_called }
     }
   }
 
@@ -94,7 +94,7 @@ pub spec fn Grove.has(self, id: Int) -> Bool {
 }
 
 // The tree is standing and has made its call, so a bird may take it.
-pub spec fn Grove.has_open(self, id: Int) -> Bool {
+pub spec fn Grove.has_made_call(self, id: Int) -> Bool {
   any tree in @trees { tree.id == id and tree.has_called }
 }
 

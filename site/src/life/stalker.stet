@@ -16,10 +16,12 @@ const headings = 16
 // It would go this many paces out of its way to keep off the gold, until its patience runs out.
 const fear_of_gold: F32 = 8
 
-// `wait` is the seconds until it next chooses for itself, and `stalked` is how long it has been
-// doing so. A fox that won its last hunt is cocky, and walks straight at the middle of the flock.
+// It `is_led` if the viewer chose its destination. `wait` is the seconds until it next chooses for
+// itself, and `stalked` is how long it has been doing so. A fox that won its last hunt is cocky,
+// and walks straight at the middle of the flock.
 pub type Stalker {
   pub readonly destination: Vec2? = none,
+  is_led: Bool = false,
   wait: F32 = seconds_of_rest,
   stalked: F32 = 0,
   is_cocky: Bool = false,
@@ -28,12 +30,12 @@ pub type Stalker {
 pub fn Stalker.new(is_cocky: Bool = false) -> Stalker { Stalker { is_cocky } }
 
 pub fn Stalker.sent_to(destination: Vec2) -> Stalker {
-  Stalker { destination: land.keep_inside(destination) }
+  Stalker { destination: land.keep_inside(destination), is_led: true }
 }
 
 // Where it's going, unless that was its own idea.
 pub fn Stalker.viewers_destination(self) -> Vec2? {
-  if @stalked == 0 { @destination } else { none }
+  if @is_led { @destination } else { none }
 }
 
 pub fn Stalker.stop_on_arrival(edit self, fox: Vec2) {
@@ -55,6 +57,7 @@ pub fn Stalker.hunt_if_idle(
   @wait = seconds_between_moves
   @stalked += seconds_between_moves
   @destination = @next_move(fox, flock, watch, scrub)
+  @is_led = false
 }
 
 // It creeps toward the nearest feeder that can't see a sentry, and waits where the shadows end.

@@ -1,5 +1,5 @@
-// The ground that's seen by the feeders near the fox, in a raid. Their views are joined into one
-// pale shape with one outline, so a crowd of them is no brighter or busier than a single bird.
+// The wash of mauve on the ground that's seen by the feeders near the fox, in a raid. Their gazes
+// are joined into one shape with one outline, so a crowd is no brighter or busier than one bird.
 import gpu
 import graphics { Frame, RenderPass, Texture }
 import shading { Camera2d, Rgba, Vec2, rgba, saturate, smoothstep, srgb, transparent }
@@ -10,6 +10,8 @@ import ./light { Light }
 import ./picture
 
 const farthest_shown: F32 = 15
+
+// It makes mauve over the red earth.
 const pale_blue = srgb(0xa8dcff)
 
 fn gazes_in(world: World, edit bushes: List<Circle>) -> List<Gaze> {
