@@ -1,15 +1,12 @@
 // A raid: a short game on a field of its own, in which the fox has to carry three feathers home.
 import ./order { Order }
-import ./world { Refusal, World }
+import ./world { Refusal, World, seeds_per_world }
 
 pub const feathers_to_win = 3
 pub const alarms_to_lose = 3
 const most_uses = 3
 const steps_per_second = 60
 const most_steps = 5 * 60 * steps_per_second
-
-// A world rolls its dice from this many seeds in a row.
-const seeds_per_world: u32 = 3
 
 pub type Ending = won | too_many_alarms | out_of_time
 

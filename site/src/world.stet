@@ -26,6 +26,14 @@ const opening_steps = 14 * 60
 // This many patches, chosen at random, get a chance to ripen a seed in each step.
 const ripening_patches = 4
 
+// Each of these has its own dice, whose seeds run on in a row from the world's.
+type Luck = flock | ground | weather
+
+fn Luck.seed(self, first: u32) -> u32 { first +% u32(Int(self)) }
+
+// Worlds whose seeds are this far apart share no dice.
+pub const seeds_per_world = u32(Luck.all.size)
+
 // The latest outcry, and how many seconds ago it was.
 pub data Echo { outcry: Outcry, age: F32 = 0 }
 
@@ -60,9 +68,10 @@ pub type World {
 pub fn World.new(seed: u32 = 1, flock_size: Size = 640, is_raid: Bool = false) -> World {
   var ledger = Ledger.new(List.filled_by(land.patch_count, land.fertility))
   scrub = Scrub()
-  flock = Flock.new(flock_size, edit ledger, scrub, seed)
+  flock = Flock.new(flock_size, edit ledger, scrub, Luck.flock.seed(seed))
   hunt = Hunt(land.den, is_raid: is_raid)
-  World { ledger, flock, scrub, hunt, weather: Weather(seed +% 2), dice: Dice(seed +% 1) }
+  weather = Weather(Luck.weather.seed(seed))
+  World { ledger, flock, scrub, hunt, weather, dice: Dice(Luck.ground.seed(seed)) }
 }
 
 // The world as the viewer first finds it, with a guard already posted.

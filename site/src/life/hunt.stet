@@ -22,6 +22,10 @@ const sentry_keenness: F32 = 1.9
 const feeder_keenness: F32 = 0.7
 const forgetting: F32 = 0.5
 
+// A whole crowd is no keener than one sentry and one feeder. Without this limit it would close the
+// ring at once, and no glimpse of the fox could go unremarked.
+const most_keenness: F32 = 2.6
+
 // A bird that's looking out for danger. `perch` and `height` say where its head is.
 pub data Witness { eye: Eye, perch: Vec2, height: F32, keenness: F32 }
 
@@ -142,7 +146,7 @@ fn Hunt.look_for_fox(edit self, seconds: F32, flock: Flock, watch: Watch, scrub:
   }
 
   // A fox that lies still is harder to make out.
-  keenness = min(@witnesses.sum(witness => witness.keenness), 2.6) * mix(0.55, 1, @fox.pace())
+  keenness = min(@witnesses.sum(witness => witness.keenness), most_keenness) * mix(0.55, 1, @fox.pace())
   @suspicion =
     saturate(@suspicion + (if @witnesses.is_empty() { -forgetting } else { keenness }) * seconds)
 }

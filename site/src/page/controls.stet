@@ -18,10 +18,16 @@ pub view Masthead() {
   </header>
 }
 
+// It's rounded down to a multiple of five, so that it doesn't flicker as single birds change.
+fn steady_percent(part: Int, whole: Int) -> Int {
+  percent = part * 100 / whole
+  percent - percent % 5
+}
+
 view Tallies() {
   live birds = stage.game.own_field.flock.birds
   live at_ease =
-    @birds.count(bird => bird.activity == :feeding and bird.is_relaxed) * 20 / @birds.size * 5
+    steady_percent(@birds.count(bird => bird.activity == :feeding and bird.is_relaxed), @birds.size)
 
   <dl class="tallies">
     <div><dt>"On watch"</dt><dd>{stage.game.own_field.watch.sentries.size}</dd></div>
