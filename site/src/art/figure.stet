@@ -12,7 +12,12 @@ import ./fox as fox_art
 import ./light { Light }
 import ./limb { Limb, limbs_of }
 
-pub type Figure = badge(Badge) | bird(Cockatoo) | bush(Bush, opacity: F32) | fox(Fox, has_feather: Bool) | limb(Limb)
+pub type Figure =
+  | badge(Badge)
+  | bird(Cockatoo)
+  | bush(Bush, opacity: F32)
+  | fox(Fox, has_feather: Bool)
+  | limb(Limb)
 
 pub fn figures_of(world: World) -> List<Figure> {
   fox = world.hunt.fox

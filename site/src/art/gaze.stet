@@ -1,5 +1,6 @@
 // The shape of the ground that one bird can see, traced from the same eye and the same cover as the
-// rules use. This paints nothing: gold.stet colors the sentries' gazes, and mauve.stet the feeders'.
+// rules use. This paints nothing: gold.stet colors the sentries' gazes, and mauve.stet the
+// feeders'.
 import shading { Quad, Vec2, saturate, vec2 }
 import ../life/land
 import ../life/scrub { Scrub }

@@ -146,7 +146,8 @@ fn Hunt.look_for_fox(edit self, seconds: F32, flock: Flock, watch: Watch, scrub:
   }
 
   // A fox that lies still is harder to make out.
-  keenness = min(@witnesses.sum(witness => witness.keenness), most_keenness) * mix(0.55, 1, @fox.pace())
+  keenness =
+    min(@witnesses.sum(witness => witness.keenness), most_keenness) * mix(0.55, 1, @fox.pace())
   @suspicion =
     saturate(@suspicion + (if @witnesses.is_empty() { -forgetting } else { keenness }) * seconds)
 }
@@ -197,6 +198,20 @@ fn Hunt.bite(edit self, edit flock: Flock, watch: Watch, scrub: Scrub, duty: Dut
   // A bite empties the ring, so it mustn't take the place of the alarm that a closed one raises.
   proved require @suspicion != 1
   proved require not @is_carrying()
+
+  // In a raid it misses and runs, or bites quietly and stays, or loses the feather to an alarm.
+  claim if @is_raid {
+    is_quiet = @feathers == old @feathers + 1 and result is none
+    (@feathers == old @feathers + 1 or (@feathers == old @feathers and result is none))
+      and @is_carrying() == is_quiet
+      and @fox.gait == (if is_quiet { :prowling } else { :bolting })
+      and @feathers_lost == old @feathers_lost + (if result is none { 0 } else { 1 })
+      and @feathers_home == old @feathers_home
+      and @alarms == old @alarms
+      and @suspicion == 0
+      and @stalker.destination is none
+  }
+
   claim (result is not none)
     == (old flock.feeder_near(@fox.at, biting_distance) is some(bitten)
       and sees_fox(eye_on_ground(old flock.birds[bitten]), @fox.at, scrub)
