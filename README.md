@@ -1,131 +1,159 @@
 # Who Takes the Lookout
 
-Six hundred and forty cockatoos work across a red field. Nobody keeps a roster: a bird with a full crop may fly up to a dead tree, most of all when it can see nobody on duty, and it comes down when it's hungry. The ground that the sentries can see is washed in gold, and birds there keep their heads down. In the red shadows behind the bushes they keep looking up. A day lasts five minutes, and sentries don't see as far at night.
+This is a world to watch and play with in a browser. It shows how a flock can keep a guard without any schedule. Six hundred and forty cockatoos feed on a red field. A bird with a full crop may fly up to a dead tree, most of all when it can see nobody on duty, and it comes down when it's hungry. The ground that the sentries see is washed in gold. You plant trees and bushes, call rain, and sneak a fox through the shadows.
 
-- **Fox.** Tap or drag to lead it, or use the arrow keys. It pounces on any feeder that it reaches, and only ever gets a tail feather. Its ring fills while a bird can see it, and when the ring closes the whole flock goes up, even in the middle of a pounce. The beads around a sentry show how soon it will come down. Left alone, the fox hunts by itself.
-- **Tree** and **Bush.** Tap to plant a lookout or a shadow, and tap it again to remove it. A new tree calls a lookout.
-- **Rain.** A shower brings flowers and seed, and the flock comes for them.
+## Running it
 
-A row of stones shows where the field ends.
+You need Stet, and a browser with WebGPU.
 
-A press that isn't dragged acts on the place that was under it as it went down, however long it lasts and however the view moves. A wobble of up to 4 pixels, or 10 for a finger, isn't a drag. A dragged press leads the fox to the ground under the pointer, and with any other tool it moves the view. Once the viewer has paused or changed tools during a press, letting go of it does nothing, and only something new that they do can end a pause. A mouse whose release is never reported goes on leading.
+    stet run      # serves the page at http://127.0.0.1:8080
+    stet prove    # proves the rules, in a minute or two
+    stet test     # runs the tests, many of them in Chromium, in about half an hour
 
-The page opens with the fox and its whole ring in view, and a sentry and part of the flock. A narrow window shows only part of the field's width, so it follows the flock as far as it can without losing the fox. If the fox is too far from the flock or the sentries to show them together, it stays with the fox. The viewer can still drag, zoom or aim away from the fox, and the view drifts back for it when it next starts to follow.
+**Try this first.** Open the page, and within twenty seconds press `2` and then `E`. That plants a dead tree beside the fox. A cockatoo flies up to it, its gold spreads over the fox, and the fox's ring fills with red. About four seconds after you planted, the whole flock goes up.
 
-Scroll or pinch to zoom. Fingers that end as far apart as they began leave the zoom as it was. **A view that's zoomed in by a tenth or less follows as a zoomed-out one does.** Any closer, and it keeps its zoom and doesn't drift after the flock or back for the fox, though it still follows a fox that's being led.
+Then press `R` for a raid, or `?` for the help and the other keys.
 
-Zoomed all the way out, the hint and the buttons lie below the field, and cover none of it or of the fox, in any window from 320 by 568 or 844 by 390 upward. Those sizes assume the browser's usual text size. A refused tap says why, in the hint's place, for three seconds. Only the newest refusal shows, a screen reader is told of it, and it never takes a tap. A raid's card covers it.
+## What is proved, and what is only tested
 
-With a keyboard, Shift and the arrows aim the tool and `E` uses it, and `?` lists the other keys. It needs a browser with WebGPU, and starts paused if the device asks for reduced motion.
+It's proved that a bird never volunteers below its safety margin, that it can't eat on watch, that an alarm needs a clear line of sight, and that every seed eaten leaves the field exactly once. So is much of a new tree's call, the fox's escape and a raid's score. **Each list below that is marked "Proved" holds in every step, whatever the viewer does.** The picture, the controls and the rest of the animals' behavior are only tested.
 
-    stet run      # serves it at http://127.0.0.1:8080
-    stet prove    # proves the rules
-    stet test     # runs the tests, some of them in Chromium
+The proofs have these limits:
 
-## A new tree calls a lookout
+- They mostly say what may happen, and a flock that never ate or volunteered would keep most of them.
+- They take their numbers from the code, and would hold as well with others. They don't say how fast a crop empties or seeds ripen.
+- They go by what a bird is recorded as doing, such as feeding or perching. It's only tested that a sentry's body is at the top of its tree, and that a feeder's is on the ground and inside the field.
+- They round places and sizes to a sixteenth of a pace, for sight and for the fox's choice of spot.
+- They say nothing of a step that's stopped by one of the checks that some indexes and sums get as the page runs.
 
-When a tree that the viewer planted reaches its full height, 0.7 seconds after planting, it calls the nearest feeder, which flies up at once. It's the same in a raid.
-
-- **A feeder that's below its safety margin is never called.** The tree passes over such a bird for the nearest feeder that's at or above its own margin, and if there's none it calls nobody.
-- **Who goes.** A feeder is a bird that's feeding on the ground, head up or down. Nearest is measured along the ground to the tree's foot, however far and whatever bushes are between. Luck plays no part, and the bird goes even if it can see a sentry or its crop isn't full.
-- **Once.** No other bird can take the tree before its call, and afterward it gets its lookouts as any tree does. If nobody can go, nobody is called later. Trees that are grown together call in the order that they were planted. One that's felled before it's grown calls nobody, and nor do the opening's seven.
-- **The turn** is like any other, and counts in the tallies once the bird lands. So a bird with next to nothing to spare may get hungry on the way and turn back, and the tree doesn't call another.
-
-## Raids
-
-A raid is a short game on a fresh field: carry three feathers home to the den before the third alarm, and within five minutes. **Raid** or `R` starts one, and **Leave** or `L` goes back to the viewer's own field, which has waited as it was.
-
-- **Starting.** The field has the opening's trees, bushes and hour, a sentry posted, and the fox unseen at its den. Each raid's flock has different luck.
-- **Stealing.** A bitten bird cries out only if it has a clear line to the fox and a sentry sees the fox too. If it doesn't, it flies off, the rest feed on, the ring empties, and the fox stays there with the feather. It never hunts by itself, and after a missed pounce it only runs.
-- **Carrying.** A fox with a feather doesn't pounce. The feather is home within two paces of the den, and a sign points the way while the den is out of view. Any alarm loses the feather that's carried or just bitten, for good.
-- **Feeders' sight.** Each feeder that has its head up, within 15 paces of the fox, faintly marks the ground that it sees.
-- **Tools.** There are three uses in all, of Tree, Bush and Rain. Nothing can be felled or cleared. A refused tap says why, and costs nothing.
-- **Ending.** Within one step an alarm comes first, then a feather's arrival, then the clock. Pausing or opening the help stops the raid. At the end the field stands still, and a card offers another raid or the viewer's own field.
+The tests check sight, a tree's call and random presses against plain models of their own, and they read the picture on a software GPU. The page hasn't been tried on a real GPU, a real touch screen, a Mac or a screen reader.
 
 ## The rules
 
-The world moves in steps, sixty to the second. These rules are proved of every step, in a raid too, whatever the viewer plants, fells or clears, and wherever the fox is led. The claims are in site/src/rules, site/src/life and site/src/world.stet.
+The world moves in steps, sixty to the second, and its rules hold in a raid too unless they say otherwise. Distances are in paces, and a row of stones shows where the field ends. A *feeder* is a bird that's feeding on the ground, with its head up or down. A bird is *on duty* from the moment that it sets off for a tree, and it's a *sentry*, or on watch, once it has landed there.
 
-- **A bird never volunteers below its safety margin.** It also needs a full crop, unless a new tree calls it. It's on duty from the moment that it sets off until it drops below its margin or its tree is felled, and no longer. No two birds share a perch.
-- **A tree calls once at most, and one bird at most.** A tree that has yet to call does so as it reaches its full height, and until then no bird has it. The nearest feeder that's at or above its margin goes, unless an earlier tree has just taken it, and then the next nearest does. If there's no such feeder, nobody goes. A call changes no other bird, and no seed or crop. The opening's trees never call. That every planted tree starts with a call to make is only tested.
-- **A bird can't eat on watch.** It takes no seed while it's on duty. Only a bird that's feeding eats, and it takes at most one seed in a step.
-- **Every seed eaten leaves the field exactly once.** A meal moves one seed from the patch that the bird stands in to its crop, and changes no other patch or bird. Nothing but a meal takes a seed or counts one as eaten, and nothing but ripening adds one. The seeds lying in the field and the seeds eaten always add up to the seeds that have ripened.
-- **An alarm needs a clear line of sight.** The flock takes fright only when a bird cries out. The fox is then near enough for that bird to see, and no bush is on the line between them. A growing bush counts at the size that it has then.
-- **Only three kinds of bird can cry out:** a sentry on its perch, which looks from the foot of its own tree; a feeder that's close by with its head up; and a feeder that has just been bitten. A sentry that has left sees nothing.
-- **No bird that's looking misses the fox,** unless it's running away. Every such sentry or feeder sees it, if it's near enough and the line is clear. A bitten bird cries out exactly when it has a clear line and, in a raid, a sentry sees the fox too.
-- **A closed ring stops a pounce.** The fox can't bite while its ring is closed, and the ring never stays closed while a bird can see it. That the flock then goes up is only tested.
-- **A fox with no bush to hide in never makes for watched ground, if there's any other that it can stand on.** Here, ground is watched if it's within daytime sight of a tree whose bird is on duty as the fox sets off. The fox picks an unwatched spot that's more than ten paces off. If there's none, it picks the spot that's farthest from the nearest of those trees. That it then stops there is only tested.
+### Feeding and keeping watch
 
-These are proved of raids, in site/src/life/hunt.stet, raid.stet and game.stet.
+A crop holds 12 seeds and is full at 11, and each bird's safety margin is from 3 to 6.
 
-- **Every feather that's taken is in exactly one place:** the fox's mouth, the den, or lost. The fox takes one only at the end of a pounce, with an empty mouth. It's home exactly when the fox has it within two paces of the den in a step with no alarm, and it's lost exactly when there's an alarm. Nothing that the viewer does between steps changes the score.
-- **The fox never hunts by itself.** It's proved that it pounces only while it's being led, and never with a feather. That it goes where it's led, and otherwise lies still unless it's running away, is only tested.
-- **A bite that raises no alarm empties the fox's ring.**
-- **A raid ends once, and then nothing about it changes.** It's won just when three feathers are home, and lost to alarms just when there have been three, and never both. Otherwise it ends after 18,000 steps, which is five minutes.
-- **A raid never alters the viewer's own field,** from its start until it's left.
-- **A raid allows no more than three uses.** Each buys one tree, bush or shower, a refusal costs none, and nothing is felled or cleared. That the three can be spent is only tested.
-- **A raid opens with a sentry posted, and with no bird seeing the fox.** That's checked on every start, and a flock that fails is dropped for another, about one time in six. That one is ever found is only tested. It holds for the first moment alone: a fox that's left at its den can be spotted within seconds.
+Proved:
 
-### Where the proofs stop
+- A bird never volunteers below its margin, and it needs a full crop unless a new tree calls it. It stays on duty until it drops below its margin or its tree is felled, and no longer. No two birds share a perch.
+- A bird takes no seed while it's on duty. Only a feeder eats, and it takes at most one seed in a step.
+- A meal moves one seed from the patch that the bird stands in to its crop, and changes no other patch or bird. Nothing but a meal takes a seed or counts one as eaten, and nothing but ripening adds one. The seeds in the field and the seeds eaten always add up to those that have ripened.
 
-- They mostly say what may happen, and a flock that never ate or volunteered would keep most of them.
-- They take their numbers from the code, and would hold as well with others. A crop holds 12 seeds and is full at 11, and each bird's margin is from 3 to 6. They don't say how fast a crop empties or seeds ripen.
-- They go by what a bird is recorded as doing, such as feeding or perching, and not by where its body is.
-- For sight and for the fox's choice of spot, places and sizes are rounded to a sixteenth of a pace.
-- Some indexes and sums are checked as the page runs, and the proofs say nothing of a step that such a check stops.
+Only tested:
 
-These are only tested too:
+- Birds do eat and volunteer, the guard rotates, and most volunteers could see nobody on duty. The beads around a sentry show how soon it will come down.
+- A feeder keeps its head down if it could see a sentry when it last looked, and otherwise keeps looking up. So it may learn up to a second and a half late that its sentry has gone, and may go by the sentries of the step before.
+- Hungry birds peck harder, so a starving flock recovers and posts a guard.
+- A shower brings flowers and seed, and the flock comes for them. Showers also come by themselves.
 
-- That birds do eat and volunteer, that the guard rotates, that most volunteers could see nobody on duty, and that a starving flock recovers and posts a guard.
-- That a tree takes 0.7 seconds to grow, and that the bird it calls flies there and lands. Who goes is also checked against a plain model, while a made-up viewer plants among a hungry flock.
-- That a field with no planted tree plays as it did before trees called. Five minutes of the opening are compared, step by step, with a fingerprint that was taken then.
-- That a feeder relaxes just where it could see a sentry when it last looked.
-- That a sentry's body is at the top of its tree, and that a feeder's is on the ground and inside the field.
-- That a fox which runs away prefers a short dash away from the flock, and runs to a bush while any stands.
-- How far a sentry sees by day, by night and as it settles, how fast the fox's ring fills, and which bird the fox goes for.
-- That a raid has the opening's plants and hour and luck of its own, that a feather can be won at all, that a missed pounce only sends the fox running, and that a pause or the help stops the clock. Over eight raids, a made-up player that reads the shadows brings home more than twice the feathers of one that charges.
-- That the view keeps the fox, and that the controls and a raid's card are clear of the field, which is tried in thirty sizes of window.
-- That a press which isn't dragged acts where it went down, with each tool, while the view is zoomed, resized or following the fox. Random presses in a raid are checked against a plain model of when they end a pause or spend a use.
-- That fingers which end as they began leave the zoom alone, and that a barely zoomed view comes back for the fox and keeps it.
-- That only the newest refusal shows, for three seconds, and that it's clear of the field and takes no tap in those thirty windows. It's in a live region, but hasn't been heard through a real screen reader.
-- The picture and the controls, including pinching, aiming by keys, and that a tap removes the plant that's drawn there. Tests open the page on a software GPU, and look for the birds, sentries, beads, seeds, trees, bushes, fox, alarm, feathers, rain, night, den, signpost and the field's edge. One checks the gold against the rule for sight on a grid of open spots, and another does that for the feeders' marks. Whole raids are played in the page, to each of the three endings. It hasn't been run on a real GPU, a real touch screen or a Mac.
+### A new tree's call
 
-Sight is also checked a second way, by walking each line in floats in every step, while a made-up viewer leads the fox, plants, clears and fells.
+Proved:
 
-### Where the fox runs
+- A tree calls once at most, and one bird at most. One that has yet to call does so as it reaches its full height, and until then no bird has it. The opening's seven trees never call.
+- The nearest feeder that's at or above its margin goes at once, even if it isn't full or can see a sentry. Nearest is measured along the ground to the tree's foot, however far and whatever bushes are between, and luck plays no part. If there's no such feeder, the tree calls nobody, then or later.
+- Trees that are grown together call in the order that they were planted, so a later one gets the nearest bird that's left. A call changes no other bird, and no seed or crop.
 
-After an alarm or a pounce, other than a raid's quiet bite, it runs to a bush. If there's none, it runs to open ground that's at least ten paces off, and more than 28 from every bird on duty, which is as far as they see by day. Either way it prefers a short dash, away from the flock. It chooses as it sets off, and doesn't turn aside if a bush is cleared or another bird goes up.
+Only tested:
 
-**There may be no such spot,** since eight sentries that are evenly spaced can see the whole of a bare field. The fox then runs as far from the birds on duty as the field allows, even if that's less than ten paces off. It always gets 14 paces from the nearest, but if that's still on the gold, it's seen there as usual. Alarm can then follow alarm, until a sentry comes down or the viewer plants a bush or fells a tree.
+- Every planted tree has a call to make, 0.7 seconds after planting, unless it's felled first. Afterward it gets its lookouts as any tree does.
+- The called bird flies there, and its turn is like any other, which counts in the tallies once it lands. One with next to nothing to spare may get hungry on the way and turn back.
 
-## Choices that the brief left open
+### Sight and alarms
 
-- Sight is traced along the ground, and only bushes block it. So a sentry looks from the foot of its tree, and can't see over a bush. The fox can hide inside one.
-- A feeder with its head up can also spot the fox from close by, and so can one that's bitten. Both need a clear line too.
-- A finger leads the fox after a fifth of a second, in case it's the first of a pinch. If the second finger comes later than that, it stops the fox, but a pause has already ended.
-- A press that's leading the fox goes on leading if the viewer pauses and plays again without letting go. Choosing the tool that's already chosen doesn't count as changing tools.
-- Hungry birds peck harder. Otherwise a flock that lost its guard would stay too nervous ever to post another.
-- A reload starts the field afresh. Nothing that was planted is saved.
-- A feeder learns at its next look that its sentry has gone, up to a second and a half later, and may go by the sentries of the step before. Alarms always go by the present sentries.
-- A departed sentry's gold shrinks away in under a second, and sees nothing.
-- No bird sees a fox while it's running away, even on the gold. Once it has stopped, it can be led and seen as usual.
+Sight is traced along the ground, and only bushes block it. So a sentry can't see over a bush, and the fox can hide inside one.
 
-In a raid:
+Proved:
 
-- It starts running, with the Fox tool and the view zoomed out, even if the viewer's field was paused. Leaving gives back their tool, view and pause. `R` does nothing while a raid is under way, since it's next to `E`.
-- A refused tap doesn't end a pause, since that would cost time. Outside a raid it still does, and the help doesn't stop the viewer's own field.
-- The card takes the tools' place, so the whole field can be seen as it ended. Its time is the time played.
-- The den is drawn only in a raid. It hides nothing from the birds, and a bush that's planted on it can be seen through.
-- The feeders' views are joined into one mauve shape with one outline, so a crowd is no brighter than one bird.
-- Showers still come by themselves, and cost no use.
+- The flock takes fright only when a bird cries out. The fox is then near enough for that bird to see, and no bush is on the line between them. A growing bush counts at the size that it has then.
+- Only three kinds of bird can cry out: a sentry, which looks from the foot of its own tree; a feeder that's close by with its head up; and a feeder that has just been bitten. Alarms go by the present sentries, and one that has left sees nothing.
+- Every such sentry or feeder sees the fox if it's near enough and the line is clear, unless the fox is running away. A bitten bird cries out exactly when it has a clear line and, in a raid, a sentry sees the fox too.
+- The fox can't bite while its ring is closed, and the ring never stays closed while a bird can see it.
+
+Only tested:
+
+- The ring fills while a bird sees the fox. When it closes the whole flock goes up, even in the middle of a pounce.
+- A sentry's view widens as it settles, to 28 paces by day and less at night. A day lasts five minutes. A departed sentry's gold shrinks away in under a second.
+
+### The fox
+
+Proved:
+
+- A fox that runs away when there's no bush never makes for watched ground, if there's any other that it can stand on. Here, ground is watched if it's within 28 paces of a tree whose bird is on duty as the fox sets off. The fox picks an unwatched spot that's more than ten paces off. If there's none, it picks the spot that's farthest from the nearest of those trees, however close that is.
+
+Only tested:
+
+- The fox pounces on the nearest feeder that it reaches, and only ever gets a tail feather. If it's left alone outside a raid, it hunts by itself.
+- It runs away after an alarm or a pounce, other than a raid's quiet bite, and it runs to a bush while any stands. It prefers a short dash, away from the flock. It chooses as it sets off, and stops there even if a bush is cleared or another bird goes up.
+- No bird sees it while it runs, even on the gold. Once it has stopped, it can be led and seen as usual.
+
+Eight evenly spaced sentries can see the whole of a bare field. The fox then gets at least 14 paces from the nearest, but it's still seen. Alarm can follow alarm, until a sentry comes down or the viewer plants a bush or fells a tree.
+
+### Raids
+
+A raid is a short game on a fresh field. The fox has to carry three feathers home to its den before the third alarm, and within five minutes.
+
+Proved:
+
+- A raid never alters the viewer's own field, from its start until it's left.
+- Every feather that's taken is in exactly one place: the fox's mouth, the den, or lost. The fox takes one only at the end of a pounce, with an empty mouth. It's home exactly when the fox has it within two paces of the den in a step with no alarm. It's lost, for good, exactly when there's an alarm. Nothing that the viewer does between steps changes the score.
+- The fox pounces only while it's being led, and never with a feather. A bite that raises no alarm empties its ring.
+- There are no more than three uses. Each buys one tree, bush or shower, a refusal costs none, and nothing is felled or cleared.
+- A raid is won just when three feathers are home, and lost to alarms just when there have been three, and never both. Otherwise it ends after 18,000 steps, which is five minutes. Once it has ended, nothing about it changes.
+
+Every start is checked for a posted sentry, and for no bird seeing the fox. About one flock in six fails and is dropped for another, and it's only tested that one is ever found. The check covers the first moment alone, so a fox that's left at its den can be spotted within seconds.
+
+Only tested:
+
+- The field has the opening's trees, bushes and hour, with the fox at its den, and each raid's flock has different luck.
+- The fox never hunts by itself. It goes where it's led, and otherwise lies still unless it's running away. After a missed pounce it only runs. After a quiet bite the bird flies off, the rest feed on, and the fox stays there with the feather.
+- Within one step an alarm comes first, then a feather's arrival, then the clock.
+- The three uses can be spent, and a shower that comes by itself costs none.
+- A raid can be won. Over eight raids, a made-up player that reads the shadows brings home more than twice the feathers of one that charges.
+- Each feeder that has its head up, within 15 paces of the fox, faintly marks the ground that it sees. The marks join into one mauve shape with one outline, so a crowd is no brighter than one bird.
+- The den is drawn only in a raid. It hides nothing from the birds, and a bush that's planted on it can be seen through. A sign points to it while the fox has a feather and the den is out of view.
+
+## The controls
+
+None of this is proved.
+
+**Tools.** With Fox, a tap, a drag or the arrow keys lead the fox. With Tree or Bush, a tap plants one, or removes the one that's drawn there. With Rain, a tap calls a shower. Shift and the arrows aim the tool, and `E` uses it. The letter keys need a Latin layout. The page starts paused if the device asks for reduced motion. Nothing is saved, so a reload starts the field afresh.
+
+**Presses.**
+
+- A press that isn't dragged acts on the place that was under it as it went down, however long it lasts and however the view moves. A wobble of up to 4 pixels, or 10 for a finger, isn't a drag.
+- A dragged press leads the fox to the ground under the pointer, and with any other tool it moves the view. A mouse whose release is never reported goes on leading.
+- Once the viewer has paused or changed tools during a press, letting go does nothing, and only something new can end the pause. A press that's leading goes on leading if they play again. Choosing the tool that's already chosen isn't a change.
+- A finger leads the fox only after a fifth of a second, in case it's the first of a pinch. A second finger that comes later stops the fox, but a pause has already ended.
+
+**Refusals.** A refused tap says why, in the hint's place, for three seconds. Only the newest refusal shows, a screen reader is told of it, and it never takes a tap. A raid's card covers it. A refused tap ends a pause, except in a raid, where that would cost time.
+
+**Starting and leaving a raid.**
+
+- Raid or `R` starts one, running, with the Fox tool and the view zoomed out. `R` does nothing while one is under way, since it's next to `E`.
+- A pause or the help stops a raid, though the help doesn't stop the viewer's own field.
+- At the end the field stands still, and a card takes the tools' place, so the whole field can be seen. It gives the time played, and offers another raid or the viewer's own field.
+- Leave or `L` gives back the viewer's own field, with their tool, view and pause.
+
+**The view.**
+
+- The page opens with the fox and its whole ring in view, and a sentry and part of the flock. A narrow window follows the flock as far as it can without losing the fox, and stays with the fox if it can't show both. The viewer can drag, zoom or aim away, and the view drifts back for the fox when it next starts to follow.
+- Scrolling or pinching zooms. Fingers that end as far apart as they began leave the zoom as it was.
+- A view that's zoomed in by a tenth or less follows as a zoomed-out one does. A closer one keeps its zoom and doesn't drift after the flock or back for the fox, though it still follows a fox that's being led.
+- Zoomed all the way out, the hint, a refusal, the buttons and the card cover none of the field or the fox, in any window from 320 by 568 or 844 by 390 upward. That's tested in thirty windows, and assumes the browser's usual text size.
 
 ## The code
 
-It's all in site/src. Start with world.stet, which steps everything and knows nothing of the page. raid.stet puts a clock, an ending and three uses around a world, and game.stet holds the viewer's own field and any raid.
+It's all in site/src. Start with world.stet, which steps everything and knows nothing of the page. raid.stet puts a clock, an ending and three uses around a world, and game.stet holds the viewer's own field and any raid. Each claim is beside the code that it's about.
 
-- rules/ has the ledger, the lines of sight and the search for unwatched ground, in whole numbers.
-- life/ has the birds, the fox, the plants and the weather, which run on the CPU, and the claims that tie them to the rules.
-- art/ has the shaders, and scene.stet draws a frame. There are no images: each shape is cut out of a quad.
-- page/ has the camera, the input and the controls.
+- rules/ has the ledger of seeds and turns, the lines of sight and the search for unwatched ground, in whole numbers.
+- life/ has the birds, the fox, the plants and the weather, which run on the CPU. hunt.stet says who sees the fox and what comes of a bite, and refuge.stet says where the fox runs.
+- art/ has the shaders, and scene.stet draws a frame. There are no images, since each shape is cut out of a quad.
+- page/ has the controls. stage.stet holds the game, the tool and the pause, frames.stet runs the loop, and steering.stet moves the camera. press.stet has all the rules of a press, and pointer.stet carries them out. The keys are in arrows.stet and commands.stet, and the refusals' words are in notices.stet.
+
+A rule's tests are in a file that's named for it, such as life/calling.tests, art/gold.tests or page/pressing.tests, and `stet test FILE` runs just those. Their shared helpers are in testing/, apart from those in world.tests, which write a world's private fields. life/fingerprints.tests fails if five minutes of the opening play at all differently.
 
 The page uses Stet's look, icons, dialog, tooltips, shortcuts, gestures and zoom buttons. It leaves out extra/zoomable's frame, which scales markup and takes every drag, since here the GPU redraws at each zoom and a drag may be leading the fox. A refusal isn't one of widgets/toasts, since those stack, can't be replaced by a newer warning, and take the pointer. A raid's card isn't a dialog, since that would cover the field and keep the page's keys from working.

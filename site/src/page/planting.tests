@@ -6,7 +6,7 @@ import ../testing/hands { mouse }
 import ../testing/looking {
   color_of, draw_frame, is_earth, is_gold, is_leaf, is_plumage, pixel_of, shows_trunk,
 }
-import ../testing/tabs { hint_of, open_page, tally }
+import ../testing/tabs { blank_window, hint_of, open_page, tally }
 import ../testing/worlds { run_for }
 import ../world { World }
 
@@ -74,4 +74,17 @@ test "in a raid the Tree tool says that a new tree calls a lookout, and one come
   draw_frame(tab)
   expect is_plumage(color_of(tab, tree.under_perch(), tree.height() + 0.95))
   expect tally(tab, "Uses left") == "2"
+}
+
+test "the README's first thing to try: a tree beside the fox gets a lookout, who sends the flock up" {
+  set_time_limit(480s)
+  tab = blank_window(1280, 780, is_still: false)
+  tab.visit("/")
+  wait(each(1s, 20s))
+  tab.press("2")
+  tab.press("e")
+  wait(3s)
+  expect tally(tab, "Fox foiled") == "0"
+  wait(2s)
+  expect tally(tab, "Fox foiled") == "1" and tally(tab, "At ease") == "0%"
 }
