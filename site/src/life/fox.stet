@@ -1,6 +1,6 @@
 // The fox's body: how it creeps, leaps and runs away.
 import math { pi, tau }
-import shading { Vec2, mix, saturate, sign, sin }
+import shading { Vec2, saturate, sign, sin }
 import ./land
 
 const trotting_speed: F32 = 7.5

@@ -1,6 +1,6 @@
 // The game between the fox and the flock: who can see it, when they cry out, and what it gets away
 // with. It never gets more than a tail feather.
-import shading { Vec2, mix, saturate, vec2 }
+import shading { Vec2, mix, saturate }
 import ../rules/alarm { Alarm }
 import ../rules/sight { Eye, Point }
 import ./bird { Bird }

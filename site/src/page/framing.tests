@@ -60,8 +60,7 @@ test "on a phone that's held sideways, a tap clears the bush that's in the near 
 // The tap shows that the page's field ends where the test's does.
 test "zoomed out, no control covers the field or the fox, in any window and with any hint" {
   set_time_limit(1200s)
-  tab = open_page()
-  tab.set_frame_rate(1)
+  tab = open_page(frame_rate: 1)
   for (width, height) in windows() {
     tab.resize(width, height)
     wait(1s)
@@ -81,10 +80,7 @@ test "zoomed out, no control covers the field or the fox, in any window and with
   }
 }
 
-fn Framing.holds_all(self, tab: BrowserTab, selector: Str) -> Bool {
-  boxes = tab.bounding_boxes(css(selector))
-  not boxes.is_empty() and boxes.all(box => @holds(box))
-}
+// ## Fitting the controls
 
 test "the controls fit a phone" {
   set_time_limit(480s)
@@ -92,6 +88,11 @@ test "the controls fit a phone" {
   for box in tab.bounding_boxes(css(".tools, .hint, .tallies, h1")) {
     expect box.x >= 0 and box.x + box.width <= 360
   }
+}
+
+fn Framing.holds_all(self, tab: BrowserTab, selector: Str) -> Bool {
+  boxes = tab.bounding_boxes(css(selector))
+  not boxes.is_empty() and boxes.all(box => @holds(box))
 }
 
 fn framings_of(tab: BrowserTab) -> List<Framing> {
@@ -104,8 +105,7 @@ fn framings_of(tab: BrowserTab) -> List<Framing> {
 
 test "a raid's counts and controls fit any window, and leave the field where it was" {
   set_time_limit(1200s)
-  tab = open_page(has_touch: each(false, true))
-  tab.set_frame_rate(1)
+  tab = open_page(has_touch: each(false, true), frame_rate: 1)
   framings = framings_of(tab)
   tab.click("Raid")
   tab.click("Pause")

@@ -5,7 +5,7 @@ import test_tabs { BoundingBox, BrowserTab, TestColor, css }
 import ../art/picture
 import ../page/camera { Camera }
 import ./hands { Pixel }
-import ./looking { draw_frame, is_fur, pixel_of }
+import ./looking { draw_frame, is_fur }
 
 pub data Framing { camera: Camera, window: BoundingBox }
 

@@ -13,6 +13,7 @@ pub fn run_steps(edit world: World, steps: Int) {
 
 pub fn run_for(edit world: World, time: Duration) { run_steps(edit world, steps_in(time)) }
 
+// This is the tests' own copy of the claims' `Bird.is_on_duty`.
 pub fn is_aloft_on_duty(bird: Bird) -> Bool { bird.activity is :volunteering | :watching }
 
 // For each bird, the foot of the tree that it's on or flying up to.
