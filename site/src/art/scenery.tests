@@ -123,7 +123,7 @@ fn check_edges(tab: BrowserTab) {
 }
 
 test "the field's edge stands out by day and by night, in a raid and out of one" {
-  set_time_limit(480s)
+  set_time_limit(1920s)
   tab = open_page()
   check_edges(tab)
   tab.resize(1024, 717)

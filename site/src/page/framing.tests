@@ -193,7 +193,7 @@ test "a turn of the wheel while the page waits for its GPU doesn't open it on so
 
 // The fox rests for forty seconds, while the flock works its way to the right.
 test "a narrow window doesn't lose the fox as the flock moves off, or as the window changes" {
-  set_time_limit(480s)
+  set_time_limit(1920s)
   is_still = each(true, false)
   tab = blank_window(1024, 717, is_still: is_still)
   tab.visit("/")

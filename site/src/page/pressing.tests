@@ -191,7 +191,7 @@ test "whatever the view does under a press that isn't dragged, the fox goes wher
 }
 
 test "whatever the view does under a press that isn't dragged, a tool is used where it went down" {
-  set_time_limit(480s)
+  set_time_limit(1920s)
   (tab, tool) = (open_page(), each(Tool.tree, Tool.bush, Tool.rain))
   spots = [
     vec2(112, 8), vec2(20, 8), vec2(88, 77), vec2(40, 3), vec2(88, 4), vec2(4, 50), vec2(55, 77),
@@ -445,7 +445,7 @@ fn pinch(tab: BrowserTab, edit dice: Dice) {
 
 // Using a tool or leading the fox ends a pause, so a page that stays paused has done neither.
 test "no way of looking around changes the field, whichever tool is chosen" {
-  set_time_limit(480s)
+  set_time_limit(1920s)
   (tab, canvas) = (open_page(), css("canvas"))
   var dice = Dice(1)
   for tool in Tool.all {

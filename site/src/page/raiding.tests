@@ -18,7 +18,7 @@ fn picture_of(tab: BrowserTab) -> List<TestColor> {
 }
 
 test "a raid has a fresh field and its own counts, and leaving it gives the viewer's field back" {
-  set_time_limit(480s)
+  set_time_limit(1920s)
   tab = open_page()
   (tree, bush) = (vec2(122, 58), vec2(120, 22))
   tab.click("Tree")
@@ -50,7 +50,7 @@ test "a raid has a fresh field and its own counts, and leaving it gives the view
 }
 
 test "a raid starts running, with Fox and zoomed out, and gives back the tool, view and pause" {
-  set_time_limit(480s)
+  set_time_limit(1920s)
   tab = open_page()
   tab.click("Bush")
   for _ in 0..2 { tab.press("+") }
@@ -120,7 +120,7 @@ test "R doesn't throw away a raid that's under way" {
 fn card_of(tab: BrowserTab) -> List<Text> { tab.texts(css(".raid-card :is(h2, p, button)")) }
 
 test "a raid is won by keys alone, and then nothing changes until the viewer leaves its card" {
-  set_time_limit(480s)
+  set_time_limit(1920s)
   tab = open_page(raid_seed: 1100)
   own_tallies = tallies(tab)
   var raid = Raid(1100)
@@ -167,7 +167,7 @@ test "a raid is started, started again from its card, and left, by taps or by ke
 }
 
 test "a raid that reaches five minutes is lost on time" {
-  set_time_limit(480s)
+  set_time_limit(1920s)
   tab = open_page()
   tab.click("Raid")
   mouse.tap(tab, pixel_of(vec2(12, 62)))

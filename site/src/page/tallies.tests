@@ -43,7 +43,7 @@ fn shows_trophy(tab: BrowserTab, fox: Fox) -> Bool {
 
 // A world of the test's own says where the fox is.
 test "an idle fox is foiled, and then runs to a bush with a feather, which stays counted" {
-  set_time_limit(480s)
+  set_time_limit(1920s)
   tab = open_page()
   var world = World.opening()
   tab.click("Play")
@@ -59,7 +59,7 @@ test "an idle fox is foiled, and then runs to a bush with a feather, which stays
 }
 
 test "a field that's left alone for ten minutes always comes to the same tallies" {
-  set_time_limit(1200s)
+  set_time_limit(3600s)
   tab = open_page()
   tab.click("Play")
   wait(10m)

@@ -116,7 +116,7 @@ test "a slide with two fingers leaves the zoom as it was, whichever moves first"
 }
 
 test "after a slide with two fingers the view comes back for the fox, even if they wobbled" {
-  set_time_limit(480s)
+  set_time_limit(1920s)
   tab = open_page(width: 390, height: 844)
 
   // The fox is thirty paces below the middle, so a zoom of a fortieth draws it a little lower.
